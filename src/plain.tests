@@ -1,0 +1,77 @@
+// The plain version, which the tests compare the program with. It's written from README.md's
+// rules, and calls none of the program's code.
+import unicode
+
+const terminals: List<Int> = unicode.property_ranges("STerm") else []
+
+// A character, or else a byte that isn't part of one.
+type Symbol = char(Char) | stray(u8)
+
+fn symbols_of(text: [u8]) -> List<Symbol> {
+  var symbols = List<Symbol>(), at = 0
+  while at < text.size {
+    if text.decode_char(at) is some((c, size)) {
+      symbols.push(:char(c))
+      at += size
+    } else {
+      symbols.push(:stray(text[at]))
+      at += 1
+    }
+  }
+
+  symbols
+}
+
+fn is_letter(symbol: Symbol?) -> Bool {
+  match symbol {
+    none => false
+    some(:stray(_)) => true
+    some(:char(c)) =>
+      unicode.category(c).label[0] is 'L' | 'M' | 'N' and not unicode.is_default_ignorable(c)
+  }
+}
+
+fn is_digit(symbol: Symbol?) -> Bool { symbol is some(:char('0'..='9')) }
+
+// Returns how a symbol is spelled in its word, or none if it's outside any word.
+fn spelling(symbols: [Symbol], at: Int) -> List<u8>? {
+  (before, after) = (symbols.get(at - 1), symbols.get(at + 1))
+  is_inside = is_letter(before) and is_letter(after)
+  match symbols[at] {
+    :stray(byte) => [byte]
+    :char(c) if is_letter(symbols[at]) => copy "{unicode.lower_char(c)}".bytes
+    :char('\'' | '’') if is_inside => ['\'']
+    :char('\u{ad}') if is_inside => []
+    :char(c) if c is '\u{200c}' | '\u{200d}' and is_inside => copy "{c}".bytes
+    :char(c) if c is '.' | ',' and is_digit(before) and is_digit(after) => copy "{c}".bytes
+    :char(_) => none
+  }
+}
+
+fn ends_sentence(symbols: [Symbol], at: Int) -> Bool {
+  match symbols[at] {
+    :char('\n') => symbols[..at].last_where(symbol => symbol is not :char(' ' | '\t' | '\r'))
+      is some(:char('\n'))
+    :char('…' | '\u{2029}') => true
+    :char(c) => terminals.chunks(2).any(range => range[0] <= Int(c) <= range[1])
+    :stray(_) => false
+  }
+}
+
+// Returns the words of each sentence that has any.
+pub fn sentences(text: [u8]) -> List<List<List<u8>>> {
+  symbols = symbols_of(text)
+  var found = List<List<List<u8>>>(), sentence = List<List<u8>>(), word = List<u8>()
+  for at in 0..=symbols.size {
+    if at < symbols.size and spelling(symbols, at) is some(bytes) {
+      word.extend(bytes)
+      continue
+    }
+
+    if not word.is_empty() { sentence.push(word.take()) }
+    is_end = at == symbols.size or ends_sentence(symbols, at)
+    if is_end and not sentence.is_empty() { found.push(sentence.take()) }
+  }
+
+  found
+}

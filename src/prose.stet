@@ -1,0 +1,164 @@
+// What a word is, and where a sentence ends.
+//
+// `clean` settles both, and writes the answer in a form that needs no context to read: each word
+// in lower case, with only `gap` and `stop` bytes between the words.
+import masks
+import unicode
+
+// Every byte of a word is greater than both of these.
+pub const gap: u8 = ' '
+pub const stop: u8 = '\n'
+
+// `clean` looks at this many bytes at once.
+const block_size = 32
+
+// These may be on a line that counts as blank.
+const spaces = ascii_set(" \t\r")
+
+// The first and last code point of each range of characters that end a sentence.
+const terminals: List<Int> =
+  unicode.property_ranges("Sentence_Terminal") else panic("Unicode defines this property")
+
+// What a character does, before its neighbors are taken into account.
+type Role =
+  | letter(lower: Char)      // It's part of a word, as digits and accents are too.
+  | joiner(spelling: Char?)  // It's part of a word only if it stands between two letters.
+  | separator
+  | terminal
+
+// Looking a role up is much faster than working it out. This covers Latin, Greek, Cyrillic, Hebrew,
+// Arabic, the scripts of India and common punctuation.
+const common_roles: List<Role> =
+  List.filled_by(0x2100, code => find_role(Char.of(u32(code)) else panic("not a surrogate")))
+
+fn find_role(c: Char) -> Role {
+  match c {
+    '\'' | '’' => return :joiner('\'')
+    '\u{200c}' | '\u{200d}' => return :joiner(c)  // These are part of Persian and Indic spelling.
+    '\u{ad}' => return :joiner(none)  // A soft hyphen only marks where a line may break.
+    '…' | '\u{2029}' => return :terminal
+    else => {}
+  }
+
+  if unicode.is_default_ignorable(c) { return :separator }
+
+  match unicode.category(c) {
+    :uppercase_letter | :lowercase_letter | :titlecase_letter | :modifier_letter | :other_letter
+      | :nonspacing_mark | :spacing_mark | :enclosing_mark | :decimal_number | :letter_number
+      | :other_number => :letter(unicode.lower_char(c))
+    else => {
+      is_terminal = terminals.chunks(2).any(range => range[0] <= Int(c) <= range[1])
+      if is_terminal { :terminal } else { :separator }
+    }
+  }
+}
+
+inline fn role_of(c: Char) -> Role {
+  if Int(c) < common_roles.size { common_roles[Int(c)] } else { find_role(c) }
+}
+
+// Returns the words of `text`, with a `gap` or a `stop` for each character that's outside them.
+pub simd fn clean(text: [u8]) -> List<u8> {
+  // Lower case takes at most three bytes for two, and a whole block is written at a time.
+  var out = List<u8>.filled(text.size + text.size / 2 + block_size, 0)
+  var at: Size = 0, size: Size = 0
+  while at < text.size {
+    if text[at] < 0x80 and at + block_size < text.size {
+      done = clean_block(text[at..at + block_size + 1], edit out[size..size + block_size])
+      at += done
+      size += done
+      if done == block_size { continue }
+    }
+
+    (taken, written) = clean_char(text, at, edit out, size)
+    at += taken
+    size += written
+  }
+
+  out.truncate(size)
+  out
+}
+
+// Cleans a block as if it were ASCII in which no byte depends on its neighbors. Returns the number
+// of bytes at its start for which that's so. `bytes` has one more byte, to look ahead to.
+inline fn clean_block(bytes: [u8], edit out: [u8]) -> Size {
+  require bytes.size == block_size + 1, out.size == block_size
+
+  var cleaned = [gap; block_size]
+  for k in 0..block_size {
+    byte = bytes[k]
+    lower = byte | 0x20  // This leaves a digit as it is.
+    is_letter = (lower -% 'a' < 26) | (byte -% '0' < 10)
+    is_terminal = (byte == '.') | (byte == '!') | (byte == '?')
+    cleaned[k] = if is_letter { lower } else if is_terminal { stop } else { gap }
+  }
+
+  needs_context = masks.bitmask_x32(k => {
+    byte = bytes[k]
+    may_be_in_number = ((byte == '.') | (byte == ',')) & (bytes[k + 1] -% '0' < 10)
+    (byte >= 0x80) | (byte == '\'') | (byte == '\n') | may_be_in_number
+  })
+
+  out.copy_from(cleaned)
+  needs_context.trailing_zeros()
+}
+
+// Cleans the character at `text[at]` into `out[size..]`. Returns how many bytes it read and wrote.
+inline fn clean_char(text: [u8], at: Size, edit out: [u8], size: Size) -> (Size, Size) {
+  // A byte that isn't UTF-8 is most likely a letter in an older encoding, so it stays in its word.
+  (c, width) = text.decode_char(at) else return (1, put_byte(edit out, size, text[at]))
+
+  written = match role_of(c) {
+    :letter(lower) => put_char(edit out, size, lower)
+    :joiner(spelling)
+      if size > 0 and out[size - 1] > gap and is_letter_at(text, at + width) => if spelling
+          is some(kept) {
+            put_char(edit out, size, kept)
+          } else {
+            0
+          }
+    _ if is_inside_number(text, at) => put_byte(edit out, size, text[at])
+    _ if starts_blank_line(text, at) => put_byte(edit out, size, stop)
+    :terminal => put_byte(edit out, size, stop)
+    :joiner(_) | :separator => put_byte(edit out, size, gap)
+  }
+
+  (width, written)
+}
+
+fn is_letter_at(text: [u8], at: Size) -> Bool {
+  (c, _) = text.decode_char(at) else return at < text.size
+  role_of(c) is :letter(_)
+}
+
+// Whether this is a period or a comma between two digits, as in 3.14 or 1,000.
+fn is_inside_number(text: [u8], at: Size) -> Bool {
+  may_continue_number(text, at) and text.get(at + 1) is some(next) and next.is_digit()
+}
+
+fn may_continue_number(text: [u8], at: Size) -> Bool {
+  text[at] is '.' | ',' and at > 0 and text[at - 1].is_digit()
+}
+
+fn starts_blank_line(text: [u8], at: Size) -> Bool {
+  text[at] == '\n' and text.get(text.skip(at + 1, spaces)) == '\n'
+}
+
+inline fn put_byte(edit out: [u8], at: Size, byte: u8) -> Size {
+  out[at] = byte
+  1
+}
+
+// Writes a character as UTF-8, and returns its size.
+inline fn put_char(edit out: [u8], at: Size, c: Char) -> Size {
+  code = Int(c)
+  size = c.utf8_size()
+  if size == 1 { return put_byte(edit out, at, u8(code)) }
+
+  out[at] = u8.wrap(0xf00 >> size) | u8(code >> (6 * (size - 1)))
+  for k in 1..size {
+    out[at + k] = 0x80 | u8((code >> (6 * (size - 1 - k))) & 0x3f)
+  }
+
+  size
+}

@@ -1,0 +1,35 @@
+// Texts for tests to draw.
+
+// There are few pieces, so that phrases repeat. They have every kind of character that `prose`
+// tells apart, and words on both sides of the 16 bytes that fit in a short word.
+pub table Piece | bytes: [u8] {
+  a             | "a ".bytes
+  b             | "B ".bytes
+  run           | "a b a b a b a b a b a b a b a b a ".bytes
+  letter        | "a".bytes
+  sixteen       | "abcdefghijklmnop".bytes
+  digit         | "1".bytes
+  space         | " ".bytes
+  tab           | "\t".bytes
+  line          | "\n".bytes
+  windows_line  | "\r\n".bytes
+  period        | ".".bytes
+  comma         | ",".bytes
+  question      | "?".bytes
+  apostrophe    | "'".bytes
+  curly         | "’".bytes
+  soft_hyphen   | "\u{ad}".bytes
+  non_joiner    | "\u{200c}".bytes
+  dash          | "—".bytes
+  full_stop     | "。".bytes
+  accented      | "É".bytes
+  grows         | "Ⱥ".bytes
+  shrinks       | "\u{212a}".bytes
+  four_bytes    | "𐐀".bytes
+  emoji         | "😀".bytes
+  nul           | [0]
+  lead_byte     | [0xe2]
+  trailing_byte | [0x80]
+}
+
+pub fn text_of(pieces: [Piece]) -> List<u8> { pieces.flat_map(piece => copy piece.bytes) }
