@@ -75,3 +75,13 @@ pub fn sentences(text: [u8]) -> List<List<List<u8>>> {
 
   found
 }
+
+// Returns each run of `length` words that's inside a sentence, with spaces between its words.
+pub fn phrases(text: [u8], length: Int) -> List<List<u8>> {
+  var found = List<List<u8>>()
+  for words in sentences(text) {
+    for end in length..=words.size { found.push(words[end - length..end].join(" ")) }
+  }
+
+  found
+}

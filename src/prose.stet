@@ -14,6 +14,7 @@ const block_size = 32
 
 // These may be on a line that counts as blank.
 const spaces = ascii_set(" \t\r")
+const blanks = ascii_set(" \t\r\n")
 
 // The first and last code point of each range of characters that end a sentence.
 const terminals: List<Int> =
@@ -77,6 +78,32 @@ pub simd fn clean(text: [u8]) -> List<u8> {
 
   out.truncate(size)
   out
+}
+
+// Whether the text on each side of `at` can be cleaned by itself, whatever comes before and after
+// `text`. That's so in front of a character that can't be in a word or in the middle of a blank
+// line.
+pub fn can_cut(text: [u8], at: Size) -> Bool {
+  require 0 < at < text.size
+
+  (c, _) = text.decode_char(at) else return false
+  role_of(c) is :separator | :terminal
+    and not may_continue_number(text, at)
+    and not (blanks.has(text[at - 1]) and blanks.has(text[at]))
+}
+
+// Appends `more`, leaving out blanks that change no word or sentence. A run of blanks has no place
+// to cut, so it would otherwise be held whole.
+pub fn append_text(edit text: List<u8>, more: [u8]) {
+  for byte in more {
+    is_needless = if byte == '\n' {
+      text.ends_with("\n\n")
+    } else {
+      spaces.has(byte) and text.last() is some(last) and blanks.has(last)
+    }
+
+    if not is_needless { text.push(byte) }
+  }
 }
 
 // Cleans a block as if it were ASCII in which no byte depends on its neighbors. Returns the number

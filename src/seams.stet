@@ -1,0 +1,109 @@
+// Repairs the words and phrases that are cut at the edges of chunks.
+//
+// A thread counts the *middle* of its chunk, which runs from the first place where the text can
+// safely be cut to the last. It hands on the raw bytes on either side, and an *outline* of the
+// middle, which is its first and last few words with a stop between them. Joining all of these in
+// order gives the *seam*: a short text whose phrases are exactly those that no middle had.
+import ./prose { gap, stop }
+
+pub const longest_phrase = 5
+
+// The number of words in a phrase.
+pub type Length = Int where 1 <= it <= longest_phrase
+
+// A cleaned word, or nothing for the end of a sentence.
+type Token = List<u8>
+
+// What the seam needs from a chunk.
+pub type Edges = uncut(bytes: List<u8>) | cut(head: List<u8>, outline: List<Token>, tail: List<u8>)
+
+// Returns a chunk's cleaned middle, and its edges for counting phrases of this length.
+pub fn split(chunk: [u8], length: Length) -> (List<u8>, Edges) {
+  var first: Size = 1
+  while first < chunk.size and not prose.can_cut(chunk, first) { first += 1 }
+  if first >= chunk.size { return ([], :uncut(chunk)) }
+
+  var last: Size = chunk.size - 1
+  while not prose.can_cut(chunk, last) { last -= 1 }
+
+  middle = prose.clean(chunk[first..last])
+  edges = Edges.cut(chunk[..first], outline_of(middle, length), chunk[last..])
+  (middle, edges)
+}
+
+// A phrase that's partly outside the middle has fewer than `length` of its tokens, so that many are
+// kept at each end. A middle that's too short to hold a phrase is kept whole, since one may span
+// it.
+fn outline_of(middle: [u8], length: Length) -> List<Token> {
+  opening = first_tokens(middle, length)
+  if opening.size < length { return opening }
+  opening[..length - 1] + [Token()] + last_tokens(middle, length - 1)
+}
+
+fn first_tokens(cleaned: [u8], limit: Size) -> List<Token> {
+  var tokens = List<Token>(), at = 0
+  while at < cleaned.size and tokens.size < limit {
+    size = cleaned[at..].find_where(byte => byte <= gap) else (cleaned.size - at)
+    if cleaned[at] != gap { tokens.push(cleaned[at..at + size]) }
+    at += max(size, 1)
+  }
+
+  tokens
+}
+
+fn last_tokens(cleaned: [u8], limit: Size) -> List<Token> {
+  var tokens = List<Token>(), end = cleaned.size
+  while end > 0 and tokens.size < limit {
+    start = if cleaned[..end].find_last_where(byte => byte <= gap) is some(at) { at + 1 } else { 0 }
+    if cleaned[end - 1] != gap { tokens.push(cleaned[start..end]) }
+    end = min(start, end - 1)
+  }
+
+  tokens.reverse()
+  tokens
+}
+
+pub type Seam {
+  length: Length,
+  tokens: List<Token> = [],
+  loose: List<u8> = [],  // The raw bytes since the last cut.
+}
+
+pub fn Seam.new(length: Length) -> Seam { Seam { length } }
+
+// Adds the next chunk's edges.
+pub fn Seam.add(edit self, edges: Edges) {
+  match edges {
+    :uncut(bytes) => prose.append_text(edit @loose, bytes)
+    :cut(head, outline, tail) => {
+      prose.append_text(edit @loose, head)
+      @repair()
+      @tokens.extend(outline)
+      @loose.extend(tail)
+    }
+  }
+}
+
+// The end of a file ends its last word and sentence.
+pub fn Seam.end_file(edit self) {
+  @repair()
+  @tokens.push([])
+}
+
+fn Seam.repair(edit self) {
+  cleaned = prose.clean(@loose.take())
+  @tokens.append(first_tokens(cleaned, cleaned.size))
+}
+
+// Returns a cleaned text with the phrases that have been repaired since the last call. The last few
+// tokens stay, since they may begin a phrase that the next chunk ends.
+pub fn Seam.drain(edit self) -> List<u8> {
+  var cleaned = List<u8>()
+  for token in @tokens {
+    cleaned.extend(token)
+    cleaned.push(if token.is_empty() { stop } else { gap })
+  }
+
+  @tokens = @tokens.last_items(@length - 1)
+  cleaned
+}

@@ -1,0 +1,76 @@
+import ./plain
+import ./samples { Piece, text_of }
+
+type ChunkSize = Int where 1 <= it <= 60
+
+fn phrases_in(cleaned: [u8], length: Length) -> List<List<u8>> {
+  var found = List<List<u8>>()
+  for sentence in cleaned.split(stop) {
+    words = sentence.split(gap).filter(word => word.size > 0)
+    for end in length..=words.size { found.push(words[end - length..end].join(" ")) }
+  }
+
+  found
+}
+
+// Returns the phrases of the chunks' middles and of their seam, sorted.
+fn stitched(chunks: [[u8]], length: Length, drains_often: Bool) -> List<List<u8>> {
+  var seam = Seam.new(length), found = List<List<u8>>()
+  for chunk in chunks {
+    (middle, edges) = split(chunk, length)
+    found.append(phrases_in(middle, length))
+    seam.add(edges)
+    if drains_often { found.append(phrases_in(seam.drain(), length)) }
+  }
+
+  seam.end_file()
+  found.append(phrases_in(seam.drain(), length))
+  found.sorted()
+}
+
+test "chunks of any size have the plain version's phrases" (
+  pieces: List<Piece>,
+  size: ChunkSize,
+  length: Length,
+  drains_often: Bool,
+) {
+  text = text_of(pieces)
+  expect stitched(text.chunks(size).list(), length, drains_often)
+    == plain.phrases(text, length).sorted()
+}
+
+test "any three pieces can be cut at any byte" {
+  for a in Piece.all {
+    for b in Piece.all {
+      for c in Piece.all.filter(piece => piece.bytes.size <= 4) {
+        text = concat(["x 1", a.bytes.last_items(4), b.bytes.last_items(4), c.bytes, "2 y"])
+        expected = plain.phrases(text, 2).sorted()
+        for at in 3..text.size - 2 {
+          expect stitched([text[..at], text[at..]], 2, drains_often: false) == expected
+        }
+      }
+    }
+  }
+}
+
+test "a sentence can be cut at any two bytes" {
+  text = "Un, deux — trois l’été 3.5 six\nsept huit neuf\n \nDix et onze".bytes
+  length = each(1..=longest_phrase)
+  expected = plain.phrases(text, length).sorted()
+  for second in 0..=text.size {
+    for first in 0..=second {
+      chunks = [text[..first], text[first..second], text[second..]]
+      expect stitched(chunks, length, drains_often: true) == expected
+    }
+  }
+}
+
+test "the seam stays small, even with no sentences, no spaces or no words" {
+  chunk = each("word ", "a,", "字，", "\n", " ", " \r\n", "\u{0}", ".").repeat(100)
+  var seam = Seam.new(5)
+  for _ in 0..50 {
+    seam.add(split(chunk, 5).1)
+    expect seam.drain().size < 100
+    expect seam.loose.size < 10
+  }
+}
