@@ -1,4 +1,5 @@
-// Texts for tests to draw.
+// Texts for tests to draw, and a way to read what `prose` makes of them.
+import ./prose { gap, stop }
 
 // There are few pieces, so that phrases repeat. They have every kind of character that `prose`
 // tells apart, and words on both sides of the 16 bytes that fit in a short word.
@@ -33,3 +34,13 @@ pub table Piece | bytes: [u8] {
 }
 
 pub fn text_of(pieces: [Piece]) -> List<u8> { pieces.flat_map(piece => copy piece.bytes) }
+
+pub fn phrases_in(cleaned: [u8], length: Int) -> List<List<u8>> {
+  var found = List<List<u8>>()
+  for sentence in cleaned.split(stop) {
+    words = sentence.split(gap).filter(word => word.size > 0)
+    for end in length..=words.size { found.push(words[end - length..end].join(" ")) }
+  }
+
+  found
+}

@@ -1,17 +1,7 @@
 import ./plain
-import ./samples { Piece, text_of }
+import ./samples { Piece, phrases_in, text_of }
 
 type ChunkSize = Int where 1 <= it <= 60
-
-fn phrases_in(cleaned: [u8], length: Length) -> List<List<u8>> {
-  var found = List<List<u8>>()
-  for sentence in cleaned.split(stop) {
-    words = sentence.split(gap).filter(word => word.size > 0)
-    for end in length..=words.size { found.push(words[end - length..end].join(" ")) }
-  }
-
-  found
-}
 
 // Returns the phrases of the chunks' middles and of their seam, sorted.
 fn stitched(chunks: [[u8]], length: Length, drains_often: Bool) -> List<List<u8>> {

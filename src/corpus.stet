@@ -1,0 +1,86 @@
+// Reads the input files in byte ranges, on all cores.
+import cores
+import io
+import system
+import ./seams { Length, Seam }
+
+// Threads wait for each other at the end of a round, so each needs enough ranges to even out.
+const ranges_per_core = 16
+
+pub type ChunkSize = Int where it >= 1
+
+// A file as it was when the program started. It's read several times, and mustn't change between.
+type Source { path: Path, stat: system.Stat }
+
+pub type Corpus { sources: List<Source>, chunk_size: ChunkSize }
+
+type Range { source: Size, start: Size, end: Size }
+
+// Fails with `not_file` for anything that can't be read again at any offset, such as a pipe.
+pub fn Corpus.open(paths: [Path], chunk_size: ChunkSize) -> Corpus {
+  Corpus { sources: paths.map(path => open_source(path)), chunk_size }
+}
+
+fn open_source(path: Path) -> Source {
+  file = io.open(path)
+  stat = file.stat()
+  if stat.kind is :folder { fail file.error(:is_folder) }
+  if stat.kind is not :file { fail file.error(:not_file) }
+
+  // A file that's still growing, or one in /proc, has more in it than its size says.
+  if file.read_exact(stat.size, 1) is not none { fail file.error(:changed) }
+  Source { path, stat }
+}
+
+// Makes one pass over the files. `work` is given cleaned texts, on any core, and each phrase of
+// `length` words is in exactly one of them. `collect` is given its results a round at a time.
+pub fn Corpus.pass<R: Copy + Owned>(
+  self,
+  length: Length,
+  work: concurrent fn([u8]) -> R,
+  collect: fn([R]),
+) {
+  var seam = Seam.new(length), next = @range_at(0, 0)
+  while next is not none {
+    var round = List<Range>()
+    while round.size < ranges_per_core * cores.count() and next is some(range) {
+      round.push(range)
+      next = if @ends_file(range) {
+        @range_at(range.source + 1, 0)
+      } else {
+        @range_at(range.source, range.end)
+      }
+    }
+
+    done = cores.map(round, range => {
+      (middle, edges) = seams.split(@read(range), length)
+      (work(middle), edges)
+    })
+
+    var results = List<R>()
+    for i, (result, edges) in take done {
+      results.push(result)
+      seam.add(edges)
+      if @ends_file(round[i]) { seam.end_file() }
+    }
+
+    results.push(work(seam.drain()))
+    collect(results)
+  }
+}
+
+fn Corpus.range_at(self, source: Size, start: Size) -> Range? {
+  size = (try @sources.get(source)).stat.size
+  Range { source, start, end: start + min(@chunk_size, size - start) }
+}
+
+fn Corpus.ends_file(self, range: Range) -> Bool { range.end == @sources[range.source].stat.size }
+
+// Each read opens its file, so that any number of files can be counted.
+fn Corpus.read(self, range: Range) -> List<u8> {
+  source = @sources[range.source]
+  file = io.open(source.path)
+  bytes = file.read_exact(range.start, range.end - range.start) else fail file.error(:changed)
+  if file.stat() != source.stat { fail file.error(:changed) }
+  bytes
+}

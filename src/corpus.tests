@@ -1,0 +1,50 @@
+import system { FakeDisk }
+import ./plain
+import ./samples { Piece, phrases_in, text_of }
+
+with Fs, Disk, FileInfo, FileControl = FakeDisk.new()
+
+type SmallChunk = Int where 1 <= it <= 60
+
+fn phrases_of(corpus: Corpus, length: Length) -> List<List<u8>> {
+  var found = List<List<u8>>()
+  corpus.pass(
+    length,
+    cleaned => phrases_in(cleaned, length),
+    results => { found.append(results.flatten()) },
+  )
+
+  found.sorted()
+}
+
+test "a pass has each file's phrases, and none from one file into the next" (
+  first: List<Piece>,
+  second: List<Piece>,
+  chunk_size: SmallChunk,
+  length: Length,
+) {
+  Fs.files["first"] = text_of(first)
+  Fs.files["empty"] = []
+  Fs.files["second"] = text_of(second)
+  expected = plain.phrases(text_of(first), length) + plain.phrases(text_of(second), length)
+  expect phrases_of(Corpus.open(["first", "empty", "second"], chunk_size), length)
+    == expected.sorted()
+}
+
+test "a chunk can be of any size" {
+  Fs.files["in"] = copy "a b".bytes
+  expect phrases_of(Corpus.open(["in"], Int.max_value()), 2) == ["a b".bytes]
+}
+
+test "a file that changes between passes is refused" {
+  io.save("in", "a b c")
+  corpus = Corpus.open(["in"], 2)
+  io.save("in", each("a b", "a b d", "a b c d"))
+  expect phrases_of(corpus, 1) fails io.Error { reason: :changed, .. }
+}
+
+test "what isn't a file is refused" {
+  io.make_folders("folder")
+  expect Corpus.open(["folder"], 1) fails io.Error { reason: :is_folder, .. }
+  expect Corpus.open(["missing"], 1) fails io.Error { reason: :missing, .. }
+}
