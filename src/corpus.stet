@@ -38,7 +38,7 @@ pub fn Corpus.pass<R: Copy + Owned>(
   self,
   length: Length,
   work: concurrent fn([u8]) -> R,
-  collect: fn([R]),
+  collect: fn(take List<R>),
 ) {
   var seam = Seam.new(length), next = @range_at(0, 0)
   while next is not none {

@@ -1,49 +1,39 @@
-// program [FILE]
+// phrases [OPTIONS] FILE...
 //
-// Reads the named file, or standard input if there's none, passes the bytes to the prose module,
-// and writes the result to standard output.
+// Exits with 1 if the files can't be counted, and with 2 if the command line is wrong.
 import cli
+import cores
 import io
-import system
-import ./prose
+import ./corpus { ChunkSize, Corpus }
+import ./counting { Minimum }
 
-// Reads a file, and writes the result.
-data Options { file: cli.File? }
+type Files = List<cli.File> where it.size > 0
+type Threads = Int where it >= 1
 
-Options is cli.Cli { file as "FILE" }
-
-// The ways that a run can fail. Each one holds the message for the user.
-type Failure = read_failed(Text) | write_failed(Text)
-
-// This keeps the whole input in memory. If it may be large, use the reader's `each_line` instead.
-fn read_input(file: cli.File?) -> List<u8> {
-  reader = if file is some(named) { io.reader(named.path()) } else { io.stdin() }
-  reader.read_all()
+// Lists the most common words and short phrases in text files, with their counts.
+data Options {
+  minimum: Minimum = 5,               // list a phrase if it occurs at least N times
+  threads: Threads?,                  // use at most N threads, instead of one for each core
+  chunk_size: ChunkSize = 256 << 10,  // cut the files into ranges of this size
+  files: Files,
 }
 
-// If you add commands that change saved data, have them all save through one function, and check
-// your rules about that data there (`stet doc PROVE-MORE.change`).
+Options is cli.Cli {
+  minimum as "-m --min N"
+  threads as "-j --threads N"
+  chunk_size as "--chunk-size BYTES"
+  files as "FILE"
+}
+
 fn run(options: Options) {
-  input = read_input(options.file) catch e { fail Failure.read_failed("{e}") }
-  output = prose.clean(input)
-  io.with_stdout(printer => printer(output)) catch e {
-    fail Failure.write_failed("the output is incomplete: {e.text()}")
-  }
-}
-
-// Prints the message on standard error, with any control characters escaped, and returns the code.
-fn report_error(exit_code: u8, message: Str) -> u8 {
-  io.report(exit_code, "program: {system.unquoted_line(message)}")
+  if options.threads is some(threads) { cores.at_most(threads) }
+  corpus = Corpus.open(options.files.map(file => file.path()), options.chunk_size)
+  listing = counting.count(corpus, options.minimum, seed: Random.bytes(8).load_le64(0))
+  io.with_stdout(write => listing.write_ranked(write))
 }
 
 fn main() -> u8 {
-  options = cli.read<Options>("program") catch e { return cli.report(e) }
-  run(options) catch failure {
-    return match failure {
-      :read_failed(message) => report_error(2, message)
-      :write_failed(message) => report_error(3, message)
-    }
-  }
-
+  options = cli.read<Options>("phrases") catch e { return cli.report(e) }
+  run(options) catch e { return io.report(1, "phrases: {e}") }
   0
 }

@@ -85,3 +85,19 @@ pub fn phrases(text: [u8], length: Int) -> List<List<u8>> {
 
   found
 }
+
+// Counts every phrase in one pass, and returns what the program should print.
+pub fn report(files: [List<u8>], minimum: Int, max_words: Int) -> List<u8> {
+  var counts = Map<List<u8>, Int>()
+  for text in files {
+    for length in 1..=max_words {
+      for phrase in phrases(text, length) { counts.increment(phrase) }
+    }
+  }
+
+  counts
+    .map((phrase, count) => (-count, phrase))
+    .sorted()
+    .filter(((negated, _)) => -negated >= minimum)
+    .flat_map(((negated, phrase)) => concat(["{-negated}\t", phrase, "\n"]))
+}

@@ -104,6 +104,6 @@ pub fn Seam.drain(edit self) -> List<u8> {
     cleaned.push(if token.is_empty() { stop } else { gap })
   }
 
-  @tokens = @tokens.last_items(@length - 1)
+  @tokens = copy @tokens.last_items(@length - 1)
   cleaned
 }

@@ -18,12 +18,12 @@ expect_text() {
   grep -qF -- "$2" "$1" || { echo "expected '$2' in $1, but got: $(cat "$1")"; exit 1; }
 }
 
-printf 'A.B.' > in
-printf 'a\nb\n' > expected
-expect_exit 0 "$PROGRAM" in
+printf 'B a. A b c.' > in
+printf '2\ta\n2\tb\n' > expected
+expect_exit 0 "$PROGRAM" --min 2 in
 diff expected out
 
-expect_exit 2 "$PROGRAM" missing
+expect_exit 1 "$PROGRAM" missing
 expect_text err 'no such file or folder'
 
 expect_exit 0 "$PROGRAM" --help
