@@ -112,3 +112,40 @@ pub fn Tally.frequent<K: Copy>(take self, minimum: Int) -> List<(K, Int)> {
 
   kept.flatten()
 }
+
+// Gives each key a number. It never changes, so all threads can read it at once.
+pub type Index<K> { shards: List<Table<K>>, seed: u64 }
+
+// The keys have to be different from each other, and no number may be 0.
+pub fn Index.of<K: Hashed + Equal + Copy + Owned>(entries: [(K, u32)], seed: u64) -> Index<K> {
+  var by_shard = List.filled_by(shard_count, _ => List<Size>())
+  for i, (key, _) in entries { by_shard[shard_of(key.hash(seed))].push(i) }
+
+  shards = parallel.map(by_shard, own => {
+    // Many lookups find nothing, and those are only quick if at least half of the slots are empty.
+    var table = empty_table<K>(2 << own.size.bit_width())
+    for i in own {
+      (key, number) = entries[i]
+      table.slots[table.find(key, key.hash(seed))] = Slot { key, value: Int(number) }
+    }
+
+    table.used = own.size
+    table
+  })
+
+  Index { shards, seed }
+}
+
+// Returns each key's number, or 0 if it has none.
+pub fn Index.numbers_of<K: Hashed + Equal>(self, keys: [K]) -> List<u32> {
+  hashes = keys.map(key => key.hash(@seed))
+  List.filled_by(keys.size, i => {
+    if hashes.get(i + prefetch_distance) is some(later) {
+      ahead = @shards[shard_of(later)]
+      ahead.slots.prefetch(ahead.home(later))
+    }
+
+    table = @shards[shard_of(hashes[i])]
+    u32(table.slots[table.find(keys[i], hashes[i])].value)
+  })
+}

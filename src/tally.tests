@@ -32,3 +32,14 @@ test "no count is lost as the tables grow" {
   expect counts.size() == keys.size
   expect counts.frequent(2).sorted() == List.filled_by(5000, i => (keys[i], 2 + Int(i < 100)))
 }
+
+test "an index has the numbers that it was given, and no others" (
+  known: List<TestKey>,
+  others: List<TestKey>,
+  seed: u64,
+) {
+  keys = Set.of(known).keys()
+  index = Index.of(List.filled_by(keys.size, i => (keys[i], u32(i + 1))), seed)
+  asked = others + known + [TestKey.filler()]
+  expect index.numbers_of(asked) == asked.map(key => u32((keys.find(key) else -1) + 1))
+}
