@@ -1,12 +1,41 @@
-// Finds the words that reach the minimum.
+// Finds the phrases that reach the minimum, with one pass over the files for each length.
+//
+// A phrase can't be more frequent than any part of it. So each pass only tallies the phrases whose
+// parts were found to be frequent by the pass before.
 import ./corpus { Corpus }
-import ./listing { Listing }
-import ./tally { Tally }
+import ./listing { Id, Listing, no_id }
+import ./pairs { Pair }
+import ./seams { Length }
+import ./tally { Index, Outbox, Tally }
 import ./words { LongWord, ShortWord, no_word }
 
 pub type Minimum = Int where it >= 1
 
-pub fn count(corpus: Corpus, minimum: Minimum, seed: u64) -> Listing {
+// The ids of the frequent phrases that have been found so far.
+type Known {
+  short_words: Index<ShortWord>,
+  long_words: Index<LongWord>,
+  phrases: List<Index<Pair>> = [],  // One for each length from 2 up.
+}
+
+pub fn count(corpus: Corpus, minimum: Minimum, max_words: Length, seed: u64) -> Listing {
+  var listing = Listing.of_words(frequent_words(corpus, minimum, seed))
+  if max_words == 1 { return listing }
+
+  var known = Known.of_words(listing.spellings, seed)
+  for length in 2..=max_words {
+    frequent = tally_phrases(corpus, known, seed).frequent(minimum)
+    if frequent.is_empty() { break }
+
+    numbered =
+      frequent.map(((pair, times)) => (pair, listing.add(pair.front(), pair.back(), times)))
+    if length < max_words { known.phrases.push(Index.of(numbered, seed)) }
+  }
+
+  listing
+}
+
+fn frequent_words(corpus: Corpus, minimum: Minimum, seed: u64) -> List<(List<u8>, Int)> {
   var short = Tally<ShortWord>.new(seed), long = Tally<LongWord>.new(seed)
   corpus.pass(
     1,
@@ -16,7 +45,7 @@ pub fn count(corpus: Corpus, minimum: Minimum, seed: u64) -> Listing {
       (tally.deal(tokens.short, seed), tally.deal(tokens.long, seed))
     },
     (take outboxes) => {
-      var short_boxes = List<tally.Outbox<ShortWord>>(), long_boxes = List<tally.Outbox<LongWord>>()
+      var short_boxes = List<Outbox<ShortWord>>(), long_boxes = List<Outbox<LongWord>>()
       for (short_box, long_box) in take outboxes {
         short_boxes.push(short_box)
         long_boxes.push(long_box)
@@ -27,8 +56,46 @@ pub fn count(corpus: Corpus, minimum: Minimum, seed: u64) -> Listing {
     },
   )
 
-  Listing.of_words(
-    short.frequent(minimum).map(((word, times)) => (word.spelling(), times))
-      + long.frequent(minimum).map(((word, times)) => (word.spelling, times))
+  short.frequent(minimum).map(((word, times)) => (word.spelling(), times))
+    + long.frequent(minimum).map(((word, times)) => (word.spelling, times))
+}
+
+// Tallies the phrases that are one word longer than the longest known ones.
+fn tally_phrases(corpus: Corpus, known: Known, seed: u64) -> Tally<Pair> {
+  var counts = Tally<Pair>.new(seed)
+  corpus.pass(
+    known.phrases.size + 2,
+    cleaned => tally.deal(known.candidates_in(cleaned), seed),
+    (take outboxes) => counts.add(outboxes),
   )
+
+  counts
+}
+
+// The id of `spellings[i]` is i + 1.
+fn Known.of_words(spellings: [List<u8>], seed: u64) -> Known {
+  var short = List<(ShortWord, Id)>(), long = List<(LongWord, Id)>()
+  for i, spelling in spellings {
+    match ShortWord.of(spelling) {
+      some(word) => short.push((word, Id(i + 1)))
+      none => long.push((LongWord { spelling }, Id(i + 1)))
+    }
+  }
+
+  Known { short_words: Index.of(short, seed), long_words: Index.of(long, seed) }
+}
+
+// A stop has no id, just as a rare word hasn't, so no candidate crosses the end of a sentence.
+fn Known.candidates_in(self, cleaned: [u8]) -> List<Pair> {
+  tokens = words.tokens_of(cleaned)
+  var ids = @short_words.numbers_of(tokens.short)
+  for i, id in @long_words.numbers_of(tokens.long) { ids[tokens.long_places[i]] = id }
+
+  for index in @phrases {
+    found = pairs.candidates(ids)
+    ids.fill(no_id)
+    for i, id in index.numbers_of(found.pairs) { ids[found.places[i]] = id }
+  }
+
+  pairs.candidates(ids).pairs
 }

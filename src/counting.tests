@@ -12,6 +12,7 @@ test "the list is the plain version's" (
   second: List<Piece>,
   chunk_size: SmallChunk,
   minimum: SmallMinimum,
+  max_words: Length,
   seed: u64,
 ) {
   // Part of the text is repeated, so that its phrases can reach a minimum.
@@ -20,7 +21,19 @@ test "the list is the plain version's" (
   Fs.files["second"] = files[1]
 
   var printed = List<u8>()
-  count(Corpus.open(["first", "second"], chunk_size), minimum, seed)
+  count(Corpus.open(["first", "second"], chunk_size), minimum, max_words, seed)
     .write_ranked(text => printed.extend(text))
-  expect printed == plain.report(files, minimum, 1)
+  expect printed == plain.report(files, minimum, max_words)
+}
+
+test "a phrase isn't tallied unless both of its shorter parts are frequent" {
+  Fs.files["in"] = copy "a b c. a b c. a b rare. other b c. c a b. b a. d".bytes
+  corpus = Corpus.open(["in"], each(1, 100))
+  var known = Known.of_words(["a", "b", "c"].map(word => copy word.bytes), seed: 0)
+
+  // These are "a b", "b c", "c a" and "b a".
+  expect tally_phrases(corpus, known, seed: 0).size() == 4
+
+  known.phrases.push(Index.of([(Pair(1, 2), 4), (Pair(2, 3), 5)], seed: 0))
+  expect tally_phrases(corpus, known, seed: 0).frequent(1) == [(Pair(4, 5), 2)]
 }

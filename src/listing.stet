@@ -10,7 +10,7 @@ pub const no_id: Id = 0
 // `words` has the ids of the phrase's words, and then `no_id`.
 data Row { count: Int, words: [Id; longest_phrase] }
 
-pub type Listing { spellings: List<List<u8>>, rows: List<Row> }
+pub type Listing { pub readonly spellings: List<List<u8>>, rows: List<Row> }
 
 pub type TooManyPhrases {}
 
@@ -30,6 +30,16 @@ pub fn Listing.of_words(take words: List<(List<u8>, Int)>) -> Listing {
   }
 
   listing
+}
+
+// Adds the phrase that begins with the phrase `front` and ends with the phrase `back`, each of
+// which is one word shorter than it. Returns its id.
+pub fn Listing.add(edit self, front: Id, back: Id, count: Int) -> Id {
+  var words = @rows[front - 1].words
+  words[1..].copy_from(@rows[back - 1].words[..longest_phrase - 1])
+  id = @next_id()
+  @rows.push(Row { count, words })
+  id
 }
 
 fn Listing.next_id(self) -> Id { Id.of(@rows.size + 1) else fail TooManyPhrases {} }

@@ -6,6 +6,7 @@ import cores
 import io
 import ./corpus { ChunkSize, Corpus }
 import ./counting { Minimum }
+import ./seams { Length }
 
 type Files = List<cli.File> where it.size > 0
 type Threads = Int where it >= 1
@@ -13,6 +14,7 @@ type Threads = Int where it >= 1
 // Lists the most common words and short phrases in text files, with their counts.
 data Options {
   minimum: Minimum = 5,               // list a phrase if it occurs at least N times
+  max_words: Length = 5,              // count phrases of up to N words
   threads: Threads?,                  // use at most N threads, instead of one for each core
   chunk_size: ChunkSize = 256 << 10,  // cut the files into ranges of this size
   files: Files,
@@ -20,6 +22,7 @@ data Options {
 
 Options is cli.Cli {
   minimum as "-m --min N"
+  max_words as "-n --max-words N"
   threads as "-j --threads N"
   chunk_size as "--chunk-size BYTES"
   files as "FILE"
@@ -28,7 +31,8 @@ Options is cli.Cli {
 fn run(options: Options) {
   if options.threads is some(threads) { cores.at_most(threads) }
   corpus = Corpus.open(options.files.map(file => file.path()), options.chunk_size)
-  listing = counting.count(corpus, options.minimum, seed: Random.bytes(8).load_le64(0))
+  seed = Random.bytes(8).load_le64(0)
+  listing = counting.count(corpus, options.minimum, options.max_words, seed)
   io.with_stdout(write => listing.write_ranked(write))
 }
 

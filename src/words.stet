@@ -17,6 +17,14 @@ pub ShortWord is Hashed {
   fn filler() -> ShortWord { no_word }
 }
 
+pub fn ShortWord.of(spelling: [u8]) -> ShortWord? {
+  if spelling.size > short_size { return none }
+
+  var padded = [u8(0); short_size]
+  padded[..spelling.size].copy_from(spelling)
+  ShortWord { low: padded.load_le64(0), high: padded.load_le64(8) }
+}
+
 pub fn ShortWord.spelling(self) -> List<u8> {
   var bytes = concat([@low.le_bytes(), @high.le_bytes()])
   bytes.truncate(bytes.find_or_end(0))

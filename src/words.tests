@@ -29,6 +29,7 @@ test "a word of any size can start anywhere in a block, and end the text" {
     for size in 1..=2 * block_size + 1 {
       tokens = tokens_of(concat([[stop], " ".repeat(indent), word_of(size)]))
       expect spellings(tokens) == [[], word_of(size)]
+      expect tokens.short[1] == (ShortWord.of(word_of(size)) else no_word)
       expect tokens.long.size == Int(size > short_size)
     }
   }
