@@ -29,6 +29,7 @@ Options is cli.Cli {
 }
 
 fn run(options: Options) {
+  cores.use_huge_pages()
   if options.threads is some(threads) { cores.at_most(threads) }
   corpus = Corpus.open(options.files.map(file => file.path()), options.chunk_size)
   seed = Random.bytes(8).load_le64(0)

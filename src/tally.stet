@@ -10,7 +10,7 @@ const shard_count = 1 << shard_bits
 const initial_slots = 8
 
 // A large table isn't in the cache, so a later key's slot is fetched while this one is handled.
-const prefetch_distance = 16
+const prefetch_distance = 40
 
 pub trait Hashed {
   // The seed is drawn for each run, so that nobody can prepare a text whose keys collide.
