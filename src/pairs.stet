@@ -3,7 +3,7 @@
 // frequent phrases have ids, so a phrase can't even be named unless both of those parts are
 // frequent.
 import ./listing { Id, no_id }
-import ./tally { Hashed, golden, mix }
+import ./tally { Hashed, choose, golden, mix }
 
 pub type Pair { bits: u64 }
 
@@ -20,6 +20,10 @@ pub inline fn Pair.back(self) -> Id { Id(@bits & 0xffff_ffff) }
 pub Pair is Hashed {
   fn hash(self, seed: u64) -> u64 { mix(mix(@bits ^ seed, golden), golden) }
   fn filler() -> Pair { Pair(no_id, no_id) }
+  fn is_same(self, other: Pair) -> Bool { @bits == other.bits }
+  fn set_if(edit self, condition: Bool, other: Pair) {
+    @bits = choose(condition, other.bits, @bits)
+  }
 }
 
 // `pairs[i]` starts at the word whose position is `places[i]`.

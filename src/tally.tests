@@ -4,6 +4,11 @@ data TestKey { bucket: u8, name: u8 }
 TestKey is Hashed {
   fn hash(self, seed: u64) -> u64 { mix(u64(@bucket) ^ seed, golden) }
   fn filler() -> TestKey { TestKey { bucket: 0, name: 0 } }
+  fn is_same(self, other: TestKey) -> Bool { self == other }
+
+  fn set_if(edit self, condition: Bool, other: TestKey) {
+    if condition { self = other }
+  }
 }
 
 TestKey is Ordered

@@ -2,7 +2,7 @@
 import masks
 import xxh
 import ./prose { gap, stop }
-import ./tally { Hashed, golden, mix }
+import ./tally { Hashed, choose, golden, mix }
 
 const short_size = 16
 const block_size = 64
@@ -15,6 +15,12 @@ pub const no_word = ShortWord { low: 0, high: 0 }
 pub ShortWord is Hashed {
   fn hash(self, seed: u64) -> u64 { mix(mix(@low ^ seed, @high ^ seed.rotate_left(32)), golden) }
   fn filler() -> ShortWord { no_word }
+  fn is_same(self, other: ShortWord) -> Bool { ((@low ^ other.low) | (@high ^ other.high)) == 0 }
+
+  fn set_if(edit self, condition: Bool, other: ShortWord) {
+    @low = choose(condition, other.low, @low)
+    @high = choose(condition, other.high, @high)
+  }
 }
 
 pub fn ShortWord.of(spelling: [u8]) -> ShortWord? {
@@ -36,6 +42,11 @@ pub data LongWord { spelling: List<u8> }
 pub LongWord is Hashed {
   fn hash(self, seed: u64) -> u64 { xxh.xxh64(@spelling, seed) }
   fn filler() -> LongWord { LongWord { spelling: [] } }
+  fn is_same(self, other: LongWord) -> Bool { @spelling == other.spelling }
+
+  fn set_if(edit self, condition: Bool, other: LongWord) {
+    if condition { @spelling = other.spelling }
+  }
 }
 
 // `short` has an item for each word and each stop, in order. It's `no_word` for a stop, and also
