@@ -98,6 +98,9 @@ fn Seam.repair(edit self) {
 // Returns a cleaned text with the phrases that have been repaired since the last call. The last few
 // tokens stay, since they may begin a phrase that the next chunk ends.
 pub fn Seam.drain(edit self) -> List<u8> {
+  // These hold no phrase. Returning them anyway would copy a huge word again in every round.
+  if @tokens.size < @length { return [] }
+
   var cleaned = List<u8>()
   for token in @tokens {
     cleaned.extend(token)

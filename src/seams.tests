@@ -64,3 +64,11 @@ test "the seam stays small, even with no sentences, no spaces or no words" {
     expect seam.loose.size < 10
   }
 }
+
+test "a word isn't drained again until another token follows it" {
+  var seam = Seam.new(2)
+  seam.add(split("one two ,", 2).1)
+  expect seam.drain().contains("two")
+  seam.add(split(", , ,", 2).1)
+  expect seam.drain().is_empty()
+}
