@@ -4,6 +4,8 @@
 // safely be cut to the last. It hands on the raw bytes on either side, and an *outline* of the
 // middle, which is its first and last few words with a stop between them. Joining all of these in
 // order gives the *seam*: a short text whose phrases are exactly those that no middle had.
+part laws
+
 import ./prose { gap, stop }
 
 pub const longest_phrase = 5
@@ -35,6 +37,8 @@ pub fn split(chunk: [u8], length: Length) -> (List<u8>, Edges) {
 // kept at each end. A middle that's too short to hold a phrase is kept whole, since one may span
 // it.
 fn outline_of(middle: [u8], length: Length) -> List<Token> {
+  tested claim result == outline(first_tokens(middle, middle.size), length)
+
   opening = first_tokens(middle, length)
   if opening.size < length { return opening }
   opening[..length - 1] + [Token()] + last_tokens(middle, length - 1)
