@@ -45,11 +45,7 @@ pub fn Corpus.pass<R: Copy + Owned>(
     var round = List<Range>()
     while round.size < ranges_per_core * cores.count() and next is some(range) {
       round.push(range)
-      next = if @ends_file(range) {
-        @range_at(range.source + 1, 0)
-      } else {
-        @range_at(range.source, range.end)
-      }
+      next = @range_after(range)
     }
 
     done = cores.map(round, range => {
@@ -66,6 +62,30 @@ pub fn Corpus.pass<R: Copy + Owned>(
 
     results.push(work(seam.drain()))
     collect(results)
+  }
+}
+
+// Returns the range to read next, or none after the last one.
+fn Corpus.range_after(self, range: Range) -> Range? {
+  require range.source < @sources.size and range.end <= @sources[range.source].stat.size
+
+  // No byte is skipped or read twice, and no file is skipped.
+  claim if range.end < @sources[range.source].stat.size {
+    result is some(next)
+      and next.source == range.source
+      and range.end == next.start < next.end <= @sources[range.source].stat.size
+  } else if range.source + 1 < @sources.size {
+    result is some(next)
+      and next.source == range.source + 1
+      and 0 == next.start <= next.end <= @sources[next.source].stat.size
+  } else {
+    result is none
+  }
+
+  if @ends_file(range) {
+    @range_at(range.source + 1, 0)
+  } else {
+    @range_at(range.source, range.end)
   }
 }
 
