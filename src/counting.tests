@@ -1,3 +1,4 @@
+import io
 import system { FakeDisk }
 import ./plain
 import ./samples { Piece, text_of }
@@ -36,4 +37,15 @@ test "a phrase isn't tallied unless both of its shorter parts are frequent" {
 
   known.phrases.push(Index.of([(Pair(1, 2), 4), (Pair(2, 3), 5)], seed: 0))
   expect tally_phrases(corpus, known, seed: 0).frequent(1) == [(Pair(4, 5), 2)]
+}
+
+test "whatever the disk does, a list is whole or there's none" {
+  text = copy "a b c. a b c d. b c d".bytes
+  Fs.files["in"] = text
+  simulate(() => {
+    listing = count(Corpus.open(["in"], 8), 2, 3, seed: 0) catch io.Error(_) { return }
+    var printed = List<u8>()
+    listing.write_ranked(lines => printed.extend(lines))
+    expect printed == plain.report([text], 2, 3)
+  })
 }

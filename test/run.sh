@@ -26,5 +26,15 @@ diff expected out
 expect_exit 1 "$PROGRAM" missing
 expect_text err 'no such file or folder'
 
+# A pipe can't be read once for each pass. Taking it for an empty file would list nothing.
+mkfifo pipe
+expect_exit 1 "$PROGRAM" pipe
+expect_text err 'pipe'
+
+if [ -e /dev/full ]; then
+  expect_exit 1 sh -c '"$PROGRAM" --min 2 in > /dev/full'
+  expect_text err 'full'
+fi
+
 expect_exit 0 "$PROGRAM" --help
 expect_text out usage

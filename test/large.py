@@ -1,0 +1,40 @@
+#!/usr/bin/env python3
+"""Counts gigabytes, and checks that memory doesn't grow with the size of the files."""
+import os
+import random
+import resource
+import subprocess
+import sys
+
+MAX_MEGABYTES = 400
+
+
+def run(*arguments):
+    printed = subprocess.check_output([os.environ["PROGRAM"], "--threads=4", *arguments])
+    lines = (line.split("\t") for line in printed.decode().splitlines())
+    return [(int(count), phrase) for count, phrase in lines]
+
+
+# Naming a file 2,000 times makes 2 GB of text without filling the disk, and multiplies every count.
+rng = random.Random(1)
+words = ["".join(rng.choices("abcdefghij", k=rng.randint(3, 14))) for _ in range(5_000)]
+chosen = rng.choices(words, [1 / rank for rank in range(1, len(words) + 1)], k=110_000)
+with open("prose", "w") as file:
+    file.write("".join(word + rng.choice([" "] * 15 + [". "]) for word in chosen))
+assert os.path.getsize("prose") > 1_000_000
+
+once = run("--min=2", "prose")
+assert any(phrase.count(" ") == 4 for _, phrase in once)
+assert run("--min=4000", *["prose"] * 2000) == [(2000 * count, phrase) for count, phrase in once]
+
+# This file is nearly all one hole, with a word across offset 2^32 and a phrase across the hole.
+with open("sparse", "wb") as file:
+    file.write(b"far away. far")
+    file.seek((1 << 32) - 2)
+    file.write(b"away")
+assert run("--min=2", "--max-words=2", "sparse") == [(2, "away"), (2, "far"), (2, "far away")]
+os.remove("sparse")
+
+peak = resource.getrusage(resource.RUSAGE_CHILDREN).ru_maxrss
+megabytes = peak >> (20 if sys.platform == "darwin" else 10)
+assert megabytes < MAX_MEGABYTES, f"the program took {megabytes} MB"

@@ -1,0 +1,47 @@
+#!/usr/bin/env python3
+"""Compares the built program, on real threads, with one plain pass in Python."""
+import os
+import random
+import re
+import subprocess
+from collections import Counter
+
+WORD = re.compile(r"[^\W_]+(?:(?:'|(?<=[0-9])[.,](?=[0-9]))[^\W_]+)*")
+SENTENCE_END = re.compile(r"[!?。]|(?<![0-9])\.|\.(?![0-9])|\n[ \t\r]*\n")
+
+
+def make_text(word_count, gaps):
+    rng = random.Random(1)
+    words = ["The", "the", "a", "don’t", "don't", "3.14", "7", "Été", "字", "Достопримечательность"]
+    words += ["".join(rng.choices("abcdefgh", k=rng.randint(1, 20))) for _ in range(20_000)]
+    chosen = rng.choices(words, [rank**-1.1 for rank in range(1, len(words) + 1)], k=word_count)
+    return "".join(word + rng.choice(gaps) for word in chosen)
+
+
+def plain_ranking(text):
+    counts = Counter()
+    for sentence in SENTENCE_END.split(text.lower().replace("’", "'")):
+        words = [word.encode() for word in WORD.findall(sentence)]
+        for length in range(1, 6):
+            for end in range(length, len(words) + 1):
+                counts[b" ".join(words[end - length : end])] += 1
+    return sorted(counts.items(), key=lambda entry: (-entry[1], entry[0]))
+
+
+def check(text, runs):
+    with open("in", "wb") as file:
+        file.write(text.encode())
+    ranking = plain_ranking(text)
+    for minimum, threads, chunk_size in runs:
+        options = [f"--min={minimum}", f"--threads={threads}", f"--chunk-size={chunk_size}"]
+        printed = subprocess.check_output([os.environ["PROGRAM"], *options, "in"])
+        expected = [b"%d\t%s\n" % (count, phrase) for phrase, count in ranking if count >= minimum]
+        assert printed == b"".join(expected), f"the list is wrong with {options}"
+
+
+PROSE = [" "] * 60 + ["\n", "\r\n", ", ", ",", " — ", ". ", ".", "? ", "。", "\n \n", "' "]
+check(make_text(300_000, PROSE), [(1, 4, 262144), (2, 1, 4099), (3, 3, 1000), (50, 4, 1 << 30)])
+check(make_text(3_000, PROSE), [(2, 4, chunk_size) for chunk_size in (1, 2, 3, 5, 8, 13, 33)])
+
+# Some corpora are one long sentence.
+check(make_text(100_000, [" "]), [(2, 4, 101), (2, 2, 65536)])
