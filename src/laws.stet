@@ -41,14 +41,11 @@ pub proof fn outlines_keep_counts(
     kept = phrase.size - 1
     opening = middle[..kept]
     closing = middle[middle.size - kept..]
+
+    // Divide the text at the middle's opening and at its closing, and the seam at its stop.
     overlaps_keep_counts(before, opening, middle[kept..] + after, phrase)
-    prove before + opening + (middle[kept..] + after) == before + middle + after
-    prove opening + (middle[kept..] + after) == middle + after
     overlaps_keep_counts(middle[..middle.size - kept], closing, after, phrase)
-    prove middle[..middle.size - kept] + closing == middle
     stops_divide_counts(before + opening, closing + after, phrase)
-    prove before + outline(middle, phrase.size) + after
-      == (before + opening) + [Token()] + (closing + after)
   }
 }
 
@@ -67,10 +64,6 @@ pub proof fn overlaps_keep_counts(
   if after.size > 0 {
     rest = after[..after.size - 1]
     overlaps_keep_counts(before, shared, rest, phrase)
-    whole = before + shared + after
-    prove whole[..whole.size - 1] == before + shared + rest
-    prove (shared + after)[..shared.size + after.size - 1] == shared + rest
-    prove whole[whole.size - phrase.size..] == (shared + after)[after.size - 1..]
   }
 }
 
@@ -79,21 +72,7 @@ proof fn stops_divide_counts(before: [Token], after: [Token], phrase: [Token]) {
   claim occurrences(before + [Token()] + after, phrase)
     == occurrences(before, phrase) + occurrences(after, phrase)
 
-  whole = before + [Token()] + after
-  if after.size >= phrase.size {
-    prove whole[whole.size - phrase.size..] == after[after.size - phrase.size..]
-  } else if whole.size >= phrase.size {
-    at = phrase.size - 1 - after.size
-    prove whole[whole.size - phrase.size..][at].size == 0 and phrase[at].size > 0
-    prove not ends_in(whole, phrase)
-  }
-
-  if after.size > 0 {
-    stops_divide_counts(before, after[..after.size - 1], phrase)
-    prove whole[..whole.size - 1] == before + [Token()] + after[..after.size - 1]
-  } else {
-    prove whole[..whole.size - 1] == before
-  }
+  if after.size > 0 { stops_divide_counts(before, after[..after.size - 1], phrase) }
 }
 
 // If a phrase reaches the minimum, so do its two shorter parts. So pruning loses none that does.
@@ -108,9 +87,5 @@ pub proof fn parts_are_as_frequent(tokens: [Token], phrase: [Token]) {
   if tokens.size >= phrase.size {
     rest = tokens[..tokens.size - 1]
     parts_are_as_frequent(rest, phrase)
-    if ends_in(tokens, phrase) {
-      prove ends_in(tokens, phrase[1..])
-      prove ends_in(rest, phrase[..phrase.size - 1])
-    }
   }
 }

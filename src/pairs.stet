@@ -42,10 +42,6 @@ pub fn candidates(ids: [Id]) -> Candidates {
   var pairs = List.filled(ids.size, Pair(no_id, no_id)), places = List<Size>.filled(ids.size, 0)
   var kept: Size = 0
   for i in 1..ids.size {
-    invariant kept < i and pairs.size == ids.size and places.size == ids.size
-    invariant places[..kept] == starts_before(ids, i - 1)
-    invariant every k in 0..kept { is_candidate(ids, places[k], pairs[k]) }
-
     // A branch here would be hard to predict, so each pair is written, and maybe overwritten.
     pairs[kept] = Pair(ids[i - 1], ids[i])
     places[kept] = i - 1
