@@ -78,7 +78,21 @@ pub fn Seam.new(length: Length) -> Seam { Seam { length } }
 // Adds the next chunk's edges.
 pub fn Seam.add(edit self, edges: Edges) {
   match edges {
-    :uncut(bytes) => prose.append_text(edit @loose, bytes)
+    :uncut(bytes) => {
+      joint = @loose.size
+      prose.append_text(edit @loose, bytes)
+
+      // A chunk can't judge a cut at its very start, or one before a character that it has only
+      // part of. With tiny chunks those are all the cuts there are, so look for one here.
+      for at in reverse max(joint - 3, 1)..min(joint + 1, @loose.size) {
+        if prose.can_cut(@loose, at) {
+          rest = @loose.split_off(at)
+          @repair()
+          @loose = rest
+          break
+        }
+      }
+    }
     :cut(head, outline, tail) => {
       prose.append_text(edit @loose, head)
       @repair()

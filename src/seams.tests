@@ -56,9 +56,9 @@ test "a sentence can be cut at any two bytes" {
 }
 
 test "the seam stays small, even with no sentences, no spaces or no words" {
-  chunk = each("word ", "a,", "字，", "\n", " ", " \r\n", "\u{0}", ".").repeat(100)
+  text = each("word ", "a,", "字，", "\n", " ", " \r\n", "\u{0}", ".").repeat(1000)
   var seam = Seam.new(5)
-  for _ in 0..50 {
+  for chunk in text.bytes.chunks(each(1, 2, 3, 100)) {
     seam.add(split(chunk, 5).1)
     expect seam.drain().size < 100
     expect seam.loose.size < 10
