@@ -6,6 +6,7 @@ SPEC.md doesn't settle these. Each has the answer that the program gives today.
 - **Does "Mr." end a sentence?** Yes. Telling an abbreviation from a last word takes a guess, and a wrong guess would let a phrase cross the end of a sentence. So "mr smith" is never counted, and "example.com" is two sentences.
 - **Does the end of a line end a sentence?** No, since prose is often wrapped. A blank line does. A file with one query on each line needs a period or a blank line after each.
 - **Are "The" and "the" one word?** Yes, as an autocomplete list would want.
+- **Should it read a pipe?** It refuses one, since the text is read once for each length. Taking a pipe would mean holding all of it, in memory or in a temporary file.
 - **Is the ranking one list, or one for each length?** One list.
 
 ## Rules that must always hold
@@ -18,3 +19,8 @@ SPEC.md doesn't settle these. Each has the answer that the program gives today.
 
 ## Other rules
 - Phrases may overlap: "ha ha ha" has "ha ha" twice.
+- A file that's named twice is counted twice.
+- A soft hyphen inside a word is dropped. A zero-width joiner or non-joiner inside a word is kept. Other invisible characters, such as a byte-order mark, separate words.
+- Each character is put in lower case by itself, and nothing is normalized. So "é" and "e" with a combining accent differ, and so do "ΟΔΟΣ" and "οδος".
+- A change to a file is noticed by its size, its modification time and its identity. A file whose size isn't its real length, as in /proc, is reported as changed.
+- The run fails if 2^32 or more phrases reach the minimum. Their list would need over 128 GB.

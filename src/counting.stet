@@ -1,7 +1,8 @@
 // Finds the phrases that reach the minimum, with one pass over the files for each length.
 //
 // A phrase can't be more frequent than any part of it. So each pass only tallies the phrases whose
-// parts were found to be frequent by the pass before.
+// parts were found to be frequent by the pass before. Keeping the words' ids from one pass to the
+// next would be faster than reading again, but memory would then grow with the files.
 import ./corpus { Corpus }
 import ./listing { Id, Listing, no_id }
 import ./pairs { Pair }

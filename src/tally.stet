@@ -14,7 +14,7 @@ const batch_size = 2048
 const prefetch_distance = 40
 
 pub trait Hashed {
-  // The seed is drawn for each run, so that nobody can prepare a text whose keys collide.
+  // The seed is drawn for each run, so that it's hard to prepare a text whose keys collide.
   hash(self, seed: u64) -> u64
 
   // Any value, to put in the slots that aren't in use.
@@ -28,6 +28,7 @@ pub trait Hashed {
 // Multiplies, and folds the upper half of the product into the lower.
 pub inline fn mix(a: u64, b: u64) -> u64 { (a *% b) ^ a.mul_high(b) }
 
+// Returns `a` if the condition holds and otherwise `b`, with no branch.
 pub inline fn choose(condition: Bool, a: u64, b: u64) -> u64 {
   b ^ ((a ^ b) & (0 -% u64(Int(condition))))
 }
