@@ -10,7 +10,7 @@ pub const gap: u8 = ' '
 pub const stop: u8 = '\n'
 
 // `clean` looks at this many bytes at once.
-const block_size = 32
+const block_size = 64
 
 // These may be on a line that counts as blank.
 const spaces = ascii_set(" \t\r")
@@ -59,25 +59,44 @@ inline fn role_of(c: Char) -> Role {
 }
 
 // Returns the words of `text`, with a `gap` or a `stop` for each character that's outside them.
-pub simd fn clean(text: [u8]) -> List<u8> {
-  // Lower case takes at most three bytes for two, and a whole block is written at a time.
-  var out = List<u8>.filled(text.size + text.size / 2 + block_size, 0)
-  var at: Size = 0, size: Size = 0
-  while at < text.size {
-    if text[at] < 0x80 and at + block_size < text.size {
-      done = clean_block(text[at..at + block_size + 1], edit out[size..size + block_size])
-      at += done
-      size += done
-      if done == block_size { continue }
-    }
-
-    (taken, written) = clean_char(text, at, edit out, size)
-    at += taken
-    size += written
-  }
-
+pub fn clean(text: [u8]) -> List<u8> {
+  var out = List<u8>.filled(room_to_clean(text.size), 0)
+  size = clean_into(text, edit out)
   out.truncate(size)
   out
+}
+
+// Lower case takes at most three bytes for two, and a whole block is written at a time.
+pub fn room_to_clean(size: Size) -> Size { size + size / 2 + block_size }
+
+// Writes what `clean` would return at the start of `out`, and returns its size.
+pub simd fn clean_into(text: [u8], edit out: [u8]) -> Size {
+  require out.size >= room_to_clean(text.size)
+
+  var at: Size = 0, size: Size = 0
+  while at < text.size {
+    if 0 < at and at + block_size < text.size {
+      unsettled = clean_block(text[at - 1..at + block_size + 1], edit out[size..size + block_size])
+      if unsettled == 0 {
+        at += block_size
+        size += block_size
+        continue
+      }
+
+      at += unsettled.trailing_zeros()
+      size += unsettled.trailing_zeros()
+    }
+
+    // Other scripts would waste a block on each character, so this goes on until ASCII.
+    loop {
+      (taken, written) = clean_char(text, at, edit out, size)
+      at += taken
+      size += written
+      if at + 1 >= text.size or (text[at] | text[at + 1]) < 0x80 { break }
+    }
+  }
+
+  size
 }
 
 // Whether the text on each side of `at` can be cleaned by itself, whatever comes before and after
@@ -106,29 +125,48 @@ pub fn append_text(edit text: List<u8>, more: [u8]) {
   }
 }
 
-// Cleans a block as if it were ASCII in which no byte depends on its neighbors. Returns the number
-// of bytes at its start for which that's so. `bytes` has one more byte, to look ahead to.
-inline fn clean_block(bytes: [u8], edit out: [u8]) -> Size {
-  require bytes.size == block_size + 1, out.size == block_size
+// Cleans ASCII and the letters from À to ÿ. Returns a bit for each byte that it can't settle, and
+// `out` is right up to the first of those. `around` has the block and one more byte on each side.
+inline fn clean_block(around: [u8], edit out: [u8]) -> u64 {
+  require around.size == block_size + 2, out.size == block_size
 
   var cleaned = [gap; block_size]
   for k in 0..block_size {
-    byte = bytes[k]
-    lower = byte | 0x20  // This leaves a digit as it is.
-    is_letter = (lower -% 'a' < 26) | (byte -% '0' < 10)
-    is_terminal = (byte == '.') | (byte == '!') | (byte == '?')
-    cleaned[k] = if is_letter { lower } else if is_terminal { stop } else { gap }
+    (before, byte, after) = (around[k], around[k + 1], around[k + 2])
+    is_in_word = (byte == '\'') & is_alphanumeric(before) & is_alphanumeric(after)
+    is_in_number = ((byte | 2) == '.') & is_digit(before) & is_digit(after)  // A period or a comma.
+    is_terminal = (byte == '.') | (byte == '!') | (byte == '?') | ((byte == '\n') & (after == '\n'))
+
+    // One bit puts a letter in lower case, or the second byte of À to Þ. A digit has it already.
+    cleaned[k] = if is_alphanumeric(byte) | (byte -% 0x80 < 0x1f) {
+      byte | 0x20
+    } else if is_in_word | is_in_number | (byte >= 0x80) {
+      byte
+    } else if is_terminal {
+      stop
+    } else {
+      gap
+    }
   }
 
-  needs_context = masks.bitmask_x32(k => {
-    byte = bytes[k]
-    may_be_in_number = ((byte == '.') | (byte == ',')) & (bytes[k + 1] -% '0' < 10)
-    (byte >= 0x80) | (byte == '\'') | (byte == '\n') | may_be_in_number
+  out.copy_from(cleaned)
+
+  // This leaves out × and ÷, and a letter whose second byte is in the next block.
+  accented = masks.bitmask_x64(k => {
+    (around[k + 1] == 0xc3) & (around[k + 2] -% 0x80 < 0x40) & ((around[k + 2] | 0x20) != 0xb7)
+  }) & (u64.max_value() >> 1)
+
+  unusual = masks.bitmask_x64(k => {
+    (before, byte, after) = (around[k], around[k + 1], around[k + 2])
+    may_start_blank_line = (byte == '\n') & (after <= ' ') & (after != '\n')
+    (byte >= 0x80) | ((byte == '\'') & ((before | after) >= 0x80)) | may_start_blank_line
   })
 
-  out.copy_from(cleaned)
-  needs_context.trailing_zeros()
+  unusual & ~(accented | (accented <<% 1))
 }
+
+inline fn is_digit(byte: u8) -> Bool { byte -% '0' < 10 }
+inline fn is_alphanumeric(byte: u8) -> Bool { ((byte | 0x20) -% 'a' < 26) | is_digit(byte) }
 
 // Cleans the character at `text[at]` into `out[size..]`. Returns how many bytes it read and wrote.
 inline fn clean_char(text: [u8], at: Size, edit out: [u8], size: Size) -> (Size, Size) {

@@ -31,12 +31,12 @@ test "a byte that isn't UTF-8 stays in its word" {
 }
 
 test "there's room for a text that's all longer in lower case" {
-  expect shown("Ⱥ".repeat(200) + "a".repeat(40)) == "ⱥ".repeat(200) + "a".repeat(40)
+  expect shown("Ⱥ".repeat(200) + "a".repeat(80)) == "ⱥ".repeat(200) + "a".repeat(80)
 }
 
 test "words and sentences are the plain version's" (pieces: List<Piece>) {
   // The spaces put the end of the text in a block too.
-  text = concat([text_of(pieces), " ".repeat(each(0, 40))])
+  text = concat([text_of(pieces), " ".repeat(each(0, 40, 80))])
   expect sentences(text) == plain.sentences(text)
 }
 
@@ -46,7 +46,27 @@ test "so they are for any bytes" (text: List<u8>) {
 
 test "so they are for every byte, between letters and between digits" {
   for byte in 0..256 {
-    text = concat(["a", [u8(byte)], "b 1", [u8(byte)], "2", " ".repeat(40)])
+    text = concat(["a", [u8(byte)], "b 1", [u8(byte)], "2", " ".repeat(80)])
     expect sentences(text) == plain.sentences(text)
+  }
+}
+
+test "so they are for every byte after the first of an accented letter" {
+  for byte in 0..256 {
+    text = concat(["a", [0xc3, u8(byte)], "'b'", [0xc3, u8(byte)], " ".repeat(80)])
+    expect sentences(text) == plain.sentences(text)
+  }
+}
+
+test "so they are for any two pieces at the edge of a block" {
+  for a in Piece.all {
+    for b in Piece.all {
+      for indent in block_size - 3..=block_size + 1 {
+        for after in [0, block_size] {
+          text = concat(["1".repeat(indent), a.bytes, b.bytes, "2 y", " ".repeat(after)])
+          expect sentences(text) == plain.sentences(text)
+        }
+      }
+    }
   }
 }
