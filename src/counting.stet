@@ -4,7 +4,7 @@
 // parts were found to be frequent by the pass before. Keeping the words' ids from one pass to the
 // next would be faster than reading again, but memory would then grow with the files.
 import ./corpus { Corpus }
-import ./listing { Id, Listing, no_id }
+import ./listing { Id, Level, Listing, Spellings, no_id }
 import ./pairs { Pair }
 import ./seams { Length }
 import ./tally { Index, Outbox, Tally }
@@ -20,20 +20,34 @@ type Known {
 }
 
 pub fn count(corpus: Corpus, minimum: Minimum, max_words: Length, seed: u64) -> Listing {
-  var listing = Listing.of_words(frequent_words(corpus, minimum, seed))
-  if max_words == 1 { return listing }
+  var found = Listing { words: Spellings.new(), word_counts: [] }
+  for (spelling, times) in frequent_words(corpus, minimum, seed) {
+    found.words.push(spelling)
+    found.word_counts.push(times)
+  }
 
-  var known = Known.of_words(listing.spellings, seed)
+  listing.check_size(found.size())
+  if max_words == 1 { return found }
+
+  var known = Known.of_words(List.filled_by(found.words.size(), i => copy found.words.at(i)), seed)
   for length in 2..=max_words {
     frequent = tally_phrases(corpus, known, seed).frequent(minimum)
     if frequent.is_empty() { break }
 
-    numbered =
-      frequent.map(((pair, times)) => (pair, listing.add(pair.front(), pair.back(), times)))
-    if length < max_words { known.phrases.push(Index.of(numbered, seed)) }
+    found.levels.push(Level {
+      pairs: frequent.map(entry => entry.0),
+      counts: frequent.map(entry => entry.1),
+    })
+
+    listing.check_size(found.size())
+    if length < max_words {
+      known.phrases.push(
+        Index.of(List.filled_by(frequent.size, i => (frequent[i].0, Id(i + 1))), seed)
+      )
+    }
   }
 
-  listing
+  found
 }
 
 fn frequent_words(corpus: Corpus, minimum: Minimum, seed: u64) -> List<(List<u8>, Int)> {

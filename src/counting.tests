@@ -1,12 +1,17 @@
 import io
 import system { FakeDisk }
 import ./plain
+import ./ranking
 import ./samples { Piece, text_of }
 
 with Fs, Disk, FileInfo, FileControl = FakeDisk.new()
 
 type SmallChunk = Int where 1 <= it <= 100
 type SmallMinimum = Int where 1 <= it <= 4
+
+fn printed(take found: Listing) -> List<u8> {
+  ranking.write_ranked(found, List<u8>(), (edit text, take lines) => text.append(lines))
+}
 
 test "the list is the plain version's" (
   first: List<Piece>,
@@ -21,10 +26,8 @@ test "the list is the plain version's" (
   Fs.files["first"] = files[0]
   Fs.files["second"] = files[1]
 
-  var printed = List<u8>()
-  count(Corpus.open(["first", "second"], chunk_size), minimum, max_words, seed)
-    .write_ranked(text => printed.extend(text))
-  expect printed == plain.report(files, minimum, max_words)
+  found = count(Corpus.open(["first", "second"], chunk_size), minimum, max_words, seed)
+  expect printed(found) == plain.report(files, minimum, max_words)
 }
 
 test "a phrase isn't tallied unless both of its shorter parts are frequent" {
@@ -43,9 +46,7 @@ test "whatever the disk does, a list is whole or there's none" {
   text = copy "a b c. a b c d. b c d".bytes
   Fs.files["in"] = text
   simulate(() => {
-    listing = count(Corpus.open(["in"], 8), 2, 3, seed: 0) catch io.Error(_) { return }
-    var printed = List<u8>()
-    listing.write_ranked(lines => printed.extend(lines))
-    expect printed == plain.report([text], 2, 3)
+    found = count(Corpus.open(["in"], 8), 2, 3, seed: 0) catch io.Error(_) { return }
+    expect printed(found) == plain.report([text], 2, 3)
   })
 }

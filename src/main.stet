@@ -6,7 +6,11 @@ import cores
 import io
 import ./corpus { ChunkSize, Corpus }
 import ./counting { Minimum }
+import ./ranking
 import ./seams { Length }
+
+// A shell gives this code to a program that's ended by a closed pipe, as with `| head`.
+const reader_gone = 141
 
 type Files = List<cli.File> where it.size > 0
 type Threads = Int where it >= 1
@@ -34,11 +38,15 @@ fn run(options: Options) {
   corpus = Corpus.open(options.files.map(file => file.path()), options.chunk_size)
   seed = Random.bytes(8).load_le64(0)
   listing = counting.count(corpus, options.minimum, options.max_words, seed)
-  io.with_stdout(write => listing.write_ranked(write))
+  ranking.write_ranked(listing, (), (edit _, take lines) => io.write_stdout(lines))
 }
 
 fn main() -> u8 {
   options = cli.read<Options>("phrases") catch e { return cli.report(e) }
-  run(options) catch e { return io.report(1, "phrases: {e}") }
+  run(options) catch e {
+    if e is io.Error(error) and error.reason is :closed { return reader_gone }
+    return io.report(1, "phrases: {e}")
+  }
+
   0
 }
