@@ -2,10 +2,17 @@
 import cores
 import io
 import system
-import ./seams { Length, Seam }
+import ./seams { Edges, Length, Seam }
 
-// Threads wait for each other at the end of a round, so each needs enough ranges to even out.
-const ranges_per_core = 16
+// Threads wait for each other at the end of a round, so each needs enough batches to even out.
+const batches_per_core = 16
+
+// Short ranges, such as those of small files, are put together until they reach one of these.
+const batch_bytes = 128 << 10
+const batch_ranges = 32
+
+// A longer range would only take more memory.
+const longest_range = 4 << 20
 
 pub type ChunkSize = Int where it >= 1
 
@@ -14,7 +21,10 @@ type Source { path: Path, stat: system.Stat }
 
 pub type Corpus { sources: List<Source>, chunk_size: ChunkSize }
 
-type Range { source: Size, start: Size, end: Size }
+pub type Range { source: Size, start: Size, end: Size }
+
+// Ranges that follow each other, for one thread to count together.
+pub type Batch { ranges: List<Range>, pub readonly next: Range? }
 
 // Fails with `not_file` for anything that can't be read again at any offset, such as a pipe.
 pub fn Corpus.open(paths: [Path], chunk_size: ChunkSize) -> Corpus {
@@ -40,29 +50,53 @@ pub fn Corpus.pass<R: Copy + Owned>(
   work: concurrent fn([u8]) -> R,
   collect: fn(take List<R>),
 ) {
-  var seam = Seam.new(length), next = @range_at(0, 0)
+  var seam = Seam.new(length), next = @first_range()
   while next is not none {
-    var round = List<Range>()
-    while round.size < ranges_per_core * cores.count() and next is some(range) {
-      round.push(range)
-      next = @range_after(range)
+    var round = List<Batch>()
+    while round.size < batches_per_core * cores.count() and @take_batch(edit next) is some(batch) {
+      round.push(batch)
     }
 
-    done = cores.map(round, range => {
-      (middle, edges) = seams.split(@read(range), length)
-      (work(middle), edges)
+    done = cores.map(round, batch => {
+      (middles, edges) = @read_batch(batch)
+      (work(middles), edges)
     })
 
     var results = List<R>()
-    for i, (result, edges) in take done {
+    for (result, edges) in take done {
       results.push(result)
-      seam.add(edges)
-      if @ends_file(round[i]) { seam.end_file() }
+      for edge in edges { seam.add(edge) }
     }
 
     results.push(work(seam.drain()))
     collect(results)
   }
+}
+
+pub fn Corpus.first_range(self) -> Range? { @range_at(0, 0) }
+
+// Returns the batch that begins with `next`, and moves `next` past it.
+pub fn Corpus.take_batch(self, edit next: Range?) -> Batch? {
+  var ranges = List<Range>(), bytes = 0
+  while bytes < batch_bytes and ranges.size < batch_ranges and next is some(range) {
+    ranges.push(range)
+    bytes += range.end - range.start
+    next = @range_after(range)
+  }
+
+  if ranges.is_empty() { none } else { Batch { ranges, next } }
+}
+
+// Returns the cleaned middles of a batch's ranges, with a stop after each, and their edges.
+pub fn Corpus.read_batch(self, batch: Batch) -> (List<u8>, List<Edges>) {
+  var middles = List<u8>(), edges = List<Edges>()
+  middles.reserve(batch.ranges.sum(range => range.end - range.start + 1))
+  for range in batch.ranges {
+    edges.push(seams.split(@read(range), edit middles))
+    if @ends_file(range) { edges.push(:file_end) }
+  }
+
+  (middles, edges)
 }
 
 // Returns the range to read next, or none after the last one.
@@ -91,7 +125,7 @@ fn Corpus.range_after(self, range: Range) -> Range? {
 
 fn Corpus.range_at(self, source: Size, start: Size) -> Range? {
   size = (try @sources.get(source)).stat.size
-  Range { source, start, end: start + min(@chunk_size, size - start) }
+  Range { source, start, end: start + min(min(@chunk_size, longest_range), size - start) }
 }
 
 fn Corpus.ends_file(self, range: Range) -> Bool { range.end == @sources[range.source].stat.size }

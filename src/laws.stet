@@ -49,6 +49,11 @@ pub proof fn outlines_keep_counts(
   }
 }
 
+// An outline for the longest phrases can stand in for its middle, in making one for shorter ones.
+pub proof fn outlines_can_be_shortened(middle: [Token], length: Length) {
+  claim outline(outline(middle, longest_phrase), length) == outline(middle, length)
+}
+
 // A text can be counted in two parts that share one token fewer than the phrase has, as the seam is
 // when it's drained.
 pub proof fn overlaps_keep_counts(

@@ -60,43 +60,32 @@ inline fn role_of(c: Char) -> Role {
 
 // Returns the words of `text`, with a `gap` or a `stop` for each character that's outside them.
 pub fn clean(text: [u8]) -> List<u8> {
-  var out = List<u8>.filled(room_to_clean(text.size), 0)
-  size = clean_into(text, edit out)
-  out.truncate(size)
+  var out = List<u8>()
+  append_cleaned(edit out, text)
   out
 }
 
-// Lower case takes at most three bytes for two, and a whole block is written at a time.
-pub fn room_to_clean(size: Size) -> Size { size + size / 2 + block_size }
-
-// Writes what `clean` would return at the start of `out`, and returns its size.
-pub simd fn clean_into(text: [u8], edit out: [u8]) -> Size {
-  require out.size >= room_to_clean(text.size)
-
-  var at: Size = 0, size: Size = 0
+// Appends what `clean` would return. `out` mustn't end in the middle of a word.
+pub simd fn append_cleaned(edit out: List<u8>, text: [u8]) {
+  var at: Size = 0
   while at < text.size {
     if 0 < at and at + block_size < text.size {
-      unsettled = clean_block(text[at - 1..at + block_size + 1], edit out[size..size + block_size])
+      unsettled = clean_block(text[at - 1..at + block_size + 1], edit out)
       if unsettled == 0 {
         at += block_size
-        size += block_size
         continue
       }
 
       at += unsettled.trailing_zeros()
-      size += unsettled.trailing_zeros()
+      out.truncate(out.size - block_size + unsettled.trailing_zeros())
     }
 
     // Other scripts would waste a block on each character, so this goes on until ASCII.
     loop {
-      (taken, written) = clean_char(text, at, edit out, size)
-      at += taken
-      size += written
+      at += clean_char(text, at, edit out)
       if at + 1 >= text.size or (text[at] | text[at + 1]) < 0x80 { break }
     }
   }
-
-  size
 }
 
 // Whether the text on each side of `at` can be cleaned by itself, whatever comes before and after
@@ -126,9 +115,10 @@ pub fn append_text(edit text: List<u8>, more: [u8]) {
 }
 
 // Cleans ASCII and the letters from À to ÿ. Returns a bit for each byte that it can't settle, and
-// `out` is right up to the first of those. `around` has the block and one more byte on each side.
-inline fn clean_block(around: [u8], edit out: [u8]) -> u64 {
-  require around.size == block_size + 2, out.size == block_size
+// what it appends is right up to the first of those. `around` has the block and one more byte on
+// each side.
+inline fn clean_block(around: [u8], edit out: List<u8>) -> u64 {
+  require around.size == block_size + 2
 
   var cleaned = [gap; block_size]
   for k in 0..block_size {
@@ -149,7 +139,7 @@ inline fn clean_block(around: [u8], edit out: [u8]) -> u64 {
     }
   }
 
-  out.copy_from(cleaned)
+  out.extend(cleaned)
 
   // This leaves out × and ÷, and a letter whose second byte is in the next block.
   accented = masks.bitmask_x64(k => {
@@ -168,27 +158,27 @@ inline fn clean_block(around: [u8], edit out: [u8]) -> u64 {
 inline fn is_digit(byte: u8) -> Bool { byte -% '0' < 10 }
 inline fn is_alphanumeric(byte: u8) -> Bool { ((byte | 0x20) -% 'a' < 26) | is_digit(byte) }
 
-// Cleans the character at `text[at]` into `out[size..]`. Returns how many bytes it read and wrote.
-inline fn clean_char(text: [u8], at: Size, edit out: [u8], size: Size) -> (Size, Size) {
+// Cleans the character at `text[at]`, and returns its size.
+inline fn clean_char(text: [u8], at: Size, edit out: List<u8>) -> Size {
   // A byte that isn't UTF-8 is most likely a letter in an older encoding, so it stays in its word.
-  (c, width) = text.decode_char(at) else return (1, put_byte(edit out, size, text[at]))
-
-  written = match role_of(c) {
-    :letter(lower) => put_char(edit out, size, lower)
-    :joiner(spelling)
-      if size > 0 and out[size - 1] > gap and is_letter_at(text, at + width) => if spelling
-          is some(kept) {
-            put_char(edit out, size, kept)
-          } else {
-            0
-          }
-    _ if is_inside_number(text, at) => put_byte(edit out, size, text[at])
-    _ if starts_blank_line(text, at) => put_byte(edit out, size, stop)
-    :terminal => put_byte(edit out, size, stop)
-    :joiner(_) | :separator => put_byte(edit out, size, gap)
+  (c, width) = text.decode_char(at) else {
+    out.push(text[at])
+    return 1
   }
 
-  (width, written)
+  match role_of(c) {
+    :letter(lower) => push_char(edit out, lower)
+    :joiner(spelling)
+        if out.last() is some(last) and last > gap and is_letter_at(text, at + width) => {
+      if spelling is some(kept) { push_char(edit out, kept) }
+    }
+    _ if is_inside_number(text, at) => out.push(text[at])
+    _ if starts_blank_line(text, at) => out.push(stop)
+    :terminal => out.push(stop)
+    :joiner(_) | :separator => out.push(gap)
+  }
+
+  width
 }
 
 fn is_letter_at(text: [u8], at: Size) -> Bool {
@@ -209,21 +199,12 @@ fn starts_blank_line(text: [u8], at: Size) -> Bool {
   text[at] == '\n' and text.get(text.skip(at + 1, spaces)) == '\n'
 }
 
-inline fn put_byte(edit out: [u8], at: Size, byte: u8) -> Size {
-  out[at] = byte
-  1
-}
-
-// Writes a character as UTF-8, and returns its size.
-inline fn put_char(edit out: [u8], at: Size, c: Char) -> Size {
+// Appends a character as UTF-8.
+inline fn push_char(edit out: List<u8>, c: Char) {
   code = Int(c)
   size = c.utf8_size()
-  if size == 1 { return put_byte(edit out, at, u8(code)) }
+  if size == 1 { return out.push(u8(code)) }
 
-  out[at] = u8.wrap(0xf00 >> size) | u8(code >> (6 * (size - 1)))
-  for k in 1..size {
-    out[at + k] = 0x80 | u8((code >> (6 * (size - 1 - k))) & 0x3f)
-  }
-
-  size
+  out.push(u8.wrap(0xf00 >> size) | u8(code >> (6 * (size - 1))))
+  for k in reverse 0..size - 1 { out.push(0x80 | u8((code >> (6 * k)) & 0x3f)) }
 }

@@ -16,32 +16,47 @@ pub type Length = Int where 1 <= it <= longest_phrase
 // A cleaned word, or nothing for the end of a sentence.
 type Token = List<u8>
 
-// What the seam needs from a chunk.
-pub type Edges = uncut(bytes: List<u8>) | cut(head: List<u8>, outline: List<Token>, tail: List<u8>)
+// What the seam needs from a chunk. Its outline is for the longest phrases, and serves for any.
+pub type Edges =
+  | uncut(bytes: List<u8>)
+  | cut(head: List<u8>, outline: List<Token>, tail: List<u8>)
+  | file_end
 
-// Returns a chunk's cleaned middle, and its edges for counting phrases of this length.
-pub fn split(chunk: [u8], length: Length) -> (List<u8>, Edges) {
+// Appends a chunk's cleaned middle and a stop to `middles`, and returns its edges.
+pub fn split(chunk: [u8], edit middles: List<u8>) -> Edges {
   var first: Size = 1
   while first < chunk.size and not prose.can_cut(chunk, first) { first += 1 }
-  if first >= chunk.size { return ([], :uncut(chunk)) }
+  if first >= chunk.size { return :uncut(chunk) }
 
   var last: Size = chunk.size - 1
   while not prose.can_cut(chunk, last) { last -= 1 }
 
-  middle = prose.clean(chunk[first..last])
-  edges = Edges.cut(chunk[..first], outline_of(middle, length), chunk[last..])
-  (middle, edges)
+  start = middles.size
+  prose.append_cleaned(edit middles, chunk[first..last])
+  edges = Edges.cut(chunk[..first], outline_of(middles[start..]), chunk[last..])
+  middles.push(stop)
+  edges
 }
 
-// A phrase that's partly outside the middle has fewer than `length` of its tokens, so that many are
-// kept at each end. A middle that's too short to hold a phrase is kept whole, since one may span
-// it.
-fn outline_of(middle: [u8], length: Length) -> List<Token> {
-  tested claim result == outline(first_tokens(middle, middle.size), length)
+// A phrase that's partly outside the middle has at most `longest_phrase - 1` of its tokens, so that
+// many are kept at each end. A middle that's too short to hold a phrase is kept whole, since one
+// may span it.
+fn outline_of(middle: [u8]) -> List<Token> {
+  tested claim result == outline(first_tokens(middle, middle.size), longest_phrase)
 
-  opening = first_tokens(middle, length)
-  if opening.size < length { return opening }
-  opening[..length - 1] + [Token()] + last_tokens(middle, length - 1)
+  opening = first_tokens(middle, longest_phrase)
+  if opening.size < longest_phrase { return opening }
+  opening[..longest_phrase - 1] + [Token()] + last_tokens(middle, longest_phrase - 1)
+}
+
+// Appends the outline of `tokens` for phrases of this length.
+fn add_outline(edit seam: List<Token>, tokens: [Token], length: Length) {
+  claim seam == old seam + outline(tokens, length)
+
+  if tokens.size < length { return seam.extend(tokens) }
+  seam.extend(tokens[..length - 1])
+  seam.push([])
+  seam.extend(tokens[tokens.size - (length - 1)..])
 }
 
 fn first_tokens(cleaned: [u8], limit: Size) -> List<Token> {
@@ -96,16 +111,15 @@ pub fn Seam.add(edit self, edges: Edges) {
     :cut(head, outline, tail) => {
       prose.append_text(edit @loose, head)
       @repair()
-      @tokens.extend(outline)
+      add_outline(edit @tokens, outline, @length)
       @loose.extend(tail)
     }
+    :file_end => {
+      // The end of a file ends its last word and sentence.
+      @repair()
+      @tokens.push([])
+    }
   }
-}
-
-// The end of a file ends its last word and sentence.
-pub fn Seam.end_file(edit self) {
-  @repair()
-  @tokens.push([])
 }
 
 fn Seam.repair(edit self) {

@@ -5,17 +5,21 @@ type ChunkSize = Int where 1 <= it <= 60
 
 // Returns the phrases of the chunks' middles and of their seam, sorted.
 fn stitched(chunks: [[u8]], length: Length, drains_often: Bool) -> List<List<u8>> {
-  var seam = Seam.new(length), found = List<List<u8>>()
+  var seam = Seam.new(length), found = List<List<u8>>(), middles = List<u8>()
   for chunk in chunks {
-    (middle, edges) = split(chunk, length)
-    found.append(phrases_in(middle, length))
-    seam.add(edges)
+    seam.add(split(chunk, edit middles))
     if drains_often { found.append(phrases_in(seam.drain(), length)) }
   }
 
-  seam.end_file()
+  seam.add(:file_end)
+  found.append(phrases_in(middles, length))
   found.append(phrases_in(seam.drain(), length))
   found.sorted()
+}
+
+fn edges_of(chunk: [u8]) -> Edges {
+  var middle = List<u8>()
+  split(chunk, edit middle)
 }
 
 test "chunks of any size have the plain version's phrases" (
@@ -59,7 +63,7 @@ test "the seam stays small, even with no sentences, no spaces or no words" {
   text = each("word ", "a,", "字，", "\n", " ", " \r\n", "\u{0}", ".").repeat(1000)
   var seam = Seam.new(5)
   for chunk in text.bytes.chunks(each(1, 2, 3, 100)) {
-    seam.add(split(chunk, 5).1)
+    seam.add(edges_of(chunk))
     expect seam.drain().size < 100
     expect seam.loose.size < 10
   }
@@ -67,8 +71,8 @@ test "the seam stays small, even with no sentences, no spaces or no words" {
 
 test "a word isn't drained again until another token follows it" {
   var seam = Seam.new(2)
-  seam.add(split("one two ,", 2).1)
+  seam.add(edges_of("one two ,"))
   expect seam.drain().contains("two")
-  seam.add(split(", , ,", 2).1)
+  seam.add(edges_of(", , ,"))
   expect seam.drain().is_empty()
 }
