@@ -33,12 +33,14 @@ test "the list is the plain version's" (
 test "a phrase isn't tallied unless both of its shorter parts are frequent" {
   Fs.files["in"] = copy "a b c. a b c. a b rare. other b c. c a b. b a. d".bytes
   corpus = Corpus.open(["in"], each(1, 100))
-  var known = Known.of_words(["a", "b", "c"].map(word => copy word.bytes), seed: 0)
+  (words, _) = Vocabulary.of(census.count_words(corpus, seed: 0), 2, seed: 0)
+  [a, b, c] = words.ids_in("a b c") else panic("these are three words")
+  var known = Known { words }
 
   // These are "a b", "b c", "c a" and "b a".
   expect tally_phrases(corpus, known, seed: 0).size() == 4
 
-  known.phrases.push(Index.of([(Pair(1, 2), 4), (Pair(2, 3), 5)], seed: 0))
+  known.phrases.push(Index.of([(Pair(a, b), 4), (Pair(b, c), 5)], seed: 0))
   expect tally_phrases(corpus, known, seed: 0).frequent(1) == [(Pair(4, 5), 2)]
 }
 

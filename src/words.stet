@@ -1,101 +1,123 @@
 // Turns cleaned text into keys that are quick to hash and compare.
 import masks
-import xxh
 import ./prose { gap, stop }
-import ./tally { Hashed, choose, golden, mix }
+import ./tally { golden, mix }
 
-const short_size = 16
+const key_size = 16
 const block_size = 64
 
-// A word of up to 16 bytes, padded with zeros, which no word contains.
-pub type ShortWord { low: u64, high: u64 }
+// A text is scanned this much at a time, so that its tokens stay in the cache.
+pub const stretch_size = 2048
 
-pub const no_word = ShortWord { low: 0, high: 0 }
+// The first 16 bytes of a word, padded with zeros, which no word contains. A stop's is all zeros.
+pub data Key { low: u64, high: u64 }
 
-pub ShortWord is Hashed {
-  fn hash(self, seed: u64) -> u64 { mix(mix(@low ^ seed, @high ^ seed.rotate_left(32)), golden) }
-  fn filler() -> ShortWord { no_word }
-  fn is_same(self, other: ShortWord) -> Bool { ((@low ^ other.low) | (@high ^ other.high)) == 0 }
+pub const stop_key = Key { low: 0, high: 0 }
 
-  fn set_if(edit self, condition: Bool, other: ShortWord) {
-    @low = choose(condition, other.low, @low)
-    @high = choose(condition, other.high, @high)
-  }
-}
+// Whether the key ends in padding, and so has all of its word.
+pub inline fn Key.is_whole(self) -> Bool { @high >> 56 == 0 }
 
-pub fn ShortWord.of(spelling: [u8]) -> ShortWord? {
-  if spelling.size > short_size { return none }
-
-  var padded = [u8(0); short_size]
-  padded[..spelling.size].copy_from(spelling)
-  ShortWord { low: padded.load_le64(0), high: padded.load_le64(8) }
-}
-
-pub fn ShortWord.spelling(self) -> List<u8> {
+pub fn Key.spelling(self) -> List<u8> {
   var bytes = concat([@low.le_bytes(), @high.le_bytes()])
   bytes.truncate(bytes.find_or_end(0))
   bytes
 }
 
-pub data LongWord { spelling: List<u8> }
+// It's drawn for each run, so that it's hard to prepare a text whose words collide.
+pub type Salt { low: u64, high: u64 }
 
-pub LongWord is Hashed {
-  fn hash(self, seed: u64) -> u64 { xxh.xxh64(@spelling, seed) }
-  fn filler() -> LongWord { LongWord { spelling: [] } }
-  fn is_same(self, other: LongWord) -> Bool { @spelling == other.spelling }
-
-  fn set_if(edit self, condition: Bool, other: LongWord) {
-    if condition { @spelling = other.spelling }
-  }
+pub fn Salt.new(seed: u64) -> Salt {
+  low = mix(seed ^ golden, golden)
+  Salt { low, high: mix(low ^ golden, golden) }
 }
 
-// `short` has an item for each word and each stop, in order. It's `no_word` for a stop, and also
-// for `long[i]`, whose place is `long_places[i]`.
-pub data Tokens { short: List<ShortWord>, long: List<LongWord>, long_places: List<Size> }
+pub inline fn Key.hash(self, salt: Salt) -> u32 {
+  u32.wrap(mix(@low ^ salt.low, @high ^ salt.high))
+}
 
-// Item n keeps the first n bytes of a ShortWord.
-const size_masks: List<ShortWord> = List.filled_by(short_size + 1, size => {
-  ShortWord { low: byte_mask(min(size, 8)), high: byte_mask(max(size - 8, 0)) }
+// The words and stops that start in one stretch of a text. Only the first `size` of each are used.
+pub data Tokens {
+  size: Size = 0,
+  starts: [u16; stretch_size + 16] = [0; stretch_size + 16],
+  keys: [Key; stretch_size] = [stop_key; stretch_size],
+  hashes: [u32; stretch_size] = [0; stretch_size],
+}
+
+// Item n keeps the first n bytes of a key.
+const size_masks: List<[u8; key_size]> = List.filled_by(key_size + 1, size => {
+  var mask = [u8(0); key_size]
+  mask[..size].fill(0xff)
+  mask
 })
 
-fn byte_mask(bytes: Int) -> u64 {
-  if bytes == 8 { u64.max_value() } else { (1 << (8 * bytes)) - 1 }
+// A stretch is read up to here, since each load is of a whole vector.
+const window_size = stretch_size + key_size
+
+// Finds the tokens that start in the stretch of `cleaned` that begins at `base`. Each word's home
+// in `slots` is fetched meanwhile.
+pub fn Tokens.scan(edit self, cleaned: [u8], base: Size, salt: Salt, slots: [u32]) {
+  follows_word = base > 0 and cleaned[base - 1] > gap
+  size = min(stretch_size, cleaned.size - base)
+  if base + window_size <= cleaned.size {
+    return @scan_window(cleaned[base..base + window_size], size, follows_word, salt, slots)
+  }
+
+  var padded = [gap; window_size]
+  padded[..cleaned.size - base].copy_from(cleaned[base..])
+  @scan_window(padded, size, follows_word, salt, slots)
 }
 
-pub simd fn tokens_of(cleaned: [u8]) -> Tokens {
-  // The padding lets every load be a whole vector.
-  text = concat([cleaned, [gap; 2 * block_size]])
-  var tokens = Tokens { short: [], long: [], long_places: [] }
-  var follows_word: u64 = 0
-  for base in 0..cleaned.size by block_size {
-    block = text[base..base + 2 * block_size]
-    in_word = masks.bitmask_x64(k => block[k] > gap)
-    var starts =
-      (in_word & ~((in_word <<% 1) | follows_word)) | masks.bitmask_x64(k => block[k] == stop)
-    follows_word = in_word >> 63
+simd fn Tokens.scan_window(
+  edit self,
+  window: [u8],
+  size: Size,
+  follows_word: Bool,
+  salt: Salt,
+  slots: [u32],
+) {
+  require window.size == window_size, size <= stretch_size, slots.size > 0
 
-    while starts != 0 {
-      at = masks.first_set_bit(starts)
-      starts = masks.clear_first_set_bit(starts)
-      size = masks.bitmask_x32(k => block[at + k] <= gap).trailing_zeros()
-      if size > short_size {
-        tokens.push_long(text[base + at..])
-        continue
+  var count: Size = 0, carry = u64(Int(follows_word))
+  for base in 0..size by block_size {
+    block = window[base..base + block_size]
+    in_word = masks.bitmask_x64(k => block[k] > gap)
+    var starts = (in_word & ~((in_word <<% 1) | carry)) | masks.bitmask_x64(k => block[k] == stop)
+    carry = in_word >> 63
+
+    // The number of tokens in a block is hard to predict, so this writes 14 whether they're there
+    // or not.
+    var at = count
+    count += starts.count_ones()
+    loop {
+      edit found = @starts[at..at + 14]
+      for k in 0..14 {
+        found[k] = u16(base + starts.trailing_zeros())
+        starts = masks.clear_first_set_bit(starts)
       }
 
-      mask = size_masks[size]
-      low = block.load_le64(at) & mask.low
-      tokens.short.push(ShortWord { low, high: block.load_le64(at + 8) & mask.high })
+      if starts == 0 { break }
+      at += 14
     }
   }
 
-  tokens
+  @size = count
+  mask = slots.size - 1
+  for i, start in @starts[..count] {
+    bytes = window[start..Int(start) + key_size]
+    kept = size_masks[masks.bitmask_x16(k => bytes[k] <= gap).trailing_zeros()]
+    key = Key {
+      low: bytes.load_le64(0) & kept.load_le64(0),
+      high: bytes.load_le64(8) & kept.load_le64(8),
+    }
+
+    hash = key.hash(salt)
+    @keys[i] = key
+    @hashes[i] = hash
+    slots.prefetch(Int(hash) & mask)
+  }
 }
 
-// Adds the word at the start of `rest`.
-fn Tokens.push_long(edit self, rest: [u8]) {
-  size = rest.find_where(byte => byte <= gap) else panic("the text is padded with gaps")
-  @long.push(LongWord { spelling: rest[..size] })
-  @long_places.push(@short.size)
-  @short.push(no_word)
+// Returns the word that `rest` begins with.
+pub fn first_word(rest: [u8]) -> [u8] {
+  rest[..rest.find_where(byte => byte <= gap) else rest.size]
 }

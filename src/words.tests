@@ -2,11 +2,17 @@
 type WordSize = Int where 0 <= it <= 70
 type GapSize = Int where 1 <= it <= 3
 
-fn spellings(tokens: Tokens) -> List<List<u8>> {
-  var spelled = tokens.short.map(word => word.spelling())
-  for i, place in tokens.long_places {
-    expect tokens.short[place] == no_word
-    spelled[place] = tokens.long[i].spelling
+fn spellings(cleaned: [u8]) -> List<List<u8>> {
+  var tokens = Tokens {}, spelled = List<List<u8>>()
+  for base in 0..cleaned.size by stretch_size {
+    tokens.scan(cleaned, base, Salt.new(0), [0])
+    for i, key in tokens.keys[..tokens.size] {
+      word = first_word(cleaned[base + tokens.starts[i]..])
+      expect key.spelling() == word.first_items(key_size)
+      expect key.is_whole() == (word.size < key_size)
+      expect tokens.hashes[i] == key.hash(Salt.new(0))
+      spelled.push(word)
+    }
   }
 
   spelled
@@ -21,16 +27,19 @@ test "each word and stop becomes a token" (sizes: List<(WordSize, GapSize)>) {
     cleaned.grow_by(gaps, gap)
   }
 
-  expect spellings(tokens_of(cleaned)) == sizes.map(((size, _)) => word_of(size))
+  expect spellings(cleaned) == sizes.map(((size, _)) => word_of(size))
 }
 
-test "a word of any size can start anywhere in a block, and end the text" {
+test "a word of any size can start anywhere in a block, cross a stretch, and end the text" {
   for indent in 0..=block_size {
     for size in 1..=2 * block_size + 1 {
-      tokens = tokens_of(concat([[stop], " ".repeat(indent), word_of(size)]))
-      expect spellings(tokens) == [[], word_of(size)]
-      expect tokens.short[1] == (ShortWord.of(word_of(size)) else no_word)
-      expect tokens.long.size == Int(size > short_size)
+      for start in [indent, stretch_size - indent] {
+        expect spellings(concat([[stop], " ".repeat(start), word_of(size)])) == [[], word_of(size)]
+      }
     }
   }
+}
+
+test "every byte can be a token" {
+  expect spellings([stop; 2 * stretch_size + 1]).size == 2 * stretch_size + 1
 }

@@ -1,0 +1,229 @@
+// Numbers and counts words. Each thread fills a dictionary of its own.
+import xxh
+import ./listing { Spellings }
+import ./words { Key, Salt, Tokens, stop_key, stretch_size }
+
+// Words are numbered in the order in which they come, so common ones are close together in memory.
+pub type Number = u32
+
+pub const no_number: Number = 0
+pub const stop_number: Number = 1
+
+// The number of the first real word.
+pub const first_number: Number = 2
+
+// Most lookups only stay on the fast path if few words are away from their home slots.
+const slots_per_word = 4
+
+// A word that doesn't fit in a key is entered under a made-up one. Its lower half is a hash of the
+// word, and its upper half has this bit, the word's place in `long_words` and then a zero byte. No
+// key from a text is like that, since it would have a byte after its padding.
+const long_mark: u64 = 1 << 63
+
+data Entry { key: Key, count: Int }
+
+// `slots` is a hash table of numbers, with open addressing, and its size is a power of two.
+pub type Dictionary {
+  slots: List<Number>,
+  entries: List<Entry>,
+  long_words: Spellings,
+  salt: Salt,
+  seed: u64,
+}
+
+pub fn Dictionary.new(seed: u64) -> Dictionary {
+  var dictionary = Dictionary {
+    slots: List.filled(64, no_number),
+    entries: [Entry { key: Key { low: 0, high: 1 }, count: 0 }],  // It matches nothing.
+    long_words: Spellings.new(),
+    salt: Salt.new(seed),
+    seed,
+  }
+
+  _ = dictionary.enter(stop_key, [])
+  dictionary
+}
+
+// Every number is less than this.
+pub fn Dictionary.end(self) -> Size { @entries.size }
+
+pub fn Dictionary.count_of(self, number: Int) -> Int { @entries[number].count }
+
+pub fn Dictionary.spelling_of(self, number: Int) -> List<u8> {
+  key = @entries[number].key
+  if key.is_whole() { key.spelling() } else { @long_word(key) }
+}
+
+// It's the same in each dictionary that has the same seed.
+pub fn Dictionary.hash_of(self, number: Int) -> u32 { @hash(@entries[number].key) }
+
+// Counts the words of a cleaned text, and passes on its tokens' numbers and hashes, some at a time.
+pub inline fn Dictionary.count_text(edit self, cleaned: [u8], found: fn([Number], [u32])) {
+  var tokens = Tokens {}, numbers = [no_number; stretch_size], missed = [u16(0); stretch_size]
+  for base in 0..cleaned.size by stretch_size {
+    tokens.scan(cleaned, base, @salt, @slots)
+    @guess(tokens, edit numbers)
+    misses = count_matches(edit @entries, tokens.keys[..tokens.size], numbers, edit missed)
+    for i in missed[..misses] { @prefetch_second(tokens.hashes[i]) }
+    for i in missed[..misses] {
+      key = tokens.keys[i]
+      numbers[i] = if key.is_whole() {
+        @enter(key, [])
+      } else {
+        word = words.first_word(cleaned[base + tokens.starts[i]..])
+        @enter(@long_key(word), word)
+      }
+
+      @entries[numbers[i]].count += 1
+    }
+
+    found(numbers[..tokens.size], tokens.hashes[..tokens.size])
+  }
+}
+
+// Returns the number of each of a cleaned text's tokens, or `no_number` if it has none.
+pub fn Dictionary.numbers_in(self, cleaned: [u8]) -> List<Number> {
+  var tokens = Tokens {}, numbers = [no_number; stretch_size], all = List<Number>()
+  all.reserve(cleaned.size / 4)
+  for base in 0..cleaned.size by stretch_size {
+    tokens.scan(cleaned, base, @salt, @slots)
+    @guess(tokens, edit numbers)
+    for i, key in tokens.keys[..tokens.size] {
+      if is_same(@entries[numbers[i]].key, key) { continue }
+      numbers[i] = if key.is_whole() {
+        @slots[@slot_for(key, [])]
+      } else {
+        word = words.first_word(cleaned[base + tokens.starts[i]..])
+        @slots[@slot_for(@long_key(word), word)]
+      }
+    }
+
+    all.extend(numbers[..tokens.size])
+  }
+
+  all
+}
+
+// Adds a word of another dictionary, which has the same seed, and its count. Returns its number
+// here.
+pub fn Dictionary.merge_word(edit self, other: Dictionary, number: Int) -> Number {
+  entry = other.entries[number]
+  own = @enter(entry.key, other.long_word(entry.key))
+  @entries[own].count += entry.count
+  own
+}
+
+pub inline fn Dictionary.prefetch_word(self, number: Int) { @entries.prefetch(number) }
+
+// Takes the number in each token's home slot, which is nearly always the right one.
+fn Dictionary.guess(self, tokens: Tokens, edit numbers: [Number; stretch_size]) {
+  (slots, entries) = (@slots[..], @entries[..])
+  mask = slots.size - 1
+  for i, hash in tokens.hashes[..tokens.size] {
+    number = slots[Int(hash) & mask]
+    numbers[i] = number
+    entries.prefetch(number)
+  }
+}
+
+// Counts the tokens that were guessed right. Lists the others in `missed`, and returns how many.
+fn count_matches(
+  edit entries: [Entry],
+  keys: [Key],
+  numbers: [Number; stretch_size],
+  edit missed: [u16; stretch_size],
+) -> Size {
+  require keys.size <= stretch_size
+
+  var misses: Size = 0
+  for i, key in keys {
+    edit entry = entries[numbers[i]]
+    is_right = is_same(entry.key, key)
+    entry.count += Int(is_right)
+    missed[misses] = u16(i)
+    misses += Int(not is_right)
+  }
+
+  misses
+}
+
+inline fn is_same(a: Key, b: Key) -> Bool { ((a.low ^ b.low) | (a.high ^ b.high)) == 0 }
+
+inline fn Dictionary.prefetch_second(self, hash: u32) {
+  @entries.prefetch(@slots[(Int(hash) + 1) & (@slots.size - 1)])
+}
+
+// Returns a word's number, which may be new. `long_word` is its spelling if its key is made up.
+fn Dictionary.enter(edit self, key: Key, long_word: [u8]) -> Number {
+  slot = @slot_for(key, long_word)
+  if @slots[slot] != no_number { return @slots[slot] }
+
+  number = Number(@entries.size)
+  @slots[slot] = number
+  if key.is_whole() {
+    @entries.push(Entry { key, count: 0 })
+  } else {
+    @entries.push(Entry {
+      key: Key { ..key, high: long_mark | (u64(@long_words.size()) << 8) },
+      count: 0,
+    })
+
+    @long_words.push(long_word)
+  }
+
+  if @entries.size * slots_per_word > @slots.size { @grow() }
+  number
+}
+
+// Returns the slot that has the word, or else the empty one where it would go.
+inline fn Dictionary.slot_for(self, key: Key, long_word: [u8]) -> Int {
+  mask = @slots.size - 1
+  var slot = Int(@hash(key)) & mask
+  while @slots[slot] != no_number {
+    other = @entries[@slots[slot]].key
+    if other.low == key.low {
+      is_found = if key.is_whole() {
+        other.high == key.high
+      } else {
+        @long_word(other) == long_word
+      }
+
+      if is_found { break }
+    }
+
+    slot = (slot + 1) & mask
+  }
+
+  slot
+}
+
+// The words go back in by their numbers, so that the common ones get their home slots.
+fn Dictionary.grow(edit self) {
+  size = 2 * @slots.size
+  @slots = []
+  var slots = List.filled(size, no_number)
+  for number in stop_number..@entries.size {
+    if @entries.get(number + 16) is some(later) {
+      slots.prefetch(Int(@hash(later.key)) & (size - 1))
+    }
+
+    var slot = Int(@hash_of(number)) & (size - 1)
+    while slots[slot] != no_number { slot = (slot + 1) & (size - 1) }
+    slots[slot] = Number(number)
+  }
+
+  @slots = slots
+}
+
+inline fn Dictionary.hash(self, key: Key) -> u32 {
+  if key.is_whole() { key.hash(@salt) } else { u32.wrap(key.low) }
+}
+
+fn Dictionary.long_key(self, word: [u8]) -> Key {
+  Key { low: xxh.xxh64(word, @seed), high: long_mark }
+}
+
+// Returns the word that a made-up key stands for, or nothing for any other key.
+fn Dictionary.long_word(self, key: Key) -> [u8] {
+  if key.is_whole() { [] } else { @long_words.at(Int((key.high ^ long_mark) >> 8)) }
+}

@@ -1,0 +1,45 @@
+// Words of 14 to 18 bytes are on both sides of what fits in a key, and differ only at their ends.
+type WordSize = Int where 0 <= it <= 18
+
+fn word_of(size: WordSize, ending: Int) -> List<u8> { concat(["w".repeat(size), "{ending}"]) }
+
+fn counts_of(dictionary: Dictionary) -> Map<List<u8>, Int> {
+  var counts = Map<List<u8>, Int>()
+  for number in first_number..dictionary.end() {
+    expect not counts.has(dictionary.spelling_of(number))
+    counts[dictionary.spelling_of(number)] = dictionary.count_of(number)
+  }
+
+  counts
+}
+
+fn check_counts(all: [List<u8>], seed: u64) {
+  var model = Map<List<u8>, Int>()
+  for word in all { model.increment(word) }
+
+  text = all.join(" \n")
+  var dictionary = Dictionary.new(seed), numbers = List<Number>()
+  dictionary.count_text(text, (found, _) => numbers.extend(found))
+  expect counts_of(dictionary) == model
+  expect numbers
+      .filter(number => number != stop_number)
+      .map(number => dictionary.spelling_of(number))
+    == all
+  expect dictionary.numbers_in(text) == numbers
+  expect dictionary.numbers_in("other wwwwwwwwwwwwwwwwwwwwwwwww") == [no_number, no_number]
+
+  var doubled = copy dictionary
+  for number in first_number..dictionary.end() {
+    expect doubled.merge_word(dictionary, number) == number
+  }
+
+  expect counts_of(doubled) == Map.of_pairs(model.map((word, count) => (word, 2 * count)))
+}
+
+test "a dictionary agrees with a Map" (drawn: List<(WordSize, u8)>, seed: u64) {
+  check_counts(drawn.map(((size, ending)) => word_of(size, ending % 12)), seed)
+}
+
+test "no count is lost as it grows" {
+  check_counts(List.filled_by(9000, i => word_of(i % 19, i % 300)), seed: 0)
+}

@@ -1,0 +1,106 @@
+// Adds up the threads' dictionaries, and gives an id to each word that reaches the minimum.
+import parallel
+import ./dictionary { Dictionary, Number, first_number, no_number, stop_number }
+import ./listing { Id, Listing, Spellings, no_id }
+
+const shard_bits = 7
+const shard_count = 1 << shard_bits
+
+// The frequent words. A word's id is 1 less than its number here.
+pub type Vocabulary { frequent: Dictionary }
+
+// One shard's words from all of the dictionaries. `numbers[d]` has, for each word that dictionary d
+// dealt to the shard, its number in `frequent`, or `no_number`.
+type Shard { frequent: Dictionary, numbers: List<List<Number>> }
+
+// Also returns, for each dictionary, the id that each of its numbers stands for.
+pub fn Vocabulary.of(
+  take dictionaries: List<Dictionary>,
+  minimum: Int,
+  seed: u64,
+) -> (Vocabulary, List<List<Id>>) {
+  dealt = parallel.map(dictionaries, dictionary => deal(dictionary))
+  shards =
+    parallel.filled_by(shard_count, shard => add_up(dictionaries, dealt, shard, minimum, seed))
+  listing.check_size(shards.sum(shard => shard.frequent.end() - first_number) + 1)
+
+  var frequent = Dictionary.new(seed), offsets = List<Size>()
+  for shard in shards {
+    offsets.push(frequent.end() - first_number)
+    for number in first_number..shard.frequent.end() {
+      _ = frequent.merge_word(shard.frequent, number)
+    }
+  }
+
+  ids = parallel.filled_by(dictionaries.size, d => {
+    var own = List.filled(dictionaries[d].end(), no_id)
+    for s, shard in shards {
+      for i, number in shard.numbers[d] {
+        own[dealt[d][s][i]] = if number == no_number {
+          no_id
+        } else {
+          Id(offsets[s] + number - stop_number)
+        }
+      }
+    }
+
+    own
+  })
+
+  (Vocabulary { frequent }, ids)
+}
+
+// Sorts a dictionary's numbers into shards, by the top bits of their hashes.
+fn deal(dictionary: Dictionary) -> List<List<Number>> {
+  var by_shard = List.filled(shard_count, List<Number>())
+  for number in first_number..dictionary.end() {
+    by_shard[dictionary.hash_of(number) >> (32 - shard_bits)].push(Number(number))
+  }
+
+  by_shard
+}
+
+fn add_up(
+  dictionaries: [Dictionary],
+  dealt: [List<List<Number>>],
+  shard: Int,
+  minimum: Int,
+  seed: u64,
+) -> Shard {
+  var all = Dictionary.new(seed)
+  var numbers = List.filled_by(dictionaries.size, d => {
+    own = dealt[d][shard]
+    List.filled_by(own.size, i => {
+      if own.get(i + 16) is some(later) { dictionaries[d].prefetch_word(later) }
+      all.merge_word(dictionaries[d], own[i])
+    })
+  })
+
+  var frequent = Dictionary.new(seed)
+  kept = List.filled_by(all.end(), number => {
+    if all.count_of(number) >= minimum { frequent.merge_word(all, number) } else { no_number }
+  })
+
+  for edit own in numbers {
+    for edit number in own { number = kept[number] }
+  }
+
+  Shard { frequent, numbers }
+}
+
+// Returns the id of each of a cleaned text's tokens. A stop has none, just as a rare word hasn't.
+pub fn Vocabulary.ids_in(self, cleaned: [u8]) -> List<Id> {
+  var ids = @frequent.numbers_in(cleaned)
+  for edit id in ids { id = max(id, stop_number) - stop_number }
+  ids
+}
+
+pub fn Vocabulary.listing(self) -> Listing {
+  var found = Listing { words: Spellings.new(), word_counts: [] }
+  for number in first_number..@frequent.end() {
+    found.words.push(@frequent.spelling_of(number))
+    found.word_counts.push(@frequent.count_of(number))
+  }
+
+  found
+}
