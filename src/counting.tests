@@ -34,14 +34,30 @@ test "a phrase isn't tallied unless both of its shorter parts are frequent" {
   Fs.files["in"] = copy "a b c. a b c. a b rare. other b c. c a b. b a. d".bytes
   corpus = Corpus.open(["in"], each(1, 100))
   (words, _) = Vocabulary.of(census.count_words(corpus, seed: 0), 2, seed: 0)
-  [a, b, c] = words.ids_in("a b c") else panic("these are three words")
-  var known = Known { words }
+  var known = Known { found: words.listing(), words }
 
   // These are "a b", "b c", "c a" and "b a".
-  expect tally_phrases(corpus, known, seed: 0).size() == 4
+  expect tallied(corpus, known).size == 4
 
-  known.phrases.push(Index.of([(Pair(a, b), 4), (Pair(b, c), 5)], seed: 0))
-  expect tally_phrases(corpus, known, seed: 0).frequent(1) == [(Pair(4, 5), 2)]
+  // Only "a b" and "b c" are frequent, so "a b c" is all that's tallied next.
+  level = count(corpus, 2, 2, seed: 0).levels[0]
+  packing = known.next_packing(seed: 0)
+  bounds = List.filled_by(shard_count + 1, shard => {
+    Id(level.pairs.count(pair => packing.shard_of(pair.front(), pair.back()) < shard))
+  })
+
+  known.indexes.push(Index.of(level.pairs, bounds, packing, seed: 0))
+  known.found.levels.push(level)
+  expect tallied(corpus, known) == [2]
+}
+
+// The count of each phrase that the next pass tallies.
+fn tallied(corpus: Corpus, known: Known) -> List<Int> {
+  var counts = List<Int>()
+  var tallies = tally_phrases(corpus, known, known.next_packing(seed: 0), seed: 0)
+  for edit tally in tallies { counts.extend(tally.drain().map(entry => entry.1)) }
+
+  counts
 }
 
 test "whatever the disk does, a list is whole or there's none" {

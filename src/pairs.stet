@@ -3,9 +3,8 @@
 // frequent phrases have ids, so a phrase can't even be named unless both of those parts are
 // frequent.
 import ./listing { Id, no_id }
-import ./tally { Hashed, choose, golden, mix }
 
-pub type Pair { bits: u64 }
+pub type Pair { pub readonly bits: u64 }
 
 pub inline fn Pair.new(front: Id, back: Id) -> Pair {
   // Different phrases never share a pair.
@@ -16,15 +15,6 @@ pub inline fn Pair.new(front: Id, back: Id) -> Pair {
 
 pub inline fn Pair.front(self) -> Id { Id(@bits >> 32) }
 pub inline fn Pair.back(self) -> Id { Id(@bits & 0xffff_ffff) }
-
-pub Pair is Hashed {
-  fn hash(self, seed: u64) -> u64 { mix(mix(@bits ^ seed, golden), golden) }
-  fn filler() -> Pair { Pair(no_id, no_id) }
-  fn is_same(self, other: Pair) -> Bool { @bits == other.bits }
-  fn set_if(edit self, condition: Bool, other: Pair) {
-    @bits = choose(condition, other.bits, @bits)
-  }
-}
 
 // `pairs[i]` starts at the word whose position is `places[i]`.
 pub data Candidates { pairs: List<Pair>, places: List<Size> }

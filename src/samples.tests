@@ -1,4 +1,5 @@
 // Texts for tests to draw, and a way to read what `prose` makes of them.
+import ./boxes { KeyBox, PackedKey, Width }
 import ./prose { gap, stop }
 
 // There are few pieces, so that phrases repeat. They have every kind of character that `prose`
@@ -43,4 +44,10 @@ pub fn phrases_in(cleaned: [u8], length: Int) -> List<List<u8>> {
   }
 
   found
+}
+
+pub fn box_with(keys: [PackedKey], width: Width) -> KeyBox {
+  var bytes = List<u8>()
+  for key in keys { boxes.put_key(edit bytes, key, width) }
+  boxes.box_of(bytes, width)
 }

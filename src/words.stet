@@ -1,7 +1,7 @@
 // Turns cleaned text into keys that are quick to hash and compare.
 import masks
+import ./hashing { mix, scramble }
 import ./prose { gap, stop }
-import ./tally { golden, mix }
 
 const key_size = 16
 const block_size = 64
@@ -26,10 +26,7 @@ pub fn Key.spelling(self) -> List<u8> {
 // It's drawn for each run, so that it's hard to prepare a text whose words collide.
 pub type Salt { low: u64, high: u64 }
 
-pub fn Salt.new(seed: u64) -> Salt {
-  low = mix(seed ^ golden, golden)
-  Salt { low, high: mix(low ^ golden, golden) }
-}
+pub fn Salt.new(seed: u64) -> Salt { Salt { low: scramble(3, seed), high: scramble(4, seed) } }
 
 pub inline fn Key.hash(self, salt: Salt) -> u32 {
   u32.wrap(mix(@low ^ salt.low, @high ^ salt.high))

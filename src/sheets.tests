@@ -1,0 +1,82 @@
+// Small ids repeat, and 0 stands for a stop or a rare word.
+type SmallId = u32 where it <= 3
+
+const packing = Packing.new(0x2_0000, seed: 1)
+
+// The candidates in the order of the text, from the boxes that they were dealt to.
+fn pairs_in(dealt: Dealt) -> List<(Id, Id)> {
+  var keys = List.filled(shard_count, Deque<u64>())
+  for shard, box in dealt.boxes {
+    boxes.for_each_key(box, packing.width, key => keys[shard].push_back(key))
+  }
+
+  found = dealt.sheet.shards.map(shard => {
+    pair = packing.pair_of(shard, keys[shard].pop_front() else panic("a key is missing"))
+    (pair.front(), pair.back())
+  })
+
+  expect keys.all(rest => rest.is_empty())
+  found
+}
+
+fn plain_pairs(ids: [Id]) -> List<(Id, Id)> {
+  List
+    .filled_by(max(ids.size - 1, 0), i => (ids[i], ids[i + 1]))
+    .filter(((front, back)) => front != no_id and back != no_id)
+}
+
+// The ids are repeated, so that they cross from one stretch into the next.
+fn long_run(ids: [SmallId], times: Int) -> List<Id> { ids.map(id => Id(id)).repeat(times) }
+
+test "each two ids in a row are dealt, once" (drawn: List<SmallId>, times: u8) {
+  ids = long_run(drawn, times % 64)
+  var dealer = Dealer.new(packing)
+  for _ in 0..2 { expect pairs_in(dealer.deal_ids(ids)) == plain_pairs(ids) }
+}
+
+test "so are those of a word sheet, whether or not their numbers fit in two bytes" {
+  ids = List.filled_by(0x1_0003, number => Id(if number % 5 == 1 { 0 } else { number + 7 }))
+  numbers = List.filled_by(each(0, 1, 64, 1024, 2500), i => Number(0xfffb + (i * i + i / 7) % 8))
+  var sheet = WordSheet.new(0), dealer = Dealer.new(packing)
+  for part in numbers.chunks(100) { sheet.add(part) }
+  expect pairs_in(dealer.deal_words(sheet.compact(), ids))
+    == plain_pairs(numbers.map(number => ids[number]))
+}
+
+test "so are the answers to a sheet" (drawn: List<SmallId>, times: u8, is_wide: Bool) {
+  ids = long_run(drawn, times % 64)
+  var dealer = Dealer.new(packing)
+  var dealt = dealer.deal_ids(ids)
+
+  // A pair is rare if its ids are the same, and else is answered with its second id.
+  wide_shard = Int(packing.shard_of(1, 2))
+  bounds = List.filled_by(
+    shard_count + 1,
+    shard => Id(3 * shard + if is_wide and shard > wide_shard { 0xffff } else { 0 }),
+  )
+  for shard, edit box in dealt.boxes {
+    var answers = List<u8>()
+    boxes.for_each_key(box, packing.width, key => {
+      pair = packing.pair_of(u8(shard), key)
+      answer = if pair.front() == pair.back() { 0 } else { pair.back() }
+      if is_wide and shard == wide_shard {
+        answers.put_le32(answer)
+      } else {
+        answers.put_le16(u16(answer))
+      }
+    })
+
+    box = answers
+  }
+
+  longer = List.filled_by(max(ids.size - 1, 0), i => {
+    (front, back) = (ids[i], ids[i + 1])
+    if front == back or min(front, back) == no_id {
+      no_id
+    } else {
+      bounds[packing.shard_of(front, back)] + back
+    }
+  })
+
+  expect pairs_in(dealer.deal_answers(dealt, bounds)) == plain_pairs(longer)
+}
