@@ -1,8 +1,10 @@
-// The first pass over the files, which counts their words.
+// The first pass over the files, which counts their words, and holds as much of the text as it may.
 import cores
+import ./allowance { Allowance, Limit }
 import ./corpus { Corpus, Range }
 import ./dictionary { Dictionary }
-import ./seams { Seam }
+import ./seams { Edges, Seam }
+import ./sheets { WordSheet }
 
 // A dictionary is set aside at this size, long before its numbers could run out.
 const most_words = 1 << 29
@@ -10,7 +12,8 @@ const most_words = 1 << 29
 // The seam is counted whenever this many chunks have added to it.
 const edges_per_drain = 256
 
-type Counter { number: Size, dictionary: Dictionary }
+// `sheet` is only there so that its memory can be used again.
+type Counter { number: Size, dictionary: Dictionary, sheet: WordSheet }
 
 // The dictionaries that no thread is using. There are never more in use than there are threads.
 type Shelf { seed: u64, made: Size = 0, idle: List<Counter> = [], full: List<Counter> = [] }
@@ -18,7 +21,7 @@ type Shelf { seed: u64, made: Size = 0, idle: List<Counter> = [], full: List<Cou
 fn Shelf.lend(edit self) -> Counter {
   if @idle.pop() is some(counter) { return counter }
   @made += 1
-  Counter { number: @made - 1, dictionary: Dictionary.new(@seed) }
+  Counter { number: @made - 1, dictionary: Dictionary.new(@seed), sheet: WordSheet.new() }
 }
 
 fn Shelf.put_back(edit self, take counter: Counter) {
@@ -35,38 +38,79 @@ fn Shelf.empty(edit self) -> List<Dictionary> {
 
 locked port Counters = Shelf { lend, put_back, empty }
 
-type Progress { seam: Seam, undrained: Size = 0 }
+// A batch's tokens, by their numbers in one of the dictionaries.
+pub data Numbered { dictionary: Size, sheet: WordSheet }
+
+// The text is held up to `rest`, which is where reading it again begins.
+pub data Held { batches: List<Numbered> = [], edges: List<Edges> = [], rest: Range? }
+
+// What was found in one batch. `words` is the size of its dictionary.
+type Counted { numbered: Numbered, words: Size, samples: List<u64> }
+
+// `allowance` is none once a batch has been refused.
+type Progress { seam: Seam, undrained: Size = 0, held: Held, allowance: Allowance? }
 
 // Returns dictionaries whose counts add up to those of the files.
-pub fn count_words(corpus: Corpus, seed: u64) -> List<Dictionary> {
+pub fn count_words(corpus: Corpus, limit: Limit, seed: u64) -> (List<Dictionary>, Held) {
   with Counters = Shelf { seed } {
     var (progress, _) = cores.fold_stream(
       corpus.first_range(),
       (edit next) => corpus.take_batch(edit next),
       :in_order,
-      Progress { seam: Seam.new(1) },
+      Progress {
+        seam: Seam.new(1),
+        held: Held { rest: corpus.first_range() },
+        allowance: Allowance.new(limit),
+      },
       (take batch) => {
         (middles, edges) = corpus.read_batch(batch)
-        count_text(middles)
-        edges
+        (count_text(middles, may_hold: limit > 0), edges, batch.next)
       },
-      (edit progress, take edges) => {
-        for edge in edges { progress.seam.add(edge) }
-        progress.undrained += edges.size
-        if progress.undrained >= edges_per_drain {
-          count_text(progress.seam.drain())
-          progress.undrained = 0
-        }
+      (edit progress, take result) => {
+        (counted, edges, next) = take result
+        progress.stitch(edges)
+        progress.hold(counted, edges, next)
       },
     )
 
-    count_text(progress.seam.drain())
-    Counters.empty()
+    _ = count_text(progress.seam.drain(), may_hold: false)
+    (Counters.empty(), take progress.held)
   }
 }
 
-fn count_text(cleaned: [u8]) {
-  var counter = Counters.lend()
-  counter.dictionary.count_text(cleaned, (_, _) => {})
+fn Progress.stitch(edit self, edges: [Edges]) {
+  for edge in edges { @seam.add(edge) }
+  @undrained += edges.size
+  if @undrained >= edges_per_drain {
+    _ = count_text(@seam.drain(), may_hold: false)
+    @undrained = 0
+  }
+}
+
+fn Progress.hold(edit self, take counted: Counted, take edges: List<Edges>, next: Range?) {
+  // Edges are charged for too, at about the bytes that a token takes.
+  tokens = counted.numbered.sheet.size() + edges.sum(edge => edge.bytes()) / 4
+  if edit @allowance is some(open) and open.admit(tokens, counted.words, counted.samples) {
+    @held.batches.push(take counted.numbered)
+    @held.edges.append(edges)
+    @held.rest = next
+  } else {
+    @allowance = none
+  }
+}
+
+fn count_text(cleaned: [u8], may_hold: Bool) -> Counted {
+  var counter = Counters.lend(), samples = List<u64>()
+  edit sheet = counter.sheet
+  counter.dictionary.count_text(cleaned, (numbers, hashes) => {
+    if may_hold {
+      sheet.add(numbers)
+      allowance.sample(hashes, edit samples)
+    }
+  })
+
+  numbered = Numbered { dictionary: counter.number, sheet: sheet.drain() }
+  words = counter.dictionary.end()
   Counters.put_back(counter)
+  Counted { numbered, words, samples }
 }

@@ -42,15 +42,22 @@ fn open_source(path: Path) -> Source {
   Source { path, stat }
 }
 
-// Makes one pass over the files. `work` is given cleaned texts, on any core, and each phrase of
-// `length` words is in exactly one of them. `collect` is given its results a round at a time.
+// Makes one pass over the files from the range `rest` on, after the ranges that had
+// `earlier_edges`. `work` is given cleaned texts, on any core, and each phrase of `length` words
+// that isn't in an earlier range's middle is in exactly one of them. `collect` is given its results
+// a round at a time.
 pub fn Corpus.pass<R: Copy + Owned>(
   self,
   length: Length,
+  earlier_edges: [Edges],
+  rest: Range?,
   work: concurrent fn([u8]) -> R,
   collect: fn(take List<R>),
 ) {
-  var seam = Seam.new(length), next = @first_range()
+  var seam = Seam.new(length), next = rest
+  for edge in earlier_edges { seam.add(edge) }
+  collect([work(seam.drain())])
+
   while next is not none {
     var round = List<Batch>()
     while round.size < batches_per_core * cores.count() and @take_batch(edit next) is some(batch) {
@@ -70,6 +77,15 @@ pub fn Corpus.pass<R: Copy + Owned>(
 
     results.push(work(seam.drain()))
     collect(results)
+  }
+}
+
+// Fails if a file has changed since it was opened. Text that's held is never read again, so a
+// change to it wouldn't be noticed otherwise.
+pub fn Corpus.check_unchanged(self) {
+  for source in @sources {
+    file = io.open(source.path)
+    if file.stat() != source.stat { fail file.error(:changed) }
   }
 }
 

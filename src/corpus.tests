@@ -10,6 +10,8 @@ fn phrases_of(corpus: Corpus, length: Length) -> List<List<u8>> {
   var found = List<List<u8>>()
   corpus.pass(
     length,
+    [],
+    corpus.first_range(),
     cleaned => phrases_in(cleaned, length),
     results => { found.append(results.flatten()) },
   )
@@ -41,6 +43,7 @@ test "a file that changes between passes is refused" {
   corpus = Corpus.open(["in"], 2)
   io.save("in", each("a b", "a b d", "a b c d"))
   expect phrases_of(corpus, 1) fails io.Error { reason: :changed, .. }
+  expect corpus.check_unchanged() fails io.Error { reason: :changed, .. }
 }
 
 test "what isn't a file is refused" {

@@ -1,43 +1,65 @@
-// Finds the phrases that reach the minimum, with one pass over the files for each length.
+// Finds the phrases that reach the minimum, with one pass over the text for each length.
 //
 // A phrase can't be more frequent than any part of it. So each pass only tallies the phrases whose
 // parts were found to be frequent by the pass before.
+//
+// The text that the first pass held goes from sheets to the shards' sieves and back. Any other text
+// is read again and its ids are looked up, as those of the seam always are.
+import cores
 import parallel
+import ./allowance { Limit }
 import ./boxes { KeyBox, Packing, shard_count }
-import ./census
+import ./census { Held, Numbered }
 import ./corpus { Corpus }
 import ./index { Index }
 import ./listing { Id, Level, Listing, no_id }
 import ./pairs { Pair }
 import ./seams { Length }
-import ./sheets { Dealer }
+import ./sheets { Dealer, Dealt, WordSheet }
 import ./sieve { Frequent, Sieve }
 import ./tally { Tally }
 import ./vocabulary { Vocabulary }
+
+// Word sheets are joined up to this many tokens, so that each shard's box is worth fetching.
+const tokens_per_sheet = 160_000
+
+// Work is divided into about this many jobs for each core, and a job's buffers serve for all of it.
+const jobs_per_core = 16
 
 pub type Minimum = Int where it >= 1
 
 // The frequent phrases that have been found so far, with an index for each of the listing's levels.
 type Known { words: Vocabulary, found: Listing, indexes: List<Index> = [] }
 
-pub fn count(corpus: Corpus, minimum: Minimum, max_words: Length, seed: u64) -> Listing {
-  (words, _) = Vocabulary.of(census.count_words(corpus, seed), minimum, seed)
+// Up to `limit` tokens may be held in memory, which never changes the result.
+pub fn count(
+  corpus: Corpus,
+  minimum: Minimum,
+  max_words: Length,
+  limit: Limit,
+  seed: u64,
+) -> Listing {
+  var (dictionaries, held) =
+    census.count_words(corpus, if max_words == 1 { 0 } else { limit }, seed)
+  var (words, word_ids) = Vocabulary.of(dictionaries, minimum, seed)
   var known = Known { found: words.listing(), words }
+  var dealt = List<Dealt>(), bounds = List<Id>()
   for length in 2..=max_words {
     packing = known.next_packing(seed)
-    var tallies = tally_phrases(corpus, known, packing, seed)
-    var frequent = List.filled(shard_count, Frequent { keys: [], counts: [] })
-    parallel.each_index(shard_count, shard => {
-      var sieve = Sieve.new(), none_held = List<KeyBox>()
-      frequent[shard] =
-        sieve.sift(edit none_held, packing.width, tallies[shard].drain(), minimum, seed)
-    })
+    dealt = if length == 2 {
+      deal_words(held.batches.take(), word_ids.take(), packing)
+    } else {
+      deal_answers(dealt, bounds, packing)
+    }
 
+    tallies = tally_phrases(corpus, held, known, packing, seed)
+    frequent = sift(edit dealt, tallies, packing, minimum, seed)
     total = frequent.sum(own => own.keys.size)
     if total == 0 { break }
 
     listing.check_size(known.found.size() + total)
-    (level, bounds) = level_of(frequent, packing)
+    (level, shard_bounds) = level_of(frequent, packing)
+    bounds = shard_bounds
     if length < max_words {
       known.indexes.push(Index.of(level.pairs, bounds, packing, seed))
     }
@@ -45,18 +67,107 @@ pub fn count(corpus: Corpus, minimum: Minimum, max_words: Length, seed: u64) -> 
     known.found.levels.push(level)
   }
 
+  corpus.check_unchanged()
   take known.found
+}
+
+fn job_size(items: Size) -> Int { items / (jobs_per_core * cores.count()) + 1 }
+
+// Turns the held words into sheets of pairs. `ids[d]` has the id for each number of dictionary d.
+fn deal_words(
+  take batches: List<Numbered>,
+  take ids: List<List<Id>>,
+  packing: Packing,
+) -> List<Dealt> {
+  size = job_size(batches.size)
+  bounds = List.filled_by(batches.size.ceil_div(size) + 1, job => min(job * size, batches.size))
+  jobs = parallel.map_parts(edit batches, bounds, (_, edit own) => {
+    var dealer = Dealer.new(packing), dealt = List<Dealt>(), tokens = 0
+    for i in 0..own.size {
+      tokens += own[i].sheet.size()
+      dealer.add_words(replace(edit own[i].sheet, WordSheet.new()), ids[own[i].dictionary])
+      if tokens >= tokens_per_sheet or i == own.size - 1 {
+        dealt.push(dealer.finish())
+        tokens = 0
+      }
+    }
+
+    dealt
+  })
+
+  var all = List<Dealt>()
+  for dealt in take jobs { all.append(dealt) }
+  all
+}
+
+fn deal_answers(take dealt: List<Dealt>, bounds: [Id], packing: Packing) -> List<Dealt> {
+  dealt.parallel_chunks(job_size(dealt.size), (_, edit own) => {
+    var dealer = Dealer.new(packing)
+    for edit one in own {
+      one = dealer.deal_answers(replace(edit one, Dealt.empty()), bounds)
+    }
+  })
+
+  dealt
+}
+
+// One shard's keys, and those of them that turn out to be frequent.
+type Share { held: List<KeyBox>, tally: Tally, frequent: Frequent }
+
+// Returns each shard's frequent keys, and leaves its answers in the sheets' boxes.
+fn sift(
+  edit dealt: [Dealt],
+  take tallies: List<Tally>,
+  packing: Packing,
+  minimum: Minimum,
+  seed: u64,
+) -> List<Frequent> {
+  var rows = List<List<KeyBox>>(), shares = List<Share>()
+  for edit one in dealt { rows.push(one.boxes.take()) }
+  var columns = boxes.transpose(rows, shard_count)
+  for shard, tally in take tallies {
+    shares.push(Share {
+      held: columns[shard].take(),
+      tally,
+      frequent: Frequent { keys: [], counts: [] },
+    })
+  }
+
+  shares.parallel_chunks(job_size(shard_count - 1), (_, edit own) => {
+    var sieve = Sieve.new()
+    for edit share in own {
+      share.frequent =
+        sieve.sift(edit share.held, packing.width, share.tally.drain(), minimum, seed)
+    }
+  })
+
+  var frequent = List<Frequent>()
+  for shard, share in take shares {
+    columns[shard] = take share.held
+    frequent.push(take share.frequent)
+  }
+
+  for i, row in take boxes.transpose(columns, dealt.size) { dealt[i].boxes = row }
+  frequent
 }
 
 fn Known.next_packing(self, seed: u64) -> Packing {
   Packing.new(Id(@found.levels.last()?.pairs.size else @found.words.size()), seed)
 }
 
-// Tallies the phrases that are one word longer than the longest known ones.
-fn tally_phrases(corpus: Corpus, known: Known, packing: Packing, seed: u64) -> List<Tally> {
+// Tallies the phrases that are one word longer than the longest known ones, and aren't in a sheet.
+fn tally_phrases(
+  corpus: Corpus,
+  held: Held,
+  known: Known,
+  packing: Packing,
+  seed: u64,
+) -> List<Tally> {
   var tallies = List.filled(shard_count, Tally.new(seed))
   corpus.pass(
     known.indexes.size + 2,
+    held.edges,
+    held.rest,
     cleaned => {
       var dealer = Dealer.new(packing)
       take dealer.deal_ids(known.ids_in(cleaned)).boxes

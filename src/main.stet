@@ -4,6 +4,7 @@
 import cli
 import cores
 import io
+import ./allowance
 import ./corpus { ChunkSize, Corpus }
 import ./counting { Minimum }
 import ./ranking
@@ -37,7 +38,7 @@ fn run(options: Options) {
   if options.threads is some(threads) { cores.at_most(threads) }
   corpus = Corpus.open(options.files.map(file => file.path()), options.chunk_size)
   seed = Random.bytes(8).load_le64(0)
-  listing = counting.count(corpus, options.minimum, options.max_words, seed)
+  listing = counting.count(corpus, options.minimum, options.max_words, allowance.most_tokens, seed)
   ranking.write_ranked(listing, (), (edit _, take lines) => io.write_stdout(lines))
 }
 

@@ -22,6 +22,17 @@ pub type Edges =
   | cut(head: List<u8>, outline: List<Token>, tail: List<u8>)
   | file_end
 
+// About how much memory they take.
+pub fn Edges.bytes(self) -> Size {
+  overhead = 48  // For each list.
+  match self {
+    :uncut(bytes) => bytes.size + 3 * overhead
+    :cut(head, outline, tail) =>
+      head.size + outline.sum(token => token.size + overhead) + tail.size + 3 * overhead
+    :file_end => 2 * overhead
+  }
+}
+
 // Appends a chunk's cleaned middle and a stop to `middles`, and returns its edges.
 pub fn split(chunk: [u8], edit middles: List<u8>) -> Edges {
   var first: Size = 1

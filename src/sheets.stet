@@ -18,12 +18,7 @@ const escape: u16 = 0xffff
 // The number that each token has in one thread's dictionary. Most fit in two bytes.
 pub type WordSheet { small: List<u16> = [], large: List<Number> = [] }
 
-pub fn WordSheet.new(room: Size) -> WordSheet {
-  var sheet = WordSheet {}
-  sheet.small.reserve(room)
-  sheet
-}
-
+pub fn WordSheet.new() -> WordSheet { WordSheet {} }
 pub fn WordSheet.size(self) -> Size { @small.size }
 
 pub simd fn WordSheet.add(edit self, numbers: [Number]) {
@@ -43,14 +38,21 @@ pub simd fn WordSheet.add(edit self, numbers: [Number]) {
   }
 }
 
-// Returns a copy that has no room to spare.
-pub fn WordSheet.compact(self) -> WordSheet { WordSheet { small: copy @small, large: copy @large } }
+// Returns a copy that has no room to spare, and empties this one.
+pub fn WordSheet.drain(edit self) -> WordSheet {
+  exact = WordSheet { small: copy @small, large: copy @large }
+  @small.clear()
+  @large.clear()
+  exact
+}
 
 // A bit for each token, which is set if a candidate ends there, and the shard of each candidate.
 pub type Sheet { ends: List<u64>, shards: List<Shard> }
 
 // A sheet, and its box for each shard.
 pub data Dealt { sheet: Sheet, boxes: List<KeyBox> }
+
+pub fn Dealt.empty() -> Dealt { Dealt { sheet: Sheet { ends: [], shards: [] }, boxes: [] } }
 
 // The id before a stretch, and then the stretch's.
 type Stretch = [Id; 1 + stretch_size]
@@ -79,8 +81,9 @@ pub fn Dealer.deal_ids(edit self, ids: [Id]) -> Dealt {
   @finish()
 }
 
-// `ids` has the id for each number of the sheet's dictionary.
-pub simd fn Dealer.deal_words(edit self, sheet: WordSheet, ids: [Id]) -> Dealt {
+// `ids` has the id for each number of the sheet's dictionary. Several word sheets can be added
+// before `finish` is called, and no pair crosses from one into the next.
+pub simd fn Dealer.add_words(edit self, sheet: WordSheet, ids: [Id]) {
   var stretch: Stretch = [no_id; 1 + stretch_size], used: Size = 0
   for part in sheet.small.chunks(stretch_size) {
     for number in sheet.large[used..].first_items(part.size / 8) { ids.prefetch(number) }
@@ -107,8 +110,6 @@ pub simd fn Dealer.deal_words(edit self, sheet: WordSheet, ids: [Id]) -> Dealt {
 
     @deal_stretch(edit stretch, part.size)
   }
-
-  @finish()
 }
 
 // Deals the next length's candidates. `last.boxes` has the shards' answers, and shard s has the ids
@@ -210,7 +211,7 @@ simd fn Dealer.deal_stretch(edit self, edit stretch: Stretch, size: Size) {
   stretch[0] = stretch[size]
 }
 
-fn Dealer.finish(edit self) -> Dealt {
+pub fn Dealer.finish(edit self) -> Dealt {
   dealt = Dealt {
     sheet: Sheet { ends: copy @ends, shards: copy @shards },
     boxes: @keys.map(keys => boxes.box_of(keys, @packing.width)),

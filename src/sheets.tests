@@ -37,10 +37,10 @@ test "each two ids in a row are dealt, once" (drawn: List<SmallId>, times: u8) {
 test "so are those of a word sheet, whether or not their numbers fit in two bytes" {
   ids = List.filled_by(0x1_0003, number => Id(if number % 5 == 1 { 0 } else { number + 7 }))
   numbers = List.filled_by(each(0, 1, 64, 1024, 2500), i => Number(0xfffb + (i * i + i / 7) % 8))
-  var sheet = WordSheet.new(0), dealer = Dealer.new(packing)
+  var sheet = WordSheet.new(), dealer = Dealer.new(packing)
   for part in numbers.chunks(100) { sheet.add(part) }
-  expect pairs_in(dealer.deal_words(sheet.compact(), ids))
-    == plain_pairs(numbers.map(number => ids[number]))
+  dealer.add_words(sheet.drain(), ids)
+  expect pairs_in(dealer.finish()) == plain_pairs(numbers.map(number => ids[number]))
 }
 
 test "so are the answers to a sheet" (drawn: List<SmallId>, times: u8, is_wide: Bool) {
