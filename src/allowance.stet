@@ -2,7 +2,7 @@
 //
 // Holding text is much faster, but memory has to go to different phrases, and not to the size of
 // the files. So text is only held for as long as it keeps bringing new words and new phrases.
-import masks
+import ./bits
 import ./hashing { scramble }
 
 // The amounts here are in tokens. One that's held takes two to six bytes.
@@ -41,17 +41,15 @@ pub simd fn sample(hashes: [u32], edit samples: List<u64>) {
   for start in 0..hashes.size - 4 by 64 {
     // The last group may overlap the one before, since a run that's sampled twice only counts once.
     group = hashes.slice(min(start, hashes.size - 68), min(start + 68, hashes.size)) else return
-    var chosen = masks.bitmask_x64(k => {
+    chosen = bits.mask_of(k => {
       hash = group[k] +% 3 *% group[k + 1] +% 5 *% group[k + 2] +% 9 *% group[k + 3] -% group[k + 4]
       hash >> (32 - sample_bits) == 0
     })
 
-    while chosen != 0 {
-      k = masks.first_set_bit(chosen)
-      chosen = masks.clear_first_set_bit(chosen)
+    bits.for_each(chosen, k => {
       var fingerprint: u64 = 0
       for hash in group[k..k + 5] { fingerprint = scramble(hash, fingerprint) }
       samples.push(fingerprint)
-    }
+    })
   }
 }

@@ -50,20 +50,16 @@ pub fn Packing.pair_of(self, shard: Shard, key: PackedKey) -> Pair {
   Pair(front, upper | u32(shard ^ @shard_of(front, upper)))
 }
 
-pub inline fn put_key(edit keys: List<u8>, key: PackedKey, width: Width) {
-  size = keys.size + width
-  keys.put_le64(key)
-  keys.truncate(size)
-}
-
-// Makes a box, with no room to spare, of what `put_key` wrote.
-pub fn box_of(keys: [u8], width: Width) -> KeyBox {
+// Makes a box, with no room to spare, of the keys in `first` and `second`.
+pub fn box_of(first: [u8], second: [u8], width: Width) -> KeyBox {
   var box = List<u8>()
-  if keys.is_empty() { return box }
+  size = first.size + second.size
+  if size == 0 { return box }
 
-  box.reserve_exact(keys.size + 8 - width)
-  box.extend(keys)
-  box.grow_by(8 - width, 0)
+  box.reserve_exact(max(size + 8 - width, answers_size(size / width, is_wide: false)))
+  box.extend(first)
+  box.extend(second)
+  box.extend([u8(0); 8][..8 - width])
   box
 }
 
@@ -71,14 +67,13 @@ pub inline fn key_count(box: [u8], width: Width) -> Size {
   if box.is_empty() { 0 } else { (box.size - 8) / width + 1 }
 }
 
+// `at` is in bytes.
+pub inline fn key_at(box: [u8], at: Int, width: Width) -> PackedKey {
+  box.load_le64(at) & ((u64(1) << (8 * width)) - 1)
+}
+
 pub inline fn for_each_key(box: [u8], width: Width, visit: fn(PackedKey)) {
-  mask = (u64(1) << (8 * width)) - 1
-  last = box.size - 8
-  var at: Size = 0
-  while at <= last {
-    visit(box.load_le64(at) & mask)
-    at += width
-  }
+  for at in 0..box.size - 7 by width { visit(key_at(box, at, width)) }
 }
 
 // Boxes are scattered in memory, so a loop over them fetches a later one as it goes.
@@ -91,6 +86,13 @@ pub inline fn prefetch_box(boxes: [List<u8>], i: Int) {
 // A shard answers each key in the key's own box, with the pair's number among the shard's frequent
 // ones. That counts from 1, or is 0 if the pair is rare. It takes two bytes, or four if it must.
 pub fn has_wide_answers(frequent: Int) -> Bool { frequent > 0xffff }
+
+// Answers are padded with zeros to a multiple of this many bytes, so that vectors can read them.
+pub const answer_row = 32
+
+pub fn answers_size(keys: Size, is_wide: Bool) -> Size {
+  (keys * if is_wide { 4 } else { 2 }).round_up(answer_row)
+}
 
 // Turns the boxes of each batch into the boxes of each shard, or the other way.
 pub fn transpose(take rows: List<List<KeyBox>>, width: Size) -> List<List<KeyBox>> {

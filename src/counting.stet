@@ -53,7 +53,7 @@ pub fn count(
     }
 
     tallies = tally_phrases(corpus, held, known, packing, seed)
-    frequent = sift(edit dealt, tallies, packing, minimum, seed)
+    frequent = sift(edit dealt, tallies, packing, minimum, length < max_words, seed)
     total = frequent.sum(own => own.keys.size)
     if total == 0 { break }
 
@@ -82,7 +82,7 @@ fn deal_words(
   size = job_size(batches.size)
   bounds = List.filled_by(batches.size.ceil_div(size) + 1, job => min(job * size, batches.size))
   jobs = parallel.map_parts(edit batches, bounds, (_, edit own) => {
-    var dealer = Dealer.new(packing), dealt = List<Dealt>(), tokens = 0
+    var dealer = Dealer.new(packing, tokens_per_sheet), dealt = List<Dealt>(), tokens = 0
     for i in 0..own.size {
       tokens += own[i].sheet.size()
       dealer.add_words(replace(edit own[i].sheet, WordSheet.new()), ids[own[i].dictionary])
@@ -102,7 +102,7 @@ fn deal_words(
 
 fn deal_answers(take dealt: List<Dealt>, bounds: [Id], packing: Packing) -> List<Dealt> {
   dealt.parallel_chunks(job_size(dealt.size), (_, edit own) => {
-    var dealer = Dealer.new(packing)
+    var dealer = Dealer.new(packing, tokens_per_sheet)
     for edit one in own {
       one = dealer.deal_answers(replace(edit one, Dealt.empty()), bounds)
     }
@@ -120,6 +120,7 @@ fn sift(
   take tallies: List<Tally>,
   packing: Packing,
   minimum: Minimum,
+  wants_answers: Bool,
   seed: u64,
 ) -> List<Frequent> {
   var rows = List<List<KeyBox>>(), shares = List<Share>()
@@ -136,8 +137,8 @@ fn sift(
   shares.parallel_chunks(job_size(shard_count - 1), (_, edit own) => {
     var sieve = Sieve.new()
     for edit share in own {
-      share.frequent =
-        sieve.sift(edit share.held, packing.width, share.tally.drain(), minimum, seed)
+      share.frequent = sieve.sift(share.held, packing.width, share.tally.drain(), minimum, seed)
+      if wants_answers { sieve.answer(edit share.held, packing.width) } else { share.held.fill([]) }
     }
   })
 
@@ -169,8 +170,9 @@ fn tally_phrases(
     held.edges,
     held.rest,
     cleaned => {
-      var dealer = Dealer.new(packing)
-      take dealer.deal_ids(known.ids_in(cleaned)).boxes
+      ids = known.ids_in(cleaned)
+      var dealer = Dealer.new(packing, ids.size)
+      take dealer.deal_ids(ids).boxes
     },
     (take dealt) => {
       by_shard = boxes.transpose(dealt, shard_count)

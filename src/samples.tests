@@ -48,6 +48,6 @@ pub fn phrases_in(cleaned: [u8], length: Int) -> List<List<u8>> {
 
 pub fn box_with(keys: [PackedKey], width: Width) -> KeyBox {
   var bytes = List<u8>()
-  for key in keys { boxes.put_key(edit bytes, key, width) }
-  boxes.box_of(bytes, width)
+  for key in keys { bytes.extend(key.le_bytes()[..width]) }
+  boxes.box_of(bytes, [], width)
 }

@@ -3,14 +3,20 @@
 // At first it's a `WordSheet`, with a number for each token. Then it's a `Sheet`, which has only
 // where its candidates are and which shard each went to. The shards' answers to those are the ids
 // that the next length's candidates are made of, so the text needn't be read again.
+import arrays
 import hint
 import masks
-import ./boxes { KeyBox, Packing, Shard, shard_count }
+import ./bits
+import ./boxes { KeyBox, PackedKey, Packing, Shard, answer_row, shard_count }
 import ./dictionary { Number }
 import ./listing { Id, no_id }
 
 // Ids are turned into pairs this many at a time, so that they stay in the cache.
-const stretch_size = 1024
+const stretch_size = 512
+
+// Ids are found this many at a time. Finding them and dealing them each fill the first-level cache,
+// so they shouldn't take turns often.
+const span_size = 32 * stretch_size
 
 // In a `WordSheet`, this stands for the next of the large numbers.
 const escape: u16 = 0xffff
@@ -28,7 +34,7 @@ pub simd fn WordSheet.add(edit self, numbers: [Number]) {
     var small = [u16(0); 64]
     for k in 0..64 { small[k] = u16(min(group[k], u32(escape))) }
     @small.extend(small)
-    for_each_bit(masks.bitmask_x64(k => group[k] >= u32(escape)), k => @large.push(group[k]))
+    bits.for_each(bits.mask_of(k => group[k] >= u32(escape)), k => @large.push(group[k]))
     at += 64
   }
 
@@ -54,28 +60,49 @@ pub data Dealt { sheet: Sheet, boxes: List<KeyBox> }
 
 pub fn Dealt.empty() -> Dealt { Dealt { sheet: Sheet { ends: [], shards: [] }, boxes: [] } }
 
-// The id before a stretch, and then the stretch's.
-type Stretch = [Id; 1 + stretch_size]
-
 // Finds candidates, and sorts them into boxes. It's used for several sheets, to save on allocating.
+//
+// Each shard has a tray of `tray_size` bytes in `trays`, which is filled up to `tops[shard]`. A
+// tray is emptied into the shard's `overflow` when it's past its limit, and so has no room for a
+// stretch.
 pub type Dealer {
   packing: Packing,
-  keys: List<List<u8>>,
+  tray_size: Size,
+  trays: List<u8>,
+  tops: [Size; shard_count],
+  limits: [Size; shard_count],
+  scratch: Scratch = Scratch {},
+  overflow: List<List<u8>>,
   ends: List<u64> = [],
   shards: List<Shard> = [],
   answered: List<Id> = [],
+  span: List<Id> = [],  // The id before a span, and then the span's.
 }
 
-pub fn Dealer.new(packing: Packing) -> Dealer {
-  Dealer { packing, keys: List.filled(shard_count, List<u8>()) }
+// It's fastest for sheets of about this many tokens.
+pub fn Dealer.new(packing: Packing, tokens: Size) -> Dealer {
+  margin = stretch_size * packing.width + 8
+
+  // An odd number of cache lines keeps the trays from competing for the same part of the cache.
+  tray_size = 64 * ((margin + tokens * packing.width / shard_count).ceil_div(64) | 1)
+  var tops: [Size; shard_count] = [0; shard_count]
+  for shard in 0..shard_count { tops[shard] = shard * tray_size }
+  Dealer {
+    packing,
+    tray_size,
+    tops,
+    limits: arrays.map(tops, top => Size(top + tray_size - margin)),
+    trays: List.filled(shard_count * tray_size, 0),
+    overflow: List.filled(shard_count, List<u8>()),
+  }
 }
 
 // `ids[i]` is the id of the phrase that ends at token i, or of the one that starts there.
 pub fn Dealer.deal_ids(edit self, ids: [Id]) -> Dealt {
-  var stretch: Stretch = [no_id; 1 + stretch_size]
-  for part in ids.chunks(stretch_size) {
-    stretch[1..1 + part.size].copy_from(part)
-    @deal_stretch(edit stretch, part.size)
+  @start_spans(ids.size)
+  for part in ids.chunks(span_size) {
+    @span[1..1 + part.size].copy_from(part)
+    @deal_span(part.size)
   }
 
   @finish()
@@ -84,16 +111,17 @@ pub fn Dealer.deal_ids(edit self, ids: [Id]) -> Dealt {
 // `ids` has the id for each number of the sheet's dictionary. Several word sheets can be added
 // before `finish` is called, and no pair crosses from one into the next.
 pub simd fn Dealer.add_words(edit self, sheet: WordSheet, ids: [Id]) {
-  var stretch: Stretch = [no_id; 1 + stretch_size], used: Size = 0
-  for part in sheet.small.chunks(stretch_size) {
-    for number in sheet.large[used..].first_items(part.size / 8) { ids.prefetch(number) }
-    edit found = stretch[1..1 + part.size]
+  @start_spans(sheet.size())
+  var used: Size = 0
+  for part in sheet.small.chunks(span_size) {
+    edit found = @span[1..1 + part.size]
     for i, number in part { found[i] = ids[number] }
 
     var at: Size = 0
     while at + 64 <= part.size {
       group = part[at..at + 64]
-      for_each_bit(masks.bitmask_x64(k => group[k] == escape), k => {
+      bits.for_each(masks.bitmask_x64(k => group[k] == escape), k => {
+        if sheet.large.get(used + 24) is some(later) { ids.prefetch(later) }
         found[at + k] = ids[sheet.large[used]]
         used += 1
       })
@@ -108,7 +136,7 @@ pub simd fn Dealer.add_words(edit self, sheet: WordSheet, ids: [Id]) {
       }
     }
 
-    @deal_stretch(edit stretch, part.size)
+    @deal_span(part.size)
   }
 }
 
@@ -116,38 +144,44 @@ pub simd fn Dealer.add_words(edit self, sheet: WordSheet, ids: [Id]) {
 // after `bounds[s]`, up to `bounds[s + 1]`.
 pub simd fn Dealer.deal_answers(edit self, take last: Dealt, bounds: [Id]) -> Dealt {
   Dealt { sheet, boxes: answers } = take last
-  var next = [u32(0); shard_count], answered = @answered.take(), size: Size = 0
-  answered.grow_to(sheet.shards.size, no_id)
+  var next: [Size; shard_count] = [0; shard_count], answered = @answered.take()
+  answered.clear()
   for shard, box in answers {
     boxes.prefetch_box(answers, shard + 2)
-    next[shard] = u32(size)
-    size += read_answers(box, bounds[shard], bounds[shard + 1], edit answered[size..])
+    next[shard] = answered.size
+    read_answers(box, bounds[shard], bounds[shard + 1], edit answered)
   }
 
-  var stretch: Stretch = [no_id; 1 + stretch_size], used: Size = 0
-  for part in sheet.ends.chunks(stretch_size / 64) {
-    stretch[1..].fill(no_id)
-    used += place_answers(part, sheet.shards[used..], answered, edit next, edit stretch)
-    @deal_stretch(edit stretch, 64 * part.size)
+  @start_spans(64 * sheet.ends.size)
+  var used: Size = 0
+  for part in sheet.ends.chunks(span_size / 64) {
+    used += place_answers(part, sheet.shards[used..], answered, edit next, edit @span[1..])
+    @deal_span(64 * part.size)
   }
 
   @answered = answered
   @finish()
 }
 
-// Turns one shard's answers into ids, and returns how many there are.
-inline fn read_answers(box: [u8], after: Id, last: Id, edit ids: [Id]) -> Size {
+// Turns one shard's answers into ids.
+inline fn read_answers(box: [u8], after: Id, last: Id, edit ids: List<Id>) {
   if boxes.has_wide_answers(last - after) {
-    for i, edit id in ids[..box.size / 4] { id = id_for(box.load_le32(4 * i), after) }
-    box.size / 4
+    for at in 0..box.size by 4 { ids.push(id_for(box.load_le32(at), after)) }
+  } else if after > Id.max_value() - 0xffff {
+    for at in 0..box.size by 2 { ids.push(id_for(box.load_le16(at), after)) }
   } else {
-    for i, edit id in ids[..box.size / 2] { id = id_for(box.load_le16(2 * i), after) }
-    box.size / 2
+    // No sum can overflow here, so this is vector code.
+    for at in 0..box.size by answer_row {
+      bytes = box[at..at + answer_row]
+      var row = [no_id; answer_row / 2]
+      for k in 0..answer_row / 2 { row[k] = id_for(bytes.load_le16(2 * k), after) }
+      ids.extend(row)
+    }
   }
 }
 
 inline fn id_for(answer: u32, after: Id) -> Id {
-  if answer == 0 { no_id } else { Id(Int(after) + Int(answer)) }
+  answer + if answer == 0 { 0 } else { after }
 }
 
 // Puts each candidate's id where it ends, and returns how many there were.
@@ -155,78 +189,135 @@ simd fn place_answers(
   ends: [u64],
   shards: [Shard],
   answered: [Id],
-  edit next: [u32; shard_count],
-  edit stretch: Stretch,
+  edit next: [Size; shard_count],
+  edit span: [Id],
 ) -> Size {
-  require ends.size <= stretch_size / 64
-
   hint.no_inline()
 
   var used: Size = 0
-  for group, bits in ends {
-    edit ids = stretch[1 + 64 * group..1 + 64 * group + 64]
-    var rest = bits
-    for shard in shards[used..used + bits.count_ones()] {
+  for group, mask in ends {
+    edit ids = span[64 * group..64 * group + 64]
+    ids.copy_from([no_id; 64])
+    var rest = mask
+    for shard in shards[used..used + mask.count_ones()] {
       at = next[shard]
-      ids[rest.trailing_zeros()] = answered[at]
+      ids[lowest_bit(rest)] = answered[at]
+      answered.prefetch(at + 16)
       next[shard] = at + 1
       rest = masks.clear_first_set_bit(rest)
     }
 
-    used += bits.count_ones()
+    used += mask.count_ones()
   }
 
   used
 }
 
-// Deals each two ids in a row, and leaves the stretch ready for the ids that follow.
-simd fn Dealer.deal_stretch(edit self, edit stretch: Stretch, size: Size) {
-  require size <= stretch_size
+fn Dealer.start_spans(edit self, tokens: Size) {
+  @span.grow_to(1 + min(tokens.round_up(stretch_size), span_size), no_id)
+  @span[0] = no_id
+}
+
+// Deals each two ids in a row, and leaves the span ready for the ids that follow.
+simd fn Dealer.deal_span(edit self, size: Size) {
+  hint.no_inline()
+
+  @span[1 + size..1 + size.round_up(stretch_size)].fill(no_id)
+  for start in 0..size by stretch_size {
+    fill_trays(
+      @span[start..start + 1 + stretch_size],
+      @packing,
+      edit @scratch,
+      edit @tops,
+      edit @trays,
+    )
+    @ends.extend(@scratch.ends[..min(size - start, stretch_size).ceil_div(64)])
+    @shards.extend(@scratch.dealt_to[..@scratch.dealt])
+    for first in 0..shard_count by 16 {
+      full = masks.bitmask_x16(k => @tops[first + k] > @limits[first + k])
+      bits.for_each(full, k => @empty_tray(first + k))
+    }
+  }
+
+  @span[0] = @span[size]
+}
+
+// What's worked out for one stretch. The first three have an item for each token.
+data Scratch {
+  shards: [Shard; stretch_size] = [0; stretch_size],
+  keys: [PackedKey; stretch_size] = [0; stretch_size],
+  ends: [u64; stretch_size / 64] = [0; stretch_size / 64],
+  dealt_to: [Shard; stretch_size] = [0; stretch_size],
+  dealt: Size = 0,
+}
+
+// Marks where each candidate ends, notes its shard, and adds its key to that shard's tray.
+simd fn fill_trays(
+  stretch: [Id],
+  packing: Packing,
+  edit scratch: Scratch,
+  edit tops: [Size; shard_count],
+  edit trays: [u8],
+) {
+  require stretch.size == 1 + stretch_size
 
   hint.no_inline()
 
-  stretch[1 + size..].fill(no_id)
-  packing = @packing
-  var shards = [u8(0); 64], kept = [u8(0); 64]
-  edit keys = @keys[..shard_count]
-  for start in 0..size by 64 {
-    ids = stretch[start..start + 65]
-    ends = masks.bitmask_x64(k => min(ids[k], ids[k + 1]) != no_id)
-    @ends.push(ends)
-    for k in 0..64 { shards[k] = packing.shard_of(ids[k], ids[k + 1]) }
-
-    var rest = ends
-    for edit shard in kept[..ends.count_ones()] {
-      k = rest.trailing_zeros()
-      rest = masks.clear_first_set_bit(rest)
-      shard = shards[k]
-      boxes.put_key(edit keys[shards[k]], packing.key_of(ids[k], ids[k + 1]), packing.width)
+  for group in 0..stretch_size / 64 {
+    ids = stretch[64 * group..64 * group + 65]
+    scratch.ends[group] = bits.mask_of(k => min(ids[k], ids[k + 1]) != no_id)
+    for k in 0..64 {
+      scratch.shards[64 * group + k] = packing.shard_of(ids[k], ids[k + 1])
     }
 
-    dealt = @shards.size + ends.count_ones()
-    @shards.extend(kept)
-    @shards.truncate(dealt)
+    for k in 0..64 {
+      scratch.keys[64 * group + k] = packing.key_of(ids[k], ids[k + 1])
+    }
   }
 
-  stretch[0] = stretch[size]
+  var dealt: Size = 0
+  for group in 0..stretch_size / 64 {
+    var rest = scratch.ends[group]
+    (shards, keys) =
+      (scratch.shards[64 * group..64 * group + 64], scratch.keys[64 * group..64 * group + 64])
+    edit noted = scratch.dealt_to[dealt..dealt + rest.count_ones()]
+    for edit shard in noted {
+      k = lowest_bit(rest)
+      rest = masks.clear_first_set_bit(rest)
+      (own, key) = (shards[k], keys[k])
+      shard = own
+      top = tops[own]
+      trays.store_le64(top, key)
+      trays.prefetch(top + 64)
+      tops[own] = top + packing.width
+    }
+
+    dealt += noted.size
+  }
+
+  scratch.dealt = dealt
+}
+
+fn Dealer.empty_tray(edit self, shard: Int) {
+  start = shard * @tray_size
+  @overflow[shard].extend(@trays[start..@tops[shard]])
+  @tops[shard] = start
 }
 
 pub fn Dealer.finish(edit self) -> Dealt {
-  dealt = Dealt {
-    sheet: Sheet { ends: copy @ends, shards: copy @shards },
-    boxes: @keys.map(keys => boxes.box_of(keys, @packing.width)),
+  var dealt = Dealt { sheet: Sheet { ends: copy @ends, shards: copy @shards }, boxes: [] }
+  dealt.boxes.reserve_exact(shard_count)
+  for shard in 0..shard_count {
+    start = shard * @tray_size
+    dealt.boxes.push(boxes.box_of(@overflow[shard], @trays[start..@tops[shard]], @packing.width))
+    @overflow[shard].clear()
+    @tops[shard] = start
   }
 
   @ends.clear()
   @shards.clear()
-  for edit keys in @keys { keys.clear() }
   dealt
 }
 
-inline fn for_each_bit(bits: u64, visit: fn(Int)) {
-  var rest = bits
-  while rest != 0 {
-    visit(masks.first_set_bit(rest))
-    rest = masks.clear_first_set_bit(rest)
-  }
-}
+// `mask` mustn't be 0.
+inline fn lowest_bit(mask: u64) -> Int { masks.first_set_bit(mask) & 63 }

@@ -30,14 +30,14 @@ fn long_run(ids: [SmallId], times: Int) -> List<Id> { ids.map(id => Id(id)).repe
 
 test "each two ids in a row are dealt, once" (drawn: List<SmallId>, times: u8) {
   ids = long_run(drawn, times % 64)
-  var dealer = Dealer.new(packing)
+  var dealer = Dealer.new(packing, 100)
   for _ in 0..2 { expect pairs_in(dealer.deal_ids(ids)) == plain_pairs(ids) }
 }
 
 test "so are those of a word sheet, whether or not their numbers fit in two bytes" {
   ids = List.filled_by(0x1_0003, number => Id(if number % 5 == 1 { 0 } else { number + 7 }))
   numbers = List.filled_by(each(0, 1, 64, 1024, 2500), i => Number(0xfffb + (i * i + i / 7) % 8))
-  var sheet = WordSheet.new(), dealer = Dealer.new(packing)
+  var sheet = WordSheet.new(), dealer = Dealer.new(packing, 100)
   for part in numbers.chunks(100) { sheet.add(part) }
   dealer.add_words(sheet.drain(), ids)
   expect pairs_in(dealer.finish()) == plain_pairs(numbers.map(number => ids[number]))
@@ -45,7 +45,7 @@ test "so are those of a word sheet, whether or not their numbers fit in two byte
 
 test "so are the answers to a sheet" (drawn: List<SmallId>, times: u8, is_wide: Bool) {
   ids = long_run(drawn, times % 64)
-  var dealer = Dealer.new(packing)
+  var dealer = Dealer.new(packing, 100)
   var dealt = dealer.deal_ids(ids)
 
   // A pair is rare if its ids are the same, and else is answered with its second id.
@@ -66,6 +66,7 @@ test "so are the answers to a sheet" (drawn: List<SmallId>, times: u8, is_wide: 
       }
     })
 
+    answers.grow_to(answers.size.round_up(answer_row), 0)
     box = answers
   }
 

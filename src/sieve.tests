@@ -15,10 +15,11 @@ fn check_sift(
 
   // It has been used before, as it usually is.
   var sieve = Sieve.new(), dealt = held.map(keys => box_with(keys, width))
-  var earlier = [box_with([1, 1, 2], 1)].list()
-  _ = sieve.sift(edit earlier, 1, [(3, 1 << 20)], 1, seed)
+  earlier = [box_with([1, 1, 2], 1)].list()
+  _ = sieve.sift(earlier, 1, [(3, 1 << 20)], 1, seed)
 
-  frequent = sieve.sift(edit dealt, width, tallied, minimum, seed)
+  frequent = sieve.sift(dealt, width, tallied, minimum, seed)
+  sieve.answer(edit dealt, width)
   expect List.filled_by(frequent.keys.size, i => (frequent.keys[i], frequent.counts[i])).sorted()
     == model.map((key, count) => (key, count)).filter(((_, count)) => count >= minimum).sorted()
 
@@ -29,8 +30,9 @@ fn check_sift(
       dealt[i].load_le16s(answer => Int(answer))
     }
 
-    expect answers.map(answer => frequent.keys.get(answer - 1) else no_key)
-      == keys.map(key => if (model.get(key) else 0) >= minimum { key } else { no_key })
+    expect answers[keys.size..].all(answer => answer == 0)
+    expect answers[..keys.size].map(answer => frequent.keys.get(answer - 1) else u64.max_value())
+      == keys.map(key => if (model.get(key) else 0) >= minimum { key } else { u64.max_value() })
   }
 }
 
