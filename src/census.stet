@@ -2,7 +2,7 @@
 import cores
 import ./allowance { Allowance, Limit }
 import ./corpus { Corpus, Range }
-import ./dictionary { Dictionary }
+import ./dictionary { Dictionary, Scratch }
 import ./seams { Edges, Seam }
 import ./sheets { WordSheet }
 
@@ -12,8 +12,8 @@ const most_words = 1 << 29
 // The seam is counted whenever this many chunks have added to it.
 const edges_per_drain = 256
 
-// `sheet` is only there so that its memory can be used again.
-type Counter { number: Size, dictionary: Dictionary, sheet: WordSheet }
+// `sheet` and `scratch` are only there so that their memory can be used again.
+type Counter { number: Size, dictionary: Dictionary, sheet: WordSheet, scratch: Box<Scratch> }
 
 // The dictionaries that no thread is using. There are never more in use than there are threads.
 type Shelf { seed: u64, made: Size = 0, idle: List<Counter> = [], full: List<Counter> = [] }
@@ -21,7 +21,12 @@ type Shelf { seed: u64, made: Size = 0, idle: List<Counter> = [], full: List<Cou
 fn Shelf.lend(edit self) -> Counter {
   if @idle.pop() is some(counter) { return counter }
   @made += 1
-  Counter { number: @made - 1, dictionary: Dictionary.new(@seed), sheet: WordSheet.new() }
+  Counter {
+    number: @made - 1,
+    dictionary: Dictionary.new(@seed),
+    sheet: WordSheet.new(),
+    scratch: Scratch.new(),
+  }
 }
 
 fn Shelf.put_back(edit self, take counter: Counter) {
@@ -102,7 +107,7 @@ fn Progress.hold(edit self, take counted: Counted, take edges: List<Edges>, next
 fn count_text(cleaned: [u8], may_hold: Bool) -> Counted {
   var counter = Counters.lend(), samples = List<u64>()
   edit sheet = counter.sheet
-  counter.dictionary.count_text(cleaned, (numbers, hashes) => {
+  counter.dictionary.count_text(cleaned, edit counter.scratch, (numbers, hashes) => {
     if may_hold {
       sheet.add(numbers)
       allowance.sample(hashes, edit samples)

@@ -1,7 +1,8 @@
 // Numbers and counts words. Each thread fills a dictionary of its own.
+import hint
 import xxh
 import ./listing { Spellings }
-import ./words { Key, Salt, Tokens, stop_key, stretch_size }
+import ./words { Key, Place, Salt, Tokens, stop_key, stretch_size, token_room }
 
 // Words are numbered in the order in which they come, so common ones are close together in memory.
 pub type Number = u32
@@ -19,6 +20,19 @@ const slots_per_word = 4
 // word, and its upper half has this bit, the word's place in `long_words` and then a zero byte. No
 // key from a text is like that, since it would have a byte after its padding.
 const long_mark: u64 = 1 << 63
+
+// A number for each token of a stretch.
+type Numbers = [Number; token_room]
+
+// How many tokens ahead memory is fetched.
+const lead = 64
+
+// Room to work on one stretch. It's large, so it's best kept from one text to the next.
+pub type Scratch { tokens: Tokens, numbers: Numbers, missed: [u16; stretch_size] }
+
+pub fn Scratch.new() -> Box<Scratch> {
+  Box.of(Scratch { tokens: Tokens {}, numbers: [no_number; token_room], missed: [0; stretch_size] })
+}
 
 data Entry { key: Key, count: Int }
 
@@ -58,19 +72,26 @@ pub fn Dictionary.spelling_of(self, number: Int) -> List<u8> {
 pub fn Dictionary.hash_of(self, number: Int) -> u32 { @hash(@entries[number].key) }
 
 // Counts the words of a cleaned text, and passes on its tokens' numbers and hashes, some at a time.
-pub inline fn Dictionary.count_text(edit self, cleaned: [u8], found: fn([Number], [u32])) {
-  var tokens = Tokens {}, numbers = [no_number; stretch_size], missed = [u16(0); stretch_size]
+pub inline fn Dictionary.count_text(
+  edit self,
+  cleaned: [u8],
+  edit scratch: Scratch,
+  found: fn([Number], [u32]),
+) {
+  edit tokens = scratch.tokens
+  edit numbers = scratch.numbers
+  edit missed = scratch.missed
   for base in 0..cleaned.size by stretch_size {
-    tokens.scan(cleaned, base, @salt, @slots)
-    @guess(tokens, edit numbers)
-    misses = count_matches(edit @entries, tokens.keys[..tokens.size], numbers, edit missed)
+    tokens.scan(cleaned, base, @salt)
+    misses = count_guesses(@slots, edit @entries, tokens, edit numbers, edit missed)
+    var place = Place.first()
     for i in missed[..misses] { @prefetch_second(tokens.hashes[i]) }
     for i in missed[..misses] {
-      key = tokens.keys[i]
+      key = tokens.key(i)
       numbers[i] = if key.is_whole() {
         @enter(key, [])
       } else {
-        word = words.first_word(cleaned[base + tokens.starts[i]..])
+        word = words.first_word(cleaned[base + tokens.start_of(i, edit place)..])
         @enter(@long_key(word), word)
       }
 
@@ -83,17 +104,20 @@ pub inline fn Dictionary.count_text(edit self, cleaned: [u8], found: fn([Number]
 
 // Returns the number of each of a cleaned text's tokens, or `no_number` if it has none.
 pub fn Dictionary.numbers_in(self, cleaned: [u8]) -> List<Number> {
-  var tokens = Tokens {}, numbers = [no_number; stretch_size], all = List<Number>()
+  var tokens = Tokens {}, numbers = [no_number; token_room], missed = [u16(0); stretch_size]
+  var all = List<Number>()
   all.reserve(cleaned.size / 4)
   for base in 0..cleaned.size by stretch_size {
-    tokens.scan(cleaned, base, @salt, @slots)
-    @guess(tokens, edit numbers)
-    for i, key in tokens.keys[..tokens.size] {
-      if is_same(@entries[numbers[i]].key, key) { continue }
+    tokens.scan(cleaned, base, @salt)
+    misses = @check_guesses(tokens, edit numbers, edit missed)
+    var place = Place.first()
+    for i in missed[..misses] { @prefetch_second(tokens.hashes[i]) }
+    for i in missed[..misses] {
+      key = tokens.key(i)
       numbers[i] = if key.is_whole() {
         @slots[@slot_for(key, [])]
       } else {
-        word = words.first_word(cleaned[base + tokens.starts[i]..])
+        word = words.first_word(cleaned[base + tokens.start_of(i, edit place)..])
         @slots[@slot_for(@long_key(word), word)]
       }
     }
@@ -115,33 +139,68 @@ pub fn Dictionary.merge_word(edit self, other: Dictionary, number: Int) -> Numbe
 
 pub inline fn Dictionary.prefetch_word(self, number: Int) { @entries.prefetch(number) }
 
-// Takes the number in each token's home slot, which is nearly always the right one.
-fn Dictionary.guess(self, tokens: Tokens, edit numbers: [Number; stretch_size]) {
-  (slots, entries) = (@slots[..], @entries[..])
-  mask = slots.size - 1
-  for i, hash in tokens.hashes[..tokens.size] {
-    number = slots[Int(hash) & mask]
-    numbers[i] = number
-    entries.prefetch(number)
-  }
+// Each token is first given the number in its home slot, which is nearly always the right one. That
+// is done a `lead` before the token is checked, and the slot is fetched another `lead` before that.
+inline fn start_guessing(slots: [Number], entries: [Entry], tokens: Tokens, edit numbers: Numbers) {
+  for i in 0..lead { slots.prefetch(Int(tokens.hashes[i]) & (slots.size - 1)) }
+  for i in 0..lead { guess(slots, entries, tokens, edit numbers, i) }
 }
 
-// Counts the tokens that were guessed right. Lists the others in `missed`, and returns how many.
-fn count_matches(
+inline fn guess(slots: [Number], entries: [Entry], tokens: Tokens, edit numbers: Numbers, i: Int) {
+  slots.prefetch(Int(tokens.hashes[i + lead]) & (slots.size - 1))
+  number = slots[Int(tokens.hashes[i]) & (slots.size - 1)]
+  numbers[i] = number
+  entries.prefetch(number)
+}
+
+// Counts the tokens that are guessed right. Lists the others in `missed`, and returns how many.
+fn count_guesses(
+  slots: [Number],
   edit entries: [Entry],
-  keys: [Key],
-  numbers: [Number; stretch_size],
+  tokens: Tokens,
+  edit numbers: Numbers,
   edit missed: [u16; stretch_size],
 ) -> Size {
-  require keys.size <= stretch_size
+  hint.no_inline()
 
   var misses: Size = 0
-  for i, key in keys {
+  start_guessing(slots, entries, tokens, edit numbers)
+  for i in 0..tokens.size {
+    guess(slots, entries, tokens, edit numbers, i + lead)
     edit entry = entries[numbers[i]]
-    is_right = is_same(entry.key, key)
-    entry.count += Int(is_right)
+    if is_same(entry.key, tokens.key(i)) {
+      entry.count += 1
+    } else {
+      missed[misses] = u16(i)
+      misses += 1
+    }
+  }
+
+  misses
+}
+
+// Lists the tokens that are guessed wrong in `missed`, and returns how many.
+fn Dictionary.check_guesses(
+  self,
+  tokens: Tokens,
+  edit numbers: Numbers,
+  edit missed: [u16; stretch_size],
+) -> Size {
+  hint.no_inline()
+
+  (slots, entries) = (@slots[..], @entries[..])
+  var misses: Size = 0
+  start_guessing(slots, entries, tokens, edit numbers)
+  for i in 0..tokens.size {
+    guess(slots, entries, tokens, edit numbers, i + lead)
+    number = numbers[i]
+
+    // If the home slot is empty, then the word isn't here, unless it's entered under a made-up key.
     missed[misses] = u16(i)
-    misses += Int(not is_right)
+    key = tokens.key(i)
+    misses += Int(
+      (not is_same(entries[number].key, key)) & ((number != no_number) | (not key.is_whole()))
+    )
   }
 
   misses

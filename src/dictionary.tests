@@ -18,8 +18,8 @@ fn check_counts(all: [List<u8>], seed: u64) {
   for word in all { model.increment(word) }
 
   text = all.join(" \n")
-  var dictionary = Dictionary.new(seed), numbers = List<Number>()
-  dictionary.count_text(text, (found, _) => numbers.extend(found))
+  var dictionary = Dictionary.new(seed), numbers = List<Number>(), scratch = Scratch.new()
+  dictionary.count_text(text, edit scratch, (found, _) => numbers.extend(found))
   expect counts_of(dictionary) == model
   expect numbers
       .filter(number => number != stop_number)

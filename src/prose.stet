@@ -9,8 +9,9 @@ import unicode
 pub const gap: u8 = ' '
 pub const stop: u8 = '\n'
 
-// `clean` looks at this many bytes at once.
-const block_size = 64
+// `clean` settles this many bytes at once. With one more on each side, they fill a vector.
+const block_size = 62
+const block_bits: u64 = (1 << block_size) - 1
 
 // These may be on a line that counts as blank.
 const spaces = ascii_set(" \t\r")
@@ -69,8 +70,8 @@ pub fn clean(text: [u8]) -> List<u8> {
 pub simd fn append_cleaned(edit out: List<u8>, text: [u8]) {
   var at: Size = 0
   while at < text.size {
-    if 0 < at and at + block_size < text.size {
-      unsettled = clean_block(text[at - 1..at + block_size + 1], edit out)
+    if 0 < at and at + 64 <= text.size {
+      unsettled = clean_block(text[at - 1..at + 64], edit out)
       if unsettled == 0 {
         at += block_size
         continue
@@ -114,49 +115,56 @@ pub fn append_text(edit text: List<u8>, more: [u8]) {
   }
 }
 
-// Cleans ASCII and the letters from À to ÿ. Returns a bit for each byte that it can't settle, and
-// what it appends is right up to the first of those. `around` has the block and one more byte on
-// each side.
+// Cleans a block of ASCII and of the letters from À to ÿ. Returns a bit for each byte that it can't
+// settle, and what it appends is right up to the first of those. The block begins at `around[1]`.
 inline fn clean_block(around: [u8], edit out: List<u8>) -> u64 {
-  require around.size == block_size + 2
+  require around.size == 65
 
-  var cleaned = [gap; block_size]
-  for k in 0..block_size {
-    (before, byte, after) = (around[k], around[k + 1], around[k + 2])
-    is_in_word = (byte == '\'') & is_alphanumeric(before) & is_alphanumeric(after)
-    is_in_number = ((byte | 2) == '.') & is_digit(before) & is_digit(after)  // A period or a comma.
-    is_terminal = (byte == '.') | (byte == '!') | (byte == '?') | ((byte == '\n') & (after == '\n'))
+  // Bit k of these is about `around[k]`, which is the byte before the block's byte k.
+  digits = masks.bitmask_x64(k => around[k] -% '0' < 10)
+  letters = masks.bitmask_x64(k => (around[k] | 0x20) -% 'a' < 26) | digits
+  apostrophes = masks.bitmask_x64(k => around[k] == '\'')
+  points = masks.bitmask_x64(k => (around[k] | 2) == '.')  // These are periods and commas.
+  terminals_here =
+    masks.bitmask_x64(k => (around[k] == '.') | (around[k] == '!') | (around[k] == '?'))
+  lines = masks.bitmask_x64(k => around[k] == '\n')
+  unprinted = masks.bitmask_x64(k => around[k] <= ' ')
+  others = masks.bitmask_x64(k => around[k] >= 0x80)
 
-    // One bit puts a letter in lower case, or the second byte of À to Þ. A digit has it already.
-    cleaned[k] = if is_alphanumeric(byte) | (byte -% 0x80 < 0x1f) {
-      byte | 0x20
-    } else if is_in_word | is_in_number | (byte >= 0x80) {
-      byte
-    } else if is_terminal {
+  // This leaves out × and ÷, and a letter whose second byte is in the next block.
+  second_bytes = masks.bitmask_x64(k => (around[k] -% 0x80 < 0x40) & ((around[k] | 0x20) != 0xb7))
+  accented = masks.bitmask_x64(k => around[k] == 0xc3) & (second_bytes >> 1) & (block_bits - 1)
+
+  kept = letters | others | (apostrophes & between(letters)) | (points & between(digits))
+  stops = terminals_here | (lines & (lines >> 1))
+  var cleaned = [gap; 64]
+  for k in 0..64 {
+    // This bit puts a letter in lower case, or the second byte of À to Þ. ß has no other case, and
+    // the first byte of those letters mustn't change. The other bytes that are kept have it
+    // already.
+    byte = around[k + 1]
+    lower = if (byte == 0x9f) | (byte == 0xc3) { byte } else { byte | 0x20 }
+    cleaned[k] = if ((kept >> 1) >> k) & 1 != 0 {
+      lower
+    } else if ((stops >> 1) >> k) & 1 != 0 {
       stop
     } else {
       gap
     }
   }
 
+  size = out.size + block_size
   out.extend(cleaned)
+  out.truncate(size)
 
-  // This leaves out × and ÷, and a letter whose second byte is in the next block.
-  accented = masks.bitmask_x64(k => {
-    (around[k + 1] == 0xc3) & (around[k + 2] -% 0x80 < 0x40) & ((around[k + 2] | 0x20) != 0xb7)
-  }) & (u64.max_value() >> 1)
-
-  unusual = masks.bitmask_x64(k => {
-    (before, byte, after) = (around[k], around[k + 1], around[k + 2])
-    may_start_blank_line = (byte == '\n') & (after <= ' ') & (after != '\n')
-    (byte >= 0x80) | ((byte == '\'') & ((before | after) >= 0x80)) | may_start_blank_line
-  })
-
-  unusual & ~(accented | (accented <<% 1))
+  unsettled = (others & ~(accented | (accented <<% 1)))
+    | (apostrophes & ((others <<% 1) | (others >> 1)))
+    | (lines & ((unprinted & ~lines) >> 1))
+  (unsettled >> 1) & block_bits
 }
 
-inline fn is_digit(byte: u8) -> Bool { byte -% '0' < 10 }
-inline fn is_alphanumeric(byte: u8) -> Bool { ((byte | 0x20) -% 'a' < 26) | is_digit(byte) }
+// The bits that have a bit of `mask` on each side.
+inline fn between(mask: u64) -> u64 { (mask <<% 1) & (mask >> 1) }
 
 // Cleans the character at `text[at]`, and returns its size.
 inline fn clean_char(text: [u8], at: Size, edit out: List<u8>) -> Size {

@@ -5,9 +5,11 @@ type GapSize = Int where 1 <= it <= 3
 fn spellings(cleaned: [u8]) -> List<List<u8>> {
   var tokens = Tokens {}, spelled = List<List<u8>>()
   for base in 0..cleaned.size by stretch_size {
-    tokens.scan(cleaned, base, Salt.new(0), [0])
-    for i, key in tokens.keys[..tokens.size] {
-      word = first_word(cleaned[base + tokens.starts[i]..])
+    tokens.scan(cleaned, base, Salt.new(0))
+    var place = Place.first()
+    for i in 0..tokens.size {
+      key = tokens.key(i)
+      word = first_word(cleaned[base + tokens.start_of(i, edit place)..])
       expect key.spelling() == word.first_items(key_size)
       expect key.is_whole() == (word.size < key_size)
       expect tokens.hashes[i] == key.hash(Salt.new(0))
