@@ -5,6 +5,7 @@
 // The walk drops each in a list for its count, so ties stay in that order.
 import cores
 import parallel
+import sorted/numbers
 import ./listing { Level, Listing, Spellings }
 import ./seams { longest_phrase }
 
@@ -12,14 +13,23 @@ import ./seams { longest_phrase }
 const walks = 64
 const lines_per_piece = 1 << 14
 
-// Words of up to this size are copied with one load.
-const wide_copy = 16
+// A layer is sorted in buckets of about this many nodes, which are filled in this many shares.
+const bucket_size = 1 << 13
+const share_count = 64
+
+// This many of the lowest counts have their lists in an array, and the others in a Map.
+const common_counts = 256
+
+// How many items ahead memory is fetched.
+const lead = 24
 
 // A position in byte order, among the phrases of one length.
 type Rank = u32
 
-// A phrase, with the ranks of the phrase above it and of its last word.
-data Node { parent: Rank, word: Rank, count: Int }
+// A phrase, with the ranks of the phrase above it and of its last word. `place` is its id less 1.
+data Node { parent: Rank, word: Rank, place: u32, count: Int }
+
+const no_node = Node { parent: 0, word: 0, place: 0, count: 0 }
 
 // The rank of each of a phrase's words plus 1, and then zeros.
 type Words = [u32; longest_phrase]
@@ -39,7 +49,14 @@ pub fn write_ranked<S: Owned, E: Copy>(
 ) -> S {
   Tree { words, layers } = take Tree.of(listing)
   runs = ranked_runs(layers)
-  cores.fold(pieces_of(runs), :in_order, output, piece => lines_of(piece, runs, words), write)
+  stamps = stamps_of(words)
+  cores.fold(
+    pieces_of(runs),
+    :in_order,
+    output,
+    piece => lines_of(piece, runs, stamps, words),
+    write,
+  )
 }
 
 fn Tree.of(take listing: Listing) -> Tree {
@@ -47,32 +64,114 @@ fn Tree.of(take listing: Listing) -> Tree {
   order = byte_order(words)
   var sorted = Spellings.new()
   for i in order { sorted.push(words.at(i)) }
-  sorted.push([0; wide_copy])
 
   var layers = [
     List.filled_by(order.size, rank => {
-      Node { parent: 0, word: Rank(rank), count: word_counts[order[rank]] }
+      Node { parent: 0, word: Rank(rank), place: order[rank], count: word_counts[order[rank]] }
     }),
   ].list()
 
   // These describe the last layer's phrases, in the order of their ids.
-  var ranks = inverse(order)
-  var last_words = copy ranks
+  var last_words = List<Rank>()
   for level in take levels {
-    last_words = parallel.map(level.pairs, pair => last_words[pair.back() - 1])
-    var keyed = parallel.filled_by(level.pairs.size, i => {
-      (Int(ranks[level.pairs[i].front() - 1]) * order.size + Int(last_words[i]), u32(i))
-    })
-
-    parallel.sort_by_int(edit keyed, entry => entry.0)
-    layers.push(parallel.map(keyed, ((key, i)) => {
-      Node { parent: Rank(key / order.size), word: Rank(key % order.size), count: level.counts[i] }
-    }))
-
-    ranks = inverse(keyed.map(entry => entry.1))
+    ranks = ranks_in(layers[layers.size - 1])
+    if layers.size == 1 { last_words = ranks }
+    var longer = List<Rank>.filled(level.pairs.size, 0)
+    layers.push(layer_of(level, ranks, last_words, edit longer, order.size))
+    last_words = longer
   }
 
   Tree { words: sorted, layers }
+}
+
+// Returns each phrase's rank, in the order of their ids.
+fn ranks_in(layer: [Node]) -> List<Rank> {
+  var ranks = List<Rank>.filled(layer.size, 0)
+  for rank, node in layer {
+    if layer.get(rank + lead) is some(later) { ranks.prefetch(later.place) }
+    ranks[node.place] = Rank(rank)
+  }
+
+  ranks
+}
+
+// Sorts a level's phrases, given the ranks and last words of the phrases that are one word shorter.
+// Puts each one's last word in `own_last_words`.
+fn layer_of(
+  level: Level,
+  ranks: [Rank],
+  last_words: [Rank],
+  edit own_last_words: [Rank],
+  word_count: Size,
+) -> List<Node> {
+  // Each bucket is for 2^shift parents.
+  total = level.pairs.size
+  shift = (ranks.size / (total / bucket_size + 1)).bit_width()
+  bucket_count = (ranks.size >> shift) + 1
+  shares = List.filled_by(share_count + 1, k => total * k / share_count)
+
+  // First each share of the phrases is put in the order of the buckets.
+  dealt = parallel.map_parts(edit own_last_words, shares, (k, edit own) => {
+    pairs = level.pairs[shares[k]..shares[k + 1]]
+    var starts = List.filled(bucket_count + 2, 0)
+    parents = List.filled_by(pairs.size, i => {
+      if pairs.get(i + lead) is some(later) {
+        ranks.prefetch(Int(later.front()) - 1)
+        last_words.prefetch(Int(later.back()) - 1)
+      }
+
+      own[i] = last_words[pairs[i].back() - 1]
+      parent = ranks[pairs[i].front() - 1]
+      starts[(Int(parent) >> shift) + 2] += 1
+      parent
+    })
+
+    for bucket in 1..starts.size { starts[bucket] += starts[bucket - 1] }
+    var nodes = List.filled(pairs.size, no_node)
+    for i, parent in parents {
+      edit next = starts[(Int(parent) >> shift) + 1]
+      place = shares[k] + i
+      nodes[next] = Node { parent, word: own[i], place: u32(place), count: level.counts[place] }
+      next += 1
+    }
+
+    (nodes, starts)
+  })
+
+  bounds = List.filled_by(bucket_count + 1, bucket => dealt.sum(((_, starts)) => starts[bucket]))
+  var layer = List.filled(total, no_node)
+  parallel.parts(edit layer, bounds, (bucket, edit own) => {
+    var found = List<Node>()
+    found.reserve(own.size)
+    for (nodes, starts) in dealt { found.extend(nodes[starts[bucket]..starts[bucket + 1]]) }
+    sort_bucket(found, bucket << shift, shift, word_count.bit_width(), edit own)
+  })
+
+  layer
+}
+
+// Copies the nodes to `sorted`, in order. Each parent is less than 2^parent_bits above
+// `first_parent`.
+fn sort_bucket(
+  nodes: [Node],
+  first_parent: Int,
+  parent_bits: Int,
+  word_bits: Int,
+  edit sorted: [Node],
+) {
+  place_bits = nodes.size.bit_width()
+  if parent_bits + word_bits + place_bits > 64 {
+    sorted.copy_from(nodes)
+    return sorted.sort_by(node => (node.parent, node.word))
+  }
+
+  var keys = List.filled_by(nodes.size, i => {
+    (((u64(nodes[i].parent - first_parent) << word_bits) | u64(nodes[i].word)) << place_bits)
+      | u64(i)
+  })
+
+  numbers.sort_u64s(edit keys)
+  for i, key in keys { sorted[i] = nodes[Int(key & ((1 << place_bits) - 1))] }
 }
 
 // Returns the words' positions, sorted by their bytes.
@@ -88,14 +187,11 @@ fn byte_order(words: Spellings) -> List<u32> {
   keyed.map(entry => entry.1)
 }
 
-fn inverse(order: [u32]) -> List<Rank> {
-  var ranks = List<Rank>.filled(order.size, 0)
-  for rank, i in order { ranks[i] = Rank(rank) }
-  ranks
-}
-
 // Returns every phrase, in the order in which they're listed.
 fn ranked_runs(take layers: List<List<Node>>) -> List<Run> {
+  // Most counts are just above the minimum, which the rarest word is likely to have.
+  lowest = layers[0].min_by(node => node.count)?.count else 0
+
   // Each walk has a range of first words, with a limited share of the words and of the pairs.
   var bounds = List.filled_by(walks + 1, k => layers[0].size * k / walks)
   if layers.get(1) is some(pairs) {
@@ -108,7 +204,7 @@ fn ranked_runs(take layers: List<List<Node>>) -> List<Run> {
   var runs = List<Run>()
   for found in take parallel.filled_by(
     bounds.size - 1,
-    k => walk(layers, bounds[k], bounds[k + 1]),
+    k => walk(layers, bounds[k], bounds[k + 1], lowest),
   ) {
     runs.append(found)
   }
@@ -118,19 +214,25 @@ fn ranked_runs(take layers: List<List<Node>>) -> List<Run> {
 }
 
 // Returns the phrases whose first word's rank is from `first` up to `end`.
-fn walk(layers: [List<Node>], first: Int, end: Int) -> List<Run> {
+fn walk(layers: [List<Node>], first: Int, end: Int, lowest: Int) -> List<Run> {
   // The next node of each layer.
   var next = [first; longest_phrase]
   for depth in 1..layers.size {
     next[depth] = layers[depth].partition_point(node => node.parent < next[depth - 1])
   }
 
+  var common = List.filled(common_counts, List<Words>())
   var by_count = Map<Int, List<Words>>(), words: Words = [0; longest_phrase], depth = 0
   while depth > 0 or next[0] < end {
     if layers[depth].get(next[depth]) is some(node)
         and (depth == 0 or node.parent == next[depth - 1] - 1) {
       words[depth] = node.word + 1
-      by_count.get_or_insert(node.count, []).push(words)
+      if edit common.get(node.count - lowest) is some(phrases) {
+        phrases.push(words)
+      } else {
+        by_count.get_or_insert(node.count, []).push(words)
+      }
+
       next[depth] += 1
       if depth + 1 < layers.size { depth += 1 } else { words[depth] = 0 }
     } else {
@@ -140,6 +242,12 @@ fn walk(layers: [List<Node>], first: Int, end: Int) -> List<Run> {
   }
 
   var runs = List<Run>()
+  for above, edit phrases in common {
+    if not phrases.is_empty() {
+      runs.push(Run { count: lowest + above, phrases: phrases.take() })
+    }
+  }
+
   for count, edit phrases in by_count { runs.push(Run { count, phrases: phrases.take() }) }
   runs
 }
@@ -166,17 +274,47 @@ fn pieces_of(runs: [Run]) -> List<List<Span>> {
   pieces
 }
 
-fn lines_of(piece: [Span], runs: [Run], spellings: Spellings) -> List<u8> {
+// A word and a space, so that they can be copied with no branch on their size. That's in the last
+// byte, which is `too_long` if they don't fit.
+type Stamp = [u8; 16]
+
+const too_long: u8 = 0xff
+
+// Returns an empty stamp, and then one for each word.
+fn stamps_of(words: Spellings) -> List<Stamp> {
+  parallel.filled_by(words.size() + 1, i => {
+    var stamp: Stamp = [' '; 16]
+    word = if i == 0 { [] } else { words.at(i - 1) }
+    if word.size < 15 { stamp[..word.size].copy_from(word) }
+    stamp[15] = if i == 0 { 0 } else if word.size < 15 { u8(word.size + 1) } else { too_long }
+    stamp
+  })
+}
+
+fn lines_of(piece: [Span], runs: [Run], stamps: [Stamp], spellings: Spellings) -> List<u8> {
   var text = List<u8>()
   text.reserve(32 * piece.sum(span => span.end - span.start))
   for span in piece {
-    start = "{runs[span.run].count}\t"
-    for words in runs[span.run].phrases[span.start..span.end] {
-      text.extend(start)
+    // A count has at most 19 digits.
+    label = "{runs[span.run].count}\t"
+    var start = [u8(0); 32]
+    start[..label.size].copy_from(label)
+
+    phrases = runs[span.run].phrases[span.start..span.end]
+    for i, words in phrases {
+      if phrases.get(i + lead / 2) is some(later) {
+        for word in later[1..] { stamps.prefetch(word) }
+      }
+
+      add_first(edit text, start, label.size)
       for word in words {
-        if word == 0 { break }
-        add_word(edit text, spellings, word - 1)
-        text.push(' ')
+        size = stamps[word][15]
+        if size != too_long {
+          add_first(edit text, stamps[word], size)
+        } else {
+          text.extend(spellings.at(word - 1))
+          text.push(' ')
+        }
       }
 
       text[text.size - 1] = '\n'
@@ -186,12 +324,9 @@ fn lines_of(piece: [Span], runs: [Run], spellings: Spellings) -> List<u8> {
   text
 }
 
-// The spellings end with padding, so that a short word can be copied without a branch on its size.
-inline fn add_word(edit text: List<u8>, spellings: Spellings, rank: Int) {
-  (start, end) = (spellings.bounds[rank], spellings.bounds[rank + 1])
-  if end - start > wide_copy { return text.extend(spellings.at(rank)) }
-
-  size = text.size + end - start
-  text.extend(spellings.bytes[start..start + wide_copy])
-  text.truncate(size)
+// Adds the first `size` bytes, by copying all of them.
+inline fn add_first<n>(edit text: List<u8>, bytes: [u8; n], size: Size) {
+  end = text.size + size
+  text.extend(bytes)
+  text.truncate(end)
 }
