@@ -2,7 +2,7 @@
 import cores
 import io
 import system
-import ./seams { Edges, Length, Seam }
+import ./seams { Edges, Seam }
 
 // Threads wait for each other at the end of a round, so each needs enough batches to even out.
 const batches_per_core = 16
@@ -42,20 +42,18 @@ fn open_source(path: Path) -> Source {
   Source { path, stat }
 }
 
-// Makes one pass over the files from the range `rest` on, after the ranges that had
-// `earlier_edges`. `work` is given cleaned texts, on any core, and each phrase of `length` words
-// that isn't in an earlier range's middle is in exactly one of them. `collect` is given its results
-// a round at a time.
+// Makes one pass over the files from the range `rest` on. `seam` has the edges of the ranges before
+// it. `work` is given cleaned texts, on any core, and each phrase of the seam's length that isn't
+// in an earlier range's middle is in exactly one of them. `collect` is given its results a round at
+// a time.
 pub fn Corpus.pass<R: Copy + Owned>(
   self,
-  length: Length,
-  earlier_edges: [Edges],
+  take seam: Seam,
   rest: Range?,
   work: concurrent fn([u8]) -> R,
   collect: fn(take List<R>),
 ) {
-  var seam = Seam.new(length), next = rest
-  for edge in earlier_edges { seam.add(edge) }
+  var next = rest
   collect([work(seam.drain())])
 
   while next is not none {

@@ -1,5 +1,6 @@
 import system { FakeDisk }
 import ./plain
+import ./seams { Length }
 import ./samples { Piece, phrases_in, text_of }
 
 with Fs, Disk, FileInfo, FileControl = FakeDisk.new()
@@ -9,8 +10,7 @@ type SmallChunk = Int where 1 <= it <= 60
 fn phrases_of(corpus: Corpus, length: Length) -> List<List<u8>> {
   var found = List<List<u8>>()
   corpus.pass(
-    length,
-    [],
+    Seam.new(length),
     corpus.first_range(),
     cleaned => phrases_in(cleaned, length),
     results => { found.append(results.flatten()) },

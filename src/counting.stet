@@ -9,19 +9,19 @@ import cores
 import parallel
 import ./allowance { Limit }
 import ./boxes { KeyBox, Packing, shard_count }
-import ./census { Held, Numbered }
-import ./corpus { Corpus }
+import ./census
+import ./corpus { Corpus, Range }
 import ./index { Index }
 import ./listing { Id, Level, Listing, no_id }
 import ./pairs { Pair }
-import ./seams { Length }
+import ./seams { Length, Seam }
 import ./sheets { Dealer, Dealt, WordSheet }
 import ./sieve { Frequent, Sieve }
 import ./tally { Tally }
 import ./vocabulary { Vocabulary }
 
-// Word sheets are joined up to this many tokens, so that each shard's box is worth fetching.
-const tokens_per_sheet = 160_000
+// Sheets are joined until they have this many candidates, so that each box is worth fetching.
+const sheet_size = 128_000
 
 // Work is divided into about this many jobs for each core, and a job's buffers serve for all of it.
 const jobs_per_core = 16
@@ -43,16 +43,32 @@ pub fn count(
     census.count_words(corpus, if max_words == 1 { 0 } else { limit }, seed)
   var (words, word_ids) = Vocabulary.of(dictionaries, minimum, seed)
   var known = Known { found: words.listing(), words }
+  edges = held.edges.take()
+  var seams = parallel.filled_by(max_words - 1, i => Seam.of(edges, i + 2))
   var dealt = List<Dealt>(), bounds = List<Id>()
   for length in 2..=max_words {
     packing = known.next_packing(seed)
     dealt = if length == 2 {
-      deal_words(held.batches.take(), word_ids.take(), packing)
+      ids = word_ids.take()
+      deal(held.batches.take(), packing, (edit dealer, edit batch) => {
+        dealer.add_words(replace(edit batch.sheet, WordSheet.new()), ids[batch.dictionary])
+      })
     } else {
-      deal_answers(dealt, bounds, packing)
+      deal(
+        dealt,
+        packing,
+        (edit dealer, edit last) => dealer.add_answers(replace(edit last, Dealt.empty()), bounds),
+      )
     }
 
-    tallies = tally_phrases(corpus, held, known, packing, seed)
+    tallies = tally_phrases(
+      corpus,
+      replace(edit seams[length - 2], Seam.new(length)),
+      held.rest,
+      known,
+      packing,
+      seed,
+    )
     frequent = sift(edit dealt, tallies, packing, minimum, length < max_words, seed)
     total = frequent.sum(own => own.keys.size)
     if total == 0 { break }
@@ -73,23 +89,20 @@ pub fn count(
 
 fn job_size(items: Size) -> Int { items / (jobs_per_core * cores.count()) + 1 }
 
-// Turns the held words into sheets of pairs. `ids[d]` has the id for each number of dictionary d.
-fn deal_words(
-  take batches: List<Numbered>,
-  take ids: List<List<Id>>,
+// Makes new sheets of the items, which are used up one at a time by `add`.
+inline fn deal<T>(
+  take items: List<T>,
   packing: Packing,
+  add: pure fn(edit Dealer, edit T),
 ) -> List<Dealt> {
-  size = job_size(batches.size)
-  bounds = List.filled_by(batches.size.ceil_div(size) + 1, job => min(job * size, batches.size))
-  jobs = parallel.map_parts(edit batches, bounds, (_, edit own) => {
-    var dealer = Dealer.new(packing, tokens_per_sheet), dealt = List<Dealt>(), tokens = 0
+  size = job_size(items.size)
+  bounds = List.filled_by(items.size.ceil_div(size) + 1, job => min(job * size, items.size))
+  jobs = parallel.map_parts(edit items, bounds, (_, edit own) => {
+    var dealer = Dealer.new(packing, if own.size > 1 { sheet_size } else { 0 })
+    var dealt = List<Dealt>()
     for i in 0..own.size {
-      tokens += own[i].sheet.size()
-      dealer.add_words(replace(edit own[i].sheet, WordSheet.new()), ids[own[i].dictionary])
-      if tokens >= tokens_per_sheet or i == own.size - 1 {
-        dealt.push(dealer.finish())
-        tokens = 0
-      }
+      add(edit dealer, edit own[i])
+      if dealer.size() >= sheet_size or i == own.size - 1 { dealt.push(dealer.finish()) }
     }
 
     dealt
@@ -98,17 +111,6 @@ fn deal_words(
   var all = List<Dealt>()
   for dealt in take jobs { all.append(dealt) }
   all
-}
-
-fn deal_answers(take dealt: List<Dealt>, bounds: [Id], packing: Packing) -> List<Dealt> {
-  dealt.parallel_chunks(job_size(dealt.size), (_, edit own) => {
-    var dealer = Dealer.new(packing, tokens_per_sheet)
-    for edit one in own {
-      one = dealer.deal_answers(replace(edit one, Dealt.empty()), bounds)
-    }
-  })
-
-  dealt
 }
 
 // One shard's keys, and those of them that turn out to be frequent.
@@ -159,16 +161,16 @@ fn Known.next_packing(self, seed: u64) -> Packing {
 // Tallies the phrases that are one word longer than the longest known ones, and aren't in a sheet.
 fn tally_phrases(
   corpus: Corpus,
-  held: Held,
+  take seam: Seam,
+  rest: Range?,
   known: Known,
   packing: Packing,
   seed: u64,
 ) -> List<Tally> {
   var tallies = List.filled(shard_count, Tally.new(seed))
   corpus.pass(
-    known.indexes.size + 2,
-    held.edges,
-    held.rest,
+    seam,
+    rest,
     cleaned => {
       ids = known.ids_in(cleaned)
       var dealer = Dealer.new(packing, ids.size)

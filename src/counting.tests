@@ -60,7 +60,8 @@ fn tallied(corpus: Corpus, known: Known) -> List<Int> {
   var counts = List<Int>()
   var tallies = tally_phrases(
     corpus,
-    Held { rest: corpus.first_range() },
+    Seam.new(known.indexes.size + 2),
+    corpus.first_range(),
     known,
     known.next_packing(seed: 0),
     seed: 0,

@@ -63,9 +63,12 @@ pub fn Dictionary.end(self) -> Size { @entries.size }
 
 pub fn Dictionary.count_of(self, number: Int) -> Int { @entries[number].count }
 
-pub fn Dictionary.spelling_of(self, number: Int) -> List<u8> {
+pub fn Dictionary.add_spelling(self, number: Int, edit spellings: Spellings) {
   key = @entries[number].key
-  if key.is_whole() { key.spelling() } else { @long_word(key) }
+  if not key.is_whole() { return spellings.push(@long_word(key)) }
+
+  bytes = key.bytes()
+  spellings.push(bytes[..bytes.find_or_end(0)])
 }
 
 // It's the same in each dictionary that has the same seed.
@@ -138,6 +141,10 @@ pub fn Dictionary.merge_word(edit self, other: Dictionary, number: Int) -> Numbe
 }
 
 pub inline fn Dictionary.prefetch_word(self, number: Int) { @entries.prefetch(number) }
+
+pub inline fn Dictionary.prefetch_home(self, hash: u32) {
+  @slots.prefetch(Int(hash) & (@slots.size - 1))
+}
 
 // Each token is first given the number in its home slot, which is nearly always the right one. That
 // is done a `lead` before the token is checked, and the slot is fetched another `lead` before that.
@@ -230,7 +237,7 @@ fn Dictionary.enter(edit self, key: Key, long_word: [u8]) -> Number {
     @long_words.push(long_word)
   }
 
-  if @entries.size * slots_per_word > @slots.size { @grow() }
+  if @entries.size * slots_per_word > @slots.size { @resize(2 * @slots.size) }
   number
 }
 
@@ -256,9 +263,15 @@ inline fn Dictionary.slot_for(self, key: Key, long_word: [u8]) -> Int {
   slot
 }
 
+// Makes room for this many more words.
+pub fn Dictionary.reserve(edit self, words: Size) {
+  @entries.reserve(words)
+  wanted = (@entries.size + words) * slots_per_word
+  if wanted > @slots.size { @resize(1 << (wanted - 1).bit_width()) }
+}
+
 // The words go back in by their numbers, so that the common ones get their home slots.
-fn Dictionary.grow(edit self) {
-  size = 2 * @slots.size
+fn Dictionary.resize(edit self, size: Size) {
   @slots = []
   var slots = List.filled(size, no_number)
   for number in stop_number..@entries.size {

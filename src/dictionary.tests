@@ -3,6 +3,12 @@ type WordSize = Int where 0 <= it <= 18
 
 fn word_of(size: WordSize, ending: Int) -> List<u8> { concat(["w".repeat(size), "{ending}"]) }
 
+fn Dictionary.spelling_of(self, number: Int) -> List<u8> {
+  var spellings = Spellings.new()
+  @add_spelling(number, edit spellings)
+  spellings.at(0)
+}
+
 fn counts_of(dictionary: Dictionary) -> Map<List<u8>, Int> {
   var counts = Map<List<u8>, Int>()
   for number in first_number..dictionary.end() {

@@ -101,6 +101,12 @@ pub type Seam {
 
 pub fn Seam.new(length: Length) -> Seam { Seam { length } }
 
+pub fn Seam.of(edges: [Edges], length: Length) -> Seam {
+  var seam = Seam.new(length)
+  for edge in edges { seam.add(edge) }
+  seam
+}
+
 // Adds the next chunk's edges.
 pub fn Seam.add(edit self, edges: Edges) {
   match edges {

@@ -1,13 +1,14 @@
 // A batch of text, in the forms in which it's held from one pass to the next.
 //
 // At first it's a `WordSheet`, with a number for each token. Then it's a `Sheet`, which has only
-// where its candidates are and which shard each went to. The shards' answers to those are the ids
-// that the next length's candidates are made of, so the text needn't be read again.
+// the shard that each candidate went to, and which of them are neighbors. The shards' answers to
+// those are the ids that the next length's candidates are made of, so the text needn't be read
+// again.
 import arrays
 import hint
 import masks
 import ./bits
-import ./boxes { KeyBox, PackedKey, Packing, Shard, answer_row, shard_count }
+import ./boxes { KeyBox, PackedKey, Packing, Shard, Width, answer_row, shard_count }
 import ./dictionary { Number }
 import ./listing { Id, no_id }
 
@@ -52,13 +53,23 @@ pub fn WordSheet.drain(edit self) -> WordSheet {
   exact
 }
 
-// A bit for each token, which is set if a candidate ends there, and the shard of each candidate.
-pub type Sheet { ends: List<u64>, shards: List<Shard> }
+// The shard of each candidate, and a bit that's set if it starts one word after the one before it.
+pub type Sheet { shards: List<Shard>, follows: List<u64> }
+
+// A candidate's shard, with `follows_tag` added if that bit is set.
+type Tag = u16
+
+const follows_tag: Tag = 0x100
+
+// In a span of words, each starts one word after the one before it.
+const all_follow = [u64.max_value(); span_size / 64]
 
 // A sheet, and its box for each shard.
 pub data Dealt { sheet: Sheet, boxes: List<KeyBox> }
 
-pub fn Dealt.empty() -> Dealt { Dealt { sheet: Sheet { ends: [], shards: [] }, boxes: [] } }
+pub fn Dealt.empty() -> Dealt {
+  Dealt { sheet: Sheet { shards: [], follows: [] }, boxes: [] }
+}
 
 // Finds candidates, and sorts them into boxes. It's used for several sheets, to save on allocating.
 //
@@ -73,8 +84,7 @@ pub type Dealer {
   limits: [Size; shard_count],
   scratch: Scratch = Scratch {},
   overflow: List<List<u8>>,
-  ends: List<u64> = [],
-  shards: List<Shard> = [],
+  tags: List<Tag> = [],
   answered: List<Id> = [],
   span: List<Id> = [],  // The id before a span, and then the span's.
 }
@@ -97,18 +107,21 @@ pub fn Dealer.new(packing: Packing, tokens: Size) -> Dealer {
   }
 }
 
-// `ids[i]` is the id of the phrase that ends at token i, or of the one that starts there.
+// The number of candidates since the last `finish`.
+pub fn Dealer.size(self) -> Size { @tags.size }
+
+// `ids[i]` is the id of the phrase that starts at token i.
 pub fn Dealer.deal_ids(edit self, ids: [Id]) -> Dealt {
   @start_spans(ids.size)
   for part in ids.chunks(span_size) {
     @span[1..1 + part.size].copy_from(part)
-    @deal_span(part.size)
+    @deal_span(part.size, all_follow)
   }
 
   @finish()
 }
 
-// `ids` has the id for each number of the sheet's dictionary. Several word sheets can be added
+// `ids` has the id for each number of the sheet's dictionary. Several sheets can be added
 // before `finish` is called, and no pair crosses from one into the next.
 pub simd fn Dealer.add_words(edit self, sheet: WordSheet, ids: [Id]) {
   @start_spans(sheet.size())
@@ -136,13 +149,13 @@ pub simd fn Dealer.add_words(edit self, sheet: WordSheet, ids: [Id]) {
       }
     }
 
-    @deal_span(part.size)
+    @deal_span(part.size, all_follow)
   }
 }
 
 // Deals the next length's candidates. `last.boxes` has the shards' answers, and shard s has the ids
 // after `bounds[s]`, up to `bounds[s + 1]`.
-pub simd fn Dealer.deal_answers(edit self, take last: Dealt, bounds: [Id]) -> Dealt {
+pub simd fn Dealer.add_answers(edit self, take last: Dealt, bounds: [Id]) {
   Dealt { sheet, boxes: answers } = take last
   var next: [Size; shard_count] = [0; shard_count], answered = @answered.take()
   answered.clear()
@@ -152,15 +165,14 @@ pub simd fn Dealer.deal_answers(edit self, take last: Dealt, bounds: [Id]) -> De
     read_answers(box, bounds[shard], bounds[shard + 1], edit answered)
   }
 
-  @start_spans(64 * sheet.ends.size)
-  var used: Size = 0
-  for part in sheet.ends.chunks(span_size / 64) {
-    used += place_answers(part, sheet.shards[used..], answered, edit next, edit @span[1..])
-    @deal_span(64 * part.size)
+  @start_spans(sheet.shards.size)
+  for start in 0..sheet.shards.size by span_size {
+    shards = sheet.shards[start..].first_items(span_size)
+    place_answers(shards, answered, edit next, edit @span[1..1 + shards.size])
+    @deal_span(shards.size, sheet.follows[start / 64..])
   }
 
   @answered = answered
-  @finish()
 }
 
 // Turns one shard's answers into ids.
@@ -184,33 +196,18 @@ inline fn id_for(answer: u32, after: Id) -> Id {
   answer + if answer == 0 { 0 } else { after }
 }
 
-// Puts each candidate's id where it ends, and returns how many there were.
-simd fn place_answers(
-  ends: [u64],
-  shards: [Shard],
-  answered: [Id],
-  edit next: [Size; shard_count],
-  edit span: [Id],
-) -> Size {
+// Puts the candidates' ids back in the order of the text.
+fn place_answers(shards: [Shard], answered: [Id], edit next: [Size; shard_count], edit ids: [Id]) {
+  require ids.size == shards.size
+
   hint.no_inline()
 
-  var used: Size = 0
-  for group, mask in ends {
-    edit ids = span[64 * group..64 * group + 64]
-    ids.copy_from([no_id; 64])
-    var rest = mask
-    for shard in shards[used..used + mask.count_ones()] {
-      at = next[shard]
-      ids[lowest_bit(rest)] = answered[at]
-      answered.prefetch(at + 16)
-      next[shard] = at + 1
-      rest = masks.clear_first_set_bit(rest)
-    }
-
-    used += mask.count_ones()
+  for i, shard in shards {
+    at = next[shard]
+    ids[i] = answered[at]
+    answered.prefetch(at + 16)
+    next[shard] = at + 1
   }
-
-  used
 }
 
 fn Dealer.start_spans(edit self, tokens: Size) {
@@ -218,21 +215,20 @@ fn Dealer.start_spans(edit self, tokens: Size) {
   @span[0] = no_id
 }
 
-// Deals each two ids in a row, and leaves the span ready for the ids that follow.
-simd fn Dealer.deal_span(edit self, size: Size) {
+// Deals each two ids of which the second follows the first, and leaves the span ready for more ids.
+simd fn Dealer.deal_span(edit self, size: Size, follows: [u64]) {
   hint.no_inline()
 
   @span[1 + size..1 + size.round_up(stretch_size)].fill(no_id)
   for start in 0..size by stretch_size {
-    fill_trays(
+    find_candidates(
       @span[start..start + 1 + stretch_size],
+      follows[start / 64..start / 64 + stretch_size / 64],
       @packing,
       edit @scratch,
-      edit @tops,
-      edit @trays,
     )
-    @ends.extend(@scratch.ends[..min(size - start, stretch_size).ceil_div(64)])
-    @shards.extend(@scratch.dealt_to[..@scratch.dealt])
+    dealt = fill_trays(edit @scratch, @packing.width, edit @tops, edit @trays)
+    @tags.extend(@scratch.dealt[..dealt])
     for first in 0..shard_count by 16 {
       full = masks.bitmask_x16(k => @tops[first + k] > @limits[first + k])
       bits.for_each(full, k => @empty_tray(first + k))
@@ -242,60 +238,72 @@ simd fn Dealer.deal_span(edit self, size: Size) {
   @span[0] = @span[size]
 }
 
-// What's worked out for one stretch. The first three have an item for each token.
+// What's worked out for one stretch. The first three have an item for each id, and for the pair
+// that it ends.
 data Scratch {
-  shards: [Shard; stretch_size] = [0; stretch_size],
+  tags: [Tag; stretch_size] = [0; stretch_size],
   keys: [PackedKey; stretch_size] = [0; stretch_size],
-  ends: [u64; stretch_size / 64] = [0; stretch_size / 64],
-  dealt_to: [Shard; stretch_size] = [0; stretch_size],
-  dealt: Size = 0,
+  candidates: [u64; stretch_size / 64] = [0; stretch_size / 64],
+  dealt: [Tag; stretch_size] = [0; stretch_size],
 }
 
-// Marks where each candidate ends, notes its shard, and adds its key to that shard's tray.
-simd fn fill_trays(
-  stretch: [Id],
-  packing: Packing,
-  edit scratch: Scratch,
-  edit tops: [Size; shard_count],
-  edit trays: [u8],
-) {
-  require stretch.size == 1 + stretch_size
+// `scratch` has to be as the stretch before this one left it, unless this one begins with `no_id`.
+inline fn find_candidates(stretch: [Id], follows: [u64], packing: Packing, edit scratch: Scratch) {
+  require stretch.size == 1 + stretch_size, follows.size == stretch_size / 64
 
-  hint.no_inline()
-
+  var before = if stretch[0] == no_id { 0 } else { scratch.candidates[stretch_size / 64 - 1] }
   for group in 0..stretch_size / 64 {
     ids = stretch[64 * group..64 * group + 65]
-    scratch.ends[group] = bits.mask_of(k => min(ids[k], ids[k + 1]) != no_id)
+    found = bits.mask_of(k => min(ids[k], ids[k + 1]) != no_id) & follows[group]
+    scratch.candidates[group] = found
+    after_another = (found <<% 1) | (before >> 63)
+    before = found
     for k in 0..64 {
-      scratch.shards[64 * group + k] = packing.shard_of(ids[k], ids[k + 1])
+      shard = packing.shard_of(ids[k], ids[k + 1])
+      scratch.tags[64 * group + k] = if (after_another >> k) & 1 != 0 {
+        Tag(shard) | follows_tag
+      } else {
+        shard
+      }
     }
 
     for k in 0..64 {
       scratch.keys[64 * group + k] = packing.key_of(ids[k], ids[k + 1])
     }
   }
+}
 
-  var dealt: Size = 0
+// Adds each candidate's key to its shard's tray and its tag to `scratch.dealt`. Returns how many
+// there are.
+simd fn fill_trays(
+  edit scratch: Scratch,
+  width: Width,
+  edit tops: [Size; shard_count],
+  edit trays: [u8],
+) -> Size {
+  hint.no_inline()
+
+  var count: Size = 0
   for group in 0..stretch_size / 64 {
-    var rest = scratch.ends[group]
-    (shards, keys) =
-      (scratch.shards[64 * group..64 * group + 64], scratch.keys[64 * group..64 * group + 64])
-    edit noted = scratch.dealt_to[dealt..dealt + rest.count_ones()]
-    for edit shard in noted {
+    var rest = scratch.candidates[group]
+    (tags, keys) =
+      (scratch.tags[64 * group..64 * group + 64], scratch.keys[64 * group..64 * group + 64])
+    edit dealt = scratch.dealt[count..count + rest.count_ones()]
+    for edit noted in dealt {
       k = lowest_bit(rest)
       rest = masks.clear_first_set_bit(rest)
-      (own, key) = (shards[k], keys[k])
-      shard = own
-      top = tops[own]
+      (tag, key) = (tags[k], keys[k])
+      noted = tag
+      top = tops[tag % follows_tag]
       trays.store_le64(top, key)
       trays.prefetch(top + 64)
-      tops[own] = top + packing.width
+      tops[tag % follows_tag] = top + width
     }
 
-    dealt += noted.size
+    count += dealt.size
   }
 
-  scratch.dealt = dealt
+  count
 }
 
 fn Dealer.empty_tray(edit self, shard: Int) {
@@ -304,8 +312,26 @@ fn Dealer.empty_tray(edit self, shard: Int) {
   @tops[shard] = start
 }
 
+simd fn sheet_of(tags: [Tag], size: Size) -> Sheet {
+  var sheet = Sheet { shards: [], follows: [] }
+  sheet.shards.reserve_exact(tags.size)
+  sheet.follows.reserve_exact(tags.size / 64)
+  for start in 0..tags.size by 64 {
+    group = tags[start..start + 64]
+    var shards = [u8(0); 64]
+    for k in 0..64 { shards[k] = u8(group[k] % follows_tag) }
+    sheet.shards.extend(shards)
+    sheet.follows.push(masks.bitmask_x64(k => group[k] >= follows_tag))
+  }
+
+  sheet.shards.truncate(size)
+  sheet
+}
+
 pub fn Dealer.finish(edit self) -> Dealt {
-  var dealt = Dealt { sheet: Sheet { ends: copy @ends, shards: copy @shards }, boxes: [] }
+  size = @tags.size
+  @tags.grow_to(size.round_up(stretch_size), 0)
+  var dealt = Dealt { sheet: sheet_of(@tags, size), boxes: [] }
   dealt.boxes.reserve_exact(shard_count)
   for shard in 0..shard_count {
     start = shard * @tray_size
@@ -314,8 +340,7 @@ pub fn Dealer.finish(edit self) -> Dealt {
     @tops[shard] = start
   }
 
-  @ends.clear()
-  @shards.clear()
+  @tags.clear()
   dealt
 }
 

@@ -79,5 +79,6 @@ test "so are the answers to a sheet" (drawn: List<SmallId>, times: u8, is_wide: 
     }
   })
 
-  expect pairs_in(dealer.deal_answers(dealt, bounds)) == plain_pairs(longer)
+  dealer.add_answers(dealt, bounds)
+  expect pairs_in(dealer.finish()) == plain_pairs(longer)
 }

@@ -22,12 +22,18 @@ pub fn Vocabulary.of(
   dealt = parallel.map(dictionaries, dictionary => deal(dictionary))
   shards =
     parallel.filled_by(shard_count, shard => add_up(dictionaries, dealt, shard, minimum, seed))
-  listing.check_size(shards.sum(shard => shard.frequent.end() - first_number) + 1)
+  total = shards.sum(shard => shard.frequent.end() - first_number)
+  listing.check_size(total + 1)
 
   var frequent = Dictionary.new(seed), offsets = List<Size>()
+  frequent.reserve(total)
   for shard in shards {
     offsets.push(frequent.end() - first_number)
     for number in first_number..shard.frequent.end() {
+      if number + 16 < shard.frequent.end() {
+        frequent.prefetch_home(shard.frequent.hash_of(number + 16))
+      }
+
       _ = frequent.merge_word(shard.frequent, number)
     }
   }
@@ -68,6 +74,7 @@ fn add_up(
   seed: u64,
 ) -> Shard {
   var all = Dictionary.new(seed)
+  all.reserve(dealt.map(own => own[shard].size).max() else 0)
   var numbers = List.filled_by(dictionaries.size, d => {
     own = dealt[d][shard]
     List.filled_by(own.size, i => {
@@ -98,7 +105,7 @@ pub fn Vocabulary.ids_in(self, cleaned: [u8]) -> List<Id> {
 pub fn Vocabulary.listing(self) -> Listing {
   var found = Listing { words: Spellings.new(), word_counts: [] }
   for number in first_number..@frequent.end() {
-    found.words.push(@frequent.spelling_of(number))
+    @frequent.add_spelling(number, edit found.words)
     found.word_counts.push(@frequent.count_of(number))
   }
 

@@ -17,9 +17,10 @@ pub const stop_key = Key { low: 0, high: 0 }
 // Whether the key ends in padding, and so has all of its word.
 pub inline fn Key.is_whole(self) -> Bool { @high >> 56 == 0 }
 
-pub fn Key.spelling(self) -> List<u8> {
-  var bytes = concat([@low.le_bytes(), @high.le_bytes()])
-  bytes.truncate(bytes.find_or_end(0))
+pub fn Key.bytes(self) -> [u8; key_size] {
+  var bytes = [u8(0); key_size]
+  bytes.store_le64(0, @low)
+  bytes.store_le64(8, @high)
   bytes
 }
 

@@ -10,7 +10,7 @@ fn spellings(cleaned: [u8]) -> List<List<u8>> {
     for i in 0..tokens.size {
       key = tokens.key(i)
       word = first_word(cleaned[base + tokens.start_of(i, edit place)..])
-      expect key.spelling() == word.first_items(key_size)
+      expect key.bytes()[..] == concat([word, [0; key_size]])[..key_size]
       expect key.is_whole() == (word.size < key_size)
       expect tokens.hashes[i] == key.hash(Salt.new(0))
       spelled.push(word)
