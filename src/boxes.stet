@@ -1,7 +1,7 @@
 // How pairs travel from the thread that found them to the shard that counts them.
 //
 // A pair is split into its shard and a key, and the two together have exactly the pair's bits. So a
-// key takes only as many bytes as the number of ids calls for, which is typically three to five.
+// key takes only as many bytes as the number of ids calls for, which is typically two to five.
 import ./hashing { scramble }
 import ./listing { Id }
 import ./pairs { Pair }
@@ -18,36 +18,75 @@ pub type PackedKey = u64
 // that each key can be read with one load.
 pub type KeyBox = List<u8>
 
+// Pairs of common words have half of the shards to themselves, and keys of two bytes.
+const first_dense_shard = 128
+const dense_fronts = 4096
+const dense_backs = 2048
+const dense_stride = dense_backs / first_dense_shard
+
 // The packing for one length of phrase. Its factors are drawn for each run, so that it's hard to
 // prepare a text whose pairs all go to one shard.
-pub type Packing { stride: u32, pub readonly width: Width, front_factor: u32, back_factor: u32 }
+pub type Packing {
+  hidden_bits: Int where 7 <= it <= 8,  // How many low bits of the second id are left to the shard.
+  dense_fronts: u32,                    // It's 0 if no shard is dense.
+  stride: u32,
+  pub readonly widest: Width,
+  front_factor: u32,
+  back_factor: u32,
+}
 
-// `ids` is the number of frequent phrases that are one word shorter.
-pub fn Packing.new(ids: Id, seed: u64) -> Packing {
-  stride = (ids >> 8) + 1
+// `ids` is the number of frequent phrases that are one word shorter. `is_ranked` says whether the
+// common ones have the low ids.
+pub fn Packing.new(ids: Id, is_ranked: Bool, seed: u64) -> Packing {
+  // With one bit more in a key, the very largest ids wouldn't fit in seven bytes.
+  has_dense = is_ranked and ids < 1 << 31
+  hidden_bits = if has_dense { 7 } else { 8 }
+  stride = (ids >> hidden_bits) + 1
   largest = (u64(ids) + 1) * u64(stride) - 1
   factors = scramble(1, seed)
   Packing {
+    hidden_bits,
+    dense_fronts: if has_dense { dense_fronts } else { 0 },
     stride,
-    width: max(largest.bit_width().ceil_div(8), 1),
+    widest: max(largest.bit_width().ceil_div(8), 2),
     front_factor: u32.wrap(factors) | 1,
     back_factor: u32(factors >> 32) | 1,
   }
 }
 
-pub inline fn Packing.key_of(self, front: Id, back: Id) -> PackedKey {
-  u64(front) * u64(@stride) + u64(back >> 8)
+fn Packing.is_dense_shard(self, shard: Shard) -> Bool {
+  @dense_fronts > 0 and shard >= first_dense_shard
 }
 
-// The key lacks the last byte of `back`, which this hides under a hash of the rest.
-pub inline fn Packing.shard_of(self, front: Id, back: Id) -> Shard {
-  u8.wrap(back ^ ((front *% @front_factor +% (back >> 8) *% @back_factor) >> 24))
+pub fn Packing.width_of(self, shard: Shard) -> Width {
+  if @is_dense_shard(shard) { 2 } else { @widest }
 }
+
+inline fn Packing.is_dense(self, front: Id, back: Id) -> Bool {
+  (front < @dense_fronts) & (back < dense_backs)
+}
+
+pub inline fn Packing.key_of(self, front: Id, back: Id) -> PackedKey {
+  stride = if @is_dense(front, back) { dense_stride } else { @stride }
+  u64(front) * u64(stride) + u64(back >> @hidden_bits)
+}
+
+// The key lacks the low bits of `back`, which this hides under a hash of the rest.
+pub inline fn Packing.shard_of(self, front: Id, back: Id) -> Shard {
+  hidden = (back ^ @scrambled(front, back >> @hidden_bits)) & @hidden_mask()
+  u8.wrap(if @is_dense(front, back) { hidden | first_dense_shard } else { hidden })
+}
+
+inline fn Packing.scrambled(self, front: Id, upper: u32) -> u32 {
+  (front *% @front_factor +% upper *% @back_factor) >> 24
+}
+
+inline fn Packing.hidden_mask(self) -> u32 { (1 << @hidden_bits) - 1 }
 
 pub fn Packing.pair_of(self, shard: Shard, key: PackedKey) -> Pair {
-  front = Id(key / u64(@stride))
-  upper = Id(key % u64(@stride)) << 8
-  Pair(front, upper | u32(shard ^ @shard_of(front, upper)))
+  stride = u64(if @is_dense_shard(shard) { dense_stride } else { @stride })
+  (front, upper) = (Id(key / stride), u32(key % stride))
+  Pair(front, (upper << @hidden_bits) | ((u32(shard) ^ @scrambled(front, upper)) & @hidden_mask()))
 }
 
 // Makes a box, with no room to spare, of the keys in `first` and `second`.

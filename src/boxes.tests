@@ -4,13 +4,23 @@ test "a pair is found again from its shard and its key, which fits its width" (
   a: Id,
   b: Id,
   c: Id,
+  is_ranked: Bool,
+  small: (u16, u16),
   seed: u64,
 ) {
   ids = max(max(a, b), c)
-  packing = Packing.new(ids, seed)
-  for (front, back) in [(a, b), (ids, ids)] {
+  packing = Packing.new(ids, is_ranked, seed)
+  for (front, back) in [
+    (a, b),
+    (ids, ids),
+    (u32(small.0 % 0x2000), u32(small.1 % 0x1000)),
+    (4095, 2047),
+    (4096, 2047),
+    (4095, 2048),
+  ] {
+    if max(front, back) > ids { continue }
     key = packing.key_of(front, back)
-    expect key.bit_width() <= 8 * packing.width
+    expect key.bit_width() <= 8 * packing.width_of(packing.shard_of(front, back))
     expect packing.pair_of(packing.shard_of(front, back), key).bits == Pair(front, back).bits
   }
 }

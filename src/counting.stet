@@ -8,9 +8,10 @@
 import cores
 import parallel
 import ./allowance { Limit }
-import ./boxes { KeyBox, Packing, shard_count }
+import ./boxes { KeyBox, Packing, Width, shard_count }
 import ./census
 import ./corpus { Corpus, Range }
+import ./dense
 import ./index { Index }
 import ./listing { Id, Level, Listing, no_id }
 import ./pairs { Pair }
@@ -116,6 +117,26 @@ inline fn deal<T>(
 // One shard's keys, and those of them that turn out to be frequent.
 type Share { held: List<KeyBox>, tally: Tally, frequent: Frequent }
 
+fn Share.sift(
+  edit self,
+  edit sieve: Sieve,
+  width: Width,
+  minimum: Minimum,
+  wants_answers: Bool,
+  seed: u64,
+) {
+  tallied = @tally.drain()
+  is_dense = width == 2 and @held.sum(box => boxes.key_count(box, 2)) >= dense.fewest_keys
+  if is_dense and dense.sift(edit @held, tallied, minimum) is some(frequent) {
+    @frequent = frequent
+  } else {
+    @frequent = sieve.sift(@held, width, tallied, minimum, seed)
+    if wants_answers { sieve.answer(edit @held, width) }
+  }
+
+  if not wants_answers { @held.fill([]) }
+}
+
 // Returns each shard's frequent keys, and leaves its answers in the sheets' boxes.
 fn sift(
   edit dealt: [Dealt],
@@ -136,11 +157,10 @@ fn sift(
     })
   }
 
-  shares.parallel_chunks(job_size(shard_count - 1), (_, edit own) => {
+  shares.parallel_chunks(job_size(shard_count - 1), (first, edit own) => {
     var sieve = Sieve.new()
-    for edit share in own {
-      share.frequent = sieve.sift(share.held, packing.width, share.tally.drain(), minimum, seed)
-      if wants_answers { sieve.answer(edit share.held, packing.width) } else { share.held.fill([]) }
+    for i, edit share in own {
+      share.sift(edit sieve, packing.width_of(u8(first + i)), minimum, wants_answers, seed)
     }
   })
 
@@ -155,7 +175,11 @@ fn sift(
 }
 
 fn Known.next_packing(self, seed: u64) -> Packing {
-  Packing.new(Id(@found.levels.last()?.pairs.size else @found.words.size()), seed)
+  Packing.new(
+    Id(@found.levels.last()?.pairs.size else @found.words.size()),
+    is_ranked: @found.levels.is_empty(),
+    seed,
+  )
 }
 
 // Tallies the phrases that are one word longer than the longest known ones, and aren't in a sheet.
@@ -178,7 +202,9 @@ fn tally_phrases(
     },
     (take dealt) => {
       by_shard = boxes.transpose(dealt, shard_count)
-      tallies.parallel_each((shard, edit tally) => tally.add(by_shard[shard], packing.width))
+      tallies.parallel_each(
+        (shard, edit tally) => tally.add(by_shard[shard], packing.width_of(u8(shard)))
+      )
     },
   )
 

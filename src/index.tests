@@ -4,7 +4,7 @@ test "an index has the ids that it was given, and no others" (
   seed: u64,
 ) {
   // Every pair is put in one of two shards, so that they collide.
-  packing = Packing.new(0xffff, seed)
+  packing = Packing.new(0xffff, is_ranked: false, seed)
   listed = Set.of(known).keys().map(((front, back)) => crowded(packing, front, back))
   pairs = Set.of(listed.map(pair => pair.bits))
     .keys()

@@ -78,6 +78,7 @@ pub fn Dealt.empty() -> Dealt {
 // stretch.
 pub type Dealer {
   packing: Packing,
+  widths: [Width; shard_count],
   tray_size: Size,
   trays: List<u8>,
   tops: [Size; shard_count],
@@ -91,14 +92,20 @@ pub type Dealer {
 
 // It's fastest for sheets of about this many tokens.
 pub fn Dealer.new(packing: Packing, tokens: Size) -> Dealer {
-  margin = stretch_size * packing.width + 8
+  margin = stretch_size * packing.widest + 8
 
   // An odd number of cache lines keeps the trays from competing for the same part of the cache.
-  tray_size = 64 * ((margin + tokens * packing.width / shard_count).ceil_div(64) | 1)
+  tray_size = 64 * ((margin + tokens * packing.widest / shard_count).ceil_div(64) | 1)
   var tops: [Size; shard_count] = [0; shard_count]
-  for shard in 0..shard_count { tops[shard] = shard * tray_size }
+  var widths: [Width; shard_count] = [1; shard_count]
+  for shard in 0..shard_count {
+    tops[shard] = shard * tray_size
+    widths[shard] = packing.width_of(u8(shard))
+  }
+
   Dealer {
     packing,
+    widths,
     tray_size,
     tops,
     limits: arrays.map(tops, top => Size(top + tray_size - margin)),
@@ -227,7 +234,7 @@ simd fn Dealer.deal_span(edit self, size: Size, follows: [u64]) {
       @packing,
       edit @scratch,
     )
-    dealt = fill_trays(edit @scratch, @packing.width, edit @tops, edit @trays)
+    dealt = fill_trays(edit @scratch, @widths, edit @tops, edit @trays)
     @tags.extend(@scratch.dealt[..dealt])
     for first in 0..shard_count by 16 {
       full = masks.bitmask_x16(k => @tops[first + k] > @limits[first + k])
@@ -277,7 +284,7 @@ inline fn find_candidates(stretch: [Id], follows: [u64], packing: Packing, edit 
 // there are.
 simd fn fill_trays(
   edit scratch: Scratch,
-  width: Width,
+  widths: [Width; shard_count],
   edit tops: [Size; shard_count],
   edit trays: [u8],
 ) -> Size {
@@ -297,7 +304,7 @@ simd fn fill_trays(
       top = tops[tag % follows_tag]
       trays.store_le64(top, key)
       trays.prefetch(top + 64)
-      tops[tag % follows_tag] = top + width
+      tops[tag % follows_tag] = top + widths[tag % follows_tag]
     }
 
     count += dealt.size
@@ -335,7 +342,7 @@ pub fn Dealer.finish(edit self) -> Dealt {
   dealt.boxes.reserve_exact(shard_count)
   for shard in 0..shard_count {
     start = shard * @tray_size
-    dealt.boxes.push(boxes.box_of(@overflow[shard], @trays[start..@tops[shard]], @packing.width))
+    dealt.boxes.push(boxes.box_of(@overflow[shard], @trays[start..@tops[shard]], @widths[shard]))
     @overflow[shard].clear()
     @tops[shard] = start
   }

@@ -1,13 +1,13 @@
 // Small ids repeat, and 0 stands for a stop or a rare word.
 type SmallId = u32 where it <= 3
 
-const packing = Packing.new(0x2_0000, seed: 1)
+const packing = Packing.new(0x2_0000, is_ranked: true, seed: 1)
 
 // The candidates in the order of the text, from the boxes that they were dealt to.
 fn pairs_in(dealt: Dealt) -> List<(Id, Id)> {
   var keys = List.filled(shard_count, Deque<u64>())
   for shard, box in dealt.boxes {
-    boxes.for_each_key(box, packing.width, key => keys[shard].push_back(key))
+    boxes.for_each_key(box, packing.width_of(u8(shard)), key => keys[shard].push_back(key))
   }
 
   found = dealt.sheet.shards.map(shard => {
@@ -56,7 +56,7 @@ test "so are the answers to a sheet" (drawn: List<SmallId>, times: u8, is_wide: 
   )
   for shard, edit box in dealt.boxes {
     var answers = List<u8>()
-    boxes.for_each_key(box, packing.width, key => {
+    boxes.for_each_key(box, packing.width_of(u8(shard)), key => {
       pair = packing.pair_of(u8(shard), key)
       answer = if pair.front() == pair.back() { 0 } else { pair.back() }
       if is_wide and shard == wide_shard {

@@ -9,8 +9,8 @@ const shard_count = 1 << shard_bits
 // The frequent words. A word's id is 1 less than its number here.
 pub type Vocabulary { frequent: Dictionary }
 
-// One shard's words from all of the dictionaries. `numbers[d]` has, for each word that dictionary d
-// dealt to the shard, its number in `frequent`, or `no_number`.
+// One shard's words from all of the dictionaries, with the most frequent first. `numbers[d]` has,
+// for each word that dictionary d dealt to the shard, its number in `frequent`, or `no_number`.
 type Shard { frequent: Dictionary, numbers: List<List<Number>> }
 
 // Also returns, for each dictionary, the id that each of its numbers stands for.
@@ -25,29 +25,28 @@ pub fn Vocabulary.of(
   total = shards.sum(shard => shard.frequent.end() - first_number)
   listing.check_size(total + 1)
 
-  var frequent = Dictionary.new(seed), offsets = List<Size>()
+  // Taking a word from each shard in turn gives the common ones the low ids, near enough.
+  var frequent = Dictionary.new(seed)
+  var shard_ids = shards.map(shard => List.filled(shard.frequent.end(), no_id))
   frequent.reserve(total)
-  for shard in shards {
-    offsets.push(frequent.end() - first_number)
-    for number in first_number..shard.frequent.end() {
-      if number + 16 < shard.frequent.end() {
-        frequent.prefetch_home(shard.frequent.hash_of(number + 16))
+  for number in first_number..(shard_ids.map(own => own.size).max() else 0) {
+    for shard in shards {
+      if number + 1 < shard.frequent.end() {
+        frequent.prefetch_home(shard.frequent.hash_of(number + 1))
       }
+    }
 
-      _ = frequent.merge_word(shard.frequent, number)
+    for s, shard in shards {
+      if number < shard.frequent.end() {
+        shard_ids[s][number] = frequent.merge_word(shard.frequent, number) - stop_number
+      }
     }
   }
 
   ids = parallel.filled_by(dictionaries.size, d => {
     var own = List.filled(dictionaries[d].end(), no_id)
     for s, shard in shards {
-      for i, number in shard.numbers[d] {
-        own[dealt[d][s][i]] = if number == no_number {
-          no_id
-        } else {
-          Id(offsets[s] + number - stop_number)
-        }
-      }
+      for i, number in shard.numbers[d] { own[dealt[d][s][i]] = shard_ids[s][number] }
     }
 
     own
@@ -83,11 +82,15 @@ fn add_up(
     })
   })
 
-  var frequent = Dictionary.new(seed)
-  kept = List.filled_by(all.end(), number => {
-    if all.count_of(number) >= minimum { frequent.merge_word(all, number) } else { no_number }
-  })
+  var ranked = List<Int>()
+  for number in first_number..all.end() {
+    if all.count_of(number) >= minimum { ranked.push(number) }
+  }
 
+  ranked.sort_by_int(number => -all.count_of(number))
+  var frequent = Dictionary.new(seed), kept = List.filled(all.end(), no_number)
+  frequent.reserve(ranked.size)
+  for number in ranked { kept[number] = frequent.merge_word(all, number) }
   for edit own in numbers {
     for edit number in own { number = kept[number] }
   }
