@@ -12,8 +12,14 @@ const most_words = 1 << 29
 // The seam is counted whenever this many chunks have added to it.
 const edges_per_drain = 256
 
-// `sheet` and `scratch` are only there so that their memory can be used again.
-type Counter { number: Size, dictionary: Dictionary, sheet: WordSheet, scratch: Box<Scratch> }
+// The last three are only there so that their memory can be used again.
+type Counter {
+  number: Size,
+  dictionary: Dictionary,
+  sheet: WordSheet,
+  scratch: Box<Scratch>,
+  buffer: List<u8> = [],
+}
 
 // The dictionaries that no thread is using. There are never more in use than there are threads.
 type Shelf { seed: u64, made: Size = 0, idle: List<Counter> = [], full: List<Counter> = [] }
@@ -68,8 +74,11 @@ pub fn count_words(corpus: Corpus, limit: Limit, seed: u64) -> (List<Dictionary>
         allowance: Allowance.new(limit),
       },
       (take batch) => {
-        (middles, edges) = corpus.read_batch(batch)
-        (count_text(middles, may_hold: limit > 0), edges, batch.next)
+        var counter = Counters.lend()
+        (middles, edges) = corpus.read_batch(batch, edit counter.buffer)
+        counted = counter.count(middles, may_hold: limit > 0)
+        Counters.put_back(counter)
+        (counted, edges, batch.next)
       },
       (edit progress, take result) => {
         (counted, edges, next) = take result
@@ -78,7 +87,7 @@ pub fn count_words(corpus: Corpus, limit: Limit, seed: u64) -> (List<Dictionary>
       },
     )
 
-    _ = count_text(progress.seam.drain(), may_hold: false)
+    count_seam(edit progress.seam)
     (Counters.empty(), take progress.held)
   }
 }
@@ -87,7 +96,7 @@ fn Progress.stitch(edit self, edges: [Edges]) {
   for edge in edges { @seam.add(edge) }
   @undrained += edges.size
   if @undrained >= edges_per_drain {
-    _ = count_text(@seam.drain(), may_hold: false)
+    count_seam(edit @seam)
     @undrained = 0
   }
 }
@@ -104,18 +113,25 @@ fn Progress.hold(edit self, take counted: Counted, take edges: List<Edges>, next
   }
 }
 
-fn count_text(cleaned: [u8], may_hold: Bool) -> Counted {
-  var counter = Counters.lend(), samples = List<u64>()
-  edit sheet = counter.sheet
-  counter.dictionary.count_text(cleaned, edit counter.scratch, (numbers, hashes) => {
+fn count_seam(edit seam: Seam) {
+  var counter = Counters.lend()
+  _ = counter.count(seam.drain(), may_hold: false)
+  Counters.put_back(counter)
+}
+
+fn Counter.count(edit self, cleaned: [u8], may_hold: Bool) -> Counted {
+  var samples = List<u64>()
+  edit sheet = @sheet
+  @dictionary.count_text(cleaned, edit @scratch, (numbers, hashes) => {
     if may_hold {
       sheet.add(numbers)
       allowance.sample(hashes, edit samples)
     }
   })
 
-  numbered = Numbered { dictionary: counter.number, sheet: sheet.drain() }
-  words = counter.dictionary.end()
-  Counters.put_back(counter)
-  Counted { numbered, words, samples }
+  Counted {
+    numbered: Numbered { dictionary: @number, sheet: sheet.drain() },
+    words: @dictionary.end(),
+    samples,
+  }
 }

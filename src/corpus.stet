@@ -63,7 +63,8 @@ pub fn Corpus.pass<R: Copy + Owned>(
     }
 
     done = cores.map(round, batch => {
-      (middles, edges) = @read_batch(batch)
+      var buffer = List<u8>()
+      (middles, edges) = @read_batch(batch, edit buffer)
       (work(middles), edges)
     })
 
@@ -102,11 +103,15 @@ pub fn Corpus.take_batch(self, edit next: Range?) -> Batch? {
 }
 
 // Returns the cleaned middles of a batch's ranges, with a stop after each, and their edges.
-pub fn Corpus.read_batch(self, batch: Batch) -> (List<u8>, List<Edges>) {
+// `buffer` can be any list. One that's passed each time only has to be cleared once.
+pub fn Corpus.read_batch(self, batch: Batch, edit buffer: List<u8>) -> (List<u8>, List<Edges>) {
   var middles = List<u8>(), edges = List<Edges>()
   middles.reserve(batch.ranges.sum(range => range.end - range.start + 1))
   for range in batch.ranges {
-    edges.push(seams.split(@read(range), edit middles))
+    size = range.end - range.start
+    buffer.grow_to(size, 0)
+    @read(range, edit buffer[..size])
+    edges.push(seams.split(buffer[..size], edit middles))
     if @ends_file(range) { edges.push(:file_end) }
   }
 
@@ -145,10 +150,9 @@ fn Corpus.range_at(self, source: Size, start: Size) -> Range? {
 fn Corpus.ends_file(self, range: Range) -> Bool { range.end == @sources[range.source].stat.size }
 
 // Each read opens its file, so that any number of files can be counted.
-fn Corpus.read(self, range: Range) -> List<u8> {
+fn Corpus.read(self, range: Range, edit bytes: [u8]) {
   source = @sources[range.source]
   file = io.open(source.path)
-  bytes = file.read_exact(range.start, range.end - range.start) else fail file.error(:changed)
+  if file.read_at(range.start, edit bytes) < bytes.size { fail file.error(:changed) }
   if file.stat() != source.stat { fail file.error(:changed) }
-  bytes
 }

@@ -5,27 +5,24 @@
 //
 // The text that the first pass held goes from sheets to the shards' sieves and back. Any other text
 // is read again and its ids are looked up, as those of the seam always are.
-import cores
 import parallel
 import ./allowance { Limit }
 import ./boxes { KeyBox, Packing, Width, shard_count }
 import ./census
 import ./corpus { Corpus, Range }
+import ./crew
 import ./dense
 import ./index { Index }
 import ./listing { Id, Level, Listing, no_id }
 import ./pairs { Pair }
 import ./seams { Length, Seam }
-import ./sheets { Dealer, Dealt, WordSheet }
+import ./sheets { Dealer, Dealt }
 import ./sieve { Frequent, Sieve }
 import ./tally { Tally }
 import ./vocabulary { Vocabulary }
 
-// Sheets are joined until they have this many candidates, so that each box is worth fetching.
-const sheet_size = 128_000
-
-// Work is divided into about this many jobs for each core, and a job's buffers serve for all of it.
-const jobs_per_core = 16
+// Sheets are joined until they have this many ids, so that each box is worth fetching.
+const sheet_size = 140_000
 
 pub type Minimum = Int where it >= 1
 
@@ -51,14 +48,15 @@ pub fn count(
     packing = known.next_packing(seed)
     dealt = if length == 2 {
       ids = word_ids.take()
-      deal(held.batches.take(), packing, (edit dealer, edit batch) => {
-        dealer.add_words(replace(edit batch.sheet, WordSheet.new()), ids[batch.dictionary])
+      deal(held.batches.take(), batch => batch.sheet.size(), packing, (edit dealer, take batch) => {
+        dealer.add_words(batch.sheet, ids[batch.dictionary])
       })
     } else {
       deal(
         dealt,
+        last => last.sheet.size(),
         packing,
-        (edit dealer, edit last) => dealer.add_answers(replace(edit last, Dealt.empty()), bounds),
+        (edit dealer, take last) => dealer.add_answers(last, bounds),
       )
     }
 
@@ -88,56 +86,39 @@ pub fn count(
   take known.found
 }
 
-fn job_size(items: Size) -> Int { items / (jobs_per_core * cores.count()) + 1 }
-
-// Makes new sheets of the items, which are used up one at a time by `add`.
-inline fn deal<T>(
+// Makes new sheets of the items, each of which is freed as soon as `add` has dealt it.
+inline fn deal<T: Owned>(
   take items: List<T>,
+  size_of: fn(T) -> Size,
   packing: Packing,
-  add: pure fn(edit Dealer, edit T),
+  add: pure fn(edit Dealer, take T),
 ) -> List<Dealt> {
-  size = job_size(items.size)
-  bounds = List.filled_by(items.size.ceil_div(size) + 1, job => min(job * size, items.size))
-  jobs = parallel.map_parts(edit items, bounds, (_, edit own) => {
-    var dealer = Dealer.new(packing, if own.size > 1 { sheet_size } else { 0 })
-    var dealt = List<Dealt>()
-    for i in 0..own.size {
-      add(edit dealer, edit own[i])
-      if dealer.size() >= sheet_size or i == own.size - 1 { dealt.push(dealer.finish()) }
+  var groups = List<List<T>>(), group = List<T>(), size = 0
+  for item in take items {
+    size += size_of(item)
+    group.push(item)
+    if size >= sheet_size {
+      groups.push(group.take())
+      size = 0
     }
-
-    dealt
-  })
-
-  var all = List<Dealt>()
-  for dealt in take jobs { all.append(dealt) }
-  all
-}
-
-// One shard's keys, and those of them that turn out to be frequent.
-type Share { held: List<KeyBox>, tally: Tally, frequent: Frequent }
-
-fn Share.sift(
-  edit self,
-  edit sieve: Sieve,
-  width: Width,
-  minimum: Minimum,
-  wants_answers: Bool,
-  seed: u64,
-) {
-  tallied = @tally.drain()
-  is_dense = width == 2 and @held.sum(box => boxes.key_count(box, 2)) >= dense.fewest_keys
-  if is_dense and dense.sift(edit @held, tallied, minimum) is some(frequent) {
-    @frequent = frequent
-  } else {
-    @frequent = sieve.sift(@held, width, tallied, minimum, seed)
-    if wants_answers { sieve.answer(edit @held, width) }
   }
 
-  if not wants_answers { @held.fill([]) }
+  usual_size = if groups.is_empty() { size } else { sheet_size }
+  if not group.is_empty() { groups.push(group) }
+  crew.map(
+    groups,
+    () => Box.of(Dealer.new(packing, usual_size)),
+    (edit dealer, take own) => {
+      for item in take own { add(edit dealer, item) }
+      dealer.finish()
+    },
+  )
 }
 
-// Returns each shard's frequent keys, and leaves its answers in the sheets' boxes.
+// One shard's keys, from the sheets and from the rest of the text.
+type Share { held: List<KeyBox>, tally: Tally, width: Width }
+
+// Returns each shard's frequent keys. Leaves its answers in the sheets' boxes if they're wanted.
 fn sift(
   edit dealt: [Dealt],
   take tallies: List<Tally>,
@@ -150,27 +131,41 @@ fn sift(
   for edit one in dealt { rows.push(one.boxes.take()) }
   var columns = boxes.transpose(rows, shard_count)
   for shard, tally in take tallies {
-    shares.push(Share {
-      held: columns[shard].take(),
-      tally,
-      frequent: Frequent { keys: [], counts: [] },
-    })
+    shares.push(Share { held: columns[shard].take(), tally, width: packing.width_of(u8(shard)) })
   }
 
-  shares.parallel_chunks(job_size(shard_count - 1), (first, edit own) => {
-    var sieve = Sieve.new()
-    for i, edit share in own {
-      share.sift(edit sieve, packing.width_of(u8(first + i)), minimum, wants_answers, seed)
-    }
-  })
+  sifted = crew.map(
+    shares,
+    () => Sieve.new(),
+    (edit sieve, take share) => {
+      frequent = share.sift(edit sieve, minimum, wants_answers, seed)
+      (frequent, if wants_answers { share.held.take() } else { [] })
+    },
+  )
 
   var frequent = List<Frequent>()
-  for shard, share in take shares {
-    columns[shard] = take share.held
-    frequent.push(take share.frequent)
+  for shard, (own, answers) in take sifted {
+    frequent.push(own)
+    columns[shard] = answers
   }
 
   for i, row in take boxes.transpose(columns, dealt.size) { dealt[i].boxes = row }
+  frequent
+}
+
+fn Share.sift(
+  edit self,
+  edit sieve: Sieve,
+  minimum: Minimum,
+  wants_answers: Bool,
+  seed: u64,
+) -> Frequent {
+  tallied = @tally.drain()
+  is_dense = @width == 2 and @held.sum(box => boxes.key_count(box, 2)) >= dense.fewest_keys
+  if is_dense and dense.sift(edit @held, tallied, minimum) is some(frequent) { return frequent }
+
+  frequent = sieve.sift(@held, @width, tallied, minimum, seed)
+  if wants_answers { sieve.answer(edit @held, @width) }
   frequent
 }
 

@@ -56,6 +56,8 @@ pub fn WordSheet.drain(edit self) -> WordSheet {
 // The shard of each candidate, and a bit that's set if it starts one word after the one before it.
 pub type Sheet { shards: List<Shard>, follows: List<u64> }
 
+pub fn Sheet.size(self) -> Size { @shards.size }
+
 // A candidate's shard, with `follows_tag` added if that bit is set.
 type Tag = u16
 
@@ -66,10 +68,6 @@ const all_follow = [u64.max_value(); span_size / 64]
 
 // A sheet, and its box for each shard.
 pub data Dealt { sheet: Sheet, boxes: List<KeyBox> }
-
-pub fn Dealt.empty() -> Dealt {
-  Dealt { sheet: Sheet { shards: [], follows: [] }, boxes: [] }
-}
 
 // Finds candidates, and sorts them into boxes. It's used for several sheets, to save on allocating.
 //
@@ -113,9 +111,6 @@ pub fn Dealer.new(packing: Packing, tokens: Size) -> Dealer {
     overflow: List.filled(shard_count, List<u8>()),
   }
 }
-
-// The number of candidates since the last `finish`.
-pub fn Dealer.size(self) -> Size { @tags.size }
 
 // `ids[i]` is the id of the phrase that starts at token i.
 pub fn Dealer.deal_ids(edit self, ids: [Id]) -> Dealt {
