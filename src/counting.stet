@@ -22,7 +22,7 @@ import ./tally { Tally }
 import ./vocabulary { Vocabulary }
 
 // Sheets are joined until they have this many ids, so that each box is worth fetching.
-const sheet_size = 140_000
+const sheet_size = 400_000
 
 pub type Minimum = Int where it >= 1
 
