@@ -43,6 +43,7 @@ fn Shelf.empty(edit self) -> List<Dictionary> {
   var counters = @idle.take(), dictionaries = List<Dictionary>()
   counters.append(@full.take())
   counters.sort_by_int(counter => counter.number)
+  for edit counter in counters { counter.dictionary.close() }
   for counter in take counters { dictionaries.push(take counter.dictionary) }
   dictionaries
 }
@@ -61,7 +62,7 @@ type Counted { numbered: Numbered, words: Size, samples: List<u64> }
 // `allowance` is none once a batch has been refused.
 type Progress { seam: Seam, undrained: Size = 0, held: Held, allowance: Allowance? }
 
-// Returns dictionaries whose counts add up to those of the files.
+// Returns closed dictionaries whose counts add up to those of the files.
 pub fn count_words(corpus: Corpus, limit: Limit, seed: u64) -> (List<Dictionary>, Held) {
   with Counters = Shelf { seed } {
     var (progress, _) = cores.fold_stream(

@@ -88,6 +88,9 @@ pub fn Corpus.check_unchanged(self) {
   }
 }
 
+// In bytes.
+pub fn Corpus.size(self) -> Int { @sources.sum(source => source.stat.size) }
+
 pub fn Corpus.first_range(self) -> Range? { @range_at(0, 0) }
 
 // Returns the batch that begins with `next`, and moves `next` past it.

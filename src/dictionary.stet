@@ -13,8 +13,12 @@ pub const stop_number: Number = 1
 // The number of the first real word.
 pub const first_number: Number = 2
 
-// Most lookups only stay on the fast path if few words are away from their home slots.
-const slots_per_word = 4
+// A lookup leaves the fast path if its word is away from its home slot, so a table is kept at most
+// a quarter full. Once it has this many slots, the words that are still to come are rare, and it
+// may be half full.
+const large_table = 1 << 21
+
+fn slots_for(words: Size) -> Size { max(min(4 * words, large_table), 2 * words) }
 
 // A word that doesn't fit in a key is entered under a made-up one. Its lower half is a hash of the
 // word, and its upper half has this bit, the word's place in `long_words` and then a zero byte. No
@@ -237,7 +241,7 @@ fn Dictionary.enter(edit self, key: Key, long_word: [u8]) -> Number {
     @long_words.push(long_word)
   }
 
-  if @entries.size * slots_per_word > @slots.size { @resize(2 * @slots.size) }
+  if slots_for(@entries.size) > @slots.size { @resize(2 * @slots.size) }
   number
 }
 
@@ -263,10 +267,13 @@ inline fn Dictionary.slot_for(self, key: Key, long_word: [u8]) -> Int {
   slot
 }
 
+// Frees the hash table. Afterward, words can only be reached by their numbers.
+pub fn Dictionary.close(edit self) { @slots = [] }
+
 // Makes room for this many more words.
 pub fn Dictionary.reserve(edit self, words: Size) {
   @entries.reserve(words)
-  wanted = (@entries.size + words) * slots_per_word
+  wanted = slots_for(@entries.size + words)
   if wanted > @slots.size { @resize(1 << (wanted - 1).bit_width()) }
 }
 
@@ -275,7 +282,7 @@ fn Dictionary.resize(edit self, size: Size) {
   @slots = []
   var slots = List.filled(size, no_number)
   for number in stop_number..@entries.size {
-    if @entries.get(number + 16) is some(later) {
+    if @entries.get(number + lead) is some(later) {
       slots.prefetch(Int(@hash(later.key)) & (size - 1))
     }
 

@@ -13,6 +13,9 @@ import ./seams { Length }
 // A shell gives this code to a program that's ended by a closed pipe, as with `| head`.
 const reader_gone = 141
 
+// A text of fewer bytes than this is counted sooner than other threads could be put to work.
+const small_text = 16 << 10
+
 type Files = List<cli.File> where it.size > 0
 type Threads = Int where it >= 1
 
@@ -34,9 +37,9 @@ Options is cli.Cli {
 }
 
 fn run(options: Options) {
-  cores.use_huge_pages()
   if options.threads is some(threads) { cores.at_most(threads) }
   corpus = Corpus.open(options.files.map(file => file.path()), options.chunk_size)
+  if corpus.size() < small_text { cores.at_most(1) } else { cores.use_huge_pages() }
   seed = Random.bytes(8).load_le64(0)
   listing = counting.count(corpus, options.minimum, options.max_words, allowance.most_tokens, seed)
   ranking.write_ranked(listing, (), (edit _, take lines) => io.write_stdout(lines))

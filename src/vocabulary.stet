@@ -73,11 +73,12 @@ fn add_up(
   seed: u64,
 ) -> Shard {
   var all = Dictionary.new(seed)
-  all.reserve(dealt.map(own => own[shard].size).max() else 0)
+  all.reserve(dealt.sum(own => own[shard].size))
   var numbers = List.filled_by(dictionaries.size, d => {
     own = dealt[d][shard]
     List.filled_by(own.size, i => {
-      if own.get(i + 16) is some(later) { dictionaries[d].prefetch_word(later) }
+      if own.get(i + 32) is some(later) { dictionaries[d].prefetch_word(later) }
+      if own.get(i + 8) is some(later) { all.prefetch_home(dictionaries[d].hash_of(later)) }
       all.merge_word(dictionaries[d], own[i])
     })
   })
