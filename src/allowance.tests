@@ -3,23 +3,26 @@ import random
 // Offers batches of 50,000 tokens until one is refused, and returns how many tokens were held.
 fn held(limit: Limit, words: Size, different_batches: Int) -> Int {
   batches = List.filled_by(different_batches, batch => {
-    var rng = random.new(batch), samples = List<u64>()
-    sample(List.filled_by(50_000, _ => u32(rng.below(1 << 32))), edit samples)
+    var rng = random.new(batch), samples = Samples.new()
+    samples.add_phrases(List.filled_by(50_000, _ => u32(rng.below(1 << 32))))
+
+    // These are spread evenly, so their estimate is exact.
+    for word in 0..words { samples.add_word(u32((word << 32) / words)) }
     samples
   })
 
   var allowance = Allowance.new(limit), count = 0
-  while allowance.admit(50_000, words, batches[count % batches.size]) { count += 1 }
+  while allowance.admit(50_000, batches[count % batches.size]) { count += 1 }
   count * 50_000
 }
 
-test "varied text is held up to the limit" { expect held(2_000_000, 100_000, 40) == 2_000_000 }
+test "varied text is held up to the limit" { expect held(2_000_000, 4096, 40) == 2_000_000 }
 
 test "text that repeats stops being held" {
   // It has half a million different phrases, and the estimate of that may be a little off.
-  expect 2_500_000 < held(most_tokens, 100_000, 10) < 3_500_000
+  expect 2_500_000 < held(most_tokens, 4096, 10) < 3_500_000
 }
 
-test "so does text that has few words" { expect held(most_tokens, 100, 40) == 1_150_000 }
+test "so does text that has few words" { expect held(most_tokens, 256, 40) == 1_300_000 }
 
-test "a limit of 0 holds nothing" { expect held(0, 100_000, 1) == 0 }
+test "a limit of 0 holds nothing" { expect held(0, 4096, 1) == 0 }

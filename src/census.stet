@@ -1,6 +1,6 @@
 // The first pass over the files, which counts their words, and holds as much of the text as it may.
 import cores
-import ./allowance { Allowance, Limit }
+import ./allowance { Allowance, Limit, Samples }
 import ./corpus { Corpus, Range }
 import ./dictionary { Dictionary, Scratch }
 import ./seams { Edges, Seam }
@@ -56,8 +56,8 @@ pub data Numbered { dictionary: Size, sheet: WordSheet }
 // The text is held up to `rest`, which is where reading it again begins.
 pub data Held { batches: List<Numbered> = [], edges: List<Edges> = [], rest: Range? }
 
-// What was found in one batch. `words` is the size of its dictionary.
-type Counted { numbered: Numbered, words: Size, samples: List<u64> }
+// What was found in one batch.
+type Counted { numbered: Numbered, samples: Samples }
 
 // `allowance` is none once a batch has been refused.
 type Progress { seam: Seam, undrained: Size = 0, held: Held, allowance: Allowance? }
@@ -105,7 +105,7 @@ fn Progress.stitch(edit self, edges: [Edges]) {
 fn Progress.hold(edit self, take counted: Counted, take edges: List<Edges>, next: Range?) {
   // Edges are charged for too, at about the bytes that a token takes.
   tokens = counted.numbered.sheet.size() + edges.sum(edge => edge.bytes()) / 4
-  if edit @allowance is some(open) and open.admit(tokens, counted.words, counted.samples) {
+  if edit @allowance is some(open) and open.admit(tokens, counted.samples) {
     @held.batches.push(take counted.numbered)
     @held.edges.append(edges)
     @held.rest = next
@@ -121,18 +121,19 @@ fn count_seam(edit seam: Seam) {
 }
 
 fn Counter.count(edit self, cleaned: [u8], may_hold: Bool) -> Counted {
-  var samples = List<u64>()
+  var samples = Samples.new()
+  known = @dictionary.end()
   edit sheet = @sheet
   @dictionary.count_text(cleaned, edit @scratch, (numbers, hashes) => {
     if may_hold {
       sheet.add(numbers)
-      allowance.sample(hashes, edit samples)
+      samples.add_phrases(hashes)
     }
   })
 
-  Counted {
-    numbered: Numbered { dictionary: @number, sheet: sheet.drain() },
-    words: @dictionary.end(),
-    samples,
+  if may_hold {
+    for number in known..@dictionary.end() { samples.add_word(@dictionary.hash_of(number)) }
   }
+
+  Counted { numbered: Numbered { dictionary: @number, sheet: sheet.drain() }, samples }
 }

@@ -80,3 +80,20 @@ test "whatever the disk does, a list is whole or there's none" {
     expect printed(found) == plain.report([text], 2, 3)
   })
 }
+
+test "any part of the text can be held, while several threads read it" {
+  text = copy "A b c d e f. a b c d e g a b".repeat(6).bytes
+  Fs.files["in"] = text
+  corpus = Corpus.open(["in"], 1)
+  var held_sizes = Set<Int>()
+  for limit in 0..8000 by 1000 {
+    held_sizes.add(census.count_words(corpus, limit, seed: 0).1.batches.size)
+    expect printed(count(corpus, 2, 5, limit, seed: 0)) == plain.report([text], 2, 5)
+  }
+
+  expect held_sizes.size > 4
+  simulate(() => {
+    found = count(Corpus.open(["in"], 2), 2, 2, limit: 2000, seed: 0) catch io.Error(_) { return }
+    expect printed(found) == plain.report([text], 2, 2)
+  })
+}
