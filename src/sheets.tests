@@ -36,7 +36,10 @@ test "each two ids in a row are dealt, once" (drawn: List<SmallId>, times: u8) {
 
 test "so are those of a word sheet, whether or not their numbers fit in two bytes" {
   ids = List.filled_by(0x1_0003, number => Id(if number % 5 == 1 { 0 } else { number + 7 }))
-  numbers = List.filled_by(each(0, 1, 64, 1024, 2500), i => Number(0xfffb + (i * i + i / 7) % 8))
+  numbers = List.filled_by(
+    each(0, 1, 64, 1024, 2500, span_size + 70),
+    i => Number(0xfffb + (i * i + i / 7) % 8),
+  )
   var sheet = WordSheet.new(), dealer = Dealer.new(packing, 100)
   for part in numbers.chunks(100) { sheet.add(part) }
   dealer.add_words(sheet.drain(), ids)
@@ -44,7 +47,31 @@ test "so are those of a word sheet, whether or not their numbers fit in two byte
 }
 
 test "so are the answers to a sheet" (drawn: List<SmallId>, times: u8, is_wide: Bool) {
-  ids = long_run(drawn, times % 64)
+  check_answers(long_run(drawn, times % 64), is_wide)
+}
+
+test "so they are across spans, and when trays overflow" {
+  ids = List.filled_by(
+    3 * span_size + each(-1, 0, 1),
+    i => Id(if i % 97 == 0 { 0 } else { 1 + (i + i / 11) % 3 }),
+  )
+  var dealer = Dealer.new(packing, 100)
+  expect pairs_in(dealer.deal_ids(ids)) == plain_pairs(ids)
+  check_answers(ids, is_wide: false)
+}
+
+test "an answer can stand for the very last id" {
+  var ids = List<Id>()
+  read_answers(
+    concat([[0, 0, 9, 0], [0; answer_row - 4]]),
+    Id.max_value() - 9,
+    Id.max_value(),
+    edit ids,
+  )
+  expect ids[..2] == [no_id, Id.max_value()]
+}
+
+fn check_answers(ids: [Id], is_wide: Bool) {
   var dealer = Dealer.new(packing, 100)
   var dealt = dealer.deal_ids(ids)
 
