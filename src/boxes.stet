@@ -14,7 +14,7 @@ pub type Width = Int where 1 <= it <= 7
 // It fits in `Width` bytes.
 pub type PackedKey = u64
 
-// The keys that one batch has for one shard, end to end. Unless it's empty, it ends in padding, so
+// The keys that one sheet has for one shard, end to end. Unless it's empty, it ends in padding, so
 // that each key can be read with one load.
 pub type KeyBox = List<u8>
 
@@ -133,7 +133,7 @@ pub fn answers_size(keys: Size, is_wide: Bool) -> Size {
   (keys * if is_wide { 4 } else { 2 }).round_up(answer_row)
 }
 
-// Turns the boxes of each batch into the boxes of each shard, or the other way.
+// Turns the boxes of each sheet into the boxes of each shard, or the other way.
 pub fn transpose(take rows: List<List<KeyBox>>, width: Size) -> List<List<KeyBox>> {
   var columns = List.filled_by(width, _ => List<KeyBox>())
   for edit column in columns { column.reserve_exact(rows.size) }

@@ -81,7 +81,7 @@ test "whatever the disk does, a list is whole or there's none" {
   })
 }
 
-test "any part of the text can be held, while several threads read it" {
+test "any part of the text can be held" {
   text = copy "A b c d e f. a b c d e g a b".repeat(6).bytes
   Fs.files["in"] = text
   corpus = Corpus.open(["in"], 1)
@@ -92,8 +92,13 @@ test "any part of the text can be held, while several threads read it" {
   }
 
   expect held_sizes.size > 4
+}
+
+test "threads that take dictionaries at the same time lose no word" {
+  text = copy "a bb a c, ".repeat(20).bytes
+  Fs.files["in"] = text
   simulate(() => {
-    found = count(Corpus.open(["in"], 2), 2, 2, limit: 2000, seed: 0) catch io.Error(_) { return }
-    expect printed(found) == plain.report([text], 2, 2)
+    found = count(Corpus.open(["in"], 2), 2, 1, limit: 0, seed: 0) catch io.Error(_) { return }
+    expect printed(found) == plain.report([text], 2, 1)
   })
 }

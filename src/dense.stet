@@ -1,6 +1,5 @@
 // Finds the frequent keys of a shard whose keys are of two bytes, with a counter for each that
 // there could be. Over half of the pairs of words in prose go to such shards.
-import hint
 import ./boxes { KeyBox, PackedKey }
 import ./sieve { Frequent }
 
@@ -44,8 +43,6 @@ pub fn sift(edit held: [KeyBox], tallied: [(PackedKey, Int)], minimum: Int) -> F
 fn count_keys(box: [u8], edit counts: [Int], next_box: [u8]) {
   require counts.size == key_count
 
-  hint.no_inline()
-
   for at in 0..box.size - 7 by 2 {
     next_box.prefetch(at)
     counts[box.load_le16(at)] += 1
@@ -54,8 +51,6 @@ fn count_keys(box: [u8], edit counts: [Int], next_box: [u8]) {
 
 fn answer_keys(edit keys: [u8], answers: [u16]) {
   require answers.size == key_count
-
-  hint.no_inline()
 
   for at in 0..keys.size - 1 by 2 { keys.store_le16(at, answers[keys.load_le16(at)]) }
 }

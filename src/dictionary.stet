@@ -1,5 +1,4 @@
 // Numbers and counts words. Each thread fills a dictionary of its own.
-import hint
 import xxh
 import ./listing { Spellings }
 import ./words { Key, Place, Salt, Tokens, stop_key, stretch_size, token_room }
@@ -165,15 +164,14 @@ inline fn guess(slots: [Number], entries: [Entry], tokens: Tokens, edit numbers:
 }
 
 // Counts the tokens that are guessed right. Lists the others in `missed`, and returns how many.
-fn count_guesses(
+// It has no vector code, but `simd` keeps it from being inlined where registers are short.
+simd fn count_guesses(
   slots: [Number],
   edit entries: [Entry],
   tokens: Tokens,
   edit numbers: Numbers,
   edit missed: [u16; stretch_size],
 ) -> Size {
-  hint.no_inline()
-
   var misses: Size = 0
   start_guessing(slots, entries, tokens, edit numbers)
   for i in 0..tokens.size {
@@ -191,14 +189,12 @@ fn count_guesses(
 }
 
 // Lists the tokens that are guessed wrong in `missed`, and returns how many.
-fn Dictionary.check_guesses(
+simd fn Dictionary.check_guesses(
   self,
   tokens: Tokens,
   edit numbers: Numbers,
   edit missed: [u16; stretch_size],
 ) -> Size {
-  hint.no_inline()
-
   (slots, entries) = (@slots[..], @entries[..])
   var misses: Size = 0
   start_guessing(slots, entries, tokens, edit numbers)

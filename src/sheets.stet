@@ -4,8 +4,6 @@
 // the shard that each candidate went to, and which of them are neighbors. The shards' answers to
 // those are the ids that the next length's candidates are made of, so the text needn't be read
 // again.
-import arrays
-import hint
 import masks
 import ./bits
 import ./boxes { KeyBox, PackedKey, Packing, Shard, Width, answer_row, shard_count }
@@ -94,10 +92,11 @@ pub fn Dealer.new(packing: Packing, tokens: Size) -> Dealer {
 
   // An odd number of cache lines keeps the trays from competing for the same part of the cache.
   tray_size = 64 * ((margin + tokens * packing.widest / shard_count).ceil_div(64) | 1)
-  var tops: [Size; shard_count] = [0; shard_count]
+  var tops: [Size; shard_count] = [0; shard_count], limits: [Size; shard_count] = [0; shard_count]
   var widths: [Width; shard_count] = [1; shard_count]
   for shard in 0..shard_count {
     tops[shard] = shard * tray_size
+    limits[shard] = (shard + 1) * tray_size - margin
     widths[shard] = packing.width_of(u8(shard))
   }
 
@@ -106,7 +105,7 @@ pub fn Dealer.new(packing: Packing, tokens: Size) -> Dealer {
     widths,
     tray_size,
     tops,
-    limits: arrays.map(tops, top => Size(top + tray_size - margin)),
+    limits,
     trays: List.filled(shard_count * tray_size, 0),
     overflow: List.filled(shard_count, List<u8>()),
   }
@@ -157,7 +156,7 @@ pub simd fn Dealer.add_words(edit self, sheet: WordSheet, ids: [Id]) {
 
 // Deals the next length's candidates. `last.boxes` has the shards' answers, and shard s has the ids
 // after `bounds[s]`, up to `bounds[s + 1]`.
-pub simd fn Dealer.add_answers(edit self, take last: Dealt, bounds: [Id]) {
+pub fn Dealer.add_answers(edit self, take last: Dealt, bounds: [Id]) {
   Dealt { sheet, boxes: answers } = take last
   var next: [Size; shard_count] = [0; shard_count], answered = @answered.take()
   answered.clear()
@@ -178,7 +177,7 @@ pub simd fn Dealer.add_answers(edit self, take last: Dealt, bounds: [Id]) {
 }
 
 // Turns one shard's answers into ids.
-inline fn read_answers(box: [u8], after: Id, last: Id, edit ids: List<Id>) {
+simd fn read_answers(box: [u8], after: Id, last: Id, edit ids: List<Id>) {
   if boxes.has_wide_answers(last - after) {
     for at in 0..box.size by 4 { ids.push(id_for(box.load_le32(at), after)) }
   } else if after > Id.max_value() - 0xffff {
@@ -199,10 +198,13 @@ inline fn id_for(answer: u32, after: Id) -> Id {
 }
 
 // Puts the candidates' ids back in the order of the text.
-fn place_answers(shards: [Shard], answered: [Id], edit next: [Size; shard_count], edit ids: [Id]) {
+simd fn place_answers(
+  shards: [Shard],
+  answered: [Id],
+  edit next: [Size; shard_count],
+  edit ids: [Id],
+) {
   require ids.size == shards.size
-
-  hint.no_inline()
 
   for i, shard in shards {
     at = next[shard]
@@ -219,8 +221,6 @@ fn Dealer.start_spans(edit self, tokens: Size) {
 
 // Deals each two ids of which the second follows the first, and leaves the span ready for more ids.
 simd fn Dealer.deal_span(edit self, size: Size, follows: [u64]) {
-  hint.no_inline()
-
   @span[1 + size..1 + size.round_up(stretch_size)].fill(no_id)
   for start in 0..size by stretch_size {
     find_candidates(
@@ -283,8 +283,6 @@ simd fn fill_trays(
   edit tops: [Size; shard_count],
   edit trays: [u8],
 ) -> Size {
-  hint.no_inline()
-
   var count: Size = 0
   for group in 0..stretch_size / 64 {
     var rest = scratch.candidates[group]

@@ -3,7 +3,6 @@
 // Most different keys are rare, and a table of them all would be large. So keys are first counted
 // in small *cells*, which several may share. A key can only be frequent if its cell is, and only
 // those keys are then told apart.
-import hint
 import masks
 import ./bits
 import ./boxes { KeyBox, PackedKey, Width }
@@ -127,8 +126,6 @@ simd fn count_in_cells(
   edit cells: [Cell],
   next_box: [u8],
 ) -> Size {
-  hint.no_inline()
-
   last = box.size - 8
   var at = start
   while at <= last {
@@ -258,8 +255,6 @@ simd fn guess<C: Plain>(
   ahead: [u8],
 ) {
   require entries.size <= group_size
-
-  hint.no_inline()
 
   // Two loops leave fewer values to keep in registers, and let more loads be under way at once.
   var at: Size = 0

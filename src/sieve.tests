@@ -64,7 +64,7 @@ test "counts and minimums can be too large for a cell" {
   )
 }
 
-test "answers take four bytes if two are too few" {
-  size = each(0xffff, 0x1_0000)
-  check_sift([List.filled_by(size, i => u64(i))], [], 1, seed: 1, 3)
+test "answers and cells take four bytes if two are too few" {
+  size = each(0xfffe, 0xffff, 0x2_0000)  // One more key is only in the tally.
+  check_sift([List.filled_by(size, i => u64(i))], [(5, 2), (1 << 20, 1)], 1, seed: 1, 3)
 }
