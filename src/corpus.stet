@@ -156,6 +156,12 @@ fn Corpus.ends_file(self, range: Range) -> Bool { range.end == @sources[range.so
 fn Corpus.read(self, range: Range, edit bytes: [u8]) {
   source = @sources[range.source]
   file = io.open(source.path)
-  if file.read_at(range.start, edit bytes) < bytes.size { fail file.error(:changed) }
+  size = file.read_at(range.start, edit bytes) catch io.Error { reason: :busy, .. } {
+    // That call has a time limit. This one is slower, but waits for as long as the disk takes.
+    bytes.copy_from(file.read_exact(range.start, bytes.size) else fail file.error(:changed))
+    bytes.size
+  }
+
+  if size < bytes.size { fail file.error(:changed) }
   if file.stat() != source.stat { fail file.error(:changed) }
 }

@@ -46,6 +46,14 @@ test "a file that changes between passes is refused" {
   expect corpus.check_unchanged() fails io.Error { reason: :changed, .. }
 }
 
+test "a read that takes a long time is waited for" {
+  Fs.files["in"] = copy "a b".bytes
+  corpus = Corpus.open(["in"], 100)
+  Disk.read_at_yielding.answer_next(:timed_out)
+  expect phrases_of(corpus, 2) == ["a b".bytes]
+  expect Disk.read_at_yielding.calls.size == 1
+}
+
 test "what isn't a file is refused" {
   io.make_folders("folder")
   expect Corpus.open(["folder"], 1) fails io.Error { reason: :is_folder, .. }
