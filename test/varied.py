@@ -8,7 +8,7 @@ from collections import Counter
 
 COPIES = 60
 
-# Holding every copy would take over 400 MB.
+# Holding every copy would take about 380 MB.
 MAX_MEGABYTES = 250
 
 
