@@ -27,6 +27,7 @@ const dense_stride = dense_backs / first_dense_shard
 // The packing for one length of phrase. Its factors are drawn for each run, so that it's hard to
 // prepare a text whose pairs all go to one shard.
 pub type Packing {
+  pub readonly ids: Id,                 // No id is greater.
   hidden_bits: Int where 7 <= it <= 8,  // How many low bits of the second id are left to the shard.
   dense_fronts: u32,                    // It's 0 if no shard is dense.
   stride: u32,
@@ -34,6 +35,9 @@ pub type Packing {
   front_factor: u32,
   back_factor: u32,
 }
+  claim @dense_fronts == if @hidden_bits == 7 { dense_fronts } else { 0 }
+  claim @stride == (@ids >> @hidden_bits) + 1
+  claim (@ids + 1) * @stride <= 1 << (8 * @widest)
 
 // `ids` is the number of frequent phrases that are one word shorter. `is_ranked` says whether the
 // common ones have the low ids.
@@ -45,6 +49,7 @@ pub fn Packing.new(ids: Id, is_ranked: Bool, seed: u64) -> Packing {
   largest = (u64(ids) + 1) * u64(stride) - 1
   factors = scramble(1, seed)
   Packing {
+    ids,
     hidden_bits,
     dense_fronts: if has_dense { dense_fronts } else { 0 },
     stride,
@@ -89,8 +94,49 @@ pub fn Packing.pair_of(self, shard: Shard, key: PackedKey) -> Pair {
   Pair(front, (upper << @hidden_bits) | ((u32(shard) ^ @scrambled(front, upper)) & @hidden_mask()))
 }
 
+pub spec fn fits(key: PackedKey, width: Width) -> Bool { key < 1 << (8 * width) }
+
+// A key loses no bit in its shard's box.
+pub proof fn keys_fit(packing: Packing, front: Id, back: Id) {
+  require front <= packing.ids, back <= packing.ids
+  claim fits(packing.key_of(front, back), packing.width_of(packing.shard_of(front, back)))
+}
+
+// A shard and a key give back the pair that they were made from.
+pub proof fn pairs_are_found_again(packing: Packing, front: Id, back: Id) {
+  require front <= packing.ids, back <= packing.ids
+
+  spec pair = packing.pair_of(packing.shard_of(front, back), packing.key_of(front, back))
+  claim pair.front() == front and pair.back() == back
+
+  (shard, upper) = (packing.shard_of(front, back), back >> packing.hidden_bits)
+  stride = if packing.is_dense(front, back) { dense_stride } else { packing.stride }
+  prove packing.is_dense_shard(shard) == packing.is_dense(front, back)
+  prove upper < stride
+  prove packing.key_of(front, back) / stride == front
+  prove packing.key_of(front, back) % stride == upper
+  prove (u32(shard) ^ packing.scrambled(front, upper)) & packing.hidden_mask()
+    == back & packing.hidden_mask()
+}
+
+// Different pairs never share a counter.
+pub proof fn counters_are_not_shared(packing: Packing, a: (Id, Id), b: (Id, Id)) {
+  require max(a.0, a.1) <= packing.ids, max(b.0, b.1) <= packing.ids
+  require packing.shard_of(a.0, a.1) == packing.shard_of(b.0, b.1)
+  require packing.key_of(a.0, a.1) == packing.key_of(b.0, b.1)
+  claim a == b
+
+  pairs_are_found_again(packing, a.0, a.1)
+  pairs_are_found_again(packing, b.0, b.1)
+}
+
 // Makes a box, with no room to spare, of the keys in `first` and `second`.
 pub fn box_of(first: [u8], second: [u8], width: Width) -> KeyBox {
+  claim (first + second).is_prefix_of(result)
+  claim if (first.size + second.size) % width == 0 {
+    key_count(result, width) == (first.size + second.size) / width
+  }
+
   var box = List<u8>()
   size = first.size + second.size
   if size == 0 { return box }
@@ -109,6 +155,13 @@ pub inline fn key_count(box: [u8], width: Width) -> Size {
 // `at` is in bytes.
 pub inline fn key_at(box: [u8], at: Int, width: Width) -> PackedKey {
   box.load_le64(at) & ((u64(1) << (8 * width)) - 1)
+}
+
+// A key is read back from its own bytes, whatever follows them.
+pub proof fn keys_are_read_back(box: [u8], at: Size, width: Width, key: PackedKey) {
+  require at + 8 <= box.size, fits(key, width)
+  require every k in 0..width { box[at + k] == u8.wrap(key >> (8 * k)) }
+  claim key_at(box, at, width) == key by { cases width }
 }
 
 pub inline fn for_each_key(box: [u8], width: Width, visit: fn(PackedKey)) {
