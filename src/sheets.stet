@@ -221,16 +221,59 @@ fn Dealer.start_spans(edit self, tokens: Size) {
 
 // Deals each two ids of which the second follows the first, and leaves the span ready for more ids.
 simd fn Dealer.deal_span(edit self, size: Size, follows: [u64]) {
+  // No candidate is lost or repeated where one stretch meets the next, or made up of padding.
+  spec ids = (old @span).first_items(1 + size)
+  spec continues = ids.get(0) != no_id and is_set((old @scratch).candidates, stretch_size - 1)
+  claim @tags == old @tags + tags_before(ids, follows, @packing, continues, size)
+
   @span[1 + size..1 + size.round_up(stretch_size)].fill(no_id)
+  spec var done = 0
   for start in 0..size by stretch_size {
+    invariant done == min(start, size)
+    invariant @tags == old @tags + tags_before(ids, follows, @packing, continues, done)
+    invariant is_set(@scratch.candidates, stretch_size - 1)
+      == if start == 0 {
+        is_set((old @scratch).candidates, stretch_size - 1)
+      } else {
+        is_candidate(ids, follows, start - 1)
+      }
+
     find_candidates(
       @span[start..start + 1 + stretch_size],
       follows[start / 64..start / 64 + stretch_size / 64],
       @packing,
       edit @scratch,
     )
+    prove start % stretch_size == 0
+    prove start % 64 == 0
+    prove start + stretch_size <= size.round_up(stretch_size)
+    prove ids.size == 1 + size
+    prove every i in start..start + stretch_size + 1 {
+      @span[i] == if i <= size { ids[i] } else { no_id }
+    }
+
+    prove every i in 0..stretch_size {
+      is_set(follows[start / 64..start / 64 + stretch_size / 64], i) == is_set(follows, start + i)
+    }
+
+    prove every i in 0..stretch_size {
+      is_set(@scratch.candidates, i) == is_candidate(ids, follows, start + i)
+    }
+
+    prove every i in 0..min(stretch_size, size - start) {
+      @scratch.tags[i] == tag_at(ids, follows, @packing, continues, start + i)
+    }
+
+    prove every i in 0..stretch_size + 1 {
+      tags_before(ids, follows, @packing, continues, min(start + i, size))
+        == tags_before(ids, follows, @packing, continues, start)
+          + picked(@scratch.candidates, @scratch.tags, i)
+    }
+
     dealt = fill_trays(edit @scratch, @widths, edit @tops, edit @trays)
     @tags.extend(@scratch.dealt[..dealt])
+    spec done = min(start + stretch_size, size)
+    prove @tags == old @tags + tags_before(ids, follows, @packing, continues, done)
     for first in 0..shard_count by 16 {
       full = masks.bitmask_x16(k => @tops[first + k] > @limits[first + k])
       bits.for_each(full, k => @empty_tray(first + k))
@@ -249,18 +292,96 @@ data Scratch {
   dealt: [Tag; stretch_size] = [0; stretch_size],
 }
 
+spec fn is_set(mask: [u64], i: Int) -> Bool {
+  0 <= i < 64 * mask.size and has_bit(mask[i / 64], i % 64)
+}
+
+// Whether `ids[i]` and `ids[i + 1]` make a phrase to tally. A stop or a rare part has no id.
+spec fn is_candidate(ids: [Id], follows: [u64], i: Int) -> Bool {
+  0 <= i < ids.size - 1 and ids[i] != no_id and ids[i + 1] != no_id and is_set(follows, i)
+}
+
+// `continues` says whether the pair before the first was a candidate.
+spec fn tag_at(ids: [Id], follows: [u64], packing: Packing, continues: Bool, i: Int) -> Tag {
+  require 0 <= i < ids.size - 1
+
+  is_after_another = if i == 0 { continues } else { is_candidate(ids, follows, i - 1) }
+  Tag(packing.shard_of(ids[i], ids[i + 1])) + if is_after_another { follows_tag } else { 0 }
+}
+
+// The tags of the candidates before `end`, in order.
+spec fn tags_before(
+  ids: [Id],
+  follows: [u64],
+  packing: Packing,
+  continues: Bool,
+  end: Int,
+) -> [Tag] {
+  if end <= 0 { return [] }
+  earlier = tags_before(ids, follows, packing, continues, end - 1)
+  if not is_candidate(ids, follows, end - 1) { return earlier }
+  earlier + [tag_at(ids, follows, packing, continues, end - 1)]
+}
+
+// The tags before `end` whose bits are set.
+spec fn picked(candidates: [u64], tags: [Tag], end: Int) -> [Tag] {
+  if end <= 0 or end > tags.size { return [] }
+  picked(candidates, tags, end - 1) + if is_set(candidates, end - 1) { [tags[end - 1]] } else { [] }
+}
+
 // `scratch` has to be as the stretch before this one left it, unless this one begins with `no_id`.
 inline fn find_candidates(stretch: [Id], follows: [u64], packing: Packing, edit scratch: Scratch) {
   require stretch.size == 1 + stretch_size, follows.size == stretch_size / 64
 
+  // A pair is picked exactly when both of its parts are frequent, and are neighbors in the text.
+  claim every i in 0..stretch_size {
+    is_set(scratch.candidates, i) == is_candidate(stretch, follows, i)
+  }
+
+  // Each has its own key and shard, and its tag says whether the pair before it was picked.
+  claim every i in 0..stretch_size {
+    scratch.keys[i] == packing.key_of(stretch[i], stretch[i + 1])
+  }
+
+  spec continues = stretch[0] != no_id and is_set((old scratch).candidates, stretch_size - 1)
+  claim every i in 0..stretch_size {
+    scratch.tags[i] == tag_at(stretch, follows, packing, continues, i)
+  }
+
   var before = if stretch[0] == no_id { 0 } else { scratch.candidates[stretch_size / 64 - 1] }
   for group in 0..stretch_size / 64 {
+    invariant has_bit(before, 63)
+      == if group == 0 { continues } else { is_candidate(stretch, follows, 64 * group - 1) }
+    invariant every i in 0..64 * group {
+      is_set(scratch.candidates, i) == is_candidate(stretch, follows, i)
+    }
+
+    invariant every i in 0..64 * group {
+      scratch.tags[i] == tag_at(stretch, follows, packing, continues, i)
+    }
+
+    invariant every i in 0..64 * group {
+      scratch.keys[i] == packing.key_of(stretch[i], stretch[i + 1])
+    }
+
     ids = stretch[64 * group..64 * group + 65]
     found = bits.mask_of(k => min(ids[k], ids[k + 1]) != no_id) & follows[group]
     scratch.candidates[group] = found
     after_another = (found <<% 1) | (before >> 63)
+    prove every k in 0..64 {
+      has_bit(found, k) == is_candidate(stretch, follows, 64 * group + k)
+    }
+
+    prove every k in 0..64 {
+      has_bit(after_another, k) == if k == 0 { has_bit(before, 63) } else { has_bit(found, k - 1) }
+    }
+
     before = found
     for k in 0..64 {
+      invariant every i in 0..64 * group + k {
+        scratch.tags[i] == tag_at(stretch, follows, packing, continues, i)
+      }
+
       shard = packing.shard_of(ids[k], ids[k + 1])
       scratch.tags[64 * group + k] = if (after_another >> k) & 1 != 0 {
         Tag(shard) | follows_tag
@@ -270,6 +391,10 @@ inline fn find_candidates(stretch: [Id], follows: [u64], packing: Packing, edit 
     }
 
     for k in 0..64 {
+      invariant every i in 0..64 * group + k {
+        scratch.keys[i] == packing.key_of(stretch[i], stretch[i + 1])
+      }
+
       scratch.keys[64 * group + k] = packing.key_of(ids[k], ids[k + 1])
     }
   }
@@ -283,23 +408,42 @@ simd fn fill_trays(
   edit tops: [Size; shard_count],
   edit trays: [u8],
 ) -> Size {
+  // Every candidate is dealt once, in the order of the text, and nothing else is.
+  claim scratch.dealt[..result] == picked(scratch.candidates, scratch.tags, stretch_size)
+
   var count: Size = 0
   for group in 0..stretch_size / 64 {
+    invariant count <= 64 * group
+    invariant scratch.dealt[..count] == picked(scratch.candidates, scratch.tags, 64 * group)
+
     var rest = scratch.candidates[group]
     (tags, keys) =
       (scratch.tags[64 * group..64 * group + 64], scratch.keys[64 * group..64 * group + 64])
     edit dealt = scratch.dealt[count..count + rest.count_ones()]
-    for edit noted in dealt {
+    spec earlier = picked(scratch.candidates, scratch.tags, 64 * group)
+    spec var from = 0
+    for n in 0..dealt.size {
+      invariant 0 <= from <= 64 and rest.count_ones() == dealt.size - n
+      invariant every k in 0..64 {
+        has_bit(rest, k) == (k >= from and has_bit(scratch.candidates[group], k))
+      }
+
+      invariant earlier + dealt[..n] == picked(scratch.candidates, scratch.tags, 64 * group + from)
+
       k = lowest_bit(rest)
+      proof none_is_picked(scratch.candidates, scratch.tags, group, from, k)
+      proof one_bit_fewer(rest)
+      spec from = k + 1
       rest = masks.clear_first_set_bit(rest)
       (tag, key) = (tags[k], keys[k])
-      noted = tag
+      dealt[n] = tag
       top = tops[tag % follows_tag]
       trays.store_le64(top, key)
       trays.prefetch(top + 64)
       tops[tag % follows_tag] = top + widths[tag % follows_tag]
     }
 
+    proof none_is_picked(scratch.candidates, scratch.tags, group, from, 64)
     count += dealt.size
   }
 
@@ -346,3 +490,16 @@ pub fn Dealer.finish(edit self) -> Dealt {
 
 // `mask` mustn't be 0.
 inline fn lowest_bit(mask: u64) -> Int { masks.first_set_bit(mask) & 63 }
+
+proof fn none_is_picked(candidates: [u64], tags: [Tag], group: Int, from: Int, to: Int) {
+  require 0 <= group < candidates.size, 0 <= from <= to <= 64, tags.size == 64 * candidates.size
+  require every k in from..to { not has_bit(candidates[group], k) }
+  claim picked(candidates, tags, 64 * group + to) == picked(candidates, tags, 64 * group + from)
+
+  if from < to { none_is_picked(candidates, tags, group, from, to - 1) }
+}
+
+proof fn one_bit_fewer(mask: u64) {
+  require mask != 0
+  claim masks.clear_first_set_bit(mask).count_ones() == mask.count_ones() - 1
+}
