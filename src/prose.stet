@@ -2,6 +2,8 @@
 //
 // `clean` settles both, and writes the answer in a form that needs no context to read: each word
 // in lower case, with only `gap` and `stop` bytes between the words.
+part cuts
+
 import masks
 import unicode
 
@@ -94,6 +96,7 @@ pub simd fn append_cleaned(edit out: List<u8>, text: [u8]) {
 // line.
 pub fn can_cut(text: [u8], at: Size) -> Bool {
   require 0 < at < text.size
+  claim result == is_cut(text, at)
 
   (c, _) = text.decode_char(at) else return false
   role_of(c) is :separator | :terminal
@@ -168,6 +171,10 @@ inline fn between(mask: u64) -> u64 { (mask <<% 1) & (mask >> 1) }
 
 // Cleans the character at `text[at]`, and returns its size.
 inline fn clean_char(text: [u8], at: Size, edit out: List<u8>) -> Size {
+  proved require at < text.size
+  claim out == old out + cleaned_at(text, at, ends_in_word(old out))
+  claim result == max(width_at(text, at), 1)
+
   // A byte that isn't UTF-8 is most likely a letter in an older encoding, so it stays in its word.
   (c, width) = text.decode_char(at) else {
     out.push(text[at])
@@ -190,6 +197,8 @@ inline fn clean_char(text: [u8], at: Size, edit out: List<u8>) -> Size {
 }
 
 fn is_letter_at(text: [u8], at: Size) -> Bool {
+  claim result == has_letter(text, at)
+
   (c, _) = text.decode_char(at) else return at < text.size
   role_of(c) is :letter(_)
 }
@@ -204,11 +213,21 @@ fn may_continue_number(text: [u8], at: Size) -> Bool {
 }
 
 fn starts_blank_line(text: [u8], at: Size) -> Bool {
+  claim result == (text[at] == '\n' and is_blank_from(text, at + 1))
+
+  prove if at < text.size {
+    every i in at + 1..text.skip(at + 1, spaces) + 1 {
+      is_blank_from(text, i) == is_blank_from(text, at + 1)
+    }
+  }
+
   text[at] == '\n' and text.get(text.skip(at + 1, spaces)) == '\n'
 }
 
 // Appends a character as UTF-8.
 inline fn push_char(edit out: List<u8>, c: Char) {
+  claim out == old out + encoded(c)
+
   code = Int(c)
   size = c.utf8_size()
   if size == 1 { return out.push(u8(code)) }

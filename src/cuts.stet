@@ -1,0 +1,228 @@
+// What cleaning gives, a byte at a time, and why a cut doesn't change that. None of this is
+// compiled.
+part of prose
+
+// What one plain pass makes of a text.
+pub spec fn cleaned_text(text: [u8]) -> [u8] { cleaned_before(text, text.size) }
+
+spec fn cleaned_before(text: [u8], end: Int) -> [u8] {
+  if end <= 0 or end > text.size { return [] }
+  earlier = cleaned_before(text, end - 1)
+  if is_inside_char(text, end - 1) { return earlier }
+  earlier + cleaned_at(text, end - 1, ends_in_word(earlier))
+}
+
+pub spec fn ends_in_word(cleaned: [u8]) -> Bool {
+  cleaned.size > 0 and cleaned[cleaned.size - 1] > gap
+}
+
+// What becomes of the character or the stray byte at `at`.
+spec fn cleaned_at(text: [u8], at: Int, follows_word: Bool) -> [u8] {
+  require 0 <= at < text.size
+
+  role = role_at(text, at) else return [text[at]]
+  if role is :letter(lower) { return encoded(lower) }
+  if role is :joiner(spelling) and follows_word and has_letter(text, at + width_at(text, at)) {
+    return if spelling is some(kept) { encoded(kept) } else { [] }
+  }
+
+  if text[at] is '.' | ',' and has_digit(text, at - 1) and has_digit(text, at + 1) {
+    return [text[at]]
+  }
+
+  if role is :terminal or (text[at] == '\n' and is_blank_from(text, at + 1)) {
+    [stop]
+  } else {
+    [gap]
+  }
+}
+
+// The size of the character that starts at `at`, or 0 if none does.
+spec fn width_at(text: [u8], at: Int) -> Int {
+  claim 0 <= result <= 4 and (result == 0 or 0 <= at <= text.size - result)
+
+  if 0 <= at < text.size and utf8_whole(text, at) { utf8_width(text[at]) } else { 0 }
+}
+
+spec fn is_inside_char(text: [u8], at: Int) -> Bool {
+  width_at(text, at - 1) > 1 or width_at(text, at - 2) > 2 or width_at(text, at - 3) > 3
+}
+
+spec fn role_at(text: [u8], at: Int) -> Role? {
+  if width_at(text, at) == 0 { none } else { first_role(text[at..at + width_at(text, at)]) }
+}
+
+spec fn first_role(bytes: [u8]) -> Role? {
+  require bytes.size <= 4
+
+  (c, _) = try bytes.decode_char(0)
+  role_of(c)
+}
+
+spec fn has_letter(text: [u8], at: Int) -> Bool {
+  at < text.size and role_at(text, at) is none | some(:letter(_))
+}
+
+spec fn has_digit(text: [u8], at: Int) -> Bool { 0 <= at < text.size and '0' <= text[at] <= '9' }
+
+// Whether the line has nothing but spaces from here to its end.
+spec fn is_blank_from(text: [u8], at: Int) -> Bool {
+  decreases text.size - at
+
+  0 <= at < text.size
+    and (text[at] == '\n' or (text[at] is ' ' | '\t' | '\r' and is_blank_from(text, at + 1)))
+}
+
+spec fn encoded(c: Char) -> [u8] {
+  code = Int(c)
+  if code < 0x80 { return [u8(code)] }
+  if code < 0x800 { return [u8(0xc0 + code / 0x40), trailing(code)] }
+  if code < 0x1_0000 {
+    return [u8(0xe0 + code / 0x1000), trailing(code / 0x40), trailing(code)]
+  }
+
+  [u8(0xf0 + code / 0x4_0000), trailing(code / 0x1000), trailing(code / 0x40), trailing(code)]
+}
+
+spec fn trailing(code: Size) -> u8 { u8(0x80 + code % 0x40) }
+
+// The places that `can_cut` allows.
+pub spec fn is_cut(text: [u8], at: Int) -> Bool {
+  0 < at < text.size
+    and role_at(text, at) is some(:separator | :terminal)
+    and not (text[at] is '.' | ',' and has_digit(text, at - 1))
+    and not (text[at - 1] is ' ' | '\t' | '\r' | '\n' and text[at] is ' ' | '\t' | '\r' | '\n')
+}
+
+// A chunk can judge a cut without seeing the rest of its file.
+pub proof fn cuts_need_no_context(before: [u8], chunk: [u8], after: [u8], at: Int) {
+  require is_cut(chunk, at)
+  claim is_cut(before + chunk + after, before.size + at)
+
+  prove width_at(before + chunk + after, before.size + at) == width_at(chunk, at)
+  prove role_at(before + chunk + after, before.size + at) == role_at(chunk, at)
+}
+
+// The two sides of a cut can be cleaned apart, and the second doesn't begin inside a word.
+pub proof fn cuts_keep_cleaning(text: [u8], at: Int) {
+  require is_cut(text, at)
+  claim cleaned_text(text) == cleaned_text(text[..at]) + cleaned_text(text[at..])
+  claim cleaned_text(text[at..]).size > 0 and cleaned_text(text[at..])[0] <= gap
+
+  left_is_kept(text, at, at)
+  right_is_kept(text, at, text.size - at)
+}
+
+proof fn left_is_kept(text: [u8], cut: Int, end: Int) {
+  require is_cut(text, cut), 0 <= end <= cut
+  claim cleaned_before(text, end) == cleaned_before(text[..cut], end)
+
+  if end > 0 {
+    left_is_kept(text, cut, end - 1)
+    prove every at in end - 4..end { width_at(text, at) == width_at(text[..cut], at) } by {
+      left_role_is_kept(text, cut, at)
+    }
+
+    left_char_is_kept(text, cut, end - 1, ends_in_word(cleaned_before(text, end - 1)))
+  }
+}
+
+proof fn left_role_is_kept(text: [u8], cut: Int, at: Int) {
+  require width_at(text, cut) > 0, at < cut
+  claim width_at(text, at) == width_at(text[..cut], at)
+  claim role_at(text, at) == role_at(text[..cut], at)
+}
+
+proof fn left_char_is_kept(text: [u8], cut: Int, at: Int, follows_word: Bool) {
+  require is_cut(text, cut), 0 <= at < cut
+  claim cleaned_at(text, at, follows_word) == cleaned_at(text[..cut], at, follows_word)
+
+  left_role_is_kept(text, cut, at)
+  next = at + width_at(text, at)
+  if next < cut { left_role_is_kept(text, cut, next) }
+  prove has_letter(text, next) == has_letter(text[..cut], next)
+  if text[cut] < 0x80 { ascii_roles(text, cut) }
+  prove not has_digit(text, cut)
+  if text[at] == '\n' { left_blank_is_kept(text, cut, at + 1) }
+}
+
+proof fn left_blank_is_kept(text: [u8], cut: Int, at: Int) {
+  require is_cut(text, cut), 0 < at <= cut, text[at - 1] is ' ' | '\t' | '\r' | '\n'
+  decreases cut - at
+  claim is_blank_from(text, at) == is_blank_from(text[..cut], at)
+
+  if at < cut and text[at] is ' ' | '\t' | '\r' { left_blank_is_kept(text, cut, at + 1) }
+}
+
+proof fn right_is_kept(text: [u8], cut: Int, size: Int) {
+  require is_cut(text, cut), 0 <= size <= text.size - cut
+
+  spec right = cleaned_before(text[cut..], size)
+  claim cleaned_before(text, cut + size) == cleaned_before(text, cut) + right
+  claim if size > 0 { right.size > 0 and right[0] <= gap }
+
+  if size > 0 {
+    right_is_kept(text, cut, size - 1)
+    prove is_inside_char(text, cut + size - 1) == is_inside_char(text[cut..], size - 1)
+    right_char_is_kept(text, cut, size - 1, ends_in_word(cleaned_before(text, cut + size - 1)))
+  }
+}
+
+proof fn right_role_is_kept(text: [u8], cut: Int, at: Int) {
+  require 0 <= cut <= text.size, 0 <= at
+  claim width_at(text, cut + at) == width_at(text[cut..], at)
+  claim role_at(text, cut + at) == role_at(text[cut..], at)
+}
+
+proof fn right_char_is_kept(text: [u8], cut: Int, at: Int, follows_word: Bool) {
+  require is_cut(text, cut), 0 <= at < text.size - cut
+
+  spec alone = cleaned_at(text[cut..], at, follows_word and at > 0)
+  claim cleaned_at(text, cut + at, follows_word) == alone
+  claim if at == 0 { alone == [gap] or alone == [stop] }
+
+  right_role_is_kept(text, cut, at)
+  right_role_is_kept(text, cut, at + width_at(text, cut + at))
+  right_blank_is_kept(text, cut, at + 1)
+}
+
+proof fn right_blank_is_kept(text: [u8], cut: Int, at: Int) {
+  require 0 <= cut <= text.size, 0 <= at
+  decreases text.size - at
+  claim is_blank_from(text, cut + at) == is_blank_from(text[cut..], at)
+
+  if cut + at < text.size { right_blank_is_kept(text, cut, at + 1) }
+}
+
+// The roles that `clean_block` takes for granted, for ASCII and from À to ÿ.
+fn block_role(code: u8) -> Role {
+  match code {
+    'A'..='Z' | 0xc0..=0xd6 | 0xd8..=0xde => :letter(Char(code + 0x20))
+    '0'..='9' | 'a'..='z' | 0xdf..=0xf6 | 0xf8..=0xff => :letter(Char(code))
+    '\'' => :joiner('\'')
+    '.' | '!' | '?' => :terminal
+    else => :separator
+  }
+}
+
+fn has_block_roles(roles: [Role]) -> Bool {
+  roles.size >= 0x100
+    and every code in 0..0x100 { 0x80 <= code < 0xc0 or roles[code] == block_role(u8(code)) }
+}
+
+const block_roles_agree: Bool = has_block_roles(common_roles)
+
+proof fn block_roles(code: u8) {
+  require code < 0x80 or code >= 0xc0
+  claim role_of(Char(code)) == block_role(code)
+
+  prove block_roles_agree
+  prove has_block_roles(common_roles)
+}
+
+proof fn ascii_roles(text: [u8], at: Int) {
+  require 0 <= at < text.size, text[at] < 0x80
+  claim role_at(text, at) == block_role(text[at])
+
+  block_roles(text[at])
+}
