@@ -2,7 +2,7 @@
 //
 // `clean` settles both, and writes the answer in a form that needs no context to read: each word
 // in lower case, with only `gap` and `stop` bytes between the words.
-part cuts
+part cuts, blocks
 
 import masks
 import unicode
@@ -63,17 +63,29 @@ inline fn role_of(c: Char) -> Role {
 
 // Returns the words of `text`, with a `gap` or a `stop` for each character that's outside them.
 pub fn clean(text: [u8]) -> List<u8> {
+  claim result == cleaned_text(text)
+
   var out = List<u8>()
   append_cleaned(edit out, text)
   out
 }
 
-// Appends what `clean` would return. `out` mustn't end in the middle of a word.
+// Appends what `clean` would return.
 pub simd fn append_cleaned(edit out: List<u8>, text: [u8]) {
+  proved require not ends_in_word(out)
+  claim out == old out + cleaned_text(text)
+
   var at: Size = 0
   while at < text.size {
+    invariant at <= text.size and not is_inside_char(text, at)
+    invariant out == old out + cleaned_before(text, at)
+
     if 0 < at and at + 64 <= text.size {
       unsettled = clean_block(text[at - 1..at + 64], edit out)
+      spec settled = if unsettled == 0 { block_size } else { unsettled.trailing_zeros() }
+      prove every k in 0..settled { not has_bit(unsettled, k) }
+      prove settled == block_size or has_bit(unsettled, settled)
+      proof settled_bytes_are_right(text, at, settled)
       if unsettled == 0 {
         at += block_size
         continue
@@ -85,6 +97,11 @@ pub simd fn append_cleaned(edit out: List<u8>, text: [u8]) {
 
     // Other scripts would waste a block on each character, so this goes on until ASCII.
     loop {
+      invariant at < text.size and not is_inside_char(text, at)
+      invariant out == old out + cleaned_before(text, at)
+
+      proof one_more_char(text, at)
+      prove ends_in_word(out) == ends_in_word(cleaned_before(text, at))
       at += clean_char(text, at, edit out)
       if at + 1 >= text.size or (text[at] | text[at + 1]) < 0x80 { break }
     }
@@ -122,6 +139,9 @@ pub fn append_text(edit text: List<u8>, more: [u8]) {
 // settle, and what it appends is right up to the first of those. The block begins at `around[1]`.
 inline fn clean_block(around: [u8], edit out: List<u8>) -> u64 {
   require around.size == 65
+  claim out == old out + cleaned_block(around)
+  claim result <= block_bits
+  claim every k in 0..block_size { has_bit(result, k) == is_unsettled(around, k + 1) }
 
   // Bit k of these is about `around[k]`, which is the byte before the block's byte k.
   digits = masks.bitmask_x64(k => around[k] -% '0' < 10)
@@ -140,8 +160,18 @@ inline fn clean_block(around: [u8], edit out: List<u8>) -> u64 {
 
   kept = letters | others | (apostrophes & between(letters)) | (points & between(digits))
   stops = terminals_here | (lines & (lines >> 1))
+  prove every k in 0..64 { has_bit(digits, k) == has_digit(around, k) }
+  prove every k in 0..64 { has_bit(letters, k) == is_alphanumeric(around[k]) }
+  prove every k in 1..63 { has_bit(kept, k) == is_kept(around, k) }
+  prove every k in 1..63 { has_bit(stops, k) == is_stop(around, k) }
+  prove every k in 0..64 { has_bit(accented, k) == is_accented(around, k) }
+  prove every k in 0..block_size { (((kept >> 1) >> k) & 1 != 0) == is_kept(around, k + 1) }
+  prove every k in 0..block_size { (((stops >> 1) >> k) & 1 != 0) == is_stop(around, k + 1) }
+
   var cleaned = [gap; 64]
   for k in 0..64 {
+    invariant every i in 0..min(k, block_size) { cleaned[i] == cleaned_byte(around, i + 1) }
+
     // This bit puts a letter in lower case, or the second byte of À to Þ. ß has no other case, and
     // the first byte of those letters mustn't change. The other bytes that are kept have it
     // already.
@@ -163,11 +193,18 @@ inline fn clean_block(around: [u8], edit out: List<u8>) -> u64 {
   unsettled = (others & ~(accented | (accented <<% 1)))
     | (apostrophes & ((others <<% 1) | (others >> 1)))
     | (lines & ((unprinted & ~lines) >> 1))
+  prove every k in 1..63 { has_bit(unsettled, k) == is_unsettled(around, k) }
   (unsettled >> 1) & block_bits
 }
 
 // The bits that have a bit of `mask` on each side.
-inline fn between(mask: u64) -> u64 { (mask <<% 1) & (mask >> 1) }
+inline fn between(mask: u64) -> u64 {
+  claim every k in 1..63 {
+    has_bit(result, k) == (has_bit(mask, k - 1) and has_bit(mask, k + 1))
+  }
+
+  (mask <<% 1) & (mask >> 1)
+}
 
 // Cleans the character at `text[at]`, and returns its size.
 inline fn clean_char(text: [u8], at: Size, edit out: List<u8>) -> Size {

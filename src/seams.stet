@@ -35,6 +35,9 @@ pub fn Edges.bytes(self) -> Size {
 
 // Appends a chunk's cleaned middle and a stop to `middles`, and returns its edges.
 pub fn split(chunk: [u8], edit middles: List<u8>) -> Edges {
+  proved require not prose.ends_in_word(middles)
+  claim not prose.ends_in_word(middles)
+
   var first: Size = 1
   while first < chunk.size and not prose.can_cut(chunk, first) { first += 1 }
   if first >= chunk.size { return :uncut(chunk) }

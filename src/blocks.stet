@@ -1,0 +1,126 @@
+// Why the vector code cleans a text as one plain pass does. None of this is compiled.
+part of prose
+
+// What `clean_block` appends. `around` has a block, with one byte before it and two after.
+spec fn cleaned_block(around: [u8]) -> [u8] {
+  require around.size == 65
+  claim result.size == block_size
+  claim every k in 0..block_size { result[k] == cleaned_byte(around, k + 1) }
+
+  range_list(0, block_size).map(k => cleaned_byte(around, k + 1))
+}
+
+spec fn cleaned_byte(around: [u8], k: Int) -> u8 {
+  if k <= 0 or k >= around.size - 1 { return gap }
+  if not is_kept(around, k) {
+    return if is_stop(around, k) { stop } else { gap }
+  }
+
+  if around[k] is 0x9f | 0xc3 { around[k] } else { around[k] | 0x20 }
+}
+
+spec fn is_alphanumeric(byte: u8) -> Bool { byte is '0'..='9' | 'A'..='Z' | 'a'..='z' }
+
+spec fn is_kept(around: [u8], k: Int) -> Bool {
+  require 0 < k < around.size - 1
+
+  is_alphanumeric(around[k])
+    or around[k] >= 0x80
+    or (around[k] == '\'' and is_alphanumeric(around[k - 1]) and is_alphanumeric(around[k + 1]))
+    or (around[k] is '.' | ',' and has_digit(around, k - 1) and has_digit(around, k + 1))
+}
+
+spec fn is_stop(around: [u8], k: Int) -> Bool {
+  require 0 <= k < around.size - 1
+
+  around[k] is '.' | '!' | '?' or (around[k] == '\n' and around[k + 1] == '\n')
+}
+
+// Whether a letter from À to ÿ starts here, and is all in the block.
+spec fn is_accented(around: [u8], k: Int) -> Bool {
+  require around.size == 65
+
+  0 < k < block_size and around[k] == 0xc3 and ends_accented(around[k + 1])
+}
+
+spec fn ends_accented(byte: u8) -> Bool { 0x80 <= byte < 0xc0 and byte != 0x97 and byte != 0xb7 }
+
+spec fn is_unsettled(around: [u8], k: Int) -> Bool {
+  require around.size == 65, 0 < k < 64
+
+  (around[k] >= 0x80 and not is_accented(around, k) and not is_accented(around, k - 1))
+    or (around[k] == '\'' and (around[k - 1] >= 0x80 or around[k + 1] >= 0x80))
+    or (around[k] == '\n' and around[k + 1] <= ' ' and around[k + 1] != '\n')
+}
+
+proof fn one_more_char(text: [u8], at: Int) {
+  require 0 <= at < text.size, not is_inside_char(text, at)
+
+  spec next = at + max(width_at(text, at), 1)
+  spec earlier = cleaned_before(text, at)
+  claim cleaned_before(text, next) == earlier + cleaned_at(text, at, ends_in_word(earlier))
+  claim not is_inside_char(text, next)
+
+  prove every end in at + 1..next + 1 { cleaned_before(text, end) == cleaned_before(text, at + 1) }
+}
+
+// A block is right up to its first unsettled byte.
+proof fn settled_bytes_are_right(text: [u8], at: Int, size: Int) {
+  require 0 < at <= text.size - 64, 0 <= size <= block_size, not is_inside_char(text, at)
+
+  spec around = text[at - 1..at + 64]
+
+  require every k in 0..size { not is_unsettled(around, k + 1) }
+  require not is_accented(around, size)
+  decreases size
+
+  claim cleaned_before(text, at + size) == cleaned_before(text, at) + cleaned_block(around)[..size]
+  claim not is_inside_char(text, at + size)
+
+  if size > 0 and around[size] < 0x80 {
+    settled_bytes_are_right(text, at, size - 1)
+    one_more_char(text, at + size - 1)
+    ascii_is_right(text, at, size - 1)
+    prove cleaned_block(around)[..size]
+      == cleaned_block(around)[..size - 1] + [cleaned_byte(around, size)]
+  } else if size > 0 {
+    prove not is_unsettled(around, size)
+    prove is_accented(around, size - 1)
+    settled_bytes_are_right(text, at, size - 2)
+    one_more_char(text, at + size - 2)
+    accented_is_right(text, at + size - 2, ends_in_word(cleaned_before(text, at + size - 2)))
+    prove cleaned_block(around)[..size]
+      == cleaned_block(around)[..size - 2] + [0xc3, cleaned_byte(around, size)]
+  }
+}
+
+proof fn ascii_is_right(text: [u8], at: Int, k: Int) {
+  require 0 < at <= text.size - 64, 0 <= k < block_size, text[at + k] < 0x80
+
+  spec around = text[at - 1..at + 64]
+
+  require not is_unsettled(around, k + 1)
+
+  claim cleaned_at(text, at + k, ends_in_word(cleaned_before(text, at + k)))
+    == [cleaned_byte(around, k + 1)]
+
+  here = at + k
+  ascii_roles(text, here)
+  if text[here] == '\'' {
+    ascii_roles(text, here - 1)
+    ascii_roles(text, here + 1)
+    prove has_letter(text, here + 1) == is_alphanumeric(text[here + 1])
+    prove not has_letter(text, here)
+    one_more_char(text, here - 1)
+    prove ends_in_word(cleaned_before(text, here)) == is_alphanumeric(text[here - 1])
+  }
+}
+
+proof fn accented_is_right(text: [u8], at: Int, follows_word: Bool) {
+  require 0 <= at < text.size - 1, text[at] == 0xc3, ends_accented(text[at + 1])
+  claim cleaned_at(text, at, follows_word)
+    == [0xc3, if text[at + 1] == 0x9f { 0x9f } else { text[at + 1] | 0x20 }]
+
+  block_roles(text[at + 1] + 0x40)
+  prove role_at(text, at) == block_role(text[at + 1] + 0x40)
+}
