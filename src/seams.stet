@@ -4,9 +4,9 @@
 // safely be cut to the last. It hands on the raw bytes on either side, and an *outline* of the
 // middle, which is its first and last few words with a stop between them. Joining all of these in
 // order gives the *seam*: a short text whose phrases are exactly those that no middle had.
-part laws
+part laws, tokens
 
-import ./prose { gap, stop }
+import ./prose { cleaned_text, ends_in_word, gap, is_cut, stop }
 
 pub const longest_phrase = 5
 
@@ -35,15 +35,25 @@ pub fn Edges.bytes(self) -> Size {
 
 // Appends a chunk's cleaned middle and a stop to `middles`, and returns its edges.
 pub fn split(chunk: [u8], edit middles: List<u8>) -> Edges {
-  proved require not prose.ends_in_word(middles)
-  claim not prose.ends_in_word(middles)
+  proved require not ends_in_word(middles)
+  claim not ends_in_word(middles)
+
+  // Every byte is in the edges or the middle, which is cut out only where that's safe.
+  claim are_edges_of(result, chunk)
+  claim middles
+    == old middles
+      + if result is :uncut(_) { [] } else { cleaned_text(middle_of(chunk, result)) + [stop] }
 
   var first: Size = 1
   while first < chunk.size and not prose.can_cut(chunk, first) { first += 1 }
   if first >= chunk.size { return :uncut(chunk) }
 
   var last: Size = chunk.size - 1
-  while not prose.can_cut(chunk, last) { last -= 1 }
+  while not prose.can_cut(chunk, last) {
+    invariant first <= last < chunk.size
+
+    last -= 1
+  }
 
   start = middles.size
   prose.append_cleaned(edit middles, chunk[first..last])
@@ -52,11 +62,27 @@ pub fn split(chunk: [u8], edit middles: List<u8>) -> Edges {
   edges
 }
 
+spec fn are_edges_of(edges: Edges, chunk: [u8]) -> Bool {
+  match edges {
+    :uncut(bytes) => bytes == chunk
+    :cut(head, kept, tail) => chunk == head + middle_of(chunk, edges) + tail
+      and is_cut(chunk, head.size)
+      and is_cut(chunk, chunk.size - tail.size)
+      and kept == outline(text_tokens(middle_of(chunk, edges)), longest_phrase)
+    :file_end => false
+  }
+}
+
+spec fn middle_of(chunk: [u8], edges: Edges) -> [u8] {
+  :cut(head, _, tail) = edges else return []
+  if head.size + tail.size > chunk.size { [] } else { chunk[head.size..chunk.size - tail.size] }
+}
+
 // A phrase that's partly outside the middle has at most `longest_phrase - 1` of its tokens, so that
 // many are kept at each end. A middle that's too short to hold a phrase is kept whole, since one
 // may span it.
 fn outline_of(middle: [u8]) -> List<Token> {
-  tested claim result == outline(first_tokens(middle, middle.size), longest_phrase)
+  claim result == outline(tokens_of(middle), longest_phrase)
 
   opening = first_tokens(middle, longest_phrase)
   if opening.size < longest_phrase { return opening }
@@ -74,8 +100,13 @@ fn add_outline(edit seam: List<Token>, tokens: [Token], length: Length) {
 }
 
 fn first_tokens(cleaned: [u8], limit: Size) -> List<Token> {
+  claim result == tokens_of(cleaned)[..min(limit, tokens_of(cleaned).size)]
+
   var tokens = List<Token>(), at = 0
   while at < cleaned.size and tokens.size < limit {
+    invariant 0 <= at <= cleaned.size and tokens.size <= limit
+    invariant tokens + tokens_of(cleaned[at..]) == tokens_of(cleaned)
+
     size = cleaned[at..].find_where(byte => byte <= gap) else (cleaned.size - at)
     if cleaned[at] != gap { tokens.push(cleaned[at..at + size]) }
     at += max(size, 1)
@@ -85,9 +116,15 @@ fn first_tokens(cleaned: [u8], limit: Size) -> List<Token> {
 }
 
 fn last_tokens(cleaned: [u8], limit: Size) -> List<Token> {
+  claim result == tokens_of(cleaned)[max(tokens_of(cleaned).size - limit, 0)..]
+
   var tokens = List<Token>(), end = cleaned.size
   while end > 0 and tokens.size < limit {
+    invariant 0 <= end <= cleaned.size and tokens.size <= limit
+    invariant tokens_of(cleaned[..end]) + tokens.reversed() == tokens_of(cleaned)
+
     start = if cleaned[..end].find_last_where(byte => byte <= gap) is some(at) { at + 1 } else { 0 }
+    proof last_token(cleaned[..end], start)
     if cleaned[end - 1] != gap { tokens.push(cleaned[start..end]) }
     end = min(start, end - 1)
   }
