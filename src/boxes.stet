@@ -168,6 +168,31 @@ pub inline fn for_each_key(box: [u8], width: Width, visit: fn(PackedKey)) {
   for at in 0..box.size - 7 by width { visit(key_at(box, at, width)) }
 }
 
+// How often a key is among the first `count` of a box.
+pub spec fn times_among(box: [u8], width: Width, count: Int, key: PackedKey) -> Int {
+  claim result >= 0
+
+  if count <= 0 { return 0 }
+  times_among(box, width, count - 1, key) + Int(nth_key(box, width, count - 1) == key)
+}
+
+pub spec fn nth_key(box: [u8], width: Width, n: Int) -> PackedKey {
+  at = n * width
+  if 0 <= at <= box.size - 8 {
+    box[at..at + 8].load_le64(0) & u64((1 << (8 * width)) - 1)
+  } else {
+    0
+  }
+}
+
+pub spec fn times_held(held: [KeyBox], width: Width, key: PackedKey) -> Int {
+  claim result >= 0
+
+  box = held.last() else return 0
+  count = if box.size < 8 { 0 } else { (box.size - 8) / width + 1 }
+  times_held(held[..held.size - 1], width, key) + times_among(box, width, count, key)
+}
+
 // Boxes are scattered in memory, so a loop over them fetches a later one as it goes.
 pub inline fn prefetch_box(boxes: [List<u8>], i: Int) {
   if boxes.get(i) is some(box) {

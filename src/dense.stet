@@ -1,7 +1,7 @@
 // Finds the frequent keys of a shard whose keys are of two bytes, with a counter for each that
 // there could be. Over half of the pairs of words in prose go to such shards.
 import ./boxes { KeyBox, PackedKey }
-import ./sieve { Frequent }
+import ./sieve { Frequent, true_count }
 
 const key_count = 1 << 16
 
@@ -12,16 +12,42 @@ pub const fewest_keys = 1 << 13
 // frequent, since an answer wouldn't then fit in its key's place.
 pub fn sift(edit held: [KeyBox], tallied: [(PackedKey, Int)], minimum: Int) -> Frequent? {
   require minimum >= 1
+  claim if result is some(frequent) { frequent.is_right(old held, 2, tallied, minimum) }
+  claim if result is none {
+    held == old held
+      and every key in 0..key_count { true_count(held, 2, tallied, u64(key)) >= minimum }
+  }
 
   var counts = List.filled(key_count, 0)
   for i, box in held {
+    invariant every key in 0..key_count { counts[key] == boxes.times_held(held[..i], 2, u64(key)) }
+    invariant every key: PackedKey { key < key_count or boxes.times_held(held[..i], 2, key) == 0 }
+
     count_keys(box, edit counts, held[min(i + 1, held.size - 1)])
   }
 
-  for (key, count) in tallied { counts[Int(key)] += count }
+  for i, (key, count) in tallied {
+    invariant every other: PackedKey {
+      true_count(held, 2, tallied[..i], other)
+        == if other < key_count { counts[Int(other)] } else { 0 }
+    }
+
+    counts[Int(key)] += count
+  }
 
   var frequent = Frequent { keys: [], counts: [] }, answers = List<u16>.filled(key_count, 0)
   for key, count in counts {
+    invariant frequent.keys.size == frequent.counts.size <= key
+    invariant frequent.keys.size < key or every other in 0..key { counts[other] >= minimum }
+    invariant every i, other in frequent.keys {
+      other < key and frequent.counts[i] == counts[Int(other)] >= minimum
+    }
+
+    invariant every other in 0..key { counts[other] < minimum or frequent.keys.has(u64(other)) }
+    invariant every j in 0..frequent.keys.size {
+      every i in 0..j { frequent.keys[i] != frequent.keys[j] }
+    }
+
     if count >= minimum {
       frequent.keys.push(u64(key))
       frequent.counts.push(count)
@@ -42,8 +68,21 @@ pub fn sift(edit held: [KeyBox], tallied: [(PackedKey, Int)], minimum: Int) -> F
 
 fn count_keys(box: [u8], edit counts: [Int], next_box: [u8]) {
   require counts.size == key_count
+  claim every key: PackedKey {
+    boxes.times_among(box, 2, max((box.size - 6) / 2, 0), key)
+      == if key < key_count { counts[Int(key)] - (old counts)[Int(key)] } else { 0 }
+  }
 
+  spec var done = 0
   for at in 0..box.size - 7 by 2 {
+    invariant 2 * done == at
+    invariant every key: PackedKey {
+      boxes.times_among(box, 2, done, key)
+        == if key < key_count { counts[Int(key)] - (old counts)[Int(key)] } else { 0 }
+    }
+
+    prove boxes.nth_key(box, 2, done) == box.load_le16(at)
+    spec done += 1
     next_box.prefetch(at)
     counts[box.load_le16(at)] += 1
   }

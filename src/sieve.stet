@@ -20,6 +20,38 @@ const spill: Cell = 0x8000
 // The keys that reached the minimum, and their counts.
 pub data Frequent { keys: List<PackedKey>, counts: List<Int> }
 
+// Whether these are exactly the keys that reach the minimum, each once and with its true count.
+pub spec fn Frequent.is_right(
+  self,
+  held: [KeyBox],
+  width: Width,
+  tallied: [(PackedKey, Int)],
+  minimum: Int,
+) -> Bool {
+  @keys.size == @counts.size
+    and (every i, key in @keys { @counts[i] == true_count(held, width, tallied, key) })
+    and (every key: PackedKey {
+      @keys.has(key) == (true_count(held, width, tallied, key) >= minimum)
+    })
+    and (every j in 0..@keys.size {
+      every i in 0..j { @keys[i] != @keys[j] }
+    })
+}
+
+pub spec fn true_count(
+  held: [KeyBox],
+  width: Width,
+  tallied: [(PackedKey, Int)],
+  key: PackedKey,
+) -> Int {
+  boxes.times_held(held, width, key) + times_tallied(tallied, key)
+}
+
+pub spec fn times_tallied(tallied: [(PackedKey, Int)], key: PackedKey) -> Int {
+  (other, count) = tallied.last() else return 0
+  times_tallied(tallied[..tallied.size - 1], key) + if other == key { count } else { 0 }
+}
+
 // It's kept from one shard to the next, only so that its memory can be used again.
 //
 // Each cell that reaches the minimum has an entry, which begins with the cell's whole count, and is
