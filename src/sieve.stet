@@ -3,6 +3,8 @@
 // Most different keys are rare, and a table of them all would be large. So keys are first counted
 // in small *cells*, which several may share. A key can only be frequent if its cell is, and only
 // those keys are then told apart.
+part sieve_hashes
+
 import masks
 import ./bits
 import ./boxes { KeyBox, PackedKey, Width }
@@ -85,8 +87,18 @@ inline fn cell_of(hash: Hash, cells: Size) -> Int { Int(hash.mul_high(u64(cells)
 // Returns the odd number's inverse modulo 2^64. Each step doubles the number of bits that are
 // right.
 fn inverse(odd: u64) -> u64 {
+  proved require odd % 2 == 1
+  claim odd *% result == 1
+
   var close = odd
-  for _ in 0..5 { close = close *% (2 -% odd *% close) }
+  proof odd_squares(odd)
+  for step in 0..5 {
+    invariant (odd *% close) % right_below(step) == 1
+
+    proof right_bits_double(odd, close, step)
+    close = close *% (2 -% odd *% close)
+  }
+
   close
 }
 
