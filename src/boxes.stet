@@ -178,19 +178,25 @@ pub spec fn times_among(box: [u8], width: Width, count: Int, key: PackedKey) -> 
 
 pub spec fn nth_key(box: [u8], width: Width, n: Int) -> PackedKey {
   at = n * width
-  if 0 <= at <= box.size - 8 {
-    box[at..at + 8].load_le64(0) & u64((1 << (8 * width)) - 1)
-  } else {
-    0
-  }
+  if 0 <= at <= box.size - 8 { box.load_le64(at) & u64((1 << (8 * width)) - 1) } else { 0 }
 }
 
 pub spec fn times_held(held: [KeyBox], width: Width, key: PackedKey) -> Int {
   claim result >= 0
 
   box = held.last() else return 0
-  count = if box.size < 8 { 0 } else { (box.size - 8) / width + 1 }
-  times_held(held[..held.size - 1], width, key) + times_among(box, width, count, key)
+  times_held(held[..held.size - 1], width, key) + times_among(box, width, keys_in(box, width), key)
+}
+
+pub spec fn keys_in(box: [u8], width: Width) -> Int {
+  claim result >= 0
+
+  if box.size < 8 { 0 } else { (box.size - 8) / width + 1 }
+}
+
+pub proof fn keys_end(box: [u8], width: Width, n: Int) {
+  require n >= 0
+  claim (n < keys_in(box, width)) == (n * width <= box.size - 8) by { cases width }
 }
 
 // Boxes are scattered in memory, so a loop over them fetches a later one as it goes.
