@@ -16,6 +16,12 @@ pub fn Spellings.new() -> Spellings { Spellings { bytes: [], bounds: [0] } }
 pub fn Spellings.size(self) -> Size { @bounds.size - 1 }
 pub inline fn Spellings.at(self, i: Int) -> [u8] { @bytes[@bounds[i]..@bounds[i + 1]] }
 
+// The same as `at`, but it has a value for any `i`.
+pub spec fn Spellings.word(self, i: Int) -> [u8] {
+  is_there = 0 <= i < @bounds.size - 1 and @bounds[i] <= @bounds[i + 1] <= @bytes.size
+  if is_there { @bytes[@bounds[i]..@bounds[i + 1]] } else { [] }
+}
+
 pub fn Spellings.push(edit self, word: [u8]) {
   @bytes.extend(word)
   @bounds.push(@bytes.size)

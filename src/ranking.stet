@@ -3,6 +3,8 @@
 // No two phrases are ever compared. Each hangs in a tree below the phrase that lacks its last word,
 // and a walk of that tree meets them in byte order, since a space is less than any byte of a word.
 // The walk drops each in a list for its count, so ties stay in that order.
+part order
+
 import cores
 import parallel
 import sorted/numbers
@@ -29,6 +31,8 @@ type Rank = u32
 // A phrase, with the ranks of the phrase above it and of its last word. `place` is its id less 1.
 data Node { parent: Rank, word: Rank, place: u32, count: Int }
 
+inline fn Node.order(self) -> u64 { u64(@parent) * (1 << 32) + u64(@word) }
+
 const no_node = Node { parent: 0, word: 0, place: 0, count: 0 }
 
 // The rank of each of a phrase's words plus 1, and then zeros.
@@ -48,7 +52,7 @@ pub fn write_ranked<S: Owned, E: Copy>(
   write: concurrent fn(edit S, take List<u8>) fails E,
 ) -> S {
   Tree { words, layers } = take Tree.of(listing)
-  runs = ranked_runs(layers)
+  runs = ranked_runs(layers, words)
   stamps = stamps_of(words)
   cores.fold(
     pieces_of(runs),
@@ -188,7 +192,12 @@ fn byte_order(words: Spellings) -> List<u32> {
 }
 
 // Returns every phrase, in the order in which they're listed.
-fn ranked_runs(take layers: List<List<Node>>) -> List<Run> {
+fn ranked_runs(take layers: List<List<Node>>, words: Spellings) -> List<Run> {
+  require are_in_byte_order(words), is_tree(layers, words.size())
+
+  // The most frequent phrases come first, and ties are in byte order.
+  claim is_ranked(result, words)
+
   // Most counts are just above the minimum, which the rarest word is likely to have.
   lowest = layers[0].min_by(node => node.count)?.count else 0
 
@@ -201,32 +210,103 @@ fn ranked_runs(take layers: List<List<Node>>) -> List<Run> {
   bounds.sort()
   bounds.dedup()
 
+  prove every j in 0..bounds.size {
+    every i in 0..j { bounds[i] <= bounds[j] }
+  }
+
+  walked = parallel.filled_by(bounds.size - 1, k => walk(layers, bounds[k], bounds[k + 1], lowest))
+  spec all = walked
+  prove every k, found in all { are_walked(found, words.size(), bounds[k], bounds[k + 1]) }
+
   var runs = List<Run>()
-  for found in take parallel.filled_by(
-    bounds.size - 1,
-    k => walk(layers, bounds[k], bounds[k + 1], lowest),
-  ) {
+  for k, found in take walked {
+    invariant are_walked(runs, words.size(), bounds[0], bounds[k])
+
+    proof walks_join(runs, found, words.size(), bounds[0], bounds[k], bounds[k + 1])
     runs.append(found)
   }
 
-  runs.sort_by_int(run => -run.count)
+  if runs.sum(run => run.phrases.size) != layers.sum(layer => layer.size) {
+    panic("the walks meet every phrase")
+  }
+
+  runs.sort_with((a, b) => a.count > b.count)
+  proof ranks_give_byte_order(runs, words, bounds[0], bounds[bounds.size - 1])
   runs
+}
+
+// Whether each word is after the one before it, and has only bytes that are after a space.
+fn are_in_byte_order(words: Spellings) -> Bool {
+  claim if result { is_sorted_vocabulary(words) }
+
+  for i in 0..words.size() {
+    invariant every k in 0..i { is_in_place(words, k) }
+
+    word = words.at(i)
+    if word.is_empty() or word.any(byte => byte <= ' ') { return false }
+    if i > 0 and not words.at(i - 1).less(word) { return false }
+  }
+
+  true
+}
+
+// Whether each layer is in order, and has no phrase twice.
+fn is_tree(layers: [List<Node>], word_count: Size) -> Bool {
+  claim if result { are_sorted_layers(layers) and layers[0].size == word_count }
+
+  1 <= layers.size <= longest_phrase
+    and layers[0].size == word_count
+    and (every rank, node in layers[0] { node.word == rank })
+    and parallel.map(layers, layer => is_layer(layer, word_count)).all(is_sorted => is_sorted)
+}
+
+fn is_layer(layer: [Node], word_count: Size) -> Bool {
+  claim if result { is_sorted_layer(layer, word_count) }
+
+  for i, node in layer {
+    if node.word >= word_count or (i > 0 and layer[i - 1].order() >= node.order()) { return false }
+  }
+
+  true
 }
 
 // Returns the phrases whose first word's rank is from `first` up to `end`.
 fn walk(layers: [List<Node>], first: Int, end: Int, lowest: Int) -> List<Run> {
+  proved require are_sorted_layers(layers)
+  claim are_walked(result, layers[0].size, first, end)
+
   // The next node of each layer.
   var next = [first; longest_phrase]
   for depth in 1..layers.size {
+    invariant next[0] == first
+
     next[depth] = layers[depth].partition_point(node => node.parent < next[depth - 1])
   }
 
   var common = List.filled(common_counts, List<Words>())
   var by_count = Map<Int, List<Words>>(), words: Words = [0; longest_phrase], depth = 0
+  spec var last = words
   while depth > 0 or next[0] < end {
+    invariant 0 <= depth < layers.size
+      and next[0] >= first
+      and (depth == 0 or first < next[0] <= end)
+    invariant every d in 0..longest_phrase {
+      words[d] == if d < depth { last[d] } else { 0 }
+    }
+
+    invariant every d in 0..depth { was_just_met(layers, next, d, last[d]) }
+    invariant last[depth] == 0 or was_just_met(layers, next, depth, last[depth])
+    invariant every phrases in common { rise_to(phrases, last, layers[0].size, first, end) }
+    invariant every count, phrases in by_count {
+      rise_to(phrases, last, layers[0].size, first, end) and not (0 <= count - lowest < common.size)
+    }
+
     if layers[depth].get(next[depth]) is some(node)
         and (depth == 0 or node.parent == next[depth - 1] - 1) {
       words[depth] = node.word + 1
+      prove value_of(last) < value_of(words) by { cases depth }
+      prove is_phrase(words, layers[0].size) and first < words[0] <= end
+      spec last = words
       if edit common.get(node.count - lowest) is some(phrases) {
         phrases.push(words)
       } else {
@@ -242,13 +322,21 @@ fn walk(layers: [List<Node>], first: Int, end: Int, lowest: Int) -> List<Run> {
   }
 
   var runs = List<Run>()
-  for above, edit phrases in common {
-    if not phrases.is_empty() {
-      runs.push(Run { count: lowest + above, phrases: phrases.take() })
-    }
+  for above, phrases in take common {
+    invariant are_walked(runs, layers[0].size, first, end)
+    invariant every run in runs { 0 <= run.count - lowest < above }
+
+    if not phrases.is_empty() { runs.push(Run { count: lowest + above, phrases }) }
   }
 
-  for count, edit phrases in by_count { runs.push(Run { count, phrases: phrases.take() }) }
+  for count in by_count.keys() {
+    invariant are_walked(runs, layers[0].size, first, end)
+    invariant every run in runs { not by_count.has(run.count) }
+    invariant every _, phrases in by_count { rise_to(phrases, last, layers[0].size, first, end) }
+
+    if by_count.swap_remove(count) is some(phrases) { runs.push(Run { count, phrases }) }
+  }
+
   runs
 }
 

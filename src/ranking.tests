@@ -31,3 +31,25 @@ test "many phrases, with counts of every size and words on both sides of a stamp
   expect write_ranked(listing, List<u8>(), (edit text, take lines) => text.append(lines))
     == expected.sorted().flat_map(((negated, phrase)) => copy "{-negated}\t{phrase}\n".bytes)
 }
+
+fn accepts_words(spelled: Str) -> Bool {
+  var words = Spellings.new()
+  for word in spelled.split(',') { words.push(word) }
+  are_in_byte_order(words)
+}
+
+test accepts_words {
+  "10,9,a,a'b,ab,é" => true
+  "b,a"             => false
+  "a,a"             => false
+  "a,a b"           => false
+  ",a"              => false
+}
+
+test "a tree is refused if it has a phrase twice, out of order or with an unknown word" {
+  words = [no_node, Node { ..no_node, word: 1 }].list()
+  expect is_tree([words, words], 2)
+  expect not is_tree([words, words.reversed()], 2)
+  expect not is_tree([words, [no_node, no_node]], 2)
+  expect not is_tree([words, [Node { ..no_node, word: 2 }]], 2)
+}
