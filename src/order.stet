@@ -83,7 +83,9 @@ spec fn is_phrase(phrase: Words, word_count: Int) -> Bool {
 }
 
 spec fn rise(phrases: [Words], word_count: Int, first: Int, end: Int) -> Bool {
-  (every phrase in phrases { is_phrase(phrase, word_count) and first < phrase[0] <= end })
+  (every phrase in phrases {
+    is_phrase(phrase, word_count) and max(first, 0) < phrase[0] <= end
+  })
     and every j in 0..phrases.size {
       every i in 0..j { value_of(phrases[i]) < value_of(phrases[j]) }
     }

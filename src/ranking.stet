@@ -3,7 +3,7 @@
 // No two phrases are ever compared. Each hangs in a tree below the phrase that lacks its last word,
 // and a walk of that tree meets them in byte order, since a space is less than any byte of a word.
 // The walk drops each in a list for its count, so ties stay in that order.
-part order
+part order, lines
 
 import cores
 import parallel
@@ -55,7 +55,7 @@ pub fn write_ranked<S: Owned, E: Copy>(
   runs = ranked_runs(layers, words)
   stamps = stamps_of(words)
   cores.fold(
-    pieces_of(runs),
+    pieces_of(runs, proof_only(words)),
     :in_order,
     output,
     piece => lines_of(piece, runs, stamps, words),
@@ -197,6 +197,7 @@ fn ranked_runs(take layers: List<List<Node>>, words: Spellings) -> List<Run> {
 
   // The most frequent phrases come first, and ties are in byte order.
   claim is_ranked(result, words)
+  claim have_phrases(result, words)
 
   // Most counts are just above the minimum, which the rarest word is likely to have.
   lowest = layers[0].min_by(node => node.count)?.count else 0
@@ -271,7 +272,7 @@ fn is_layer(layer: [Node], word_count: Size) -> Bool {
 }
 
 // Returns the phrases whose first word's rank is from `first` up to `end`.
-fn walk(layers: [List<Node>], first: Int, end: Int, lowest: Int) -> List<Run> {
+fn walk(layers: [List<Node>], first: Size, end: Size, lowest: Int) -> List<Run> {
   proved require are_sorted_layers(layers)
   claim are_walked(result, layers[0].size, first, end)
 
@@ -344,11 +345,22 @@ fn walk(layers: [List<Node>], first: Int, end: Int, lowest: Int) -> List<Run> {
 data Span { run: Size, start: Size, end: Size }
 
 // Divides the runs into pieces that have about the same number of lines.
-fn pieces_of(runs: [Run]) -> List<List<Span>> {
+fn pieces_of(runs: [Run], words: ProofOnly<Spellings>) -> List<List<Span>> {
+  claim pieces_text(result, runs, words) == list_text(runs, words)
+
   var pieces = List<List<Span>>(), piece = List<Span>(), lines = 0
   for i, run in runs {
+    invariant pieces_text(pieces, runs, words) + piece_text(piece, runs, words)
+      == list_text(runs[..i], words)
+
     for start in 0..run.phrases.size by lines_per_piece {
+      invariant pieces_text(pieces, runs, words) + piece_text(piece, runs, words)
+        == list_text(runs[..i], words)
+          + lines_text(run.count, run.phrases[..min(start, run.phrases.size)], words)
+
       end = min(start + lines_per_piece, run.phrases.size)
+      proof lines_join(run.count, run.phrases[..start], run.phrases[start..end], words)
+      prove run.phrases[..start] + run.phrases[start..end] == run.phrases[..end]
       piece.push(Span { run: i, start, end })
       lines += end - start
       if lines >= lines_per_piece {
@@ -370,46 +382,75 @@ const too_long: u8 = 0xff
 
 // Returns an empty stamp, and then one for each word.
 fn stamps_of(words: Spellings) -> List<Stamp> {
-  parallel.filled_by(words.size() + 1, i => {
-    var stamp: Stamp = [' '; 16]
-    word = if i == 0 { [] } else { words.at(i - 1) }
-    if word.size < 15 { stamp[..word.size].copy_from(word) }
-    stamp[15] = if i == 0 { 0 } else if word.size < 15 { u8(word.size + 1) } else { too_long }
-    stamp
-  })
+  claim are_stamps(result, words)
+
+  parallel.filled_by(words.size() + 1, i => stamp_of(words, i))
+}
+
+inline fn stamp_of(words: Spellings, i: Int) -> Stamp {
+  claim is_stamp(result, words, i)
+
+  var stamp: Stamp = [' '; 16]
+  word = if i == 0 { [] } else { words.at(i - 1) }
+  if word.size < 15 { stamp[..word.size].copy_from(word) }
+  stamp[15] = if i == 0 { 0 } else if word.size < 15 { u8(word.size + 1) } else { too_long }
+  stamp
 }
 
 fn lines_of(piece: [Span], runs: [Run], stamps: [Stamp], spellings: Spellings) -> List<u8> {
+  proved require are_stamps(stamps, spellings), have_phrases(runs, spellings)
+  claim result == piece_text(piece, runs, spellings)
+
   var text = List<u8>()
   text.reserve(32 * piece.sum(span => span.end - span.start))
-  for span in piece {
+  for done, span in piece {
+    invariant text == piece_text(piece[..done], runs, spellings)
+
     // A count has at most 19 digits.
     label = "{runs[span.run].count}\t"
     var start = [u8(0); 32]
     start[..label.size].copy_from(label)
 
     phrases = runs[span.run].phrases[span.start..span.end]
+    spec before = text
     for i, words in phrases {
+      invariant text == before + lines_text(runs[span.run].count, phrases[..i], spellings)
+
       if phrases.get(i + lead / 2) is some(later) {
         for word in later[1..] { stamps.prefetch(word) }
       }
 
       add_first(edit text, start, label.size)
-      for word in words {
-        size = stamps[word][15]
-        if size != too_long {
-          add_first(edit text, stamps[word], size)
-        } else {
-          text.extend(spellings.at(word - 1))
-          text.push(' ')
-        }
-      }
-
-      text[text.size - 1] = '\n'
+      add_phrase(edit text, words, stamps, spellings)
     }
   }
 
   text
+}
+
+// Adds a phrase and the end of its line.
+inline fn add_phrase(edit text: List<u8>, words: Words, stamps: [Stamp], spellings: Spellings) {
+  proved require are_stamps(stamps, spellings), is_printable(words, spellings)
+  claim text == old text + spelled(words, spellings) + ['\n']
+
+  for at, word in words {
+    invariant text + spaced_from(words, spellings, at)
+      == old text + spaced_from(words, spellings, 0)
+
+    size = stamps[word][15]
+    spec before = text
+    if size != too_long {
+      add_first(edit text, stamps[word], size)
+    } else {
+      text.extend(spellings.at(word - 1))
+      text.push(' ')
+    }
+
+    prove text == before + spaced(spellings, word)
+  }
+
+  proof spaces_can_follow(words, spellings, 0)
+  text[text.size - 1] = '\n'
 }
 
 // Adds the first `size` bytes, by copying all of them.
