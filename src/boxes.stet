@@ -164,10 +164,6 @@ pub proof fn keys_are_read_back(box: [u8], at: Size, width: Width, key: PackedKe
   claim key_at(box, at, width) == key by { cases width }
 }
 
-pub inline fn for_each_key(box: [u8], width: Width, visit: fn(PackedKey)) {
-  for at in 0..box.size - 7 by width { visit(key_at(box, at, width)) }
-}
-
 // How often a key is among the first `count` of a box.
 pub spec fn times_among(box: [u8], width: Width, count: Int, key: PackedKey) -> Int {
   claim result >= 0

@@ -1,4 +1,4 @@
-import ./samples { box_with }
+import ./samples { box_with, for_each_key }
 
 test "a pair is found again from its shard and its key, which fits its width" (
   a: Id,

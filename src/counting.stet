@@ -160,6 +160,9 @@ fn Share.sift(
   wants_answers: Bool,
   seed: u64,
 ) -> Frequent {
+  // Whichever way a shard is sifted, a key is kept, once, exactly when it reaches the minimum.
+  claim result.is_right(old @held, @width, (old @tally).entries(), minimum)
+
   tallied = @tally.drain()
   is_dense = @width == 2 and @held.sum(box => boxes.key_count(box, 2)) >= dense.fewest_keys
   if is_dense and dense.sift(edit @held, tallied, minimum) is some(frequent) { return frequent }

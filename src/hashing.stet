@@ -11,5 +11,7 @@ pub inline fn scramble(bits: u64, seed: u64) -> u64 { mix(mix(bits ^ seed, golde
 
 // Returns `a` if the condition holds and otherwise `b`, with no branch.
 pub inline fn choose(condition: Bool, a: u64, b: u64) -> u64 {
+  claim result == if condition { a } else { b }
+
   b ^ ((a ^ b) & (0 -% u64(Int(condition))))
 }

@@ -51,3 +51,7 @@ pub fn box_with(keys: [PackedKey], width: Width) -> KeyBox {
   for key in keys { bytes.extend(key.le_bytes()[..width]) }
   boxes.box_of(bytes, [], width)
 }
+
+pub fn for_each_key(box: [u8], width: Width, visit: fn(PackedKey)) {
+  for at in 0..box.size - 7 by width { visit(boxes.key_at(box, at, width)) }
+}

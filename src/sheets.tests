@@ -1,3 +1,5 @@
+import ./samples { for_each_key }
+
 // Small ids repeat, and 0 stands for a stop or a rare word.
 type SmallId = u32 where it <= 3
 
@@ -7,7 +9,7 @@ const packing = Packing.new(0x2_0000, is_ranked: true, seed: 1)
 fn pairs_in(dealt: Dealt) -> List<(Id, Id)> {
   var keys = List.filled(shard_count, Deque<u64>())
   for shard, box in dealt.boxes {
-    boxes.for_each_key(box, packing.width_of(u8(shard)), key => keys[shard].push_back(key))
+    for_each_key(box, packing.width_of(u8(shard)), key => keys[shard].push_back(key))
   }
 
   found = dealt.sheet.shards.map(shard => {
@@ -83,7 +85,7 @@ fn check_answers(ids: [Id], is_wide: Bool) {
   )
   for shard, edit box in dealt.boxes {
     var answers = List<u8>()
-    boxes.for_each_key(box, packing.width_of(u8(shard)), key => {
+    for_each_key(box, packing.width_of(u8(shard)), key => {
       pair = packing.pair_of(u8(shard), key)
       answer = if pair.front() == pair.back() { 0 } else { pair.back() }
       if is_wide and shard == wide_shard {

@@ -83,12 +83,7 @@ fn add_up(
     })
   })
 
-  var ranked = List<Int>()
-  for number in first_number..all.end() {
-    if all.count_of(number) >= minimum { ranked.push(number) }
-  }
-
-  ranked.sort_by_int(number => -all.count_of(number))
+  ranked = frequent_numbers(all, minimum)
   var frequent = Dictionary.new(seed), kept = List.filled(all.end(), no_number)
   frequent.reserve(ranked.size)
   for number in ranked { kept[number] = frequent.merge_word(all, number) }
@@ -97,6 +92,28 @@ fn add_up(
   }
 
   Shard { frequent, numbers }
+}
+
+// Returns the numbers of the words to keep, with the most frequent first.
+fn frequent_numbers(all: Dictionary, minimum: Int) -> List<Int> {
+  // A word is kept, once, exactly when it reaches the minimum. A stop never is.
+  claim every number in result { first_number <= number < all.end() }
+  claim every number in first_number..all.end() {
+    result.count_of(number) == Int(all.count_of(number) >= minimum)
+  }
+
+  var ranked = List<Int>()
+  for number in first_number..all.end() {
+    invariant every earlier in ranked { first_number <= earlier < number }
+    invariant every other in first_number..all.end() {
+      ranked.count_of(other) == Int(other < number and all.count_of(other) >= minimum)
+    }
+
+    if all.count_of(number) >= minimum { ranked.push(number) }
+  }
+
+  ranked.sort_by_int(number => -all.count_of(number))
+  ranked
 }
 
 // Returns the id of each of a cleaned text's tokens. A stop has none, just as a rare word hasn't.
