@@ -5,7 +5,7 @@ part of prose
 // What one plain pass makes of a text.
 pub spec fn cleaned_text(text: [u8]) -> [u8] { cleaned_before(text, text.size) }
 
-spec fn cleaned_before(text: [u8], end: Int) -> [u8] {
+pub spec fn cleaned_before(text: [u8], end: Int) -> [u8] {
   if end <= 0 or end > text.size { return [] }
   earlier = cleaned_before(text, end - 1)
   if is_inside_char(text, end - 1) { return earlier }

@@ -2,7 +2,7 @@
 //
 // `clean` settles both, and writes the answer in a form that needs no context to read: each word
 // in lower case, with only `gap` and `stop` bytes between the words.
-part cuts, blocks
+part cuts, blocks, blank_runs
 
 import masks
 import unicode
@@ -124,7 +124,11 @@ pub fn can_cut(text: [u8], at: Size) -> Bool {
 // Appends `more`, leaving out blanks that change no word or sentence. A run of blanks has no place
 // to cut, so it would otherwise be held whole.
 pub fn append_text(edit text: List<u8>, more: [u8]) {
-  for byte in more {
+  claim text == appended(old text, more)
+
+  for done, byte in more {
+    invariant text == appended(old text, more[..done])
+
     is_needless = if byte == '\n' {
       text.ends_with("\n\n")
     } else {

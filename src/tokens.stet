@@ -61,3 +61,69 @@ proof fn last_token(cleaned: [u8], start: Int) {
   tokens_join(cleaned[..end], cleaned[end..])
   prove word_size(cleaned[end..]) == cleaned.size - start
 }
+
+// The blanks that the seam leaves out change no count.
+pub proof fn appending_keeps_counts(
+  before: [Token],
+  text: [u8],
+  more: [u8],
+  rest: [u8],
+  later: [Token],
+  phrase: [Token],
+) {
+  require is_phrase(phrase)
+  decreases more.size
+  claim occurrences(before + text_tokens(prose.appended(text, more) + rest) + later, phrase)
+    == occurrences(before + text_tokens(text + more + rest) + later, phrase)
+
+  if more.last() is some(byte) {
+    earlier = prose.appended(text, more[..more.size - 1])
+    appending_keeps_counts(before, text, more[..more.size - 1], [byte] + rest, later, phrase)
+    prove text + more[..more.size - 1] + ([byte] + rest) == text + more + rest
+    spare = earlier.size - Int(byte == '\n')
+    if prose.is_left_out(earlier, byte) {
+      spare_blanks_keep_counts(before, earlier + ([byte] + rest), spare, later, phrase)
+      prove (earlier + ([byte] + rest)).without(spare) == earlier + rest
+    }
+  }
+}
+
+proof fn spare_blanks_keep_counts(
+  before: [Token],
+  text: [u8],
+  at: Int,
+  later: [Token],
+  phrase: [Token],
+) {
+  require is_phrase(phrase), prose.is_spare_blank(text, at)
+  claim occurrences(before + text_tokens(text) + later, phrase)
+    == occurrences(before + text_tokens(text.without(at)) + later, phrase)
+
+  prose.spare_blanks_add_nothing(text, at)
+  start = prose.cleaned_before(text, at)
+  end = cleaned_text(text.without(at))[start.size..]
+  prove cleaned_text(text.without(at)) == start + end
+  tokens_join(start, end)
+  if text[at] == '\n' {
+    sentence = start[..start.size - 1]
+    prove start == sentence + [stop]
+    tokens_join(sentence, [stop])
+    tokens_join(start, [stop] + end)
+    prove text_tokens(text) == tokens_of(sentence) + [Token()] + [Token()] + tokens_of(end)
+    prove text_tokens(text.without(at)) == tokens_of(sentence) + [Token()] + tokens_of(end)
+    two_stops_count_as_one(before + tokens_of(sentence), tokens_of(end) + later, phrase)
+  } else {
+    tokens_join(start, [gap] + end)
+    prove text_tokens(text) == text_tokens(text.without(at))
+  }
+}
+
+proof fn two_stops_count_as_one(before: [Token], after: [Token], phrase: [Token]) {
+  require is_phrase(phrase)
+  claim occurrences(before + [Token()] + [Token()] + after, phrase)
+    == occurrences(before + [Token()] + after, phrase)
+
+  stops_divide_counts(before + [Token()], after, phrase)
+  stops_divide_counts(before, after, phrase)
+  stops_divide_counts(before, [], phrase)
+}
