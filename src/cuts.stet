@@ -103,6 +103,13 @@ pub proof fn cuts_need_no_context(before: [u8], chunk: [u8], after: [u8], at: In
   prove role_at(before + chunk + after, before.size + at) == role_at(chunk, at)
 }
 
+pub proof fn cuts_outlast_earlier_cuts(text: [u8], earlier: Int, distance: Int) {
+  require earlier >= 0, distance > 0, is_cut(text, earlier + distance)
+  claim is_cut(text[earlier..], distance)
+
+  right_role_is_kept(text, earlier, distance)
+}
+
 // The two sides of a cut can be cleaned apart, and the second doesn't begin inside a word.
 pub proof fn cuts_keep_cleaning(text: [u8], at: Int) {
   require is_cut(text, at)

@@ -4,7 +4,7 @@
 // safely be cut to the last. It hands on the raw bytes on either side, and an *outline* of the
 // middle, which is its first and last few words with a stop between them. Joining all of these in
 // order gives the *seam*: a short text whose phrases are exactly those that no middle had.
-part laws, tokens
+part laws, tokens, stitching
 
 import ./prose { cleaned_text, ends_in_word, gap, is_cut, stop }
 
@@ -149,24 +149,50 @@ pub fn Seam.of(edges: [Edges], length: Length) -> Seam {
 
 // Adds the next chunk's edges.
 pub fn Seam.add(edit self, edges: Edges) {
+  // Repairing the text at the edges changes no phrase's count.
+  claim every query: Query {
+    if @is_for(query) { @owed(query) == (old self).owed_with(edges, query) }
+  }
+
+  claim if are_tokens(old @tokens) and edges.has_tokens() { are_tokens(@tokens) }
+
   match edges {
     :uncut(bytes) => {
       joint = @loose.size
-      prose.append_text(edit @loose, bytes)
+      @add_loose(bytes)
+      spec joined = self
 
       // A chunk can't judge a cut at its very start, or one before a character that it has only
       // part of. With tiny chunks those are all the cuts there are, so look for one here.
       for at in reverse max(joint - 3, 1)..min(joint + 1, @loose.size) {
+        invariant identical(self, joined)
+
         if prose.can_cut(@loose, at) {
-          rest = @loose.split_off(at)
-          @repair()
-          @loose = rest
+          @repair_before(at)
           break
         }
       }
     }
     :cut(head, outline, tail) => {
-      prose.append_text(edit @loose, head)
+      prove every query: Query {
+        if @is_for(query) {
+          occurrences(
+            @tokens + text_tokens(prose.appended(@loose, head)) + @after_head(outline, tail, query),
+            query.phrase,
+          ) == @owed_with(edges, query)
+        }
+      } by {
+        appending_keeps_counts(
+          @tokens,
+          @loose,
+          head,
+          [],
+          @after_head(outline, tail, query),
+          query.phrase,
+        )
+      }
+
+      @add_loose(head)
       @repair()
       add_outline(edit @tokens, outline, @length)
       @loose.extend(tail)
@@ -179,7 +205,33 @@ pub fn Seam.add(edit self, edges: Edges) {
   }
 }
 
+fn Seam.add_loose(edit self, bytes: [u8]) {
+  claim @loose == prose.appended(old @loose, bytes)
+  claim every query: Query {
+    if @is_for(query) { @owed(query) == (old self).owed_after(bytes, query) }
+  } by {
+    appending_keeps_counts(@tokens, old @loose, bytes, query.rest, query.later, query.phrase)
+  }
+
+  prose.append_text(edit @loose, bytes)
+}
+
+fn Seam.repair_before(edit self, cut: Size) {
+  proved require is_cut(@loose, cut)
+  claim every query: Query { @owed(query) == (old self).owed(query) } by {
+    cuts_keep_tokens([], old @loose, query.rest, cut)
+  }
+
+  claim if are_tokens(old @tokens) { are_tokens(@tokens) }
+
+  rest = @loose.split_off(cut)
+  @repair()
+  @loose = rest
+}
+
 fn Seam.repair(edit self) {
+  claim @tokens == old @tokens + text_tokens(old @loose) and @loose.is_empty()
+
   cleaned = prose.clean(@loose.take())
   @tokens.append(first_tokens(cleaned, cleaned.size))
 }
@@ -187,11 +239,26 @@ fn Seam.repair(edit self) {
 // Returns a cleaned text with the phrases that have been repaired since the last call. The last few
 // tokens stay, since they may begin a phrase that the next chunk ends.
 pub fn Seam.drain(edit self) -> List<u8> {
+  // Each phrase is either in the result or still in the seam, and never in both.
+  claim every query: Query {
+    if @is_for(query) and are_tokens(old @tokens) {
+      (old self).owed(query) == occurrences(tokens_of(result), query.phrase) + @owed(query)
+    }
+  } by {
+    draining_keeps_counts(old @tokens, text_tokens(@loose + query.rest) + query.later, query.phrase)
+  }
+
+  claim if are_tokens(old @tokens) { are_tokens(@tokens) }
+
   // These hold no phrase. Returning them anyway would copy a huge word again in every round.
   if @tokens.size < @length { return [] }
 
   var cleaned = List<u8>()
-  for token in @tokens {
+  for done, token in @tokens {
+    invariant not ends_in_word(cleaned)
+    invariant if are_tokens(@tokens) { tokens_of(cleaned) == @tokens[..done] }
+
+    proof one_more_token(cleaned, token)
     cleaned.extend(token)
     cleaned.push(if token.is_empty() { stop } else { gap })
   }

@@ -7,12 +7,20 @@ spec fn text_tokens(text: [u8]) -> [Token] { tokens_of(cleaned_text(text)) }
 
 spec fn tokens_of(cleaned: [u8]) -> [Token] {
   decreases cleaned.size
-  claim result.size <= cleaned.size
+  claim result.size <= cleaned.size and are_tokens(result)
 
   if cleaned.size == 0 { return [] }
   size = word_size(cleaned)
   rest = tokens_of(cleaned[max(size, 1)..])
   if cleaned[0] == gap { rest } else { [cleaned[..size]] + rest }
+}
+
+spec fn are_tokens(tokens: [Token]) -> Bool {
+  every token in tokens { is_token(token) }
+}
+
+spec fn is_token(token: [u8]) -> Bool {
+  every byte in token { byte > gap }
 }
 
 spec fn word_size(cleaned: [u8]) -> Int {
@@ -33,6 +41,17 @@ pub proof fn cuts_keep_tokens(before: [u8], chunk: [u8], after: [u8], at: Int) {
   prose.cuts_keep_cleaning(text, left.size)
   prove text[..left.size] == left and text[left.size..] == right
   tokens_join(cleaned_text(left), cleaned_text(right))
+}
+
+// No phrase crosses the end of a sentence.
+pub proof fn sentences_are_counted_apart(first: [u8], second: [u8], phrase: [Token]) {
+  require is_phrase(phrase)
+  claim occurrences(tokens_of(first + [stop] + second), phrase)
+    == occurrences(tokens_of(first), phrase) + occurrences(tokens_of(second), phrase)
+
+  tokens_join(first, [stop] + second)
+  prove tokens_of([stop] + second) == [Token()] + tokens_of(second)
+  stops_divide_counts(tokens_of(first), tokens_of(second), phrase)
 }
 
 proof fn tokens_join(left: [u8], right: [u8]) {
