@@ -37,7 +37,7 @@ pub type Packing {
 }
   claim @dense_fronts == if @hidden_bits == 7 { dense_fronts } else { 0 }
   claim @stride == (@ids >> @hidden_bits) + 1
-  claim (@ids + 1) * @stride <= 1 << (8 * @widest)
+  claim @widest >= 2 and (@ids + 1) * @stride <= 1 << (8 * @widest)
 
 // `ids` is the number of frequent phrases that are one word shorter. `is_ranked` says whether the
 // common ones have the low ids.
@@ -157,10 +157,17 @@ pub inline fn key_at(box: [u8], at: Int, width: Width) -> PackedKey {
   box.load_le64(at) & ((u64(1) << (8 * width)) - 1)
 }
 
+// What a box has of a key.
+pub spec fn key_bytes(key: PackedKey, width: Width) -> [u8] {
+  claim result.size == width
+
+  range_list(0, width).map(k => u8.wrap(key >> (8 * k)))
+}
+
 // A key is read back from its own bytes, whatever follows them.
 pub proof fn keys_are_read_back(box: [u8], at: Size, width: Width, key: PackedKey) {
   require at + 8 <= box.size, fits(key, width)
-  require every k in 0..width { box[at + k] == u8.wrap(key >> (8 * k)) }
+  require box[at..at + width] == key_bytes(key, width)
   claim key_at(box, at, width) == key by { cases width }
 }
 

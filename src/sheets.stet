@@ -4,6 +4,8 @@
 // the shard that each candidate went to, and which of them are neighbors. The shards' answers to
 // those are the ids that the next length's candidates are made of, so the text needn't be read
 // again.
+part picking
+
 import masks
 import ./bits
 import ./boxes { KeyBox, PackedKey, Packing, Shard, Width, answer_row, shard_count }
@@ -85,6 +87,14 @@ pub type Dealer {
   answered: List<Id> = [],
   span: List<Id> = [],  // The id before a span, and then the span's.
 }
+  claim @trays.size == shard_count * @tray_size
+  claim every shard, width in @widths { width == @packing.width_of(u8(shard)) }
+
+  // No tray runs into the next, even if all of a stretch goes to one shard.
+  claim every shard, top in @tops { shard * @tray_size <= top <= @limits[shard] }
+  claim every shard, limit in @limits {
+    has_room(@tray_size, shard, limit, stretch_size * @widths[shard])
+  }
 
 // It's fastest for sheets of about this many tokens.
 pub fn Dealer.new(packing: Packing, tokens: Size) -> Dealer {
@@ -95,6 +105,12 @@ pub fn Dealer.new(packing: Packing, tokens: Size) -> Dealer {
   var tops: [Size; shard_count] = [0; shard_count], limits: [Size; shard_count] = [0; shard_count]
   var widths: [Width; shard_count] = [1; shard_count]
   for shard in 0..shard_count {
+    invariant every earlier in 0..shard {
+      tops[earlier] == earlier * tray_size
+        and limits[earlier] == (earlier + 1) * tray_size - margin
+        and widths[earlier] == packing.width_of(u8(earlier))
+    }
+
     tops[shard] = shard * tray_size
     limits[shard] = (shard + 1) * tray_size - margin
     widths[shard] = packing.width_of(u8(shard))
@@ -226,10 +242,23 @@ simd fn Dealer.deal_span(edit self, size: Size, follows: [u64]) {
   spec continues = ids.get(0) != no_id and is_set((old @scratch).candidates, stretch_size - 1)
   claim @tags == old @tags + tags_before(ids, follows, @packing, continues, size)
 
+  // Each shard gets the key of each of its candidates, in order, and nothing else.
+  claim every shard in 0..shard_count {
+    @keys_for(shard)
+      == (old self).keys_for(shard) + keys_before(ids, follows, @packing, shard, size)
+  }
+
   @span[1 + size..1 + size.round_up(stretch_size)].fill(no_id)
   spec var done = 0
   for start in 0..size by stretch_size {
     invariant done == min(start, size)
+    invariant @trays.size == shard_count * @tray_size
+    invariant every shard, top in @tops { shard * @tray_size <= top <= @limits[shard] }
+    invariant every shard in 0..shard_count {
+      @keys_for(shard)
+        == (old self).keys_for(shard) + keys_before(ids, follows, @packing, shard, done)
+    }
+
     invariant @tags == old @tags + tags_before(ids, follows, @packing, continues, done)
     invariant is_set(@scratch.candidates, stretch_size - 1)
       == if start == 0 {
@@ -270,14 +299,19 @@ simd fn Dealer.deal_span(edit self, size: Size, follows: [u64]) {
           + picked(@scratch.candidates, @scratch.tags, i)
     }
 
-    dealt = fill_trays(edit @scratch, @widths, edit @tops, edit @trays)
+    prove every shard, width in @widths {
+      keys_before(ids, follows, @packing, shard, min(start + stretch_size, size))
+        == keys_before(ids, follows, @packing, shard, start)
+          + picked_keys(@scratch, shard, width, stretch_size)
+    } by {
+      stretch_has_its_keys(ids, follows, @packing, @scratch, u8(shard), start, stretch_size)
+    }
+
+    dealt = fill_trays(edit @scratch, @widths, edit @tops, edit @trays, proof_only(@tray_size))
     @tags.extend(@scratch.dealt[..dealt])
     spec done = min(start + stretch_size, size)
     prove @tags == old @tags + tags_before(ids, follows, @packing, continues, done)
-    for first in 0..shard_count by 16 {
-      full = masks.bitmask_x16(k => @tops[first + k] > @limits[first + k])
-      bits.for_each(full, k => @empty_tray(first + k))
-    }
+    empty_full_trays(@trays, @tray_size, @limits, edit @tops, edit @overflow)
   }
 
   @span[0] = @span[size]
@@ -290,43 +324,6 @@ data Scratch {
   keys: [PackedKey; stretch_size] = [0; stretch_size],
   candidates: [u64; stretch_size / 64] = [0; stretch_size / 64],
   dealt: [Tag; stretch_size] = [0; stretch_size],
-}
-
-spec fn is_set(mask: [u64], i: Int) -> Bool {
-  0 <= i < 64 * mask.size and has_bit(mask[i / 64], i % 64)
-}
-
-// Whether `ids[i]` and `ids[i + 1]` make a phrase to tally. A stop or a rare part has no id.
-spec fn is_candidate(ids: [Id], follows: [u64], i: Int) -> Bool {
-  0 <= i < ids.size - 1 and ids[i] != no_id and ids[i + 1] != no_id and is_set(follows, i)
-}
-
-// `continues` says whether the pair before the first was a candidate.
-spec fn tag_at(ids: [Id], follows: [u64], packing: Packing, continues: Bool, i: Int) -> Tag {
-  require 0 <= i < ids.size - 1
-
-  is_after_another = if i == 0 { continues } else { is_candidate(ids, follows, i - 1) }
-  Tag(packing.shard_of(ids[i], ids[i + 1])) + if is_after_another { follows_tag } else { 0 }
-}
-
-// The tags of the candidates before `end`, in order.
-spec fn tags_before(
-  ids: [Id],
-  follows: [u64],
-  packing: Packing,
-  continues: Bool,
-  end: Int,
-) -> [Tag] {
-  if end <= 0 { return [] }
-  earlier = tags_before(ids, follows, packing, continues, end - 1)
-  if not is_candidate(ids, follows, end - 1) { return earlier }
-  earlier + [tag_at(ids, follows, packing, continues, end - 1)]
-}
-
-// The tags before `end` whose bits are set.
-spec fn picked(candidates: [u64], tags: [Tag], end: Int) -> [Tag] {
-  if end <= 0 or end > tags.size { return [] }
-  picked(candidates, tags, end - 1) + if is_set(candidates, end - 1) { [tags[end - 1]] } else { [] }
 }
 
 // `scratch` has to be as the stretch before this one left it, unless this one begins with `no_id`.
@@ -407,13 +404,31 @@ simd fn fill_trays(
   widths: [Width; shard_count],
   edit tops: [Size; shard_count],
   edit trays: [u8],
+  tray_size: ProofOnly<Size>,
 ) -> Size {
+  proved require trays.size == shard_count * tray_size
+  proved require every shard, top in tops {
+    has_room(tray_size, shard, top, stretch_size * widths[shard])
+  }
+
+  claim are_filled(trays, tops, old trays, old tops, tray_size, old scratch, widths, stretch_size)
+
   // Every candidate is dealt once, in the order of the text, and nothing else is.
   claim scratch.dealt[..result] == picked(scratch.candidates, scratch.tags, stretch_size)
 
   var count: Size = 0
   for group in 0..stretch_size / 64 {
     invariant count <= 64 * group
+    invariant are_filled(
+      trays,
+      tops,
+      old trays,
+      old tops,
+      tray_size,
+      old scratch,
+      widths,
+      64 * group,
+    )
     invariant scratch.dealt[..count] == picked(scratch.candidates, scratch.tags, 64 * group)
 
     var rest = scratch.candidates[group]
@@ -429,31 +444,91 @@ simd fn fill_trays(
       }
 
       invariant earlier + dealt[..n] == picked(scratch.candidates, scratch.tags, 64 * group + from)
+      invariant are_filled(
+        trays,
+        tops,
+        old trays,
+        old tops,
+        tray_size,
+        old scratch,
+        widths,
+        64 * group + from,
+      )
 
       k = lowest_bit(rest)
       proof none_is_picked(scratch.candidates, scratch.tags, group, from, k)
+      proof no_key_is_picked(old scratch, widths, group, from, k)
       proof one_bit_fewer(rest)
       spec from = k + 1
       rest = masks.clear_first_set_bit(rest)
       (tag, key) = (tags[k], keys[k])
       dealt[n] = tag
-      top = tops[tag % follows_tag]
-      trays.store_le64(top, key)
-      trays.prefetch(top + 64)
-      tops[tag % follows_tag] = top + widths[tag % follows_tag]
+      shard = tag % follows_tag
+      top = tops[shard]
+      prove top + widths[shard] <= (old tops)[shard] + stretch_size * widths[shard]
+      proof trays_are_apart(tops, old tops, tray_size, old scratch, widths, shard, 64 * group + k)
+      spec unfilled = trays
+      store_key(edit trays, top, key, proof_only(widths[shard]))
+      prove tray_of(trays, tray_size, shard, top + widths[shard])
+        == tray_of(unfilled, tray_size, shard, top) + boxes.key_bytes(key, widths[shard])
+      prove every other, end in tops {
+        other == shard
+          or tray_of(trays, tray_size, other, end) == tray_of(unfilled, tray_size, other, end)
+      }
+
+      tops[shard] = top + widths[shard]
     }
 
     proof none_is_picked(scratch.candidates, scratch.tags, group, from, 64)
+    proof no_key_is_picked(old scratch, widths, group, from, 64)
     count += dealt.size
   }
 
   count
 }
 
-fn Dealer.empty_tray(edit self, shard: Int) {
-  start = shard * @tray_size
-  @overflow[shard].extend(@trays[start..@tops[shard]])
-  @tops[shard] = start
+// It stores all eight bytes, and the next key overwrites those that aren't needed.
+inline fn store_key(edit trays: [u8], top: Size, key: PackedKey, width: ProofOnly<Width>) {
+  claim top + 8 <= trays.size and trays[top..top + width] == boxes.key_bytes(key, width)
+  claim every at in 0..trays.size { top <= at < top + 8 or trays[at] == (old trays)[at] }
+
+  trays.store_le64(top, key)
+  trays.prefetch(top + 64)
+}
+
+inline fn empty_full_trays(
+  trays: [u8],
+  tray_size: Size,
+  limits: [Size; shard_count],
+  edit tops: [Size; shard_count],
+  edit overflow: [List<u8>],
+) {
+  proved require every shard, top in tops { shard * tray_size <= min(top, limits[shard]) }
+  claim every shard, top in tops { shard * tray_size <= top <= limits[shard] }
+  claim have_same_keys(trays, tray_size, tops, overflow, old tops, old overflow)
+
+  for first in 0..shard_count by 16 {
+    invariant every shard, top in tops {
+      shard * tray_size <= top and (shard >= first or top <= limits[shard])
+    }
+
+    invariant have_same_keys(trays, tray_size, tops, overflow, old tops, old overflow)
+
+    var full = u64(masks.bitmask_x16(k => tops[first + k] > limits[first + k]))
+    while full != 0 {
+      invariant every shard, top in tops {
+        shard * tray_size <= top
+          and (shard >= first + 16 or has_bit(full, shard - first) or top <= limits[shard])
+      }
+
+      invariant have_same_keys(trays, tray_size, tops, overflow, old tops, old overflow)
+
+      shard = first + masks.first_set_bit(full)
+      overflow[shard].extend(trays[shard * tray_size..tops[shard]])
+      tops[shard] = shard * tray_size
+      full = masks.clear_first_set_bit(full)
+    }
+  }
 }
 
 simd fn sheet_of(tags: [Tag], size: Size) -> Sheet {
@@ -490,16 +565,3 @@ pub fn Dealer.finish(edit self) -> Dealt {
 
 // `mask` mustn't be 0.
 inline fn lowest_bit(mask: u64) -> Int { masks.first_set_bit(mask) & 63 }
-
-proof fn none_is_picked(candidates: [u64], tags: [Tag], group: Int, from: Int, to: Int) {
-  require 0 <= group < candidates.size, 0 <= from <= to <= 64, tags.size == 64 * candidates.size
-  require every k in from..to { not has_bit(candidates[group], k) }
-  claim picked(candidates, tags, 64 * group + to) == picked(candidates, tags, 64 * group + from)
-
-  if from < to { none_is_picked(candidates, tags, group, from, to - 1) }
-}
-
-proof fn one_bit_fewer(mask: u64) {
-  require mask != 0
-  claim masks.clear_first_set_bit(mask).count_ones() == mask.count_ones() - 1
-}
