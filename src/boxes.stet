@@ -132,7 +132,7 @@ pub proof fn counters_are_not_shared(packing: Packing, a: (Id, Id), b: (Id, Id))
 
 // Makes a box, with no room to spare, of the keys in `first` and `second`.
 pub fn box_of(first: [u8], second: [u8], width: Width) -> KeyBox {
-  claim (first + second).is_prefix_of(result)
+  claim is_box_of(result, first + second, width)
   claim if (first.size + second.size) % width == 0 {
     key_count(result, width) == (first.size + second.size) / width
   }
@@ -146,6 +146,10 @@ pub fn box_of(first: [u8], second: [u8], width: Width) -> KeyBox {
   box.extend(second)
   box.extend([u8(0); 8][..8 - width])
   box
+}
+
+pub spec fn is_box_of(box: [u8], keys: [u8], width: Width) -> Bool {
+  keys.is_prefix_of(box) and box.size == if keys.size == 0 { 0 } else { keys.size + 8 - width }
 }
 
 pub inline fn key_count(box: [u8], width: Width) -> Size {

@@ -59,6 +59,12 @@ spec fn picked_keys(scratch: Scratch, shard: Int, width: Width, end: Int) -> [u8
   if is_own { earlier + boxes.key_bytes(scratch.keys[end - 1], width) } else { earlier }
 }
 
+spec fn Sheet.has_tags(self, tags: [Tag]) -> Bool {
+  @shards.size == tags.size and every i, tag in tags {
+    @shards[i] == tag % follows_tag and is_set(@follows, i) == (tag >= follows_tag)
+  }
+}
+
 // What's in a shard's tray.
 spec fn tray_of(trays: [u8], tray_size: Int, shard: Int, top: Int) -> [u8] {
   if 0 <= shard * tray_size <= top <= trays.size { trays[shard * tray_size..top] } else { [] }

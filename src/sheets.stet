@@ -532,10 +532,15 @@ inline fn empty_full_trays(
 }
 
 simd fn sheet_of(tags: [Tag], size: Size) -> Sheet {
+  proved require size <= tags.size
+  claim result.has_tags(tags[..size])
+
   var sheet = Sheet { shards: [], follows: [] }
   sheet.shards.reserve_exact(tags.size)
   sheet.follows.reserve_exact(tags.size / 64)
   for start in 0..tags.size by 64 {
+    invariant 64 * sheet.follows.size == start <= tags.size and sheet.has_tags(tags[..start])
+
     group = tags[start..start + 64]
     var shards = [u8(0); 64]
     for k in 0..64 { shards[k] = u8(group[k] % follows_tag) }
@@ -548,11 +553,31 @@ simd fn sheet_of(tags: [Tag], size: Size) -> Sheet {
 }
 
 pub fn Dealer.finish(edit self) -> Dealt {
+  // The sheet and its boxes have all that was dealt, and none of it is left for the next sheet.
+  claim result.sheet.has_tags(old @tags) and @tags.is_empty()
+  claim result.boxes.size == shard_count
+  claim every shard, box in result.boxes {
+    boxes.is_box_of(box, (old self).keys_for(shard), @widths[shard]) and @keys_for(shard).size == 0
+  }
+
   size = @tags.size
   @tags.grow_to(size.round_up(stretch_size), 0)
   var dealt = Dealt { sheet: sheet_of(@tags, size), boxes: [] }
   dealt.boxes.reserve_exact(shard_count)
   for shard in 0..shard_count {
+    invariant dealt.boxes.size == shard and @overflow.size == old @overflow.size
+    invariant every done, box in dealt.boxes {
+      boxes.is_box_of(box, (old self).keys_for(done), @widths[done])
+    }
+
+    invariant every done in 0..shard {
+      @tops[done] == done * @tray_size and @keys_for(done).size == 0
+    }
+
+    invariant every later in shard..shard_count {
+      @tops[later] == (old @tops)[later] and @overflow.get(later) == (old @overflow).get(later)
+    }
+
     start = shard * @tray_size
     dealt.boxes.push(boxes.box_of(@overflow[shard], @trays[start..@tops[shard]], @widths[shard]))
     @overflow[shard].clear()

@@ -48,7 +48,17 @@ test "so are those of a word sheet, whether or not their numbers fit in two byte
   expect pairs_in(dealer.finish()) == plain_pairs(numbers.map(number => ids[number]))
 }
 
-test "so are the answers to a sheet" (drawn: List<SmallId>, times: u8, is_wide: Bool) {
+test "no pair crosses from one word sheet into the next" (drawn: List<List<SmallId>>) {
+  var dealer = Dealer.new(packing, 100), sheet = WordSheet.new()
+  for numbers in drawn {
+    sheet.add(long_run(numbers, 1))
+    dealer.add_words(sheet.drain(), [0, 1, 2, 3])
+  }
+
+  expect pairs_in(dealer.finish()) == drawn.flat_map(ids => plain_pairs(long_run(ids, 1)))
+}
+
+test "each two answers in a row are dealt, once" (drawn: List<SmallId>, times: u8, is_wide: Bool) {
   check_answers(long_run(drawn, times % 64), is_wide)
 }
 
@@ -110,4 +120,8 @@ fn check_answers(ids: [Id], is_wide: Bool) {
 
   dealer.add_answers(dealt, bounds)
   expect pairs_in(dealer.finish()) == plain_pairs(longer)
+
+  // When sheets are joined, no pair crosses from one into the next.
+  for _ in 0..2 { dealer.add_answers(dealt, bounds) }
+  expect pairs_in(dealer.finish()) == plain_pairs(longer).repeat(2)
 }
