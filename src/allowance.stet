@@ -32,11 +32,17 @@ pub type Allowance {
   words: Set<u32> = Set(),
   phrases: Set<u64> = Set(),
 }
+  // What's held is within the limit, and in proportion to the different words and phrases.
+  claim @spent <= @limit
+  claim @spent <= always_allowed + tokens_per_word * (@words.size << word_sample_bits)
+  claim @spent <= always_allowed + tokens_per_phrase * (@phrases.size << phrase_sample_bits)
 
 pub fn Allowance.new(limit: Limit) -> Allowance { Allowance { limit } }
 
 // Returns whether some more text, which had these samples, may be held.
 pub fn Allowance.admit(edit self, tokens: Size, samples: Samples) -> Bool {
+  claim @spent == old @spent + if result { tokens } else { 0 }
+
   @words.extend(samples.words)
   @phrases.extend(samples.phrases)
   earned = min(
