@@ -53,10 +53,14 @@ pub fn Corpus.pass<R: Copy + Owned>(
   work: concurrent fn([u8]) -> R,
   collect: fn(take List<R>),
 ) {
+  claim if succeeds { Corpus.read never failed }
+
   var next = rest
   collect([work(seam.drain())])
 
   while next is not none {
+    invariant Corpus.read never failed
+
     var round = List<Batch>()
     while round.size < batches_per_core * cores.count() and @take_batch(edit next) is some(batch) {
       round.push(batch)
@@ -95,14 +99,31 @@ pub fn Corpus.first_range(self) -> Range? { @range_at(0, 0) }
 
 // Returns the batch that begins with `next`, and moves `next` past it.
 pub fn Corpus.take_batch(self, edit next: Range?) -> Batch? {
+  // No range is skipped or repeated, within a batch or between two.
+  claim (result is none) == (old next is none)
+  claim if result is some(batch) {
+    batch.next == next and @lead_to(old next, batch.ranges, next)
+  }
+
   var ranges = List<Range>(), bytes = 0
   while bytes < batch_bytes and ranges.size < batch_ranges and next is some(range) {
+    invariant @lead_to(old next, ranges, next) and (bytes == 0 or ranges.size > 0)
+
     ranges.push(range)
     bytes += range.end - range.start
     next = @range_after(range)
   }
 
   if ranges.is_empty() { none } else { Batch { ranges, next } }
+}
+
+// Whether `ranges` are all of those from `first` up to `next`.
+spec fn Corpus.lead_to(self, first: Range?, ranges: [Range], next: Range?) -> Bool {
+  last = ranges.last() else return first == next
+  last.source < @sources.size
+    and last.end <= @sources[last.source].stat.size
+    and @range_after(last) == next
+    and @lead_to(first, ranges[..ranges.size - 1], last)
 }
 
 // Returns the cleaned middles of a batch's ranges, with a stop after each, and their edges.

@@ -59,3 +59,18 @@ test "what isn't a file is refused" {
   expect Corpus.open(["folder"], 1) fails io.Error { reason: :is_folder, .. }
   expect Corpus.open(["missing"], 1) fails io.Error { reason: :missing, .. }
 }
+
+test "a read that ends early is refused, even if the file looks the same" {
+  Fs.files["in"] = copy "a b".bytes
+  corpus = Corpus.open(["in"], 100)
+  Disk.read_at_yielding.answer_next(:ok(0))
+  expect phrases_of(corpus, 1) fails io.Error { reason: :changed, .. }
+}
+
+test "so is a file that shrinks during a slow read" {
+  io.save("in", "a b c")
+  corpus = Corpus.open(["in"], 100)
+  io.save("in", "a")
+  Disk.read_at_yielding.answer_next(:timed_out)
+  expect phrases_of(corpus, 1) fails io.Error { reason: :changed, .. }
+}

@@ -37,6 +37,10 @@ pub fn count(
   limit: Limit,
   seed: u64,
 ) -> Listing {
+  // There's no listing if a read failed, or unless the files were found unchanged.
+  claim if succeeds { Corpus.read never failed }
+  claim if succeeds { Corpus.check_unchanged returned _ }
+
   var (dictionaries, held) =
     census.count_words(corpus, if max_words == 1 { 0 } else { limit }, seed)
   var (words, word_ids) = Vocabulary.of(dictionaries, minimum, seed)
@@ -45,6 +49,8 @@ pub fn count(
   var seams = parallel.filled_by(max_words - 1, i => Seam.of(edges, i + 2))
   var dealt = List<Dealt>(), bounds = List<Id>()
   for length in 2..=max_words {
+    invariant Corpus.read never failed
+
     packing = known.next_packing(seed)
     dealt = if length == 2 {
       ids = word_ids.take()

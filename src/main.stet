@@ -46,6 +46,12 @@ fn run(options: Options) {
 }
 
 fn main() -> u8 {
+  // A list is only begun once the counting has succeeded, and a run that fails doesn't exit with 0.
+  claim before ranking.write_ranked(_, _, _) { counting.count returned _ }
+  claim if result == 0 {
+    run never failed and counting.count never failed and ranking.write_ranked never failed
+  }
+
   options = cli.read<Options>("phrases") catch e { return cli.report(e) }
   run(options) catch e {
     if e is io.Error(error) and error.reason is :closed { return reader_gone }

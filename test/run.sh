@@ -31,6 +31,13 @@ mkfifo pipe
 expect_exit 1 "$PROGRAM" pipe
 expect_text err 'pipe'
 
+# This file has text, though its size is 0.
+if [ -e /proc/version ]; then
+  expect_exit 1 "$PROGRAM" --min 1 in /proc/version
+  expect_text err 'changed'
+  test ! -s out
+fi
+
 if [ -e /dev/full ]; then
   expect_exit 1 sh -c '"$PROGRAM" --min 2 in > /dev/full'
   expect_text err 'full'
