@@ -22,7 +22,13 @@ type Counter {
 }
 
 // The dictionaries that no thread is using. There are never more in use than there are threads.
-type Shelf { seed: u64, made: Size = 0, idle: List<Counter> = [], full: List<Counter> = [] }
+type Shelf {
+  seed: u64,
+  most_words: Size = most_words,
+  made: Size = 0,
+  idle: List<Counter> = [],
+  full: List<Counter> = [],
+}
 
 fn Shelf.lend(edit self) -> Counter {
   if @idle.pop() is some(counter) { return counter }
@@ -36,7 +42,7 @@ fn Shelf.lend(edit self) -> Counter {
 }
 
 fn Shelf.put_back(edit self, take counter: Counter) {
-  if counter.dictionary.end() < most_words { @idle.push(counter) } else { @full.push(counter) }
+  if counter.dictionary.end() < @most_words { @idle.push(counter) } else { @full.push(counter) }
 }
 
 fn Shelf.empty(edit self) -> List<Dictionary> {

@@ -102,3 +102,44 @@ test "threads that take dictionaries at the same time lose no word" {
     expect printed(found) == plain.report([text], 2, 1)
   })
 }
+
+test "a phrase in a dense shard is listed at the minimum, and not just below it" {
+  pairs = dense.fewest_keys + 2
+  Fs.files["in"] = copy "a b ".repeat(pairs).bytes
+  limit = each(0, allowance.most_tokens)
+  corpus = Corpus.open(["in"], 1 << 20)
+  commonest = "{pairs}\ta\n{pairs}\ta b\n{pairs}\tb\n"
+  rarer = "{pairs - 1}\ta b a\n{pairs - 1}\tb a\n{pairs - 1}\tb a b\n"
+
+  expect printed(count(corpus, pairs + 1, 3, limit, seed: 0)).is_empty()
+  expect printed(count(corpus, pairs, 3, limit, seed: 0)) == commonest.bytes
+  expect printed(count(corpus, pairs - 1, 3, limit, seed: 0)) == concat([commonest, rarer])
+}
+
+test "a dense shard whose keys are all frequent still answers each one" {
+  keys = List.filled_by(1 << 16, key => u64(key))
+  var share = Share { held: [samples.box_with(keys, 2)], tally: Tally.new(0), width: 2 }
+  var sieve = Sieve.new()
+  frequent = share.sift(edit sieve, minimum: 1, wants_answers: true, seed: 0)
+  expect share.held[0].load_le32s(answer => frequent.keys[answer - 1]) == keys
+}
+
+test "the largest minimum lists nothing" {
+  Fs.files["in"] = copy "a b a b".bytes
+  found = count(Corpus.open(["in"], 100), Int.max_value(), 5, allowance.most_tokens, seed: 0)
+  expect printed(found).is_empty()
+}
+
+test "the list is right on both sides of where keys grow by a byte" {
+  // Every word and phrase is different, so the greatest ids are paired too.
+  words = each(2848, 2849, 4096, 4097)
+  text = List.filled_by(words, i => "w{i}").join(" ").into_bytes()
+  Fs.files["in"] = text
+  found = count(Corpus.open(["in"], 4000), 1, 3, allowance.most_tokens, seed: 0)
+  expect printed(found) == plain.report([text], 1, 3)
+}
+
+expect Packing.new(2848, is_ranked: true, seed: 0).widest == 2
+expect Packing.new(2849, is_ranked: true, seed: 0).widest == 3
+expect Packing.new(4095, is_ranked: false, seed: 0).widest == 2
+expect Packing.new(4096, is_ranked: false, seed: 0).widest == 3

@@ -49,3 +49,16 @@ test "a dictionary agrees with a Map" (drawn: List<(WordSize, u8)>, seed: u64) {
 test "no count is lost as it grows" {
   check_counts(List.filled_by(9000, i => word_of(i % 19, i % 300)), seed: 0)
 }
+
+test "long words with the same hash are told apart, and from a short word with those bytes" {
+  var dictionary = Dictionary.new(0)
+  (first, second) = (word_of(18, 1), word_of(18, 2))
+  key = Key { low: 'a', high: long_mark }
+  for _ in 0..2 {
+    expect dictionary.enter(key, first) == first_number
+    expect dictionary.enter(key, second) == first_number + 1
+    expect dictionary.enter(Key { low: 'a', high: 0 }, []) == first_number + 2
+  }
+
+  expect dictionary.spelling_of(first_number + 1) == second
+}

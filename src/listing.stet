@@ -44,3 +44,6 @@ pub fn check_size(phrases: Int) {
 }
 
 pub fn Listing.size(self) -> Int { @words.size() + @levels.sum(level => level.pairs.size) }
+
+expect check_size((1 << 32) - 1) succeeds
+expect check_size(1 << 32) fails TooManyPhrases {}

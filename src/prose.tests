@@ -70,3 +70,15 @@ test "so they are for any two pieces at the edge of a block" {
     }
   }
 }
+
+// The proofs take each character's role as given. The planes that are left out are empty, private,
+// or have only more Chinese characters.
+test "so they are for every character" {
+  set_time_limit(120s)
+  plane = each(0, 1, 14)
+  for code in plane << 16..(plane + 1) << 16 {
+    c = Char.of(u32(code)) else continue
+    text = "a{c}b"
+    expect sentences(text) == plain.sentences(text)
+  }
+}
