@@ -46,15 +46,9 @@ proof fn start_is_kept(text: [u8], spare: Int, end: Int) {
   claim cleaned_before(text, end) == cleaned_before(text.without(spare), end)
 
   if end > 0 {
-    (shorter, at) = (text.without(spare), end - 1)
+    at = end - 1
     start_is_kept(text, spare, at)
-    prove every k in at - 3..spare {
-      width_at(text, k) == width_at(shorter, k) and role_at(text, k) == role_at(shorter, k)
-    } by {
-      earlier_role_is_kept(text, spare, k)
-    }
 
-    prove is_inside_char(text, at) == is_inside_char(shorter, at)
     earlier_char_is_kept(text, spare, at, ends_in_word(cleaned_before(text, at)))
   }
 }
@@ -70,7 +64,6 @@ proof fn earlier_char_is_kept(text: [u8], spare: Int, at: Int, follows_word: Boo
   claim cleaned_at(text, at, follows_word) == cleaned_at(text.without(spare), at, follows_word)
 
   ascii_roles(text, spare - 1)
-  earlier_role_is_kept(text, spare, at)
   if at < spare - 1 { earlier_role_is_kept(text, spare, at + width_at(text, at)) }
   earlier_blank_is_kept(text, spare, at + 1)
 }
@@ -94,12 +87,6 @@ proof fn later_byte_is_kept(text: [u8], spare: Int, at: Int) {
   claim width_at(text, at + 1) == width_at(shorter, at)
     and role_at(text, at + 1) == role_at(shorter, at)
   claim is_blank_from(text, at + 1) == is_blank_from(shorter, at)
-
-  prove text[spare + 1..] == shorter[spare..]
-  right_role_is_kept(text, spare + 1, at - spare)
-  right_role_is_kept(shorter, spare, at - spare)
-  right_blank_is_kept(text, spare + 1, at - spare)
-  right_blank_is_kept(shorter, spare, at - spare)
 }
 
 proof fn end_is_kept(text: [u8], spare: Int, end: Int) {
@@ -126,7 +113,5 @@ proof fn later_char_is_kept(text: [u8], spare: Int, at: Int, follows_word: Bool)
   claim is_inside_char(text, at + 1) == is_inside_char(text.without(spare), at)
   claim cleaned_at(text, at + 1, follows_word) == cleaned_at(text.without(spare), at, follows_word)
 
-  later_byte_is_kept(text, spare, at)
-  later_byte_is_kept(text, spare, at + 1)
   later_byte_is_kept(text, spare, at + width_at(text, at + 1))
 }

@@ -79,18 +79,10 @@ proof fn settled_bytes_are_right(text: [u8], at: Int, size: Int) {
 
   if size > 0 and around[size] < 0x80 {
     settled_bytes_are_right(text, at, size - 1)
-    one_more_char(text, at + size - 1)
     ascii_is_right(text, at, size - 1)
-    prove cleaned_block(around)[..size]
-      == cleaned_block(around)[..size - 1] + [cleaned_byte(around, size)]
   } else if size > 0 {
-    prove not is_unsettled(around, size)
-    prove is_accented(around, size - 1)
     settled_bytes_are_right(text, at, size - 2)
-    one_more_char(text, at + size - 2)
     accented_is_right(text, at + size - 2, ends_in_word(cleaned_before(text, at + size - 2)))
-    prove cleaned_block(around)[..size]
-      == cleaned_block(around)[..size - 2] + [0xc3, cleaned_byte(around, size)]
   }
 }
 

@@ -203,7 +203,7 @@ pub spec fn keys_in(box: [u8], width: Width) -> Int {
 
 pub proof fn keys_end(box: [u8], width: Width, n: Int) {
   require n >= 0
-  claim (n < keys_in(box, width)) == (n * width <= box.size - 8) by { cases width }
+  claim (n < keys_in(box, width)) == (n * width <= box.size - 8)
 }
 
 // Boxes are scattered in memory, so a loop over them fetches a later one as it goes.

@@ -98,16 +98,6 @@ pub spec fn is_cut(text: [u8], at: Int) -> Bool {
 pub proof fn cuts_need_no_context(before: [u8], chunk: [u8], after: [u8], at: Int) {
   require is_cut(chunk, at)
   claim is_cut(before + chunk + after, before.size + at)
-
-  prove width_at(before + chunk + after, before.size + at) == width_at(chunk, at)
-  prove role_at(before + chunk + after, before.size + at) == role_at(chunk, at)
-}
-
-pub proof fn cuts_outlast_earlier_cuts(text: [u8], earlier: Int, distance: Int) {
-  require earlier >= 0, distance > 0, is_cut(text, earlier + distance)
-  claim is_cut(text[earlier..], distance)
-
-  right_role_is_kept(text, earlier, distance)
 }
 
 // The two sides of a cut can be cleaned apart, and the second doesn't begin inside a word.
@@ -126,9 +116,6 @@ proof fn left_is_kept(text: [u8], cut: Int, end: Int) {
 
   if end > 0 {
     left_is_kept(text, cut, end - 1)
-    prove every at in end - 4..end { width_at(text, at) == width_at(text[..cut], at) } by {
-      left_role_is_kept(text, cut, at)
-    }
 
     left_char_is_kept(text, cut, end - 1, ends_in_word(cleaned_before(text, end - 1)))
   }
@@ -144,12 +131,8 @@ proof fn left_char_is_kept(text: [u8], cut: Int, at: Int, follows_word: Bool) {
   require is_cut(text, cut), 0 <= at < cut
   claim cleaned_at(text, at, follows_word) == cleaned_at(text[..cut], at, follows_word)
 
-  left_role_is_kept(text, cut, at)
   next = at + width_at(text, at)
   if next < cut { left_role_is_kept(text, cut, next) }
-  prove has_letter(text, next) == has_letter(text[..cut], next)
-  if text[cut] < 0x80 { ascii_roles(text, cut) }
-  prove not has_digit(text, cut)
   if text[at] == '\n' { left_blank_is_kept(text, cut, at + 1) }
 }
 
@@ -170,15 +153,8 @@ proof fn right_is_kept(text: [u8], cut: Int, size: Int) {
 
   if size > 0 {
     right_is_kept(text, cut, size - 1)
-    prove is_inside_char(text, cut + size - 1) == is_inside_char(text[cut..], size - 1)
     right_char_is_kept(text, cut, size - 1, ends_in_word(cleaned_before(text, cut + size - 1)))
   }
-}
-
-proof fn right_role_is_kept(text: [u8], cut: Int, at: Int) {
-  require 0 <= cut <= text.size, 0 <= at
-  claim width_at(text, cut + at) == width_at(text[cut..], at)
-  claim role_at(text, cut + at) == role_at(text[cut..], at)
 }
 
 proof fn right_char_is_kept(text: [u8], cut: Int, at: Int, follows_word: Bool) {
@@ -188,8 +164,6 @@ proof fn right_char_is_kept(text: [u8], cut: Int, at: Int, follows_word: Bool) {
   claim cleaned_at(text, cut + at, follows_word) == alone
   claim if at == 0 { alone == [gap] or alone == [stop] }
 
-  right_role_is_kept(text, cut, at)
-  right_role_is_kept(text, cut, at + width_at(text, cut + at))
   right_blank_is_kept(text, cut, at + 1)
 }
 
@@ -224,7 +198,6 @@ proof fn block_roles(code: u8) {
   claim role_of(Char(code)) == block_role(code)
 
   prove block_roles_agree
-  prove has_block_roles(common_roles)
 }
 
 proof fn ascii_roles(text: [u8], at: Int) {

@@ -20,9 +20,6 @@ pub fn sift(edit held: [KeyBox], tallied: [(PackedKey, Int)], minimum: Int) -> F
 
   var counts = List.filled(key_count, 0)
   for i, box in held {
-    invariant every key in 0..key_count { counts[key] == boxes.times_held(held[..i], 2, u64(key)) }
-    invariant every key: PackedKey { key < key_count or boxes.times_held(held[..i], 2, key) == 0 }
-
     count_keys(box, edit counts, held[min(i + 1, held.size - 1)])
   }
 
@@ -44,9 +41,6 @@ pub fn sift(edit held: [KeyBox], tallied: [(PackedKey, Int)], minimum: Int) -> F
     }
 
     invariant every other in 0..key { counts[other] < minimum or frequent.keys.has(u64(other)) }
-    invariant every j in 0..frequent.keys.size {
-      every i in 0..j { frequent.keys[i] != frequent.keys[j] }
-    }
 
     if count >= minimum {
       frequent.keys.push(u64(key))
@@ -81,7 +75,6 @@ fn count_keys(box: [u8], edit counts: [Int], next_box: [u8]) {
         == if key < key_count { counts[Int(key)] - (old counts)[Int(key)] } else { 0 }
     }
 
-    prove boxes.nth_key(box, 2, done) == box.load_le16(at)
     spec done += 1
     next_box.prefetch(at)
     counts[box.load_le16(at)] += 1

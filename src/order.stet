@@ -109,16 +109,6 @@ spec fn are_walked(runs: [Run], word_count: Int, first: Int, end: Int) -> Bool {
   }
 }
 
-proof fn walks_join(runs: [Run], more: [Run], word_count: Int, first: Int, middle: Int, end: Int) {
-  require first <= middle <= end
-  require are_walked(runs, word_count, first, middle), are_walked(more, word_count, middle, end)
-  claim are_walked(runs + more, word_count, first, end)
-
-  prove every run in runs {
-    every later in more { ties_rise(run, later) }
-  }
-}
-
 proof fn ranks_give_byte_order(runs: [Run], words: Spellings, first: Int, end: Int) {
   require is_sorted_vocabulary(words), are_walked(runs, words.bounds.size - 1, first, end)
   require every j in 0..runs.size {
@@ -171,7 +161,6 @@ proof fn endings_rise(a: Words, b: Words, words: Spellings, from: Int, differs: 
   (rest, other_rest) = (spelled_from(a, words, from + 1), spelled_from(b, words, from + 1))
   if from < differs {
     endings_rise(a, b, words, from + 1, differs)
-    less_past(word + rest, other + other_rest, word.size)
   } else if a[from] != 0 {
     words_rise(words, a[from] - 1, b[from] - 1)
     prove is_in_place(words, b[from] - 1)
@@ -184,8 +173,6 @@ proof fn endings_rise(a: Words, b: Words, words: Spellings, from: Int, differs: 
 proof fn words_rise(words: Spellings, i: Int, j: Int) {
   require is_sorted_vocabulary(words), 0 <= i < j < words.bounds.size - 1
   claim words.word(i).less(words.word(j))
-
-  prove is_in_place(words, j)
 
   if i < j - 1 { words_rise(words, i, j - 1) }
 }

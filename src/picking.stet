@@ -195,6 +195,4 @@ proof fn trays_are_apart(
 
   claim every other in 0..shard { tops[other] <= tops[shard] }
   claim every other in shard + 1..shard_count { tops[shard] + 8 <= other * tray_size }
-
-  prove every other, top in tops { has_room(tray_size, other, top, 0) }
 }

@@ -78,13 +78,14 @@ pub simd fn append_cleaned(edit out: List<u8>, text: [u8]) {
   var at: Size = 0
   while at < text.size {
     invariant at <= text.size and not is_inside_char(text, at)
+
+    // What's been appended is what the plain pass has made by here.
     invariant out == old out + cleaned_before(text, at)
 
     if 0 < at and at + 64 <= text.size {
       unsettled = clean_block(text[at - 1..at + 64], edit out)
       spec settled = if unsettled == 0 { block_size } else { unsettled.trailing_zeros() }
       prove every k in 0..settled { not has_bit(unsettled, k) }
-      prove settled == block_size or has_bit(unsettled, settled)
       proof settled_bytes_are_right(text, at, settled)
       if unsettled == 0 {
         at += block_size
@@ -97,11 +98,9 @@ pub simd fn append_cleaned(edit out: List<u8>, text: [u8]) {
 
     // Other scripts would waste a block on each character, so this goes on until ASCII.
     loop {
-      invariant at < text.size and not is_inside_char(text, at)
       invariant out == old out + cleaned_before(text, at)
 
       proof one_more_char(text, at)
-      prove ends_in_word(out) == ends_in_word(cleaned_before(text, at))
       at += clean_char(text, at, edit out)
       if at + 1 >= text.size or (text[at] | text[at + 1]) < 0x80 { break }
     }
@@ -126,9 +125,7 @@ pub fn can_cut(text: [u8], at: Size) -> Bool {
 pub fn append_text(edit text: List<u8>, more: [u8]) {
   claim text == appended(old text, more)
 
-  for done, byte in more {
-    invariant text == appended(old text, more[..done])
-
+  for byte in more {
     is_needless = if byte == '\n' {
       text.ends_with("\n\n")
     } else {
@@ -165,17 +162,11 @@ inline fn clean_block(around: [u8], edit out: List<u8>) -> u64 {
   kept = letters | others | (apostrophes & between(letters)) | (points & between(digits))
   stops = terminals_here | (lines & (lines >> 1))
   prove every k in 0..64 { has_bit(digits, k) == has_digit(around, k) }
-  prove every k in 0..64 { has_bit(letters, k) == is_alphanumeric(around[k]) }
   prove every k in 1..63 { has_bit(kept, k) == is_kept(around, k) }
-  prove every k in 1..63 { has_bit(stops, k) == is_stop(around, k) }
   prove every k in 0..64 { has_bit(accented, k) == is_accented(around, k) }
-  prove every k in 0..block_size { (((kept >> 1) >> k) & 1 != 0) == is_kept(around, k + 1) }
-  prove every k in 0..block_size { (((stops >> 1) >> k) & 1 != 0) == is_stop(around, k + 1) }
 
   var cleaned = [gap; 64]
   for k in 0..64 {
-    invariant every i in 0..min(k, block_size) { cleaned[i] == cleaned_byte(around, i + 1) }
-
     // This bit puts a letter in lower case, or the second byte of À to Þ. ß has no other case, and
     // the first byte of those letters mustn't change. The other bytes that are kept have it
     // already.
@@ -197,7 +188,6 @@ inline fn clean_block(around: [u8], edit out: List<u8>) -> u64 {
   unsettled = (others & ~(accented | (accented <<% 1)))
     | (apostrophes & ((others <<% 1) | (others >> 1)))
     | (lines & ((unprinted & ~lines) >> 1))
-  prove every k in 1..63 { has_bit(unsettled, k) == is_unsettled(around, k) }
   (unsettled >> 1) & block_bits
 }
 
@@ -255,12 +245,6 @@ fn may_continue_number(text: [u8], at: Size) -> Bool {
 
 fn starts_blank_line(text: [u8], at: Size) -> Bool {
   claim result == (text[at] == '\n' and is_blank_from(text, at + 1))
-
-  prove if at < text.size {
-    every i in at + 1..text.skip(at + 1, spaces) + 1 {
-      is_blank_from(text, i) == is_blank_from(text, at + 1)
-    }
-  }
 
   text[at] == '\n' and text.get(text.skip(at + 1, spaces)) == '\n'
 }

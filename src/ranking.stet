@@ -223,7 +223,6 @@ fn ranked_runs(take layers: List<List<Node>>, words: Spellings) -> List<Run> {
   for k, found in take walked {
     invariant are_walked(runs, words.size(), bounds[0], bounds[k])
 
-    proof walks_join(runs, found, words.size(), bounds[0], bounds[k], bounds[k + 1])
     runs.append(found)
   }
 
@@ -241,8 +240,6 @@ fn are_in_byte_order(words: Spellings) -> Bool {
   claim if result { is_sorted_vocabulary(words) }
 
   for i in 0..words.size() {
-    invariant every k in 0..i { is_in_place(words, k) }
-
     word = words.at(i)
     if word.is_empty() or word.any(byte => byte <= ' ') { return false }
     if i > 0 and not words.at(i - 1).less(word) { return false }
@@ -279,8 +276,6 @@ fn walk(layers: [List<Node>], first: Size, end: Size, lowest: Int) -> List<Run> 
   // The next node of each layer.
   var next = [first; longest_phrase]
   for depth in 1..layers.size {
-    invariant next[0] == first
-
     next[depth] = layers[depth].partition_point(node => node.parent < next[depth - 1])
   }
 
@@ -305,7 +300,7 @@ fn walk(layers: [List<Node>], first: Size, end: Size, lowest: Int) -> List<Run> 
     if layers[depth].get(next[depth]) is some(node)
         and (depth == 0 or node.parent == next[depth - 1] - 1) {
       words[depth] = node.word + 1
-      prove value_of(last) < value_of(words) by { cases depth }
+      prove value_of(last) < value_of(words)
       prove is_phrase(words, layers[0].size) and first < words[0] <= end
       spec last = words
       if edit common.get(node.count - lowest) is some(phrases) {
@@ -324,14 +319,12 @@ fn walk(layers: [List<Node>], first: Size, end: Size, lowest: Int) -> List<Run> 
 
   var runs = List<Run>()
   for above, phrases in take common {
-    invariant are_walked(runs, layers[0].size, first, end)
     invariant every run in runs { 0 <= run.count - lowest < above }
 
     if not phrases.is_empty() { runs.push(Run { count: lowest + above, phrases }) }
   }
 
   for count in by_count.keys() {
-    invariant are_walked(runs, layers[0].size, first, end)
     invariant every run in runs { not by_count.has(run.count) }
     invariant every _, phrases in by_count { rise_to(phrases, last, layers[0].size, first, end) }
 
@@ -403,9 +396,7 @@ fn lines_of(piece: [Span], runs: [Run], stamps: [Stamp], spellings: Spellings) -
 
   var text = List<u8>()
   text.reserve(32 * piece.sum(span => span.end - span.start))
-  for done, span in piece {
-    invariant text == piece_text(piece[..done], runs, spellings)
-
+  for span in piece {
     // A count has at most 19 digits.
     label = "{runs[span.run].count}\t"
     var start = [u8(0); 32]
@@ -438,15 +429,12 @@ inline fn add_phrase(edit text: List<u8>, words: Words, stamps: [Stamp], spellin
       == old text + spaced_from(words, spellings, 0)
 
     size = stamps[word][15]
-    spec before = text
     if size != too_long {
       add_first(edit text, stamps[word], size)
     } else {
       text.extend(spellings.at(word - 1))
       text.push(' ')
     }
-
-    prove text == before + spaced(spellings, word)
   }
 
   proof spaces_can_follow(words, spellings, 0)

@@ -104,7 +104,6 @@ fn first_tokens(cleaned: [u8], limit: Size) -> List<Token> {
 
   var tokens = List<Token>(), at = 0
   while at < cleaned.size and tokens.size < limit {
-    invariant 0 <= at <= cleaned.size and tokens.size <= limit
     invariant tokens + tokens_of(cleaned[at..]) == tokens_of(cleaned)
 
     size = cleaned[at..].find_where(byte => byte <= gap) else (cleaned.size - at)
@@ -120,7 +119,6 @@ fn last_tokens(cleaned: [u8], limit: Size) -> List<Token> {
 
   var tokens = List<Token>(), end = cleaned.size
   while end > 0 and tokens.size < limit {
-    invariant 0 <= end <= cleaned.size and tokens.size <= limit
     invariant tokens_of(cleaned[..end]) + tokens.reversed() == tokens_of(cleaned)
 
     start = if cleaned[..end].find_last_where(byte => byte <= gap) is some(at) { at + 1 } else { 0 }
@@ -160,13 +158,10 @@ pub fn Seam.add(edit self, edges: Edges) {
     :uncut(bytes) => {
       joint = @loose.size
       @add_loose(bytes)
-      spec joined = self
 
       // A chunk can't judge a cut at its very start, or one before a character that it has only
       // part of. With tiny chunks those are all the cuts there are, so look for one here.
       for at in reverse max(joint - 3, 1)..min(joint + 1, @loose.size) {
-        invariant identical(self, joined)
-
         if prose.can_cut(@loose, at) {
           @repair_before(at)
           break
@@ -255,7 +250,6 @@ pub fn Seam.drain(edit self) -> List<u8> {
 
   var cleaned = List<u8>()
   for done, token in @tokens {
-    invariant not ends_in_word(cleaned)
     invariant if are_tokens(@tokens) { tokens_of(cleaned) == @tokens[..done] }
 
     proof one_more_token(cleaned, token)

@@ -105,12 +105,6 @@ pub fn Dealer.new(packing: Packing, tokens: Size) -> Dealer {
   var tops: [Size; shard_count] = [0; shard_count], limits: [Size; shard_count] = [0; shard_count]
   var widths: [Width; shard_count] = [1; shard_count]
   for shard in 0..shard_count {
-    invariant every earlier in 0..shard {
-      tops[earlier] == earlier * tray_size
-        and limits[earlier] == (earlier + 1) * tray_size - margin
-        and widths[earlier] == packing.width_of(u8(earlier))
-    }
-
     tops[shard] = shard * tray_size
     limits[shard] = (shard + 1) * tray_size - margin
     widths[shard] = packing.width_of(u8(shard))
@@ -349,36 +343,18 @@ inline fn find_candidates(stretch: [Id], follows: [u64], packing: Packing, edit 
   for group in 0..stretch_size / 64 {
     invariant has_bit(before, 63)
       == if group == 0 { continues } else { is_candidate(stretch, follows, 64 * group - 1) }
-    invariant every i in 0..64 * group {
-      is_set(scratch.candidates, i) == is_candidate(stretch, follows, i)
-    }
 
     invariant every i in 0..64 * group {
       scratch.tags[i] == tag_at(stretch, follows, packing, continues, i)
-    }
-
-    invariant every i in 0..64 * group {
-      scratch.keys[i] == packing.key_of(stretch[i], stretch[i + 1])
     }
 
     ids = stretch[64 * group..64 * group + 65]
     found = bits.mask_of(k => min(ids[k], ids[k + 1]) != no_id) & follows[group]
     scratch.candidates[group] = found
     after_another = (found <<% 1) | (before >> 63)
-    prove every k in 0..64 {
-      has_bit(found, k) == is_candidate(stretch, follows, 64 * group + k)
-    }
-
-    prove every k in 0..64 {
-      has_bit(after_another, k) == if k == 0 { has_bit(before, 63) } else { has_bit(found, k - 1) }
-    }
 
     before = found
     for k in 0..64 {
-      invariant every i in 0..64 * group + k {
-        scratch.tags[i] == tag_at(stretch, follows, packing, continues, i)
-      }
-
       shard = packing.shard_of(ids[k], ids[k + 1])
       scratch.tags[64 * group + k] = if (after_another >> k) & 1 != 0 {
         Tag(shard) | follows_tag
@@ -388,10 +364,6 @@ inline fn find_candidates(stretch: [Id], follows: [u64], packing: Packing, edit 
     }
 
     for k in 0..64 {
-      invariant every i in 0..64 * group + k {
-        scratch.keys[i] == packing.key_of(stretch[i], stretch[i + 1])
-      }
-
       scratch.keys[64 * group + k] = packing.key_of(ids[k], ids[k + 1])
     }
   }
@@ -512,8 +484,6 @@ inline fn empty_full_trays(
       shard * tray_size <= top and (shard >= first or top <= limits[shard])
     }
 
-    invariant have_same_keys(trays, tray_size, tops, overflow, old tops, old overflow)
-
     var full = u64(masks.bitmask_x16(k => tops[first + k] > limits[first + k]))
     while full != 0 {
       invariant every shard, top in tops {
@@ -565,19 +535,6 @@ pub fn Dealer.finish(edit self) -> Dealt {
   var dealt = Dealt { sheet: sheet_of(@tags, size), boxes: [] }
   dealt.boxes.reserve_exact(shard_count)
   for shard in 0..shard_count {
-    invariant dealt.boxes.size == shard and @overflow.size == old @overflow.size
-    invariant every done, box in dealt.boxes {
-      boxes.is_box_of(box, (old self).keys_for(done), @widths[done])
-    }
-
-    invariant every done in 0..shard {
-      @tops[done] == done * @tray_size and @keys_for(done).size == 0
-    }
-
-    invariant every later in shard..shard_count {
-      @tops[later] == (old @tops)[later] and @overflow.get(later) == (old @overflow).get(later)
-    }
-
     start = shard * @tray_size
     dealt.boxes.push(boxes.box_of(@overflow[shard], @trays[start..@tops[shard]], @widths[shard]))
     @overflow[shard].clear()

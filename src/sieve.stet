@@ -95,10 +95,7 @@ fn inverse(odd: u64) -> u64 {
   claim odd *% result == 1
 
   var close = odd
-  proof odd_squares(odd)
   for step in 0..5 {
-    invariant (odd *% close) % right_below(step) == 1
-
     proof right_bits_double(odd, close, step)
     close = close *% (2 -% odd *% close)
   }
@@ -169,7 +166,6 @@ inline fn Sieve.fill_cells(
     spec base = keys_before(held, width, i)
     var at: Size = 0
     loop {
-      invariant at % width == 0 and at / width <= boxes.keys_in(box, width)
       invariant @cells.size == size and @has_counted(base + at / width)
 
       at = count_in_cells(
@@ -203,8 +199,6 @@ inline fn Sieve.settle_tallied(edit self, tallied: [(PackedKey, Int)], factor: u
   claim @has_settled(@marks.size)
 
   for i, (key, count) in tallied {
-    invariant @has_settled(@marks.size - tallied.size + i)
-
     spec done = @marks.size - tallied.size + i
     cell = cell_of(key *% factor, @cells.size)
     first = if @wide_cells.is_empty() { u32(@cells[cell]) } else { @wide_cells[cell] }
@@ -224,8 +218,6 @@ inline fn Sieve.keep_frequent(edit self, minimum: Int, undo: u64, width: Width) 
   var frequent = Frequent { keys: [], counts: [] }
   @answers.clear()
   for entry, count in @counts {
-    invariant lists(frequent, @hashes, @counts, entry, minimum, undo, width)
-
     if count >= minimum {
       frequent.keys.push((@hashes[entry] *% undo) >> (64 - 8 * width))
       frequent.counts.push(count)
@@ -262,9 +254,7 @@ simd fn count_in_cells(
   spec var done = start / width
   while at <= last {
     invariant at == done * width and 0 <= done <= boxes.keys_in(box, width)
-    invariant have_grown(cells, old cells, marks, base + start / width, base + done)
 
-    proof boxes.keys_end(box, width, done)
     prove marks[base + done] == Mark { hash: box.load_le64(at) *% factor, count: 1 }
     next_box.prefetch(at)
     edit cell = cells[cell_of(box.load_le64(at) *% factor, cells.size)]
@@ -299,14 +289,10 @@ simd fn Sieve.make_entries(edit self, minimum: Int) {
   claim @has_settled(0) and @drops_only_rare_cells(minimum)
 
   find_passed(@cells, Cell(min(minimum, spill)), edit @passed)
-  prove every cell in 0..@cells.size { @passed.has(cell) or @cell_total(cell) < minimum }
 
   @counts.clear()
   @counts.push(0)
-  for done, cell in @passed {
-    invariant @counts.size == done + 1 and @counts[0] == 0
-    invariant every entry in 1..done + 1 { @counts[entry] == @cell_total(@passed[entry - 1]) }
-
+  for cell in @passed {
     @counts.push(
       Int(@cells[cell]) + if @cells[cell] >= spill { @spilled.get(cell) else 0 } else { 0 }
     )
@@ -326,9 +312,6 @@ inline fn find_passed(cells: [Cell], least: Cell, edit passed: List<Size>) {
 
   passed.clear()
   for start in 0..cells.size by 64 {
-    invariant rise_below(passed, min(start, cells.size))
-    invariant every cell in 0..min(start, cells.size) { cells[cell] < least or passed.has(cell) }
-
     group = cells[start..start + 64]
     var rest = masks.bitmask_x64(k => group[k] >= least)
     spec var from = start
@@ -340,7 +323,6 @@ inline fn find_passed(cells: [Cell], least: Cell, edit passed: List<Size>) {
       }
 
       next = start + masks.first_set_bit(rest)
-      prove has_bit(rest, next - start)
       passed.push(next)
       rest = masks.clear_first_set_bit(rest)
       spec from = next + 1
@@ -356,18 +338,10 @@ inline fn Sieve.number_cells(edit self) {
   @wide_cells.clear()
   if @passed.size <= Cell.max_value() {
     @cells.fill(0)
-    for i, cell in @passed {
-      invariant @cells.size == old @cells.size and @has_numbered(i)
-
-      @cells[cell] = Cell(i + 1)
-    }
+    for i, cell in @passed { @cells[cell] = Cell(i + 1) }
   } else {
     @wide_cells.grow_to(@cells.size, 0)
-    for i, cell in @passed {
-      invariant @wide_cells.size == @cells.size and @has_numbered(i)
-
-      @wide_cells[cell] = u32(i + 1)
-    }
+    for i, cell in @passed { @wide_cells[cell] = u32(i + 1) }
   }
 }
 
@@ -384,8 +358,6 @@ simd fn Sieve.find_entries(edit self, held: [KeyBox], width: Width, factor: u64,
     count = boxes.key_count(box, width)
     prove count == boxes.keys_in(box, width)
     for start in 0..count by group_size {
-      invariant @has_settled(done + min(start, count))
-
       bytes = box[start * width..]
       size = min(group_size, count - start)
       edit group = entries[done + start..done + start + size.round_up(16)]
@@ -414,19 +386,12 @@ simd fn Sieve.find_entries(edit self, held: [KeyBox], width: Width, factor: u64,
           edit differences,
           ahead,
         )
-        prove every k in 0..size {
-          group[k] == @wide_cells[cell_for(hash_at(bytes, width, factor, k), @cells.size)]
-        }
       }
 
       prove every k in 0..size {
         @marks[done + start + k] == Mark { hash: hash_at(bytes, width, factor, k), count: 1 }
       } by {
         hashes_shift(box, width, factor, start, k)
-      }
-
-      prove every k in 0..size {
-        @is_guess(@marks[done + start + k].hash, group[k], differences[k])
       }
 
       // Whatever follows the last key counts as being in a cell that didn't pass.
@@ -462,7 +427,6 @@ inline fn Sieve.settle_group(
   claim @has_settled(done + size)
 
   for first in 0..size by 64 {
-    invariant @has_settled(done + min(first, size))
     invariant every k in size..group.size { group[k] == 0 }
     invariant every k in first..size { @is_guess(@marks[done + k].hash, group[k], differences[k]) }
 
@@ -470,7 +434,6 @@ inline fn Sieve.settle_group(
     spec var from = first
     while missed != 0 {
       invariant first <= from <= min(first + 64, size) and @has_settled(done + from)
-      invariant every k in size..group.size { group[k] == 0 }
       invariant every k in from..size { @is_guess(@marks[done + k].hash, group[k], differences[k]) }
       invariant every k in first..first + 64 {
         has_bit(missed, k - first) == (k >= from and is_miss(group, differences, k))
@@ -479,7 +442,6 @@ inline fn Sieve.settle_group(
       at = first + masks.first_set_bit(missed)
       prove has_bit(missed, at - first)
       prove from <= at < size
-      prove every k in from..at { not has_bit(missed, k - first) }
       proof no_miss_between(self, group, differences, done, from, at)
       prove bytes.size < at * width + 8
         or bytes.load_le64(at * width) *% factor == hash_at(bytes, width, factor, at)
@@ -507,8 +469,6 @@ inline fn misses_from(first: Size, group: [u32], differences: [u64; group_size])
     at = first + 16 * part
     (own, different) = (group[at..at + 16], differences[at..at + 16])
     found = masks.bitmask_x16(k => different[k] != 0) & masks.bitmask_x16(k => own[k] != 0)
-    prove every k in 0..16 { has_bit(found, k) == is_miss(group, differences, at + k) }
-    proof quarters_join(missed, found, part)
     missed |= u64(found) << (16 * part)
   }
 
@@ -541,10 +501,6 @@ simd fn guess<C: Plain>(
   var at: Size = 0
   for i in 0..entries.size {
     invariant at == i * width
-    invariant every k in 0..i { differences[k] == hash_at(box, width, factor, k) }
-    invariant every k in 0..i {
-      entries[k] == widen(cells[cell_for(hash_at(box, width, factor, k), cells.size)])
-    }
 
     ahead.prefetch(at)
     hash = box.load_le64(at) *% factor
@@ -571,8 +527,6 @@ inline fn Sieve.settle(edit self, first: u32, hash: Hash, count: Int, done: Proo
   claim every entry, was in old @hashes { was == no_hash or @hashes.get(entry) == was }
 
   if @hashes[first] == no_hash {
-    prove not @hashes.has(hash)
-    prove hash_count(@marks, done, hash) == 0
     @hashes[first] = hash
     return first
   }
@@ -584,11 +538,8 @@ inline fn Sieve.settle(edit self, first: u32, hash: Hash, count: Int, done: Proo
       and @hashes[entry] != no_hash
       and @cell(@hashes[entry]) == @cell(hash)
     invariant every earlier in 0..entry { @hashes[earlier] != hash }
-    invariant every other, was in old @hashes { @hashes.get(other) == was }
 
     if @next[entry] == 0 {
-      prove not @hashes.has(hash)
-      prove hash_count(@marks, done, hash) == 0
       @next[entry] = u32(@hashes.size)
       @hashes.push(hash)
       @counts.push(0)

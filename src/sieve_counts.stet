@@ -248,29 +248,12 @@ proof fn no_miss_between(
 
   if from < to {
     no_miss_between(sieve, group, differences, done, from, to - 1)
-    prove not is_miss(group, differences, to - 1)
-    guesses_need_no_settling(sieve, done + to - 1, done + to)
-  }
-}
-
-proof fn quarters_join(mask: u64, quarter: u16, part: Int) {
-  require 0 <= part < 4
-  claim every k in 0..64 {
-    has_bit(mask | u64(u64(quarter) << (16 * part)), k)
-      == (has_bit(mask, k) or (16 * part <= k < 16 * part + 16 and has_bit(quarter, k - 16 * part)))
-  } by {
-    cases part
   }
 }
 
 proof fn hashes_shift(box: [u8], width: Width, factor: u64, start: Size, n: Size) {
   require start * width <= box.size
   claim hash_at(box[start * width..], width, factor, n) == hash_at(box, width, factor, start + n)
-
-  at = (start + n) * width
-  if at <= box.size - 8 {
-    prove box[start * width..].load_le64(n * width) == box.load_le64(at)
-  }
 }
 
 // The last stage: the entries that reach the minimum are listed.
@@ -291,6 +274,7 @@ proof fn entries_are_exact(sieve: Sieve, minimum: Int) {
   require sieve.has_settled(sieve.marks.size), sieve.drops_only_rare_cells(minimum), minimum >= 1
   claim sieve.is_exact(minimum)
 
+  // A cell is as frequent as any of its keys, so no frequent key was in one that was dropped.
   prove every hash: Hash {
     hash_count(sieve.marks, sieve.marks.size, hash) <= sieve.cell_total(sieve.cell(hash))
   } by {
@@ -373,12 +357,6 @@ proof fn list_is_right(
   require count_keys(sieve.marks, held, width, tallied, odd, undo)
   require lists(frequent, sieve.hashes, sieve.counts, sieve.counts.size, minimum, undo, width)
   claim frequent.is_right(held, width, tallied, minimum)
-
-  entries = reaching(sieve.counts, sieve.counts.size, minimum)
-  prove every i, key in frequent.keys {
-    key *% factor_of(odd, width) == sieve.hashes[entries[i]]
-      and frequent.counts[i] == true_count(held, width, tallied, key) >= minimum
-  }
 
   prove every key: PackedKey {
     if true_count(held, width, tallied, key) >= minimum { frequent.keys.has(key) }

@@ -18,7 +18,6 @@ pub proof fn hashes_are_undone(key: PackedKey, odd: u64, undo: u64, width: Width
   shift_moves(key, odd, width)
   products_associate(key <<% (64 - 8 * width), odd, undo)
   prove factor_of(odd, width) % 2 == 0
-  prove (key *% factor_of(odd, width)) % 2 == 0
 }
 
 // The bytes that are loaded along with a key make no difference to its hash.
@@ -28,16 +27,11 @@ pub proof fn later_bytes_vanish(loaded: u64, odd: u64, width: Width) {
 
   shift_moves(loaded, odd, width)
   shift_moves(key, odd, width)
-  prove loaded <<% (64 - 8 * width) == key <<% (64 - 8 * width) by { cases width }
+  prove loaded <<% (64 - 8 * width) == key <<% (64 - 8 * width)
 }
 
 proof fn shift_moves(key: u64, odd: u64, width: Width) {
   claim key *% factor_of(odd, width) == (key <<% (64 - 8 * width)) *% odd
-
-  power = u64(1 << (64 - 8 * width))
-  prove factor_of(odd, width) == power *% odd by { cases width }
-  prove key <<% (64 - 8 * width) == key *% power by { cases width }
-  products_associate(key, power, odd)
 }
 
 proof fn products_associate(a: u64, b: u64, c: u64) { claim (a *% b) *% c == a *% (b *% c) }
@@ -54,14 +48,6 @@ spec fn right_below(step: Int) -> Int {
   }
 }
 
-proof fn odd_squares(odd: u64) {
-  require odd % 2 == 1
-  claim (odd *% odd) % 4 == 1
-
-  half = Int(odd) / 2
-  prove odd * odd == 4 * (half * half + half) + 1
-}
-
 proof fn right_bits_double(odd: u64, close: u64, step: Int) {
   require 0 <= step < 5, (odd *% close) % right_below(step) == 1
   claim (odd *% (close *% (2 -% odd *% close))) % right_below(step + 1) == 1
@@ -69,7 +55,7 @@ proof fn right_bits_double(odd: u64, close: u64, step: Int) {
   product = odd *% close
   products_associate(odd, close, 2 -% product)
   error = Int(product) / right_below(step)
-  prove product == error * right_below(step) + 1 by { cases step }
-  prove product * (2 - product) == 1 - error * error * right_below(step + 1) by { cases step }
-  prove (product *% (2 -% product)) % right_below(step + 1) == 1 by { cases step }
+  prove product == error * right_below(step) + 1
+  prove product * (2 - product) == 1 - error * error * right_below(step + 1)
+  prove (product *% (2 -% product)) % right_below(step + 1) == 1
 }

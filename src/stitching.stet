@@ -72,13 +72,7 @@ proof fn two_cuts_keep_tokens(before: [u8], head: [u8], middle: [u8], tail: [u8]
   claim text_tokens(before + chunk + after)
     == text_tokens(before + head) + text_tokens(middle) + text_tokens(tail + after)
 
-  cuts_keep_tokens(before, chunk, after, head.size)
-  prove chunk[..head.size] == head and chunk[head.size..] == middle + tail
-  if middle.size > 0 {
-    prose.cuts_outlast_earlier_cuts(chunk, head.size, middle.size)
-    cuts_keep_tokens([], middle + tail, after, middle.size)
-    prove (middle + tail)[..middle.size] == middle and (middle + tail)[middle.size..] == tail
-  }
+  if middle.size > 0 { cuts_keep_tokens([], middle + tail, after, middle.size) }
 }
 
 proof fn draining_keeps_counts(tokens: [Token], after: [Token], phrase: [Token]) {
@@ -89,10 +83,6 @@ proof fn draining_keeps_counts(tokens: [Token], after: [Token], phrase: [Token])
     occurrences(tokens + after, phrase)
       == occurrences(tokens, phrase) + occurrences(tokens[kept..] + after, phrase)
   }
-
-  if kept > 0 {
-    overlaps_keep_counts(tokens[..kept], tokens[kept..], after, phrase)
-  }
 }
 
 proof fn one_more_token(cleaned: [u8], token: [u8]) {
@@ -100,7 +90,4 @@ proof fn one_more_token(cleaned: [u8], token: [u8]) {
 
   spec added = token + [if token.size == 0 { stop } else { gap }]
   claim if is_token(token) { tokens_of(cleaned + added) == tokens_of(cleaned) + [token] }
-
-  tokens_join(cleaned, added)
-  prove if is_token(token) { word_size(added) == token.size }
 }

@@ -79,8 +79,6 @@ pub fn Tally.add(edit self, dealt: [KeyBox], width: Width) {
             + boxes.times_among(box, width, done, key)
       }
 
-      proof boxes.keys_end(box, width, done)
-      proof boxes.keys_end(box, width, done + 1)
       prove boxes.nth_key(box, width, done) == boxes.key_at(box, at, width)
       spec done += 1
       batch.push(boxes.key_at(box, at, width))
@@ -138,10 +136,6 @@ fn Tally.count_batch(edit self, batch: [PackedKey]) {
         waiting(probes[..unsettled], key)
           == waiting(kept, key) + Int(not is_counted and key == probe.key)
       }
-
-      prove every key: PackedKey {
-        waiting(swept[i..], key) == waiting(swept[i + 1..], key) + Int(key == probe.key)
-      }
     }
 
     probes.truncate(unsettled)
@@ -188,9 +182,7 @@ pub fn Tally.drain(edit self) -> List<(PackedKey, Int)> {
 
   Tally { slots, used, .. } = replace(edit self, Tally.new(@seed))
   var counts = List.filled(used + 1, (u64(0), 0)), kept: Size = 0
-  for done, slot in slots {
-    invariant kept <= counts.size and counts[..kept] == entries_in(slots[..done])
-
+  for slot in slots {
     counts[kept] = (slot.key, slot.count)
     kept += Int(slot.count != 0)
   }

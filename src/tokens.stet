@@ -37,9 +37,7 @@ pub proof fn cuts_keep_tokens(before: [u8], chunk: [u8], after: [u8], at: Int) {
   claim text_tokens(before + chunk + after) == text_tokens(left) + text_tokens(right)
 
   text = before + chunk + after
-  prose.cuts_need_no_context(before, chunk, after, at)
   prose.cuts_keep_cleaning(text, left.size)
-  prove text[..left.size] == left and text[left.size..] == right
   tokens_join(cleaned_text(left), cleaned_text(right))
 }
 
@@ -50,7 +48,6 @@ pub proof fn sentences_are_counted_apart(first: [u8], second: [u8], phrase: [Tok
     == occurrences(tokens_of(first), phrase) + occurrences(tokens_of(second), phrase)
 
   tokens_join(first, [stop] + second)
-  prove tokens_of([stop] + second) == [Token()] + tokens_of(second)
   stops_divide_counts(tokens_of(first), tokens_of(second), phrase)
 }
 
@@ -61,8 +58,6 @@ proof fn tokens_join(left: [u8], right: [u8]) {
 
   if left.size > 0 {
     size = word_size(left)
-    prove word_size(left + right) == size
-    prove (left + right)[max(size, 1)..] == left[max(size, 1)..] + right
     tokens_join(left[max(size, 1)..], right)
   }
 }
@@ -78,7 +73,6 @@ proof fn last_token(cleaned: [u8], start: Int) {
       + if cleaned[cleaned.size - 1] == gap { [] } else { [cleaned[start..]] }
 
   tokens_join(cleaned[..end], cleaned[end..])
-  prove word_size(cleaned[end..]) == cleaned.size - start
 }
 
 // The blanks that the seam leaves out change no count.
@@ -98,11 +92,9 @@ pub proof fn appending_keeps_counts(
   if more.last() is some(byte) {
     earlier = prose.appended(text, more[..more.size - 1])
     appending_keeps_counts(before, text, more[..more.size - 1], [byte] + rest, later, phrase)
-    prove text + more[..more.size - 1] + ([byte] + rest) == text + more + rest
     spare = earlier.size - Int(byte == '\n')
     if prose.is_left_out(earlier, byte) {
       spare_blanks_keep_counts(before, earlier + ([byte] + rest), spare, later, phrase)
-      prove (earlier + ([byte] + rest)).without(spare) == earlier + rest
     }
   }
 }
@@ -141,8 +133,4 @@ proof fn two_stops_count_as_one(before: [Token], after: [Token], phrase: [Token]
   require is_phrase(phrase)
   claim occurrences(before + [Token()] + [Token()] + after, phrase)
     == occurrences(before + [Token()] + after, phrase)
-
-  stops_divide_counts(before + [Token()], after, phrase)
-  stops_divide_counts(before, after, phrase)
-  stops_divide_counts(before, [], phrase)
 }

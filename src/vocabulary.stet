@@ -104,7 +104,6 @@ fn frequent_numbers(all: Dictionary, minimum: Int) -> List<Int> {
 
   var ranked = List<Int>()
   for number in first_number..all.end() {
-    invariant every earlier in ranked { first_number <= earlier < number }
     invariant every other in first_number..all.end() {
       ranked.count_of(other) == Int(other < number and all.count_of(other) >= minimum)
     }
