@@ -32,7 +32,7 @@ Name several files to count them together. They have to be real files and not pi
 |-|-|
 | corpus.stet | Reads byte ranges on all cores |
 | prose.stet, words.stet | Find words and the ends of sentences, with vector code |
-| seams.stet, laws.stet | Repair what was cut at the ranges' edges, and prove that method right |
+| seams.stet | Repairs what was cut at the ranges' edges |
 | census.stet, dictionary.stet, vocabulary.stet | Count the words on each thread, and add those counts up in shards by hash |
 | allowance.stet | Decides how much of the text is held in memory, so that it needn't be read again |
 | counting.stet, pairs.stet | Make one pass for each length, tallying only phrases whose shorter parts were frequent |
@@ -40,6 +40,8 @@ Name several files to count them together. They have to be real files and not pi
 | sieve.stet, dense.stet | Count one shard on one thread, within a core's cache |
 | tally.stet, index.stet | Count and look up the phrases of the text that isn't held |
 | listing.stet, ranking.stet | Rank and print |
+
+A file that says `part of` has only the definitions and lemmas for that module's proofs.
 
 Memory goes to the different phrases that are tallied or listed, so raising `--min` lowers it, and to the text that's held, at about four to six bytes a word. Text is held from its start, and only while it keeps bringing new words and phrases. Beyond the first million words, that's at most 4 for each different run of five words, and at most 1,024 for each different word, going by a sample. It's never more than 2^29 in all, which is about 3 GB of prose. The rest is read again for each length, which is about five times slower. A word is held whole, however long it is.
 
@@ -55,12 +57,26 @@ These runs were on four cores of a busy machine at 2.1 GHz, with generated text 
 | 2 GB, the same megabyte repeated | `--min 4000` | 29,000 | 13 s | 0.06 GB |
 
 ## What's proved, and what's tested
-Proved, for every input:
-- **The method of stitching.** For any list of words and sentence ends, counting a stretch by itself and leaving only its first and last few words in the seam gives the count of one pass. So does counting the seam in overlapping parts, and the words that are left for five-word phrases serve for shorter ones too. That the code follows this method, and cuts bytes only where it's safe, is only tested.
-- **The method of pruning.** A phrase is never more frequent than it is without its first word or its last.
-- **Which shorter phrases are looked up** in text that's read again. Given which of their parts are frequent, they're exactly those whose two parts both are, each once, and different parts never make the same pair of ids. The lookups themselves are only tested.
-- **The step from one byte range to the next** skips no byte and no file, and repeats no byte.
+The stages are proved one by one, for every input on which they return. No proof runs from the files to the list, so that each stage is handed the right data is only tested. Nor is it proved that the program never panics, or always ends.
 
-Only tested: what a word and a sentence are, which phrases are picked for the tally, how their keys are packed, the hash tables and sieves, how much text is held, the minimum, the ranking, and so the final list. The whole output is compared with a plain one-pass version on generated texts, chunk sizes and amounts of held text, and with plain versions in Python on real threads. Other tests cut short texts at every byte, make the disk fail, count 2 GB within a limit on memory, and read past 4 GiB.
+| Stage | Proved | Where that stops, and only tests go on |
+|-|-|-|
+| Reading | The step from one byte range to the next skips no byte and no file, and repeats no byte. Putting ranges in batches skips and repeats none. | Where the first range starts, that every batch is read and counted, and that the end of each file is marked. |
+| Words and sentences | The vector code finds the words and ends of sentences that a plain pass does, in any bytes. | Which characters are letters or end a sentence, and their lower case. The code and the plain pass share that table. |
+| Cutting | A cut that the code allows leaves the words and the ends of sentences as they were, whatever is around the chunk. Splitting a chunk, adding its edges to the seam and draining the seam each keep one pass's count of every phrase. That count has no phrase that crosses the end of a sentence. | That the threads' edges reach the seam in order, and turning the words into ids, with none for the end of a sentence. |
+| Picking phrases | A phrase is never more frequent than it is without its first word or its last. Within a span of up to 16,384 ids, those picked for the tally are exactly the neighbors that both have ids, each once. Each one's key goes to its own shard's box, and nothing else does. The shorter phrases that are looked up in text that's read again are picked by the same rule. | Filling the spans with the right ids, from the words, the shards' answers or the index, and going on from one span to the next. |
+| Packing | Different pairs of ids never have the same shard and key, and those two give back the pair. A key fits its width, and is read back from its bytes. | That no id is greater than the packing was made for. |
+| The minimum, for phrases | A shard keeps a key, once and with its true count, exactly when that reaches the minimum. That holds for the sieve and the dense shards, with any seed. The tally of text that's read again loses no count. | The answers that a shard sends back, carrying boxes to and from the shards, and joining the shards' lists. |
+| The minimum, for words | Given a shard's totals, a word is chosen, once, exactly when it reaches the minimum. | The dictionaries that count the words, add up those totals and hold the chosen words. |
+| The order | The most frequent phrases come first, and ties are in the byte order of their text. This rests on the first check below. | That the tree and its walk give each phrase its own words and count. |
+| Printing | The pieces of the output have one line for each ranked phrase, in order, with its count, a tab and its words. | That the pieces are written in order. |
+| Memory | The allowance admits no more text than its limit, or than the sampled words and phrases have earned. | The sampling, that only admitted text is held, and the memory that's really taken. |
+| Failures | No list is begun if a read failed, or unless the check for changed files passed. The exit code isn't 0 if the counting or the listing fails. | Noticing that a read was short, a file changed or a write failed. |
 
-Checked as it runs: that no file has changed, and that no index or count overflows. The compiler rules out data races between the threads.
+Checked on every run, which otherwise stops with exit code 101:
+- Before anything is printed, that the words and each layer of the ranking's tree are sorted and have no repeats, and that the list has as many phrases as the tree. The sorts themselves aren't proved.
+- That each tallied key that a sieve is given fits its width, and that no index or count overflows.
+
+Whether a file has changed is checked as it runs too. The compiler rules out data races between the threads.
+
+The tests compare the whole output with a plain one-pass version on generated texts, chunk sizes and amounts of held text, and with plain versions in Python on real threads. Others cut short texts at every byte, try every character of Unicode's planes 0, 1 and 14, make the disk fail, count 2 GB within a limit on memory, and read past 4 GiB.
