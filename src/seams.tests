@@ -69,6 +69,15 @@ test "the seam stays small, even with no sentences, no spaces or no words" {
   }
 }
 
+test "so it does where only a comma after a digit, or apostrophes, separate the words" {
+  text = each("id1,", "a1.", "a''", "’").repeat(1000)
+  var seam = Seam.new(5)
+  for chunk in text.bytes.chunks(each(1, 2, 3, 100)) {
+    seam.add(edges_of(chunk))
+    expect seam.loose.size < 20
+  }
+}
+
 test "a word isn't drained again until another token follows it" {
   var seam = Seam.new(2)
   seam.add(edges_of("one two ,"))

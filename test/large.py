@@ -35,6 +35,13 @@ with open("sparse", "wb") as file:
 assert run("--min=2", "--max-words=2", "sparse") == [(2, "away"), (2, "far"), (2, "far away")]
 os.remove("sparse")
 
+# This is one line of 100 MB, with nothing but a comma after a digit between its words.
+with open("list", "w") as file:
+    file.writelines("id1,id2," * 1000 for _ in range(12_500))
+listed = [(12_500_000, "id1"), (12_500_000, "id1 id2"), (12_500_000, "id2")]
+assert run("--min=12500000", "list") == listed
+os.remove("list")
+
 peak = resource.getrusage(resource.RUSAGE_CHILDREN).ru_maxrss
 megabytes = peak >> (20 if sys.platform == "darwin" else 10)
 assert megabytes < MAX_MEGABYTES, f"the program took {megabytes} MB"
