@@ -86,6 +86,13 @@ spec fn encoded(c: Char) -> [u8] {
 
 spec fn trailing(code: Size) -> u8 { u8(0x80 + code % 0x40) }
 
+// Whether the plain pass would end a word here, if the byte before were the last of one.
+spec fn ends_word(text: [u8], at: Int) -> Bool {
+  0 < at < text.size
+    and text[at - 1] > gap
+    and cleaned_at(text, at, true) is [prose.gap] | [prose.stop]
+}
+
 // The places that `can_cut` allows.
 pub spec fn is_cut(text: [u8], at: Int) -> Bool {
   0 < at < text.size

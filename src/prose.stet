@@ -15,6 +15,9 @@ pub const stop: u8 = '\n'
 const block_size = 62
 const block_bits: u64 = (1 << block_size) - 1
 
+// A cut can be judged from this many bytes after it, which are enough for any two characters.
+pub const cut_reach = 8
+
 // These may be on a line that counts as blank.
 const spaces = ascii_set(" \t\r")
 const blanks = ascii_set(" \t\r\n")
@@ -113,6 +116,9 @@ pub simd fn append_cleaned(edit out: List<u8>, text: [u8]) {
 pub fn can_cut(text: [u8], at: Size) -> Bool {
   require 0 < at < text.size
   claim result == is_cut(text, at)
+
+  // A text can be cut wherever a word ends, so only a single word ever has to be held whole.
+  claim if ends_word(text, at) and at + cut_reach <= text.size { result }
 
   (c, _) = text.decode_char(at) else return false
   role_of(c) is :separator | :terminal

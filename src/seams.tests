@@ -78,6 +78,33 @@ test "so it does where only a comma after a digit, or apostrophes, separate the 
   }
 }
 
+// Repeats a pattern, and expects the seam to hold little more than a chunk and the longest word.
+fn check_loose_bytes(pattern: [Piece], chunk_size: ChunkSize) {
+  text = List.filled(60, text_of(pattern)).flatten()
+  longest = plain.sentences(text).flatten().map(word => word.size).max() else 0
+  var seam = Seam.new(5)
+  for chunk in text.chunks(chunk_size) {
+    seam.add(edges_of(chunk))
+
+    // Cleaning can shrink a letter and a soft hyphen from five bytes to one.
+    expect seam.loose.size <= 5 * longest + chunk_size + 2 * prose.cut_reach
+  }
+}
+
+test "the seam holds no more than a word of any text" (pattern: List<Piece>, size: ChunkSize) {
+  check_loose_bytes(pattern.first_items(6), size)
+}
+
+test "nor of any two pieces after a digit or by themselves" {
+  size = each(1, 5)
+  for a in Piece.all {
+    for b in Piece.all {
+      check_loose_bytes([a, b], size)
+      check_loose_bytes([:digit, a, b], size)
+    }
+  }
+}
+
 test "a word isn't drained again until another token follows it" {
   var seam = Seam.new(2)
   seam.add(edges_of("one two ,"))
