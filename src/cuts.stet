@@ -96,10 +96,18 @@ spec fn ends_word(text: [u8], at: Int) -> Bool {
 // The places that `can_cut` allows.
 pub spec fn is_cut(text: [u8], at: Int) -> Bool {
   0 < at < text.size
-    and role_at(text, at) is some(:separator | :terminal)
-    and not (text[at] is '.' | ',' and has_digit(text, at - 1))
+    and (role_at(text, at) is some(:separator | :terminal) or joins_nothing(text, at))
+    and not (text[at] is '.' | ',' and has_digit(text, at - 1) and may_be_digit(text, at + 1))
     and not (text[at - 1] is ' ' | '\t' | '\r' | '\n' and text[at] is ' ' | '\t' | '\r' | '\n')
 }
+
+// Whether this is a joiner, and the next character is all there and isn't a letter.
+spec fn joins_nothing(text: [u8], at: Int) -> Bool {
+  role_at(text, at) is some(:joiner(_))
+    and role_at(text, at + width_at(text, at)) is some(:joiner(_) | :separator | :terminal)
+}
+
+spec fn may_be_digit(text: [u8], at: Int) -> Bool { at >= text.size or has_digit(text, at) }
 
 // A chunk can judge a cut without seeing the rest of its file.
 pub proof fn cuts_need_no_context(before: [u8], chunk: [u8], after: [u8], at: Int) {

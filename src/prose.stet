@@ -26,10 +26,12 @@ const blanks = ascii_set(" \t\r\n")
 const terminals: List<Int> =
   unicode.property_ranges("Sentence_Terminal") else panic("Unicode defines this property")
 
+type WordChar = Char where Int(it) > gap
+
 // What a character does, before its neighbors are taken into account.
 type Role =
-  | letter(lower: Char)      // It's part of a word, as digits and accents are too.
-  | joiner(spelling: Char?)  // It's part of a word only if it stands between two letters.
+  | letter(lower: WordChar)      // It's part of a word, as digits and accents are too.
+  | joiner(spelling: WordChar?)  // It's part of a word only if it stands between two letters.
   | separator
   | terminal
 
@@ -112,7 +114,7 @@ pub simd fn append_cleaned(edit out: List<u8>, text: [u8]) {
 
 // Whether the text on each side of `at` can be cleaned by itself, whatever comes before and after
 // `text`. That's so in front of a character that can't be in a word or in the middle of a blank
-// line.
+// line. For some, such as an apostrophe, it takes the next character to tell.
 pub fn can_cut(text: [u8], at: Size) -> Bool {
   require 0 < at < text.size
   claim result == is_cut(text, at)
@@ -120,10 +122,13 @@ pub fn can_cut(text: [u8], at: Size) -> Bool {
   // A text can be cut wherever a word ends, so only a single word ever has to be held whole.
   claim if ends_word(text, at) and at + cut_reach <= text.size { result }
 
-  (c, _) = text.decode_char(at) else return false
-  role_of(c) is :separator | :terminal
-    and not may_continue_number(text, at)
-    and not (blanks.has(text[at - 1]) and blanks.has(text[at]))
+  (c, width) = text.decode_char(at) else return false
+  match role_of(c) {
+    :letter(_) => false
+    :joiner(_) => text.decode_char(at + width) is not none and not is_letter_at(text, at + width)
+    _ if may_continue_number(text, at) => text.get(at + 1) is some(next) and not next.is_digit()
+    :separator | :terminal => not (blanks.has(text[at - 1]) and blanks.has(text[at]))
+  }
 }
 
 // Appends `more`, leaving out blanks that change no word or sentence. A run of blanks has no place

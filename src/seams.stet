@@ -159,9 +159,9 @@ pub fn Seam.add(edit self, edges: Edges) {
       joint = @loose.size
       @add_loose(bytes)
 
-      // A chunk can't judge a cut at its very start, or one before a character that it has only
-      // part of. With tiny chunks those are all the cuts there are, so look for one here.
-      for at in reverse max(joint - 3, 1)..min(joint + 1, @loose.size) {
+      // A chunk can't judge a cut at its very start, or one that depends on what follows its
+      // end. With tiny chunks those are all the cuts there are, so look for one here.
+      for at in reverse max(joint - prose.cut_reach + 1, 1)..min(joint + 1, @loose.size) {
         if prose.can_cut(@loose, at) {
           @repair_before(at)
           break
