@@ -62,3 +62,23 @@ test "long words with the same hash are told apart, and from a short word with t
 
   expect dictionary.spelling_of(first_number + 1) == second
 }
+
+// XXH64 gives all of these one hash, with nearly any seed. In each 64 bytes, the second 32 undo
+// what the first 32 changed.
+fn colliding_word(choices: u8) -> List<u8> {
+  var word = List<u8>()
+  for first in [0, 4] {
+    for options in [["aaaa0aln", "aaaatca0"], ["aaec0k00", "st0aoazg"]] {
+      for bit in first..first + 4 { word.extend(options[(choices >> bit) & 1]) }
+    }
+  }
+
+  word
+}
+
+test "long words can't be made to collide without knowing the seed" {
+  text = List.filled_by(256, i => colliding_word(u8(i))).join(" ")
+  var dictionary = Dictionary.new(each(0, 1, 0x9e37_79b9_7f4a_7c15)), scratch = Scratch.new()
+  dictionary.count_text(text, edit scratch, (_, _) => {})
+  expect Set.of(dictionary.numbers_in(text).map(number => dictionary.hash_of(number))).size == 256
+}
