@@ -1,5 +1,4 @@
 // Numbers and counts words. Each thread fills a dictionary of its own.
-import xxh
 import ./listing { Spellings }
 import ./words { Key, Place, Salt, Tokens, stop_key, stretch_size, token_room }
 
@@ -40,13 +39,7 @@ pub fn Scratch.new() -> Box<Scratch> {
 data Entry { key: Key, count: Int }
 
 // `slots` is a hash table of numbers, with open addressing, and its size is a power of two.
-pub type Dictionary {
-  slots: List<Number>,
-  entries: List<Entry>,
-  long_words: Spellings,
-  salt: Salt,
-  seed: u64,
-}
+pub type Dictionary { slots: List<Number>, entries: List<Entry>, long_words: Spellings, salt: Salt }
 
 pub fn Dictionary.new(seed: u64) -> Dictionary {
   var dictionary = Dictionary {
@@ -54,7 +47,6 @@ pub fn Dictionary.new(seed: u64) -> Dictionary {
     entries: [Entry { key: Key { low: 0, high: 1 }, count: 0 }],  // It matches nothing.
     long_words: Spellings.new(),
     salt: Salt.new(seed),
-    seed,
   }
 
   _ = dictionary.enter(stop_key, [])
@@ -295,7 +287,7 @@ inline fn Dictionary.hash(self, key: Key) -> u32 {
 }
 
 fn Dictionary.long_key(self, word: [u8]) -> Key {
-  Key { low: xxh.xxh64(word, @seed), high: long_mark }
+  Key { low: words.hash_long(word, @salt), high: long_mark }
 }
 
 // Returns the word that a made-up key stands for, or nothing for any other key.

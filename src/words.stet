@@ -1,5 +1,6 @@
 // Turns cleaned text into keys that are quick to hash and compare.
 import masks
+import siphash
 import ./hashing { scramble }
 import ./prose { gap, stop }
 
@@ -36,6 +37,11 @@ pub inline fn Key.hash(self, salt: Salt) -> u32 {
 }
 
 inline fn halves_multiplied(bits: u64) -> u64 { (bits & 0xffff_ffff) * (bits >> 32) }
+
+// For a word that doesn't fit in a key.
+pub fn hash_long(word: [u8], salt: Salt) -> u64 {
+  siphash.siphash13(Key { low: salt.low, high: salt.high }.bytes(), 0, word)
+}
 
 // The number of tokens in a block is hard to predict, so this many are taken at once, whether
 // they're there or not.
