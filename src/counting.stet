@@ -41,6 +41,9 @@ pub fn count(
   claim if succeeds { Corpus.read never failed }
   claim if succeeds { Corpus.check_unchanged returned _ }
 
+  // That check comes after the last read, so it sees a change to any text that was counted.
+  claim before Corpus.read(_, _, _) { Corpus.check_unchanged never called }
+
   var (dictionaries, held) =
     census.count_words(corpus, if max_words == 1 { 0 } else { limit }, seed)
   var (words, word_ids) = Vocabulary.of(dictionaries, minimum, seed)
@@ -49,7 +52,7 @@ pub fn count(
   var seams = parallel.filled_by(max_words - 1, i => Seam.of(edges, i + 2))
   var dealt = List<Dealt>(), bounds = List<Id>()
   for length in 2..=max_words {
-    invariant Corpus.read never failed
+    invariant Corpus.read never failed and Corpus.check_unchanged never called
 
     packing = known.next_packing(seed)
     dealt = if length == 2 {

@@ -52,6 +52,9 @@ fn main() -> u8 {
     run never failed and counting.count never failed and ranking.write_ranked never failed
   }
 
+  // Exit code 0 means that the whole list was written, unless the command line only asked for help.
+  claim if result == 0 and cli.report never called { ranking.write_ranked returned _ }
+
   options = cli.read<Options>("phrases") catch e { return cli.report(e) }
   run(options) catch e {
     if e is io.Error(error) and error.reason is :closed { return reader_gone }

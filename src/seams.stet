@@ -152,6 +152,8 @@ pub fn Seam.add(edit self, edges: Edges) {
     if @is_for(query) { @owed(query) == (old self).owed_with(edges, query) }
   }
 
+  // The end of a file leaves no bytes that a drain would miss.
+  claim if edges is :file_end { @loose.is_empty() }
   claim if are_tokens(old @tokens) and edges.has_tokens() { are_tokens(@tokens) }
 
   match edges {
@@ -243,6 +245,8 @@ pub fn Seam.drain(edit self) -> List<u8> {
     draining_keeps_counts(old @tokens, text_tokens(@loose + query.rest) + query.later, query.phrase)
   }
 
+  // The tokens that stay are too few for a phrase, so none is left out after the last drain.
+  claim @tokens.size < @length
   claim if are_tokens(old @tokens) { are_tokens(@tokens) }
 
   // These hold no phrase. Returning them anyway would copy a huge word again in every round.
