@@ -29,7 +29,8 @@ pub fn Vocabulary.of(
   var frequent = Dictionary.new(seed)
   var shard_ids = shards.map(shard => List.filled(shard.frequent.end(), no_id))
   frequent.reserve(total)
-  for number in first_number..(shard_ids.map(own => own.size).max() else 0) {
+  end = shard_ids.map(own => own.size).max() else panic("there are shards")
+  for number in first_number..end {
     for shard in shards {
       if number + 1 < shard.frequent.end() {
         frequent.prefetch_home(shard.frequent.hash_of(number + 1))
