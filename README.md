@@ -23,9 +23,9 @@ Each line has a count, a tab and a phrase. The most frequent come first, and tie
 Name several files to count them together. They have to be real files and not pipes, since they may be read once for each length of phrase. The exit code is 2 for a wrong command line, and 1 if a file can't be read or changes meanwhile, in which case nothing is listed. It's nonzero too if the list can't be written.
 
 ## Words and sentences
-- A word is a run of Unicode letters, digits and accents, in lower case. An apostrophe inside a word belongs to it (`don’t` is listed as `don't`), and so does a period or a comma between two digits (`3.14`, `1,000`). Anything else separates words, including a hyphen. Text that has no spaces, such as Chinese, is only divided at its punctuation.
-- A sentence ends at any other `.`, at `!`, `?`, `…` or another script's sign such as `。`, at a blank line or a paragraph separator, and at the end of a file.
-- A byte that isn't UTF-8 counts as a letter, and is printed as it is.
+- A word is a run of Unicode letters, digits and accents, in lower case. An apostrophe inside a word belongs to it (`don’t` is listed as `don't`), and so does a period or a comma between two of the digits 0 to 9 (`3.14`, `1,000`). Anything else separates words, including a hyphen. Text that has no spaces, such as Chinese, is only divided at its punctuation.
+- A sentence ends at any other `.`, at `!`, `?`, `…` or another script's sign such as `。`, at a blank line or a paragraph separator, and at the end of a file. A line ends at a line feed, and is blank if it has only spaces, tabs and carriage returns.
+- Text is read as UTF-8. A byte that isn't UTF-8 counts as a letter, and is printed as it is.
 
 ## How it works
 | File in src/ | Its job |
@@ -43,7 +43,7 @@ Name several files to count them together. They have to be real files and not pi
 
 A file that says `part of` has only the definitions and lemmas for that module's proofs.
 
-Memory goes to the different phrases that are tallied or listed, so raising `--min` lowers it, and to the text that's held, at about four to six bytes a word. Text is held from its start, and only while it keeps bringing new words and phrases. Beyond the first million words, that's at most 4 for each different run of five words, and at most 1,024 for each different word, going by a sample. It's never more than 2^29 in all, which is about 3 GB of prose. The rest is read again for each length, which is about five times slower. A word is held whole, however long it is.
+Memory goes to the different phrases that are tallied or listed, so raising `--min` lowers it, and to the text that's held, at about four to six bytes a word. Text is held from its start, and only while it keeps bringing new words and phrases. Beyond the first million words, that's at most 4 for each different run of five words, and at most 1,024 for each different word, going by a sample. It's never more than 2^29 in all, which is about 3 GB of prose. The rest is read again for each length, which is about five times slower. A word is held whole, however long it is. Each thread keeps its own copy of every different word that it meets, whatever `--min` is, so with millions of those, lowering `--threads` saves memory too.
 
 These runs were on four cores of a busy machine at 2.1 GHz, with generated text in the page cache. 1.5 GB of it has 247 million words, of which 1.3 million are different. When the machine was quiet, the times were about a third shorter.
 
@@ -62,8 +62,8 @@ The stages are proved one by one, for every input on which they return. No proof
 | Stage | Proved | Where that stops, and only tests go on |
 |-|-|-|
 | Reading | The step from one byte range to the next skips no byte and no file, and repeats no byte. Putting ranges in batches skips and repeats none. | Where the first range starts, that every batch is read and counted, and that the end of each file is marked. |
-| Words and sentences | The vector code finds the words and ends of sentences that a plain pass does, in any bytes. | Which characters are letters or end a sentence, and their lower case. The code and the plain pass share that table. |
-| Cutting | A cut that the code allows leaves the words and the ends of sentences as they were, whatever is around the chunk. Splitting a chunk, adding its edges to the seam and draining the seam each keep one pass's count of every phrase. That count has no phrase that crosses the end of a sentence. | That the threads' edges reach the seam in order, and turning the words into ids, with none for the end of a sentence. |
+| Words and sentences | The vector code in prose.stet marks the words and ends of sentences that a plain pass does, in any bytes. | Which characters are letters or end a sentence, and their lower case. The code and the plain pass share that table. The vector code in words.stet, which picks out the marked words to be counted. |
+| Cutting | A cut that the code allows leaves the words and the ends of sentences as they were, whatever is around the chunk. A cut is allowed wherever a word ends, unless that's in a chunk's first byte or its last seven. Splitting a chunk, adding its edges to the seam and draining the seam each keep one pass's count of every phrase, and a drain after the end of a file leaves no phrase behind. That count has no phrase that crosses the end of a sentence. | That the threads' edges reach the seam in order, that the seam is drained, that the cuts are used so that little more than a word is held, and turning the words into ids, with none for the end of a sentence. |
 | Picking phrases | A phrase is never more frequent than it is without its first word or its last. Within a span of up to 16,384 ids, those picked for the tally are exactly the neighbors that both have ids, each once. Each one's key goes to its own shard's box, and nothing else does. The shorter phrases that are looked up in text that's read again are picked by the same rule. | Filling the spans with the right ids, from the words, the shards' answers or the index, and going on from one span to the next. |
 | Packing | Different pairs of ids never have the same shard and key, and those two give back the pair. A key fits its width, and is read back from its bytes. | That no id is greater than the packing was made for. |
 | The minimum, for phrases | A shard keeps a key, once and with its true count, exactly when that reaches the minimum. That holds for the sieve and the dense shards, with any seed. The tally of text that's read again loses no count. | The answers that a shard sends back, carrying boxes to and from the shards, and joining the shards' lists. |
@@ -71,7 +71,7 @@ The stages are proved one by one, for every input on which they return. No proof
 | The order | The most frequent phrases come first, and ties are in the byte order of their text. This rests on the first check below. | That the tree and its walk give each phrase its own words and count. |
 | Printing | The pieces of the output have one line for each ranked phrase, in order, with its count, a tab and its words. | That the pieces are written in order. |
 | Memory | The allowance admits no more text than its limit, or than the sampled words and phrases have earned. | The sampling, that only admitted text is held, and the memory that's really taken. |
-| Failures | No list is begun if a read failed, or unless the check for changed files passed. The exit code isn't 0 if the counting or the listing fails. | Noticing that a read was short, a file changed or a write failed. |
+| Failures | No list is begun if a read failed, or unless the check for changed files passed after the last read. The exit code is 0 only if the listing ran and didn't fail, apart from `--help`. | Noticing that a read was short, a file changed or a write failed. |
 
 Checked on every run, which otherwise stops with exit code 101:
 - Before anything is printed, that the words and each layer of the ranking's tree are sorted and have no repeats, and that the list has as many phrases as the tree. The sorts themselves aren't proved.
