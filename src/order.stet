@@ -163,7 +163,6 @@ proof fn endings_rise(a: Words, b: Words, words: Spellings, from: Int, differs: 
     endings_rise(a, b, words, from + 1, differs)
   } else if a[from] != 0 {
     words_rise(words, a[from] - 1, b[from] - 1)
-    prove is_in_place(words, b[from] - 1)
     a_space_sorts_first(word, rest, other, other_rest)
   } else {
     prove is_in_place(words, b[from] - 1)

@@ -82,6 +82,7 @@ pub simd fn append_cleaned(edit out: List<u8>, text: [u8]) {
 
   var at: Size = 0
   while at < text.size {
+    // Each step ends between two characters.
     invariant at <= text.size and not is_inside_char(text, at)
 
     // What's been appended is what the plain pass has made by here.

@@ -356,7 +356,6 @@ simd fn Sieve.find_entries(edit self, held: [KeyBox], width: Width, factor: u64,
     invariant done == keys_before(held, width, i) and @has_settled(done)
 
     count = boxes.key_count(box, width)
-    prove count == boxes.keys_in(box, width)
     for start in 0..count by group_size {
       bytes = box[start * width..]
       size = min(group_size, count - start)
