@@ -27,6 +27,31 @@ test "phrases overlap, have up to five words, and stop at the end of a sentence"
   })
 }
 
+test "a line with only white space ends a sentence" with scenarios {
+  with_tool(() => {
+    write_file("pdf", "red fox\n\u{c}\nblue hen")
+    expect run_command("--min 1 pdf")
+      == CommandResult { stdout: "1\tblue\n1\tblue hen\n1\tfox\n1\then\n1\tred\n1\tred fox\n" }
+
+    write_file("web", "Read more\r\n\u{a0}\r\nRead more\r\n \u{a0}\t\u{3000}\r\nRead more\r\n")
+    expect run_command("--min 2 web")
+      == CommandResult { stdout: "3\tmore\n3\tread\n3\tread more\n" }
+
+    spaces = "\u{b}\u{85}\u{1680}\u{2000}\u{200a}\u{2028}\u{202f}\u{205f}"
+    write_file("mix", "go on\n{spaces}\ngo on\n\u{2003}\ngo")
+    expect run_command("--min 1 --chunk-size 1 --threads 3 mix")
+      == CommandResult { stdout: "3\tgo\n2\tgo on\n2\ton\n" }
+  })
+}
+
+test "a line with anything else doesn't, and only a line feed ends a line" with scenarios {
+  with_tool(() => {
+    write_file("pages", "a\n\u{c}b\n\u{200b}\nc\r\rd\u{a0}\n\u{a0}e")
+    expect run_command("--min 1 --max-words 2 pages")
+      == CommandResult { stdout: "1\ta\n1\ta b\n1\tb\n1\tb c\n1\tc\n1\tc d\n1\td\n1\td e\n1\te\n" }
+  })
+}
+
 test "ties are in byte order across lengths" with scenarios {
   with_tool(() => {
     write_file("ties", "é. ab. a z. a'b. 9. 10")
