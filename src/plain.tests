@@ -48,10 +48,16 @@ fn spelling(symbols: [Symbol], at: Int) -> List<u8>? {
   }
 }
 
+// Whether a blank line may have this symbol on it.
+fn is_space(symbol: Symbol) -> Bool {
+  :char(c) = symbol else return false
+  Int(c) is 0x09 | 0x0b..=0x0d | 0x20 | 0x85 | 0xa0 | 0x1680 | 0x2000..=0x200a | 0x2028 | 0x2029
+    | 0x202f | 0x205f | 0x3000
+}
+
 fn ends_sentence(symbols: [Symbol], at: Int) -> Bool {
   match symbols[at] {
-    :char('\n') => symbols[..at].last_where(symbol => symbol is not :char(' ' | '\t' | '\r'))
-      is some(:char('\n'))
+    :char('\n') => symbols[..at].last_where(symbol => not is_space(symbol)) is some(:char('\n'))
     :char('…' | '\u{2029}') => true
     :char(c) => terminals.chunks(2).any(range => range[0] <= Int(c) <= range[1])
     :stray(_) => false

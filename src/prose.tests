@@ -82,3 +82,14 @@ test "so they are for every character" {
     expect sentences(text) == plain.sentences(text)
   }
 }
+
+test "so they are for every character on a line of its own" {
+  set_time_limit(120s)
+  for code in 0..1 << 16 {
+    c = Char.of(u32(code)) else continue
+
+    // The first of its lines is in a block, and the second is after the last block.
+    text = "a\n{c}\nb" + "b".repeat(block_size) + "\n{c}\nc"
+    expect sentences(text) == plain.sentences(text)
+  }
+}

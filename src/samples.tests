@@ -15,6 +15,10 @@ pub table Piece | bytes: [u8] {
   tab           | "\t".bytes
   line          | "\n".bytes
   windows_line  | "\r\n".bytes
+  page_break    | "\n\u{c}".bytes
+  no_break      | "\u{a0}".bytes
+  wide_line     | "\u{3000}\n".bytes
+  paragraph     | "\u{2029}".bytes
   period        | ".".bytes
   comma         | ",".bytes
   question      | "?".bytes

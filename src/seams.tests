@@ -59,6 +59,48 @@ test "a sentence can be cut at any two bytes" {
   }
 }
 
+// White space of each size, and what only looks like it or has some of its bytes.
+const blank_looking: List<Text> = [
+  " ",
+  "\n",
+  "\u{c}",
+  "\u{a0}",
+  "\u{2003}",
+  "\u{3000}",
+  "\u{2029}",
+  "\u{200b}",
+  "à",
+  "\u{10a000}",
+]
+
+test "a line that looks blank can be cut at any two bytes" {
+  for a in blank_looking {
+    for b in blank_looking {
+      text = "x y\n{a}{b}\nz {a}{b} w".into_bytes()
+      expected = plain.phrases(text, 2).sorted()
+      for second in 0..=text.size {
+        for first in 0..=second {
+          chunks = [text[..first], text[first..second], text[second..]]
+          expect stitched(chunks, 2, drains_often: false) == expected
+        }
+      }
+    }
+  }
+}
+
+test "the seam stays small on a long blank line, whatever it's made of" {
+  size = each(1, 2, 3, 4, 5, 100)
+  for a in blank_looking.first_items(7) {
+    for b in blank_looking.first_items(7) {
+      var seam = Seam.new(2)
+      for chunk in "x\n{(a + b).repeat(100)}\ny".bytes.chunks(size) {
+        seam.add(edges_of(chunk))
+        expect seam.loose.size < size + 20
+      }
+    }
+  }
+}
+
 test "the seam stays small, even with no sentences, no spaces or no words" {
   text = each("word ", "a,", "字，", "\n", " ", " \r\n", "\u{0}", ".").repeat(1000)
   var seam = Seam.new(5)

@@ -7,7 +7,8 @@ import subprocess
 from collections import Counter
 
 WORD = re.compile(r"[^\W_]+(?:(?:'|(?<=[0-9])[.,](?=[0-9]))[^\W_]+)*")
-SENTENCE_END = re.compile(r"[!?。]|(?<![0-9])\.|\.(?![0-9])|\n[ \t\r]*\n")
+SPACE = r"[\t\v-\r \x85\xa0\u1680\u2000-\u200a\u2028\u2029\u202f\u205f\u3000]"
+SENTENCE_END = re.compile(rf"[!?。]|(?<![0-9])\.|\.(?![0-9])|\n{SPACE}*\n")
 
 
 def make_text(word_count, gaps):
@@ -40,6 +41,7 @@ def check(text, runs):
 
 
 PROSE = [" "] * 60 + ["\n", "\r\n", ", ", ",", " — ", ". ", ".", "? ", "。", "\n \n", "' "]
+PROSE += ["\f", "\xa0", "\n\u3000", "\n\f\n", "\r\n\xa0 \u2003\r\n", "\n\u200b\n"]
 check(make_text(300_000, PROSE), [(1, 4, 262144), (2, 1, 4099), (3, 3, 1000), (50, 4, 1 << 30)])
 check(make_text(3_000, PROSE), [(2, 4, chunk_size) for chunk_size in (1, 2, 3, 5, 8, 13, 33)])
 
