@@ -5,7 +5,6 @@ SPEC.md doesn't settle these. Each has the answer that the program gives today.
 
 - **Does "Mr." end a sentence?** Yes. Telling an abbreviation from a last word takes a guess, and a wrong guess would let a phrase cross the end of a sentence. So "mr smith" is never counted, and "example.com" is two sentences.
 - **Does the end of a line end a sentence?** No, since prose is often wrapped. A blank line does. A file with one query on each line needs a period or a blank line after each.
-- **What's a blank line?** One with only spaces, tabs and carriage returns, between two line feeds. So a phrase runs on across a line that has only a form feed or a no-break space, as text from a PDF or a web page may, and across the blank lines of a file whose lines end in a carriage return alone, U+0085 or U+2028. Those could count too, though a lone carriage return would then end a sentence at each line of a file whose lines end in CR CR LF.
 - **Is "३.१४" or "３．１４" one number?** No. Only the digits 0 to 9 keep a period or a comma in a word, so those are two words in two sentences.
 - **Should text that isn't UTF-8 be refused?** It's counted as it is, with exit code 0. UTF-16 comes out as single letters, and in Windows-1252 curly quotes and "…" stick to their words. It could refuse a file that begins with UTF-16's byte-order mark, or convert it.
 - **Are "The" and "the" one word?** Yes, as an autocomplete list would want.
@@ -16,7 +15,7 @@ SPEC.md doesn't settle these. Each has the answer that the program gives today.
 
 ## Rules that must always hold
 1. Every count is what one plain pass over the text would give, wherever the chunks were cut and however many threads ran.
-2. No phrase crosses the end of a sentence.
+2. No phrase crosses the end of a sentence, which a blank line is, wherever the chunks were cut.
 3. A phrase is listed, once, exactly when it reaches the minimum.
 4. The most frequent phrases come first, and ties are in byte order.
 5. Memory goes to different phrases, and not to the size of the files. Text is held only in proportion to the different words and phrases in it, and up to a fixed limit. A phrase is tallied only if its shorter parts are frequent.

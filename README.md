@@ -24,7 +24,9 @@ Name several files to count them together. They have to be real files and not pi
 
 ## Words and sentences
 - A word is a run of Unicode letters, digits and accents, in lower case. An apostrophe inside a word belongs to it (`don’t` is listed as `don't`), and so does a period or a comma between two of the digits 0 to 9 (`3.14`, `1,000`). Anything else separates words, including a hyphen. Text that has no spaces, such as Chinese, is only divided at its punctuation.
-- A sentence ends at any other `.`, at `!`, `?`, `…` or another script's sign such as `。`, at a blank line or a paragraph separator, and at the end of a file. A line ends at a line feed, and is blank if it has only spaces, tabs and carriage returns.
+- A sentence ends at any other `.`, at `!`, `?`, `…` or another script's sign such as `。`, at a blank line or a paragraph separator, and at the end of a file.
+- A line is blank if it has only white space, in any amount and mix: U+0009, U+000B to U+000D, U+0020, U+0085, U+00A0, U+1680, U+2000 to U+200A, U+2028, U+2029, U+202F, U+205F and U+3000. A form feed on a line that has words ends no sentence, since pages break in mid-sentence.
+- A line ends only at a line feed. Convert a file with other line ends, such as a carriage return alone, or phrases will run across its blank lines.
 - Text is read as UTF-8. A byte that isn't UTF-8 counts as a letter, and is printed as it is.
 
 ## How it works
@@ -62,8 +64,8 @@ The stages are proved one by one, for every input on which they return. No proof
 | Stage | Proved | Where that stops, and only tests go on |
 |-|-|-|
 | Reading | The step from one byte range to the next skips no byte and no file, and repeats no byte. Putting ranges in batches skips and repeats none. | Where the first range starts, that every batch is read and counted, and that the end of each file is marked. |
-| Words and sentences | The vector code in prose.stet marks the words and ends of sentences that a plain pass does, in any bytes. | Which characters are letters or end a sentence, and their lower case. The code and the plain pass share that table. The vector code in words.stet, which picks out the marked words to be counted. |
-| Cutting | A cut that the code allows leaves the words and the ends of sentences as they were, whatever is around the chunk. A cut is allowed wherever a word ends, unless that's in a chunk's first byte or its last seven. Splitting a chunk, adding its edges to the seam and draining the seam each keep one pass's count of every phrase, and a drain after the end of a file leaves no phrase behind. That count has no phrase that crosses the end of a sentence. | That the threads' edges reach the seam in order, that the seam is drained, that the cuts are used so that little more than a word is held, and turning the words into ids, with none for the end of a sentence. |
+| Words and sentences | The vector code in prose.stet marks the words and ends of sentences that a plain pass does, in any bytes. | Which characters are letters, are white space or end a sentence, and their lower case. The code and the plain pass share that table. The vector code in words.stet, which picks out the marked words to be counted. |
+| Cutting | A cut that the code allows leaves the words and the ends of sentences as they were, whatever is around the chunk. A cut is allowed wherever a word ends, unless that's in a chunk's first four bytes or its last seven. Splitting a chunk, adding its edges to the seam and draining the seam each keep one pass's count of every phrase, and a drain after the end of a file leaves no phrase behind. That count has no phrase that crosses the end of a sentence. | That the threads' edges reach the seam in order, that the seam is drained, that the cuts are used so that little more than a word is held, and turning the words into ids, with none for the end of a sentence. |
 | Picking phrases | A phrase is never more frequent than it is without its first word or its last. Within a span of up to 16,384 ids, those picked for the tally are exactly the neighbors that both have ids, each once. Each one's key goes to its own shard's box, and nothing else does. The shorter phrases that are looked up in text that's read again are picked by the same rule. | Filling the spans with the right ids, from the words, the shards' answers or the index, and going on from one span to the next. |
 | Packing | Different pairs of ids never have the same shard and key, and those two give back the pair. A key fits its width, and is read back from its bytes. | That no id is greater than the packing was made for. |
 | The minimum, for phrases | A shard keeps a key, once and with its true count, exactly when that reaches the minimum. That holds for the sieve and the dense shards, with any seed. The tally of text that's read again loses no count. | The answers that a shard sends back, carrying boxes to and from the shards, and joining the shards' lists. |

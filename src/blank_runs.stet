@@ -3,13 +3,20 @@ part of prose
 
 pub spec fn appended(text: [u8], more: [u8]) -> [u8] {
   byte = more.last() else return text
-  earlier = appended(text, more[..more.size - 1])
-  if is_left_out(earlier, byte) { earlier } else { earlier + [byte] }
+  longer = appended(text, more[..more.size - 1]) + [byte]
+  longer[..longer.size - needless_size(longer)]
 }
 
-pub spec fn is_left_out(text: [u8], byte: u8) -> Bool {
-  if byte != '\n' { return is_spare_blank(text + [byte], text.size) }
-  text.last() == byte and is_spare_blank(text + [byte], text.size - 1)
+// How many bytes are left out of a text that has just grown by one.
+pub spec fn needless_size(text: [u8]) -> Int {
+  claim 0 <= result <= text.size
+
+  if text.last() == '\n' {
+    return Int(is_spare_blank(text, text.size - 2) and text[text.size - 2] == '\n')
+  }
+
+  size = blank_size_before(text, text.size)
+  if size > 0 and blank_size_before(text, text.size - size) > 0 { size } else { 0 }
 }
 
 // Whether this is a space after a blank, or the second of three ends of lines.
@@ -18,8 +25,30 @@ pub spec fn is_spare_blank(text: [u8], at: Int) -> Bool {
     and if text[at] == '\n' {
       text[at - 1] == '\n' and text.get(at + 1) == '\n'
     } else {
-      text[at - 1] is ' ' | '\t' | '\r' | '\n' and text[at] is ' ' | '\t' | '\r'
+      has_blank(text, at) and blank_size_before(text, at) > 0
     }
+}
+
+pub spec fn without_char(text: [u8], at: Int) -> [u8] {
+  require 0 <= at < text.size
+
+  text[..at] + text[at + width_at(text, at)..]
+}
+
+// Leaving out the needless bytes removes one spare blank, whatever comes after them.
+pub proof fn needless_bytes_are_spare(text: [u8], rest: [u8]) {
+  spec kept = text.size - needless_size(text)
+
+  require kept < text.size
+
+  spec spare = kept - Int(text.last() == '\n')
+  claim is_spare_blank(text + rest, spare)
+  claim without_char(text + rest, spare) == text[..kept] + rest
+
+  if text.last() != '\n' {
+    inner_role_is_kept([], text, rest, kept)
+    inner_role_is_kept([], text, rest, kept - blank_size_before(text, kept))
+  }
 }
 
 // A spare blank only adds a gap outside any word, or a stop after a stop.
@@ -27,91 +56,169 @@ pub proof fn spare_blanks_add_nothing(text: [u8], at: Int) {
   require is_spare_blank(text, at)
 
   spec start = cleaned_before(text, at)
-  spec shorter = cleaned_text(text.without(at))
+  spec shorter = cleaned_text(without_char(text, at))
   claim start.size > 0 and not ends_in_word(start) and start.is_prefix_of(shorter)
   claim if text[at] == '\n' { start[start.size - 1] == stop }
   claim cleaned_text(text)
     == start + [if text[at] == '\n' { stop } else { gap }] + shorter[start.size..]
 
-  ascii_roles(text, at - 1)
-  ascii_roles(text, at)
-  one_more_char(text, at - 1)
-  one_more_char(text, at)
+  spare_blanks_follow_blanks(text, at)
+  one_more_blank(text, at - blank_size_before(text, at))
+  one_more_blank(text, at)
   start_is_kept(text, at, at)
-  end_is_kept(text, at, text.size - 1)
+  end_is_kept(text, at, text.size - width_at(text, at))
+}
+
+proof fn spare_blanks_follow_blanks(text: [u8], at: Int) {
+  require is_spare_blank(text, at)
+  claim has_blank(text, at) and blank_size_before(text, at) > 0
+  claim if text[at] == '\n' { is_blank_from(text, at) and is_blank_from(text, at + 1) }
+
+  if text[at] == '\n' {
+    ascii_roles(text, at - 1)
+    ascii_roles(text, at)
+    ascii_roles(text, at + 1)
+  }
+}
+
+proof fn one_more_blank(text: [u8], at: Int) {
+  require has_blank(text, at)
+
+  spec end = at + width_at(text, at)
+  claim cleaned_before(text, end)
+    == cleaned_before(text, at)
+      + [if text[at] == '\n' and is_blank_from(text, at + 1) { stop } else { gap }]
+  claim not has_digit(text, end - 1)
+
+  if text[at] < 0x80 { ascii_roles(text, at) }
+  one_more_char(text, at)
 }
 
 proof fn start_is_kept(text: [u8], spare: Int, end: Int) {
   require is_spare_blank(text, spare), 0 <= end <= spare
-  claim cleaned_before(text, end) == cleaned_before(text.without(spare), end)
+  claim cleaned_before(text, end) == cleaned_before(without_char(text, spare), end)
 
   if end > 0 {
     at = end - 1
     start_is_kept(text, spare, at)
-
+    earlier_role_is_kept(text, spare, at - 1)
+    earlier_role_is_kept(text, spare, at - 2)
+    earlier_role_is_kept(text, spare, at - 3)
     earlier_char_is_kept(text, spare, at, ends_in_word(cleaned_before(text, at)))
   }
 }
 
 proof fn earlier_role_is_kept(text: [u8], spare: Int, at: Int) {
   require is_spare_blank(text, spare), at < spare
-  claim width_at(text, at) == width_at(text.without(spare), at)
-  claim role_at(text, at) == role_at(text.without(spare), at)
+  claim width_at(text, at) == width_at(without_char(text, spare), at)
+  claim role_at(text, at) == role_at(without_char(text, spare), at)
+  claim at + width_at(text, at) <= spare
+  claim if at + width_at(text, at) == spare { has_blank(text, at) }
+
+  spare_blanks_follow_blanks(text, spare)
 }
 
 proof fn earlier_char_is_kept(text: [u8], spare: Int, at: Int, follows_word: Bool) {
   require is_spare_blank(text, spare), 0 <= at < spare
-  claim cleaned_at(text, at, follows_word) == cleaned_at(text.without(spare), at, follows_word)
+  claim cleaned_at(text, at, follows_word)
+    == cleaned_at(without_char(text, spare), at, follows_word)
 
-  ascii_roles(text, spare - 1)
-  if at < spare - 1 { earlier_role_is_kept(text, spare, at + width_at(text, at)) }
+  earlier_role_is_kept(text, spare, at)
+  if text[at] < 0x80 { ascii_roles(text, at) }
+  if at + width_at(text, at) < spare { earlier_role_is_kept(text, spare, at + width_at(text, at)) }
   earlier_blank_is_kept(text, spare, at + 1)
 }
 
 proof fn earlier_blank_is_kept(text: [u8], spare: Int, at: Int) {
   require is_spare_blank(text, spare), 0 <= at <= spare
   decreases spare - at
-  claim is_blank_from(text, at) == is_blank_from(text.without(spare), at)
+  claim is_blank_from(text, at) == is_blank_from(without_char(text, spare), at)
 
   if at < spare {
-    earlier_blank_is_kept(text, spare, at + 1)
+    earlier_role_is_kept(text, spare, at)
+    if has_blank(text, at) { earlier_blank_is_kept(text, spare, at + width_at(text, at)) }
   } else {
-    later_byte_is_kept(text, spare, at)
+    spare_blanks_follow_blanks(text, spare)
+    later_blank_is_kept(text, spare, at)
   }
 }
 
-proof fn later_byte_is_kept(text: [u8], spare: Int, at: Int) {
+proof fn later_role_is_kept(text: [u8], spare: Int, at: Int) {
   require 0 <= spare < text.size, spare <= at
 
-  spec shorter = text.without(spare)
-  claim width_at(text, at + 1) == width_at(shorter, at)
-    and role_at(text, at + 1) == role_at(shorter, at)
-  claim is_blank_from(text, at + 1) == is_blank_from(shorter, at)
+  spec moved = at + width_at(text, spare)
+  claim width_at(text, moved) == width_at(without_char(text, spare), at)
+  claim role_at(text, moved) == role_at(without_char(text, spare), at)
+}
+
+proof fn later_blank_is_kept(text: [u8], spare: Int, at: Int) {
+  require 0 <= spare < text.size, spare <= at
+  decreases text.size - at
+
+  spec moved = at + width_at(text, spare)
+  claim is_blank_from(text, moved) == is_blank_from(without_char(text, spare), at)
+
+  later_role_is_kept(text, spare, at)
+  if has_blank(text, moved) { later_blank_is_kept(text, spare, at + width_at(text, moved)) }
 }
 
 proof fn end_is_kept(text: [u8], spare: Int, end: Int) {
-  require is_spare_blank(text, spare), spare <= end < text.size
+  spec width = width_at(text, spare)
 
-  spec shorter = text.without(spare)
+  require is_spare_blank(text, spare), spare <= end <= text.size - width
+
+  spec shorter = without_char(text, spare)
   spec start = cleaned_before(shorter, spare)
 
-  require not ends_in_word(start), not ends_in_word(cleaned_before(text, spare + 1))
+  require not ends_in_word(start), not ends_in_word(cleaned_before(text, spare + width))
 
   claim start.is_prefix_of(cleaned_before(shorter, end))
-  claim cleaned_before(text, end + 1)
-    == cleaned_before(text, spare + 1) + cleaned_before(shorter, end)[start.size..]
+  claim cleaned_before(text, end + width)
+    == cleaned_before(text, spare + width) + cleaned_before(shorter, end)[start.size..]
 
   if end > spare {
     end_is_kept(text, spare, end - 1)
-    prove ends_in_word(cleaned_before(text, end)) == ends_in_word(cleaned_before(shorter, end - 1))
-    later_char_is_kept(text, spare, end - 1, ends_in_word(cleaned_before(text, end)))
+    earlier = cleaned_before(text, end - 1 + width)
+    prove ends_in_word(earlier) == ends_in_word(cleaned_before(shorter, end - 1))
+    later_start_is_kept(text, spare, end - 1)
+    later_char_is_kept(text, spare, end - 1, ends_in_word(earlier))
+  }
+}
+
+proof fn later_start_is_kept(text: [u8], spare: Int, at: Int) {
+  require is_spare_blank(text, spare), spare <= at
+  claim is_inside_char(text, at + width_at(text, spare))
+    == is_inside_char(without_char(text, spare), at)
+
+  shorter = without_char(text, spare)
+  prove every k in 1..4 { at - k >= spare or width_at(shorter, at - k) <= k } by {
+    if at - k < spare { earlier_role_is_kept(text, spare, at - k) }
+  }
+
+  prove every k in 1..4 {
+    at - k >= spare or width_at(text, at + width_at(text, spare) - k) <= k
+  }
+
+  prove every k in 1..4 {
+    at - k < spare or width_at(text, at + width_at(text, spare) - k) == width_at(shorter, at - k)
+  } by {
+    if at - k >= spare { later_role_is_kept(text, spare, at - k) }
   }
 }
 
 proof fn later_char_is_kept(text: [u8], spare: Int, at: Int, follows_word: Bool) {
-  require is_spare_blank(text, spare), spare <= at < text.size - 1
-  claim is_inside_char(text, at + 1) == is_inside_char(text.without(spare), at)
-  claim cleaned_at(text, at + 1, follows_word) == cleaned_at(text.without(spare), at, follows_word)
+  spec moved = at + width_at(text, spare)
 
-  later_byte_is_kept(text, spare, at + width_at(text, at + 1))
+  require is_spare_blank(text, spare), spare <= at, moved < text.size
+
+  claim cleaned_at(text, moved, follows_word)
+    == cleaned_at(without_char(text, spare), at, follows_word)
+
+  spare_blanks_follow_blanks(text, spare)
+  one_more_blank(text, spare - blank_size_before(text, spare))
+  one_more_blank(text, spare)
+  prove has_digit(text, moved - 1) == has_digit(without_char(text, spare), at - 1)
+  later_role_is_kept(text, spare, at)
+  later_role_is_kept(text, spare, at + width_at(text, moved))
+  later_blank_is_kept(text, spare, at + 1)
 }

@@ -50,7 +50,7 @@ spec fn is_unsettled(around: [u8], k: Int) -> Bool {
 
   (around[k] >= 0x80 and not is_accented(around, k) and not is_accented(around, k - 1))
     or (around[k] == '\'' and (around[k - 1] >= 0x80 or around[k + 1] >= 0x80))
-    or (around[k] == '\n' and around[k + 1] <= ' ' and around[k + 1] != '\n')
+    or (around[k] == '\n' and not (' ' < around[k + 1] < 0x80) and around[k + 1] != '\n')
 }
 
 proof fn one_more_char(text: [u8], at: Int) {
@@ -98,6 +98,11 @@ proof fn ascii_is_right(text: [u8], at: Int, k: Int) {
 
   here = at + k
   ascii_roles(text, here)
+  if text[here] == '\n' {
+    ascii_roles(text, here + 1)
+    prove is_blank_from(text, here + 1) == (text[here + 1] == '\n')
+  }
+
   if text[here] == '\'' {
     ascii_roles(text, here - 1)
     ascii_roles(text, here + 1)

@@ -65,12 +65,21 @@ spec fn has_letter(text: [u8], at: Int) -> Bool {
 
 spec fn has_digit(text: [u8], at: Int) -> Bool { 0 <= at < text.size and '0' <= text[at] <= '9' }
 
-// Whether the line has nothing but spaces from here to its end.
+spec fn has_blank(text: [u8], at: Int) -> Bool { role_at(text, at) is some(:blank) }
+
+// Whether the line has nothing but blanks from here to its end.
 spec fn is_blank_from(text: [u8], at: Int) -> Bool {
   decreases text.size - at
 
-  0 <= at < text.size
-    and (text[at] == '\n' or (text[at] is ' ' | '\t' | '\r' and is_blank_from(text, at + 1)))
+  has_blank(text, at) and (text[at] == '\n' or is_blank_from(text, at + width_at(text, at)))
+}
+
+// The size of the blank that ends at `end`, or 0 if none does.
+spec fn blank_size_before(text: [u8], end: Int) -> Int {
+  if width_at(text, end - 1) == 1 and has_blank(text, end - 1) { return 1 }
+  if width_at(text, end - 2) == 2 and has_blank(text, end - 2) { return 2 }
+  if width_at(text, end - 3) == 3 and has_blank(text, end - 3) { return 3 }
+  if width_at(text, end - 4) == 4 and has_blank(text, end - 4) { 4 } else { 0 }
 }
 
 spec fn encoded(c: Char) -> [u8] {
@@ -90,21 +99,27 @@ spec fn trailing(code: Size) -> u8 { u8(0x80 + code % 0x40) }
 spec fn ends_word(text: [u8], at: Int) -> Bool {
   0 < at < text.size
     and text[at - 1] > gap
+    and not may_follow_blank(text, at)
     and cleaned_at(text, at, true) is [prose.gap] | [prose.stop]
 }
 
 // The places that `can_cut` allows.
 pub spec fn is_cut(text: [u8], at: Int) -> Bool {
   0 < at < text.size
-    and (role_at(text, at) is some(:separator | :terminal) or joins_nothing(text, at))
+    and (role_at(text, at) is some(:blank | :separator | :terminal) or joins_nothing(text, at))
     and not (text[at] is '.' | ',' and has_digit(text, at - 1) and may_be_digit(text, at + 1))
-    and not (text[at - 1] is ' ' | '\t' | '\r' | '\n' and text[at] is ' ' | '\t' | '\r' | '\n')
+    and not (has_blank(text, at) and may_follow_blank(text, at))
+}
+
+// Whether a blank ends here, or a character that began before the text may.
+spec fn may_follow_blank(text: [u8], at: Int) -> Bool {
+  blank_size_before(text, at) > 0 or (at < 4 and every k in 0..at { is_continuation_byte(text, k) })
 }
 
 // Whether this is a joiner, and the next character is all there and isn't a letter.
 spec fn joins_nothing(text: [u8], at: Int) -> Bool {
   role_at(text, at) is some(:joiner(_))
-    and role_at(text, at + width_at(text, at)) is some(:joiner(_) | :separator | :terminal)
+    and role_at(text, at + width_at(text, at)) is some(:joiner(_) | :blank | :separator | :terminal)
 }
 
 spec fn may_be_digit(text: [u8], at: Int) -> Bool { at >= text.size or has_digit(text, at) }
@@ -113,6 +128,25 @@ spec fn may_be_digit(text: [u8], at: Int) -> Bool { at >= text.size or has_digit
 pub proof fn cuts_need_no_context(before: [u8], chunk: [u8], after: [u8], at: Int) {
   require is_cut(chunk, at)
   claim is_cut(before + chunk + after, before.size + at)
+
+  text = before + chunk + after
+  inner_role_is_kept(before, chunk, after, at)
+  if joins_nothing(chunk, at) {
+    inner_role_is_kept(before, chunk, after, at + width_at(chunk, at))
+  }
+
+  size = blank_size_before(text, before.size + at)
+  if 0 < size <= at { inner_role_is_kept(before, chunk, after, at - size) }
+}
+
+proof fn inner_role_is_kept(before: [u8], chunk: [u8], after: [u8], at: Int) {
+  spec text = before + chunk + after
+
+  require 0 <= at < chunk.size
+  require width_at(chunk, at) > 0 or 0 < width_at(text, before.size + at) <= chunk.size - at
+
+  claim width_at(text, before.size + at) == width_at(chunk, at)
+  claim role_at(text, before.size + at) == role_at(chunk, at)
 }
 
 // The two sides of a cut can be cleaned apart, and the second doesn't begin inside a word.
@@ -148,15 +182,21 @@ proof fn left_char_is_kept(text: [u8], cut: Int, at: Int, follows_word: Bool) {
 
   next = at + width_at(text, at)
   if next < cut { left_role_is_kept(text, cut, next) }
-  if text[at] == '\n' { left_blank_is_kept(text, cut, at + 1) }
+  if text[at] == '\n' {
+    ascii_roles(text, at)
+    left_blank_is_kept(text, cut, at + 1)
+  }
 }
 
 proof fn left_blank_is_kept(text: [u8], cut: Int, at: Int) {
-  require is_cut(text, cut), 0 < at <= cut, text[at - 1] is ' ' | '\t' | '\r' | '\n'
+  require is_cut(text, cut), 0 < at <= cut, blank_size_before(text, at) > 0
   decreases cut - at
   claim is_blank_from(text, at) == is_blank_from(text[..cut], at)
 
-  if at < cut and text[at] is ' ' | '\t' | '\r' { left_blank_is_kept(text, cut, at + 1) }
+  if at < cut {
+    left_role_is_kept(text, cut, at)
+    if has_blank(text, at) { left_blank_is_kept(text, cut, at + width_at(text, at)) }
+  }
 }
 
 proof fn right_is_kept(text: [u8], cut: Int, size: Int) {
@@ -187,7 +227,12 @@ proof fn right_blank_is_kept(text: [u8], cut: Int, at: Int) {
   decreases text.size - at
   claim is_blank_from(text, cut + at) == is_blank_from(text[cut..], at)
 
-  if cut + at < text.size { right_blank_is_kept(text, cut, at + 1) }
+  prove width_at(text, cut + at) == width_at(text[cut..], at)
+  prove role_at(text, cut + at) == role_at(text[cut..], at)
+
+  if has_blank(text, cut + at) {
+    right_blank_is_kept(text, cut, at + width_at(text, cut + at))
+  }
 }
 
 // The roles that `clean_block` takes for granted, for ASCII and from À to ÿ.
@@ -197,6 +242,7 @@ fn block_role(code: u8) -> Role {
     '0'..='9' | 'a'..='z' | 0xdf..=0xf6 | 0xf8..=0xff => :letter(Char(code))
     '\'' => :joiner('\'')
     '.' | '!' | '?' => :terminal
+    '\t'..='\r' | ' ' => :blank
     else => :separator
   }
 }

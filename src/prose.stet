@@ -18,9 +18,8 @@ const block_bits: u64 = (1 << block_size) - 1
 // A cut can be judged from this many bytes after it, which are enough for any two characters.
 pub const cut_reach = 8
 
-// These may be on a line that counts as blank.
-const spaces = ascii_set(" \t\r")
-const blanks = ascii_set(" \t\r\n")
+// In bytes. A cut can also depend on the one character before it.
+pub const longest_char = 4
 
 // The first and last code point of each range of characters that end a sentence.
 const terminals: List<Int> =
@@ -32,6 +31,7 @@ type WordChar = Char where Int(it) > gap
 type Role =
   | letter(lower: WordChar)      // It's part of a word, as digits and accents are too.
   | joiner(spelling: WordChar?)  // It's part of a word only if it stands between two letters.
+  | blank                        // It's a line feed, or may be on a line that counts as blank.
   | separator
   | terminal
 
@@ -45,7 +45,10 @@ fn find_role(c: Char) -> Role {
     '\'' | '’' => return :joiner('\'')
     '\u{200c}' | '\u{200d}' => return :joiner(c)  // These are part of Persian and Indic spelling.
     '\u{ad}' => return :joiner(none)  // A soft hyphen only marks where a line may break.
+    // A paragraph separator is white space too, but it ends a sentence even on a line with words.
     '…' | '\u{2029}' => return :terminal
+    '\t'..='\r' | ' ' | '\u{85}' | '\u{a0}' | '\u{1680}' | '\u{2000}'..='\u{200a}' | '\u{2028}'
+      | '\u{202f}' | '\u{205f}' | '\u{3000}' => return :blank
     else => {}
   }
 
@@ -121,6 +124,7 @@ pub fn can_cut(text: [u8], at: Size) -> Bool {
   claim result == is_cut(text, at)
 
   // A text can be cut wherever a word ends, so only a single word ever has to be held whole.
+  // - That leaves out a word whose last character may have begun before the text.
   claim if ends_word(text, at) and at + cut_reach <= text.size { result }
 
   (c, width) = text.decode_char(at) else return false
@@ -128,8 +132,27 @@ pub fn can_cut(text: [u8], at: Size) -> Bool {
     :letter(_) => false
     :joiner(_) => text.decode_char(at + width) is not none and not is_letter_at(text, at + width)
     _ if may_continue_number(text, at) => text.get(at + 1) is some(next) and not next.is_digit()
-    :separator | :terminal => not (blanks.has(text[at - 1]) and blanks.has(text[at]))
+    :blank => not may_end_a_char(text[..at]) and last_blank_size(text[..at]) == 0
+    :separator | :terminal => true
   }
+}
+
+// Whether all of this may be the end of a character that began before it, which may be a blank.
+fn may_end_a_char(text: [u8]) -> Bool {
+  text.size < longest_char and text.all(byte => 0x80 <= byte < 0xc0)
+}
+
+// Returns the size of the blank that ends the text, or 0 if none does.
+inline fn last_blank_size(text: [u8]) -> Size {
+  claim result == blank_size_before(text, text.size)
+
+  for size in 1..=longest_char {
+    if text.decode_char(text.size - size) is some((c, width)) {
+      return if width == size and role_of(c) is :blank { size } else { 0 }
+    }
+  }
+
+  0
 }
 
 // Appends `more`, leaving out blanks that change no word or sentence. A run of blanks has no place
@@ -138,13 +161,15 @@ pub fn append_text(edit text: List<u8>, more: [u8]) {
   claim text == appended(old text, more)
 
   for byte in more {
+    text.push(byte)
+    size = last_blank_size(text)
     is_needless = if byte == '\n' {
-      text.ends_with("\n\n")
+      text.ends_with("\n\n\n")
     } else {
-      spaces.has(byte) and text.last() is some(last) and blanks.has(last)
+      size > 0 and last_blank_size(text[..text.size - size]) > 0
     }
 
-    if not is_needless { text.push(byte) }
+    if is_needless { text.truncate(text.size - size) }
   }
 }
 
@@ -199,7 +224,7 @@ inline fn clean_block(around: [u8], edit out: List<u8>) -> u64 {
 
   unsettled = (others & ~(accented | (accented <<% 1)))
     | (apostrophes & ((others <<% 1) | (others >> 1)))
-    | (lines & ((unprinted & ~lines) >> 1))
+    | (lines & (((unprinted & ~lines) | others) >> 1))
   (unsettled >> 1) & block_bits
 }
 
@@ -233,7 +258,7 @@ inline fn clean_char(text: [u8], at: Size, edit out: List<u8>) -> Size {
     _ if is_inside_number(text, at) => out.push(text[at])
     _ if starts_blank_line(text, at) => out.push(stop)
     :terminal => out.push(stop)
-    :joiner(_) | :separator => out.push(gap)
+    :joiner(_) | :blank | :separator => out.push(gap)
   }
 
   width
@@ -258,7 +283,17 @@ fn may_continue_number(text: [u8], at: Size) -> Bool {
 fn starts_blank_line(text: [u8], at: Size) -> Bool {
   claim result == (text[at] == '\n' and is_blank_from(text, at + 1))
 
-  text[at] == '\n' and text.get(text.skip(at + 1, spaces)) == '\n'
+  if text[at] != '\n' { return false }
+
+  var next = at + 1
+  while text.decode_char(next) is some((c, width)) and role_of(c) is :blank {
+    invariant is_blank_from(text, next) == is_blank_from(text, at + 1)
+
+    if text[next] == '\n' { return true }
+    next += width
+  }
+
+  false
 }
 
 // Appends a character as UTF-8.

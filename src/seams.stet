@@ -161,9 +161,10 @@ pub fn Seam.add(edit self, edges: Edges) {
       joint = @loose.size
       @add_loose(bytes)
 
-      // A chunk can't judge a cut at its very start, or one that depends on what follows its
-      // end. With tiny chunks those are all the cuts there are, so look for one here.
-      for at in reverse max(joint - prose.cut_reach + 1, 1)..min(joint + 1, @loose.size) {
+      // A chunk can't judge a cut that depends on what comes before its start or after its end.
+      // With tiny chunks those are all the cuts there are, so look for one here.
+      end = min(joint + prose.longest_char, @loose.size)
+      for at in reverse max(joint - prose.cut_reach + 1, 1)..end {
         if prose.can_cut(@loose, at) {
           @repair_before(at)
           break

@@ -92,9 +92,12 @@ pub proof fn appending_keeps_counts(
   if more.last() is some(byte) {
     earlier = prose.appended(text, more[..more.size - 1])
     appending_keeps_counts(before, text, more[..more.size - 1], [byte] + rest, later, phrase)
-    spare = earlier.size - Int(byte == '\n')
-    if prose.is_left_out(earlier, byte) {
-      spare_blanks_keep_counts(before, earlier + ([byte] + rest), spare, later, phrase)
+    longer = earlier + [byte]
+    kept = longer.size - prose.needless_size(longer)
+    prove earlier + ([byte] + rest) == longer + rest
+    if kept < longer.size {
+      prose.needless_bytes_are_spare(longer, rest)
+      spare_blanks_keep_counts(before, longer + rest, kept - Int(byte == '\n'), later, phrase)
     }
   }
 }
@@ -108,12 +111,12 @@ proof fn spare_blanks_keep_counts(
 ) {
   require is_phrase(phrase), prose.is_spare_blank(text, at)
   claim occurrences(before + text_tokens(text) + later, phrase)
-    == occurrences(before + text_tokens(text.without(at)) + later, phrase)
+    == occurrences(before + text_tokens(prose.without_char(text, at)) + later, phrase)
 
   prose.spare_blanks_add_nothing(text, at)
   start = prose.cleaned_before(text, at)
-  end = cleaned_text(text.without(at))[start.size..]
-  prove cleaned_text(text.without(at)) == start + end
+  end = cleaned_text(prose.without_char(text, at))[start.size..]
+  prove cleaned_text(prose.without_char(text, at)) == start + end
   tokens_join(start, end)
   if text[at] == '\n' {
     sentence = start[..start.size - 1]
@@ -121,11 +124,12 @@ proof fn spare_blanks_keep_counts(
     tokens_join(sentence, [stop])
     tokens_join(start, [stop] + end)
     prove text_tokens(text) == tokens_of(sentence) + [Token()] + [Token()] + tokens_of(end)
-    prove text_tokens(text.without(at)) == tokens_of(sentence) + [Token()] + tokens_of(end)
+    prove text_tokens(prose.without_char(text, at))
+      == tokens_of(sentence) + [Token()] + tokens_of(end)
     two_stops_count_as_one(before + tokens_of(sentence), tokens_of(end) + later, phrase)
   } else {
     tokens_join(start, [gap] + end)
-    prove text_tokens(text) == text_tokens(text.without(at))
+    prove text_tokens(text) == text_tokens(prose.without_char(text, at))
   }
 }
 
