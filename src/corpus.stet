@@ -32,6 +32,14 @@ pub fn Corpus.open(paths: [Path], chunk_size: ChunkSize) -> Corpus {
 }
 
 fn open_source(path: Path) -> Source {
+  // A file that begins as UTF-16 or gzip does is never counted.
+  claim never uses files except [files.read]
+  claim every contents: List<u8> {
+    if succeeds and io.holds(path.display(), contents) and contents.size >= 2 {
+      (contents[0], contents[1]) is not (0xff, 0xfe) | (0xfe, 0xff) | (0x1f, 0x8b)
+    }
+  }
+
   file = io.open(path)
   stat = file.stat()
   if stat.kind is :folder { fail file.error(:is_folder) }

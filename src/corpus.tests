@@ -60,6 +60,21 @@ test "what isn't a file is refused" {
   expect Corpus.open(["missing"], 1) fails io.Error { reason: :missing, .. }
 }
 
+test "a file is refused exactly when its first two bytes say UTF-16 or gzip" {
+  bytes: List<u8> = [0xff, 0xfe, 0x1f, 0x8b, 0, 'a']
+  Fs.files["good"] = copy "a b".bytes
+  Fs.files["in"] = List.filled_by(each(0..=3), _ => bytes[each(0..bytes.size)])
+  text = Fs.files["in"]
+  place = each(0..3)
+  paths: List<Path> = List.filled_by(3, i => if i == place { "in" } else { "good" })
+  if text is [0xff, 0xfe, ..] | [0xfe, 0xff, ..] | [0x1f, 0x8b, ..] {
+    expect Corpus.open(paths, 1) fails _
+  } else {
+    expect phrases_of(Corpus.open(paths, 1), 1)
+      == (plain.phrases(text, 1) + ["a", "a", "b", "b"]).sorted()
+  }
+}
+
 test "a read that ends early is refused, even if the file looks the same" {
   Fs.files["in"] = copy "a b".bytes
   corpus = Corpus.open(["in"], 100)
