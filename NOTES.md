@@ -6,7 +6,6 @@ SPEC.md doesn't settle these. Each has the answer that the program gives today.
 - **Does "Mr." end a sentence?** Yes. Telling an abbreviation from a last word takes a guess, and a wrong guess would let a phrase cross the end of a sentence. So "mr smith" is never counted, and "example.com" is two sentences.
 - **Does the end of a line end a sentence?** No, since prose is often wrapped. A blank line does. A file with one query on each line needs a period or a blank line after each.
 - **Is "३.१४" or "３．１４" one number?** No. Only the digits 0 to 9 keep a period or a comma in a word, so those are two words in two sentences.
-- **Should text that isn't UTF-8 be refused?** It's counted as it is, with exit code 0. UTF-16 comes out as single letters, and in Windows-1252 curly quotes and "…" stick to their words. It could refuse a file that begins with UTF-16's byte-order mark, or convert it.
 - **Are "The" and "the" one word?** Yes, as an autocomplete list would want.
 - **Should it read a pipe?** It refuses one, since text that isn't held in memory is read once for each length. Taking a pipe would mean holding all of it, in memory or in a temporary file.
 - **May text be held in memory?** Yes, within an allowance that different words and phrases earn, which README.md gives. That's about five times faster than reading it again. But prose keeps bringing new phrases, so up to about 3 GB of it is held whole, and the run then takes 60 to 90% of its size. With a high `--min` that's more than the tallies alone would take. Setting `most_tokens` in src/allowance.stet to 0 would hold nothing.

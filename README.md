@@ -20,7 +20,7 @@ Each line has a count, a tab and a phrase. The most frequent come first, and tie
 | `-j`, `--threads N` | Use at most N threads | one for each core |
 | `--chunk-size BYTES` | Cut the files into ranges of this size, or of 4 MiB if that's less, which never changes the list | 262144 |
 
-Name several files to count them together. They have to be real files and not pipes, since they may be read once for each length of phrase. The exit code is 2 for a wrong command line, and 1 if a file can't be read or changes meanwhile, in which case nothing is listed. It's nonzero too if the list can't be written.
+Name several files to count them together. They have to be real files and not pipes, since they may be read once for each length of phrase. The exit code is 2 for a wrong command line, and 1 if a file can't be read, isn't plain text or changes meanwhile, in which case nothing is listed. It's nonzero too if the list can't be written.
 
 ## Words and sentences
 - A word is a run of Unicode letters, digits and accents, in lower case. An apostrophe inside a word belongs to it (`don’t` is listed as `don't`), and so does a period or a comma between two of the digits 0 to 9 (`3.14`, `1,000`). Anything else separates words, including a hyphen. Text that has no spaces, such as Chinese, is only divided at its punctuation.
@@ -28,6 +28,7 @@ Name several files to count them together. They have to be real files and not pi
 - A line is blank if it has only white space, in any amount and mix: U+0009, U+000B to U+000D, U+0020, U+0085, U+00A0, U+1680, U+2000 to U+200A, U+2028, U+2029, U+202F, U+205F and U+3000. A form feed on a line that has words ends no sentence, since pages break in mid-sentence.
 - A line ends only at a line feed. Convert a file with other line ends, such as a carriage return alone, or phrases will run across its blank lines.
 - Text is read as UTF-8. A byte that isn't UTF-8 counts as a letter, and is printed as it is.
+- A file is refused as UTF-16 if its first two bytes are FF FE or FE FF, and as gzip if they're 1F 8B. No other guess is made at a file's kind. So UTF-16 with no byte-order mark, a PDF, or a file that's compressed in another way is counted as if it were text, with exit code 0.
 
 ## How it works
 | File in src/ | Its job |
@@ -73,7 +74,7 @@ The stages are proved one by one, for every input on which they return. No proof
 | The order | The most frequent phrases come first, and ties are in the byte order of their text. This rests on the first check below. | That the tree and its walk give each phrase its own words and count. |
 | Printing | The pieces of the output have one line for each ranked phrase, in order, with its count, a tab and its words. | That the pieces are written in order. |
 | Memory | The allowance admits no more text than its limit, or than the sampled words and phrases have earned. | The sampling, that only admitted text is held, and the memory that's really taken. |
-| Failures | No list is begun if a read failed, or unless the check for changed files passed after the last read. The exit code is 0 only if the listing ran and didn't fail, apart from `--help`. | Noticing that a read was short, a file changed or a write failed. |
+| Failures | No list is begun if a read failed, or unless the check for changed files passed after the last read. The exit code is 0 only if the listing ran and didn't fail, apart from `--help`. Opening a file to be counted fails if it begins with FF FE, FE FF or 1F 8B. | Noticing that a read was short, a file changed or a write failed. That every file is opened that way, that other beginnings are accepted, and the message. |
 
 Checked on every run, which otherwise stops with exit code 101:
 - Before anything is printed, that the words and each layer of the ranking's tree are sorted and have no repeats, and that the list has as many phrases as the tree. The sorts themselves aren't proved.

@@ -26,6 +26,17 @@ pub type Range { source: Size, start: Size, end: Size }
 // Ranges that follow each other, for one thread to count together.
 pub type Batch { ranges: List<Range>, pub readonly next: Range? }
 
+table Encoding | advice: LogLine {
+  utf16        | "is UTF-16, so convert it to UTF-8 first"
+  gzip         | "is compressed by gzip, so unpack it first"
+}
+
+pub type NotPlainText { name: Text, encoding: Encoding }
+
+NotPlainText is Shown {
+  fn text(self) -> LogLine { "{@name}: {@encoding.advice}" }
+}
+
 // Fails with `not_file` for anything that can't be read again at any offset, such as a pipe.
 pub fn Corpus.open(paths: [Path], chunk_size: ChunkSize) -> Corpus {
   Corpus { sources: paths.map(path => open_source(path)), chunk_size }
@@ -47,7 +58,12 @@ fn open_source(path: Path) -> Source {
 
   // A file that's still growing, or one in /proc, has more in it than its size says.
   if file.read_exact(stat.size, 1) is not none { fail file.error(:changed) }
-  Source { path, stat }
+
+  match file.read_exact(0, 2) {
+    some([0xff, 0xfe] | [0xfe, 0xff]) => fail NotPlainText { name: file.name, encoding: :utf16 }
+    some([0x1f, 0x8b]) => fail NotPlainText { name: file.name, encoding: :gzip }
+    else => Source { path, stat }
+  }
 }
 
 // Makes one pass over the files from the range `rest` on. `seam` has the edges of the ranges before

@@ -68,7 +68,8 @@ test "a file is refused exactly when its first two bytes say UTF-16 or gzip" {
   place = each(0..3)
   paths: List<Path> = List.filled_by(3, i => if i == place { "in" } else { "good" })
   if text is [0xff, 0xfe, ..] | [0xfe, 0xff, ..] | [0x1f, 0x8b, ..] {
-    expect Corpus.open(paths, 1) fails _
+    encoding = if text[0] == 0x1f { Encoding.gzip } else { Encoding.utf16 }
+    expect Corpus.open(paths, 1) fails NotPlainText { name: "in", encoding }
   } else {
     expect phrases_of(Corpus.open(paths, 1), 1)
       == (plain.phrases(text, 1) + ["a", "a", "b", "b"]).sorted()

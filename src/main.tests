@@ -73,12 +73,10 @@ test "nor if any is UTF-16 or gzip" with scenarios {
     write_file("little", [0xff, 0xfe] + sentence.flat_map(byte => [byte, 0]))
     write_file("big", [0xfe, 0xff] + sentence.flat_map(byte => [0, byte]))
     write_file("packed", [0x1f, 0x8b, 8, 0, 0, 0, 0, 0, 0, 3, 0x0b, 0xc9, 0x48, 0x55])
-    for (name, kind) in [("little", "UTF-16"), ("big", "UTF-16"), ("packed", "gzip")] {
-      refusal = CommandResult {
-        exit_code: 1,
-        stderr: "phrases: \"{name}\": is {kind}, so convert it to plain UTF-8 text first\n",
-      }
-
+    (convert, unpack) =
+      ("is UTF-16, so convert it to UTF-8 first", "is compressed by gzip, so unpack it first")
+    for (name, advice) in [("little", convert), ("big", convert), ("packed", unpack)] {
+      refusal = CommandResult { exit_code: 1, stderr: "phrases: \"{name}\": {advice}\n" }
       expect run_command("--min 1 {name}") == refusal
       expect run_command("--min 1 --chunk-size 1 in {name} in") == refusal
     }

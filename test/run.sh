@@ -31,6 +31,12 @@ mkfifo pipe
 expect_exit 1 "$PROGRAM" pipe
 expect_text err 'pipe'
 
+# A refused file stops the run, even after a good one.
+printf '\377\376a\000' > wide
+expect_exit 1 "$PROGRAM" --min 1 in wide
+expect_text err '"wide": is UTF-16'
+test ! -s out
+
 # This file has text, though its size is 0.
 if [ -e /proc/version ]; then
   expect_exit 1 "$PROGRAM" --min 1 in /proc/version
