@@ -28,3 +28,4 @@ And these follow from how it's built:
 - Each character is put in lower case by itself, and nothing is normalized. So "é" and "e" with a combining accent differ, and so do "ΟΔΟΣ" and "οδος".
 - A change to a file is noticed by its size, its modification time and its identity, at each read and once more when the counting ends. A file whose size isn't its real length, as in /proc, is reported as changed.
 - The run fails if 2^32 or more phrases reach the minimum, or 2^32 - 1 single words. Their list would need over 128 GB.
+- `--hold`, like the other options, is out of range from 2^63 up, which is a wrong command line.

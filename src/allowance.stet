@@ -1,7 +1,8 @@
 // Decides how much text is held in memory from one pass to the next. The rest is read again.
 //
 // Holding text is much faster, but memory has to go to different phrases, and not to the size of
-// the files. So text is only held for as long as it keeps bringing new words and new phrases.
+// the files. So text is only held for as long as it keeps bringing new words and new phrases,
+// and fits in the user's limit.
 import ./bits
 import ./hashing { scramble }
 
@@ -11,7 +12,7 @@ const tokens_per_word = 1024
 const tokens_per_phrase = 4
 
 // This also keeps the positions in a shard's boxes within 32 bits.
-pub const most_tokens = 1 << 29
+const most_tokens = 1 << 29
 
 // The different words, and runs of five tokens, are estimated from those whose hashes begin with
 // this many zeros. Every thread picks the same ones, so the estimates don't depend on who read
@@ -19,7 +20,28 @@ pub const most_tokens = 1 << 29
 const word_sample_bits = 8
 const phrase_sample_bits = 12
 
-pub type Limit = Int where 0 <= it <= most_tokens
+// The most bytes that are kept for a held token at once. That's just over 1 in its sheet and up to
+// 7 in its box, and 10 in a sieve, which has every token if the text repeats one phrase. The rest
+// is for the lists' spare room.
+const bytes_per_token = 24
+
+// Held edges are copied into a seam for each of four lengths, and once more when one is drained.
+// Lower case can make those copies half as long again.
+const copies_of_edges = 10
+
+// The most bytes that held text may take.
+pub type Limit = Int where it >= 0
+
+pub const no_limit: Limit = Int.max_value()
+
+pub type Mebibytes = Int where it >= 0
+
+pub fn limit_of(hold: Mebibytes?) -> Limit {
+  claim if hold is some(mebibytes) { result <= mebibytes << 20 } else { result == no_limit }
+  claim if hold is some(mebibytes) and result < no_limit { result == mebibytes << 20 }
+
+  hold?.checked_mul(1 << 20) else no_limit
+}
 
 // Fingerprints of the words and runs that were picked from some text.
 pub type Samples { words: List<u32> = [], phrases: List<u64> = [] }
@@ -29,19 +51,26 @@ pub fn Samples.new() -> Samples { Samples {} }
 pub type Allowance {
   limit: Limit,
   spent: Size = 0,
+  bytes: Int = 0,  // The most that what's held can take.
   words: Set<u32> = Set(),
   phrases: Set<u64> = Set(),
 }
-  // What's held is within the limit, and in proportion to the different words and phrases.
-  claim @spent <= @limit
+  // What's held is within the limits, and in proportion to the different words and phrases.
+  claim 0 <= @bytes <= @limit and @spent <= most_tokens
   claim @spent <= always_allowed + tokens_per_word * (@words.size << word_sample_bits)
   claim @spent <= always_allowed + tokens_per_phrase * (@phrases.size << phrase_sample_bits)
 
 pub fn Allowance.new(limit: Limit) -> Allowance { Allowance { limit } }
 
-// Returns whether some more text, which had these samples, may be held.
-pub fn Allowance.admit(edit self, tokens: Size, samples: Samples) -> Bool {
-  claim @spent == old @spent + if result { tokens } else { 0 }
+// Returns whether some more text may be held, which had these samples and these bytes in its edges.
+pub fn Allowance.admit(edit self, tokens: Size, edge_bytes: Size, samples: Samples) -> Bool {
+  claim @spent == old @spent + if result { tokens + edge_bytes / 4 } else { 0 }
+  claim @bytes
+    == old @bytes + if result { bytes_per_token * tokens + copies_of_edges * edge_bytes } else { 0 }
+
+  // With a limit of 0, nothing is held.
+  claim @limit == old @limit
+  claim if result and @limit == 0 { tokens == 0 and edge_bytes == 0 }
 
   @words.extend(samples.words)
   @phrases.extend(samples.phrases)
@@ -50,8 +79,12 @@ pub fn Allowance.admit(edit self, tokens: Size, samples: Samples) -> Bool {
     tokens_per_phrase * (@phrases.size << phrase_sample_bits),
   )
 
-  if @spent + tokens > min(always_allowed + earned, @limit) { return false }
-  @spent += tokens
+  // Edges are charged for too, at about the bytes that a token takes.
+  spent = @spent + tokens + edge_bytes / 4
+  bytes = bytes_per_token * tokens + copies_of_edges * edge_bytes
+  if spent > min(always_allowed + earned, most_tokens) or bytes > @limit - @bytes { return false }
+  @spent = spent
+  @bytes += bytes
   true
 }
 

@@ -109,9 +109,8 @@ fn Progress.stitch(edit self, edges: [Edges]) {
 }
 
 fn Progress.hold(edit self, take counted: Counted, take edges: List<Edges>, next: Range?) {
-  // Edges are charged for too, at about the bytes that a token takes.
-  tokens = counted.numbered.sheet.size() + edges.sum(edge => edge.bytes()) / 4
-  if edit @allowance is some(open) and open.admit(tokens, counted.samples) {
+  (tokens, edge_bytes) = (counted.numbered.sheet.size(), edges.sum(edge => edge.bytes()))
+  if edit @allowance is some(open) and open.admit(tokens, edge_bytes, counted.samples) {
     @held.batches.push(take counted.numbered)
     @held.edges.append(edges)
     @held.rest = next

@@ -29,7 +29,7 @@ pub type Minimum = Int where it >= 1
 // The frequent phrases that have been found so far, with an index for each of the listing's levels.
 type Known { words: Vocabulary, found: Listing, indexes: List<Index> = [] }
 
-// Up to `limit` tokens may be held in memory, which never changes the result.
+// Up to `limit` bytes may go to holding text, which never changes the result.
 pub fn count(
   corpus: Corpus,
   minimum: Minimum,

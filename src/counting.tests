@@ -7,7 +7,7 @@ import ./samples { Piece, text_of }
 with Fs, Disk, FileInfo, FileControl = FakeDisk.new()
 
 type SmallChunk = Int where 1 <= it <= 100
-type SmallLimit = Int where 0 <= it <= 20_000
+type SmallLimit = Int where 0 <= it <= 800_000
 type SmallMinimum = Int where 1 <= it <= 4
 
 fn printed(take found: Listing) -> List<u8> {
@@ -23,7 +23,7 @@ test "the list is the plain version's" (
   held: SmallLimit?,
   seed: u64,
 ) {
-  limit = held else allowance.most_tokens
+  limit = held else allowance.no_limit
 
   // Part of the text is repeated, so that its phrases can reach a minimum.
   files = [text_of(first + second), text_of(second)]
@@ -74,7 +74,7 @@ fn tallied(corpus: Corpus, known: Known) -> List<Int> {
 test "whatever the disk does, a list is whole or there's none" {
   text = copy "a b c. a b c d. b c d".bytes
   Fs.files["in"] = text
-  limit = each(0, allowance.most_tokens)
+  limit = each(0, allowance.no_limit)
   simulate(() => {
     found = count(Corpus.open(["in"], 8), 2, 3, limit, seed: 0) catch io.Error(_) { return }
     expect printed(found) == plain.report([text], 2, 3)
@@ -86,7 +86,7 @@ test "any part of the text can be held" {
   Fs.files["in"] = text
   corpus = Corpus.open(["in"], 1)
   var held_sizes = Set<Int>()
-  for limit in 0..8000 by 1000 {
+  for limit in 0..320_000 by 40_000 {
     held_sizes.add(census.count_words(corpus, limit, seed: 0).1.batches.size)
     expect printed(count(corpus, 2, 5, limit, seed: 0)) == plain.report([text], 2, 5)
   }
@@ -106,7 +106,7 @@ test "threads that take dictionaries at the same time lose no word" {
 test "a phrase in a dense shard is listed at the minimum, and not just below it" {
   pairs = dense.fewest_keys + 2
   Fs.files["in"] = copy "a b ".repeat(pairs).bytes
-  limit = each(0, allowance.most_tokens)
+  limit = each(0, allowance.no_limit)
   corpus = Corpus.open(["in"], 1 << 20)
   commonest = "{pairs}\ta\n{pairs}\ta b\n{pairs}\tb\n"
   rarer = "{pairs - 1}\ta b a\n{pairs - 1}\tb a\n{pairs - 1}\tb a b\n"
@@ -126,7 +126,7 @@ test "a dense shard whose keys are all frequent still answers each one" {
 
 test "the largest minimum lists nothing" {
   Fs.files["in"] = copy "a b a b".bytes
-  found = count(Corpus.open(["in"], 100), Int.max_value(), 5, allowance.most_tokens, seed: 0)
+  found = count(Corpus.open(["in"], 100), Int.max_value(), 5, allowance.no_limit, seed: 0)
   expect printed(found).is_empty()
 }
 
@@ -135,7 +135,7 @@ test "the list is right on both sides of where keys grow by a byte" {
   words = each(2848, 2849, 4096, 4097)
   text = List.filled_by(words, i => "w{i}").join(" ").into_bytes()
   Fs.files["in"] = text
-  found = count(Corpus.open(["in"], 4000), 1, 3, allowance.most_tokens, seed: 0)
+  found = count(Corpus.open(["in"], 4000), 1, 3, allowance.no_limit, seed: 0)
   expect printed(found) == plain.report([text], 1, 3)
 }
 

@@ -4,7 +4,7 @@
 import cli
 import cores
 import io
-import ./allowance
+import ./allowance { Mebibytes }
 import ./corpus { ChunkSize, Corpus }
 import ./counting { Minimum }
 import ./ranking
@@ -21,10 +21,11 @@ type Threads = Int where it >= 1
 
 // Lists the most common words and short phrases in text files, with their counts.
 data Options {
-  minimum: Minimum = 5,               // list a phrase if it occurs at least N times
-  max_words: Length = 5,              // count phrases of up to N words
-  threads: Threads?,                  // use at most N threads, instead of one for each core
+  minimum: Minimum = 5,  // list a phrase if it occurs at least N times
+  max_words: Length = 5,  // count phrases of up to N words
+  threads: Threads?,  // use at most N threads, instead of one for each core
   chunk_size: ChunkSize = 256 << 10,  // cut the files into ranges of this size
+  hold: Mebibytes?,  // use at most MIB mebibytes to hold text, and read the rest again
   files: Files,
 }
 
@@ -33,6 +34,7 @@ Options is cli.Cli {
   max_words as "-n --max-words N"
   threads as "-j --threads N"
   chunk_size as "--chunk-size BYTES"
+  hold as "--hold MIB"
   files as "FILE"
 }
 
@@ -41,7 +43,8 @@ fn run(options: Options) {
   corpus = Corpus.open(options.files.map(file => file.path()), options.chunk_size)
   if corpus.size() < small_text { cores.at_most(1) } else { cores.use_huge_pages() }
   seed = Random.bytes(8).load_le64(0)
-  listing = counting.count(corpus, options.minimum, options.max_words, allowance.most_tokens, seed)
+  limit = allowance.limit_of(options.hold)
+  listing = counting.count(corpus, options.minimum, options.max_words, limit, seed)
   ranking.write_ranked(listing, (), (edit _, take lines) => io.write_stdout(lines))
 }
 

@@ -60,6 +60,33 @@ test "ties are in byte order across lengths" with scenarios {
   })
 }
 
+test "--hold never changes the list" with scenarios {
+  with_tool(() => {
+    write_file("a", "ha ha ha\n\u{a0}\nha")
+    write_file("b", "ha ha")
+    for hold in [0, 1, 1_000_000, Int.max_value()] {
+      expect run_command("--min 2 --hold {hold} in")
+        == CommandResult { stdout: "3\tthe\n2\tcat\n2\tsat\n2\tthe cat\n" }
+      expect run_command("--min 3 --hold {hold} --chunk-size 4 a b")
+        == CommandResult { stdout: "6\tha\n3\tha ha\n" }
+    }
+  })
+}
+
+test "--hold takes a whole number from 0 up, and is in the help" with scenarios {
+  with_tool(() => {
+    for arguments in [
+      "--hold=-1 in", "--hold -1 in", "--hold 1.5 in", "--hold 1M in", "--hold= in",
+    ] {
+      refusal = run_command(arguments)
+      expect (refusal.exit_code, refusal.stdout) == (2, "")
+      expect refusal.stderr.contains("--hold")
+    }
+
+    expect run_command("--help").stdout.contains("--hold MIB")
+  })
+}
+
 test "nothing is listed if any file can't be read" with scenarios {
   with_tool(() => {
     expect run_command("--min 1 in x")
