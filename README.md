@@ -19,6 +19,7 @@ Each line has a count, a tab and a phrase. The most frequent come first, and tie
 | `-n`, `--max-words N` | Count phrases of up to N words, from 1 to 5 | 5 |
 | `-j`, `--threads N` | Use at most N threads | one for each core |
 | `--chunk-size BYTES` | Cut the files into ranges of this size, or of 4 MiB if that's less, which never changes the list | 262144 |
+| `--hold MIB` | Let text that's held in memory take at most this many mebibytes, from 0 up, which never changes the list | only the allowance below |
 
 Name several files to count them together. They have to be real files and not pipes, since they may be read once for each length of phrase. The exit code is 2 for a wrong command line, and 1 if a file can't be read, isn't plain text or changes meanwhile, in which case nothing is listed. It's nonzero too if the list can't be written.
 
@@ -59,6 +60,23 @@ These runs were on four cores of a busy machine at 2.1 GHz, with generated text 
 | 4.5 GB, varied | `--min 100` | 1.2 million | 19 s | 2.7 GB |
 | 2 GB, the same megabyte repeated | `--min 4000` | 29,000 | 13 s | 0.06 GB |
 
+## When `--hold` saves memory
+`--hold` only ever lowers that allowance. It covers the held text and all that's kept for its words, but not each thread's working space, which is about 10 MiB, or up to 70 with the largest `--chunk-size`. With `--hold 0` no text is held, so more text with the same phrases takes no more memory to speak of, however long its blank lines are.
+
+**It doesn't limit the tallies,** the words or the list. Text that's read again has a counter of 20 to 45 bytes for each different phrase that's tallied, while held text is counted a shard at a time. So `--hold` saves memory when the text is large and few different phrases are tallied, as with a high `--min` or text that repeats. With a low `--min` or very varied text it can take more memory than the default. Reading again is slower either way.
+
+These runs were on four cores of a busy machine, with generated text. The gigabyte has 177 million words.
+
+| Text | `--min` | Without `--hold` | `--hold 1024` | `--hold 0` |
+|-|-|-|-|-|
+| 1 GB | 10000 | 590 MiB, 1.1 s | 230 MiB, 5.4 s | 120 MiB, 5.2 s |
+| 1 GB | 100 | 650 MiB, 1.8 s | 530 MiB, 11 s | 740 MiB, 14 s |
+| 1 GB | 5 | 1,040 MiB, 2.3 s | 890 MiB, 12 s | 1,230 MiB, 13 s |
+| 1 GB, named five times | 500 | 2,450 MiB, 27 s | 890 MiB, 54 s | 750 MiB, 57 s |
+| 200 MB of words in random order | 3 | 260 MiB, 0.7 s | the same, as all is held | 1,150 MiB, 2.0 s |
+
+Each word is charged 24 bytes, which allows for the worst text, so prose takes only about a quarter of the limit. `--hold 1024` holds about 250 MB of it.
+
 ## What's proved, and what's tested
 The stages are proved one by one, for every input on which they return. No proof runs from the files to the list, so that each stage is handed the right data is only tested. Nor is it proved that the program never panics, or always ends.
 
@@ -73,7 +91,7 @@ The stages are proved one by one, for every input on which they return. No proof
 | The minimum, for words | Given a shard's totals, a word is chosen, once, exactly when it reaches the minimum. | The dictionaries that count the words, add up those totals and hold the chosen words. |
 | The order | The most frequent phrases come first, and ties are in the byte order of their text. This rests on the first check below. | That the tree and its walk give each phrase its own words and count. |
 | Printing | The pieces of the output have one line for each ranked phrase, in order, with its count, a tab and its words. | That the pieces are written in order. |
-| Memory | The allowance admits no more text than its limit, or than the sampled words and phrases have earned. | The sampling, that only admitted text is held, and the memory that's really taken. |
+| Memory | The allowance admits no more text than its fixed limit, or than the sampled words and phrases have earned. What it charges for that text, in bytes, never passes the limit that it was given, and a limit of 0 admits none. | The sampling, that `--hold` reaches the allowance and never changes the list, that only admitted text is held, and that the charge covers the memory that's really taken. That a long blank line takes no more memory. |
 | Failures | No list is begun if a read failed, or unless the check for changed files passed after the last read. The exit code is 0 only if the listing ran and didn't fail, apart from `--help`. Opening a file to be counted fails if it begins with FF FE, FE FF or 1F 8B. | Noticing that a read was short, a file changed or a write failed. That every file is opened that way, that other beginnings are accepted, and the message. |
 
 Checked on every run, which otherwise stops with exit code 101:
@@ -82,4 +100,4 @@ Checked on every run, which otherwise stops with exit code 101:
 
 Whether a file has changed is checked as it runs too. The compiler rules out data races between the threads.
 
-The tests compare the whole output with a plain one-pass version on generated texts, chunk sizes and amounts of held text, and with plain versions in Python on real threads. Others cut short texts at every byte, try every character of Unicode's planes 0, 1 and 14, make the disk fail, count 2 GB within a limit on memory, and read past 4 GiB.
+The tests compare the whole output with a plain one-pass version on generated texts, chunk sizes and amounts of held text, and with plain versions in Python on real threads. Others cut short texts at every byte, try every character of Unicode's planes 0, 1 and 14, measure the memory that's taken with `--hold`, make the disk fail, count 2 GB within a limit on memory, and read past 4 GiB.

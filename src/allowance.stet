@@ -2,11 +2,11 @@
 //
 // Holding text is much faster, but memory has to go to different phrases, and not to the size of
 // the files. So text is only held for as long as it keeps bringing new words and new phrases,
-// and fits in the user's limit.
+// and fits in the limit that `--hold` gives.
 import ./bits
 import ./hashing { scramble }
 
-// The amounts here are in tokens. One that's held takes two to eight bytes.
+// These amounts are in tokens. One that's held usually takes two to eight bytes.
 const always_allowed = 1 << 20
 const tokens_per_word = 1024
 const tokens_per_phrase = 4
@@ -68,7 +68,7 @@ pub fn Allowance.admit(edit self, tokens: Size, edge_bytes: Size, samples: Sampl
   claim @bytes
     == old @bytes + if result { bytes_per_token * tokens + copies_of_edges * edge_bytes } else { 0 }
 
-  // With a limit of 0, nothing is held.
+  // The limit never moves, and one of 0 lets nothing be held.
   claim @limit == old @limit
   claim if result and @limit == 0 { tokens == 0 and edge_bytes == 0 }
 

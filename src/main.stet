@@ -21,11 +21,11 @@ type Threads = Int where it >= 1
 
 // Lists the most common words and short phrases in text files, with their counts.
 data Options {
-  minimum: Minimum = 5,  // list a phrase if it occurs at least N times
-  max_words: Length = 5,  // count phrases of up to N words
-  threads: Threads?,  // use at most N threads, instead of one for each core
+  minimum: Minimum = 5,               // list a phrase if it occurs at least N times
+  max_words: Length = 5,              // count phrases of up to N words
+  threads: Threads?,                  // use at most N threads, instead of one for each core
   chunk_size: ChunkSize = 256 << 10,  // cut the files into ranges of this size
-  hold: Mebibytes?,  // use at most MIB mebibytes to hold text, and read the rest again
+  hold: Mebibytes?,                   // hold text in at most MIB mebibytes, and reread the rest
   files: Files,
 }
 
