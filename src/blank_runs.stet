@@ -74,11 +74,7 @@ proof fn spare_blanks_follow_blanks(text: [u8], at: Int) {
   claim has_blank(text, at) and blank_size_before(text, at) > 0
   claim if text[at] == '\n' { is_blank_from(text, at) and is_blank_from(text, at + 1) }
 
-  if text[at] == '\n' {
-    ascii_roles(text, at - 1)
-    ascii_roles(text, at)
-    ascii_roles(text, at + 1)
-  }
+  if text[at] == '\n' { ascii_roles(text, at - 1) }
 }
 
 proof fn one_more_blank(text: [u8], at: Int) {
@@ -101,9 +97,6 @@ proof fn start_is_kept(text: [u8], spare: Int, end: Int) {
   if end > 0 {
     at = end - 1
     start_is_kept(text, spare, at)
-    earlier_role_is_kept(text, spare, at - 1)
-    earlier_role_is_kept(text, spare, at - 2)
-    earlier_role_is_kept(text, spare, at - 3)
     earlier_char_is_kept(text, spare, at, ends_in_word(cleaned_before(text, at)))
   }
 }
@@ -138,7 +131,6 @@ proof fn earlier_blank_is_kept(text: [u8], spare: Int, at: Int) {
     earlier_role_is_kept(text, spare, at)
     if has_blank(text, at) { earlier_blank_is_kept(text, spare, at + width_at(text, at)) }
   } else {
-    spare_blanks_follow_blanks(text, spare)
     later_blank_is_kept(text, spare, at)
   }
 }
@@ -158,7 +150,6 @@ proof fn later_blank_is_kept(text: [u8], spare: Int, at: Int) {
   spec moved = at + width_at(text, spare)
   claim is_blank_from(text, moved) == is_blank_from(without_char(text, spare), at)
 
-  later_role_is_kept(text, spare, at)
   if has_blank(text, moved) { later_blank_is_kept(text, spare, at + width_at(text, moved)) }
 }
 
@@ -179,7 +170,6 @@ proof fn end_is_kept(text: [u8], spare: Int, end: Int) {
   if end > spare {
     end_is_kept(text, spare, end - 1)
     earlier = cleaned_before(text, end - 1 + width)
-    prove ends_in_word(earlier) == ends_in_word(cleaned_before(shorter, end - 1))
     later_start_is_kept(text, spare, end - 1)
     later_char_is_kept(text, spare, end - 1, ends_in_word(earlier))
   }
@@ -189,21 +179,6 @@ proof fn later_start_is_kept(text: [u8], spare: Int, at: Int) {
   require is_spare_blank(text, spare), spare <= at
   claim is_inside_char(text, at + width_at(text, spare))
     == is_inside_char(without_char(text, spare), at)
-
-  shorter = without_char(text, spare)
-  prove every k in 1..4 { at - k >= spare or width_at(shorter, at - k) <= k } by {
-    if at - k < spare { earlier_role_is_kept(text, spare, at - k) }
-  }
-
-  prove every k in 1..4 {
-    at - k >= spare or width_at(text, at + width_at(text, spare) - k) <= k
-  }
-
-  prove every k in 1..4 {
-    at - k < spare or width_at(text, at + width_at(text, spare) - k) == width_at(shorter, at - k)
-  } by {
-    if at - k >= spare { later_role_is_kept(text, spare, at - k) }
-  }
 }
 
 proof fn later_char_is_kept(text: [u8], spare: Int, at: Int, follows_word: Bool) {
@@ -218,7 +193,6 @@ proof fn later_char_is_kept(text: [u8], spare: Int, at: Int, follows_word: Bool)
   one_more_blank(text, spare - blank_size_before(text, spare))
   one_more_blank(text, spare)
   prove has_digit(text, moved - 1) == has_digit(without_char(text, spare), at - 1)
-  later_role_is_kept(text, spare, at)
   later_role_is_kept(text, spare, at + width_at(text, moved))
   later_blank_is_kept(text, spare, at + 1)
 }

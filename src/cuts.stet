@@ -129,14 +129,10 @@ pub proof fn cuts_need_no_context(before: [u8], chunk: [u8], after: [u8], at: In
   require is_cut(chunk, at)
   claim is_cut(before + chunk + after, before.size + at)
 
-  text = before + chunk + after
   inner_role_is_kept(before, chunk, after, at)
   if joins_nothing(chunk, at) {
     inner_role_is_kept(before, chunk, after, at + width_at(chunk, at))
   }
-
-  size = blank_size_before(text, before.size + at)
-  if 0 < size <= at { inner_role_is_kept(before, chunk, after, at - size) }
 }
 
 proof fn inner_role_is_kept(before: [u8], chunk: [u8], after: [u8], at: Int) {
@@ -193,10 +189,7 @@ proof fn left_blank_is_kept(text: [u8], cut: Int, at: Int) {
   decreases cut - at
   claim is_blank_from(text, at) == is_blank_from(text[..cut], at)
 
-  if at < cut {
-    left_role_is_kept(text, cut, at)
-    if has_blank(text, at) { left_blank_is_kept(text, cut, at + width_at(text, at)) }
-  }
+  if at < cut and has_blank(text, at) { left_blank_is_kept(text, cut, at + width_at(text, at)) }
 }
 
 proof fn right_is_kept(text: [u8], cut: Int, size: Int) {
@@ -226,9 +219,6 @@ proof fn right_blank_is_kept(text: [u8], cut: Int, at: Int) {
   require 0 <= cut <= text.size, 0 <= at
   decreases text.size - at
   claim is_blank_from(text, cut + at) == is_blank_from(text[cut..], at)
-
-  prove width_at(text, cut + at) == width_at(text[cut..], at)
-  prove role_at(text, cut + at) == role_at(text[cut..], at)
 
   if has_blank(text, cut + at) {
     right_blank_is_kept(text, cut, at + width_at(text, cut + at))

@@ -94,7 +94,6 @@ pub proof fn appending_keeps_counts(
     appending_keeps_counts(before, text, more[..more.size - 1], [byte] + rest, later, phrase)
     longer = earlier + [byte]
     kept = longer.size - prose.needless_size(longer)
-    prove earlier + ([byte] + rest) == longer + rest
     if kept < longer.size {
       prose.needless_bytes_are_spare(longer, rest)
       spare_blanks_keep_counts(before, longer + rest, kept - Int(byte == '\n'), later, phrase)
