@@ -19,7 +19,7 @@ Each line has a count, a tab and a phrase. The most frequent come first, and tie
 | `-n`, `--max-words N` | Count phrases of up to N words, from 1 to 5 | 5 |
 | `-j`, `--threads N` | Use at most N threads | one for each core |
 | `--chunk-size BYTES` | Cut the files into ranges of this size, or of 4 MiB if that's less, which never changes the list | 262144 |
-| `--hold MIB` | Let text that's held in memory take at most this many mebibytes, from 0 up, which never changes the list | only the allowance below |
+| `--hold MIB` | Let text that's held in memory take at most this many mebibytes, from 0 up, which never changes the list | no limit of its own |
 
 Name several files to count them together. They have to be real files and not pipes, since they may be read once for each length of phrase. The exit code is 2 for a wrong command line, and 1 if a file can't be read, isn't plain text or changes meanwhile, in which case nothing is listed. It's nonzero too if the list can't be written.
 
@@ -61,7 +61,7 @@ These runs were on four cores of a busy machine at 2.1 GHz, with generated text 
 | 2 GB, the same megabyte repeated | `--min 4000` | 29,000 | 13 s | 0.06 GB |
 
 ## When `--hold` saves memory
-`--hold` only ever lowers that allowance. It covers the held text and all that's kept for its words, but not each thread's working space, which is about 10 MiB, or up to 70 with the largest `--chunk-size`. With `--hold 0` no text is held, so more text with the same phrases takes no more memory to speak of, however long its blank lines are.
+`--hold` only ever lowers how much text is held. It covers the held text and all that's kept for its words, but not each thread's working space, which is about 10 MiB, or up to 70 with the largest `--chunk-size`. With `--hold 0` no text is held, so more text with the same phrases takes no more memory to speak of, however long its blank lines are.
 
 **It doesn't limit the tallies,** the words or the list. Text that's read again has a counter of 20 to 45 bytes for each different phrase that's tallied, while held text is counted a shard at a time. So `--hold` saves memory when the text is large and few different phrases are tallied, as with a high `--min` or text that repeats. With a low `--min` or very varied text it can take more memory than the default. Reading again is slower either way.
 
