@@ -9,9 +9,11 @@ None.
 3. A phrase is listed, once, exactly when it reaches the minimum.
 4. The most frequent phrases come first, and ties are in byte order.
 5. Memory goes to different phrases, and not to the size of the files. Text is held only in proportion to the different words and phrases in it, and up to a fixed limit. A phrase is tallied only if its shorter parts are frequent.
-6. If I get a list and exit code 0, all of my text was counted.
+6. If I get a list or a table and exit code 0, all of my text was counted.
 7. `--hold` never changes the list, and only ever lowers how much text is held. Held text, with whatever is kept for each of its words, takes at most that many mebibytes, apart from each thread's fixed working space.
 8. With `--hold 0`, more text with the same phrases takes no more memory to speak of, however long its blank lines are.
+9. Each group of the table has exactly its best K words, with the list's counts, whatever the threads, the chunk size and `--hold` are.
+10. Every lookup gives the same words in the same order with `--compact` as without it.
 
 ## Other rules
 The owner has settled these:
@@ -28,4 +30,6 @@ And these follow from how it's built:
 - Each character is put in lower case by itself, and nothing is normalized. So "é" and "e" with a combining accent differ, and so do "ΟΔΟΣ" and "οδος".
 - A change to a file is noticed by its size, its modification time and its identity, at each read and once more when the counting ends. A file whose size isn't its real length, as in /proc, is reported as changed.
 - The run fails if 2^32 or more phrases reach the minimum, or 2^32 - 1 single words. Their list would need over 128 GB.
-- `--hold`, like the other options, is out of range from 2^63 up, which is a wrong command line.
+- A number from 2^63 up is out of range, which is a wrong command line, for every option but `--suggest`. There any number of digits will do.
+- `--letters 0` needs `--suggest`, as any other `--letters` does.
+- A start is made of whole characters. So a word that begins with "é" (C3 A9) isn't in the group whose start is the stray byte C3.
