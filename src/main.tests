@@ -87,9 +87,55 @@ test "--hold takes a whole number from 0 up, and is in the help" with scenarios 
   })
 }
 
+test "--suggest prints the best words after each context" with scenarios {
+  with_tool(() => {
+    write_file("a", "The cat sat. The cat ran! The dog ran. The bee?\n")
+    lines = "\t\tthe\t4\n\t\tcat\t2\ncat\t\tran\t1\ncat\t\tsat\t1\ndog\t\tran\t1\n"
+      + "the\t\tcat\t2\nthe\t\tbee\t1\nthe cat\t\tran\t1\nthe cat\t\tsat\t1\nthe dog\t\tran\t1\n"
+    expect run_command("--min 1 --suggest 2 a") == CommandResult { stdout: lines }
+    expect run_command("--suggest 2 a") == CommandResult {}
+    expect run_command("--min 1 --suggest 2 empty") == CommandResult {}
+  })
+}
+
+test "a huge K keeps every word" with scenarios {
+  with_tool(() => {
+    for keep in ["+3", "4294967296", "9223372036854775807", "9223372036854775808", "9".repeat(50)] {
+      expect run_command("--min 2 --suggest {keep} in")
+        == CommandResult { stdout: "\t\tthe\t3\n\t\tcat\t2\n\t\tsat\t2\nthe\t\tcat\t2\n" }
+    }
+  })
+}
+
+fn expect_refusal(arguments: Str, option: Str) {
+  refusal = run_command(arguments)
+  expect (refusal.exit_code, refusal.stdout) == (2, "")
+  expect refusal.stderr.contains(option)
+}
+
+test "--suggest takes a whole number from 1 up, and is in the help" with scenarios {
+  with_tool(() => {
+    for keep in [
+      "0",
+      "000",
+      "-1",
+      "-{"9".repeat(50)}",
+      "{"9".repeat(50)}x",
+      "1.5",
+      "+",
+      "++1",
+      "",
+    ] {
+      expect_refusal("--suggest={keep} in", "--suggest")
+    }
+
+    expect run_command("--help").stdout.contains("--suggest K")
+  })
+}
+
 test "nothing is listed if any file can't be read" with scenarios {
   with_tool(() => {
-    expect run_command("--min 1 in x")
+    expect run_command("--min 1 {each("", "--suggest 1")} in x")
       == CommandResult { exit_code: 1, stderr: "phrases: \"x\": no such file or folder\n" }
   })
 }
@@ -123,7 +169,7 @@ test "a wrong command line is refused" with scenarios {
 
 test "a reader that goes away ends the tool quietly" with scenarios {
   with_tool(() => {
-    process = start_command("--min 1 in")
+    process = start_command("--min 1 {each("", "--suggest 1")} in")
     process.close_output()
     expect process.wait_for_exit(1m) == 141
   })

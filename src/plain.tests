@@ -92,8 +92,8 @@ pub fn phrases(text: [u8], length: Int) -> List<List<u8>> {
   found
 }
 
-// Counts every phrase in one pass, and returns what the program should print.
-pub fn report(files: [List<u8>], minimum: Int, max_words: Int) -> List<u8> {
+// Counts every phrase in one pass, and returns the listed ones in order, with their counts.
+fn listed(files: [List<u8>], minimum: Int, max_words: Int) -> List<(Int, List<u8>)> {
   var counts = Map<List<u8>, Int>()
   for text in files {
     for length in 1..=max_words {
@@ -105,5 +105,41 @@ pub fn report(files: [List<u8>], minimum: Int, max_words: Int) -> List<u8> {
     .map((phrase, count) => (-count, phrase))
     .sorted()
     .filter(((negated, _)) => -negated >= minimum)
-    .flat_map(((negated, phrase)) => concat(["{-negated}\t", phrase, "\n"]))
+    .map(((negated, phrase)) => (-negated, phrase))
+}
+
+// Returns the list that the program should print.
+pub fn report(files: [List<u8>], minimum: Int, max_words: Int) -> List<u8> {
+  listed(files, minimum, max_words)
+    .flat_map(((count, phrase)) => concat(["{count}\t", phrase, "\n"]))
+}
+
+// Each context and start has a group of words, with their counts.
+pub type Table = Map<(List<u8>, List<u8>), List<(List<u8>, Int)>>
+
+pub fn table_of(files: [List<u8>], minimum: Int, max_words: Int, keep: Int) -> Table {
+  var groups = Table()
+  for (count, phrase) in listed(files, minimum, max_words) {
+    words = phrase.split(' ').list()
+    (context, word) = (words[..words.size - 1].join(" "), words[words.size - 1])
+    groups.get_or_insert((context, []), []).push((copy word, count))
+  }
+
+  for _, edit group in groups {
+    group.sort_by(((word, count)) => (-count, word[..]))
+    group.truncate(keep)
+  }
+
+  groups
+}
+
+pub fn table_text(groups: Table) -> List<u8> {
+  var text = List<u8>()
+  for (context, start) in groups.keys().sorted() {
+    for (word, count) in groups.get((context, start)) else panic("it's a key") {
+      text.append(concat([context, "\t", start, "\t", word, "\t{count}\n"]))
+    }
+  }
+
+  text
 }

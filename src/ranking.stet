@@ -26,10 +26,10 @@ const common_counts = 256
 const lead = 24
 
 // A position in byte order, among the phrases of one length.
-type Rank = u32
+pub type Rank = u32
 
 // A phrase, with the ranks of the phrase above it and of its last word. `place` is its id less 1.
-data Node { parent: Rank, word: Rank, place: u32, count: Int }
+pub data Node { parent: Rank, word: Rank, place: u32, count: Int }
 
 inline fn Node.order(self) -> u64 { u64(@parent) * (1 << 32) + u64(@word) }
 
@@ -42,7 +42,7 @@ type Words = [u32; longest_phrase]
 data Run { count: Int, phrases: List<Words> }
 
 // `layers[n]` has the phrases of n + 1 words, in byte order.
-type Tree { words: Spellings, layers: List<List<Node>> }
+pub data Tree { words: Spellings, layers: List<List<Node>> }
 
 // Makes a line for each phrase, with the most frequent first. `write` is given them in order, with
 // `output`, while the other cores make more.
@@ -63,7 +63,7 @@ pub fn write_ranked<S: Owned, E: Copy>(
   )
 }
 
-fn Tree.of(take listing: Listing) -> Tree {
+pub fn Tree.of(take listing: Listing) -> Tree {
   Listing { words, word_counts, levels } = take listing
   order = byte_order(words)
   var sorted = Spellings.new()
@@ -236,7 +236,7 @@ fn ranked_runs(take layers: List<List<Node>>, words: Spellings) -> List<Run> {
 }
 
 // Whether each word is after the one before it, and has only bytes that are after a space.
-fn are_in_byte_order(words: Spellings) -> Bool {
+pub fn are_in_byte_order(words: Spellings) -> Bool {
   claim if result { is_sorted_vocabulary(words) }
 
   for i in 0..words.size() {
@@ -249,7 +249,7 @@ fn are_in_byte_order(words: Spellings) -> Bool {
 }
 
 // Whether each layer is in order, and has no phrase twice.
-fn is_tree(layers: [List<Node>], word_count: Size) -> Bool {
+pub fn is_tree(layers: [List<Node>], word_count: Size) -> Bool {
   claim if result { are_sorted_layers(layers) and layers[0].size == word_count }
 
   1 <= layers.size <= longest_phrase

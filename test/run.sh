@@ -47,6 +47,8 @@ fi
 if [ -e /dev/full ]; then
   expect_exit 1 sh -c '"$PROGRAM" --min 2 in > /dev/full'
   expect_text err 'full'
+  expect_exit 1 sh -c '"$PROGRAM" --min 2 --suggest 1 in > /dev/full'
+  expect_text err 'full'
 fi
 
 expect_exit 0 "$PROGRAM" --help

@@ -1,0 +1,125 @@
+// Prints the table of suggestions.
+//
+// Each context is a phrase in the ranking's tree, and suggests the phrases below it. So a walk of
+// the tree meets the contexts in byte order. It only cuts the work into pieces, whose groups are
+// then chosen and printed on all cores.
+import cores
+import ./groups { Chooser, Keep, Pick }
+import ./listing { Listing }
+import ./ranking { Node, Rank, Tree }
+import ./seams { longest_phrase }
+
+const nodes_per_piece = 1 << 12
+
+// Some neighboring nodes of one layer.
+data Span { depth: u8, from: Rank, to: Rank }
+
+// Makes the table's lines. `write` is given them in order, with `output`, while the other cores
+// make more.
+pub fn write_table<S: Owned, E: Copy>(
+  take listing: Listing,
+  keep: Keep,
+  take output: S,
+  write: concurrent fn(edit S, take List<u8>) fails E,
+) -> S {
+  tree = Tree.of(listing)
+  if not ranking.are_in_byte_order(tree.words)
+      or not ranking.is_tree(tree.layers, tree.words.size()) {
+    panic("the tree is sorted")
+  }
+
+  chooser = Chooser { keep }
+  cores.fold(
+    pieces_of(tree.layers, nodes_per_piece),
+    :in_order,
+    output,
+    piece => lines_of(piece, tree, chooser),
+    write,
+  )
+}
+
+// Divides the nodes into pieces of `piece_size`, in the byte order of their contexts. A context
+// with many words may go on from one piece to the next.
+fn pieces_of(layers: [List<Node>], piece_size: Size) -> List<List<Span>> {
+  var plan = Plan { piece_size }
+  plan.add_context(layers, 0, 0)
+  if every depth, layer in layers { plan.next[depth] == layer.size } { return take plan.pieces }
+
+  panic("the walk meets every phrase")
+}
+
+// `next` has each layer's first node that isn't in a piece, and the last piece has `room` for more.
+type Plan {
+  piece_size: Size,
+  pieces: List<List<Span>> = [],
+  room: Size = 0,
+  next: [Size; longest_phrase] = [0; longest_phrase],
+}
+
+// Adds the nodes at this depth that have this parent, and then all that are below them.
+fn Plan.add_context(edit self, layers: [List<Node>], depth: Size, parent: Size) {
+  first = @next[depth]
+  while layers[depth].get(@next[depth]) is some(node) and node.parent == parent { @add_node(depth) }
+  if depth + 1 == layers.size { return }
+
+  end = @next[depth]
+  while layers[depth + 1].get(@next[depth + 1]) is some(child) and first <= child.parent < end {
+    @add_context(layers, depth + 1, child.parent)
+  }
+}
+
+inline fn Plan.add_node(edit self, depth: Size) {
+  if @room == 0 {
+    @pieces.push([])
+    @room = @piece_size
+  }
+
+  edit piece = @pieces[@pieces.size - 1]
+  if edit piece.last() is some(span) and span.depth == depth {
+    span.to += 1
+  } else {
+    piece.push(Span { depth: u8(depth), from: Rank(@next[depth]), to: Rank(@next[depth] + 1) })
+  }
+
+  @next[depth] += 1
+  @room -= 1
+}
+
+fn lines_of(piece: [Span], tree: Tree, chooser: Chooser) -> List<u8> {
+  var text = List<u8>(), context = List<u8>(), best = List<Pick>()
+  for span in piece {
+    layer = tree.layers[span.depth]
+    chooser.for_each_group(layer, span.from, span.to, edit best, (first, group) => {
+      context.clear()
+      add_context(edit context, tree, span.depth, layer[first].parent)
+      for pick in group {
+        add_line(edit text, context, [], tree.words.at(layer[pick.rank].word), pick.count)
+      }
+    })
+  }
+
+  text
+}
+
+// Adds the phrase of `length` words that has this rank, which is empty if there are no words.
+fn add_context(edit text: List<u8>, tree: Tree, length: Size, rank: Rank) {
+  if length == 0 { return }
+  node = tree.layers[length - 1][rank]
+  if length > 1 {
+    add_context(edit text, tree, length - 1, node.parent)
+    text.push(' ')
+  }
+
+  text.extend(tree.words.at(node.word))
+}
+
+inline fn add_line(edit text: List<u8>, context: [u8], start: [u8], word: [u8], count: Int) {
+  text.extend(context)
+  text.push('\t')
+  text.extend(start)
+  text.push('\t')
+  text.extend(word)
+  text.push('\t')
+  text.extend_number(count, 10)
+  text.push('\n')
+}
