@@ -7,10 +7,10 @@ import io
 import ./allowance { Mebibytes }
 import ./corpus { ChunkSize, Corpus }
 import ./counting { Minimum }
-import ./groups { Keep }
+import ./groups { Keep, Letters }
 import ./ranking
 import ./seams { Length }
-import ./suggesting
+import ./suggesting { Shape }
 
 // A shell gives this code to a program that's ended by a closed pipe, as with `| head`.
 const reader_gone = 141
@@ -48,8 +48,9 @@ data Options {
   chunk_size: ChunkSize = 256 << 10,  // cut the files into ranges of this size
   hold: Mebibytes?,                   // hold text in at most MIB mebibytes, and reread the rest
   suggest: Suggest?,                  // print a table of the best K next words, instead of the list
+  letters: Letters?,                  // suggest after up to N typed characters too, instead of 0
   files: Files,
-}
+} where letters is none or suggest is not none, "--letters needs --suggest"
 
 Options is cli.Cli {
   minimum as "-m --min N"
@@ -58,6 +59,7 @@ Options is cli.Cli {
   chunk_size as "--chunk-size BYTES"
   hold as "--hold MIB"
   suggest as "--suggest K"
+  letters as "--letters N"
   files as "FILE"
 }
 
@@ -73,12 +75,8 @@ fn run(options: Options) {
   limit = allowance.limit_of(options.hold)
   listing = counting.count(corpus, options.minimum, options.max_words, limit, seed)
   if options.suggest is some(suggest) {
-    suggesting.write_table(
-      listing,
-      suggest.keep,
-      (),
-      (edit _, take lines) => io.write_stdout(lines),
-    )
+    shape = Shape { keep: suggest.keep, letters: options.letters else 0 }
+    suggesting.write_table(listing, shape, (), (edit _, take lines) => io.write_stdout(lines))
   } else {
     ranking.write_ranked(listing, (), (edit _, take lines) => io.write_stdout(lines))
   }

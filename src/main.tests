@@ -98,6 +98,28 @@ test "--suggest prints the best words after each context" with scenarios {
   })
 }
 
+test "--letters adds a group for each start, which chooses among all of its words" with scenarios {
+  with_tool(() => {
+    write_file("a", "A cow. A cow. A cow. A cat. A cat. A bee. An ox. An ox.")
+    lines = "\t\ta\t6\n\ta\ta\t6\n\tan\tan\t2\n\tc\tcow\t3\n\tca\tcat\t2\n\tco\tcow\t3\n"
+      + "\to\tox\t2\n\tox\tox\t2\na\t\tcow\t3\na\tc\tcow\t3\na\tca\tcat\t2\na\tco\tcow\t3\n"
+      + "an\t\tox\t2\nan\to\tox\t2\nan\tox\tox\t2\n"
+    expect run_command("--min 2 --max-words 2 --suggest 1 --letters 2 a")
+      == CommandResult { stdout: lines }
+  })
+}
+
+test "a start is made of the code points of the word as it's listed" with scenarios {
+  with_tool(() => {
+    write_file("a", "Été e\u{301}t 字 I’m été")
+    lines = "\t\tété\t2\n\t\te\u{301}t\t1\n\t\ti'm\t1\n\t\t字\t1\n\te\te\u{301}t\t1\n"
+      + "\te\u{301}\te\u{301}t\t1\n\ti\ti'm\t1\n\ti'\ti'm\t1\n\té\tété\t2\n\tét\tété\t2\n\t字\t字\t1\n"
+    options = "--min 1 --max-words 1 --suggest 1000000000000 --letters 2"
+    expect run_command("{options} --chunk-size 1 --threads 3 --hold 0 a")
+      == CommandResult { stdout: lines }
+  })
+}
+
 test "a huge K keeps every word" with scenarios {
   with_tool(() => {
     for keep in ["+3", "4294967296", "9223372036854775807", "9223372036854775808", "9".repeat(50)] {
@@ -130,6 +152,21 @@ test "--suggest takes a whole number from 1 up, and is in the help" with scenari
     }
 
     expect run_command("--help").stdout.contains("--suggest K")
+  })
+}
+
+test "--letters is from 0 to 10, needs --suggest, and is in the help" with scenarios {
+  with_tool(() => {
+    for letters in ["11", "-1", "1.5", "9".repeat(50)] {
+      expect_refusal("--suggest 3 --letters {letters} in", "--letters")
+    }
+
+    for letters in [0, 10] {
+      expect run_command("--suggest 3 --letters {letters} in") == CommandResult {}
+      expect_refusal("--letters {letters} in", "--letters")
+    }
+
+    expect run_command("--help").stdout.contains("--letters N")
   })
 }
 

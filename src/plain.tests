@@ -117,12 +117,23 @@ pub fn report(files: [List<u8>], minimum: Int, max_words: Int) -> List<u8> {
 // Each context and start has a group of words, with their counts.
 pub type Table = Map<(List<u8>, List<u8>), List<(List<u8>, Int)>>
 
-pub fn table_of(files: [List<u8>], minimum: Int, max_words: Int, keep: Int) -> Table {
+fn starts_of(word: [u8], letters: Int) -> List<List<u8>> {
+  characters = symbols_of(word).map(symbol => match symbol {
+    :char(c) => copy "{c}".bytes
+    :stray(byte) => [byte]
+  })
+
+  List.filled_by(min(letters, characters.size) + 1, count => characters[..count].join(""))
+}
+
+pub fn table_of(files: [List<u8>], minimum: Int, max_words: Int, keep: Int, letters: Int) -> Table {
   var groups = Table()
   for (count, phrase) in listed(files, minimum, max_words) {
     words = phrase.split(' ').list()
     (context, word) = (words[..words.size - 1].join(" "), words[words.size - 1])
-    groups.get_or_insert((context, []), []).push((copy word, count))
+    for start in starts_of(word, letters) {
+      groups.get_or_insert((context, start), []).push((copy word, count))
+    }
   }
 
   for _, edit group in groups {

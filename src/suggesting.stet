@@ -4,12 +4,15 @@
 // the tree meets the contexts in byte order. It only cuts the work into pieces, whose groups are
 // then chosen and printed on all cores.
 import cores
-import ./groups { Chooser, Keep, Pick }
-import ./listing { Listing }
+import ./groups { Chooser, Keep, Letters, Pick }
+import ./listing { Listing, Spellings }
 import ./ranking { Node, Rank, Tree }
 import ./seams { longest_phrase }
 
 const nodes_per_piece = 1 << 12
+
+// What the command line says about the table.
+pub data Shape { keep: Keep, letters: Letters = 0 }
 
 // Some neighboring nodes of one layer.
 data Span { depth: u8, from: Rank, to: Rank }
@@ -18,22 +21,21 @@ data Span { depth: u8, from: Rank, to: Rank }
 // make more.
 pub fn write_table<S: Owned, E: Copy>(
   take listing: Listing,
-  keep: Keep,
+  shape: Shape,
   take output: S,
   write: concurrent fn(edit S, take List<u8>) fails E,
 ) -> S {
-  tree = Tree.of(listing)
-  if not ranking.are_in_byte_order(tree.words)
-      or not ranking.is_tree(tree.layers, tree.words.size()) {
+  Tree { words, layers } = take Tree.of(listing)
+  if not ranking.are_in_byte_order(words) or not ranking.is_tree(layers, words.size()) {
     panic("the tree is sorted")
   }
 
-  chooser = Chooser { keep }
+  chooser = Chooser(words, shape.keep, shape.letters)
   cores.fold(
-    pieces_of(tree.layers, nodes_per_piece),
+    pieces_of(layers, nodes_per_piece),
     :in_order,
     output,
-    piece => lines_of(piece, tree, chooser),
+    piece => lines_of(piece, layers, chooser),
     write,
   )
 }
@@ -85,15 +87,26 @@ inline fn Plan.add_node(edit self, depth: Size) {
   @room -= 1
 }
 
-fn lines_of(piece: [Span], tree: Tree, chooser: Chooser) -> List<u8> {
-  var text = List<u8>(), context = List<u8>(), best = List<Pick>()
+fn lines_of(piece: [Span], layers: [List<Node>], chooser: Chooser) -> List<u8> {
+  var text = List<u8>(), context = List<u8>(), picks = List<Pick>()
   for span in piece {
-    layer = tree.layers[span.depth]
-    chooser.for_each_group(layer, span.from, span.to, edit best, (first, group) => {
-      context.clear()
-      add_context(edit context, tree, span.depth, layer[first].parent)
-      for pick in group {
-        add_line(edit text, context, [], tree.words.at(layer[pick.rank].word), pick.count)
+    layer = layers[span.depth]
+    var spelled: Rank? = none
+    chooser.for_each_group(layer, span.from, span.to, edit picks, group => {
+      if spelled != group.context {
+        context.clear()
+        add_phrase(edit context, layers[..span.depth], group.context, chooser.words)
+        spelled = group.context
+      }
+
+      for pick in group.picks {
+        add_line(
+          edit text,
+          context,
+          group.start,
+          chooser.words.at(layer[pick.rank].word),
+          pick.count,
+        )
       }
     })
   }
@@ -101,16 +114,12 @@ fn lines_of(piece: [Span], tree: Tree, chooser: Chooser) -> List<u8> {
   text
 }
 
-// Adds the phrase of `length` words that has this rank, which is empty if there are no words.
-fn add_context(edit text: List<u8>, tree: Tree, length: Size, rank: Rank) {
-  if length == 0 { return }
-  node = tree.layers[length - 1][rank]
-  if length > 1 {
-    add_context(edit text, tree, length - 1, node.parent)
-    text.push(' ')
-  }
-
-  text.extend(tree.words.at(node.word))
+// Adds the phrase that has this rank in the last of the layers, or nothing if there are none.
+fn add_phrase(edit text: List<u8>, layers: [List<Node>], rank: Rank, words: Spellings) {
+  layer = layers.last() else return
+  add_phrase(edit text, layers[..layers.size - 1], layer[rank].parent, words)
+  if layers.size > 1 { text.push(' ') }
+  text.extend(words.at(layer[rank].word))
 }
 
 inline fn add_line(edit text: List<u8>, context: [u8], start: [u8], word: [u8], count: Int) {

@@ -16,8 +16,12 @@ fn listing_of(text: [u8], minimum: Int, max_words: Int) -> Listing {
   counting.count(Corpus.open(["in"], 1 << 20), minimum, max_words, allowance.no_limit, seed: 0)
 }
 
-fn printed(take found: Listing, keep: Keep) -> List<u8> {
-  write_table(found, keep, List<u8>(), (edit text, take lines) => text.append(lines))
+fn printed(take found: Listing, shape: Shape) -> List<u8> {
+  write_table(found, shape, List<u8>(), (edit text, take lines) => text.append(lines))
+}
+
+fn plain_text(text: [u8], minimum: Int, max_words: Int, shape: Shape) -> List<u8> {
+  plain.table_text(plain.table_of([copy text], minimum, max_words, shape.keep, shape.letters))
 }
 
 test "the table is the plain version's" (
@@ -27,13 +31,15 @@ test "the table is the plain version's" (
   minimum: Few,
   max_words: Length,
   keep: Few,
+  letters: Letters,
 ) {
   // Part of the text is repeated, so that its phrases can reach a minimum.
   text = text_of(pieces + pieces[pieces.size / 2..])
   Fs.files["in"] = text
   limit = if is_held { allowance.no_limit } else { 0 }
   found = counting.count(Corpus.open(["in"], chunk_size), minimum, max_words, limit, seed: 0)
-  expect printed(found, keep) == plain.table_text(plain.table_of([text], minimum, max_words, keep))
+  shape = Shape { keep, letters }
+  expect printed(found, shape) == plain_text(text, minimum, max_words, shape)
 }
 
 // There are few words, so that contexts repeat and counts tie.
@@ -46,10 +52,34 @@ table Word | bytes: [u8] {
   stop     | ". ".bytes
 }
 
-test "the table is the same wherever the pieces are cut" (words: List<Word>, keep: Few, size: Few) {
-  text = words.flat_map(word => copy word.bytes)
-  tree = Tree.of(listing_of(text, 1, 5))
-  chooser = Chooser { keep }
-  expect pieces_of(tree.layers, size).flat_map(piece => lines_of(piece, tree, chooser))
-    == plain.table_text(plain.table_of([text], 1, 5, keep))
+test "the table is the same wherever the pieces are cut" (
+  drawn: List<Word>,
+  keep: Few,
+  letters: Letters,
+  size: Few,
+) {
+  text = drawn.flat_map(word => copy word.bytes)
+  Tree { words, layers } = take Tree.of(listing_of(text, 1, 5))
+  chooser = Chooser(words, keep, letters)
+  expect pieces_of(layers, size).flat_map(piece => lines_of(piece, layers, chooser))
+    == plain_text(text, 1, 5, Shape { keep, letters })
+}
+
+test "stray bytes are starts of their own, among the characters that begin with them" {
+  // E2 B1 A5 is a letter, as C3 A9 is. These are all the words of up to four of the bytes.
+  bytes: List<u8> = ['a', 0xa5, 0xa9, 0xb1, 0xc3, 0xe2]
+  var words: List<List<u8>> = [[]]
+  for _ in 0..4 {
+    words += words.flat_map(word => bytes.map(byte => word + [byte]))
+  }
+
+  text = words.join(" ")
+  shape = Shape { keep: each(1, 3, 5000), letters: each(1..=4) }
+  expect printed(listing_of(text, 1, 1), shape) == plain_text(text, 1, 1, shape)
+}
+
+test "a start may be ten characters of four bytes each" {
+  text = copy "{"𐐨".repeat(11)} {"𐐨".repeat(10)} {"𐐨".repeat(9)}a".bytes
+  shape = Shape { keep: 2, letters: 10 }
+  expect printed(listing_of(text, 1, 2), shape) == plain_text(text, 1, 2, shape)
 }
