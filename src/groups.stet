@@ -20,14 +20,20 @@ type StartSizes = u64
 // A group's word, with its phrase's rank in the layer.
 pub data Pick { rank: Rank, count: Int }
 
-// `context` is the context's rank in the layer above. The best pick is first.
-pub data Group { context: Rank, start: [u8], picks: [Pick] }
+// `context` is the context's rank in the layer above, and the start has `letters` characters. The
+// best pick is first.
+pub data Group { context: Rank, start: [u8], letters: Size, picks: [Pick] }
 
-pub type Chooser { keep: Keep, pub readonly words: Spellings, start_sizes: List<StartSizes> }
+pub type Chooser {
+  keep: Keep,
+  pub readonly letters: Letters,
+  pub readonly words: Spellings,
+  start_sizes: List<StartSizes>,
+}
 
 pub fn Chooser.new(take words: Spellings, keep: Keep, letters: Letters) -> Chooser {
   start_sizes = parallel.filled_by(words.size(), i => start_sizes_of(words.at(i), letters))
-  Chooser { keep, words, start_sizes }
+  Chooser { keep, letters, words, start_sizes }
 }
 
 fn start_sizes_of(word: [u8], letters: Letters) -> StartSizes {
@@ -59,8 +65,9 @@ pub inline fn Chooser.for_each_group(
     longest = @start_sizes[node.word].bit_width() - 1
     for size in @shortest_new_start(layer, first)..=longest {
       @choose(layer, first, word[..size], edit picks)
-      if not picks.is_empty() {
-        visit(Group { context: node.parent, start: word[..size], picks })
+      if picks.first() is some(best) {
+        letters = (@start_sizes[layer[best.rank].word] & ((1 << size) - 1)).count_ones()
+        visit(Group { context: node.parent, start: word[..size], letters, picks })
       }
     }
   }

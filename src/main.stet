@@ -49,8 +49,11 @@ data Options {
   hold: Mebibytes?,                   // hold text in at most MIB mebibytes, and reread the rest
   suggest: Suggest?,                  // print a table of the best K next words, instead of the list
   letters: Letters?,                  // suggest after up to N typed characters too, instead of 0
+  compact: Bool,                      // leave out of the table the groups that change no lookup
   files: Files,
-} where letters is none or suggest is not none, "--letters needs --suggest"
+}
+  where letters is none or suggest is not none, "--letters needs --suggest",
+    not compact or suggest is not none, "--compact needs --suggest"
 
 Options is cli.Cli {
   minimum as "-m --min N"
@@ -75,7 +78,12 @@ fn run(options: Options) {
   limit = allowance.limit_of(options.hold)
   listing = counting.count(corpus, options.minimum, options.max_words, limit, seed)
   if options.suggest is some(suggest) {
-    shape = Shape { keep: suggest.keep, letters: options.letters else 0 }
+    shape = Shape {
+      keep: suggest.keep,
+      letters: options.letters else 0,
+      is_compact: options.compact,
+    }
+
     suggesting.write_table(listing, shape, (), (edit _, take lines) => io.write_stdout(lines))
   } else {
     ranking.write_ranked(listing, (), (edit _, take lines) => io.write_stdout(lines))

@@ -120,6 +120,35 @@ test "a start is made of the code points of the word as it's listed" with scenar
   })
 }
 
+test "--compact leaves out a group that the shorter context's begins with" with scenarios {
+  with_tool(() => {
+    write_file("a", "go on go. go on. go up. up on. go.")
+    write_file("b", "we go up. we go up. we go on")
+    lines = "\t\tgo\t8\n\t\ton\t4\ngo\t\ton\t3\ngo\t\tup\t3\nup\t\ton\t1\n"
+      + "we go\t\tup\t2\nwe go\t\ton\t1\n"
+    expect run_command("--min 1 --suggest 2 --compact a b") == CommandResult { stdout: lines }
+    expect run_command("--min 1 --suggest 2 --compact empty") == CommandResult {}
+  })
+}
+
+test "--compact keeps a group that only repeats a still shorter context's" with scenarios {
+  with_tool(() => {
+    write_file("a", "x y a. y b. y b. a. a. a. a.")
+    expect run_command("--min 1 --suggest 1 --compact a")
+      == CommandResult { stdout: "\t\ta\t5\nx\t\ty\t1\nx y\t\ta\t1\ny\t\tb\t2\n" }
+  })
+}
+
+test "--compact judges each start by itself" with scenarios {
+  with_tool(() => {
+    write_file("a", "My cat. My cat. Cow. Cow. Cow. My dog. My dog.")
+    lines = "\t\tmy\t4\n\t\tcow\t3\n\tc\tcow\t3\n\tc\tcat\t2\n\td\tdog\t2\n\tm\tmy\t4\n"
+      + "my\t\tcat\t2\nmy\t\tdog\t2\nmy\tc\tcat\t2\n"
+    expect run_command("--min 2 --suggest 2 --letters 1 --compact a")
+      == CommandResult { stdout: lines }
+  })
+}
+
 test "a huge K keeps every word" with scenarios {
   with_tool(() => {
     for keep in ["+3", "4294967296", "9223372036854775807", "9223372036854775808", "9".repeat(50)] {
@@ -167,6 +196,13 @@ test "--letters is from 0 to 10, needs --suggest, and is in the help" with scena
     }
 
     expect run_command("--help").stdout.contains("--letters N")
+  })
+}
+
+test "--compact needs --suggest, and is in the help" with scenarios {
+  with_tool(() => {
+    expect_refusal("--compact in", "--compact")
+    expect run_command("--help").stdout.contains("--compact")
   })
 }
 

@@ -144,6 +144,31 @@ pub fn table_of(files: [List<u8>], minimum: Int, max_words: Int, keep: Int, lett
   groups
 }
 
+fn without_first_word(context: [u8]) -> [u8] { context.cut(' ').1 else [] }
+
+pub fn lookup(groups: Table, context: [u8], start: [u8], keep: Int) -> List<List<u8>> {
+  var found = List<List<u8>>(), rest = context
+  loop {
+    for (word, _) in groups.get((copy rest, copy start)) else [] {
+      if found.size < keep and not found.has(word) { found.push(word) }
+    }
+
+    if rest.is_empty() { return found }
+    rest = without_first_word(rest)
+  }
+}
+
+pub fn compacted(full: Table, keep: Int) -> Table {
+  var groups = full
+  groups.retain(((context, start), _) => {
+    context.is_empty()
+      or lookup(full, context, start, keep)
+        != lookup(full, without_first_word(context), start, keep)
+  })
+
+  groups
+}
+
 pub fn table_text(groups: Table) -> List<u8> {
   var text = List<u8>()
   for (context, start) in groups.keys().sorted() {

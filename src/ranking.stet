@@ -8,7 +8,7 @@ part order, lines
 import cores
 import parallel
 import sorted/numbers
-import ./listing { Level, Listing, Spellings }
+import ./listing { Id, Level, Listing, Spellings, no_id }
 import ./seams { longest_phrase }
 
 // The tree is walked in about twice this many parts, and lines are made this many at a time.
@@ -28,8 +28,9 @@ const lead = 24
 // A position in byte order, among the phrases of one length.
 pub type Rank = u32
 
-// A phrase, with the ranks of the phrase above it and of its last word. `place` is its id less 1.
-pub data Node { parent: Rank, word: Rank, place: u32, count: Int }
+// A phrase, with the ranks of the phrase above it and of its last word. `place` is its id less 1,
+// and `back` is the id of the phrase that lacks its first word.
+pub data Node { parent: Rank, word: Rank, place: u32, back: Id = no_id, count: Int }
 
 inline fn Node.order(self) -> u64 { u64(@parent) * (1 << 32) + u64(@word) }
 
@@ -89,7 +90,7 @@ pub fn Tree.of(take listing: Listing) -> Tree {
 }
 
 // Returns each phrase's rank, in the order of their ids.
-fn ranks_in(layer: [Node]) -> List<Rank> {
+pub fn ranks_in(layer: [Node]) -> List<Rank> {
   var ranks = List<Rank>.filled(layer.size, 0)
   for rank, node in layer {
     if layer.get(rank + lead) is some(later) { ranks.prefetch(later.place) }
@@ -135,7 +136,8 @@ fn layer_of(
     for i, parent in parents {
       edit next = starts[(Int(parent) >> shift) + 1]
       place = shares[k] + i
-      nodes[next] = Node { parent, word: own[i], place: u32(place), count: level.counts[place] }
+      (back, count) = (pairs[i].back(), level.counts[place])
+      nodes[next] = Node { parent, word: own[i], place: u32(place), back, count }
       next += 1
     }
 

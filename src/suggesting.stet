@@ -4,6 +4,8 @@
 // the tree meets the contexts in byte order. It only cuts the work into pieces, whose groups are
 // then chosen and printed on all cores.
 import cores
+import parallel
+import ./compacting { Standings }
 import ./groups { Chooser, Keep, Letters, Pick }
 import ./listing { Listing, Spellings }
 import ./ranking { Node, Rank, Tree }
@@ -12,7 +14,7 @@ import ./seams { longest_phrase }
 const nodes_per_piece = 1 << 12
 
 // What the command line says about the table.
-pub data Shape { keep: Keep, letters: Letters = 0 }
+pub data Shape { keep: Keep, letters: Letters = 0, is_compact: Bool = false }
 
 // Some neighboring nodes of one layer.
 data Span { depth: u8, from: Rank, to: Rank }
@@ -31,13 +33,20 @@ pub fn write_table<S: Owned, E: Copy>(
   }
 
   chooser = Chooser(words, shape.keep, shape.letters)
+  standings = standings_for(layers, chooser, shape.is_compact)
   cores.fold(
     pieces_of(layers, nodes_per_piece),
     :in_order,
     output,
-    piece => lines_of(piece, layers, chooser),
+    piece => lines_of(piece, layers, chooser, standings),
     write,
   )
+}
+
+// Only a compact table needs standings, and not for the longest phrases.
+fn standings_for(layers: [List<Node>], chooser: Chooser, is_compact: Bool) -> List<Standings> {
+  if not is_compact { return [] }
+  parallel.map(layers[..layers.size - 1], layer => Standings.of(layer, chooser))
 }
 
 // Divides the nodes into pieces of `piece_size`, in the byte order of their contexts. A context
@@ -87,12 +96,22 @@ inline fn Plan.add_node(edit self, depth: Size) {
   @room -= 1
 }
 
-fn lines_of(piece: [Span], layers: [List<Node>], chooser: Chooser) -> List<u8> {
+fn lines_of(
+  piece: [Span],
+  layers: [List<Node>],
+  chooser: Chooser,
+  standings: [Standings],
+) -> List<u8> {
   var text = List<u8>(), context = List<u8>(), picks = List<Pick>()
   for span in piece {
     layer = layers[span.depth]
     var spelled: Rank? = none
     chooser.for_each_group(layer, span.from, span.to, edit picks, group => {
+      if standings.get(Int(span.depth) - 1) is some(shorter)
+          and shorter.is_repeated_by(group, layer) {
+        return
+      }
+
       if spelled != group.context {
         context.clear()
         add_phrase(edit context, layers[..span.depth], group.context, chooser.words)
