@@ -27,6 +27,14 @@ once = run("--min=2", "prose")
 assert any(phrase.count(" ") == 4 for _, phrase in once)
 assert run("--min=4000", *["prose"] * 2000) == [(2000 * count, phrase) for count, phrase in once]
 
+# The table of many copies has the same lines as one copy's, but for the counts.
+table = [os.environ["PROGRAM"], "--threads=4", "--suggest=3", "--letters=10", "--compact"]
+lines = subprocess.check_output([*table, "--min=2", "prose"]).splitlines()
+assert subprocess.check_output([*table, "--min=1000", *["prose"] * 500]).splitlines() == [
+    b"%s\t%d" % (fields, 500 * int(count))
+    for fields, count in (line.rsplit(b"\t", 1) for line in lines)
+]
+
 # This file is nearly all one hole, with a word across offset 2^32 and a phrase across the hole.
 with open("sparse", "wb") as file:
     file.write(b"far away. far")
