@@ -17,6 +17,8 @@ type Standing = u32
 pub type Standings { columns: Size, rows: List<Standing>, ranks: List<Rank> }
 
 pub fn Standings.of(layer: [Node], chooser: Chooser) -> Standings {
+  proved require chooser.is_sorted(layer)
+
   // A part has whole contexts, so that its groups have only its own nodes.
   bounds = layer.chunks(nodes_per_part)
       .map(part => { layer.partition_point(node => node.parent < part[0].parent) })

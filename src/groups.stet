@@ -4,6 +4,8 @@
 // order, since they have the same parent. So are those among them that begin with the same bytes,
 // which are a run. A group is chosen from the run for its start. Runs are met in the byte order of
 // their starts, so the groups need no sorting.
+part best
+
 import parallel
 import ./listing { Spellings }
 import ./ranking { Node, Rank }
@@ -30,16 +32,25 @@ pub type Chooser {
   pub readonly words: Spellings,
   start_sizes: List<StartSizes>,
 }
+  claim ranking.is_sorted_vocabulary(@words)
+  claim every i, sizes in @start_sizes { are_start_sizes(sizes, @words.word(i), @letters) }
 
 pub fn Chooser.new(take words: Spellings, keep: Keep, letters: Letters) -> Chooser {
+  proved require ranking.is_sorted_vocabulary(words)
+  claim result.words == words and result.keep == keep and result.letters == letters
+
   start_sizes = parallel.filled_by(words.size(), i => start_sizes_of(words.at(i), letters))
   Chooser { keep, letters, words, start_sizes }
 }
 
 fn start_sizes_of(word: [u8], letters: Letters) -> StartSizes {
+  claim are_start_sizes(result, word, letters)
+
   var sizes: StartSizes = 1, size = 0
-  for _ in 0..letters {
-    if size == word.size { break }
+  for done in 0..letters {
+    invariant size == start_size(word, done) and are_start_sizes(sizes, word, done)
+
+    if size == word.size { continue }
 
     // A byte that isn't UTF-8 is a character by itself.
     size += if word.decode_char(size) is some((_, width)) { width } else { 1 }
@@ -59,6 +70,8 @@ pub inline fn Chooser.for_each_group(
   edit picks: List<Pick>,
   visit: fn(Group),
 ) {
+  proved require @is_sorted(layer)
+
   for first in from..to {
     node = layer[first]
     word = @words.at(node.word)
@@ -81,18 +94,84 @@ inline fn Chooser.shortest_new_start(self, layer: [Node], rank: Size) -> Size {
 
 // Puts in `picks` the group for this start, whose run begins at `first`.
 fn Chooser.choose(self, layer: [Node], first: Size, start: [u8], edit picks: List<Pick>) {
+  proved require @is_sorted(layer), first < layer.size
+  proved require @is_in_run(layer[first], layer[first].parent, start)
+  proved require first == 0 or not @is_in_run(layer[first - 1], layer[first].parent, start)
+  claim @are_best(picks, layer, layer[first].parent, start)
+
+  context = layer[first].parent
   picks.clear()
-  for rank in first..layer.size {
-    node = layer[rank]
-    if node.parent != layer[first].parent or not @words.at(node.word).starts_with(start) { break }
+  var rank = first
+  prove every i in 0..first {
+    if @is_in_run(layer[i], context, start) { false }
+  } by {
+    runs_have_no_gaps(self, layer, start, i, first - 1, first)
+  }
+
+  while layer.get(rank) is some(node)
+      and node.parent == context
+      and @words.at(node.word).starts_with(start) {
+    invariant first <= rank <= layer.size
+    invariant every pick in picks {
+      pick.rank < rank
+        and @competes(layer[pick.rank], context, start)
+        and pick.count == layer[pick.rank].count
+    }
+
+    invariant every j in 0..picks.size {
+      every i in 0..j { picks[i].rank < picks[j].rank }
+    }
+
+    invariant every i in 0..rank {
+      if @competes(layer[i], context, start) {
+        any pick in picks { pick.rank == i }
+      }
+    }
 
     // The same bytes may be stray ones in one word, and only part of a character in the next.
     if (@start_sizes[node.word] >> start.size) & 1 == 1 {
       picks.push(Pick { rank: Rank(rank), count: node.count })
     }
+
+    rank += 1
+  }
+
+  prove every i in rank..layer.size {
+    if @is_in_run(layer[i], context, start) { false }
+  } by {
+    runs_have_no_gaps(self, layer, start, first, rank, i)
   }
 
   // The sort is stable, so ties stay in byte order.
-  picks.sort_by_int(pick => -pick.count)
+  picks.sort_with((a, b) => a.count > b.count)
+  prove every j in 0..picks.size {
+    every i in 0..j { picks[i].count >= picks[j].count }
+  }
+
+  prove every j in 0..picks.size {
+    every i in 0..j {
+      picks[i].count > picks[j].count
+        or (picks[i].count == picks[j].count and picks[i].rank < picks[j].rank)
+    }
+  }
+
+  prove every j in 0..layer.size {
+    every i in 0..j {
+      if layer[i].parent == layer[j].parent { @word_of(layer[i]).less(@word_of(layer[j])) }
+    }
+  } by {
+    nodes_rise(self, layer, i, j)
+  }
+
+  prove every j in 0..picks.size {
+    every i in 0..j { @beats(layer[picks[i].rank], layer[picks[j].rank]) }
+  }
+
+  prove every i, node in layer {
+    if @competes(node, context, start) {
+      any pick in picks { pick.rank == i }
+    }
+  }
+
   picks.truncate(@keep)
 }

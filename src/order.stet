@@ -34,7 +34,7 @@ spec fn spelled_from(phrase: Words, words: Spellings, at: Int) -> [u8] {
   if at == 0 { rest } else { [' '] + rest }
 }
 
-spec fn is_sorted_vocabulary(words: Spellings) -> Bool {
+pub spec fn is_sorted_vocabulary(words: Spellings) -> Bool {
   every i in 0..words.bounds.size - 1 { is_in_place(words, i) }
 }
 
@@ -50,7 +50,7 @@ spec fn are_sorted_layers(layers: [List<Node>]) -> Bool {
     and every layer in layers { is_sorted_layer(layer, layers[0].size) }
 }
 
-spec fn is_sorted_layer(layer: [Node], word_count: Int) -> Bool {
+pub spec fn is_sorted_layer(layer: [Node], word_count: Int) -> Bool {
   every i, node in layer {
     node.word < word_count and (i == 0 or layer[i - 1].order() < node.order())
   }
@@ -169,7 +169,7 @@ proof fn endings_rise(a: Words, b: Words, words: Spellings, from: Int, differs: 
   }
 }
 
-proof fn words_rise(words: Spellings, i: Int, j: Int) {
+pub proof fn words_rise(words: Spellings, i: Int, j: Int) {
   require is_sorted_vocabulary(words), 0 <= i < j < words.bounds.size - 1
   claim words.word(i).less(words.word(j))
 

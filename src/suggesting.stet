@@ -6,7 +6,7 @@
 import cores
 import parallel
 import ./compacting { Standings }
-import ./groups { Chooser, Keep, Letters, Pick }
+import ./groups { Chooser, Group, Keep, Letters, Pick }
 import ./listing { Listing, Spellings }
 import ./ranking { Node, Rank, Tree }
 import ./seams { longest_phrase }
@@ -45,6 +45,8 @@ pub fn write_table<S: Owned, E: Copy>(
 
 // Only a compact table needs standings, and not for the longest phrases.
 fn standings_for(layers: [List<Node>], chooser: Chooser, is_compact: Bool) -> List<Standings> {
+  proved require every layer in layers { chooser.is_sorted(layer) }
+
   if not is_compact { return [] }
   parallel.map(layers[..layers.size - 1], layer => Standings.of(layer, chooser))
 }
@@ -102,6 +104,8 @@ fn lines_of(
   chooser: Chooser,
   standings: [Standings],
 ) -> List<u8> {
+  proved require every layer in layers { chooser.is_sorted(layer) }
+
   var text = List<u8>(), context = List<u8>(), picks = List<Pick>()
   for span in piece {
     layer = layers[span.depth]
@@ -118,15 +122,7 @@ fn lines_of(
         spelled = group.context
       }
 
-      for pick in group.picks {
-        add_line(
-          edit text,
-          context,
-          group.start,
-          chooser.words.at(layer[pick.rank].word),
-          pick.count,
-        )
-      }
+      add_lines(edit text, context, group, layer, chooser)
     })
   }
 
@@ -141,13 +137,24 @@ fn add_phrase(edit text: List<u8>, layers: [List<Node>], rank: Rank, words: Spel
   text.extend(words.at(layer[rank].word))
 }
 
-inline fn add_line(edit text: List<u8>, context: [u8], start: [u8], word: [u8], count: Int) {
-  text.extend(context)
-  text.push('\t')
-  text.extend(start)
-  text.push('\t')
-  text.extend(word)
-  text.push('\t')
-  text.extend_number(count, 10)
-  text.push('\n')
+inline fn add_lines(
+  edit text: List<u8>,
+  context: [u8],
+  group: Group,
+  layer: [Node],
+  chooser: Chooser,
+) {
+  // Each group that's printed has exactly its best words.
+  proved require chooser.are_best(group.picks, layer, group.context, group.start)
+
+  for pick in group.picks {
+    text.extend(context)
+    text.push('\t')
+    text.extend(group.start)
+    text.push('\t')
+    text.extend(chooser.words.at(layer[pick.rank].word))
+    text.push('\t')
+    text.extend_number(pick.count, 10)
+    text.push('\n')
+  }
 }
