@@ -75,8 +75,8 @@ pub inline fn Chooser.for_each_group(
   for first in from..to {
     node = layer[first]
     word = @words.at(node.word)
-    longest = @start_sizes[node.word].bit_width() - 1
-    for size in @shortest_new_start(layer, first)..=longest {
+    (shortest, longest) = @new_start_sizes(layer, first)
+    for size in shortest..=longest {
       @choose(layer, first, word[..size], edit picks)
       if picks.first() is some(best) {
         letters = (@start_sizes[layer[best.rank].word] & ((1 << size) - 1)).count_ones()
@@ -86,10 +86,20 @@ pub inline fn Chooser.for_each_group(
   }
 }
 
-// Returns the fewest bytes of this node's word whose run begins here, and not at an earlier node.
-inline fn Chooser.shortest_new_start(self, layer: [Node], rank: Size) -> Size {
-  if rank == 0 or layer[rank - 1].parent != layer[rank].parent { return 0 }
-  @words.at(layer[rank - 1].word).common_prefix(@words.at(layer[rank].word)).size + 1
+// Returns the least and the greatest size of a start whose run may begin at this node.
+inline fn Chooser.new_start_sizes(self, layer: [Node], rank: Size) -> (Size, Size) {
+  proved require @is_sorted(layer), rank < layer.size
+  claim every size in 0..=64 {
+    (result.0 <= size <= result.1) == @is_tried(layer, rank, size)
+  }
+
+  claim result.1 < 64
+
+  node = layer[rank]
+  longest = @start_sizes[node.word].bit_width() - 1
+  proof longest_start_is_last_bit(@start_sizes[node.word], @word_of(node), @letters)
+  if rank == 0 or layer[rank - 1].parent != node.parent { return (0, longest) }
+  (@words.at(layer[rank - 1].word).common_prefix(@words.at(node.word)).size + 1, longest)
 }
 
 // Puts in `picks` the group for this start, whose run begins at `first`.
