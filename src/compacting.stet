@@ -3,6 +3,8 @@
 // A listed phrase is listed without its first word too. So the group for the shorter context has at
 // least as many words, and a lookup only goes on to it for those that it lacks. The two lookups are
 // therefore the same exactly when the shorter context's group begins with the whole of this one.
+part lookups
+
 import parallel
 import ./groups { Chooser, Group, Pick }
 import ./ranking { Node, Rank }
