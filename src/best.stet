@@ -97,6 +97,7 @@ proof fn runs_have_no_gaps(chooser: Chooser, layer: [Node], start: [u8], i: Int,
   claim chooser.is_in_run(layer[k], layer[i].parent, start)
 
   if i < k < j {
+    // The middle word is between the other two in byte order.
     nodes_rise(chooser, layer, i, k)
     nodes_rise(chooser, layer, k, j)
     words_between_share_starts(
@@ -131,7 +132,6 @@ pub proof fn every_start_is_tried(chooser: Chooser, layer: [Node], rank: Int, st
     start,
     chooser.letters,
   )
-  prove chooser.is_tried(layer, first, start.size)
 }
 
 spec fn run_beginning(chooser: Chooser, layer: [Node], rank: Int, start: [u8]) -> Int {

@@ -121,7 +121,6 @@ fn Chooser.choose(self, layer: [Node], first: Size, start: [u8], edit picks: Lis
   while layer.get(rank) is some(node)
       and node.parent == context
       and @words.at(node.word).starts_with(start) {
-    invariant first <= rank <= layer.size
     invariant every pick in picks {
       pick.rank < rank
         and @competes(layer[pick.rank], context, start)
@@ -175,12 +174,6 @@ fn Chooser.choose(self, layer: [Node], first: Size, start: [u8], edit picks: Lis
 
   prove every j in 0..picks.size {
     every i in 0..j { @beats(layer[picks[i].rank], layer[picks[j].rank]) }
-  }
-
-  prove every i, node in layer {
-    if @competes(node, context, start) {
-      any pick in picks { pick.rank == i }
-    }
   }
 
   picks.truncate(@keep)

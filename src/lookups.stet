@@ -39,7 +39,6 @@ pub proof fn compacting_keeps_lookups(found: [Int], chain: [List<Int>], keep: In
   claim lookup(found, compacted(chain), keep) == lookup(found, chain, keep)
 
   if chain.size > 0 {
-    prove compacted(chain)[1..] == compacted(chain[1..])
     if is_left_out(chain) {
       compacting_keeps_lookups(found, chain[1..], keep)
       beginnings_add_nothing(found, chain[0], chain[1], keep)
@@ -55,10 +54,9 @@ pub proof fn only_repeated_lookups_are_left_out(chain: [List<Int>], keep: Int) {
   require are_different(chain[0]), are_different(chain[1])
   claim is_left_out(chain) == (lookup([], chain, keep) == lookup([], chain[1..], keep))
 
+  // Each lookup begins with its own context's group, so if they're equal, one begins the other.
   first_groups_are_taken_whole(chain[0], keep)
   first_groups_are_taken_whole(chain[1], keep)
-  prove chain[0].is_prefix_of(lookup([], chain, keep))
-  prove chain[1].is_prefix_of(lookup([], chain[1..], keep))
   if is_left_out(chain) { beginnings_add_nothing([], chain[0], chain[1], keep) }
 }
 
@@ -83,7 +81,6 @@ proof fn beginnings_add_nothing(found: [Int], beginning: [Int], group: [Int], ke
   if beginning.size < group.size {
     beginnings_add_nothing(found, beginning, group[..group.size - 1], keep)
   } else {
-    prove beginning == group
     found_words_add_nothing(taken(found, group, keep), group, keep)
   }
 }
