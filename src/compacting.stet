@@ -22,9 +22,9 @@ pub fn Standings.of(layer: [Node], chooser: Chooser) -> Standings {
   proved require chooser.is_sorted(layer)
 
   // A part has whole contexts, so that its groups have only its own nodes.
-  bounds = layer.chunks(nodes_per_part)
-      .map(part => { layer.partition_point(node => node.parent < part[0].parent) })
-    + [layer.size]
+  contexts = layer.chunks(nodes_per_part).map(part => part[0].parent)
+  bounds =
+    contexts.map(context => layer.partition_point(node => node.parent < context)) + [layer.size]
 
   columns = chooser.letters + 1
   var rows = List<Standing>.filled(layer.size * columns, 0)

@@ -48,7 +48,7 @@ data Options {
   chunk_size: ChunkSize = 256 << 10,  // cut the files into ranges of this size
   hold: Mebibytes?,                   // hold text in at most MIB mebibytes, and reread the rest
   suggest: Suggest?,                  // print a table of the best K next words, instead of the list
-  letters: Letters?,                  // suggest after up to N typed characters too, instead of 0
+  letters: Letters?,                  // suggest for up to N typed characters, or 0 by default
   compact: Bool,                      // leave out of the table the groups that change no lookup
   files: Files,
 }

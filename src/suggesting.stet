@@ -56,9 +56,8 @@ fn standings_for(layers: [List<Node>], chooser: Chooser, is_compact: Bool) -> Li
 fn pieces_of(layers: [List<Node>], piece_size: Size) -> List<List<Span>> {
   var plan = Plan { piece_size }
   plan.add_context(layers, 0, 0)
-  if every depth, layer in layers { plan.next[depth] == layer.size } { return take plan.pieces }
-
-  panic("the walk meets every phrase")
+  if plan.next.sum() != layers.sum(layer => layer.size) { panic("the walk meets every phrase") }
+  take plan.pieces
 }
 
 // `next` has each layer's first node that isn't in a piece, and the last piece has `room` for more.
