@@ -1,6 +1,6 @@
 # phrases
 
-Counts the words and phrases of up to five words in huge text files, on all cores, and prints a ranked list.
+Counts the words and phrases of up to five words in huge text files, on all cores, and prints a ranked list, or a table of suggestions for an autocomplete box.
 
     stet build -o tmp/phrases
     echo 'The cat sat. The cat ran! Sat the dog?' > tmp/story.txt
@@ -20,8 +20,55 @@ Each line has a count, a tab and a phrase. The most frequent come first, and tie
 | `-j`, `--threads N` | Use at most N threads | one for each core |
 | `--chunk-size BYTES` | Cut the files into ranges of this size, or of 4 MiB if that's less, which never changes the list | 262144 |
 | `--hold MIB` | Let text that's held in memory take at most this many mebibytes, from 0 up, which never changes the list | no limit of its own |
+| `--suggest K` | Print a table of the best K next words, from 1 up, in place of the list | the list |
+| `--letters N` | With `--suggest`, give suggestions for up to N typed characters, from 0 to 10 | 0 |
+| `--compact` | With `--suggest`, leave out the groups that change no lookup | off |
 
-Name several files to count them together. They have to be real files and not pipes, since they may be read once for each length of phrase. The exit code is 2 for a wrong command line, and 1 if a file can't be read, isn't plain text or changes meanwhile, in which case nothing is listed. It's nonzero too if the list can't be written.
+Name several files to count them together. They have to be real files and not pipes, since they may be read once for each length of phrase. The exit code is 2 for a wrong command line, and 1 if a file can't be read, isn't plain text or changes meanwhile, in which case nothing is listed. It's nonzero too if the list or the table can't be written.
+
+## The table of suggestions
+The table answers, "After these words and these first letters, what are the best few words?" It's made from the phrases that the list would have. Each suggests its last word after its *context*, which is the words before that. A word's *starts* are its first 0, 1, and so on up to N characters. Those are the code points of the word as it's listed, so a combining accent is one, and so is a byte that isn't UTF-8.
+
+    echo 'My cat. My cat. Cow. Cow. Cow. My dog. My dog.' > tmp/pets.txt
+    tmp/phrases --min 2 --suggest 2 --letters 1 tmp/pets.txt
+
+Each line has a context, a start, a word and the phrase's count, with a tab between each two, even where one is empty.
+
+    		my	4
+    		cow	3
+    	c	cow	3
+    	c	cat	2
+    	d	dog	2
+    	m	my	4
+    my		cat	2
+    my		dog	2
+    my	c	cat	2
+    my	d	dog	2
+
+A *group* is the lines for one context and one start. It has the K words whose phrases are most frequent, with the best first, and ties go to the word that's first in byte order. Groups are in the byte order of their contexts, and then of their starts.
+
+**To look up** a context and a start:
+1. Take the words of their group, in order, if there is one. Skip any that you have already, and stop at K words.
+2. Drop the context's first word and do the same, down to and including the empty context.
+
+So "my" and "c" give "cat", and then "cow" from the empty context.
+
+`--compact` leaves out a group when its lookup gives the same words, in the same order, as that of the context without its first word. Above, that's the last line, since "d" gives just "dog" with or without "my". The empty context's groups always stay. Every lookup then gives the same words in the same order, though a word's count may be that of a shorter phrase.
+
+These runs were on four cores, with 1 GB of generated text in the page cache, and the output thrown away. The text has 157 million words.
+
+| Options | Lines | Output | Time | Memory |
+|-|-|-|-|-|
+| none, for the list | 6.5 million | 130 MB | 2.6 s | 920 MiB |
+| `--suggest 3` | 2.0 million | 50 MB | 2.6 s | 920 MiB |
+| `--suggest 3 --letters 3` | 17 million | 410 MB | 2.9 s | 930 MiB |
+| `--suggest 3 --letters 3 --compact` | 4.6 million | 98 MB | 3.3 s | 920 MiB |
+| the same, with `--threads 1` | 4.6 million | 98 MB | 9.4 s | 900 MiB |
+| `--min 2`, for the list | 24 million | 500 MB | 4.1 s | 1,270 MiB |
+| `--min 2 --suggest 1000000000 --letters 10` | 150 million | 3.8 GB | 7.0 s | 1,260 MiB |
+| the same, with `--compact` | 52 million | 1.0 GB | 7.5 s | 1,640 MiB |
+
+The table is written as it's made, so the peak is usually the counting's. `--compact` keeps 8 + 4N bytes more for each listed phrase but the longest.
 
 ## Words and sentences
 - A word is a run of Unicode letters, digits and accents, in lower case. An apostrophe inside a word belongs to it (`don’t` is listed as `don't`), and so does a period or a comma between two of the digits 0 to 9 (`3.14`, `1,000`). Anything else separates words, including a hyphen. Text that has no spaces, such as Chinese, is only divided at its punctuation.
@@ -44,6 +91,7 @@ Name several files to count them together. They have to be real files and not pi
 | sieve.stet, dense.stet | Count one shard on one thread, within a core's cache |
 | tally.stet, index.stet | Count and look up the phrases of the text that isn't held |
 | listing.stet, ranking.stet | Rank and print |
+| groups.stet, compacting.stet, suggesting.stet | Choose the table's groups, find those that `--compact` leaves out, and print them |
 
 A file that says `part of` has only the definitions and lemmas for that module's proofs.
 
@@ -91,13 +139,15 @@ The stages are proved one by one, for every input on which they return. No proof
 | The minimum, for words | Given a shard's totals, a word is chosen, once, exactly when it reaches the minimum. | The dictionaries that count the words, add up those totals and hold the chosen words. |
 | The order | The most frequent phrases come first, and ties are in the byte order of their text. This rests on the first check below. | That the tree and its walk give each phrase its own words and count. |
 | Printing | The pieces of the output have one line for each ranked phrase, in order, with its count, a tab and its words. | That the pieces are written in order. |
+| The table's groups | Each group that's printed has exactly the best K of the tree's words for its context and start, with the tree's counts, the best first and ties in byte order. The starts that the code picks at a context's words include each start of each word, once, in byte order. This rests on the first check below. | That the tree gives each phrase its own words and count, that the walk goes through every word with the contexts in byte order, and the text of the lines. |
+| `--compact` | Leaving out each group that the shorter context's group begins with changes no lookup. Those are exactly the groups that the rule names, given that the shorter context's group is never the smaller. The code's test picks those groups, given each word's true place in the shorter context's group. | That the shorter context's group is never the smaller, working out those places, and that the test decides what's printed. |
 | Memory | The allowance admits no more text than its fixed limit, or than the sampled words and phrases have earned. What it charges for that text, in bytes, never passes the limit that it was given, and a limit of 0 admits none. | The sampling, that `--hold` reaches the allowance and never changes the list, that only admitted text is held, and that the charge covers the memory that's really taken. That a long blank line takes no more memory. |
-| Failures | No list is begun if a read failed, or unless the check for changed files passed after the last read. The exit code is 0 only if the listing ran and didn't fail, apart from `--help`. Opening a file to be counted fails if it begins with FF FE, FE FF or 1F 8B. | Noticing that a read was short, a file changed or a write failed. That every file is opened that way, that other beginnings are accepted, and the message. |
+| Failures | No list or table is begun if a read failed, or unless the check for changed files passed after the last read. The exit code is 0 only if the list or the table was written and that didn't fail, apart from `--help`. Opening a file to be counted fails if it begins with FF FE, FE FF or 1F 8B. | Noticing that a read was short, a file changed or a write failed. That every file is opened that way, that other beginnings are accepted, and the message. |
 
 Checked on every run, which otherwise stops with exit code 101:
-- Before anything is printed, that the words and each layer of the ranking's tree are sorted and have no repeats, and that the list has as many phrases as the tree. The sorts themselves aren't proved.
+- Before anything is printed, that the words and each layer of the ranking's tree are sorted and have no repeats, and that the list, or the table's walk, has as many phrases as the tree. The sorts themselves aren't proved.
 - That each tallied key that a sieve is given fits its width, and that no index or count overflows.
 
 Whether a file has changed is checked as it runs too. The compiler rules out data races between the threads.
 
-The tests compare the whole output with a plain one-pass version on generated texts, chunk sizes and amounts of held text, and with plain versions in Python on real threads. Others cut short texts at every byte, try every character of Unicode's planes 0, 1 and 14, measure the memory that's taken with `--hold`, make the disk fail, count 2 GB within a limit on memory, and read past 4 GiB.
+The tests compare the whole output with a plain one-pass version on generated texts, chunk sizes and amounts of held text, and with plain versions in Python on real threads. Those for `--compact` compare whole lookups. Others cut short texts at every byte, try every character of Unicode's planes 0, 1 and 14, measure the memory that's taken with `--hold`, make the disk fail, count 2 GB within a limit on memory, and read past 4 GiB.
