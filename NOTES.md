@@ -1,7 +1,7 @@
 # Notes
 
 ## Open questions
-None.
+- Should `--rejoin` join a word across a blank line or a paragraph separator (U+2029)? The ticket skips "all the white space" after the hyphen, which could include those. But they end a sentence, and rule 2 says that no phrase crosses that. So rule 2 is kept, and such a break is read as it is without `--rejoin`. The cost is that a word stays in two if it's broken across pages that have a blank line between them.
 
 ## Rules that must always hold
 1. Every count is what one plain pass over the text would give, wherever the chunks were cut and however many threads ran.
@@ -14,6 +14,8 @@ None.
 8. With `--hold 0`, more text with the same phrases takes no more memory to speak of, however long its blank lines are.
 9. Each group of the table has exactly its best K words, with the list's counts, whatever the threads, the chunk size and `--hold` are.
 10. Every lookup gives the same words in the same order with `--compact` as without it.
+11. With `--rejoin`, a rejoined word counts just as it would have unbroken, alone and in its phrases.
+12. Without `--rejoin`, no word is rejoined, and the option costs no time or memory.
 
 ## Other rules
 The owner has settled these:
@@ -33,3 +35,6 @@ And these follow from how it's built:
 - A number from 2^63 up is out of range, which is a wrong command line, for every option but `--suggest`. There any number of digits will do.
 - `--letters 0` needs `--suggest`, as any other `--letters` does.
 - A start is made of whole characters. So a word that begins with "é" (C3 A9) isn't in the group whose start is the stray byte C3.
+- `--rejoin` never joins the end of one file to the start of the next.
+- A hyphen after an apostrophe or a zero-width joiner doesn't come directly after a word, so it breaks none.
+- Bytes that aren't UTF-8 are rejoined as the letters that they count as. If two of them meet and happen to spell a character, it stays in the word as it is, even if it's a capital or a punctuation mark.
