@@ -64,9 +64,38 @@ fn ends_sentence(symbols: [Symbol], at: Int) -> Bool {
   }
 }
 
+// If this is the hyphen of a broken word, returns where the word goes on.
+fn rest_of_word(symbols: [Symbol], at: Int) -> Int? {
+  if symbols[at] is not :char('-' | '\u{2010}' | '\u{ad}') { return none }
+  line_end = at + 1 + try symbols[at + 1..].find_where(symbol => not is_space(symbol))
+  if symbols[line_end] is not :char('\n') { return none }
+
+  next = line_end
+    + try symbols[line_end..].find_where(symbol => not is_space(symbol) and symbol != :char('\n'))
+  meeting = [symbols.get(at - 1), symbols.get(next)]
+  if meeting.any(symbol => not is_letter(symbol) or is_digit(symbol)) { return none }
+
+  for skipped in at..next {
+    if ends_sentence(symbols, skipped) { return none }
+  }
+
+  next
+}
+
+fn unbroken(symbols: [Symbol]) -> List<Symbol> {
+  var kept = List<Symbol>(), at = 0
+  while at < symbols.size {
+    at = rest_of_word(symbols, at) else at
+    kept.push(symbols[at])
+    at += 1
+  }
+
+  kept
+}
+
 // Returns the words of each sentence that has any.
-pub fn sentences(text: [u8]) -> List<List<List<u8>>> {
-  symbols = symbols_of(text)
+pub fn sentences(text: [u8], rejoin: Bool = false) -> List<List<List<u8>>> {
+  symbols = if rejoin { unbroken(symbols_of(text)) } else { symbols_of(text) }
   var found = List<List<List<u8>>>(), sentence = List<List<u8>>(), word = List<u8>()
   for at in 0..=symbols.size {
     if at < symbols.size and spelling(symbols, at) is some(bytes) {

@@ -70,16 +70,18 @@ inline fn role_of(c: Char) -> Role {
 }
 
 // Returns the words of `text`, with a `gap` or a `stop` for each character that's outside them.
-pub fn clean(text: [u8]) -> List<u8> {
+// With `rejoin`, it leaves out each *break*, which is a hyphen that cuts a word in two at the end
+// of a line, and the blanks after it.
+pub fn clean(text: [u8], rejoin: Bool) -> List<u8> {
   claim result == cleaned_text(text)
 
   var out = List<u8>()
-  append_cleaned(edit out, text)
+  append_cleaned(edit out, text, rejoin)
   out
 }
 
 // Appends what `clean` would return.
-pub simd fn append_cleaned(edit out: List<u8>, text: [u8]) {
+pub simd fn append_cleaned(edit out: List<u8>, text: [u8], rejoin: Bool) {
   proved require not ends_in_word(out)
   claim out == old out + cleaned_text(text)
 
@@ -92,7 +94,7 @@ pub simd fn append_cleaned(edit out: List<u8>, text: [u8]) {
     invariant out == old out + cleaned_before(text, at)
 
     if 0 < at and at + 64 <= text.size {
-      unsettled = clean_block(text[at - 1..at + 64], edit out)
+      unsettled = clean_block(text[at - 1..at + 64], edit out, rejoin)
       spec settled = if unsettled == 0 { block_size } else { unsettled.trailing_zeros() }
       prove every k in 0..settled { not has_bit(unsettled, k) }
       proof settled_bytes_are_right(text, at, settled)
@@ -108,6 +110,8 @@ pub simd fn append_cleaned(edit out: List<u8>, text: [u8]) {
     // Other scripts would waste a block on each character, so this goes on until ASCII.
     loop {
       invariant out == old out + cleaned_before(text, at)
+
+      if rejoin and follows_word(out) and end_of_break(text, at) is some(end) { at = end }
 
       proof one_more_char(text, at)
       at += clean_char(text, at, edit out)
@@ -175,7 +179,7 @@ pub fn append_text(edit text: List<u8>, more: [u8]) {
 
 // Cleans a block of ASCII and of the letters from À to ÿ. Returns a bit for each byte that it can't
 // settle, and what it appends is right up to the first of those. The block begins at `around[1]`.
-inline fn clean_block(around: [u8], edit out: List<u8>) -> u64 {
+inline fn clean_block(around: [u8], edit out: List<u8>, rejoin: Bool) -> u64 {
   require around.size == 65
   claim out == old out + cleaned_block(around)
   claim result <= block_bits
@@ -222,9 +226,11 @@ inline fn clean_block(around: [u8], edit out: List<u8>) -> u64 {
   out.extend(cleaned)
   out.truncate(size)
 
+  hyphens = if rejoin { masks.bitmask_x64(k => around[k] == '-') } else { 0 }
   unsettled = (others & ~(accented | (accented <<% 1)))
     | (apostrophes & ((others <<% 1) | (others >> 1)))
     | (lines & (((unprinted & ~lines) | others) >> 1))
+    | (hyphens & ((unprinted | others) >> 1))
   (unsettled >> 1) & block_bits
 }
 
@@ -251,8 +257,7 @@ inline fn clean_char(text: [u8], at: Size, edit out: List<u8>) -> Size {
 
   match role_of(c) {
     :letter(lower) => push_char(edit out, lower)
-    :joiner(spelling)
-        if out.last() is some(last) and last > gap and is_letter_at(text, at + width) => {
+    :joiner(spelling) if follows_word(out) and is_letter_at(text, at + width) => {
       if spelling is some(kept) { push_char(edit out, kept) }
     }
     _ if is_inside_number(text, at) => out.push(text[at])
@@ -263,6 +268,9 @@ inline fn clean_char(text: [u8], at: Size, edit out: List<u8>) -> Size {
 
   width
 }
+
+// Whether what's appended next comes directly after a word.
+inline fn follows_word(out: [u8]) -> Bool { out.last() is some(last) and last > gap }
 
 fn is_letter_at(text: [u8], at: Size) -> Bool {
   claim result == has_letter(text, at)
@@ -294,6 +302,34 @@ fn starts_blank_line(text: [u8], at: Size) -> Bool {
   }
 
   false
+}
+
+// If a word that ends at `at` is broken there, returns where it goes on. It never does after the
+// end of a sentence, so a second line feed rules that out, as does a paragraph separator.
+fn end_of_break(text: [u8], at: Size) -> Size? {
+  (end, line_feeds) = skip_blanks(text, try end_of_hyphen(text, at))
+  if line_feeds != 1 or not is_letter_at(text, end) { return none }
+  if text[at - 1].is_digit() or text[end].is_digit() { none } else { end }
+}
+
+inline fn end_of_hyphen(text: [u8], at: Size) -> Size? {
+  match text[at..] {
+    ['-', ..] => at + 1
+    [0xc2, 0xad, ..] => at + 2        // U+00AD
+    [0xe2, 0x80, 0x90, ..] => at + 3  // U+2010
+    else => none
+  }
+}
+
+// Returns where the blanks from `start` on end, and how many of them are line feeds.
+fn skip_blanks(text: [u8], start: Size) -> (Size, Size) {
+  var end = start, line_feeds: Size = 0
+  while text.decode_char(end) is some((c, width)) and role_of(c) is :blank {
+    line_feeds += Int(text[end] == '\n')
+    end += width
+  }
+
+  (end, line_feeds)
 }
 
 // Appends a character as UTF-8.

@@ -26,6 +26,9 @@ pub table Piece | bytes: [u8] {
   curly         | "’".bytes
   soft_hyphen   | "\u{ad}".bytes
   non_joiner    | "\u{200c}".bytes
+  hyphen        | "-".bytes
+  true_hyphen   | "\u{2010}".bytes
+  broken        | "a-\n".bytes
   dash          | "—".bytes
   full_stop     | "。".bytes
   accented      | "É".bytes

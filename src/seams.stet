@@ -56,7 +56,7 @@ pub fn split(chunk: [u8], edit middles: List<u8>) -> Edges {
   }
 
   start = middles.size
-  prose.append_cleaned(edit middles, chunk[first..last])
+  prose.append_cleaned(edit middles, chunk[first..last], rejoin: false)
   edges = Edges.cut(chunk[..first], outline_of(middles[start..]), chunk[last..])
   middles.push(stop)
   edges
@@ -230,7 +230,7 @@ fn Seam.repair_before(edit self, cut: Size) {
 fn Seam.repair(edit self) {
   claim @tokens == old @tokens + text_tokens(old @loose) and @loose.is_empty()
 
-  cleaned = prose.clean(@loose.take())
+  cleaned = prose.clean(@loose.take(), rejoin: false)
   @tokens.append(first_tokens(cleaned, cleaned.size))
 }
 
