@@ -76,7 +76,7 @@ pub fn count_words(corpus: Corpus, limit: Limit, seed: u64) -> (List<Dictionary>
       (edit next) => corpus.take_batch(edit next),
       :in_order,
       Progress {
-        seam: Seam.new(1),
+        seam: Seam.new(1, corpus.rejoin),
         held: Held { rest: corpus.first_range() },
         allowance: Allowance.new(limit),
       },

@@ -19,7 +19,8 @@ pub type ChunkSize = Int where it >= 1
 // A file as it was when the program started. It's read several times, and mustn't change between.
 type Source { path: Path, stat: system.Stat }
 
-pub type Corpus { sources: List<Source>, chunk_size: ChunkSize }
+// With `rejoin`, a word that's hyphenated at the end of a line is read as one.
+pub type Corpus { sources: List<Source>, chunk_size: ChunkSize, pub readonly rejoin: Bool }
 
 pub type Range { source: Size, start: Size, end: Size }
 
@@ -38,8 +39,8 @@ NotPlainText is Shown {
 }
 
 // Fails with `not_file` for anything that can't be read again at any offset, such as a pipe.
-pub fn Corpus.open(paths: [Path], chunk_size: ChunkSize) -> Corpus {
-  Corpus { sources: paths.map(path => open_source(path)), chunk_size }
+pub fn Corpus.open(paths: [Path], chunk_size: ChunkSize, rejoin: Bool = false) -> Corpus {
+  Corpus { sources: paths.map(path => open_source(path)), chunk_size, rejoin }
 }
 
 fn open_source(path: Path) -> Source {
@@ -159,7 +160,7 @@ pub fn Corpus.read_batch(self, batch: Batch, edit buffer: List<u8>) -> (List<u8>
     size = range.end - range.start
     buffer.grow_to(size, 0)
     @read(range, edit buffer[..size])
-    edges.push(seams.split(buffer[..size], edit middles))
+    edges.push(seams.split(buffer[..size], edit middles, @rejoin))
     if @ends_file(range) { edges.push(:file_end) }
   }
 

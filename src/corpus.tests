@@ -10,7 +10,7 @@ type SmallChunk = Int where 1 <= it <= 60
 fn phrases_of(corpus: Corpus, length: Length) -> List<List<u8>> {
   var found = List<List<u8>>()
   corpus.pass(
-    Seam.new(length),
+    Seam.new(length, corpus.rejoin),
     corpus.first_range(),
     cleaned => phrases_in(cleaned, length),
     results => { found.append(results.flatten()) },
@@ -25,11 +25,13 @@ test "a pass has each file's phrases, and none from one file into the next" (
   chunk_size: SmallChunk,
   length: Length,
 ) {
+  rejoin = each(false, true)
   Fs.files["first"] = text_of(first)
   Fs.files["empty"] = []
   Fs.files["second"] = text_of(second)
-  expected = plain.phrases(text_of(first), length) + plain.phrases(text_of(second), length)
-  expect phrases_of(Corpus.open(["first", "empty", "second"], chunk_size), length)
+  expected =
+    plain.phrases(text_of(first), length, rejoin) + plain.phrases(text_of(second), length, rejoin)
+  expect phrases_of(Corpus.open(["first", "empty", "second"], chunk_size, rejoin), length)
     == expected.sorted()
 }
 

@@ -49,7 +49,7 @@ pub fn count(
   var (words, word_ids) = Vocabulary.of(dictionaries, minimum, seed)
   var known = Known { found: words.listing(), words }
   edges = held.edges.take()
-  var seams = parallel.filled_by(max_words - 1, i => Seam.of(edges, i + 2))
+  var seams = parallel.filled_by(max_words - 1, i => Seam.of(edges, i + 2, corpus.rejoin))
   var dealt = List<Dealt>(), bounds = List<Id>()
   for length in 2..=max_words {
     invariant Corpus.read never failed and Corpus.check_unchanged never called
@@ -71,7 +71,7 @@ pub fn count(
 
     tallies = tally_phrases(
       corpus,
-      replace(edit seams[length - 2], Seam.new(length)),
+      replace(edit seams[length - 2], Seam.new(length, corpus.rejoin)),
       held.rest,
       known,
       packing,

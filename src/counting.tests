@@ -24,14 +24,16 @@ test "the list is the plain version's" (
   seed: u64,
 ) {
   limit = held else allowance.no_limit
+  rejoin = each(false, true)
 
   // Part of the text is repeated, so that its phrases can reach a minimum.
   files = [text_of(first + second), text_of(second)]
   Fs.files["first"] = files[0]
   Fs.files["second"] = files[1]
 
-  found = count(Corpus.open(["first", "second"], chunk_size), minimum, max_words, limit, seed)
-  expect printed(found) == plain.report(files, minimum, max_words)
+  corpus = Corpus.open(["first", "second"], chunk_size, rejoin)
+  found = count(corpus, minimum, max_words, limit, seed)
+  expect printed(found) == plain.report(files, minimum, max_words, rejoin)
 }
 
 test "a phrase isn't tallied unless both of its shorter parts are frequent" {
@@ -60,7 +62,7 @@ fn tallied(corpus: Corpus, known: Known) -> List<Int> {
   var counts = List<Int>()
   var tallies = tally_phrases(
     corpus,
-    Seam.new(known.indexes.size + 2),
+    Seam.new(known.indexes.size + 2, corpus.rejoin),
     corpus.first_range(),
     known,
     known.next_packing(seed: 0),

@@ -112,9 +112,9 @@ pub fn sentences(text: [u8], rejoin: Bool = false) -> List<List<List<u8>>> {
 }
 
 // Returns each run of `length` words that's inside a sentence, with spaces between its words.
-pub fn phrases(text: [u8], length: Int) -> List<List<u8>> {
+pub fn phrases(text: [u8], length: Int, rejoin: Bool = false) -> List<List<u8>> {
   var found = List<List<u8>>()
-  for words in sentences(text) {
+  for words in sentences(text, rejoin) {
     for end in length..=words.size { found.push(words[end - length..end].join(" ")) }
   }
 
@@ -122,11 +122,16 @@ pub fn phrases(text: [u8], length: Int) -> List<List<u8>> {
 }
 
 // Counts every phrase in one pass, and returns the listed ones in order, with their counts.
-fn listed(files: [List<u8>], minimum: Int, max_words: Int) -> List<(Int, List<u8>)> {
+fn listed(
+  files: [List<u8>],
+  minimum: Int,
+  max_words: Int,
+  rejoin: Bool = false,
+) -> List<(Int, List<u8>)> {
   var counts = Map<List<u8>, Int>()
   for text in files {
     for length in 1..=max_words {
-      for phrase in phrases(text, length) { counts.increment(phrase) }
+      for phrase in phrases(text, length, rejoin) { counts.increment(phrase) }
     }
   }
 
@@ -138,8 +143,8 @@ fn listed(files: [List<u8>], minimum: Int, max_words: Int) -> List<(Int, List<u8
 }
 
 // Returns the list that the program should print.
-pub fn report(files: [List<u8>], minimum: Int, max_words: Int) -> List<u8> {
-  listed(files, minimum, max_words)
+pub fn report(files: [List<u8>], minimum: Int, max_words: Int, rejoin: Bool = false) -> List<u8> {
+  listed(files, minimum, max_words, rejoin)
     .flat_map(((count, phrase)) => concat(["{count}\t", phrase, "\n"]))
 }
 

@@ -18,6 +18,10 @@ const block_bits: u64 = (1 << block_size) - 1
 // A cut can be judged from this many bytes after it, which are enough for any two characters.
 pub const cut_reach = 8
 
+// When words are rejoined, it takes this many: a hyphen, the five bytes that `append_text` may
+// leave of the blanks after it, and one more character.
+pub const break_reach = 12
+
 // In bytes. A cut can also depend on the one character before it.
 pub const longest_char = 4
 
@@ -122,8 +126,9 @@ pub simd fn append_cleaned(edit out: List<u8>, text: [u8], rejoin: Bool) {
 
 // Whether the text on each side of `at` can be cleaned by itself, whatever comes before and after
 // `text`. That's so in front of a character that can't be in a word or in the middle of a blank
-// line. For some, such as an apostrophe, it takes the next character to tell.
-pub fn can_cut(text: [u8], at: Size) -> Bool {
+// line. For some, such as an apostrophe, it takes the next character to tell. With `rejoin`,
+// the place mustn't be part of a break either.
+pub fn can_cut(text: [u8], at: Size, rejoin: Bool) -> Bool {
   require 0 < at < text.size
   claim result == is_cut(text, at)
 
@@ -134,6 +139,8 @@ pub fn can_cut(text: [u8], at: Size) -> Bool {
   (c, width) = text.decode_char(at) else return false
   match role_of(c) {
     :letter(_) => false
+    :blank if rejoin and ends_in_hyphen(text[..at]) => false
+    _ if rejoin and may_start_break(text, at) => false
     :joiner(_) => text.decode_char(at + width) is not none and not is_letter_at(text, at + width)
     _ if may_continue_number(text, at) => text.get(at + 1) is some(next) and not next.is_digit()
     :blank => not may_end_a_char(text[..at]) and last_blank_size(text[..at]) == 0
@@ -141,7 +148,17 @@ pub fn can_cut(text: [u8], at: Size) -> Bool {
   }
 }
 
-// Whether all of this may be the end of a character that began before it, which may be a blank.
+// Whether this is a hyphen that may break a word, here or with more text after it.
+fn may_start_break(text: [u8], at: Size) -> Bool {
+  (end, _) = skip_blanks(text, end_of_hyphen(text, at) else return false)
+  end + longest_char > text.size or end_of_break(text, at) is not none
+}
+
+fn ends_in_hyphen(text: [u8]) -> Bool {
+  text.ends_with("-") or text.ends_with("\u{ad}") or text.ends_with("\u{2010}")
+}
+
+// Whether all of this may be the end of a character that began before it, such as a blank.
 fn may_end_a_char(text: [u8]) -> Bool {
   text.size < longest_char and text.all(byte => 0x80 <= byte < 0xc0)
 }

@@ -34,7 +34,7 @@ pub fn Edges.bytes(self) -> Size {
 }
 
 // Appends a chunk's cleaned middle and a stop to `middles`, and returns its edges.
-pub fn split(chunk: [u8], edit middles: List<u8>) -> Edges {
+pub fn split(chunk: [u8], edit middles: List<u8>, rejoin: Bool) -> Edges {
   proved require not ends_in_word(middles)
   claim not ends_in_word(middles)
 
@@ -45,18 +45,18 @@ pub fn split(chunk: [u8], edit middles: List<u8>) -> Edges {
       + if result is :uncut(_) { [] } else { cleaned_text(middle_of(chunk, result)) + [stop] }
 
   var first: Size = 1
-  while first < chunk.size and not prose.can_cut(chunk, first) { first += 1 }
+  while first < chunk.size and not prose.can_cut(chunk, first, rejoin) { first += 1 }
   if first >= chunk.size { return :uncut(chunk) }
 
   var last: Size = chunk.size - 1
-  while not prose.can_cut(chunk, last) {
+  while not prose.can_cut(chunk, last, rejoin) {
     invariant first <= last < chunk.size
 
     last -= 1
   }
 
   start = middles.size
-  prose.append_cleaned(edit middles, chunk[first..last], rejoin: false)
+  prose.append_cleaned(edit middles, chunk[first..last], rejoin)
   edges = Edges.cut(chunk[..first], outline_of(middles[start..]), chunk[last..])
   middles.push(stop)
   edges
@@ -133,14 +133,15 @@ fn last_tokens(cleaned: [u8], limit: Size) -> List<Token> {
 
 pub type Seam {
   length: Length,
+  rejoin: Bool,
   tokens: List<Token> = [],
   loose: List<u8> = [],  // The raw bytes since the last cut.
 }
 
-pub fn Seam.new(length: Length) -> Seam { Seam { length } }
+pub fn Seam.new(length: Length, rejoin: Bool) -> Seam { Seam { length, rejoin } }
 
-pub fn Seam.of(edges: [Edges], length: Length) -> Seam {
-  var seam = Seam.new(length)
+pub fn Seam.of(edges: [Edges], length: Length, rejoin: Bool) -> Seam {
+  var seam = Seam.new(length, rejoin)
   for edge in edges { seam.add(edge) }
   seam
 }
@@ -163,9 +164,10 @@ pub fn Seam.add(edit self, edges: Edges) {
 
       // A chunk can't judge a cut that depends on what comes before its start or after its end.
       // With tiny chunks those are all the cuts there are, so look for one here.
+      reach = if @rejoin { prose.break_reach } else { prose.cut_reach }
       end = min(joint + prose.longest_char, @loose.size)
-      for at in reverse max(joint - prose.cut_reach + 1, 1)..end {
-        if prose.can_cut(@loose, at) {
+      for at in reverse max(joint - reach + 1, 1)..end {
+        if prose.can_cut(@loose, at, @rejoin) {
           @repair_before(at)
           break
         }
@@ -230,7 +232,7 @@ fn Seam.repair_before(edit self, cut: Size) {
 fn Seam.repair(edit self) {
   claim @tokens == old @tokens + text_tokens(old @loose) and @loose.is_empty()
 
-  cleaned = prose.clean(@loose.take(), rejoin: false)
+  cleaned = prose.clean(@loose.take(), @rejoin)
   @tokens.append(first_tokens(cleaned, cleaned.size))
 }
 

@@ -4,10 +4,15 @@ import ./samples { Piece, phrases_in, text_of }
 type ChunkSize = Int where 1 <= it <= 60
 
 // Returns the phrases of the chunks' middles and of their seam, sorted.
-fn stitched(chunks: [[u8]], length: Length, drains_often: Bool) -> List<List<u8>> {
-  var seam = Seam.new(length), found = List<List<u8>>(), middles = List<u8>()
+fn stitched(
+  chunks: [[u8]],
+  length: Length,
+  drains_often: Bool,
+  rejoin: Bool = false,
+) -> List<List<u8>> {
+  var seam = Seam.new(length, rejoin), found = List<List<u8>>(), middles = List<u8>()
   for chunk in chunks {
-    seam.add(split(chunk, edit middles))
+    seam.add(split(chunk, edit middles, rejoin))
     if drains_often { found.append(phrases_in(seam.drain(), length)) }
   }
 
@@ -17,9 +22,9 @@ fn stitched(chunks: [[u8]], length: Length, drains_often: Bool) -> List<List<u8>
   found.sorted()
 }
 
-fn edges_of(chunk: [u8]) -> Edges {
+fn Seam.add_chunk(edit self, chunk: [u8]) {
   var middle = List<u8>()
-  split(chunk, edit middle)
+  @add(split(chunk, edit middle, @rejoin))
 }
 
 test "chunks of any size have the plain version's phrases" (
@@ -29,8 +34,9 @@ test "chunks of any size have the plain version's phrases" (
   drains_often: Bool,
 ) {
   text = text_of(pieces)
-  expect stitched(text.chunks(size).list(), length, drains_often)
-    == plain.phrases(text, length).sorted()
+  rejoin = each(false, true)
+  expect stitched(text.chunks(size).list(), length, drains_often, rejoin)
+    == plain.phrases(text, length, rejoin).sorted()
 }
 
 test "any three pieces can be cut at any byte" {
@@ -43,6 +49,36 @@ test "any three pieces can be cut at any byte" {
           expect stitched([text[..at], text[at..]], 2, drains_often: false) == expected
         }
       }
+    }
+  }
+}
+
+test "so can a break with any two pieces around it or inside it" {
+  hyphen = each("-", "\u{2010}", "\u{ad}")
+  for a in Piece.all {
+    for b in Piece.all {
+      (first, second) = (a.bytes.last_items(4), b.bytes.last_items(4))
+      for middle in [concat([first, hyphen, "\n", second]), concat([hyphen, first, second])] {
+        text = concat(["v w x", middle, "y and z"])
+        expected = plain.phrases(text, 2, rejoin: true).sorted()
+        for at in 3..text.size - 2 {
+          expect stitched([text[..at], text[at..]], 2, drains_often: false, rejoin: true)
+            == expected
+        }
+      }
+    }
+  }
+}
+
+test "a sentence with broken words can be cut at any two bytes" {
+  text =
+    "Un dé-\nçu \u{2010}\nre\u{2010} \r\n\u{3000}li\u{ad}\n𐐀 a-\n \nb 1-\nc d-\n\u{2029}e".bytes
+  length = each(1..=longest_phrase)
+  expected = plain.phrases(text, length, rejoin: true).sorted()
+  for second in 0..=text.size {
+    for first in 0..=second {
+      chunks = [text[..first], text[first..second], text[second..]]
+      expect stitched(chunks, length, drains_often: true, rejoin: true) == expected
     }
   }
 }
@@ -92,20 +128,46 @@ test "the seam stays small on a long blank line, whatever it's made of" {
   size = each(1, 2, 3, 4, 5, 100)
   for a in blank_looking.first_items(7) {
     for b in blank_looking.first_items(7) {
-      var seam = Seam.new(2)
+      var seam = Seam.new(2, rejoin: false)
       for chunk in "x\n{(a + b).repeat(100)}\ny".bytes.chunks(size) {
-        seam.add(edges_of(chunk))
+        seam.add_chunk(chunk)
         expect seam.loose.size < size + 20
       }
     }
   }
 }
 
+test "so it does on long blanks after a hyphen, whether or not they break a word" {
+  (size, blanks) = (each(1, 2, 3, 5, 100), " \u{3000}\u{a0}".repeat(100))
+  text = "x y-{List.filled(each(1..=4), blanks).join("\n")}z".into_bytes()
+  var seam = Seam.new(2, rejoin: true)
+  for chunk in text.chunks(size) {
+    seam.add_chunk(chunk)
+    expect seam.loose.size < size + 20
+  }
+
+  expect stitched(text.chunks(size).list(), 2, drains_often: true, rejoin: true)
+    == plain.phrases(text, 2, rejoin: true).sorted()
+}
+
+test "so it does where every word ends in a hyphen that breaks nothing" {
+  word = each("a", "𐐀")
+  hyphen = each("-", "\u{2010}", "\u{ad}")
+  after = each(" ", "\n1", "\n\n", "\u{3000}\n\n", "\u{3000}\n \n \n", " ".repeat(30))
+  for size in [1, 2, 3, 7, 100] {
+    var seam = Seam.new(5, rejoin: true)
+    for chunk in (word + hyphen + after).repeat(100).bytes.chunks(size) {
+      seam.add_chunk(chunk)
+      expect seam.loose.size < size + 40
+    }
+  }
+}
+
 test "the seam stays small, even with no sentences, no spaces or no words" {
   text = each("word ", "a,", "字，", "\n", " ", " \r\n", "\u{0}", ".").repeat(1000)
-  var seam = Seam.new(5)
+  var seam = Seam.new(5, rejoin: each(false, true))
   for chunk in text.bytes.chunks(each(1, 2, 3, 100)) {
-    seam.add(edges_of(chunk))
+    seam.add_chunk(chunk)
     expect seam.drain().size < 100
     expect seam.loose.size < 10
   }
@@ -113,44 +175,47 @@ test "the seam stays small, even with no sentences, no spaces or no words" {
 
 test "so it does where only a comma after a digit, or apostrophes, separate the words" {
   text = each("id1,", "a1.", "a''", "’").repeat(1000)
-  var seam = Seam.new(5)
+  var seam = Seam.new(5, rejoin: each(false, true))
   for chunk in text.bytes.chunks(each(1, 2, 3, 100)) {
-    seam.add(edges_of(chunk))
+    seam.add_chunk(chunk)
     expect seam.loose.size < 20
   }
 }
 
 // Repeats a pattern, and expects the seam to hold little more than a chunk and the longest word.
-fn check_loose_bytes(pattern: [Piece], chunk_size: ChunkSize) {
+fn check_loose_bytes(pattern: [Piece], chunk_size: ChunkSize, rejoin: Bool) {
   text = List.filled(60, text_of(pattern)).flatten()
-  longest = plain.sentences(text).flatten().map(word => word.size).max() else 0
-  var seam = Seam.new(5)
-  for chunk in text.chunks(chunk_size) {
-    seam.add(edges_of(chunk))
+  longest = plain.sentences(text, rejoin).flatten().map(word => word.size).max() else 0
 
-    // Cleaning can shrink a letter and a soft hyphen from five bytes to one.
-    expect seam.loose.size <= 5 * longest + chunk_size + 2 * prose.cut_reach
+  // Cleaning can shrink a letter and a soft hyphen from five bytes to one. A letter and a break can
+  // have as many as the pattern.
+  shrinkage = if rejoin { max(text_of(pattern).size, 5) } else { 5 }
+  reach = if rejoin { prose.break_reach } else { prose.cut_reach }
+  var seam = Seam.new(5, rejoin)
+  for chunk in text.chunks(chunk_size) {
+    seam.add_chunk(chunk)
+    expect seam.loose.size <= shrinkage * longest + chunk_size + 2 * reach
   }
 }
 
 test "the seam holds no more than a word of any text" (pattern: List<Piece>, size: ChunkSize) {
-  check_loose_bytes(pattern.first_items(6), size)
+  check_loose_bytes(pattern.first_items(6), size, rejoin: each(false, true))
 }
 
 test "nor of any two pieces after a digit or by themselves" {
-  size = each(1, 5)
+  (size, rejoin) = (each(1, 5), each(false, true))
   for a in Piece.all {
     for b in Piece.all {
-      check_loose_bytes([a, b], size)
-      check_loose_bytes([:digit, a, b], size)
+      check_loose_bytes([a, b], size, rejoin)
+      check_loose_bytes([:digit, a, b], size, rejoin)
     }
   }
 }
 
 test "a word isn't drained again until another token follows it" {
-  var seam = Seam.new(2)
-  seam.add(edges_of("one two ,"))
+  var seam = Seam.new(2, rejoin: false)
+  seam.add_chunk("one two ,")
   expect seam.drain().contains("two")
-  seam.add(edges_of(", , ,"))
+  seam.add_chunk(", , ,")
   expect seam.drain().is_empty()
 }
