@@ -44,6 +44,7 @@ Suggest is FromText {
 data Options {
   minimum: Minimum = 5,               // list a phrase if it occurs at least N times
   max_words: Length = 5,              // count phrases of up to N words
+  rejoin: Bool,                       // rejoin words that are hyphenated at the end of a line
   threads: Threads?,                  // use at most N threads, instead of one for each core
   chunk_size: ChunkSize = 256 << 10,  // cut the files into ranges of this size
   hold: Mebibytes?,                   // hold text in at most MIB mebibytes, and reread the rest
@@ -72,7 +73,7 @@ fn run(options: Options) {
   claim if succeeds and options.suggest is not none { suggesting.write_table returned _ }
 
   if options.threads is some(threads) { cores.at_most(threads) }
-  corpus = Corpus.open(options.files.map(file => file.path()), options.chunk_size)
+  corpus = Corpus.open(options.files.map(file => file.path()), options.chunk_size, options.rejoin)
   if corpus.size() < small_text { cores.at_most(1) } else { cores.use_huge_pages() }
   seed = Random.bytes(8).load_le64(0)
   limit = allowance.limit_of(options.hold)

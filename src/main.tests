@@ -206,6 +206,78 @@ test "--compact needs --suggest, and is in the help" with scenarios {
   })
 }
 
+// Expects the same output with --rejoin however the text is cut, and whether or not it's held.
+fn expect_rejoined(text: Str, options: Str, stdout: Str) {
+  write_file("a", text)
+  for more in ["", "--chunk-size 1 --threads 3", "--chunk-size 7 --hold 0"] {
+    expect run_command("--rejoin {options} {more} a") == CommandResult { stdout }
+  }
+}
+
+test "--rejoin counts a broken word as if it were whole, and is in the help" with scenarios {
+  with_tool(() => {
+    expect_rejoined(
+      "A good sugges-\ntion. A good suggestion.\n",
+      "--min 2",
+      "2\ta\n2\ta good\n2\ta good suggestion\n2\tgood\n2\tgood suggestion\n2\tsuggestion\n",
+    )
+
+    expect run_command("--min 1 -n 1 a")
+      == CommandResult { stdout: "2\ta\n2\tgood\n1\tsugges\n1\tsuggestion\n1\ttion\n" }
+    expect run_command("--help").stdout.contains("--rejoin")
+  })
+}
+
+test "--rejoin takes three hyphens, any white space, and several breaks in a word" with scenarios {
+  with_tool(() => {
+    text = "inter- \t\r\n    national INTER\u{2010}\nNATIONAL inter\u{ad}\n\u{a0}national "
+      + "in-\nterna-\n\u{c}tional dé-\nçu\n"
+    expect_rejoined(text, "--min 1 -n 1", "4\tinternational\n1\tdéçu\n")
+  })
+}
+
+test "--rejoin leaves digits and other hyphens alone" with scenarios {
+  with_tool(() => {
+    expect_rejoined(
+      "1990-\n1995. COVID-\n19. 3-\nway.\n",
+      "--min 1 -n 2",
+      "1\t19\n1\t1990\n1\t1990 1995\n1\t1995\n1\t3\n1\t3 way\n1\tcovid\n1\tcovid 19\n1\tway\n",
+    )
+
+    expect_rejoined(
+      "up-hill. up- hill. up -\nhill. up--\nhill. up-\n\"hill\". up-\n'hill'.\n",
+      "--min 1 -n 2",
+      "6\thill\n6\tup\n6\tup hill\n",
+    )
+  })
+}
+
+test "--rejoin doesn't guess at compounds" with scenarios {
+  with_tool(() => {
+    lines = "1\ta\n1\ta wellknown\n1\tauthority's\n1\tauthority's pre\n1\tpre\n1\twellknown\n"
+      + "1\twellknown authority's\n"
+    expect_rejoined("A well-\nknown author-\nity's pre-", "--min 1 -n 2", lines)
+  })
+}
+
+test "--rejoin stops at a blank line, a paragraph separator and the end of a file" with scenarios {
+  with_tool(() => {
+    text = "a b-\n\nc d-\r\n\u{c}\r\na b-\u{2029}\nc d-\n\u{2029}a b-\n"
+    expect_rejoined(text, "--min 1", "3\ta\n3\ta b\n3\tb\n2\tc\n2\tc d\n2\td\n")
+    expect_rejoined(text, "--min 1 a", "6\ta\n6\ta b\n6\tb\n4\tc\n4\tc d\n4\td\n")
+  })
+}
+
+test "--rejoin works for the table too" with scenarios {
+  with_tool(() => {
+    expect_rejoined(
+      "My kit-\nten. My kitten. My kit-\nten. My kit. My kit.\n",
+      "--min 2 --suggest 1 --letters 1",
+      "\t\tmy\t5\n\tk\tkitten\t3\n\tm\tmy\t5\nmy\t\tkitten\t3\nmy\tk\tkitten\t3\n",
+    )
+  })
+}
+
 test "nothing is listed if any file can't be read" with scenarios {
   with_tool(() => {
     expect run_command("--min 1 {each("", "--suggest 1")} in x")
