@@ -56,4 +56,16 @@ for megabytes in 20, 120:
     assert listed == [(2, "fox"), (2, "red"), (2, "red fox")]
     taken.append(mebibytes)
 assert taken[1] <= taken[0] + WORKING_MEBIBYTES, f"the blank lines took {taken} MiB"
+
+# Nor do long blanks in a broken word take memory, or those that turn out to have a blank line.
+with open("in", "w", encoding="utf-8") as file:
+    for line_feeds in 1, 2:
+        file.write(". red fo-")
+        for _ in range(line_feeds):
+            file.writelines("\xa0 \f\u3000\u2003" * 10_000 for _ in range(600))
+            file.write("\n")
+        file.write("x")
+listed, mebibytes = run("--rejoin", "--hold=0", "--min=1", "--max-words=2", "in")
+assert listed == [(2, "red"), (1, "fo"), (1, "fox"), (1, "red fo"), (1, "red fox"), (1, "x")]
+assert mebibytes <= taken[0] + WORKING_MEBIBYTES, f"the breaks took {mebibytes} MiB"
 os.remove("in")

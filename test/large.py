@@ -2,6 +2,7 @@
 """Counts gigabytes, and checks that memory doesn't grow with the size of the files."""
 import os
 import random
+import re
 import resource
 import subprocess
 import sys
@@ -33,6 +34,13 @@ lines = subprocess.check_output([*table, "--min=2", "prose"]).splitlines()
 assert subprocess.check_output([*table, "--min=1000", *["prose"] * 500]).splitlines() == [
     b"%s\t%d" % (fields, 500 * int(count))
     for fields, count in (line.rsplit(b"\t", 1) for line in lines)
+]
+
+# With every long word broken, half a gigabyte still has the same phrases.
+with open("prose") as whole, open("broken", "w") as file:
+    file.write(re.sub(r"([a-j]{5})(?=[a-j]{3})", "\\1-\r\n  ", whole.read()))
+assert run("--rejoin", "--min=800", *["broken"] * 400) == [
+    (400 * count, phrase) for count, phrase in once
 ]
 
 # This file is nearly all one hole, with a word across offset 2^32 and a phrase across the hole.

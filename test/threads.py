@@ -10,6 +10,9 @@ WORD = re.compile(r"[^\W_]+(?:(?:'|(?<=[0-9])[.,](?=[0-9]))[^\W_]+)*")
 SPACE = r"[\t\v-\r \x85\xa0\u1680\u2000-\u200a\u2028\u2029\u202f\u205f\u3000]"
 SENTENCE_END = re.compile(rf"[!?。]|(?<![0-9])\.|\.(?![0-9])|\n{SPACE}*\n")
 
+BLANKS = rf"(?:(?!\u2029){SPACE})*"
+BREAK = re.compile(rf"(?<=[^\W_0-9])[-\u2010\xad]{BLANKS}\n{BLANKS}(?=[^\W_0-9])")
+
 
 def make_text(word_count, gaps):
     rng = random.Random(1)
@@ -29,12 +32,13 @@ def plain_ranking(text):
     return sorted(counts.items(), key=lambda entry: (-entry[1], entry[0]))
 
 
-def check(text, runs):
+def check(text, runs, rejoin=False):
     with open("in", "wb") as file:
         file.write(text.encode())
-    ranking = plain_ranking(text)
+    ranking = plain_ranking(BREAK.sub("", text) if rejoin else text)
     for minimum, threads, chunk_size in runs:
         options = [f"--min={minimum}", f"--threads={threads}", f"--chunk-size={chunk_size}"]
+        options += ["--rejoin"] if rejoin else []
         printed = subprocess.check_output([os.environ["PROGRAM"], *options, "in"])
         expected = [b"%d\t%s\n" % (count, phrase) for phrase, count in ranking if count >= minimum]
         assert printed == b"".join(expected), f"the list is wrong with {options}"
@@ -47,3 +51,11 @@ check(make_text(3_000, PROSE), [(2, 4, chunk_size) for chunk_size in (1, 2, 3, 5
 
 # Some corpora are one long sentence.
 check(make_text(100_000, [" "]), [(2, 4, 101), (2, 2, 65536)])
+
+# Some of these break a word, and some only look as if they did.
+HYPHENS = ["-\n", "\u2010\r\n", "\xad\n", "- \t\n\f\u3000", "-" + " " * 200 + "\n" + "\xa0" * 200]
+HYPHENS += ["-", "- ", " -\n", "--\n", "'-\n", "-\n'", "-\n\n", "-\r\n \r\n", "\xad\n\f\n"]
+scanned = make_text(100_000, PROSE + 2 * HYPHENS)
+check(scanned, [(1, 4, 262144), (2, 1, 4099), (2, 3, 100)], rejoin=True)
+check(scanned, [(2, 4, 4099)])
+check(make_text(3_000, PROSE + 2 * HYPHENS), [(1, 4, size) for size in (1, 3, 13)], rejoin=True)
