@@ -51,22 +51,27 @@ pub proof fn needless_bytes_are_spare(text: [u8], rest: [u8]) {
   }
 }
 
-// A spare blank only adds a gap outside any word, or a stop after a stop.
-pub proof fn spare_blanks_add_nothing(text: [u8], at: Int) {
+// A spare blank only adds a gap outside any word, or a stop after a stop. In a break, it adds
+// nothing at all.
+pub proof fn spare_blanks_add_nothing(text: [u8], at: Int, rejoin: Bool) {
   require is_spare_blank(text, at)
 
-  spec start = cleaned_before(text, at)
-  spec shorter = cleaned_text(without_char(text, at))
-  claim start.size > 0 and not ends_in_word(start) and start.is_prefix_of(shorter)
-  claim if text[at] == '\n' { start[start.size - 1] == stop }
-  claim cleaned_text(text)
-    == start + [if text[at] == '\n' { stop } else { gap }] + shorter[start.size..]
+  spec start = cleaned_before(text, at, rejoin)
+  spec shorter = cleaned_text(without_char(text, at), rejoin)
+  claim start.size > 0 and start.is_prefix_of(shorter)
+  claim if ends_in_word(start) {
+    cleaned_text(text, rejoin) == shorter
+  } else {
+    (text[at] != '\n' or start[start.size - 1] == stop)
+      and cleaned_text(text, rejoin)
+        == start + [if text[at] == '\n' { stop } else { gap }] + shorter[start.size..]
+  }
 
   spare_blanks_follow_blanks(text, at)
-  one_more_blank(text, at - blank_size_before(text, at))
-  one_more_blank(text, at)
-  start_is_kept(text, at, at)
-  end_is_kept(text, at, text.size - width_at(text, at))
+  one_more_blank(text, at - blank_size_before(text, at), rejoin)
+  one_more_blank(text, at, rejoin)
+  start_is_kept(text, at, at, rejoin)
+  end_is_kept(text, at, text.size - width_at(text, at), rejoin)
 }
 
 proof fn spare_blanks_follow_blanks(text: [u8], at: Int) {
@@ -77,27 +82,33 @@ proof fn spare_blanks_follow_blanks(text: [u8], at: Int) {
   if text[at] == '\n' { ascii_roles(text, at - 1) }
 }
 
-proof fn one_more_blank(text: [u8], at: Int) {
+proof fn one_more_blank(text: [u8], at: Int, rejoin: Bool) {
   require has_blank(text, at)
 
   spec end = at + width_at(text, at)
-  claim cleaned_before(text, end)
-    == cleaned_before(text, at)
-      + [if text[at] == '\n' and is_blank_from(text, at + 1) { stop } else { gap }]
+  claim cleaned_before(text, end, rejoin)
+    == cleaned_before(text, at, rejoin)
+      + if is_left_out(text, at, rejoin) {
+        []
+      } else {
+        [if text[at] == '\n' and is_blank_from(text, at + 1) { stop } else { gap }]
+      }
+
   claim not has_digit(text, end - 1)
 
   if text[at] < 0x80 { ascii_roles(text, at) }
-  one_more_char(text, at)
+  one_more_char(text, at, rejoin)
 }
 
-proof fn start_is_kept(text: [u8], spare: Int, end: Int) {
+proof fn start_is_kept(text: [u8], spare: Int, end: Int, rejoin: Bool) {
   require is_spare_blank(text, spare), 0 <= end <= spare
-  claim cleaned_before(text, end) == cleaned_before(without_char(text, spare), end)
+  claim cleaned_before(text, end, rejoin) == cleaned_before(without_char(text, spare), end, rejoin)
 
   if end > 0 {
     at = end - 1
-    start_is_kept(text, spare, at)
-    earlier_char_is_kept(text, spare, at, ends_in_word(cleaned_before(text, at)))
+    start_is_kept(text, spare, at, rejoin)
+    earlier_break_is_kept(text, spare, at)
+    earlier_char_is_kept(text, spare, at, ends_in_word(cleaned_before(text, at, rejoin)))
   }
 }
 
@@ -135,6 +146,46 @@ proof fn earlier_blank_is_kept(text: [u8], spare: Int, at: Int) {
   }
 }
 
+proof fn earlier_break_is_kept(text: [u8], spare: Int, at: Int) {
+  require is_spare_blank(text, spare), 0 <= at < spare
+  claim is_in_break(text, at) == is_in_break(without_char(text, spare), at)
+
+  earlier_role_is_kept(text, spare, at)
+  earlier_rest_is_kept(text, spare, at + hyphen_size(text, at), 0)
+}
+
+proof fn earlier_rest_is_kept(text: [u8], spare: Int, at: Int, line_feeds: Int) {
+  require is_spare_blank(text, spare), 0 <= at <= spare, line_feeds >= 0
+  require at < spare or text[spare] != '\n' or line_feeds > 0
+  decreases spare - at
+  claim word_goes_on(text, at, line_feeds)
+    == word_goes_on(without_char(text, spare), at, line_feeds)
+
+  spare_blanks_follow_blanks(text, spare)
+  if at < spare {
+    earlier_role_is_kept(text, spare, at)
+    if has_blank(text, at) {
+      earlier_rest_is_kept(text, spare, at + width_at(text, at), line_feeds + Int(text[at] == '\n'))
+    }
+  } else {
+    later_rest_is_kept(text, spare, at, line_feeds)
+    if text[spare] == '\n' {
+      blank_lines_end_words(text, spare, line_feeds)
+      blank_lines_end_words(text, spare + 1, line_feeds)
+    }
+  }
+}
+
+proof fn blank_lines_end_words(text: [u8], at: Int, line_feeds: Int) {
+  require line_feeds > 1 or (line_feeds == 1 and is_blank_from(text, at))
+  decreases text.size - at
+  claim not word_goes_on(text, at, line_feeds)
+
+  if has_blank(text, at) {
+    blank_lines_end_words(text, at + width_at(text, at), line_feeds + Int(text[at] == '\n'))
+  }
+}
+
 proof fn later_role_is_kept(text: [u8], spare: Int, at: Int) {
   require 0 <= spare < text.size, spare <= at
 
@@ -153,24 +204,59 @@ proof fn later_blank_is_kept(text: [u8], spare: Int, at: Int) {
   if has_blank(text, moved) { later_blank_is_kept(text, spare, at + width_at(text, moved)) }
 }
 
-proof fn end_is_kept(text: [u8], spare: Int, end: Int) {
+proof fn later_rest_is_kept(text: [u8], spare: Int, at: Int, line_feeds: Int) {
+  require 0 <= spare < text.size, spare <= at
+  decreases text.size - at
+
+  spec moved = at + width_at(text, spare)
+  claim word_goes_on(text, moved, line_feeds)
+    == word_goes_on(without_char(text, spare), at, line_feeds)
+
+  later_role_is_kept(text, spare, at)
+  if has_blank(text, moved) {
+    next = at + width_at(text, moved)
+    later_rest_is_kept(text, spare, next, line_feeds + Int(text[moved] == '\n'))
+  }
+}
+
+proof fn later_break_is_kept(text: [u8], spare: Int, at: Int) {
+  spec moved = at + width_at(text, spare)
+
+  require is_spare_blank(text, spare), spare <= at, moved < text.size
+
+  claim is_in_break(text, moved) == is_in_break(without_char(text, spare), at)
+
+  spare_blanks_follow_blanks(text, spare)
+  one_more_blank(text, spare - blank_size_before(text, spare), true)
+  one_more_blank(text, spare, true)
+  earlier_role_is_kept(text, spare, spare - blank_size_before(text, spare))
+  later_role_is_kept(text, spare, at)
+  prove has_digit(text, moved - 1) == has_digit(without_char(text, spare), at - 1)
+  prove follows_hyphen_or_blank(text, moved)
+    == follows_hyphen_or_blank(without_char(text, spare), at)
+  later_rest_is_kept(text, spare, at + hyphen_size(text, moved), 0)
+}
+
+proof fn end_is_kept(text: [u8], spare: Int, end: Int, rejoin: Bool) {
   spec width = width_at(text, spare)
 
   require is_spare_blank(text, spare), spare <= end <= text.size - width
 
   spec shorter = without_char(text, spare)
-  spec start = cleaned_before(shorter, spare)
+  spec start = cleaned_before(shorter, spare, rejoin)
 
-  require not ends_in_word(start), not ends_in_word(cleaned_before(text, spare + width))
+  require ends_in_word(start) == ends_in_word(cleaned_before(text, spare + width, rejoin))
 
-  claim start.is_prefix_of(cleaned_before(shorter, end))
-  claim cleaned_before(text, end + width)
-    == cleaned_before(text, spare + width) + cleaned_before(shorter, end)[start.size..]
+  claim start.is_prefix_of(cleaned_before(shorter, end, rejoin))
+  claim cleaned_before(text, end + width, rejoin)
+    == cleaned_before(text, spare + width, rejoin)
+      + cleaned_before(shorter, end, rejoin)[start.size..]
 
   if end > spare {
-    end_is_kept(text, spare, end - 1)
-    earlier = cleaned_before(text, end - 1 + width)
+    end_is_kept(text, spare, end - 1, rejoin)
+    earlier = cleaned_before(text, end - 1 + width, rejoin)
     later_start_is_kept(text, spare, end - 1)
+    later_break_is_kept(text, spare, end - 1)
     later_char_is_kept(text, spare, end - 1, ends_in_word(earlier))
   }
 }
@@ -190,8 +276,8 @@ proof fn later_char_is_kept(text: [u8], spare: Int, at: Int, follows_word: Bool)
     == cleaned_at(without_char(text, spare), at, follows_word)
 
   spare_blanks_follow_blanks(text, spare)
-  one_more_blank(text, spare - blank_size_before(text, spare))
-  one_more_blank(text, spare)
+  one_more_blank(text, spare - blank_size_before(text, spare), false)
+  one_more_blank(text, spare, false)
   prove has_digit(text, moved - 1) == has_digit(without_char(text, spare), at - 1)
   later_role_is_kept(text, spare, at + width_at(text, moved))
   later_blank_is_kept(text, spare, at + 1)

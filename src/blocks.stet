@@ -45,56 +45,104 @@ spec fn is_accented(around: [u8], k: Int) -> Bool {
 
 spec fn ends_accented(byte: u8) -> Bool { 0x80 <= byte < 0xc0 and byte != 0x97 and byte != 0xb7 }
 
-spec fn is_unsettled(around: [u8], k: Int) -> Bool {
+spec fn is_unsettled(around: [u8], k: Int, rejoin: Bool) -> Bool {
   require around.size == 65, 0 < k < 64
 
   (around[k] >= 0x80 and not is_accented(around, k) and not is_accented(around, k - 1))
     or (around[k] == '\'' and (around[k - 1] >= 0x80 or around[k + 1] >= 0x80))
     or (around[k] == '\n' and not (' ' < around[k + 1] < 0x80) and around[k + 1] != '\n')
+    or (rejoin and may_break(around, k))
 }
 
-proof fn one_more_char(text: [u8], at: Int) {
+spec fn may_break(around: [u8], k: Int) -> Bool {
+  require 0 <= k < around.size - 1
+
+  around[k] == '-' and not (' ' < around[k + 1] < 0x80)
+}
+
+proof fn one_more_char(text: [u8], at: Int, rejoin: Bool) {
   require 0 <= at < text.size, not is_inside_char(text, at)
 
   spec next = at + max(width_at(text, at), 1)
-  spec earlier = cleaned_before(text, at)
-  claim cleaned_before(text, next) == earlier + cleaned_at(text, at, ends_in_word(earlier))
+  spec earlier = cleaned_before(text, at, rejoin)
+  claim cleaned_before(text, next, rejoin)
+    == if is_left_out(text, at, rejoin) {
+      earlier
+    } else {
+      earlier + cleaned_at(text, at, ends_in_word(earlier))
+    }
+
   claim not is_inside_char(text, next)
 
-  prove every end in at + 1..next + 1 { cleaned_before(text, end) == cleaned_before(text, at + 1) }
+  prove every end in at + 1..next + 1 {
+    cleaned_before(text, end, rejoin) == cleaned_before(text, at + 1, rejoin)
+  }
 }
 
 // A block is right up to its first unsettled byte.
-proof fn settled_bytes_are_right(text: [u8], at: Int, size: Int) {
+proof fn settled_bytes_are_right(text: [u8], at: Int, size: Int, rejoin: Bool) {
   require 0 < at <= text.size - 64, 0 <= size <= block_size, not is_inside_char(text, at)
 
   spec around = text[at - 1..at + 64]
 
-  require every k in 0..size { not is_unsettled(around, k + 1) }
-  require not is_accented(around, size)
+  require every k in 0..size { not is_unsettled(around, k + 1, rejoin) }
+  require not is_accented(around, size), not is_inside_break(text, at, rejoin)
   decreases size
 
-  claim cleaned_before(text, at + size) == cleaned_before(text, at) + cleaned_block(around)[..size]
-  claim not is_inside_char(text, at + size)
+  claim cleaned_before(text, at + size, rejoin)
+    == cleaned_before(text, at, rejoin) + cleaned_block(around)[..size]
+  claim not is_inside_char(text, at + size) and not is_inside_break(text, at + size, rejoin)
 
   if size > 0 and around[size] < 0x80 {
-    settled_bytes_are_right(text, at, size - 1)
-    ascii_is_right(text, at, size - 1)
+    settled_bytes_are_right(text, at, size - 1, rejoin)
+    ascii_is_outside_breaks(text, at, size - 1, rejoin)
+    ascii_is_right(text, at, size - 1, ends_in_word(cleaned_before(text, at + size - 1, rejoin)))
+    kept_chars_begin_no_break(text, at + size - 1, rejoin)
   } else if size > 0 {
-    settled_bytes_are_right(text, at, size - 2)
-    accented_is_right(text, at + size - 2, ends_in_word(cleaned_before(text, at + size - 2)))
+    settled_bytes_are_right(text, at, size - 2, rejoin)
+    accented_is_right(
+      text,
+      at + size - 2,
+      ends_in_word(cleaned_before(text, at + size - 2, rejoin)),
+    )
+    kept_chars_begin_no_break(text, at + size - 2, rejoin)
   }
 }
 
-proof fn ascii_is_right(text: [u8], at: Int, k: Int) {
+// A settled byte is kept, and if it's an apostrophe, the byte before says whether it's in a word.
+proof fn ascii_is_outside_breaks(text: [u8], at: Int, k: Int, rejoin: Bool) {
+  require 0 < at <= text.size - 64, 0 <= k < block_size, text[at + k] < 0x80
+
+  spec here = at + k
+
+  require not is_unsettled(text[at - 1..at + 64], k + 1, rejoin)
+  require not is_inside_break(text, here, rejoin)
+
+  claim not is_left_out(text, here, rejoin)
+  claim if text[here] == '\'' {
+    ends_in_word(cleaned_before(text, here, rejoin)) == is_alphanumeric(text[here - 1])
+  }
+
+  ascii_roles(text, here)
+  if rejoin and text[here] == '-' { ascii_roles(text, here + 1) }
+  if text[here] == '\'' {
+    ascii_roles(text, here - 1)
+    prove not has_letter(text, here)
+    one_more_char(text, here - 1, rejoin)
+    last_char(text, here - 1)
+    prove not is_left_out(text, here - 1, rejoin)
+  }
+}
+
+proof fn ascii_is_right(text: [u8], at: Int, k: Int, follows_word: Bool) {
   require 0 < at <= text.size - 64, 0 <= k < block_size, text[at + k] < 0x80
 
   spec around = text[at - 1..at + 64]
 
-  require not is_unsettled(around, k + 1)
+  require not is_unsettled(around, k + 1, false)
+  require text[at + k] != '\'' or follows_word == is_alphanumeric(text[at + k - 1])
 
-  claim cleaned_at(text, at + k, ends_in_word(cleaned_before(text, at + k)))
-    == [cleaned_byte(around, k + 1)]
+  claim cleaned_at(text, at + k, follows_word) == [cleaned_byte(around, k + 1)]
 
   here = at + k
   ascii_roles(text, here)
@@ -104,12 +152,8 @@ proof fn ascii_is_right(text: [u8], at: Int, k: Int) {
   }
 
   if text[here] == '\'' {
-    ascii_roles(text, here - 1)
     ascii_roles(text, here + 1)
     prove has_letter(text, here + 1) == is_alphanumeric(text[here + 1])
-    prove not has_letter(text, here)
-    one_more_char(text, here - 1)
-    prove ends_in_word(cleaned_before(text, here)) == is_alphanumeric(text[here - 1])
   }
 }
 
@@ -117,6 +161,7 @@ proof fn accented_is_right(text: [u8], at: Int, follows_word: Bool) {
   require 0 <= at < text.size - 1, text[at] == 0xc3, ends_accented(text[at + 1])
   claim cleaned_at(text, at, follows_word)
     == [0xc3, if text[at + 1] == 0x9f { 0x9f } else { text[at + 1] | 0x20 }]
+  claim not is_in_break(text, at)
 
   block_roles(text[at + 1] + 0x40)
   prove role_at(text, at) == block_role(text[at + 1] + 0x40)

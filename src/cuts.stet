@@ -3,12 +3,15 @@
 part of prose
 
 // What one plain pass makes of a text.
-pub spec fn cleaned_text(text: [u8]) -> [u8] { cleaned_before(text, text.size) }
+pub spec fn cleaned_text(text: [u8], rejoin: Bool) -> [u8] {
+  cleaned_before(text, text.size, rejoin)
+}
 
-pub spec fn cleaned_before(text: [u8], end: Int) -> [u8] {
+pub spec fn cleaned_before(text: [u8], end: Int, rejoin: Bool) -> [u8] {
   if end <= 0 or end > text.size { return [] }
-  earlier = cleaned_before(text, end - 1)
+  earlier = cleaned_before(text, end - 1, rejoin)
   if is_inside_char(text, end - 1) { return earlier }
+  if rejoin and ends_in_word(earlier) and is_in_break(text, end - 1) { return earlier }
   earlier + cleaned_at(text, end - 1, ends_in_word(earlier))
 }
 
@@ -96,19 +99,21 @@ spec fn encoded(c: Char) -> [u8] {
 spec fn trailing(code: Size) -> u8 { u8(0x80 + code % 0x40) }
 
 // Whether the plain pass would end a word here, if the byte before were the last of one.
-spec fn ends_word(text: [u8], at: Int) -> Bool {
+spec fn ends_word(text: [u8], at: Int, rejoin: Bool) -> Bool {
   0 < at < text.size
     and text[at - 1] > gap
     and not may_follow_blank(text, at)
+    and not (rejoin and is_in_break(text, at))
     and cleaned_at(text, at, true) is [prose.gap] | [prose.stop]
 }
 
 // The places that `can_cut` allows.
-pub spec fn is_cut(text: [u8], at: Int) -> Bool {
+pub spec fn is_cut(text: [u8], at: Int, rejoin: Bool) -> Bool {
   0 < at < text.size
     and (role_at(text, at) is some(:blank | :separator | :terminal) or joins_nothing(text, at))
     and not (text[at] is '.' | ',' and has_digit(text, at - 1) and may_be_digit(text, at + 1))
     and not (has_blank(text, at) and may_follow_blank(text, at))
+    and not (rejoin and (is_in_break(text, at) or is_open_hyphen(text, at)))
 }
 
 // Whether a blank ends here, or a character that began before the text may.
@@ -125,13 +130,36 @@ spec fn joins_nothing(text: [u8], at: Int) -> Bool {
 spec fn may_be_digit(text: [u8], at: Int) -> Bool { at >= text.size or has_digit(text, at) }
 
 // A chunk can judge a cut without seeing the rest of its file.
-pub proof fn cuts_need_no_context(before: [u8], chunk: [u8], after: [u8], at: Int) {
-  require is_cut(chunk, at)
-  claim is_cut(before + chunk + after, before.size + at)
+pub proof fn cuts_need_no_context(before: [u8], chunk: [u8], after: [u8], at: Int, rejoin: Bool) {
+  require is_cut(chunk, at, rejoin)
+  claim is_cut(before + chunk + after, before.size + at, rejoin)
 
   inner_role_is_kept(before, chunk, after, at)
   if joins_nothing(chunk, at) {
     inner_role_is_kept(before, chunk, after, at + width_at(chunk, at))
+  }
+
+  if rejoin and hyphen_size(chunk, at) > 0 {
+    inner_blanks_are_kept(before, chunk, after, at + hyphen_size(chunk, at), 0)
+  }
+}
+
+proof fn inner_blanks_are_kept(before: [u8], chunk: [u8], after: [u8], at: Int, line_feeds: Int) {
+  spec text = before + chunk + after
+
+  require 0 <= at, blanks_end(chunk, at) + 4 <= chunk.size
+  decreases chunk.size - at
+
+  claim blanks_end(text, before.size + at) == before.size + blanks_end(chunk, at)
+  claim word_goes_on(text, before.size + at, line_feeds) == word_goes_on(chunk, at, line_feeds)
+
+  if width_at(chunk, at) > 0 or width_at(text, before.size + at) > 0 {
+    inner_role_is_kept(before, chunk, after, at)
+  }
+
+  if has_blank(chunk, at) {
+    next = at + width_at(chunk, at)
+    inner_blanks_are_kept(before, chunk, after, next, line_feeds + Int(chunk[at] == '\n'))
   }
 }
 
@@ -146,23 +174,34 @@ proof fn inner_role_is_kept(before: [u8], chunk: [u8], after: [u8], at: Int) {
 }
 
 // The two sides of a cut can be cleaned apart, and the second doesn't begin inside a word.
-pub proof fn cuts_keep_cleaning(text: [u8], at: Int) {
-  require is_cut(text, at)
-  claim cleaned_text(text) == cleaned_text(text[..at]) + cleaned_text(text[at..])
-  claim cleaned_text(text[at..]).size > 0 and cleaned_text(text[at..])[0] <= gap
+pub proof fn cuts_keep_cleaning(text: [u8], at: Int, rejoin: Bool) {
+  require is_cut(text, at, rejoin)
+  claim cleaned_text(text, rejoin)
+    == cleaned_text(text[..at], rejoin) + cleaned_text(text[at..], rejoin)
+  claim cleaned_text(text[at..], rejoin).size > 0 and cleaned_text(text[at..], rejoin)[0] <= gap
 
-  left_is_kept(text, at, at)
-  right_is_kept(text, at, text.size - at)
+  left_is_kept(text, at, at, rejoin)
+  right_is_kept(text, at, text.size - at, rejoin)
 }
 
-proof fn left_is_kept(text: [u8], cut: Int, end: Int) {
-  require is_cut(text, cut), 0 <= end <= cut
-  claim cleaned_before(text, end) == cleaned_before(text[..cut], end)
+// What follows a cut can still be cut at the same places.
+pub proof fn later_cuts_are_kept(text: [u8], cut: Int, at: Int, rejoin: Bool) {
+  require is_cut(text, cut, rejoin), at > 0, is_cut(text, cut + at, rejoin)
+  claim is_cut(text[cut..], at, rejoin)
+
+  right_break_is_kept(text, cut, at)
+  right_rest_is_kept(text, cut, at + hyphen_size(text, cut + at), 0)
+}
+
+proof fn left_is_kept(text: [u8], cut: Int, end: Int, rejoin: Bool) {
+  require is_cut(text, cut, rejoin), 0 <= end <= cut
+  claim cleaned_before(text, end, rejoin) == cleaned_before(text[..cut], end, rejoin)
 
   if end > 0 {
-    left_is_kept(text, cut, end - 1)
+    left_is_kept(text, cut, end - 1, rejoin)
 
-    left_char_is_kept(text, cut, end - 1, ends_in_word(cleaned_before(text, end - 1)))
+    if rejoin { left_break_is_kept(text, cut, end - 1) }
+    left_char_is_kept(text, cut, end - 1, ends_in_word(cleaned_before(text, end - 1, rejoin)))
   }
 }
 
@@ -173,7 +212,7 @@ proof fn left_role_is_kept(text: [u8], cut: Int, at: Int) {
 }
 
 proof fn left_char_is_kept(text: [u8], cut: Int, at: Int, follows_word: Bool) {
-  require is_cut(text, cut), 0 <= at < cut
+  require is_cut(text, cut, false), 0 <= at < cut
   claim cleaned_at(text, at, follows_word) == cleaned_at(text[..cut], at, follows_word)
 
   next = at + width_at(text, at)
@@ -185,28 +224,55 @@ proof fn left_char_is_kept(text: [u8], cut: Int, at: Int, follows_word: Bool) {
 }
 
 proof fn left_blank_is_kept(text: [u8], cut: Int, at: Int) {
-  require is_cut(text, cut), 0 < at <= cut, blank_size_before(text, at) > 0
+  require is_cut(text, cut, false), 0 < at <= cut, blank_size_before(text, at) > 0
   decreases cut - at
   claim is_blank_from(text, at) == is_blank_from(text[..cut], at)
 
   if at < cut and has_blank(text, at) { left_blank_is_kept(text, cut, at + width_at(text, at)) }
 }
 
-proof fn right_is_kept(text: [u8], cut: Int, size: Int) {
-  require is_cut(text, cut), 0 <= size <= text.size - cut
+proof fn left_break_is_kept(text: [u8], cut: Int, at: Int) {
+  require is_cut(text, cut, true), 0 <= at < cut
+  claim is_in_break(text, at) == is_in_break(text[..cut], at)
 
-  spec right = cleaned_before(text[cut..], size)
-  claim cleaned_before(text, cut + size) == cleaned_before(text, cut) + right
+  left_role_is_kept(text, cut, at)
+  if hyphen_size(text, at) > 0 { left_rest_is_kept(text, cut, at + hyphen_size(text, at), 0) }
+}
+
+proof fn left_rest_is_kept(text: [u8], cut: Int, at: Int, line_feeds: Int) {
+  require is_cut(text, cut, true), 0 < at <= cut, follows_hyphen_or_blank(text, at)
+  decreases cut - at
+  claim word_goes_on(text, at, line_feeds) == word_goes_on(text[..cut], at, line_feeds)
+
+  if at < cut {
+    left_role_is_kept(text, cut, at)
+    if has_blank(text, at) {
+      left_rest_is_kept(text, cut, at + width_at(text, at), line_feeds + Int(text[at] == '\n'))
+    }
+  }
+}
+
+proof fn right_is_kept(text: [u8], cut: Int, size: Int, rejoin: Bool) {
+  require is_cut(text, cut, rejoin), 0 <= size <= text.size - cut
+
+  spec right = cleaned_before(text[cut..], size, rejoin)
+  claim cleaned_before(text, cut + size, rejoin) == cleaned_before(text, cut, rejoin) + right
   claim if size > 0 { right.size > 0 and right[0] <= gap }
 
   if size > 0 {
-    right_is_kept(text, cut, size - 1)
-    right_char_is_kept(text, cut, size - 1, ends_in_word(cleaned_before(text, cut + size - 1)))
+    right_is_kept(text, cut, size - 1, rejoin)
+    if size > 1 { right_break_is_kept(text, cut, size - 1) }
+    right_char_is_kept(
+      text,
+      cut,
+      size - 1,
+      ends_in_word(cleaned_before(text, cut + size - 1, rejoin)),
+    )
   }
 }
 
 proof fn right_char_is_kept(text: [u8], cut: Int, at: Int, follows_word: Bool) {
-  require is_cut(text, cut), 0 <= at < text.size - cut
+  require is_cut(text, cut, false), 0 <= at < text.size - cut
 
   spec alone = cleaned_at(text[cut..], at, follows_word and at > 0)
   claim cleaned_at(text, cut + at, follows_word) == alone
@@ -222,6 +288,25 @@ proof fn right_blank_is_kept(text: [u8], cut: Int, at: Int) {
 
   if has_blank(text, cut + at) {
     right_blank_is_kept(text, cut, at + width_at(text, cut + at))
+  }
+}
+
+proof fn right_break_is_kept(text: [u8], cut: Int, at: Int) {
+  require width_at(text, cut) > 0, 0 < at < text.size - cut
+  claim is_in_break(text, cut + at) == is_in_break(text[cut..], at)
+
+  right_rest_is_kept(text, cut, at + hyphen_size(text, cut + at), 0)
+}
+
+proof fn right_rest_is_kept(text: [u8], cut: Int, at: Int, line_feeds: Int) {
+  require 0 <= cut <= text.size, 0 <= at
+  decreases text.size - at
+  claim word_goes_on(text, cut + at, line_feeds) == word_goes_on(text[cut..], at, line_feeds)
+  claim blanks_end(text, cut + at) == cut + blanks_end(text[cut..], at)
+
+  if has_blank(text, cut + at) {
+    next = at + width_at(text, cut + at)
+    right_rest_is_kept(text, cut, next, line_feeds + Int(text[cut + at] == '\n'))
   }
 }
 

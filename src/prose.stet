@@ -2,7 +2,7 @@
 //
 // `clean` settles both, and writes the answer in a form that needs no context to read: each word
 // in lower case, with only `gap` and `stop` bytes between the words.
-part cuts, blocks, blank_runs
+part cuts, breaks, blocks, blank_runs
 
 import masks
 import unicode
@@ -77,7 +77,7 @@ inline fn role_of(c: Char) -> Role {
 // With `rejoin`, it leaves out each *break*, which is a hyphen that cuts a word in two at the end
 // of a line, and the blanks after it.
 pub fn clean(text: [u8], rejoin: Bool) -> List<u8> {
-  claim result == cleaned_text(text)
+  claim result == cleaned_text(text, rejoin)
 
   var out = List<u8>()
   append_cleaned(edit out, text, rejoin)
@@ -87,21 +87,22 @@ pub fn clean(text: [u8], rejoin: Bool) -> List<u8> {
 // Appends what `clean` would return.
 pub simd fn append_cleaned(edit out: List<u8>, text: [u8], rejoin: Bool) {
   proved require not ends_in_word(out)
-  claim out == old out + cleaned_text(text)
+  claim out == old out + cleaned_text(text, rejoin)
 
   var at: Size = 0
   while at < text.size {
-    // Each step ends between two characters.
+    // Each step ends between two characters, and outside any break.
     invariant at <= text.size and not is_inside_char(text, at)
+    invariant not is_inside_break(text, at, rejoin)
 
     // What's been appended is what the plain pass has made by here.
-    invariant out == old out + cleaned_before(text, at)
+    invariant out == old out + cleaned_before(text, at, rejoin)
 
     if 0 < at and at + 64 <= text.size {
       unsettled = clean_block(text[at - 1..at + 64], edit out, rejoin)
       spec settled = if unsettled == 0 { block_size } else { unsettled.trailing_zeros() }
       prove every k in 0..settled { not has_bit(unsettled, k) }
-      proof settled_bytes_are_right(text, at, settled)
+      proof settled_bytes_are_right(text, at, settled, rejoin)
       if unsettled == 0 {
         at += block_size
         continue
@@ -113,11 +114,17 @@ pub simd fn append_cleaned(edit out: List<u8>, text: [u8], rejoin: Bool) {
 
     // Other scripts would waste a block on each character, so this goes on until ASCII.
     loop {
-      invariant out == old out + cleaned_before(text, at)
+      invariant out == old out + cleaned_before(text, at, rejoin)
+      invariant at < text.size and not is_inside_char(text, at)
+      invariant not is_inside_break(text, at, rejoin)
 
-      if rejoin and follows_word(out) and end_of_break(text, at) is some(end) { at = end }
+      if rejoin and follows_word(out) and end_of_break(text, at) is some(end) {
+        proof breaks_are_skipped(text, at)
+        at = end
+      }
 
-      proof one_more_char(text, at)
+      proof one_more_char(text, at, rejoin)
+      proof kept_chars_begin_no_break(text, at, rejoin)
       at += clean_char(text, at, edit out)
       if at + 1 >= text.size or (text[at] | text[at + 1]) < 0x80 { break }
     }
@@ -130,11 +137,14 @@ pub simd fn append_cleaned(edit out: List<u8>, text: [u8], rejoin: Bool) {
 // the place mustn't be part of a break either.
 pub fn can_cut(text: [u8], at: Size, rejoin: Bool) -> Bool {
   require 0 < at < text.size
-  claim result == is_cut(text, at)
+  claim result == is_cut(text, at, rejoin)
 
   // A text can be cut wherever a word ends, so only a single word ever has to be held whole.
   // - That leaves out a word whose last character may have begun before the text.
-  claim if ends_word(text, at) and at + cut_reach <= text.size { result }
+  // - With `rejoin`, it also leaves out a hyphen whose blanks reach the text's last three bytes.
+  claim if ends_word(text, at, rejoin) and at + cut_reach <= text.size {
+    result or (rejoin and is_open_hyphen(text, at))
+  }
 
   (c, width) = text.decode_char(at) else return false
   match role_of(c) {
@@ -150,11 +160,16 @@ pub fn can_cut(text: [u8], at: Size, rejoin: Bool) -> Bool {
 
 // Whether this is a hyphen that may break a word, here or with more text after it.
 fn may_start_break(text: [u8], at: Size) -> Bool {
+  require 0 < at < text.size
+  claim result == (starts_break(text, at) or is_open_hyphen(text, at))
+
   (end, _) = skip_blanks(text, end_of_hyphen(text, at) else return false)
   end + longest_char > text.size or end_of_break(text, at) is not none
 }
 
 fn ends_in_hyphen(text: [u8]) -> Bool {
+  claim result == follows_hyphen(text, text.size)
+
   text.ends_with("-") or text.ends_with("\u{ad}") or text.ends_with("\u{2010}")
 }
 
@@ -200,7 +215,7 @@ inline fn clean_block(around: [u8], edit out: List<u8>, rejoin: Bool) -> u64 {
   require around.size == 65
   claim out == old out + cleaned_block(around)
   claim result <= block_bits
-  claim every k in 0..block_size { has_bit(result, k) == is_unsettled(around, k + 1) }
+  claim every k in 0..block_size { has_bit(result, k) == is_unsettled(around, k + 1, rejoin) }
 
   // Bit k of these is about `around[k]`, which is the byte before the block's byte k.
   digits = masks.bitmask_x64(k => around[k] -% '0' < 10)
@@ -243,12 +258,19 @@ inline fn clean_block(around: [u8], edit out: List<u8>, rejoin: Bool) -> u64 {
   out.extend(cleaned)
   out.truncate(size)
 
-  hyphens = if rejoin { masks.bitmask_x64(k => around[k] == '-') } else { 0 }
+  breaks = if rejoin {
+    masks.bitmask_x64(k => around[k] == '-') & ((unprinted | others) >> 1)
+  } else {
+    0
+  }
+
+  prove every k in 1..63 { has_bit(breaks, k) == (rejoin and may_break(around, k)) }
+
   unsettled = (others & ~(accented | (accented <<% 1)))
     | (apostrophes & ((others <<% 1) | (others >> 1)))
     | (lines & (((unprinted & ~lines) | others) >> 1))
-    | (hyphens & ((unprinted | others) >> 1))
-  (unsettled >> 1) & block_bits
+  prove every k in 1..63 { has_bit(unsettled, k) == is_unsettled(around, k, false) }
+  ((unsettled | breaks) >> 1) & block_bits
 }
 
 // The bits that have a bit of `mask` on each side.
@@ -324,12 +346,18 @@ fn starts_blank_line(text: [u8], at: Size) -> Bool {
 // If a word that ends at `at` is broken there, returns where it goes on. It never does after the
 // end of a sentence, so a second line feed rules that out, as does a paragraph separator.
 fn end_of_break(text: [u8], at: Size) -> Size? {
+  claim (result is not none) == starts_break(text, at)
+  claim if result is some(end) { end == blanks_end(text, at + hyphen_size(text, at)) }
+
   (end, line_feeds) = skip_blanks(text, try end_of_hyphen(text, at))
   if line_feeds != 1 or not is_letter_at(text, end) { return none }
   if text[at - 1].is_digit() or text[end].is_digit() { none } else { end }
 }
 
 inline fn end_of_hyphen(text: [u8], at: Size) -> Size? {
+  claim (result is none) == (hyphen_size(text, at) == 0)
+  claim if result is some(end) { end == at + hyphen_size(text, at) }
+
   match text[at..] {
     ['-', ..] => at + 1
     [0xc2, 0xad, ..] => at + 2        // U+00AD
@@ -340,8 +368,14 @@ inline fn end_of_hyphen(text: [u8], at: Size) -> Size? {
 
 // Returns where the blanks from `start` on end, and how many of them are line feeds.
 fn skip_blanks(text: [u8], start: Size) -> (Size, Size) {
+  claim result.0 == blanks_end(text, start)
+  claim word_goes_on(text, start, 0) == word_goes_on(text, result.0, result.1)
+
   var end = start, line_feeds: Size = 0
   while text.decode_char(end) is some((c, width)) and role_of(c) is :blank {
+    invariant blanks_end(text, end) == blanks_end(text, start)
+    invariant word_goes_on(text, end, line_feeds) == word_goes_on(text, start, 0)
+
     line_feeds += Int(text[end] == '\n')
     end += width
   }

@@ -39,10 +39,14 @@ pub fn split(chunk: [u8], edit middles: List<u8>, rejoin: Bool) -> Edges {
   claim not ends_in_word(middles)
 
   // Every byte is in the edges or the middle, which is cut out only where that's safe.
-  claim are_edges_of(result, chunk)
+  claim are_edges_of(result, chunk, rejoin)
   claim middles
     == old middles
-      + if result is :uncut(_) { [] } else { cleaned_text(middle_of(chunk, result)) + [stop] }
+      + if result is :uncut(_) {
+        []
+      } else {
+        cleaned_text(middle_of(chunk, result), rejoin) + [stop]
+      }
 
   var first: Size = 1
   while first < chunk.size and not prose.can_cut(chunk, first, rejoin) { first += 1 }
@@ -62,13 +66,13 @@ pub fn split(chunk: [u8], edit middles: List<u8>, rejoin: Bool) -> Edges {
   edges
 }
 
-spec fn are_edges_of(edges: Edges, chunk: [u8]) -> Bool {
+spec fn are_edges_of(edges: Edges, chunk: [u8], rejoin: Bool) -> Bool {
   match edges {
     :uncut(bytes) => bytes == chunk
     :cut(head, kept, tail) => chunk == head + middle_of(chunk, edges) + tail
-      and is_cut(chunk, head.size)
-      and is_cut(chunk, chunk.size - tail.size)
-      and kept == outline(text_tokens(middle_of(chunk, edges)), longest_phrase)
+      and is_cut(chunk, head.size, rejoin)
+      and is_cut(chunk, chunk.size - tail.size, rejoin)
+      and kept == outline(text_tokens(middle_of(chunk, edges), rejoin), longest_phrase)
     :file_end => false
   }
 }
@@ -177,7 +181,9 @@ pub fn Seam.add(edit self, edges: Edges) {
       prove every query: Query {
         if @is_for(query) {
           occurrences(
-            @tokens + text_tokens(prose.appended(@loose, head)) + @after_head(outline, tail, query),
+            @tokens
+              + text_tokens(prose.appended(@loose, head), @rejoin)
+              + @after_head(outline, tail, query),
             query.phrase,
           ) == @owed_with(edges, query)
         }
@@ -189,6 +195,7 @@ pub fn Seam.add(edit self, edges: Edges) {
           [],
           @after_head(outline, tail, query),
           query.phrase,
+          @rejoin,
         )
       }
 
@@ -210,16 +217,24 @@ fn Seam.add_loose(edit self, bytes: [u8]) {
   claim every query: Query {
     if @is_for(query) { @owed(query) == (old self).owed_after(bytes, query) }
   } by {
-    appending_keeps_counts(@tokens, old @loose, bytes, query.rest, query.later, query.phrase)
+    appending_keeps_counts(
+      @tokens,
+      old @loose,
+      bytes,
+      query.rest,
+      query.later,
+      query.phrase,
+      @rejoin,
+    )
   }
 
   prose.append_text(edit @loose, bytes)
 }
 
 fn Seam.repair_before(edit self, cut: Size) {
-  proved require is_cut(@loose, cut)
+  proved require is_cut(@loose, cut, @rejoin)
   claim every query: Query { @owed(query) == (old self).owed(query) } by {
-    cuts_keep_tokens([], old @loose, query.rest, cut)
+    cuts_keep_tokens([], old @loose, query.rest, cut, @rejoin)
   }
 
   claim if are_tokens(old @tokens) { are_tokens(@tokens) }
@@ -230,7 +245,7 @@ fn Seam.repair_before(edit self, cut: Size) {
 }
 
 fn Seam.repair(edit self) {
-  claim @tokens == old @tokens + text_tokens(old @loose) and @loose.is_empty()
+  claim @tokens == old @tokens + text_tokens(old @loose, @rejoin) and @loose.is_empty()
 
   cleaned = prose.clean(@loose.take(), @rejoin)
   @tokens.append(first_tokens(cleaned, cleaned.size))
@@ -245,7 +260,11 @@ pub fn Seam.drain(edit self) -> List<u8> {
       (old self).owed(query) == occurrences(tokens_of(result), query.phrase) + @owed(query)
     }
   } by {
-    draining_keeps_counts(old @tokens, text_tokens(@loose + query.rest) + query.later, query.phrase)
+    draining_keeps_counts(
+      old @tokens,
+      text_tokens(@loose + query.rest, @rejoin) + query.later,
+      query.phrase,
+    )
   }
 
   // The tokens that stay are too few for a phrase, so none is left out after the last drain.

@@ -12,12 +12,15 @@ spec fn Seam.is_for(self, query: Query) -> Bool {
 }
 
 spec fn Seam.owed(self, query: Query) -> Int {
-  occurrences(@tokens + text_tokens(@loose + query.rest) + query.later, query.phrase)
+  occurrences(@tokens + text_tokens(@loose + query.rest, @rejoin) + query.later, query.phrase)
 }
 
 // What's owed if these bytes come next.
 spec fn Seam.owed_after(self, bytes: [u8], query: Query) -> Int {
-  occurrences(@tokens + text_tokens(@loose + bytes + query.rest) + query.later, query.phrase)
+  occurrences(
+    @tokens + text_tokens(@loose + bytes + query.rest, @rejoin) + query.later,
+    query.phrase,
+  )
 }
 
 // What's owed if these edges come next.
@@ -25,18 +28,22 @@ spec fn Seam.owed_with(self, edges: Edges, query: Query) -> Int {
   match edges {
     :uncut(bytes) => @owed_after(bytes, query)
     :cut(head, kept, tail) => occurrences(
-      @tokens + text_tokens(@loose + head) + @after_head(kept, tail, query),
+      @tokens + text_tokens(@loose + head, @rejoin) + @after_head(kept, tail, query),
       query.phrase,
     )
     :file_end => occurrences(
-      @tokens + text_tokens(@loose) + [Token()] + text_tokens(query.rest) + query.later,
+      @tokens
+        + text_tokens(@loose, @rejoin)
+        + [Token()]
+        + text_tokens(query.rest, @rejoin)
+        + query.later,
       query.phrase,
     )
   }
 }
 
 spec fn Seam.after_head(self, kept: [Token], tail: [u8], query: Query) -> [Token] {
-  outline(kept, @length) + text_tokens(tail + query.rest) + query.later
+  outline(kept, @length) + text_tokens(tail + query.rest, @rejoin) + query.later
 }
 
 spec fn Edges.has_tokens(self) -> Bool {
@@ -45,34 +52,47 @@ spec fn Edges.has_tokens(self) -> Bool {
 
 // Wherever a chunk begins and ends, each phrase of one pass is in its middle or left to the seam.
 pub proof fn edges_keep_counts(seam: Seam, chunk: [u8], edges: Edges, query: Query) {
-  require are_edges_of(edges, chunk), seam.is_for(query)
+  require are_edges_of(edges, chunk, seam.rejoin), seam.is_for(query)
 
   spec middle = middle_of(chunk, edges)
   claim seam.owed_after(chunk, query)
-    == occurrences(text_tokens(middle), query.phrase) + seam.owed_with(edges, query)
+    == occurrences(text_tokens(middle, seam.rejoin), query.phrase) + seam.owed_with(edges, query)
   claim edges.has_tokens()
 
   if edges is :cut(head, _, tail) {
-    two_cuts_keep_tokens(seam.loose, head, middle, tail, query.rest)
-    outlines_can_be_shortened(text_tokens(middle), seam.length)
+    two_cuts_keep_tokens(seam.loose, head, middle, tail, query.rest, seam.rejoin)
+    outlines_can_be_shortened(text_tokens(middle, seam.rejoin), seam.length)
     outlines_keep_counts(
-      seam.tokens + text_tokens(seam.loose + head),
-      text_tokens(middle),
-      text_tokens(tail + query.rest) + query.later,
+      seam.tokens + text_tokens(seam.loose + head, seam.rejoin),
+      text_tokens(middle, seam.rejoin),
+      text_tokens(tail + query.rest, seam.rejoin) + query.later,
       query.phrase,
     )
   }
 }
 
-proof fn two_cuts_keep_tokens(before: [u8], head: [u8], middle: [u8], tail: [u8], after: [u8]) {
+proof fn two_cuts_keep_tokens(
+  before: [u8],
+  head: [u8],
+  middle: [u8],
+  tail: [u8],
+  after: [u8],
+  rejoin: Bool,
+) {
   spec chunk = head + middle + tail
 
-  require is_cut(chunk, head.size), is_cut(chunk, head.size + middle.size)
+  require is_cut(chunk, head.size, rejoin), is_cut(chunk, head.size + middle.size, rejoin)
 
-  claim text_tokens(before + chunk + after)
-    == text_tokens(before + head) + text_tokens(middle) + text_tokens(tail + after)
+  claim text_tokens(before + chunk + after, rejoin)
+    == text_tokens(before + head, rejoin)
+      + text_tokens(middle, rejoin)
+      + text_tokens(tail + after, rejoin)
 
-  if middle.size > 0 { cuts_keep_tokens([], middle + tail, after, middle.size) }
+  if middle.size > 0 {
+    prose.later_cuts_are_kept(chunk, head.size, middle.size, rejoin)
+    prove chunk[head.size..] == middle + tail
+    cuts_keep_tokens([], middle + tail, after, middle.size, rejoin)
+  }
 }
 
 proof fn draining_keeps_counts(tokens: [Token], after: [Token], phrase: [Token]) {

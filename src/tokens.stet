@@ -3,7 +3,7 @@
 part of seams
 
 // The words and the ends of sentences that one plain pass finds in a text.
-spec fn text_tokens(text: [u8]) -> [Token] { tokens_of(cleaned_text(text)) }
+spec fn text_tokens(text: [u8], rejoin: Bool) -> [Token] { tokens_of(cleaned_text(text, rejoin)) }
 
 spec fn tokens_of(cleaned: [u8]) -> [Token] {
   decreases cleaned.size
@@ -29,16 +29,18 @@ spec fn word_size(cleaned: [u8]) -> Int {
 
 // A cut that `can_cut` allows in a chunk leaves the words and the ends of sentences as they were,
 // whatever comes before and after the chunk.
-pub proof fn cuts_keep_tokens(before: [u8], chunk: [u8], after: [u8], at: Int) {
-  require is_cut(chunk, at)
+pub proof fn cuts_keep_tokens(before: [u8], chunk: [u8], after: [u8], at: Int, rejoin: Bool) {
+  require is_cut(chunk, at, rejoin)
 
   spec left = before + chunk[..at]
   spec right = chunk[at..] + after
-  claim text_tokens(before + chunk + after) == text_tokens(left) + text_tokens(right)
+  claim text_tokens(before + chunk + after, rejoin)
+    == text_tokens(left, rejoin) + text_tokens(right, rejoin)
 
   text = before + chunk + after
-  prose.cuts_keep_cleaning(text, left.size)
-  tokens_join(cleaned_text(left), cleaned_text(right))
+  prose.cuts_need_no_context(before, chunk, after, at, rejoin)
+  prose.cuts_keep_cleaning(text, left.size, rejoin)
+  tokens_join(cleaned_text(left, rejoin), cleaned_text(right, rejoin))
 }
 
 // No phrase crosses the end of a sentence.
@@ -83,20 +85,36 @@ pub proof fn appending_keeps_counts(
   rest: [u8],
   later: [Token],
   phrase: [Token],
+  rejoin: Bool,
 ) {
   require is_phrase(phrase)
   decreases more.size
-  claim occurrences(before + text_tokens(prose.appended(text, more) + rest) + later, phrase)
-    == occurrences(before + text_tokens(text + more + rest) + later, phrase)
+  claim occurrences(before + text_tokens(prose.appended(text, more) + rest, rejoin) + later, phrase)
+    == occurrences(before + text_tokens(text + more + rest, rejoin) + later, phrase)
 
   if more.last() is some(byte) {
     earlier = prose.appended(text, more[..more.size - 1])
-    appending_keeps_counts(before, text, more[..more.size - 1], [byte] + rest, later, phrase)
+    appending_keeps_counts(
+      before,
+      text,
+      more[..more.size - 1],
+      [byte] + rest,
+      later,
+      phrase,
+      rejoin,
+    )
     longer = earlier + [byte]
     kept = longer.size - prose.needless_size(longer)
     if kept < longer.size {
       prose.needless_bytes_are_spare(longer, rest)
-      spare_blanks_keep_counts(before, longer + rest, kept - Int(byte == '\n'), later, phrase)
+      spare_blanks_keep_counts(
+        before,
+        longer + rest,
+        kept - Int(byte == '\n'),
+        later,
+        phrase,
+        rejoin,
+      )
     }
   }
 }
@@ -107,28 +125,31 @@ proof fn spare_blanks_keep_counts(
   at: Int,
   later: [Token],
   phrase: [Token],
+  rejoin: Bool,
 ) {
   require is_phrase(phrase), prose.is_spare_blank(text, at)
-  claim occurrences(before + text_tokens(text) + later, phrase)
-    == occurrences(before + text_tokens(prose.without_char(text, at)) + later, phrase)
+  claim occurrences(before + text_tokens(text, rejoin) + later, phrase)
+    == occurrences(before + text_tokens(prose.without_char(text, at), rejoin) + later, phrase)
 
-  prose.spare_blanks_add_nothing(text, at)
-  start = prose.cleaned_before(text, at)
-  end = cleaned_text(prose.without_char(text, at))[start.size..]
-  prove cleaned_text(prose.without_char(text, at)) == start + end
+  prose.spare_blanks_add_nothing(text, at, rejoin)
+  start = prose.cleaned_before(text, at, rejoin)
+  end = cleaned_text(prose.without_char(text, at), rejoin)[start.size..]
+  prove cleaned_text(prose.without_char(text, at), rejoin) == start + end
+  if ends_in_word(start) { return }
+
   tokens_join(start, end)
   if text[at] == '\n' {
     sentence = start[..start.size - 1]
     prove start == sentence + [stop]
     tokens_join(sentence, [stop])
     tokens_join(start, [stop] + end)
-    prove text_tokens(text) == tokens_of(sentence) + [Token()] + [Token()] + tokens_of(end)
-    prove text_tokens(prose.without_char(text, at))
+    prove text_tokens(text, rejoin) == tokens_of(sentence) + [Token()] + [Token()] + tokens_of(end)
+    prove text_tokens(prose.without_char(text, at), rejoin)
       == tokens_of(sentence) + [Token()] + tokens_of(end)
     two_stops_count_as_one(before + tokens_of(sentence), tokens_of(end) + later, phrase)
   } else {
     tokens_join(start, [gap] + end)
-    prove text_tokens(text) == text_tokens(prose.without_char(text, at))
+    prove text_tokens(text, rejoin) == text_tokens(prose.without_char(text, at), rejoin)
   }
 }
 
