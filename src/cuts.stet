@@ -292,7 +292,7 @@ proof fn right_blank_is_kept(text: [u8], cut: Int, at: Int) {
 }
 
 proof fn right_break_is_kept(text: [u8], cut: Int, at: Int) {
-  require width_at(text, cut) > 0, 0 < at < text.size - cut
+  require 0 <= cut, not is_inside_char(text, cut), 0 < at < text.size - cut
   claim is_in_break(text, cut + at) == is_in_break(text[cut..], at)
 
   right_rest_is_kept(text, cut, at + hyphen_size(text, cut + at), 0)

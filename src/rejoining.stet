@@ -70,3 +70,165 @@ proof fn breaks_have_only_gaps(text: [u8], at: Int, follows_word: Bool) {
     if is_blank_from(text, next) { blank_lines_end_words(text, next, 1) }
   }
 }
+
+// A word whose letter at `last` is followed by a hyphen, and which goes on at `rest` on the next
+// line, is cleaned just as if it had been written whole.
+// - That leaves out a rest that begins with a stray byte which could complete a character.
+pub proof fn broken_words_are_whole(text: [u8], last: Int, line_feed: Int, rest: Int) {
+  spec hyphen = last + max(width_at(text, last), 1)
+
+  require starts_letter(text, last), not has_digit(text, hyphen - 1), hyphen_size(text, hyphen) > 0
+  require are_spaces(text, hyphen + hyphen_size(text, hyphen), line_feed)
+  require text.get(line_feed) == '\n', are_spaces(text, line_feed + 1, rest)
+  require has_letter(text, rest), not has_digit(text, rest), not is_continuation_byte(text, rest)
+
+  spec whole = text[..hyphen] + text[rest..]
+  claim cleaned_text(text, true) == cleaned_text(whole, true)
+
+  ascii_roles(text, line_feed)
+  spaces_are_passed(text, hyphen + hyphen_size(text, hyphen), line_feed, 0)
+  spaces_are_passed(text, line_feed + 1, rest, 1)
+  prove starts_break(text, hyphen) and blanks_end(text, hyphen + hyphen_size(text, hyphen)) == rest
+  letters_end_a_part(text, last)
+  breaks_are_skipped(text, hyphen)
+  letters_begin_a_part(text, rest, text.size - rest)
+
+  letters_are_kept(text, last, rest)
+  prove whole[..hyphen] == text[..hyphen] and whole[hyphen..] == text[rest..]
+  letters_end_a_part(whole, last)
+  letters_begin_a_part(whole, hyphen, whole.size - hyphen)
+}
+
+spec fn starts_letter(text: [u8], at: Int) -> Bool {
+  at >= 0 and has_letter(text, at) and not is_inside_char(text, at)
+}
+
+// Whether these are all blanks, and none is a line feed.
+spec fn are_spaces(text: [u8], at: Int, end: Int) -> Bool {
+  decreases text.size - at
+  claim if result { at <= end }
+
+  at == end
+    or (has_blank(text, at) and text[at] != '\n' and are_spaces(text, at + width_at(text, at), end))
+}
+
+proof fn spaces_are_passed(text: [u8], at: Int, end: Int, line_feeds: Int) {
+  require are_spaces(text, at, end)
+  decreases text.size - at
+  claim blanks_end(text, at) == blanks_end(text, end)
+  claim word_goes_on(text, at, line_feeds) == word_goes_on(text, end, line_feeds)
+
+  if at != end {
+    spaces_are_passed(text, at + width_at(text, at), end, line_feeds)
+  }
+}
+
+proof fn letters_are_kept(text: [u8], last: Int, rest: Int) {
+  spec end = last + max(width_at(text, last), 1)
+
+  require starts_letter(text, last), end <= rest
+  require has_letter(text, rest), not is_continuation_byte(text, rest)
+
+  spec whole = text[..end] + text[rest..]
+  claim width_at(whole, last) == width_at(text, last)
+  claim starts_letter(whole, last) and starts_letter(whole, end)
+
+  prove role_at(whole, last) == role_at(text, last)
+  prove role_at(whole, end) == role_at(text, rest)
+}
+
+// What's made of a text up to the end of a letter doesn't depend on what follows.
+proof fn letters_end_a_part(text: [u8], last: Int) {
+  require starts_letter(text, last)
+
+  spec end = last + max(width_at(text, last), 1)
+  claim cleaned_before(text, end, true) == cleaned_text(text[..end], true)
+  claim ends_in_word(cleaned_before(text, end, true))
+
+  if hyphen_size(text, last) > 0 { hyphen_roles(text, last) }
+  one_more_char(text, last, true)
+  part_is_kept(text, last, end)
+}
+
+proof fn part_is_kept(text: [u8], last: Int, end: Int) {
+  spec part = text[..last + max(width_at(text, last), 1)]
+
+  require starts_letter(text, last), 0 <= end <= part.size
+
+  claim cleaned_before(text, end, true) == cleaned_before(part, end, true)
+
+  if end > 0 {
+    part_is_kept(text, last, end - 1)
+    prove is_inside_char(text, end - 1) == is_inside_char(part, end - 1)
+    if end - 1 <= last {
+      part_char_is_kept(text, last, end - 1, ends_in_word(cleaned_before(text, end - 1, true)))
+    }
+  }
+}
+
+proof fn part_role_is_kept(text: [u8], last: Int, at: Int) {
+  spec part = text[..last + max(width_at(text, last), 1)]
+
+  require starts_letter(text, last), at < part.size
+
+  claim width_at(text, at) == width_at(part, at) and role_at(text, at) == role_at(part, at)
+}
+
+proof fn part_char_is_kept(text: [u8], last: Int, at: Int, follows_word: Bool) {
+  require starts_letter(text, last), 0 <= at <= last
+
+  spec part = text[..last + max(width_at(text, last), 1)]
+  claim cleaned_at(text, at, follows_word) == cleaned_at(part, at, follows_word)
+  claim is_in_break(text, at) == is_in_break(part, at)
+
+  part_role_is_kept(text, last, at)
+  if hyphen_size(text, at) > 0 { hyphen_roles(text, at) }
+  if at < last {
+    part_role_is_kept(text, last, at + width_at(text, at))
+    part_blanks_are_kept(text, last, at + 1, 0)
+    part_blanks_are_kept(text, last, at + hyphen_size(text, at), 0)
+  }
+}
+
+proof fn part_blanks_are_kept(text: [u8], last: Int, at: Int, line_feeds: Int) {
+  require starts_letter(text, last), 0 <= at <= last
+  decreases last - at
+
+  spec part = text[..last + max(width_at(text, last), 1)]
+  claim is_blank_from(text, at) == is_blank_from(part, at)
+  claim word_goes_on(text, at, line_feeds) == word_goes_on(part, at, line_feeds)
+
+  part_role_is_kept(text, last, at)
+  if has_blank(text, at) {
+    part_blanks_are_kept(text, last, at + width_at(text, at), line_feeds + Int(text[at] == '\n'))
+  }
+}
+
+// What's made of a text from the start of a letter on doesn't depend on what came before.
+proof fn letters_begin_a_part(text: [u8], first: Int, size: Int) {
+  require starts_letter(text, first), 0 <= size <= text.size - first
+
+  spec right = cleaned_before(text[first..], size, true)
+  claim cleaned_before(text, first + size, true) == cleaned_before(text, first, true) + right
+  claim if size > 0 { right.size > 0 }
+
+  if size > 0 {
+    letters_begin_a_part(text, first, size - 1)
+    follows_word = ends_in_word(cleaned_before(text, first + size - 1, true))
+    rest_char_is_kept(text, first, size - 1, follows_word)
+  }
+}
+
+proof fn rest_char_is_kept(text: [u8], first: Int, at: Int, follows_word: Bool) {
+  require starts_letter(text, first), 0 <= at < text.size - first
+
+  spec alone = cleaned_at(text[first..], at, follows_word and at > 0)
+  claim cleaned_at(text, first + at, follows_word) == alone
+  claim is_inside_char(text, first + at) == is_inside_char(text[first..], at)
+  claim is_in_break(text, first + at) == is_in_break(text[first..], at)
+  claim if at == 0 { alone.size > 0 and not is_in_break(text, first) }
+
+  if hyphen_size(text, first) > 0 { hyphen_roles(text, first) }
+  right_blank_is_kept(text, first, at + 1)
+  if at > 0 { right_break_is_kept(text, first, at) }
+}
