@@ -231,7 +231,6 @@ proof fn later_break_is_kept(text: [u8], spare: Int, at: Int) {
   one_more_blank(text, spare, true)
   earlier_role_is_kept(text, spare, spare - blank_size_before(text, spare))
   later_role_is_kept(text, spare, at)
-  prove has_digit(text, moved - 1) == has_digit(without_char(text, spare), at - 1)
   prove follows_hyphen_or_blank(text, moved)
     == follows_hyphen_or_blank(without_char(text, spare), at)
   later_rest_is_kept(text, spare, at + hyphen_size(text, moved), 0)
@@ -275,7 +274,6 @@ proof fn later_char_is_kept(text: [u8], spare: Int, at: Int, follows_word: Bool)
   claim cleaned_at(text, moved, follows_word)
     == cleaned_at(without_char(text, spare), at, follows_word)
 
-  spare_blanks_follow_blanks(text, spare)
   one_more_blank(text, spare - blank_size_before(text, spare), false)
   one_more_blank(text, spare, false)
   prove has_digit(text, moved - 1) == has_digit(without_char(text, spare), at - 1)

@@ -73,10 +73,6 @@ proof fn one_more_char(text: [u8], at: Int, rejoin: Bool) {
     }
 
   claim not is_inside_char(text, next)
-
-  prove every end in at + 1..next + 1 {
-    cleaned_before(text, end, rejoin) == cleaned_before(text, at + 1, rejoin)
-  }
 }
 
 // A block is right up to its first unsettled byte.
@@ -105,7 +101,6 @@ proof fn settled_bytes_are_right(text: [u8], at: Int, size: Int, rejoin: Bool) {
       at + size - 2,
       ends_in_word(cleaned_before(text, at + size - 2, rejoin)),
     )
-    kept_chars_begin_no_break(text, at + size - 2, rejoin)
   }
 }
 
@@ -125,13 +120,6 @@ proof fn ascii_is_outside_breaks(text: [u8], at: Int, k: Int, rejoin: Bool) {
 
   ascii_roles(text, here)
   if rejoin and text[here] == '-' { ascii_roles(text, here + 1) }
-  if text[here] == '\'' {
-    ascii_roles(text, here - 1)
-    prove not has_letter(text, here)
-    one_more_char(text, here - 1, rejoin)
-    last_char(text, here - 1)
-    prove not is_left_out(text, here - 1, rejoin)
-  }
 }
 
 proof fn ascii_is_right(text: [u8], at: Int, k: Int, follows_word: Bool) {

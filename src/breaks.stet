@@ -75,8 +75,6 @@ proof fn hyphen_roles(text: [u8], at: Int) {
   claim role_at(text, at) is some(:joiner(none) | :separator)
 
   prove hyphen_roles_agree
-
-  if text[at] == '-' { ascii_roles(text, at) }
 }
 
 proof fn breaks_are_skipped(text: [u8], at: Int) {
@@ -112,16 +110,6 @@ proof fn kept_chars_begin_no_break(text: [u8], at: Int, rejoin: Bool) {
   spec next = at + max(width_at(text, at), 1)
   claim not is_inside_break(text, next, rejoin)
 
-  one_more_char(text, at, rejoin)
-  last_char(text, at)
   if hyphen_size(text, at) > 0 { hyphen_roles(text, at) }
   if text[at] < 0x80 { ascii_roles(text, at) }
-}
-
-// Looking back from the end of a character finds that character.
-proof fn last_char(text: [u8], at: Int) {
-  require 0 <= at < text.size, not is_inside_char(text, at)
-
-  spec next = at + max(width_at(text, at), 1)
-  claim follows_hyphen_or_blank(text, next) == (hyphen_size(text, at) > 0 or has_blank(text, at))
 }

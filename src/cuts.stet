@@ -153,10 +153,6 @@ proof fn inner_blanks_are_kept(before: [u8], chunk: [u8], after: [u8], at: Int, 
   claim blanks_end(text, before.size + at) == before.size + blanks_end(chunk, at)
   claim word_goes_on(text, before.size + at, line_feeds) == word_goes_on(chunk, at, line_feeds)
 
-  if width_at(chunk, at) > 0 or width_at(text, before.size + at) > 0 {
-    inner_role_is_kept(before, chunk, after, at)
-  }
-
   if has_blank(chunk, at) {
     next = at + width_at(chunk, at)
     inner_blanks_are_kept(before, chunk, after, next, line_feeds + Int(chunk[at] == '\n'))
@@ -244,11 +240,8 @@ proof fn left_rest_is_kept(text: [u8], cut: Int, at: Int, line_feeds: Int) {
   decreases cut - at
   claim word_goes_on(text, at, line_feeds) == word_goes_on(text[..cut], at, line_feeds)
 
-  if at < cut {
-    left_role_is_kept(text, cut, at)
-    if has_blank(text, at) {
-      left_rest_is_kept(text, cut, at + width_at(text, at), line_feeds + Int(text[at] == '\n'))
-    }
+  if at < cut and has_blank(text, at) {
+    left_rest_is_kept(text, cut, at + width_at(text, at), line_feeds + Int(text[at] == '\n'))
   }
 }
 

@@ -115,7 +115,6 @@ pub simd fn append_cleaned(edit out: List<u8>, text: [u8], rejoin: Bool) {
     // Other scripts would waste a block on each character, so this goes on until ASCII.
     loop {
       invariant out == old out + cleaned_before(text, at, rejoin)
-      invariant at < text.size and not is_inside_char(text, at)
       invariant not is_inside_break(text, at, rejoin)
 
       if rejoin and follows_word(out) and end_of_break(text, at) is some(end) {

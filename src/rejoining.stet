@@ -39,19 +39,12 @@ proof fn passes_go_on_agreeing(text: [u8], at: Int) {
   spec next = at + max(width_at(text, at), 1)
   claim passes_agree(text, next) and not is_inside_char(text, next)
 
-  (joined, apart) = (cleaned_before(text, at, true), cleaned_before(text, at, false))
-  added = cleaned_at(text, at, ends_in_word(apart))
   one_more_char(text, at, true)
   one_more_char(text, at, false)
-  last_char(text, at)
-  if hyphen_size(text, at) > 0 { hyphen_roles(text, at) }
   if is_left_out(text, at, true) {
-    breaks_have_only_gaps(text, at, ends_in_word(apart))
-    prove without_gaps(apart + [gap]) == without_gaps(apart)
+    breaks_have_only_gaps(text, at, ends_in_word(cleaned_before(text, at, false)))
   } else {
     kept_chars_begin_no_break(text, at, true)
-    prove cleaned_at(text, at, ends_in_word(joined)) == added
-    prove without_gaps(joined + added) == without_gaps(apart + added)
   }
 }
 
@@ -89,12 +82,13 @@ pub proof fn broken_words_are_whole(text: [u8], last: Int, line_feed: Int, rest:
   spaces_are_passed(text, hyphen + hyphen_size(text, hyphen), line_feed, 0)
   spaces_are_passed(text, line_feed + 1, rest, 1)
   prove starts_break(text, hyphen) and blanks_end(text, hyphen + hyphen_size(text, hyphen)) == rest
+
+  // Both texts are cleaned as the part before the hyphen, and then the rest.
   letters_end_a_part(text, last)
   breaks_are_skipped(text, hyphen)
   letters_begin_a_part(text, rest, text.size - rest)
 
   letters_are_kept(text, last, rest)
-  prove whole[..hyphen] == text[..hyphen] and whole[hyphen..] == text[rest..]
   letters_end_a_part(whole, last)
   letters_begin_a_part(whole, hyphen, whole.size - hyphen)
 }
@@ -132,9 +126,6 @@ proof fn letters_are_kept(text: [u8], last: Int, rest: Int) {
   spec whole = text[..end] + text[rest..]
   claim width_at(whole, last) == width_at(text, last)
   claim starts_letter(whole, last) and starts_letter(whole, end)
-
-  prove role_at(whole, last) == role_at(text, last)
-  prove role_at(whole, end) == role_at(text, rest)
 }
 
 // What's made of a text up to the end of a letter doesn't depend on what follows.
@@ -145,7 +136,6 @@ proof fn letters_end_a_part(text: [u8], last: Int) {
   claim cleaned_before(text, end, true) == cleaned_text(text[..end], true)
   claim ends_in_word(cleaned_before(text, end, true))
 
-  if hyphen_size(text, last) > 0 { hyphen_roles(text, last) }
   one_more_char(text, last, true)
   part_is_kept(text, last, end)
 }
@@ -159,7 +149,6 @@ proof fn part_is_kept(text: [u8], last: Int, end: Int) {
 
   if end > 0 {
     part_is_kept(text, last, end - 1)
-    prove is_inside_char(text, end - 1) == is_inside_char(part, end - 1)
     if end - 1 <= last {
       part_char_is_kept(text, last, end - 1, ends_in_word(cleaned_before(text, end - 1, true)))
     }
@@ -198,7 +187,6 @@ proof fn part_blanks_are_kept(text: [u8], last: Int, at: Int, line_feeds: Int) {
   claim is_blank_from(text, at) == is_blank_from(part, at)
   claim word_goes_on(text, at, line_feeds) == word_goes_on(part, at, line_feeds)
 
-  part_role_is_kept(text, last, at)
   if has_blank(text, at) {
     part_blanks_are_kept(text, last, at + width_at(text, at), line_feeds + Int(text[at] == '\n'))
   }

@@ -90,7 +90,6 @@ proof fn two_cuts_keep_tokens(
 
   if middle.size > 0 {
     prose.later_cuts_are_kept(chunk, head.size, middle.size, rejoin)
-    prove chunk[head.size..] == middle + tail
     cuts_keep_tokens([], middle + tail, after, middle.size, rejoin)
   }
 }
