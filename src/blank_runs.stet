@@ -58,13 +58,13 @@ pub proof fn spare_blanks_add_nothing(text: [u8], at: Int, rejoin: Bool) {
 
   spec start = cleaned_before(text, at, rejoin)
   spec shorter = cleaned_text(without_char(text, at), rejoin)
-  claim start.size > 0 and start.is_prefix_of(shorter)
+  claim start.size > 0 and (rejoin or not ends_in_word(start)) and start.is_prefix_of(shorter)
+  claim if text[at] == '\n' and not ends_in_word(start) { start[start.size - 1] == stop }
   claim if ends_in_word(start) {
     cleaned_text(text, rejoin) == shorter
   } else {
-    (text[at] != '\n' or start[start.size - 1] == stop)
-      and cleaned_text(text, rejoin)
-        == start + [if text[at] == '\n' { stop } else { gap }] + shorter[start.size..]
+    cleaned_text(text, rejoin)
+      == start + [if text[at] == '\n' { stop } else { gap }] + shorter[start.size..]
   }
 
   spare_blanks_follow_blanks(text, at)
