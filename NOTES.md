@@ -37,4 +37,4 @@ And these follow from how it's built:
 - A start is made of whole characters. So a word that begins with "é" (C3 A9) isn't in the group whose start is the stray byte C3.
 - `--rejoin` never joins the end of one file to the start of the next.
 - A hyphen after an apostrophe or a zero-width joiner doesn't come directly after a word, so it breaks none.
-- Bytes that aren't UTF-8 are rejoined as the letters that they count as. If two of them meet and happen to spell a character, it stays in the word as it is, even if it's a capital or a punctuation mark.
+- Bytes that aren't UTF-8 are rejoined as the letters that they count as. If two of them meet and happen to spell a character, it stays in the word as it is, even if it's a capital or a punctuation mark. That's the one exception to rule 11, since the same bytes with no break would be read as that character.

@@ -17,6 +17,7 @@ Each line has a count, a tab and a phrase. The most frequent come first, and tie
 |-|-|-|
 | `-m`, `--min N` | List a phrase if it occurs at least N times | 5 |
 | `-n`, `--max-words N` | Count phrases of up to N words, from 1 to 5 | 5 |
+| `--rejoin` | Count a word that's hyphenated at the end of a line as one word | off |
 | `-j`, `--threads N` | Use at most N threads | one for each core |
 | `--chunk-size BYTES` | Cut the files into ranges of this size, or of 4 MiB if that's less, which never changes the list | 262144 |
 | `--hold MIB` | Let text that's held in memory take at most this many mebibytes, from 0 up, which never changes the list | no limit of its own |
@@ -71,18 +72,38 @@ These runs were on four cores, with 1 GB of generated text in the page cache, an
 The table is written as it's made, so the peak is usually the counting's. `--compact` keeps 8 + 4N bytes more for each listed phrase but the longest.
 
 ## Words and sentences
-- A word is a run of Unicode letters, digits and accents, in lower case. An apostrophe inside a word belongs to it (`don’t` is listed as `don't`), and so does a period or a comma between two of the digits 0 to 9 (`3.14`, `1,000`). Anything else separates words, including a hyphen. Text that has no spaces, such as Chinese, is only divided at its punctuation.
+- A word is a run of Unicode letters, digits and accents, in lower case. An apostrophe inside a word belongs to it (`don’t` is listed as `don't`), and so does a period or a comma between two of the digits 0 to 9 (`3.14`, `1,000`). Anything else separates words, including a hyphen, unless `--rejoin` skips it. Text that has no spaces, such as Chinese, is only divided at its punctuation.
 - A sentence ends at any other `.`, at `!`, `?`, `…` or another script's sign such as `。`, at a blank line or a paragraph separator, and at the end of a file.
 - A line is blank if it has only white space, in any amount and mix: U+0009, U+000B to U+000D, U+0020, U+0085, U+00A0, U+1680, U+2000 to U+200A, U+2028, U+2029, U+202F, U+205F and U+3000. A form feed on a line that has words ends no sentence, since pages break in mid-sentence.
 - A line ends only at a line feed. Convert a file with other line ends, such as a carriage return alone, or phrases will run across its blank lines.
 - Text is read as UTF-8. A byte that isn't UTF-8 counts as a letter, and is printed as it is.
 - A file is refused as UTF-16 if its first two bytes are FF FE or FE FF, and as gzip if they're 1F 8B. No other guess is made at a file's kind. So UTF-16 with no byte-order mark, a PDF, or a file that's compressed in another way is counted as if it were text, with exit code 0.
 
+## Rejoining broken words
+Scanned books and PDFs break long words at the right margin. With `--rejoin`, such a word counts just as it would have unbroken, alone and in its phrases, in the list and the table alike.
+
+    printf 'A sugges-\ntion. A suggestion.\n' > tmp/scan.txt
+    tmp/phrases --min 2 --rejoin tmp/scan.txt
+
+This lists "a", "a suggestion" and "suggestion", twice each.
+
+A word is *broken* when a hyphen (U+002D, U+2010 or the soft hyphen U+00AD) comes directly after it, and the rest of that line is only white space. If the next line begins with a word, after any indentation, the broken word goes on with it. A word may be broken more than once.
+
+**The text can't tell a compound from a broken word,** so "well-" at the end of a line and "known" on the next become "wellknown".
+
+These are read as they are without the option:
+- A break where either of the characters that would meet is a digit from 0 to 9, as in "1990-" and "1995", or "COVID-" and "19".
+- A break that's followed by anything but a word, such as a quotation mark.
+- A hyphen in the middle of a line, after a space, or after another hyphen.
+- A break with the end of a sentence in it: a blank line, a paragraph separator or the end of a file. So a word that's broken across two pages stays in two if a blank line is between them.
+
+On four cores, 1 GB of generated text with 5.7 million breaks took 1.9 s with the option or without it. Named five times, with `--min 25`, it took 40 s and 2,130 MiB, and the same text unbroken took 37 s and 2,090 MiB.
+
 ## How it works
 | File in src/ | Its job |
 |-|-|
 | corpus.stet | Reads byte ranges on all cores |
-| prose.stet, words.stet | Find words and the ends of sentences, with vector code |
+| prose.stet, words.stet | Find words and the ends of sentences, and rejoin broken words, with vector code |
 | seams.stet | Repairs what was cut at the ranges' edges |
 | census.stet, dictionary.stet, vocabulary.stet | Count the words on each thread, and add those counts up in shards by hash |
 | allowance.stet | Decides how much of the text is held in memory, so that it needn't be read again |
@@ -131,8 +152,9 @@ The stages are proved one by one, for every input on which they return. No proof
 | Stage | Proved | Where that stops, and only tests go on |
 |-|-|-|
 | Reading | The step from one byte range to the next skips no byte and no file, and repeats no byte. Putting ranges in batches skips and repeats none. | Where the first range starts, that every batch is read and counted, and that the end of each file is marked. |
-| Words and sentences | The vector code in prose.stet marks the words and ends of sentences that a plain pass does, in any bytes. | Which characters are letters, are white space or end a sentence, and their lower case. The code and the plain pass share that table. The vector code in words.stet, which picks out the marked words to be counted. |
-| Cutting | A cut that the code allows leaves the words and the ends of sentences as they were, whatever is around the chunk. A cut is allowed wherever a word ends, unless that's in a chunk's first four bytes or its last seven. Splitting a chunk, adding its edges to the seam and draining the seam each keep one pass's count of every phrase, and a drain after the end of a file leaves no phrase behind. That count has no phrase that crosses the end of a sentence. | That the threads' edges reach the seam in order, that the seam is drained, that the cuts are used so that little more than a word is held, and turning the words into ids, with none for the end of a sentence. |
+| Words and sentences | The vector code in prose.stet marks the words and ends of sentences that a plain pass does, in any bytes, with `--rejoin` or without. | Which characters are letters, are white space or end a sentence, and their lower case. The code and the plain pass share that table. The vector code in words.stet, which picks out the marked words to be counted. |
+| `--rejoin` | The plain pass makes the same words and ends of sentences of a text with a broken word as of that text with the word whole. Rejoining only ever takes away what separates two words, and never a letter or the end of a sentence. | That the option reaches the chunks and the seam. A word whose second part begins with a byte from 80 to BF, which isn't UTF-8. That digits and other hyphens are left alone is in the plain pass's definition, and only tests compare that with the rules above. |
+| Cutting | All of this holds with `--rejoin` too. A cut that the code allows leaves the words and the ends of sentences as they were, whatever is around the chunk. A cut is allowed wherever a word ends, unless that's in a chunk's first four bytes or its last seven, or with `--rejoin`, at a hyphen whose white space reaches the last three. Splitting a chunk, adding its edges to the seam and draining the seam each keep one pass's count of every phrase, and a drain after the end of a file leaves no phrase behind. That count has no phrase that crosses the end of a sentence. | That the threads' edges reach the seam in order, that the seam is drained, that the cuts are used so that little more than a word is held, and turning the words into ids, with none for the end of a sentence. |
 | Picking phrases | A phrase is never more frequent than it is without its first word or its last. Within a span of up to 16,384 ids, those picked for the tally are exactly the neighbors that both have ids, each once. Each one's key goes to its own shard's box, and nothing else does. The shorter phrases that are looked up in text that's read again are picked by the same rule. | Filling the spans with the right ids, from the words, the shards' answers or the index, and going on from one span to the next. |
 | Packing | Different pairs of ids never have the same shard and key, and those two give back the pair. A key fits its width, and is read back from its bytes. | That no id is greater than the packing was made for. |
 | The minimum, for phrases | A shard keeps a key, once and with its true count, exactly when that reaches the minimum. That holds for the sieve and the dense shards, with any seed. The tally of text that's read again loses no count. | The answers that a shard sends back, carrying boxes to and from the shards, and joining the shards' lists. |
@@ -141,7 +163,7 @@ The stages are proved one by one, for every input on which they return. No proof
 | Printing | The pieces of the output have one line for each ranked phrase, in order, with its count, a tab and its words. | That the pieces are written in order. |
 | The table's groups | Each group that's printed has exactly the best K of the tree's words for its context and start, with the tree's counts, the best first and ties in byte order. The starts that the code picks at a context's words include each start of each word, once, in byte order. This rests on the first check below. | That the tree gives each phrase its own words and count, that the walk goes through every word with the contexts in byte order, and the text of the lines. |
 | `--compact` | Leaving out each group that the shorter context's group begins with changes no lookup. Those are exactly the groups that the rule names, given that the shorter context's group is never the smaller. The code's test picks those groups, given each word's true place in the shorter context's group. | That the shorter context's group is never the smaller, working out those places, and that the test decides what's printed. |
-| Memory | The allowance admits no more text than its fixed limit, or than the sampled words and phrases have earned. What it charges for that text, in bytes, never passes the limit that it was given, and a limit of 0 admits none. | The sampling, that `--hold` reaches the allowance and never changes the list, that only admitted text is held, and that the charge covers the memory that's really taken. That a long blank line takes no more memory. |
+| Memory | The allowance admits no more text than its fixed limit, or than the sampled words and phrases have earned. What it charges for that text, in bytes, never passes the limit that it was given, and a limit of 0 admits none. | The sampling, that `--hold` reaches the allowance and never changes the list, that only admitted text is held, and that the charge covers the memory that's really taken. That a long blank line, or long white space in a broken word, takes no more memory. |
 | Failures | No list or table is begun if a read failed, or unless the check for changed files passed after the last read. The exit code is 0 only if the list or the table was written and that didn't fail, apart from `--help`. Opening a file to be counted fails if it begins with FF FE, FE FF or 1F 8B. | Noticing that a read was short, a file changed or a write failed. That every file is opened that way, that other beginnings are accepted, and the message. |
 
 Checked on every run, which otherwise stops with exit code 101:
