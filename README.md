@@ -153,7 +153,7 @@ The stages are proved one by one, for every input on which they return. No proof
 |-|-|-|
 | Reading | The step from one byte range to the next skips no byte and no file, and repeats no byte. Putting ranges in batches skips and repeats none. | Where the first range starts, that every batch is read and counted, and that the end of each file is marked. |
 | Words and sentences | The vector code in prose.stet marks the words and ends of sentences that a plain pass does, in any bytes, with `--rejoin` or without. | Which characters are letters, are white space or end a sentence, and their lower case. The code and the plain pass share that table. The vector code in words.stet, which picks out the marked words to be counted. |
-| `--rejoin` | The plain pass makes the same words and ends of sentences of a text with a broken word as of that text with the word whole. Rejoining only ever takes away what separates two words, and never a letter or the end of a sentence. | That the option reaches the chunks and the seam. A word whose second part begins with a byte from 80 to BF, which isn't UTF-8. That digits and other hyphens are left alone is in the plain pass's definition, and only tests compare that with the rules above. |
+| `--rejoin` | The plain pass makes the same words and ends of sentences of a text with a broken word as of that text with the word whole. Rejoining changes only where words are divided, so it never loses or adds a letter or the end of a sentence. | That the option reaches the chunks and the seam. A word whose second part begins with a byte from 80 to BF, which isn't UTF-8. That digits and other hyphens are left alone is in the plain pass's definition, and only tests compare that with the rules above. |
 | Cutting | All of this holds with `--rejoin` too. A cut that the code allows leaves the words and the ends of sentences as they were, whatever is around the chunk. A cut is allowed wherever a word ends, unless that's in a chunk's first four bytes or its last seven, or with `--rejoin`, at a hyphen whose white space reaches the last three. Splitting a chunk, adding its edges to the seam and draining the seam each keep one pass's count of every phrase, and a drain after the end of a file leaves no phrase behind. That count has no phrase that crosses the end of a sentence. | That the threads' edges reach the seam in order, that the seam is drained, that the cuts are used so that little more than a word is held, and turning the words into ids, with none for the end of a sentence. |
 | Picking phrases | A phrase is never more frequent than it is without its first word or its last. Within a span of up to 16,384 ids, those picked for the tally are exactly the neighbors that both have ids, each once. Each one's key goes to its own shard's box, and nothing else does. The shorter phrases that are looked up in text that's read again are picked by the same rule. | Filling the spans with the right ids, from the words, the shards' answers or the index, and going on from one span to the next. |
 | Packing | Different pairs of ids never have the same shard and key, and those two give back the pair. A key fits its width, and is read back from its bytes. | That no id is greater than the packing was made for. |

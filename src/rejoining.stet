@@ -1,7 +1,7 @@
 // What rejoining does to a text, and what it never does. None of this is compiled.
 part of prose
 
-// Rejoining takes away only gaps, so it loses no letter and no end of a sentence, and adds none.
+// Rejoining changes only the gaps, so it loses no letter and no end of a sentence, and adds none.
 pub proof fn only_gaps_are_lost(text: [u8]) {
   claim without_gaps(cleaned_text(text, true)) == without_gaps(cleaned_text(text, false))
 
