@@ -147,29 +147,27 @@ These runs were on four cores of a busy machine, with generated text. The gigaby
 Each word is charged 24 bytes, which allows for the worst text, so prose takes only about a quarter of the limit. `--hold 1024` holds about 250 MB of it.
 
 ## What's proved, and what's tested
-The stages are proved one by one, for every input on which they return. No proof runs from the files to the list, so that each stage is handed the right data is only tested. Nor is it proved that the program never panics, or always ends.
+**The steps are proved one at a time, and no proof runs from the files to the output.** So it's only tested that each step is given the right text and options, and that all of its results reach the next step, in order. Nor is it proved that the program never crashes, or always ends.
 
-| Stage | Proved | Where that stops, and only tests go on |
+The *plain pass* below is a simple definition that reads a text from start to end, one character at a time. It's only tested that it follows this page's rules for words, sentences and hyphens. That includes which characters are letters, are white space or end a sentence, and their lower case.
+
+| Step | Proved | Only tested |
 |-|-|-|
-| Reading | The step from one byte range to the next skips no byte and no file, and repeats no byte. Putting ranges in batches skips and repeats none. | Where the first range starts, that every batch is read and counted, and that the end of each file is marked. |
-| Words and sentences | The vector code in prose.stet marks the words and ends of sentences that a plain pass does, in any bytes, with `--rejoin` or without. | Which characters are letters, are white space or end a sentence, and their lower case. The code and the plain pass share that table. The vector code in words.stet, which picks out the marked words to be counted. |
-| `--rejoin` | The plain pass makes the same words and ends of sentences of a text with a broken word as of that text with the word whole. Rejoining changes only where words are divided, so it never loses or adds a letter or the end of a sentence. | That the option reaches the chunks and the seam. A word whose second part begins with a byte from 80 to BF, which isn't UTF-8. That digits and other hyphens are left alone is in the plain pass's definition, and only tests compare that with the rules above. |
-| Cutting | All of this holds with `--rejoin` too. A cut that the code allows leaves the words and the ends of sentences as they were, whatever is around the chunk. A cut is allowed wherever a word ends, unless that's in a chunk's first four bytes or its last seven, or with `--rejoin`, at a hyphen whose white space reaches the last three. Splitting a chunk, adding its edges to the seam and draining the seam each keep one pass's count of every phrase, and a drain after the end of a file leaves no phrase behind. That count has no phrase that crosses the end of a sentence. | That the threads' edges reach the seam in order, that the seam is drained, that the cuts are used so that little more than a word is held, and turning the words into ids, with none for the end of a sentence. |
-| Picking phrases | A phrase is never more frequent than it is without its first word or its last. Within a span of up to 16,384 ids, those picked for the tally are exactly the neighbors that both have ids, each once. Each one's key goes to its own shard's box, and nothing else does. The shorter phrases that are looked up in text that's read again are picked by the same rule. | Filling the spans with the right ids, from the words, the shards' answers or the index, and going on from one span to the next. |
-| Packing | Different pairs of ids never have the same shard and key, and those two give back the pair. A key fits its width, and is read back from its bytes. | That no id is greater than the packing was made for. |
-| The minimum, for phrases | A shard keeps a key, once and with its true count, exactly when that reaches the minimum. That holds for the sieve and the dense shards, with any seed. The tally of text that's read again loses no count. | The answers that a shard sends back, carrying boxes to and from the shards, and joining the shards' lists. |
-| The minimum, for words | Given a shard's totals, a word is chosen, once, exactly when it reaches the minimum. | The dictionaries that count the words, add up those totals and hold the chosen words. |
-| The order | The most frequent phrases come first, and ties are in the byte order of their text. This rests on the first check below. | That the tree and its walk give each phrase its own words and count. |
-| Printing | The pieces of the output have one line for each ranked phrase, in order, with its count, a tab and its words. | That the pieces are written in order. |
-| The table's groups | Each group that's printed has exactly the best K of the tree's words for its context and start, with the tree's counts, the best first and ties in byte order. The starts that the code picks at a context's words include each start of each word, once, in byte order. This rests on the first check below. | That the tree gives each phrase its own words and count, that the walk goes through every word with the contexts in byte order, and the text of the lines. |
-| `--compact` | Leaving out each group that the shorter context's group begins with changes no lookup. Those are exactly the groups that the rule names, given that the shorter context's group is never the smaller. The code's test picks those groups, given each word's true place in the shorter context's group. | That the shorter context's group is never the smaller, working out those places, and that the test decides what's printed. |
-| Memory | The allowance admits no more text than its fixed limit, or than the sampled words and phrases have earned. What it charges for that text, in bytes, never passes the limit that it was given, and a limit of 0 admits none. | The sampling, that `--hold` reaches the allowance and never changes the list, that only admitted text is held, and that the charge covers the memory that's really taken. That a long blank line, or long white space in a broken word, takes no more memory. |
-| Failures | No list or table is begun if a read failed, or unless the check for changed files passed after the last read. The exit code is 0 only if the list or the table was written and that didn't fail, apart from `--help`. Opening a file to be counted fails if it begins with FF FE, FE FF or 1F 8B. | Noticing that a read was short, a file changed or a write failed. That every file is opened that way, that other beginnings are accepted, and the message. |
+| Reading | Going from one chunk to the next skips no byte or file, and repeats no byte. | That reading begins at the first byte, that every chunk is counted, and that the end of each file is marked. |
+| Words and sentences | The fast code marks the same words and ends of sentences as the plain pass, in any bytes, with `--rejoin` or without. | Picking out the marked words, and giving each different word its own number. |
+| `--rejoin` | A broken word is read just as it would be whole, with one exception, which is below. Rejoining never loses or adds a letter or the end of a sentence. | That it joins nothing else, such as digits or the words around a hyphen in mid-line. |
+| Cutting into chunks | Cutting a chunk out and repairing its edges keeps the plain pass's count of every phrase, with `--rejoin` or without. That count has no phrase that crosses the end of a sentence. | That the edges are repaired in order, and that all the repaired text is counted. |
+| The minimum, for words | Given the words' totals, a word is kept, once, exactly when its total reaches the minimum. | Counting the words, and adding up the threads' totals. |
+| Choosing phrases to count | Skipping a phrase that has a rare part loses none that reaches the minimum. Within each stretch of up to 16,384 words, just the phrases whose parts are marked as frequent are chosen, once each. | Marking the right parts as frequent, never marking the end of a sentence, and going on from one stretch to the next. |
+| The minimum, for phrases | Each phrase is known by the numbers of its two shorter parts, and different pairs of numbers never share a count. Among the phrases that a thread is given, each is kept, once and with its true count, exactly when that reaches the minimum. | That those numbers are right and in range, passing phrases between threads, and joining the threads' results. |
+| The list | The most frequent phrases come first, and ties are in byte order. Each ranked phrase makes one line, with its count, a tab and its words. | That each phrase keeps its own words and count while it's sorted and ranked. |
+| The table | Each group that's printed has exactly the best K of the sorted phrases' words for its context and start, with the best first and ties in byte order. | That each phrase keeps its own words and count while it's sorted. That every group is printed, once and in order, and the text of the lines. |
+| `--compact` | Leaving out a group changes no lookup if the shorter context's group begins with the same words in the same order. Given each word's true place in that group, the code picks out exactly such groups. | Working out those places, and that just those groups are left out. That the shorter context's group is never the smaller, without which a needless group could stay. |
+| Memory | The memory that's charged for held text never passes the limit that's set, and a limit of 0 allows none. The text that's allowed is within the bounds in "How it works", going by the sample. | The memory that's really taken, even by a long blank line. The sample, that only allowed text is held, and that `--hold` never changes the list. |
+| Failures | Nothing is listed if a read failed, or unless the check for changed files passed after the last read. Apart from `--help`, the exit code is 0 only if the list or the table was written with no failure reported. Opening a file to count it fails if its first two bytes are those of UTF-16 or gzip. | Noticing that a read was short, a file changed or a write failed. That every file is opened that way, that other files are accepted, and the messages. |
 
-Checked on every run, which otherwise stops with exit code 101:
-- Before anything is printed, that the words and each layer of the ranking's tree are sorted and have no repeats, and that the list, or the table's walk, has as many phrases as the tree. The sorts themselves aren't proved.
-- That each tallied key that a sieve is given fits its width, and that no index or count overflows.
+The exception for `--rejoin` is a word whose second part begins with a stray byte from 80 to BF, which isn't UTF-8. It's rejoined, but may not count as the unbroken word would. NOTES.md has the details.
 
-Whether a file has changed is checked as it runs too. The compiler rules out data races between the threads.
+The sorting isn't proved. The proofs for the list and the table rest on a check that's made on every run, before anything is printed: that the words and phrases are sorted and have no repeats, and that as many are passed on as were sorted. Indexes and counts are checked for overflow too. If a check fails, the run stops with exit code 101. The compiler rules out data races between the threads.
 
 The tests compare the whole output with a plain one-pass version on generated texts, chunk sizes and amounts of held text, and with plain versions in Python on real threads. Those for `--compact` compare whole lookups. Others cut short texts at every byte, try every character of Unicode's planes 0, 1 and 14, measure the memory that's taken with `--hold`, make the disk fail, count 2 GB within a limit on memory, and read past 4 GiB.
