@@ -206,12 +206,28 @@ test "--compact needs --suggest, and is in the help" with scenarios {
   })
 }
 
-// Expects the same output with --rejoin however the text is cut, and whether or not it's held.
-fn expect_rejoined(text: Str, options: Str, stdout: Str) {
+// Expects the same output however the text is cut, and whether or not it's held.
+fn expect_output(text: Str, options: Str, stdout: Str) {
   write_file("a", text)
   for more in ["", "--chunk-size 1 --threads 3", "--chunk-size 7 --hold 0"] {
-    expect run_command("--rejoin {options} {more} a") == CommandResult { stdout }
+    expect run_command("{options} {more} a") == CommandResult { stdout }
   }
+}
+
+test "a shad, a Greek question mark and a sof pasuq each end a sentence" with scenarios {
+  with_tool(() => {
+    expect_output("ང་འགྲོ། ཁོ་ཡོང་།\n", "--min 1", "1\tཁོ\n1\tཁོ ཡོང\n1\tང\n1\tང འགྲོ\n1\tའགྲོ\n1\tཡོང\n")
+
+    expect_output(
+      "a\u{37e} b\u{5c3} c\u{f0e} d\u{f0f} e\u{f10} f\u{f11} g\u{f12} h; i\u{f0b}j\n",
+      "--min 1",
+      "1\ta\n1\tb\n1\tc\n1\td\n1\te\n1\tf\n1\tg\n1\th\n1\th i\n1\th i j\n1\ti\n1\ti j\n1\tj\n",
+    )
+  })
+}
+
+fn expect_rejoined(text: Str, options: Str, stdout: Str) {
+  expect_output(text, "--rejoin {options}", stdout)
 }
 
 test "--rejoin counts a broken word as if it were whole, and is in the help" with scenarios {
