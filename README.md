@@ -73,11 +73,23 @@ The table is written as it's made, so the peak is usually the counting's. `--com
 
 ## Words and sentences
 - A word is a run of Unicode letters, digits and accents, in lower case. An apostrophe inside a word belongs to it (`don’t` is listed as `don't`), and so does a period or a comma between two of the digits 0 to 9 (`3.14`, `1,000`). Anything else separates words, including a hyphen, unless `--rejoin` skips it. Text that has no spaces, such as Chinese, is only divided at its punctuation.
-- A sentence ends at any other `.`, at `!`, `?`, `…` or another script's sign such as `。`, at a blank line or a paragraph separator, and at the end of a file.
+- A sentence ends at any other `.`, at the other signs that are listed below, at a blank line, and at the end of a file.
 - A line is blank if it has only white space, in any amount and mix: U+0009, U+000B to U+000D, U+0020, U+0085, U+00A0, U+1680, U+2000 to U+200A, U+2028, U+2029, U+202F, U+205F and U+3000. A form feed on a line that has words ends no sentence, since pages break in mid-sentence.
 - A line ends only at a line feed. Convert a file with other line ends, such as a carriage return alone, or phrases will run across its blank lines.
 - Text is read as UTF-8. A byte that isn't UTF-8 counts as a letter, and is printed as it is.
 - A file is refused as UTF-16 if its first two bytes are FF FE or FE FF, and as gzip if they're 1F 8B. No other guess is made at a file's kind. So UTF-16 with no byte-order mark, a PDF, or a file that's compressed in another way is counted as if it were text, with exit code 0.
+
+**The signs that end a sentence** are those that Unicode 17.0 calls Sentence_Terminal, such as `.`, `!`, `?` and `。`, and also `…`, the paragraph separator (U+2029), the Greek question mark (U+037E), the Hebrew sof pasuq (U+05C3) and the Tibetan shads (U+0F0D to U+0F12), even where a shad only ends a clause. The ordinary semicolon ends none, even in Greek. These are all of their code points:
+
+    0021 002E 003F 037E 0589 05C3 061D-061F 06D4 0700-0702 07F9 0837 0839 083D-083E 0964-0965
+    0F0D-0F12 104A-104B 1362 1367-1368 166E 1735-1736 17D4-17D5 1803 1809 1944-1945 1AA8-1AAB
+    1B4E-1B4F 1B5A-1B5B 1B5E-1B5F 1B7D-1B7F 1C3B-1C3C 1C7E-1C7F 2024 2026 2029 203C-203D
+    2047-2049 2CF9-2CFB 2E2E 2E3C 2E53-2E54 3002 A4FF A60E-A60F A6F3 A6F7 A876-A877 A8CE-A8CF
+    A92F A9C8-A9C9 AA5D-AA5F AAF0-AAF1 ABEB FE12 FE15-FE16 FE52 FE56-FE57 FF01 FF0E FF1F FF61
+    10A56-10A57 10F55-10F59 10F86-10F89 11047-11048 110BE-110C1 11141-11143 111C5-111C6 111CD
+    111DE-111DF 11238-11239 1123B-1123C 112A9 113D4-113D5 1144B-1144C 115C2-115C3 115C9-115D7
+    11641-11642 1173C-1173E 11944 11946 11A42-11A43 11A9B-11A9C 11C41-11C42 11EF7-11EF8
+    11F43-11F44 16A6E-16A6F 16AF5 16B37-16B38 16B44 16D6E-16D6F 16E98 1BC9F 1DA88
 
 ## Rejoining broken words
 Scanned books and PDFs break long words at the right margin. With `--rejoin`, such a word counts just as it would have unbroken, alone and in its phrases, in the list and the table alike.
