@@ -25,7 +25,7 @@ pub const break_reach = 12
 // In bytes. A cut can also depend on the one character before it.
 pub const longest_char = 4
 
-// The first and last code point of each range of characters that end a sentence.
+// The first and last code point of each range of characters that Unicode says end a sentence.
 const terminals: List<Int> =
   unicode.property_ranges("Sentence_Terminal") else panic("Unicode defines this property")
 
@@ -51,6 +51,8 @@ fn find_role(c: Char) -> Role {
     '\u{ad}' => return :joiner(none)  // A soft hyphen only marks where a line may break.
     // A paragraph separator is white space too, but it ends a sentence even on a line with words.
     '…' | '\u{2029}' => return :terminal
+    // Unicode's property leaves out the Greek question mark, the sof pasuq and the Tibetan shads.
+    '\u{37e}' | '\u{5c3}' | '\u{f0d}'..='\u{f12}' => return :terminal
     '\t'..='\r' | ' ' | '\u{85}' | '\u{a0}' | '\u{1680}' | '\u{2000}'..='\u{200a}' | '\u{2028}'
       | '\u{202f}' | '\u{205f}' | '\u{3000}' => return :blank
     else => {}
