@@ -226,6 +226,24 @@ test "a shad, a Greek question mark and a sof pasuq each end a sentence" with sc
   })
 }
 
+test "a ligature counts as its letters, and nothing else is normalized" with scenarios {
+  with_tool(() => {
+    text = "\u{fb01}nd o\u{fb03}ce. Find office. o\u{fb00}. off. \u{fb02}y. fly. ba\u{fb04}e. "
+      + "baffle. la\u{fb05}. la\u{fb06}. last. cœur. coeur. maß. mass.\n"
+    lines = "3\tlast\n2\tbaffle\n2\tfind\n2\tfind office\n2\tfly\n2\toff\n2\toffice\n"
+    expect_output(text, "--min 2", lines)
+  })
+}
+
+test "each of a ligature's letters is one character of a start" with scenarios {
+  with_tool(() => {
+    text = "We \u{fb01}nish. We \u{fb01}-\nnish. We finish. We fly. We \u{fb02}y.\n"
+    lines = "\t\twe\t5\n\tf\tfinish\t3\n\tfi\tfinish\t3\n\tfl\tfly\t2\n\tw\twe\t5\n\twe\twe\t5\n"
+      + "we\t\tfinish\t3\nwe\tf\tfinish\t3\nwe\tfi\tfinish\t3\nwe\tfl\tfly\t2\n"
+    expect_output(text, "--rejoin --min 2 --suggest 1 --letters 2", lines)
+  })
+}
+
 fn expect_rejoined(text: Str, options: Str, stdout: Str) {
   expect_output(text, "--rejoin {options}", stdout)
 }
