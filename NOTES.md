@@ -16,6 +16,7 @@
 10. Every lookup gives the same words in the same order with `--compact` as without it.
 11. With `--rejoin`, a rejoined word counts just as it would have unbroken, alone and in its phrases.
 12. Without `--rejoin`, no word is rejoined, and the option costs no time or memory.
+13. A ligature never changes a count, wherever the chunks were cut.
 
 ## Other rules
 The owner has settled these:
@@ -29,7 +30,7 @@ And these follow from how it's built:
 - Phrases may overlap: "ha ha ha" has "ha ha" twice.
 - A file that's named twice is counted twice.
 - A soft hyphen inside a word is dropped. A zero-width joiner or non-joiner inside a word is kept. Other invisible characters, such as a byte-order mark, separate words.
-- Each character is put in lower case by itself, and nothing is normalized. So "é" and "e" with a combining accent differ, and so do "ΟΔΟΣ" and "οδος".
+- Each character is put in lower case by itself, and nothing but the seven ligatures is normalized. So "é" and "e" with a combining accent differ, and so do "ΟΔΟΣ" and "οδος".
 - A change to a file is noticed by its size, its modification time and its identity, at each read and once more when the counting ends. A file whose size isn't its real length, as in /proc, is reported as changed.
 - The run fails if 2^32 or more phrases reach the minimum, or 2^32 - 1 single words. Their list would need over 128 GB.
 - A number from 2^63 up is out of range, which is a wrong command line, for every option but `--suggest`. There any number of digits will do.

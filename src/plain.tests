@@ -20,6 +20,14 @@ fn symbols_of(text: [u8]) -> List<Symbol> {
   symbols
 }
 
+// Unicode's own tables say which letters each ligature stands for.
+fn spelled_out(symbols: [Symbol]) -> List<Symbol> {
+  symbols.flat_map(symbol => match symbol {
+    :char(c) if 0xfb00 <= Int(c) <= 0xfb06 => symbols_of(unicode.fold_full("{c}"))
+    else => [symbol]
+  })
+}
+
 fn is_letter(symbol: Symbol?) -> Bool {
   match symbol {
     none => false
@@ -112,7 +120,8 @@ fn unbroken(symbols: [Symbol]) -> List<Symbol> {
 
 // Returns the words of each sentence that has any.
 pub fn sentences(text: [u8], rejoin: Bool = false) -> List<List<List<u8>>> {
-  symbols = if rejoin { unbroken(symbols_of(text)) } else { symbols_of(text) }
+  written = spelled_out(symbols_of(text))
+  symbols = if rejoin { unbroken(written) } else { written }
   var found = List<List<List<u8>>>(), sentence = List<List<u8>>(), word = List<u8>()
   for at in 0..=symbols.size {
     if at < symbols.size and spelling(symbols, at) is some(bytes) {

@@ -34,6 +34,7 @@ pub table Piece | bytes: [u8] {
   accented      | "É".bytes
   grows         | "Ⱥ".bytes
   shrinks       | "\u{212a}".bytes
+  ligature      | "\u{fb03}".bytes
   four_bytes    | "𐐀".bytes
   emoji         | "😀".bytes
   nul           | [0]
