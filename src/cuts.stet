@@ -24,7 +24,7 @@ spec fn cleaned_at(text: [u8], at: Int, follows_word: Bool) -> [u8] {
   require 0 <= at < text.size
 
   role = role_at(text, at) else return [text[at]]
-  if role is :letter(lower) { return encoded(lower) }
+  if role is :letter(lower) { return spelled(lower) }
   if role is :joiner(spelling) and follows_word and has_letter(text, at + width_at(text, at)) {
     return if spelling is some(kept) { encoded(kept) } else { [] }
   }
@@ -83,6 +83,10 @@ spec fn blank_size_before(text: [u8], end: Int) -> Int {
   if width_at(text, end - 2) == 2 and has_blank(text, end - 2) { return 2 }
   if width_at(text, end - 3) == 3 and has_blank(text, end - 3) { return 3 }
   if width_at(text, end - 4) == 4 and has_blank(text, end - 4) { 4 } else { 0 }
+}
+
+spec fn spelled(letter: Char) -> [u8] {
+  if letters_of(letter) is some(letters) { letters.bytes } else { encoded(letter) }
 }
 
 spec fn encoded(c: Char) -> [u8] {

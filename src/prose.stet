@@ -71,6 +71,17 @@ fn find_role(c: Char) -> Role {
   }
 }
 
+// The letters that a ligature counts as.
+table letters_of(ligature: Char) -> Str? {
+  '\u{fb00}'               => "ff"
+  '\u{fb01}'               => "fi"
+  '\u{fb02}'               => "fl"
+  '\u{fb03}'               => "ffi"
+  '\u{fb04}'               => "ffl"
+  '\u{fb05}' or '\u{fb06}' => "st"
+  else                     => none
+}
+
 inline fn role_of(c: Char) -> Role {
   if Int(c) < common_roles.size { common_roles[Int(c)] } else { find_role(c) }
 }
@@ -296,7 +307,7 @@ inline fn clean_char(text: [u8], at: Size, edit out: List<u8>) -> Size {
   }
 
   match role_of(c) {
-    :letter(lower) => push_char(edit out, lower)
+    :letter(lower) => push_letter(edit out, lower)
     :joiner(spelling) if follows_word(out) and is_letter_at(text, at + width) => {
       if spelling is some(kept) { push_char(edit out, kept) }
     }
@@ -382,6 +393,16 @@ fn skip_blanks(text: [u8], start: Size) -> (Size, Size) {
   }
 
   (end, line_feeds)
+}
+
+inline fn push_letter(edit out: List<u8>, letter: Char) {
+  claim out == old out + spelled(letter)
+
+  if letters_of(letter) is some(letters) {
+    out.extend(letters)
+  } else {
+    push_char(edit out, letter)
+  }
 }
 
 // Appends a character as UTF-8.
