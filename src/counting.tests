@@ -1,4 +1,5 @@
 import io
+import random
 import system { FakeDisk }
 import ./plain
 import ./ranking
@@ -94,6 +95,45 @@ test "any part of the text can be held" {
   }
 
   expect held_sizes.size > 4
+}
+
+// Text that soon stops being held, since it has too few different phrases or words.
+type Dull = one_sentence | one_document | few_words
+
+fn random_words(count: Size, different: Size, seed: Int) -> List<u8> {
+  var rng = random.new(seed), text = ""
+  for _ in 0..count { text.add("{rng.below(different).hex(1)} ") }
+  text.into_bytes()
+}
+
+// Each has 2.7 million tokens.
+fn Dull.text(self) -> List<u8> {
+  match self {
+    :one_sentence => "a b c d e. ".repeat(450_000).into_bytes()
+    :one_document => List.filled(180, random_words(15_000, 4096, seed: 0)).flatten()
+    :few_words => random_words(2_700_000, 8, seed: 0)
+  }
+}
+
+test "varied text is only read once, whatever comes before it or after it" {
+  set_time_limit(120s)
+  dull = each(Dull.all).text()
+  var parts = List.filled_by(2, i => random_words(150_000, 50_000, seed: i + 1))
+  place = each(0..=2)
+  parts.insert(place, dull)
+  Fs.files["in"] = parts.flatten()
+
+  chunk_size = 1 << 18
+  corpus = Corpus.open(["in"], chunk_size)
+  found = count(corpus, 3, 2, allowance.no_limit, seed: 0)
+
+  // Some chunks are read again, and each of those has dull text.
+  starts = Disk.read_at_yielding.calls.map(call => call.args.at)
+  read_again = starts.filter(start => starts.count(other => other == start) > 1)
+  dull_start = parts[..place].sum(part => part.size)
+  expect not read_again.is_empty()
+  expect read_again.all(start => dull_start - chunk_size < start < dull_start + dull.size)
+  expect printed(found) == printed(count(corpus, 3, 2, limit: 0, seed: 0))
 }
 
 test "threads that take dictionaries at the same time lose no word" {
