@@ -129,7 +129,7 @@ On four cores, 1 GB of generated text with 5.7 million breaks took 1.9 s with th
 
 A file that says `part of` has only the definitions and lemmas for that module's proofs.
 
-Memory goes to the different phrases that are tallied or listed, so raising `--min` lowers it, and to the text that's held, at about four to six bytes a word. Text is held from its start, and only while it keeps bringing new words and phrases. Beyond the first million words, that's at most 4 for each different run of five words, and at most 1,024 for each different word, going by a sample. It's never more than 2^29 in all, which is about 3 GB of prose. The rest is read again for each length, which is about five times slower. A word is held whole, however long it is. Each thread keeps its own copy of every different word that it meets, whatever `--min` is, so with millions of those, lowering `--threads` saves memory too.
+Memory goes to the different phrases that are tallied or listed, so raising `--min` lowers it, and to the text that's held, at about four to six bytes a word. Text is held only where it keeps bringing new words and phrases, so repeated text is passed over, and varied text after it is held. Beyond the first million words, that's at most 4 for each different run of five words, and at most 1,024 for each different word, going by a sample of the text so far. It's never more than 2^29 in all, which is about 3 GB of prose. The rest is read again for each length, which is about five times slower. A word is held whole, however long it is. Each thread keeps its own copy of every different word that it meets, whatever `--min` is, so with millions of those, lowering `--threads` saves memory too.
 
 These runs were on four cores of a busy machine at 2.1 GHz, with generated text in the page cache. 1.5 GB of it has 247 million words, of which 1.3 million are different. When the machine was quiet, the times were about a third shorter.
 

@@ -1,8 +1,8 @@
 // Decides how much text is held in memory from one pass to the next. The rest is read again.
 //
 // Holding text is much faster, but memory has to go to different phrases, and not to the size of
-// the files. So text is only held for as long as it keeps bringing new words and new phrases,
-// and fits in the limit that `--hold` gives.
+// the files. So text is only held where it keeps bringing new words and new phrases, and fits in
+// the limit that `--hold` gives. Each batch is judged in its turn, even after one is refused.
 import ./bits
 import ./hashing { scramble }
 
@@ -72,12 +72,10 @@ pub fn Allowance.admit(edit self, tokens: Size, edge_bytes: Size, samples: Sampl
   claim @limit == old @limit
   claim if result and @limit == 0 { tokens == 0 and edge_bytes == 0 }
 
-  @words.extend(samples.words)
-  @phrases.extend(samples.phrases)
-  earned = min(
-    tokens_per_word * (@words.size << word_sample_bits),
-    tokens_per_phrase * (@phrases.size << phrase_sample_bits),
-  )
+  // Samples that could earn nothing more would only take memory.
+  if @earned_by_words() < most_tokens { @words.extend(samples.words) }
+  if @earned_by_phrases() < most_tokens { @phrases.extend(samples.phrases) }
+  earned = min(@earned_by_words(), @earned_by_phrases())
 
   // Edges are charged for too, at about the bytes that a token takes.
   spent = @spent + tokens + edge_bytes / 4
@@ -86,6 +84,12 @@ pub fn Allowance.admit(edit self, tokens: Size, edge_bytes: Size, samples: Sampl
   @spent = spent
   @bytes += bytes
   true
+}
+
+fn Allowance.earned_by_words(self) -> Int { tokens_per_word * (@words.size << word_sample_bits) }
+
+fn Allowance.earned_by_phrases(self) -> Int {
+  tokens_per_phrase * (@phrases.size << phrase_sample_bits)
 }
 
 pub fn Samples.add_word(edit self, hash: u32) {

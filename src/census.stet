@@ -1,7 +1,7 @@
 // The first pass over the files, which counts their words, and holds as much of the text as it may.
 import cores
 import ./allowance { Allowance, Limit, Samples }
-import ./corpus { Corpus, Range }
+import ./corpus { Corpus, Gap, Range }
 import ./dictionary { Dictionary, Scratch }
 import ./seams { Edges, Seam }
 import ./sheets { WordSheet }
@@ -59,14 +59,20 @@ locked port Counters = Shelf { lend, put_back, empty }
 // A batch's tokens, by their numbers in one of the dictionaries.
 pub data Numbered { dictionary: Size, sheet: WordSheet }
 
-// The text is held up to `rest`, which is where reading it again begins.
-pub data Held { batches: List<Numbered> = [], edges: List<Edges> = [], rest: Range? }
+// All of the text is held but for the gaps. `edges` are those before the first gap.
+pub data Held { batches: List<Numbered> = [], edges: List<Edges> = [], gaps: List<Gap> = [] }
 
 // What was found in one batch.
 type Counted { numbered: Numbered, samples: Samples }
 
-// `allowance` is none once a batch has been refused.
-type Progress { seam: Seam, undrained: Size = 0, held: Held, allowance: Allowance? }
+// `next` is where the next batch begins.
+type Progress {
+  seam: Seam,
+  undrained: Size = 0,
+  held: Held = Held {},
+  next: Range?,
+  allowance: Allowance,
+}
 
 // Returns closed dictionaries whose counts add up to those of the files.
 pub fn count_words(corpus: Corpus, limit: Limit, seed: u64) -> (List<Dictionary>, Held) {
@@ -77,7 +83,7 @@ pub fn count_words(corpus: Corpus, limit: Limit, seed: u64) -> (List<Dictionary>
       :in_order,
       Progress {
         seam: Seam.new(1, corpus.rejoin),
-        held: Held { rest: corpus.first_range() },
+        next: corpus.first_range(),
         allowance: Allowance.new(limit),
       },
       (take batch) => {
@@ -110,13 +116,20 @@ fn Progress.stitch(edit self, edges: [Edges]) {
 
 fn Progress.hold(edit self, take counted: Counted, take edges: List<Edges>, next: Range?) {
   (tokens, edge_bytes) = (counted.numbered.sheet.size(), edges.sum(edge => edge.bytes()))
-  if edit @allowance is some(open) and open.admit(tokens, edge_bytes, counted.samples) {
+  if @allowance.admit(tokens, edge_bytes, counted.samples) {
     @held.batches.push(take counted.numbered)
-    @held.edges.append(edges)
-    @held.rest = next
+    if edit @held.gaps.last() is some(gap) {
+      gap.edges_after.append(edges)
+    } else {
+      @held.edges.append(edges)
+    }
+  } else if edit @held.gaps.last() is some(gap) and gap.end == @next {
+    gap.end = next
   } else {
-    @allowance = none
+    @held.gaps.push(Gap { first: @next, end: next })
   }
+
+  @next = next
 }
 
 fn count_seam(edit seam: Seam) {

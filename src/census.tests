@@ -1,7 +1,14 @@
+import system { FakeDisk }
+import ./plain
+import ./samples { Piece, phrases_in, text_of }
+import ./seams { Length }
 import ./vocabulary { Vocabulary }
+
+with Fs, Disk, FileInfo, FileControl = FakeDisk.new()
 
 type Word = ant | bee | cat | dog | antidisestablishmentarianism
 type Minimum = Int where 1 <= it <= 4
+type SmallChunk = Int where 1 <= it <= 12
 
 test "words are added up across dictionaries, even those that were set aside" (
   batches: List<List<Word>>,
@@ -32,4 +39,41 @@ test "words are added up across dictionaries, even those that were set aside" (
       }
     }
   }
+}
+
+test "whichever batches are held, they and a pass over the rest have each phrase once" (
+  pieces: List<Piece>,
+  chunk_size: SmallChunk,
+  length: Length,
+  choices: [Bool; 6],
+  rejoin: Bool,
+) {
+  text = List.filled(20, text_of(pieces.first_items(20))).flatten()
+  Fs.files["in"] = text
+  corpus = Corpus.open(["in", "in"], chunk_size, rejoin)
+  var next = corpus.first_range(), found = List<List<u8>>(), buffer = List<u8>(), turn = 0
+  var progress = Progress { seam: Seam.new(1, rejoin), next, allowance: Allowance.new(0) }
+  while corpus.take_batch(edit next) is some(batch) {
+    (middles, edges) = corpus.read_batch(batch, edit buffer)
+    is_held = choices[turn % choices.size]
+    turn += 1
+    if is_held { found.append(phrases_in(middles, length)) }
+
+    numbered = Numbered { dictionary: 0, sheet: WordSheet.new() }
+    progress.allowance = Allowance.new(if is_held { allowance.no_limit } else { 0 })
+    progress.hold(Counted { numbered, samples: Samples.new() }, edges, next)
+  }
+
+  // However much text isn't held, it takes no memory.
+  expect progress.held.gaps.size <= progress.held.batches.size + 1
+
+  corpus.pass(
+    Seam.of(progress.held.edges, length, rejoin),
+    progress.held.gaps,
+    cleaned => phrases_in(cleaned, length),
+    results => { found.append(results.flatten()) },
+  )
+
+  once = plain.phrases(text, length, rejoin)
+  expect found.sorted() == (once + once).sorted()
 }

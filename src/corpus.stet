@@ -27,6 +27,10 @@ pub type Range { source: Size, start: Size, end: Size }
 // Ranges that follow each other, for one thread to count together.
 pub type Batch { ranges: List<Range>, pub readonly next: Range? }
 
+// The batches from `first` up to `end`, which aren't held, and the edges of the held text that
+// follows them.
+pub data Gap { first: Range?, end: Range?, edges_after: List<Edges> = [] }
+
 table Encoding | advice: LogLine {
   utf16        | "is UTF-16, so convert it to UTF-8 first"
   gzip         | "is compressed by gzip, so unpack it first"
@@ -67,40 +71,50 @@ fn open_source(path: Path) -> Source {
   }
 }
 
-// Makes one pass over the files from the range `rest` on. `seam` has the edges of the ranges before
-// it. `work` is given cleaned texts, on any core, and each phrase of the seam's length that isn't
-// in an earlier range's middle is in exactly one of them. `collect` is given its results a round at
-// a time.
+// Makes one pass over the files, reading only the gaps. `seam` has the edges of the ranges before
+// the first. `work` is given cleaned texts, on any core, and each phrase of the seam's length that
+// isn't in a held range's middle is in exactly one of them. `collect` is given its results a round
+// at a time.
 pub fn Corpus.pass<R: Copy + Owned>(
   self,
   take seam: Seam,
-  rest: Range?,
+  gaps: [Gap],
   work: concurrent fn([u8]) -> R,
   collect: fn(take List<R>),
 ) {
   claim if succeeds { Corpus.read never failed }
 
-  var next = rest
+  var at: Size = 0, next = gaps.first()?.first
   collect([work(seam.drain())])
 
-  while next is not none {
+  while at < gaps.size {
     invariant Corpus.read never failed
 
-    var round = List<Batch>()
-    while round.size < batches_per_core * cores.count() and @take_batch(edit next) is some(batch) {
-      round.push(batch)
+    // A round can span many gaps. Each batch goes with the number of its own.
+    var round = List<(Batch, Size)>()
+    while round.size < batches_per_core * cores.count() and at < gaps.size {
+      round.push((@take_batch(edit next) else panic("a gap ends where a batch does"), at))
+      if next == gaps[at].end {
+        at += 1
+        next = gaps.get(at)?.first
+      }
     }
 
-    done = cores.map(round, batch => {
+    done = cores.map(round, ((batch, _)) => {
       var buffer = List<u8>()
       (middles, edges) = @read_batch(batch, edit buffer)
       (work(middles), edges)
     })
 
     var results = List<R>()
-    for (result, edges) in take done {
+    for i, (result, edges) in take done {
       results.push(result)
       for edge in edges { seam.add(edge) }
+
+      (batch, gap) = round[i]
+      if batch.next == gaps[gap].end {
+        for edge in gaps[gap].edges_after { seam.add(edge) }
+      }
     }
 
     results.push(work(seam.drain()))

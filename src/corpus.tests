@@ -11,7 +11,7 @@ fn phrases_of(corpus: Corpus, length: Length) -> List<List<u8>> {
   var found = List<List<u8>>()
   corpus.pass(
     Seam.new(length, corpus.rejoin),
-    corpus.first_range(),
+    [Gap { first: corpus.first_range(), end: none }],
     cleaned => phrases_in(cleaned, length),
     results => { found.append(results.flatten()) },
   )

@@ -9,7 +9,7 @@ import parallel
 import ./allowance { Limit }
 import ./boxes { KeyBox, Packing, Width, shard_count }
 import ./census
-import ./corpus { Corpus, Range }
+import ./corpus { Corpus, Gap }
 import ./crew
 import ./dense
 import ./index { Index }
@@ -72,7 +72,7 @@ pub fn count(
     tallies = tally_phrases(
       corpus,
       replace(edit seams[length - 2], Seam.new(length, corpus.rejoin)),
-      held.rest,
+      held.gaps,
       known,
       packing,
       seed,
@@ -193,7 +193,7 @@ fn Known.next_packing(self, seed: u64) -> Packing {
 fn tally_phrases(
   corpus: Corpus,
   take seam: Seam,
-  rest: Range?,
+  gaps: [Gap],
   known: Known,
   packing: Packing,
   seed: u64,
@@ -201,7 +201,7 @@ fn tally_phrases(
   var tallies = List.filled(shard_count, Tally.new(seed))
   corpus.pass(
     seam,
-    rest,
+    gaps,
     cleaned => {
       ids = known.ids_in(cleaned)
       var dealer = Dealer.new(packing, ids.size)

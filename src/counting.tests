@@ -64,7 +64,7 @@ fn tallied(corpus: Corpus, known: Known) -> List<Int> {
   var tallies = tally_phrases(
     corpus,
     Seam.new(known.indexes.size + 2, corpus.rejoin),
-    corpus.first_range(),
+    [Gap { first: corpus.first_range(), end: none }],
     known,
     known.next_packing(seed: 0),
     seed: 0,
