@@ -143,7 +143,7 @@ These runs were on four cores of a busy machine at 2.1 GHz, with generated text 
 | 2 GB, the same megabyte repeated | `--min 4000` | 29,000 | 13 s | 0.06 GB |
 
 ## When `--hold` saves memory
-`--hold` only ever lowers how much text is held. It covers the held text and all that's kept for its words, but not each thread's working space, which is about 10 MiB, or up to 70 with the largest `--chunk-size`. With `--hold 0` no text is held, so more text with the same phrases takes no more memory to speak of, however long its blank lines are.
+`--hold` only ever lowers how much text is held. It covers the held text and all that's kept for its words, but not the working space. On the worst text, such as one-letter words, that's up to 40 MiB for each thread and 40 for the program. With a `--chunk-size` above the default, it's up to 70 for each thread and 80 for the program. With `--hold 0` no text is held, so more text with the same phrases takes no more memory to speak of, however long its blank lines are.
 
 **It doesn't limit the tallies,** the words or the list. Text that's read again has a counter of 20 to 45 bytes for each different phrase that's tallied, while held text is counted a shard at a time. So `--hold` saves memory when the text is large and few different phrases are tallied, as with a high `--min` or text that repeats. With a low `--min` or very varied text it can take more memory than the default. Reading again is slower either way.
 
