@@ -19,7 +19,7 @@ Each line has a count, a tab and a phrase. The most frequent come first, and tie
 | `-n`, `--max-words N` | Count phrases of up to N words, from 1 to 5 | 5 |
 | `--rejoin` | Count a word that's hyphenated at the end of a line as one word | off |
 | `-j`, `--threads N` | Use at most N threads | one for each core |
-| `--chunk-size BYTES` | Cut the files into ranges of this size, or of 4 MiB if that's less, which never changes the list | 262144 |
+| `--chunk-size BYTES` | Cut the files into ranges of this size, or of 1 MiB if that's less, which never changes the list | 262144 |
 | `--hold MIB` | Let text that's held in memory take at most this many mebibytes, from 0 up, which never changes the list | no limit of its own |
 | `--suggest K` | Print a table of the best K next words, from 1 up, in place of the list | the list |
 | `--letters N` | With `--suggest`, give suggestions for up to N typed characters, from 0 to 10 | 0 |

@@ -5,14 +5,16 @@ import system
 import ./seams { Edges, Seam }
 
 // Threads wait for each other at the end of a round, so each needs enough batches to even out.
+// All that they find is kept until then, so a round of long batches has fewer.
 const batches_per_core = 16
+const bytes_per_core = 4 << 20
 
 // Short ranges, such as those of small files, are put together until they reach one of these.
 const batch_bytes = 128 << 10
 const batch_ranges = 32
 
-// A longer range would only take more memory.
-const longest_range = 4 << 20
+// A longer range would only take more memory. Counting one can take 30 times its size.
+const longest_range = 1 << 20
 
 pub type ChunkSize = Int where it >= 1
 
@@ -91,9 +93,11 @@ pub fn Corpus.pass<R: Copy + Owned>(
     invariant Corpus.read never failed
 
     // A round can span many gaps. Each batch goes with the number of its own.
-    var round = List<(Batch, Size)>()
-    while round.size < batches_per_core * cores.count() and at < gaps.size {
-      round.push((@take_batch(edit next) else panic("a gap ends where a batch does"), at))
+    var round = List<(Batch, Size)>(), bytes = 0
+    while at < gaps.size and has_room(round.size, bytes) {
+      batch = @take_batch(edit next) else panic("a gap ends where a batch does")
+      bytes += batch.size()
+      round.push((batch, at))
       if next == gaps[at].end {
         at += 1
         next = gaps.get(at)?.first
@@ -121,6 +125,14 @@ pub fn Corpus.pass<R: Copy + Owned>(
     collect(results)
   }
 }
+
+// Whether a round that has this many batches and bytes can take another batch.
+fn has_room(batches: Size, bytes: Int) -> Bool {
+  batches < batches_per_core * cores.count() and bytes < bytes_per_core * cores.count()
+}
+
+// In bytes.
+fn Batch.size(self) -> Int { @ranges.sum(range => range.end - range.start) }
 
 // Fails if a file has changed since it was opened. Text that's held is never read again, so a
 // change to it wouldn't be noticed otherwise.
@@ -169,7 +181,7 @@ spec fn Corpus.lead_to(self, first: Range?, ranges: [Range], next: Range?) -> Bo
 // `buffer` can be any list. One that's passed each time only has to be cleared once.
 pub fn Corpus.read_batch(self, batch: Batch, edit buffer: List<u8>) -> (List<u8>, List<Edges>) {
   var middles = List<u8>(), edges = List<Edges>()
-  middles.reserve(batch.ranges.sum(range => range.end - range.start + 1))
+  middles.reserve(batch.size() + batch.ranges.size)
   for range in batch.ranges {
     size = range.end - range.start
     buffer.grow_to(size, 0)
