@@ -244,6 +244,34 @@ test "each of a ligature's letters is one character of a start" with scenarios {
   })
 }
 
+test "a run of invisible joiners in a word counts as it does without its repeats" with scenarios {
+  with_tool(() => {
+    text = "hyphen hy\u{ad}phen hy\u{ad}\u{ad}phen "
+      + "می\u{200c}روم می\u{200c}\u{200c}روم می\u{200c}\u{ad}\u{200c}روم\n"
+    expect_output(text, "--min 1 -n 1", "3\thyphen\n3\tمی\u{200c}روم\n")
+  })
+}
+
+test "such a run separates words anywhere else, even beside an apostrophe" with scenarios {
+  with_tool(() => {
+    text = "a{"\u{ad}".repeat(40)}b a\u{200d}\u{200d}\u{200c}\u{200c}\u{200d}b "
+      + "\u{200c}\u{200c}c\u{200c}\u{200c} d\u{ad}\u{ad}'e f'\u{200c}\u{200c}g\n"
+    lines = "1\tab\n1\ta\u{200d}\u{200c}\u{200d}b\n1\tc\n1\td\n1\te\n1\tf\n1\tg\n"
+    expect_output(text, "--min 1 -n 1", lines)
+    expect run_command("--min 1 -n 1 --chunk-size 3 a") == CommandResult { stdout: lines }
+  })
+}
+
+test "two soft hyphens at the end of a line break no word" with scenarios {
+  with_tool(() => {
+    expect_rejoined(
+      "sug\u{ad}\u{ad}ges-\ntion. up\u{ad}\u{ad}\nhill. sugges-\n\ntion.\n",
+      "--min 1 -n 2",
+      "1\thill\n1\tsugges\n1\tsuggestion\n1\ttion\n1\tup\n1\tup hill\n",
+    )
+  })
+}
+
 fn expect_rejoined(text: Str, options: Str, stdout: Str) {
   expect_output(text, "--rejoin {options}", stdout)
 }
