@@ -16,7 +16,7 @@
 10. Every lookup gives the same words in the same order with `--compact` as without it.
 11. With `--rejoin`, a rejoined word counts just as it would have unbroken, alone and in its phrases.
 12. Without `--rejoin`, no word is rejoined, and the option costs no time or memory.
-13. A ligature never changes a count, wherever the chunks were cut.
+13. A ligature, or a repeated joiner inside a word, never changes a count, wherever the chunks were cut.
 
 ## Other rules
 The owner has settled these:
@@ -29,7 +29,7 @@ The owner has settled these:
 And these follow from how it's built:
 - Phrases may overlap: "ha ha ha" has "ha ha" twice.
 - A file that's named twice is counted twice.
-- A soft hyphen inside a word is dropped. A zero-width joiner or non-joiner inside a word is kept. Other invisible characters, such as a byte-order mark, separate words.
+- Invisible characters other than the three joiners, such as a byte-order mark, separate words.
 - Each character is put in lower case by itself, and nothing but the seven ligatures is normalized. So "é" and "e" with a combining accent differ, and so do "ΟΔΟΣ" and "οδος".
 - A change to a file is noticed by its size, its modification time and its identity, at each read and once more when the counting ends. A file whose size isn't its real length, as in /proc, is reported as changed.
 - The run fails if 2^32 or more phrases reach the minimum, or 2^32 - 1 single words. Their list would need over 128 GB.
@@ -37,5 +37,5 @@ And these follow from how it's built:
 - `--letters 0` needs `--suggest`, as any other `--letters` does.
 - A start is made of whole characters. So a word that begins with "é" (C3 A9) isn't in the group whose start is the stray byte C3.
 - `--rejoin` never joins the end of one file to the start of the next.
-- A hyphen after an apostrophe or a zero-width joiner doesn't come directly after a word, so it breaks none.
+- A hyphen after an apostrophe or an invisible joiner, even a soft hyphen, doesn't come directly after a word, so it breaks none.
 - Bytes that aren't UTF-8 are rejoined as the letters that they count as. If two of them meet and happen to spell a character, it stays in the word as it is, even if it's a capital or a punctuation mark. That's the one exception to rule 11, since the same bytes with no break would be read as that character.

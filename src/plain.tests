@@ -39,6 +39,19 @@ fn is_letter(symbol: Symbol?) -> Bool {
 
 fn is_digit(symbol: Symbol?) -> Bool { symbol is some(:char('0'..='9')) }
 
+fn is_invisible(symbol: Symbol?) -> Bool {
+  symbol is some(:char('\u{ad}' | '\u{200c}' | '\u{200d}'))
+}
+
+// Returns how the invisible joiner at `at` is spelled, or none if its run is outside any word.
+fn spelling_in_run(symbols: [Symbol], at: Int, joiner: Char) -> List<u8>? {
+  if not is_letter(symbols[..at].last_where(symbol => not is_invisible(symbol))) { return none }
+  if not is_letter(symbols[at..].first_where(symbol => not is_invisible(symbol))) { return none }
+
+  is_repeat = symbols[..at].last_where(symbol => symbol != :char('\u{ad}')) == symbols[at]
+  if joiner == '\u{ad}' or is_repeat { [] } else { copy "{joiner}".bytes }
+}
+
 // Returns how a symbol is spelled in its word, or none if it's outside any word.
 fn spelling(symbols: [Symbol], at: Int) -> List<u8>? {
   (before, after) = (symbols.get(at - 1), symbols.get(at + 1))
@@ -47,8 +60,7 @@ fn spelling(symbols: [Symbol], at: Int) -> List<u8>? {
     :stray(byte) => [byte]
     :char(c) if is_letter(symbols[at]) => copy "{unicode.lower_char(c)}".bytes
     :char('\'' | '’') if is_inside => ['\'']
-    :char('\u{ad}') if is_inside => []
-    :char(c) if c is '\u{200c}' | '\u{200d}' and is_inside => copy "{c}".bytes
+    :char(c) if is_invisible(symbols[at]) => spelling_in_run(symbols, at, c)
     :char(c) if c is '.' | ',' and is_digit(before) and is_digit(after) => copy "{c}".bytes
     :char(_) => none
   }

@@ -26,6 +26,7 @@ pub table Piece | bytes: [u8] {
   curly         | "’".bytes
   soft_hyphen   | "\u{ad}".bytes
   non_joiner    | "\u{200c}".bytes
+  joiners       | "\u{200d}\u{ad}\u{200d}\u{200c}".bytes
   hyphen        | "-".bytes
   true_hyphen   | "\u{2010}".bytes
   broken        | "a-\n".bytes
@@ -41,6 +42,14 @@ pub table Piece | bytes: [u8] {
   lead_byte     | [0xe2]
   trailing_byte | [0x80]
 }
+
+pub table Joiner | text: Str {
+  soft_hyphen    | "\u{ad}"
+  non_joiner     | "\u{200c}"
+  joiner         | "\u{200d}"
+}
+
+pub fn run_of(joiners: [Joiner]) -> Text { joiners.map(joiner => joiner.text).join("") }
 
 pub fn text_of(pieces: [Piece]) -> List<u8> { pieces.flat_map(piece => copy piece.bytes) }
 

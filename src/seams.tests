@@ -1,5 +1,5 @@
 import ./plain
-import ./samples { Piece, phrases_in, text_of }
+import ./samples { Joiner, Piece, phrases_in, run_of, text_of }
 
 type ChunkSize = Int where 1 <= it <= 60
 
@@ -95,6 +95,31 @@ test "a sentence can be cut at any two bytes" {
   }
 }
 
+test "a run of joiners can stand between any two pieces, in chunks of any size" (
+  before: Piece,
+  joiners: List<Joiner>,
+  after: Piece,
+  size: ChunkSize,
+) {
+  text = concat(["v w x", before.bytes, run_of(joiners), after.bytes, "y and z"])
+  rejoin = each(false, true)
+  expect stitched(text.chunks(size).list(), 2, drains_often: true, rejoin)
+    == plain.phrases(text, 2, rejoin).sorted()
+}
+
+test "repeating a joiner in a word changes no count" (
+  joiners: List<Joiner>,
+  copies: [ChunkSize; 3],
+  size: ChunkSize,
+) {
+  repeated =
+    List.filled_by(joiners.size, i => joiners[i].text.repeat(copies[i % copies.size])).join("")
+  (once, often) = ("v w{run_of(joiners)}x y z", "v w{repeated}x y z")
+  rejoin = each(false, true)
+  expect stitched(often.bytes.chunks(size).list(), 2, drains_often: true, rejoin)
+    == stitched([once.bytes], 2, drains_often: true, rejoin)
+}
+
 // White space of each size, and what only looks like it or has some of its bytes.
 const blank_looking: List<Text> = [
   " ",
@@ -179,6 +204,25 @@ test "so it does where only a comma after a digit, or apostrophes, separate the 
   for chunk in text.bytes.chunks(each(1, 2, 3, 100)) {
     seam.add_chunk(chunk)
     expect seam.loose.size < 20
+  }
+}
+
+test "so it does on a long run of joiners, apart from those that a word is spelled with" {
+  pattern = run_of(List.filled_by(3, _ => each(Joiner.all)))
+  (before, after) = (each("", "x ", "x", "x'"), each("", " y", "y", "\ny"))
+  text = "{before}{pattern.repeat(100)}{after}".into_bytes()
+  for rejoin in [false, true] {
+    words = plain.phrases(text, 1, rejoin)
+    longest = words.map(word => word.size).max() else 0
+    for size in [1, 7, 100] {
+      var seam = Seam.new(1, rejoin)
+      for chunk in text.chunks(size) {
+        seam.add_chunk(chunk)
+        expect seam.loose.size < longest + size + 50
+      }
+
+      expect stitched(text.chunks(size).list(), 1, drains_often: true, rejoin) == words.sorted()
+    }
   }
 }
 
