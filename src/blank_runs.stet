@@ -4,6 +4,7 @@ part of prose
 pub spec fn appended(text: [u8], more: [u8]) -> [u8] {
   byte = more.last() else return text
   longer = appended(text, more[..more.size - 1]) + [byte]
+  if needless_size(longer) == 0 { return without_spare_joiner(longer) }
   longer[..longer.size - needless_size(longer)]
 }
 
@@ -35,19 +36,19 @@ pub spec fn without_char(text: [u8], at: Int) -> [u8] {
   text[..at] + text[at + width_at(text, at)..]
 }
 
-// Leaving out the needless bytes removes one spare blank, whatever comes after them.
-pub proof fn needless_bytes_are_spare(text: [u8], rest: [u8]) {
+// Leaving out the needless bytes removes one spare blank, whatever comes around the text.
+pub proof fn needless_bytes_are_spare(before: [u8], text: [u8], rest: [u8]) {
   spec kept = text.size - needless_size(text)
 
   require kept < text.size
 
-  spec spare = kept - Int(text.last() == '\n')
-  claim is_spare_blank(text + rest, spare)
-  claim without_char(text + rest, spare) == text[..kept] + rest
+  spec spare = before.size + kept - Int(text.last() == '\n')
+  claim is_spare_blank(before + text + rest, spare)
+  claim without_char(before + text + rest, spare) == before + text[..kept] + rest
 
   if text.last() != '\n' {
-    inner_role_is_kept([], text, rest, kept)
-    inner_role_is_kept([], text, rest, kept - blank_size_before(text, kept))
+    inner_role_is_kept(before, text, rest, kept)
+    inner_role_is_kept(before, text, rest, kept - blank_size_before(text, kept))
   }
 }
 

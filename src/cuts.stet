@@ -25,8 +25,13 @@ spec fn cleaned_at(text: [u8], at: Int, follows_word: Bool) -> [u8] {
 
   role = role_at(text, at) else return [text[at]]
   if role is :letter(lower) { return spelled(lower) }
-  if role is :joiner(spelling) and follows_word and has_letter(text, at + width_at(text, at)) {
-    return if spelling is some(kept) { encoded(kept) } else { [] }
+
+  next = at + width_at(text, at)
+  if role is :apostrophe and follows_word and has_letter(text, next) { return ['\''] }
+  if role is :joiner(spelling) and follows_word and sequel(text, next) is not :nothing {
+    // Of the joiners that repeat each other, only the last is kept.
+    kept = spelling else return []
+    return if sequel(text, next) == :joiner(kept) { [] } else { encoded(kept) }
   }
 
   if text[at] is '.' | ',' and has_digit(text, at - 1) and has_digit(text, at + 1) {
@@ -38,6 +43,21 @@ spec fn cleaned_at(text: [u8], at: Int, follows_word: Bool) -> [u8] {
   } else {
     [gap]
   }
+}
+
+// What a word goes on with, apart from soft hyphens. That's nothing unless a letter follows any
+// joiners.
+type Sequel = nothing | letter | joiner(WordChar)
+
+spec fn sequel(text: [u8], at: Int) -> Sequel {
+  decreases text.size - at
+
+  if role_at(text, at) is some(:joiner(spelling)) {
+    rest = sequel(text, at + width_at(text, at))
+    return if rest is not :nothing and spelling is some(kept) { :joiner(kept) } else { rest }
+  }
+
+  if has_letter(text, at) { :letter } else { :nothing }
 }
 
 // The size of the character that starts at `at`, or 0 if none does.
@@ -69,6 +89,26 @@ spec fn has_letter(text: [u8], at: Int) -> Bool {
 spec fn has_digit(text: [u8], at: Int) -> Bool { 0 <= at < text.size and '0' <= text[at] <= '9' }
 
 spec fn has_blank(text: [u8], at: Int) -> Bool { role_at(text, at) is some(:blank) }
+
+spec fn has_joiner(text: [u8], at: Int) -> Bool { role_at(text, at) is some(:joiner(_)) }
+
+spec fn has_three_joiners(text: [u8], at: Int) -> Bool {
+  second = at + width_at(text, at)
+  has_joiner(text, at)
+    and has_joiner(text, second)
+    and has_joiner(text, second + width_at(text, second))
+}
+
+// The size of the U+00AD, U+200C or U+200D that ends at `end`, or 0 if none does.
+spec fn joiner_size_before(text: [u8], end: Int) -> Int {
+  if text.get(end - 2) == 0xc2 and text.get(end - 1) == 0xad { return 2 }
+  is_zero_width = text.get(end - 3) == 0xe2
+    and text.get(end - 2) == 0x80
+    and text.get(end - 1) is some(0x8c | 0x8d)
+  if is_zero_width { 3 } else { 0 }
+}
+
+spec fn follows_joiner(text: [u8], at: Int) -> Bool { joiner_size_before(text, at) > 0 }
 
 // Whether the line has nothing but blanks from here to its end.
 spec fn is_blank_from(text: [u8], at: Int) -> Bool {
@@ -125,10 +165,19 @@ spec fn may_follow_blank(text: [u8], at: Int) -> Bool {
   blank_size_before(text, at) > 0 or (at < 4 and every k in 0..at { is_continuation_byte(text, k) })
 }
 
-// Whether this is a joiner, and the next character is all there and isn't a letter.
+// Whether this is an apostrophe or a joiner, and enough follows to tell that it's outside any word.
 spec fn joins_nothing(text: [u8], at: Int) -> Bool {
-  role_at(text, at) is some(:joiner(_))
-    and role_at(text, at + width_at(text, at)) is some(:joiner(_) | :blank | :separator | :terminal)
+  next = at + width_at(text, at)
+  match role_at(text, at) {
+    some(:apostrophe) => role_at(text, next) is not none | some(:letter(_))
+    some(:joiner(_)) => ends_run_soon(text, next)
+    else => false
+  }
+}
+
+spec fn ends_run_soon(text: [u8], at: Int) -> Bool {
+  end = if has_joiner(text, at) { at + width_at(text, at) } else { at }
+  role_at(text, end) is some(:apostrophe | :blank | :separator | :terminal)
 }
 
 spec fn may_be_digit(text: [u8], at: Int) -> Bool { at >= text.size or has_digit(text, at) }
@@ -312,7 +361,7 @@ fn block_role(code: u8) -> Role {
   match code {
     'A'..='Z' | 0xc0..=0xd6 | 0xd8..=0xde => :letter(Char(code + 0x20))
     '0'..='9' | 'a'..='z' | 0xdf..=0xf6 | 0xf8..=0xff => :letter(Char(code))
-    '\'' => :joiner('\'')
+    '\'' => :apostrophe
     '.' | '!' | '?' => :terminal
     '\t'..='\r' | ' ' => :blank
     else => :separator

@@ -2,7 +2,7 @@
 //
 // `clean` settles both, and writes the answer in a form that needs no context to read: each word
 // in lower case, with only `gap` and `stop` bytes between the words.
-part cuts, breaks, blocks, blank_runs, rejoining
+part cuts, breaks, blocks, blank_runs, joiner_runs, rejoining
 
 import masks
 import unicode
@@ -15,8 +15,9 @@ pub const stop: u8 = '\n'
 const block_size = 62
 const block_bits: u64 = (1 << block_size) - 1
 
-// A cut can be judged from this many bytes after it, which are enough for any two characters.
-pub const cut_reach = 8
+// A cut can be judged from this many bytes after it, which are enough for two joiners and one more
+// character.
+pub const cut_reach = 10
 
 // When words are rejoined, it takes this many: a hyphen, the five bytes that `append_text` may
 // leave of the blanks after it, and one more character.
@@ -33,9 +34,11 @@ type WordChar = Char where Int(it) > gap
 
 // What a character does, before its neighbors are taken into account.
 type Role =
-  | letter(lower: WordChar)      // It's part of a word, as digits and accents are too.
-  | joiner(spelling: WordChar?)  // It's part of a word only if it stands between two letters.
-  | blank                        // It's a line feed, or may be on a line that counts as blank.
+  | letter(lower: WordChar)  // It's part of a word, as digits and accents are too.
+  | apostrophe               // It's part of a word only if it stands between two letters.
+  // It's invisible, and is in a word if its run is between two letters.
+  | joiner(spelling: WordChar?)
+  | blank  // It's a line feed, or may be on a line that counts as blank.
   | separator
   | terminal
 
@@ -46,7 +49,7 @@ const common_roles: List<Role> =
 
 fn find_role(c: Char) -> Role {
   match c {
-    '\'' | '’' => return :joiner('\'')
+    '\'' | '’' => return :apostrophe
     '\u{200c}' | '\u{200d}' => return :joiner(c)  // These are part of Persian and Indic spelling.
     '\u{ad}' => return :joiner(none)  // A soft hyphen only marks where a line may break.
     // A paragraph separator is white space too, but it ends a sentence even on a line with words.
@@ -145,7 +148,7 @@ pub simd fn append_cleaned(edit out: List<u8>, text: [u8], rejoin: Bool) {
 
 // Whether the text on each side of `at` can be cleaned by itself, whatever comes before and after
 // `text`. That's so in front of a character that can't be in a word or in the middle of a blank
-// line. For some, such as an apostrophe, it takes the next character to tell. With `rejoin`,
+// line. For some, such as an apostrophe, it takes what comes next to tell. With `rejoin`,
 // the place mustn't be part of a break either.
 pub fn can_cut(text: [u8], at: Size, rejoin: Bool) -> Bool {
   require 0 < at < text.size
@@ -154,8 +157,9 @@ pub fn can_cut(text: [u8], at: Size, rejoin: Bool) -> Bool {
   // A text can be cut wherever a word ends, so only a single word ever has to be held whole.
   // - That leaves out a word whose last character may have begun before the text.
   // - With `rejoin`, it also leaves out a hyphen whose blanks reach the text's last three bytes.
+  // - A run of more than two joiners is cut before its last two, where this claim applies again.
   claim if ends_word(text, at, rejoin) and at + cut_reach <= text.size {
-    result or (rejoin and is_open_hyphen(text, at))
+    result or (rejoin and is_open_hyphen(text, at)) or has_three_joiners(text, at)
   }
 
   (c, width) = text.decode_char(at) else return false
@@ -163,11 +167,23 @@ pub fn can_cut(text: [u8], at: Size, rejoin: Bool) -> Bool {
     :letter(_) => false
     :blank if rejoin and ends_in_hyphen(text[..at]) => false
     _ if rejoin and may_start_break(text, at) => false
-    :joiner(_) => text.decode_char(at + width) is not none and not is_letter_at(text, at + width)
+    :apostrophe => text.decode_char(at + width) is not none and not is_letter_at(text, at + width)
+    :joiner(_) => run_ends_soon(text, at + width)
     _ if may_continue_number(text, at) => text.get(at + 1) is some(next) and not next.is_digit()
     :blank => not may_end_a_char(text[..at]) and last_blank_size(text[..at]) == 0
     :separator | :terminal => true
   }
+}
+
+// Whether a run of joiners ends at `at` or one joiner later, and not at a letter. Its last joiner
+// may look like the start of a break, so there has to be a cut before that too. Looking further
+// would go over a long run again at each of its places.
+fn run_ends_soon(text: [u8], at: Size) -> Bool {
+  claim result == ends_run_soon(text, at)
+
+  (c, width) = text.decode_char(at) else return false
+  end = if role_of(c) is :joiner(_) { at + width } else { at }
+  text.decode_char(end) is some((next, _)) and role_of(next) is not :letter(_) | :joiner(_)
 }
 
 // Whether this is a hyphen that may break a word, here or with more text after it.
@@ -203,8 +219,19 @@ inline fn last_blank_size(text: [u8]) -> Size {
   0
 }
 
-// Appends `more`, leaving out blanks that change no word or sentence. A run of blanks has no place
-// to cut, so it would otherwise be held whole.
+// Returns the size of the joiner that ends the text, or 0 if none does.
+inline fn last_joiner_size(text: [u8]) -> Size {
+  claim result == joiner_size_before(text, text.size)
+
+  match text {
+    [.., 0xc2, 0xad] => 2               // U+00AD
+    [.., 0xe2, 0x80, 0x8c | 0x8d] => 3  // U+200C and U+200D
+    else => 0
+  }
+}
+
+// Appends `more`, leaving out blanks and joiners that change no word or sentence. A run of either
+// has no place to cut, so it would otherwise be held whole.
 pub fn append_text(edit text: List<u8>, more: [u8]) {
   claim text == appended(old text, more)
 
@@ -217,8 +244,21 @@ pub fn append_text(edit text: List<u8>, more: [u8]) {
       size > 0 and last_blank_size(text[..text.size - size]) > 0
     }
 
-    if is_needless { text.truncate(text.size - size) }
+    if is_needless { text.truncate(text.size - size) } else { drop_spare_joiner(edit text) }
   }
+}
+
+// If the text ends in three joiners, drops the middle one if it's a soft hyphen or a repeat. Two
+// always stay, since a soft hyphen by itself could break a word.
+inline fn drop_spare_joiner(edit text: List<u8>) {
+  claim text == without_spare_joiner(old text)
+
+  end = text.size - last_joiner_size(text)
+  if end == text.size { return }
+
+  start = end - last_joiner_size(text[..end])
+  if start == end or last_joiner_size(text[..start]) == 0 { return }
+  if end - start == 2 or text[start - 1] == text[end - 1] { text.remove_range(start, end) }
 }
 
 // Cleans a block of ASCII and of the letters from À to ÿ. Returns a bit for each byte that it can't
@@ -297,6 +337,10 @@ inline fn between(mask: u64) -> u64 {
 // Cleans the character at `text[at]`, and returns its size.
 inline fn clean_char(text: [u8], at: Size, edit out: List<u8>) -> Size {
   proved require at < text.size
+  proved require if ends_in_word(out) and has_joiner(text, at) and follows_joiner(text, at) {
+    sequel(text, at) is not :nothing
+  }
+
   claim out == old out + cleaned_at(text, at, ends_in_word(old out))
   claim result == max(width_at(text, at), 1)
 
@@ -308,13 +352,19 @@ inline fn clean_char(text: [u8], at: Size, edit out: List<u8>) -> Size {
 
   match role_of(c) {
     :letter(lower) => push_letter(edit out, lower)
-    :joiner(spelling) if follows_word(out) and is_letter_at(text, at + width) => {
-      if spelling is some(kept) { push_char(edit out, kept) }
+    :apostrophe if follows_word(out) and is_letter_at(text, at + width) => out.push('\'')
+    // Only a run's first joiner has to look for its end. If that's a gap, so are the others.
+    :joiner(spelling)
+        if follows_word(out)
+          and (last_joiner_size(text[..at]) > 0 or leads_to_letter(text, at)) => {
+      if spelling is some(kept) and next_spelling(text, at + width) != kept {
+        push_char(edit out, kept)
+      }
     }
     _ if is_inside_number(text, at) => out.push(text[at])
     _ if starts_blank_line(text, at) => out.push(stop)
     :terminal => out.push(stop)
-    :joiner(_) | :blank | :separator => out.push(gap)
+    :apostrophe | :joiner(_) | :blank | :separator => out.push(gap)
   }
 
   width
@@ -328,6 +378,36 @@ fn is_letter_at(text: [u8], at: Size) -> Bool {
 
   (c, _) = text.decode_char(at) else return at < text.size
   role_of(c) is :letter(_)
+}
+
+// Whether a letter follows the joiners from `start` on.
+fn leads_to_letter(text: [u8], start: Size) -> Bool {
+  claim result == (sequel(text, start) is not :nothing)
+
+  var at = start
+  while text.decode_char(at) is some((c, width)) and role_of(c) is :joiner(_) {
+    invariant (sequel(text, at) is :nothing) == (sequel(text, start) is :nothing)
+
+    at += width
+  }
+
+  is_letter_at(text, at)
+}
+
+// Returns the first of the joiners from `start` on that isn't a soft hyphen.
+fn next_spelling(text: [u8], start: Size) -> WordChar? {
+  claim if sequel(text, start) is :joiner(next) { result == next }
+  claim if sequel(text, start) is :letter { result is none }
+
+  var at = start
+  while text.decode_char(at) is some((c, width)) and role_of(c) is :joiner(spelling) {
+    invariant sequel(text, at) == sequel(text, start)
+
+    if spelling is not none { return spelling }
+    at += width
+  }
+
+  none
 }
 
 // Whether this is a period or a comma between two digits, as in 3.14 or 1,000.

@@ -4,7 +4,7 @@
 // safely be cut to the last. It hands on the raw bytes on either side, and an *outline* of the
 // middle, which is its first and last few words with a stop between them. Joining all of these in
 // order gives the *seam*: a short text whose phrases are exactly those that no middle had.
-part laws, tokens, stitching
+part loose, laws, tokens, stitching
 
 import ./prose { cleaned_text, ends_in_word, gap, is_cut, stop }
 
@@ -135,12 +135,7 @@ fn last_tokens(cleaned: [u8], limit: Size) -> List<Token> {
   tokens
 }
 
-pub type Seam {
-  length: Length,
-  rejoin: Bool,
-  tokens: List<Token> = [],
-  loose: List<u8> = [],  // The raw bytes since the last cut.
-}
+pub type Seam { length: Length, rejoin: Bool, tokens: List<Token> = [], loose: Loose = Loose {} }
 
 pub fn Seam.new(length: Length, rejoin: Bool) -> Seam { Seam { length, rejoin } }
 
@@ -158,31 +153,30 @@ pub fn Seam.add(edit self, edges: Edges) {
   }
 
   // The end of a file leaves no bytes that a drain would miss.
-  claim if edges is :file_end { @loose.is_empty() }
+  claim if edges is :file_end { @loose.text().size == 0 }
   claim if are_tokens(old @tokens) and edges.has_tokens() { are_tokens(@tokens) }
 
   match edges {
     :uncut(bytes) => {
-      joint = @loose.size
+      joint = @loose.recent.size
       @add_loose(bytes)
 
       // A chunk can't judge a cut that depends on what comes before its start or after its end.
       // With tiny chunks those are all the cuts there are, so look for one here.
       reach = if @rejoin { prose.break_reach } else { prose.cut_reach }
-      end = min(joint + prose.longest_char, @loose.size)
+      end = min(joint + prose.longest_char, @loose.recent.size)
       for at in reverse max(joint - reach + 1, 1)..end {
-        if prose.can_cut(@loose, at, @rejoin) {
-          @repair_before(at)
-          break
-        }
+        if prose.can_cut(@loose.recent, at, @rejoin) { return @repair_before(at) }
       }
+
+      @loose.fold(joint, @rejoin)
     }
     :cut(head, outline, tail) => {
       prove every query: Query {
         if @is_for(query) {
           occurrences(
             @tokens
-              + text_tokens(prose.appended(@loose, head), @rejoin)
+              + text_tokens(@loose.folded() + prose.appended(@loose.recent, head), @rejoin)
               + @after_head(outline, tail, query),
             query.phrase,
           ) == @owed_with(edges, query)
@@ -190,7 +184,8 @@ pub fn Seam.add(edit self, edges: Edges) {
       } by {
         appending_keeps_counts(
           @tokens,
-          @loose,
+          @loose.folded(),
+          @loose.recent,
           head,
           [],
           @after_head(outline, tail, query),
@@ -202,7 +197,7 @@ pub fn Seam.add(edit self, edges: Edges) {
       @add_loose(head)
       @repair()
       add_outline(edit @tokens, outline, @length)
-      @loose.extend(tail)
+      @loose.recent.extend(tail)
     }
     :file_end => {
       // The end of a file ends its last word and sentence.
@@ -213,13 +208,14 @@ pub fn Seam.add(edit self, edges: Edges) {
 }
 
 fn Seam.add_loose(edit self, bytes: [u8]) {
-  claim @loose == prose.appended(old @loose, bytes)
+  claim @loose.text() == (old @loose).folded() + prose.appended(old @loose.recent, bytes)
   claim every query: Query {
     if @is_for(query) { @owed(query) == (old self).owed_after(bytes, query) }
   } by {
     appending_keeps_counts(
       @tokens,
-      old @loose,
+      (old @loose).folded(),
+      old @loose.recent,
       bytes,
       query.rest,
       query.later,
@@ -228,26 +224,27 @@ fn Seam.add_loose(edit self, bytes: [u8]) {
     )
   }
 
-  prose.append_text(edit @loose, bytes)
+  prose.append_text(edit @loose.recent, bytes)
 }
 
 fn Seam.repair_before(edit self, cut: Size) {
-  proved require is_cut(@loose, cut, @rejoin)
+  proved require is_cut(@loose.recent, cut, @rejoin)
   claim every query: Query { @owed(query) == (old self).owed(query) } by {
-    cuts_keep_tokens([], old @loose, query.rest, cut, @rejoin)
+    cuts_keep_tokens((old @loose).folded(), old @loose.recent, query.rest, cut, @rejoin)
   }
 
   claim if are_tokens(old @tokens) { are_tokens(@tokens) }
 
-  rest = @loose.split_off(cut)
+  rest = @loose.recent.split_off(cut)
   @repair()
-  @loose = rest
+  @loose.recent = rest
 }
 
 fn Seam.repair(edit self) {
-  claim @tokens == old @tokens + text_tokens(old @loose, @rejoin) and @loose.is_empty()
+  claim @tokens == old @tokens + text_tokens((old @loose).text(), @rejoin)
+  claim @loose.folded().size == 0 and @loose.recent.is_empty()
 
-  cleaned = prose.clean(@loose.take(), @rejoin)
+  cleaned = prose.clean(@loose.drain(@rejoin), @rejoin)
   @tokens.append(first_tokens(cleaned, cleaned.size))
 }
 
@@ -262,7 +259,7 @@ pub fn Seam.drain(edit self) -> List<u8> {
   } by {
     draining_keeps_counts(
       old @tokens,
-      text_tokens(@loose + query.rest, @rejoin) + query.later,
+      text_tokens(@loose.text() + query.rest, @rejoin) + query.later,
       query.phrase,
     )
   }

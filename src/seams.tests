@@ -22,6 +22,9 @@ fn stitched(
   found.sorted()
 }
 
+// The bytes that it keeps.
+fn Loose.size(self) -> Size { @earlier.size + @recent.size }
+
 fn Seam.add_chunk(edit self, chunk: [u8]) {
   var middle = List<u8>()
   @add(split(chunk, edit middle, @rejoin))
@@ -156,7 +159,7 @@ test "the seam stays small on a long blank line, whatever it's made of" {
       var seam = Seam.new(2, rejoin: false)
       for chunk in "x\n{(a + b).repeat(100)}\ny".bytes.chunks(size) {
         seam.add_chunk(chunk)
-        expect seam.loose.size < size + 20
+        expect seam.loose.size() < size + 20
       }
     }
   }
@@ -168,7 +171,7 @@ test "so it does on long blanks after a hyphen, whether or not they break a word
   var seam = Seam.new(2, rejoin: true)
   for chunk in text.chunks(size) {
     seam.add_chunk(chunk)
-    expect seam.loose.size < size + 20
+    expect seam.loose.size() < size + 20
   }
 
   expect stitched(text.chunks(size).list(), 2, drains_often: true, rejoin: true)
@@ -183,7 +186,7 @@ test "so it does where every word ends in a hyphen that breaks nothing" {
     var seam = Seam.new(5, rejoin: true)
     for chunk in (word + hyphen + after).repeat(100).bytes.chunks(size) {
       seam.add_chunk(chunk)
-      expect seam.loose.size < size + 40
+      expect seam.loose.size() < size + 40
     }
   }
 }
@@ -194,7 +197,7 @@ test "the seam stays small, even with no sentences, no spaces or no words" {
   for chunk in text.bytes.chunks(each(1, 2, 3, 100)) {
     seam.add_chunk(chunk)
     expect seam.drain().size < 100
-    expect seam.loose.size < 10
+    expect seam.loose.size() < 10
   }
 }
 
@@ -203,7 +206,7 @@ test "so it does where only a comma after a digit, or apostrophes, separate the 
   var seam = Seam.new(5, rejoin: each(false, true))
   for chunk in text.bytes.chunks(each(1, 2, 3, 100)) {
     seam.add_chunk(chunk)
-    expect seam.loose.size < 20
+    expect seam.loose.size() < 20
   }
 }
 
@@ -218,11 +221,45 @@ test "so it does on a long run of joiners, apart from those that a word is spell
       var seam = Seam.new(1, rejoin)
       for chunk in text.chunks(size) {
         seam.add_chunk(chunk)
-        expect seam.loose.size < longest + size + 50
+        expect seam.loose.size() < longest + size + 50
       }
 
       expect stitched(text.chunks(size).list(), 1, drains_often: true, rejoin) == words.sorted()
     }
+  }
+}
+
+type Repeats = Int where 0 <= it <= 30
+
+test "long runs are spelled in full, whatever is between them" (
+  runs: List<(Piece, List<Joiner>, Repeats)>,
+  size: ChunkSize,
+) {
+  text = runs.first_items(4).flat_map(((piece, joiners, repeats)) => {
+    concat([piece.bytes, run_of(joiners.first_items(5)).repeat(repeats)])
+  })
+
+  rejoin = each(false, true)
+  expect stitched((text + ['z']).chunks(size).list(), 1, drains_often: true, rejoin)
+    == plain.phrases(text + ['z'], 1, rejoin).sorted()
+}
+
+test "the seam stays small on a long run before a word that has another" {
+  (run, size) = ("\u{200c}\u{200d}".repeat(200), each(1, 7, 100))
+  var seam = Seam.new(1, rejoin: each(false, true))
+  for chunk in "x {run}y{run} z".bytes.chunks(size) {
+    seam.add_chunk(chunk)
+    expect seam.loose.size() < 2 * size + 60
+  }
+}
+
+test "so it does where every word ends in a run that only looks like a break" {
+  text = "a{each(Joiner.all).text.repeat(each(1..=4))}\u{ad}\n".repeat(100)
+  size = each(1, 2, 3, 7, 100)
+  var seam = Seam.new(5, rejoin: true)
+  for chunk in text.bytes.chunks(size) {
+    seam.add_chunk(chunk)
+    expect seam.loose.size() < size + 30
   }
 }
 
@@ -231,14 +268,19 @@ fn check_loose_bytes(pattern: [Piece], chunk_size: ChunkSize, rejoin: Bool) {
   text = List.filled(60, text_of(pattern)).flatten()
   longest = plain.sentences(text, rejoin).flatten().map(word => word.size).max() else 0
 
-  // Cleaning can shrink a letter and a soft hyphen from five bytes to one. A letter and a break can
-  // have as many as the pattern.
-  shrinkage = if rejoin { max(text_of(pattern).size, 5) } else { 5 }
+  has_run = Joiner.all.any(a => Joiner.all.any(b => text.contains(a.text + b.text)))
+
+  // Cleaning can shrink a letter and a soft hyphen from five bytes to one, or from seven with the
+  // two that are kept of a run. A letter and a break can have as many as the pattern.
+  shrinkage = max(if has_run { 7 } else { 5 }, if rejoin { text_of(pattern).size } else { 0 })
+
+  // A run is only counted, and not kept, from its third pair on.
+  run_size = if has_run { three_pairs.size } else { 0 }
   reach = if rejoin { prose.break_reach } else { prose.cut_reach }
   var seam = Seam.new(5, rejoin)
   for chunk in text.chunks(chunk_size) {
     seam.add_chunk(chunk)
-    expect seam.loose.size <= shrinkage * longest + chunk_size + 2 * reach
+    expect seam.loose.size() <= shrinkage * longest + run_size + chunk_size + 2 * reach
   }
 }
 

@@ -7,18 +7,28 @@ part of seams
 // A phrase to count, the rest of the current file, and the tokens that come after that file.
 data Query { phrase: List<Token>, rest: List<u8>, later: List<Token> }
 
+spec fn Loose.text(self) -> [u8] { @folded() + @recent }
+spec fn Loose.folded(self) -> [u8] { with_pairs(@earlier, @pairs) }
+
+spec fn with_pairs(text: [u8], pairs: Int) -> [u8] {
+  if pairs <= 0 { text } else { with_pairs(text, pairs - 1) + joiner_pair }
+}
+
 spec fn Seam.is_for(self, query: Query) -> Bool {
   is_phrase(query.phrase) and query.phrase.size == @length
 }
 
 spec fn Seam.owed(self, query: Query) -> Int {
-  occurrences(@tokens + text_tokens(@loose + query.rest, @rejoin) + query.later, query.phrase)
+  occurrences(
+    @tokens + text_tokens(@loose.text() + query.rest, @rejoin) + query.later,
+    query.phrase,
+  )
 }
 
 // What's owed if these bytes come next.
 spec fn Seam.owed_after(self, bytes: [u8], query: Query) -> Int {
   occurrences(
-    @tokens + text_tokens(@loose + bytes + query.rest, @rejoin) + query.later,
+    @tokens + text_tokens(@loose.text() + bytes + query.rest, @rejoin) + query.later,
     query.phrase,
   )
 }
@@ -28,12 +38,12 @@ spec fn Seam.owed_with(self, edges: Edges, query: Query) -> Int {
   match edges {
     :uncut(bytes) => @owed_after(bytes, query)
     :cut(head, kept, tail) => occurrences(
-      @tokens + text_tokens(@loose + head, @rejoin) + @after_head(kept, tail, query),
+      @tokens + text_tokens(@loose.text() + head, @rejoin) + @after_head(kept, tail, query),
       query.phrase,
     )
     :file_end => occurrences(
       @tokens
-        + text_tokens(@loose, @rejoin)
+        + text_tokens(@loose.text(), @rejoin)
         + [Token()]
         + text_tokens(query.rest, @rejoin)
         + query.later,
@@ -60,10 +70,10 @@ pub proof fn edges_keep_counts(seam: Seam, chunk: [u8], edges: Edges, query: Que
   claim edges.has_tokens()
 
   if edges is :cut(head, _, tail) {
-    two_cuts_keep_tokens(seam.loose, head, middle, tail, query.rest, seam.rejoin)
+    two_cuts_keep_tokens(seam.loose.text(), head, middle, tail, query.rest, seam.rejoin)
     outlines_can_be_shortened(text_tokens(middle, seam.rejoin), seam.length)
     outlines_keep_counts(
-      seam.tokens + text_tokens(seam.loose + head, seam.rejoin),
+      seam.tokens + text_tokens(seam.loose.text() + head, seam.rejoin),
       text_tokens(middle, seam.rejoin),
       text_tokens(tail + query.rest, seam.rejoin) + query.later,
       query.phrase,

@@ -77,9 +77,10 @@ proof fn last_token(cleaned: [u8], start: Int) {
   tokens_join(cleaned[..end], cleaned[end..])
 }
 
-// The blanks that the seam leaves out change no count.
+// The blanks and joiners that the seam leaves out change no count.
 pub proof fn appending_keeps_counts(
   before: [Token],
+  start: [u8],
   text: [u8],
   more: [u8],
   rest: [u8],
@@ -89,13 +90,16 @@ pub proof fn appending_keeps_counts(
 ) {
   require is_phrase(phrase)
   decreases more.size
-  claim occurrences(before + text_tokens(prose.appended(text, more) + rest, rejoin) + later, phrase)
-    == occurrences(before + text_tokens(text + more + rest, rejoin) + later, phrase)
+  claim occurrences(
+    before + text_tokens(start + prose.appended(text, more) + rest, rejoin) + later,
+    phrase,
+  ) == occurrences(before + text_tokens(start + text + more + rest, rejoin) + later, phrase)
 
   if more.last() is some(byte) {
     earlier = prose.appended(text, more[..more.size - 1])
     appending_keeps_counts(
       before,
+      start,
       text,
       more[..more.size - 1],
       [byte] + rest,
@@ -106,11 +110,11 @@ pub proof fn appending_keeps_counts(
     longer = earlier + [byte]
     kept = longer.size - prose.needless_size(longer)
     if kept < longer.size {
-      prose.needless_bytes_are_spare(longer, rest)
+      prose.needless_bytes_are_spare(start, longer, rest)
       spare_blanks_keep_counts(
         before,
-        longer + rest,
-        kept - Int(byte == '\n'),
+        start + longer + rest,
+        start.size + kept - Int(byte == '\n'),
         later,
         phrase,
         rejoin,

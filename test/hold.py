@@ -68,4 +68,14 @@ with open("in", "w", encoding="utf-8") as file:
 listed, mebibytes = run("--rejoin", "--hold=0", "--min=1", "--max-words=2", "in")
 assert listed == [(2, "red"), (1, "fo"), (1, "fox"), (1, "red fo"), (1, "red fox"), (1, "x")]
 assert mebibytes <= taken[0] + WORKING_MEBIBYTES, f"the breaks took {mebibytes} MiB"
+
+# Nor do long runs of joiners, in a word or on either side of one.
+with open("in", "w", encoding="utf-8") as file:
+    for before, joiners in ("red fo", "\xad"), ("x. ", "\u200c\u200d"), ("red", "\u200d\xad\u200c"):
+        file.write(before)
+        file.writelines(joiners * 10_000 for _ in range(1_000))
+    file.write(" fox")
+listed, mebibytes = run("--hold=0", "--min=1", "--max-words=2", "in")
+assert listed == [(2, "fox"), (2, "red"), (2, "red fox")]
+assert mebibytes <= taken[0] + WORKING_MEBIBYTES, f"the joiners took {mebibytes} MiB"
 os.remove("in")
