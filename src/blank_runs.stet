@@ -132,6 +132,16 @@ proof fn earlier_char_is_kept(text: [u8], spare: Int, at: Int, follows_word: Boo
   if text[at] < 0x80 { ascii_roles(text, at) }
   if at + width_at(text, at) < spare { earlier_role_is_kept(text, spare, at + width_at(text, at)) }
   earlier_blank_is_kept(text, spare, at + 1)
+  if has_joiner(text, at) { earlier_sequel_is_kept(text, spare, at + width_at(text, at)) }
+}
+
+proof fn earlier_sequel_is_kept(text: [u8], spare: Int, at: Int) {
+  require is_spare_blank(text, spare), 0 <= at < spare
+  decreases spare - at
+  claim sequel(text, at) == sequel(without_char(text, spare), at)
+
+  earlier_role_is_kept(text, spare, at)
+  if has_joiner(text, at) { earlier_sequel_is_kept(text, spare, at + width_at(text, at)) }
 }
 
 proof fn earlier_blank_is_kept(text: [u8], spare: Int, at: Int) {
@@ -280,4 +290,18 @@ proof fn later_char_is_kept(text: [u8], spare: Int, at: Int, follows_word: Bool)
   prove has_digit(text, moved - 1) == has_digit(without_char(text, spare), at - 1)
   later_role_is_kept(text, spare, at + width_at(text, moved))
   later_blank_is_kept(text, spare, at + 1)
+  later_sequel_is_kept(text, spare, at + width_at(text, moved))
+}
+
+proof fn later_sequel_is_kept(text: [u8], spare: Int, at: Int) {
+  require 0 <= spare < text.size, spare <= at
+  decreases text.size - at
+
+  spec moved = at + width_at(text, spare)
+  claim sequel(text, moved) == sequel(without_char(text, spare), at)
+
+  later_role_is_kept(text, spare, at)
+  if has_joiner(text, moved) {
+    later_sequel_is_kept(text, spare, at + width_at(text, moved))
+  }
 }

@@ -64,7 +64,7 @@ spec fn is_inside_break(text: [u8], at: Int, rejoin: Bool) -> Bool {
   rejoin
     and ends_in_word(cleaned_before(text, at, rejoin))
     and follows_hyphen_or_blank(text, at)
-    and not has_letter(text, at)
+    and sequel(text, at) is :nothing
 }
 
 const hyphen_roles_agree: Bool =

@@ -189,7 +189,11 @@ pub proof fn cuts_need_no_context(before: [u8], chunk: [u8], after: [u8], at: In
 
   inner_role_is_kept(before, chunk, after, at)
   if joins_nothing(chunk, at) {
-    inner_role_is_kept(before, chunk, after, at + width_at(chunk, at))
+    next = at + width_at(chunk, at)
+    inner_role_is_kept(before, chunk, after, next)
+    if has_joiner(chunk, at) and has_joiner(chunk, next) {
+      inner_role_is_kept(before, chunk, after, next + width_at(chunk, next))
+    }
   }
 
   if rejoin and hyphen_size(chunk, at) > 0 {
@@ -266,10 +270,30 @@ proof fn left_char_is_kept(text: [u8], cut: Int, at: Int, follows_word: Bool) {
 
   next = at + width_at(text, at)
   if next < cut { left_role_is_kept(text, cut, next) }
+  left_role_is_kept(text, cut, at)
+  left_sequel_is_kept(text, cut, next)
   if text[at] == '\n' {
     ascii_roles(text, at)
     left_blank_is_kept(text, cut, at + 1)
   }
+}
+
+proof fn left_sequel_is_kept(text: [u8], cut: Int, at: Int) {
+  require is_cut(text, cut, false), 0 <= at <= cut
+  decreases cut - at
+  claim sequel(text, at) == sequel(text[..cut], at)
+
+  if at < cut {
+    left_role_is_kept(text, cut, at)
+    if has_joiner(text, at) { left_sequel_is_kept(text, cut, at + width_at(text, at)) }
+  } else {
+    cuts_have_no_sequel(text, cut)
+  }
+}
+
+proof fn cuts_have_no_sequel(text: [u8], cut: Int) {
+  require is_cut(text, cut, false)
+  claim sequel(text, cut) is :nothing by { unfold sequel(text, cut) 3 }
 }
 
 proof fn left_blank_is_kept(text: [u8], cut: Int, at: Int) {
@@ -325,6 +349,18 @@ proof fn right_char_is_kept(text: [u8], cut: Int, at: Int, follows_word: Bool) {
   claim if at == 0 { alone == [gap] or alone == [stop] }
 
   right_blank_is_kept(text, cut, at + 1)
+  right_sequel_is_kept(text, cut, at + width_at(text, cut + at))
+  cuts_have_no_sequel(text, cut)
+}
+
+proof fn right_sequel_is_kept(text: [u8], cut: Int, at: Int) {
+  require 0 <= cut <= text.size, 0 <= at
+  decreases text.size - at
+  claim sequel(text, cut + at) == sequel(text[cut..], at)
+
+  if has_joiner(text, cut + at) {
+    right_sequel_is_kept(text, cut, at + width_at(text, cut + at))
+  }
 }
 
 proof fn right_blank_is_kept(text: [u8], cut: Int, at: Int) {

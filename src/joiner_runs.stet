@@ -9,3 +9,307 @@ pub spec fn without_spare_joiner(text: [u8]) -> [u8] {
     and (end - start == 2 or text[start - 1] == text[end - 1])
   if is_spare { text[..start] + text[end..] } else { text }
 }
+
+const joiner_roles_agree: Bool = common_roles[0xad] == :joiner(none)
+  and common_roles[0x200c] == :joiner('\u{200c}')
+  and common_roles[0x200d] == :joiner('\u{200d}')
+
+spec fn joiner_ending_in(byte: u8) -> WordChar? {
+  if byte == 0xad { none } else if byte == 0x8c { '\u{200c}' } else { '\u{200d}' }
+}
+
+proof fn joiner_roles(text: [u8], end: Int) {
+  require follows_joiner(text, end)
+
+  spec at = end - joiner_size_before(text, end)
+  claim width_at(text, at) == end - at and not is_inside_char(text, at)
+  claim role_at(text, at) == Role.joiner(joiner_ending_in(text[end - 1]))
+
+  prove joiner_roles_agree
+}
+
+// What the plain pass makes of the joiner that ends at `end`, if another follows it.
+proof fn one_more_joiner(text: [u8], end: Int, rejoin: Bool) {
+  require follows_joiner(text, end), has_joiner(text, end)
+
+  spec at = end - joiner_size_before(text, end)
+  spec earlier = cleaned_before(text, at, rejoin)
+  spec spelling = joiner_ending_in(text[end - 1])
+  claim has_joiner(text, at)
+  claim sequel(text, at)
+    == if sequel(text, end) is not :nothing and spelling is some(kept) {
+      :joiner(kept)
+    } else {
+      sequel(text, end)
+    }
+
+  claim cleaned_before(text, end, rejoin)
+    == earlier
+      + if not ends_in_word(earlier) or sequel(text, end) is :nothing {
+        [gap]
+      } else if sequel(text, at) == sequel(text, end) {
+        []
+      } else {
+        text[at..end]
+      }
+
+  joiner_roles(text, end)
+  one_more_char(text, at, rejoin)
+  prove not is_in_break(text, at)
+}
+
+// A joiner only stays in its word if a letter ends its run.
+proof fn joiners_in_words_lead_on(text: [u8], at: Int, rejoin: Bool) {
+  claim if ends_in_word(cleaned_before(text, at, rejoin))
+      and has_joiner(text, at)
+      and follows_joiner(text, at) {
+    sequel(text, at) is not :nothing
+  }
+
+  if has_joiner(text, at) and follows_joiner(text, at) { one_more_joiner(text, at, rejoin) }
+}
+
+// Whether two texts are the same up to a joiner at `size`, and a word would go on alike from there.
+spec fn start_alike(a: [u8], b: [u8], size: Int) -> Bool {
+  0 <= size < min(a.size, b.size)
+    and (every k in 0..size { a[k] == b[k] })
+    and has_joiner(a, size)
+    and has_joiner(b, size)
+    and sequel(a, size) == sequel(b, size)
+}
+
+proof fn starts_are_cleaned_alike(a: [u8], b: [u8], size: Int, end: Int, rejoin: Bool) {
+  require start_alike(a, b, size), 0 <= end <= size
+  claim cleaned_before(a, end, rejoin) == cleaned_before(b, end, rejoin)
+
+  if end > 0 {
+    starts_are_cleaned_alike(a, b, size, end - 1, rejoin)
+    breaks_are_alike(a, b, size, end - 1)
+    chars_are_alike(a, b, size, end - 1, ends_in_word(cleaned_before(a, end - 1, rejoin)))
+  }
+}
+
+proof fn roles_are_alike(a: [u8], b: [u8], size: Int, at: Int) {
+  require start_alike(a, b, size), at < size
+  claim width_at(a, at) == width_at(b, at) and role_at(a, at) == role_at(b, at)
+  claim at + width_at(a, at) <= size
+}
+
+proof fn chars_are_alike(a: [u8], b: [u8], size: Int, at: Int, follows_word: Bool) {
+  require start_alike(a, b, size), 0 <= at < size
+  claim cleaned_at(a, at, follows_word) == cleaned_at(b, at, follows_word)
+
+  next = at + width_at(a, at)
+  roles_are_alike(a, b, size, at)
+  if next < size { roles_are_alike(a, b, size, next) }
+  if a[size] < 0x80 { ascii_roles(a, size) }
+  if b[size] < 0x80 { ascii_roles(b, size) }
+  rests_are_alike(a, b, size, at + 1, 0)
+  rests_are_alike(a, b, size, next, 0)
+}
+
+proof fn breaks_are_alike(a: [u8], b: [u8], size: Int, at: Int) {
+  require start_alike(a, b, size), 0 <= at < size
+  claim is_inside_char(a, at) == is_inside_char(b, at)
+  claim is_in_break(a, at) == is_in_break(b, at)
+
+  roles_are_alike(a, b, size, at)
+  roles_are_alike(a, b, size, at - 1)
+  roles_are_alike(a, b, size, at - 2)
+  roles_are_alike(a, b, size, at - 3)
+  roles_are_alike(a, b, size, at - 4)
+  rests_are_alike(a, b, size, at + hyphen_size(a, at), 0)
+}
+
+proof fn rests_are_alike(a: [u8], b: [u8], size: Int, at: Int, line_feeds: Int) {
+  require start_alike(a, b, size), 0 <= at <= size
+  decreases size - at
+  claim sequel(a, at) == sequel(b, at) and is_blank_from(a, at) == is_blank_from(b, at)
+  claim word_goes_on(a, at, line_feeds) == word_goes_on(b, at, line_feeds)
+
+  if at < size {
+    roles_are_alike(a, b, size, at)
+    if width_at(a, at) > 0 {
+      rests_are_alike(a, b, size, at + width_at(a, at), line_feeds + Int(a[at] == '\n'))
+    }
+  }
+}
+
+spec fn is_inside_run(text: [u8], at: Int) -> Bool {
+  follows_joiner(text, at) and has_joiner(text, at)
+}
+
+// What's made of a text from the inside of a run on depends only on whether that's in a word.
+proof fn ends_are_cleaned_alike(a: [u8], i: Int, b: [u8], j: Int, size: Int, rejoin: Bool) {
+  require is_inside_run(a, i), is_inside_run(b, j), a[i..] == b[j..], 0 <= size <= a.size - i
+
+  spec start = cleaned_before(b, j, rejoin)
+
+  require ends_in_word(cleaned_before(a, i, rejoin)) == ends_in_word(start)
+
+  claim start.is_prefix_of(cleaned_before(b, j + size, rejoin))
+  claim cleaned_before(a, i + size, rejoin)
+    == cleaned_before(a, i, rejoin) + cleaned_before(b, j + size, rejoin)[start.size..]
+
+  if size > 0 {
+    ends_are_cleaned_alike(a, i, b, j, size - 1, rejoin)
+    follows_word = ends_in_word(cleaned_before(a, i + size - 1, rejoin))
+    end_char_is_kept(a, i, size - 1, follows_word)
+    end_char_is_kept(b, j, size - 1, follows_word)
+  }
+}
+
+proof fn end_char_is_kept(text: [u8], first: Int, at: Int, follows_word: Bool) {
+  require is_inside_run(text, first), 0 <= at < text.size - first
+  claim cleaned_at(text, first + at, follows_word) == cleaned_at(text[first..], at, follows_word)
+  claim is_inside_char(text, first + at) == is_inside_char(text[first..], at)
+  claim is_in_break(text, first + at) == is_in_break(text[first..], at)
+
+  right_blank_is_kept(text, first, at + 1)
+  right_sequel_is_kept(text, first, at + width_at(text, first + at))
+  right_rest_is_kept(text, first, at + hyphen_size(text, first + at), 0)
+  if at > 0 { right_break_is_kept(text, first, at) }
+}
+
+// Whether `text[start..end]` is a soft hyphen or a repeat, between two other joiners.
+pub spec fn is_spare_joiner(text: [u8], start: Int, end: Int) -> Bool {
+  start == end - joiner_size_before(text, end)
+    and is_inside_run(text, end)
+    and follows_joiner(text, start)
+    and (end - start == 2 or text[start - 1] == text[end - 1])
+}
+
+// Returns where the joiner that's dropped starts and ends, in a text that has more around it.
+pub spec fn dropped_joiner(before: [u8], text: [u8]) -> (Int, Int) {
+  end = text.size - joiner_size_before(text, text.size)
+  (before.size + end - joiner_size_before(text, end), before.size + end)
+}
+
+pub proof fn dropped_joiners_are_spare(before: [u8], text: [u8], rest: [u8]) {
+  require without_spare_joiner(text) != text
+
+  spec whole = before + text + rest
+  spec start = dropped_joiner(before, text).0
+  spec end = dropped_joiner(before, text).1
+  claim is_spare_joiner(whole, start, end)
+  claim whole[..start] + whole[end..] == before + without_spare_joiner(text) + rest
+
+  joiner_roles(whole, before.size + text.size)
+}
+
+// A spare joiner adds nothing to a word, and only a gap anywhere else.
+pub proof fn spare_joiners_add_nothing(text: [u8], start: Int, end: Int, rejoin: Bool) {
+  require is_spare_joiner(text, start, end)
+
+  spec without = text[..start] + text[end..]
+  spec earlier = cleaned_before(without, start, rejoin)
+  spec shorter = cleaned_text(without, rejoin)
+  claim earlier.is_prefix_of(shorter)
+  claim cleaned_text(text, rejoin)
+    == earlier + (if ends_in_word(earlier) { [] } else { [gap] }) + shorter[earlier.size..]
+
+  spare_joiners_change_no_start(text, start, end, rejoin)
+  ends_are_cleaned_alike(text, end, without, start, text.size - end, rejoin)
+}
+
+proof fn spare_joiners_change_no_start(text: [u8], start: Int, end: Int, rejoin: Bool) {
+  require is_spare_joiner(text, start, end)
+
+  spec without = text[..start] + text[end..]
+  spec earlier = cleaned_before(without, start, rejoin)
+  claim is_inside_run(without, start)
+  claim cleaned_before(text, end, rejoin)
+    == earlier + if ends_in_word(earlier) { [] } else { [gap] }
+
+  first = start - joiner_size_before(text, start)
+  prove joiner_size_before(without, start) == start - first
+  prove text[end..] == without[start..]
+  right_sequel_is_kept(text, end, 0)
+  right_sequel_is_kept(without, start, 0)
+  prove has_joiner(without, start)
+  one_more_joiner(text, end, rejoin)
+  one_more_joiner(text, start, rejoin)
+  one_more_joiner(without, start, rejoin)
+  starts_are_cleaned_alike(text, without, first, first, rejoin)
+}
+
+spec fn follows_pair(text: [u8], at: Int) -> Bool {
+  joiner_size_before(text, at) == 3
+    and text[at - 1] == 0x8c
+    and joiner_size_before(text, at - 3) == 3
+    and text[at - 4] == 0x8d
+}
+
+pub spec fn ends_in_pairs(text: [u8]) -> Bool {
+  follows_pair(text, text.size) and follows_pair(text, text.size - 6)
+}
+
+// What's made of a text that ends in two pairs, up to the second, if `after` follows it.
+pub spec fn cleaned_to_pair(before: [u8], after: [u8], rejoin: Bool) -> [u8] {
+  cleaned_before(before + after, before.size - 6, rejoin)
+}
+
+proof fn pairs_lead_on(text: [u8], end: Int) {
+  require follows_pair(text, end)
+  claim has_joiner(text, end - 6)
+  claim sequel(text, end - 6)
+    == if sequel(text, end) is :nothing { :nothing } else { Sequel.joiner('\u{200d}') }
+
+  joiner_roles(text, end)
+  one_more_joiner(text, end - 3, false)
+}
+
+// One more pair in a long run adds itself to a word, and only two gaps anywhere else.
+pub proof fn one_more_pair(before: [u8], after: [u8], rejoin: Bool) {
+  require ends_in_pairs(before)
+
+  spec earlier = cleaned_to_pair(before, after, rejoin)
+  spec shorter = cleaned_text(before + after, rejoin)
+  claim earlier.is_prefix_of(shorter)
+  claim cleaned_to_pair(before, joiner_pair + after, rejoin) == earlier
+  claim cleaned_text(before + joiner_pair + after, rejoin)
+    == earlier
+      + (if ends_in_word(earlier) { joiner_pair } else { [gap, gap] })
+      + shorter[earlier.size..]
+
+  (long, short, end) = (before + joiner_pair + after, before + after, before.size)
+  prove follows_pair(long, end + 6) and follows_pair(long, end) and follows_pair(long, end - 6)
+  prove follows_pair(short, end) and follows_pair(short, end - 6)
+  prove long[end..] == short[end - 6..]
+  pairs_lead_on(long, end + 6)
+  pairs_lead_on(long, end)
+  pairs_lead_on(short, end)
+  right_sequel_is_kept(long, end, 0)
+  right_sequel_is_kept(short, end - 6, 0)
+  starts_are_cleaned_alike(long, short, end - 6, end - 6, rejoin)
+  middle_pairs_are_cleaned(long, end, rejoin)
+  ends_are_cleaned_alike(long, end, short, end - 6, long.size - end, rejoin)
+}
+
+proof fn middle_pairs_are_cleaned(text: [u8], end: Int, rejoin: Bool) {
+  require follows_pair(text, end - 6), follows_pair(text, end), follows_pair(text, end + 6)
+
+  spec earlier = cleaned_before(text, end - 6, rejoin)
+  claim cleaned_before(text, end, rejoin)
+    == earlier + if ends_in_word(earlier) { joiner_pair } else { [gap, gap] }
+
+  pairs_lead_on(text, end + 6)
+  one_more_joiner(text, end, rejoin)
+  one_more_joiner(text, end - 3, rejoin)
+  joiners_in_words_lead_on(text, end - 6, rejoin)
+}
+
+// A run that's outside any word when a letter follows it is so whatever follows.
+pub proof fn letters_keep_pairs(before: [u8], after: [u8], rejoin: Bool) {
+  require ends_in_pairs(before), not ends_in_word(cleaned_to_pair(before, ['a'], rejoin))
+  claim not ends_in_word(cleaned_to_pair(before, after, rejoin))
+
+  (text, other, end) = (before + after, before + ['a'], before.size)
+  ascii_roles(other, end)
+  pairs_lead_on(text, end)
+  pairs_lead_on(other, end)
+  joiners_in_words_lead_on(text, end - 6, rejoin)
+  if sequel(text, end) is not :nothing {
+    starts_are_cleaned_alike(text, other, end - 6, end - 6, rejoin)
+  }
+}

@@ -4,31 +4,56 @@
 // repeats, a long one is the same pair again and again, so those pairs are counted and not kept.
 part of seams
 
-const joiner_pair: [u8] = "\u{200d}\u{200c}".bytes
-const two_pairs: [u8] = "\u{200d}\u{200c}\u{200d}\u{200c}".bytes
-const three_pairs: [u8] = "\u{200d}\u{200c}\u{200d}\u{200c}\u{200d}\u{200c}".bytes
+const two_pairs: List<u8> = joiner_pair + joiner_pair
+const three_pairs: List<u8> = two_pairs + joiner_pair
 
 // It stands for `earlier`, then this many `pairs`, and then `recent`.
 type Loose { earlier: List<u8> = [], pairs: Size = 0, recent: List<u8> = [] }
+  claim if @earlier.is_empty() { @pairs == 0 } else { prose.ends_in_pairs(@earlier) }
 
-// Counts the pairs of a long run that goes on past `recent[..joint]`. One stays in `recent`, for
-// `append_text` to look back at.
+// Counts the pairs of a long run that goes on past `recent[..joint]`.
 fn Loose.fold(edit self, joint: Size, rejoin: Bool) {
+  claim @has_tokens_of(old self, rejoin)
+
   // Three pairs may straddle the joint, or have been brought together by dropping a joiner there.
   from = max(joint - three_pairs.size - joiner_pair.size, 0)
   if @recent[from..].find_bytes(three_pairs) is some(at)
       and (from + at > 0 or @earlier.is_empty()) {
-    // This is another run, so the last one may have ended at a letter.
-    @unfold("a", rejoin)
-    end = from + at + two_pairs.size
-    @earlier.extend(@recent[..end])
-    @recent.remove_range(0, end)
+    @start_run(from + at + two_pairs.size, rejoin)
   }
 
-  if @earlier.is_empty() { return }
+  if not @earlier.is_empty() { @count_pairs() }
+}
+
+// Turns to the run that has two pairs before `recent[end]`.
+fn Loose.start_run(edit self, end: Size, rejoin: Bool) {
+  proved require end <= @recent.size and prose.ends_in_pairs(@recent[..end])
+  claim @has_tokens_of(old self, rejoin)
+
+  // The last run may have ended at a letter.
+  @unfold("a", rejoin)
+  prove every rest: List<u8> {
+    text_tokens(@earlier + @recent + rest, rejoin) == text_tokens((old self).text() + rest, rejoin)
+  } by {
+    if @earlier != (old self).folded() {
+      prose.letters_keep_pairs(@earlier, @recent + rest, rejoin)
+      unspelled_pairs_keep_tokens(@earlier, old @pairs, @recent + rest, rejoin)
+    }
+  }
+
+  @earlier.extend(@recent[..end])
+  @recent.remove_range(0, end)
+}
+
+// Counts the pairs that `recent` begins with, but leaves one for `append_text` to look back at.
+fn Loose.count_pairs(edit self) {
+  proved require not @earlier.is_empty()
+  claim @text() == (old self).text()
 
   var counted: Size = 0
   while @recent[counted..].starts_with(two_pairs) {
+    invariant counted <= @recent.size and @folded() == (old self).folded() + @recent[..counted]
+
     counted += joiner_pair.size
     @pairs += 1
   }
@@ -38,6 +63,12 @@ fn Loose.fold(edit self, joint: Size, rejoin: Bool) {
 
 // Writes the pairs out, unless they'd be outside any word if `after` followed them.
 fn Loose.unfold(edit self, after: [u8], rejoin: Bool) {
+  claim @pairs == 0 and @recent == old @recent
+  claim @earlier == (old self).folded()
+    or (@earlier == old @earlier
+      and not @earlier.is_empty()
+      and not ends_in_word(cleaned_to_pair(@earlier, after, rejoin)))
+
   pairs = replace(edit @pairs, 0)
 
   // Asking costs as much as `earlier` is long, so it's only done where that could save more.
@@ -45,21 +76,39 @@ fn Loose.unfold(edit self, after: [u8], rejoin: Bool) {
     return
   }
 
-  for _ in 0..pairs { @earlier.extend(joiner_pair) }
+  for done in 0..pairs {
+    invariant @earlier == with_pairs(old @earlier, done)
+    invariant pairs == 0 or prose.ends_in_pairs(@earlier)
+
+    @earlier.extend(joiner_pair)
+  }
 }
 
 // In a word, one more pair adds all of its bytes. Anywhere else, it only adds two gaps.
 fn spells_pairs(before: [u8], after: [u8], rejoin: Bool) -> Bool {
+  proved require prose.ends_in_pairs(before)
+  claim result == ends_in_word(cleaned_to_pair(before, after, rejoin))
+
+  proof prose.one_more_pair(before, after, rejoin)
   prose.clean(before + joiner_pair + after, rejoin).size
     == prose.clean(before + after, rejoin).size + joiner_pair.size
 }
 
-// Empties it, and returns bytes that have the same words and sentences.
+// Empties it, and returns its bytes, or fewer that have the same words and sentences.
 fn Loose.drain(edit self, rejoin: Bool) -> List<u8> {
+  claim text_tokens(result, rejoin) == text_tokens((old self).text(), rejoin)
+  claim @earlier.is_empty() and @recent.is_empty()
+
   recent = @recent.take()
   if @earlier.is_empty() { return recent }
 
   @unfold(recent, rejoin)
+  prove text_tokens(@earlier + recent, rejoin) == text_tokens((old self).text(), rejoin) by {
+    if @earlier != (old self).folded() {
+      unspelled_pairs_keep_tokens(@earlier, old @pairs, recent, rejoin)
+    }
+  }
+
   @earlier.extend(recent)
   @earlier.take()
 }

@@ -26,6 +26,9 @@ pub const break_reach = 12
 // In bytes. A cut can also depend on the one character before it.
 pub const longest_char = 4
 
+// Without its soft hyphens and repeats, a long run of joiners is this again and again.
+pub const joiner_pair: [u8] = "\u{200d}\u{200c}".bytes
+
 // The first and last code point of each range of characters that Unicode says end a sentence.
 const terminals: List<Int> =
   unicode.property_ranges("Sentence_Terminal") else panic("Unicode defines this property")
@@ -140,6 +143,7 @@ pub simd fn append_cleaned(edit out: List<u8>, text: [u8], rejoin: Bool) {
 
       proof one_more_char(text, at, rejoin)
       proof kept_chars_begin_no_break(text, at, rejoin)
+      proof joiners_in_words_lead_on(text, at, rejoin)
       at += clean_char(text, at, edit out)
       if at + 1 >= text.size or (text[at] | text[at + 1]) < 0x80 { break }
     }

@@ -15,7 +15,7 @@ spec fn without_gaps(cleaned: [u8]) -> [u8] { cleaned.filter(byte => byte != gap
 spec fn passes_agree(text: [u8], at: Int) -> Bool {
   (joined, apart) = (cleaned_before(text, at, true), cleaned_before(text, at, false))
   without_gaps(joined) == without_gaps(apart)
-    and if ends_in_word(joined) and follows_hyphen_or_blank(text, at) {
+    and if ends_in_word(joined) and follows_hyphen_or_blank(text, at) and not has_joiner(text, at) {
       has_letter(text, at) or word_goes_on(text, at, 0) or word_goes_on(text, at, 1)
     } else {
       ends_in_word(joined) == ends_in_word(apart)
@@ -174,9 +174,19 @@ proof fn part_char_is_kept(text: [u8], last: Int, at: Int, follows_word: Bool) {
   if hyphen_size(text, at) > 0 { hyphen_roles(text, at) }
   if at < last {
     part_role_is_kept(text, last, at + width_at(text, at))
+    part_sequel_is_kept(text, last, at + width_at(text, at))
     part_blanks_are_kept(text, last, at + 1, 0)
     part_blanks_are_kept(text, last, at + hyphen_size(text, at), 0)
   }
+}
+
+proof fn part_sequel_is_kept(text: [u8], last: Int, at: Int) {
+  require starts_letter(text, last), 0 <= at <= last
+  decreases last - at
+  claim sequel(text, at) == sequel(text[..last + max(width_at(text, last), 1)], at)
+
+  part_role_is_kept(text, last, at)
+  if has_joiner(text, at) { part_sequel_is_kept(text, last, at + width_at(text, at)) }
 }
 
 proof fn part_blanks_are_kept(text: [u8], last: Int, at: Int, line_feeds: Int) {
@@ -218,5 +228,6 @@ proof fn rest_char_is_kept(text: [u8], first: Int, at: Int, follows_word: Bool) 
 
   if hyphen_size(text, first) > 0 { hyphen_roles(text, first) }
   right_blank_is_kept(text, first, at + 1)
+  right_sequel_is_kept(text, first, at + width_at(text, first + at))
   if at > 0 { right_break_is_kept(text, first, at) }
 }

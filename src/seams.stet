@@ -6,7 +6,7 @@
 // order gives the *seam*: a short text whose phrases are exactly those that no middle had.
 part loose, laws, tokens, stitching
 
-import ./prose { cleaned_text, ends_in_word, gap, is_cut, stop }
+import ./prose { cleaned_text, cleaned_to_pair, ends_in_word, gap, is_cut, joiner_pair, stop }
 
 pub const longest_phrase = 5
 
@@ -242,7 +242,7 @@ fn Seam.repair_before(edit self, cut: Size) {
 
 fn Seam.repair(edit self) {
   claim @tokens == old @tokens + text_tokens((old @loose).text(), @rejoin)
-  claim @loose.folded().size == 0 and @loose.recent.is_empty()
+  claim @loose.earlier.is_empty() and @loose.recent.is_empty()
 
   cleaned = prose.clean(@loose.drain(@rejoin), @rejoin)
   @tokens.append(first_tokens(cleaned, cleaned.size))

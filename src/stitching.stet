@@ -10,6 +10,13 @@ data Query { phrase: List<Token>, rest: List<u8>, later: List<Token> }
 spec fn Loose.text(self) -> [u8] { @folded() + @recent }
 spec fn Loose.folded(self) -> [u8] { with_pairs(@earlier, @pairs) }
 
+// Whether the two have the same words and sentences, whatever comes next.
+spec fn Loose.has_tokens_of(self, other: Loose, rejoin: Bool) -> Bool {
+  every rest: List<u8> {
+    text_tokens(@text() + rest, rejoin) == text_tokens(other.text() + rest, rejoin)
+  }
+}
+
 spec fn with_pairs(text: [u8], pairs: Int) -> [u8] {
   if pairs <= 0 { text } else { with_pairs(text, pairs - 1) + joiner_pair }
 }

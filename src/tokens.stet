@@ -119,8 +119,52 @@ pub proof fn appending_keeps_counts(
         phrase,
         rejoin,
       )
+    } else if prose.without_spare_joiner(longer) != longer {
+      prose.dropped_joiners_are_spare(start, longer, rest)
+      (first, end) = prose.dropped_joiner(start, longer)
+      spare_joiners_keep_tokens(start + longer + rest, first, end, rejoin)
     }
   }
+}
+
+// A soft hyphen or a repeat between two other joiners changes no word and no sentence.
+pub proof fn spare_joiners_keep_tokens(text: [u8], start: Int, end: Int, rejoin: Bool) {
+  require prose.is_spare_joiner(text, start, end)
+
+  spec without = text[..start] + text[end..]
+  claim text_tokens(text, rejoin) == text_tokens(without, rejoin)
+
+  prose.spare_joiners_add_nothing(text, start, end, rejoin)
+  earlier = prose.cleaned_before(without, start, rejoin)
+  later = cleaned_text(without, rejoin)[earlier.size..]
+  prove cleaned_text(without, rejoin) == earlier + later
+  if not ends_in_word(earlier) { gaps_add_no_token(earlier, later) }
+}
+
+// Nor do more pairs in a run that's outside any word.
+proof fn unspelled_pairs_keep_tokens(before: [u8], pairs: Int, after: [u8], rejoin: Bool) {
+  require prose.ends_in_pairs(before), not ends_in_word(cleaned_to_pair(before, after, rejoin))
+  decreases pairs
+  claim text_tokens(with_pairs(before, pairs) + after, rejoin)
+    == text_tokens(before + after, rejoin)
+
+  if pairs > 0 {
+    prose.one_more_pair(before, after, rejoin)
+    unspelled_pairs_keep_tokens(before, pairs - 1, joiner_pair + after, rejoin)
+    earlier = cleaned_to_pair(before, after, rejoin)
+    later = cleaned_text(before + after, rejoin)[earlier.size..]
+    prove cleaned_text(before + after, rejoin) == earlier + later
+    gaps_add_no_token(earlier, later)
+    gaps_add_no_token(earlier, [gap] + later)
+  }
+}
+
+proof fn gaps_add_no_token(start: [u8], end: [u8]) {
+  require not ends_in_word(start)
+  claim tokens_of(start + [gap] + end) == tokens_of(start + end)
+
+  tokens_join(start, end)
+  tokens_join(start, [gap] + end)
 }
 
 proof fn spare_blanks_keep_counts(
