@@ -287,7 +287,6 @@ proof fn later_char_is_kept(text: [u8], spare: Int, at: Int, follows_word: Bool)
 
   one_more_blank(text, spare - blank_size_before(text, spare), false)
   one_more_blank(text, spare, false)
-  prove has_digit(text, moved - 1) == has_digit(without_char(text, spare), at - 1)
   later_role_is_kept(text, spare, at + width_at(text, moved))
   later_blank_is_kept(text, spare, at + 1)
   later_sequel_is_kept(text, spare, at + width_at(text, moved))
@@ -300,7 +299,6 @@ proof fn later_sequel_is_kept(text: [u8], spare: Int, at: Int) {
   spec moved = at + width_at(text, spare)
   claim sequel(text, moved) == sequel(without_char(text, spare), at)
 
-  later_role_is_kept(text, spare, at)
   if has_joiner(text, moved) {
     later_sequel_is_kept(text, spare, at + width_at(text, moved))
   }

@@ -286,14 +286,12 @@ proof fn left_sequel_is_kept(text: [u8], cut: Int, at: Int) {
   if at < cut {
     left_role_is_kept(text, cut, at)
     if has_joiner(text, at) { left_sequel_is_kept(text, cut, at + width_at(text, at)) }
-  } else {
-    cuts_have_no_sequel(text, cut)
   }
 }
 
 proof fn cuts_have_no_sequel(text: [u8], cut: Int) {
   require is_cut(text, cut, false)
-  claim sequel(text, cut) is :nothing by { unfold sequel(text, cut) 3 }
+  claim sequel(text, cut) is :nothing
 }
 
 proof fn left_blank_is_kept(text: [u8], cut: Int, at: Int) {

@@ -104,7 +104,6 @@ proof fn chars_are_alike(a: [u8], b: [u8], size: Int, at: Int, follows_word: Boo
   if next < size { roles_are_alike(a, b, size, next) }
   if a[size] < 0x80 { ascii_roles(a, size) }
   if b[size] < 0x80 { ascii_roles(b, size) }
-  rests_are_alike(a, b, size, at + 1, 0)
   rests_are_alike(a, b, size, next, 0)
 }
 
@@ -193,8 +192,6 @@ pub proof fn dropped_joiners_are_spare(before: [u8], text: [u8], rest: [u8]) {
   spec end = dropped_joiner(before, text).1
   claim is_spare_joiner(whole, start, end)
   claim whole[..start] + whole[end..] == before + without_spare_joiner(text) + rest
-
-  joiner_roles(whole, before.size + text.size)
 }
 
 // A spare joiner adds nothing to a word, and only a gap anywhere else.
@@ -226,7 +223,6 @@ proof fn spare_joiners_change_no_start(text: [u8], start: Int, end: Int, rejoin:
   prove text[end..] == without[start..]
   right_sequel_is_kept(text, end, 0)
   right_sequel_is_kept(without, start, 0)
-  prove has_joiner(without, start)
   one_more_joiner(text, end, rejoin)
   one_more_joiner(text, start, rejoin)
   one_more_joiner(without, start, rejoin)
@@ -273,10 +269,7 @@ pub proof fn one_more_pair(before: [u8], after: [u8], rejoin: Bool) {
       + shorter[earlier.size..]
 
   (long, short, end) = (before + joiner_pair + after, before + after, before.size)
-  prove follows_pair(long, end + 6) and follows_pair(long, end) and follows_pair(long, end - 6)
-  prove follows_pair(short, end) and follows_pair(short, end - 6)
   prove long[end..] == short[end - 6..]
-  pairs_lead_on(long, end + 6)
   pairs_lead_on(long, end)
   pairs_lead_on(short, end)
   right_sequel_is_kept(long, end, 0)

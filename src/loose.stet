@@ -52,6 +52,7 @@ fn Loose.count_pairs(edit self) {
 
   var counted: Size = 0
   while @recent[counted..].starts_with(two_pairs) {
+    // Each pair that's counted stands for one that's about to be removed.
     invariant counted <= @recent.size and @folded() == (old self).folded() + @recent[..counted]
 
     counted += joiner_pair.size
@@ -78,7 +79,6 @@ fn Loose.unfold(edit self, after: [u8], rejoin: Bool) {
 
   for done in 0..pairs {
     invariant @earlier == with_pairs(old @earlier, done)
-    invariant pairs == 0 or prose.ends_in_pairs(@earlier)
 
     @earlier.extend(joiner_pair)
   }

@@ -185,7 +185,6 @@ proof fn part_sequel_is_kept(text: [u8], last: Int, at: Int) {
   decreases last - at
   claim sequel(text, at) == sequel(text[..last + max(width_at(text, last), 1)], at)
 
-  part_role_is_kept(text, last, at)
   if has_joiner(text, at) { part_sequel_is_kept(text, last, at + width_at(text, at)) }
 }
 

@@ -137,7 +137,6 @@ pub proof fn spare_joiners_keep_tokens(text: [u8], start: Int, end: Int, rejoin:
   prose.spare_joiners_add_nothing(text, start, end, rejoin)
   earlier = prose.cleaned_before(without, start, rejoin)
   later = cleaned_text(without, rejoin)[earlier.size..]
-  prove cleaned_text(without, rejoin) == earlier + later
   if not ends_in_word(earlier) { gaps_add_no_token(earlier, later) }
 }
 
@@ -153,9 +152,7 @@ proof fn unspelled_pairs_keep_tokens(before: [u8], pairs: Int, after: [u8], rejo
     unspelled_pairs_keep_tokens(before, pairs - 1, joiner_pair + after, rejoin)
     earlier = cleaned_to_pair(before, after, rejoin)
     later = cleaned_text(before + after, rejoin)[earlier.size..]
-    prove cleaned_text(before + after, rejoin) == earlier + later
     gaps_add_no_token(earlier, later)
-    gaps_add_no_token(earlier, [gap] + later)
   }
 }
 
@@ -163,7 +160,6 @@ proof fn gaps_add_no_token(start: [u8], end: [u8]) {
   require not ends_in_word(start)
   claim tokens_of(start + [gap] + end) == tokens_of(start + end)
 
-  tokens_join(start, end)
   tokens_join(start, [gap] + end)
 }
 
