@@ -1,7 +1,7 @@
 # Notes
 
 ## Open questions
-- Should `--rejoin` join a word across a blank line or a paragraph separator (U+2029)? The ticket skips "all the white space" after the hyphen, which could include those. But they end a sentence, and rule 2 says that no phrase crosses that. So rule 2 is kept, and such a break is read as it is without `--rejoin`. The cost is that a word stays in two if it's broken across pages that have a blank line between them.
+None.
 
 ## Rules that must always hold
 1. Every count is what one plain pass over the text would give, wherever the chunks were cut and however many threads ran.
@@ -11,7 +11,7 @@
 5. Memory goes to different phrases, and not to the size of the files. Text is held only in proportion to the different words and phrases in it, and up to a fixed limit. A phrase is tallied only if its shorter parts are frequent.
 6. If I get a list or a table and exit code 0, all of my text was counted.
 7. `--hold` never changes the list, and only ever lowers how much text is held. Held text, with whatever is kept for each of its words, takes at most that many mebibytes, apart from each thread's fixed working space.
-8. With `--hold 0`, more text with the same phrases takes no more memory to speak of, however long its blank lines are.
+8. With `--hold 0`, more text with the same phrases takes no more memory to speak of, however long its blank lines and its runs of joiners are.
 9. Each group of the table has exactly its best K words, with the list's counts, whatever the threads, the chunk size and `--hold` are.
 10. Every lookup gives the same words in the same order with `--compact` as without it.
 11. With `--rejoin`, a rejoined word counts just as it would have unbroken, alone and in its phrases.
@@ -25,12 +25,13 @@ The owner has settled these:
 - Only the digits 0 to 9 keep a period or a comma in a number, so "३.१४" is two words in two sentences.
 - Case is folded, pipes are refused, and there's one list for all lengths.
 - Each thread may keep its own counts of single words.
+- Bytes that aren't UTF-8 are rejoined as the letters that they count as. If two of them meet and happen to spell a character, it stays in the word as it is, even if it's a capital or a punctuation mark. That's the one exception to rule 11, since the same bytes with no break would be read as that character.
 
 And these follow from how it's built:
 - Phrases may overlap: "ha ha ha" has "ha ha" twice.
 - A file that's named twice is counted twice.
 - Invisible characters other than the three joiners, such as a byte-order mark, separate words.
-- Each character is put in lower case by itself, and nothing but the seven ligatures is normalized. So "é" and "e" with a combining accent differ, and so do "ΟΔΟΣ" and "οδος".
+- "é" and "e" with a combining accent are different letters.
 - A change to a file is noticed by its size, its modification time and its identity, at each read and once more when the counting ends. A file whose size isn't its real length, as in /proc, is reported as changed.
 - The run fails if 2^32 or more phrases reach the minimum, or 2^32 - 1 single words. Their list would need over 128 GB.
 - A number from 2^63 up is out of range, which is a wrong command line, for every option but `--suggest`. There any number of digits will do.
@@ -38,4 +39,3 @@ And these follow from how it's built:
 - A start is made of whole characters. So a word that begins with "é" (C3 A9) isn't in the group whose start is the stray byte C3.
 - `--rejoin` never joins the end of one file to the start of the next.
 - A hyphen after an apostrophe or an invisible joiner, even a soft hyphen, doesn't come directly after a word, so it breaks none.
-- Bytes that aren't UTF-8 are rejoined as the letters that they count as. If two of them meet and happen to spell a character, it stays in the word as it is, even if it's a capital or a punctuation mark. That's the one exception to rule 11, since the same bytes with no break would be read as that character.

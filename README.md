@@ -27,6 +27,8 @@ Each line has a count, a tab and a phrase. The most frequent come first, and tie
 
 Name several files to count them together. They have to be real files and not pipes, since they may be read once for each length of phrase. The exit code is 2 for a wrong command line, and 1 if a file can't be read, isn't plain text or changes meanwhile, in which case nothing is listed. It's nonzero too if the list or the table can't be written.
 
+**A file that's rewritten during a run isn't noticed if its size and modification time are kept,** and the counts may then fit neither version.
+
 ## The table of suggestions
 The table answers, "After these words and these first letters, what are the best few words?" It's made from the phrases that the list would have. Each suggests its last word after its *context*, which is the words before that. A word's *starts* are its first 0, 1, and so on up to N characters. Those are the code points of the word as it's listed, so a combining accent is one, and so is a byte that isn't UTF-8.
 
@@ -72,7 +74,9 @@ These runs were on four cores, with 1 GB of generated text in the page cache, an
 The table is written as it's made, so the peak is usually the counting's. `--compact` keeps 8 + 4N bytes more for each listed phrase but the longest.
 
 ## Words and sentences
-- A word is a run of Unicode letters, digits and accents, in lower case. An apostrophe inside a word belongs to it (`don’t` is listed as `don't`), and so does a period or a comma between two of the digits 0 to 9 (`3.14`, `1,000`). Anything else separates words, including a hyphen, unless `--rejoin` skips it. Text that has no spaces, such as Chinese, is only divided at its punctuation.
+- A word is a run of Unicode letters, digits and accents, in lower case. An apostrophe inside a word belongs to it (`don’t` is listed as `don't`), and so does a period or a comma between two of the digits 0 to 9 (`3.14`, `1,000`). Apart from the joiners below, anything else separates words, including a hyphen, unless `--rejoin` skips it. Text that has no spaces, such as Chinese, is only divided at its punctuation.
+- **Punctuation within a spelling splits the word,** so Catalan "col·lecció" is counted as "col" and "lecció".
+- **Lower case ignores the language,** and takes each character by itself. So Turkish "IŞIK" is listed as "işik", apart from "ışık", and Greek "ΟΔΟΣ" as "οδοσ", apart from "οδος" with its final sigma.
 - The *invisible joiners* are the soft hyphen (U+00AD) and the zero-width non-joiner and joiner (U+200C and U+200D). A run of them, of any length and mix, belongs to a word if it has a letter, a digit or an accent on each side. Its soft hyphens are dropped, and of what's left, so is each that repeats the one before it. An apostrophe beside a run separates words.
 - The ligatures U+FB00 to U+FB06 count as ff, fi, fl, ffi, ffl, st and st, so `ﬁnd` is listed as `find`. Nothing else is normalized, so `œ` and `ß` stay.
 - A sentence ends at any other `.`, at the other signs that are listed below, at a blank line, and at the end of a file.
@@ -105,10 +109,12 @@ A word is *broken* when a hyphen (U+002D, U+2010 or the soft hyphen U+00AD) come
 
 **The text can't tell a compound from a broken word,** so "well-" at the end of a line and "known" on the next become "wellknown".
 
+**It joins whatever word comes next, even a page's heading.** If "sugges-" ends one page and "CHAPTER ONE" begins the next, with no blank line between them, it counts "suggeschapter".
+
 These are read as they are without the option:
 - A break where either of the characters that would meet is a digit from 0 to 9, as in "1990-" and "1995", or "COVID-" and "19".
 - A break that's followed by anything but a word, such as a quotation mark.
-- A hyphen in the middle of a line, after a space, or after another hyphen.
+- A hyphen in the middle of a line, after a space, or after another hyphen or an invisible joiner.
 - A break with the end of a sentence in it: a blank line, a paragraph separator or the end of a file. So a word that's broken across two pages stays in two if a blank line is between them.
 
 On four cores, 1 GB of generated text with 5.7 million breaks took 1.9 s with the option or without it. Named five times, with `--min 25`, it took 40 s and 2,130 MiB, and the same text unbroken took 37 s and 2,090 MiB.
@@ -118,7 +124,7 @@ On four cores, 1 GB of generated text with 5.7 million breaks took 1.9 s with th
 |-|-|
 | corpus.stet | Reads byte ranges on all cores |
 | prose.stet, words.stet | Find words and the ends of sentences, and rejoin broken words, with vector code |
-| seams.stet | Repairs what was cut at the ranges' edges |
+| seams.stet, loose.stet | Repair what was cut at the ranges' edges |
 | census.stet, dictionary.stet, vocabulary.stet | Count the words on each thread, and add those counts up in shards by hash |
 | allowance.stet | Decides how much of the text is held in memory, so that it needn't be read again |
 | counting.stet, pairs.stet | Make one pass for each length, tallying only phrases whose shorter parts were frequent |
@@ -130,7 +136,7 @@ On four cores, 1 GB of generated text with 5.7 million breaks took 1.9 s with th
 
 A file that says `part of` has only the definitions and lemmas for that module's proofs.
 
-Memory goes to the different phrases that are tallied or listed, so raising `--min` lowers it, and to the text that's held, at about four to six bytes a word. Text is held only where it keeps bringing new words and phrases, so repeated text is passed over, and varied text after it is held. Beyond the first million words, that's at most 4 for each different run of five words, and at most 1,024 for each different word, going by a sample of the text so far. It's never more than 2^29 in all, which is about 3 GB of prose. The rest is read again for each length, which is about five times slower. A word is held whole, however long it is. Each thread keeps its own copy of every different word that it meets, whatever `--min` is, so with millions of those, lowering `--threads` saves memory too.
+Memory goes to the different phrases that are tallied or listed, so raising `--min` lowers it, and to the text that's held, at about four to six bytes a word. Text is held only where it keeps bringing new words and phrases, so repeated text is passed over, and varied text after it is held. Beyond the first million words, that's at most 4 for each different run of five words, and at most 1,024 for each different word, going by a sample of the text so far. It's never more than 2^29 in all, which is about 3 GB of prose. The rest is read again for each length, which is about five times slower. So repeats that come first cost a little more than those that come last, which the varied text has made room for. A word is held whole, however long it is. Each thread keeps its own copy of every different word that it meets, whatever `--min` is, so with millions of those, lowering `--threads` saves memory too.
 
 These runs were on four cores of a busy machine at 2.1 GHz, with generated text in the page cache. 1.5 GB of it has 247 million words, of which 1.3 million are different. When the machine was quiet, the times were about a third shorter.
 
@@ -144,7 +150,7 @@ These runs were on four cores of a busy machine at 2.1 GHz, with generated text 
 | 2 GB, the same megabyte repeated | `--min 4000` | 29,000 | 13 s | 0.06 GB |
 
 ## When `--hold` saves memory
-`--hold` only ever lowers how much text is held. It covers the held text and all that's kept for its words, but not the working space. On the worst text, such as one-letter words, that's up to 40 MiB for each thread and 40 for the program. With a `--chunk-size` above the default, it's up to 70 for each thread and 80 for the program. With `--hold 0` no text is held, so more text with the same phrases takes no more memory to speak of, however long its blank lines are.
+`--hold` only ever lowers how much text is held. It covers the held text and all that's kept for its words, but not the working space. On the worst text, such as one-letter words, that's up to 40 MiB for each thread and 40 for the program. With a `--chunk-size` above the default, it's up to 70 for each thread and 80 for the program. With `--hold 0` no text is held, so more text with the same phrases takes no more memory to speak of, however long its blank lines and its runs of joiners are.
 
 **It doesn't limit the tallies,** the words or the list. Text that's read again has a counter of 20 to 45 bytes for each different phrase that's tallied, while held text is counted a shard at a time. So `--hold` saves memory when the text is large and few different phrases are tallied, as with a high `--min` or text that repeats. With a low `--min` or very varied text it can take more memory than the default. Reading again is slower either way.
 
@@ -163,11 +169,11 @@ Each word is charged 24 bytes, which allows for the worst text, so prose takes o
 ## What's proved, and what's tested
 **The steps are proved one at a time, and no proof runs from the files to the output.** So it's only tested that each step is given the right text and options, and that all of its results reach the next step, in order. Nor is it proved that the program never crashes, or always ends.
 
-The *plain pass* below is a simple definition that reads a text from start to end, one character at a time. It's only tested that it follows this page's rules for words, sentences and hyphens. That includes which characters are letters, are white space or end a sentence, and their lower case.
+The *plain pass* below is a simple definition that reads a text from start to end, one character at a time. It's only tested that it follows this page's rules for words, sentences and hyphens. That includes which characters are letters, are white space or end a sentence, their lower case, and what ligatures and runs of joiners count as.
 
 | Step | Proved | Only tested |
 |-|-|-|
-| Reading | Going from one chunk to the next skips no byte or file, and repeats no byte. | That reading begins at the first byte, that every chunk is counted, and that the end of each file is marked. |
+| Reading | Going from one chunk to the next skips no byte or file, and repeats no byte. | That reading begins at the first byte, that every chunk is counted once, whether it's held or read again, and that the end of each file is marked. |
 | Words and sentences | The fast code marks the same words and ends of sentences as the plain pass, in any bytes, with `--rejoin` or without. | Picking out the marked words, and giving each different word its own number. |
 | `--rejoin` | A broken word is read just as it would be whole, with one exception, which is below. Rejoining never loses or adds a letter or the end of a sentence. | That it joins nothing else, such as digits or the words around a hyphen in mid-line. |
 | Cutting into chunks | Cutting a chunk out and repairing its edges keeps the plain pass's count of every phrase, with `--rejoin` or without. That count has no phrase that crosses the end of a sentence. | That the edges are repaired in order, and that all the repaired text is counted. |
@@ -177,11 +183,11 @@ The *plain pass* below is a simple definition that reads a text from start to en
 | The list | The most frequent phrases come first, and ties are in byte order. Each ranked phrase makes one line, with its count, a tab and its words. | That each phrase keeps its own words and count while it's sorted and ranked. |
 | The table | Each group that's printed has exactly the best K of the sorted phrases' words for its context and start, with the best first and ties in byte order. | That each phrase keeps its own words and count while it's sorted. That every group is printed, once and in order, and the text of the lines. |
 | `--compact` | Leaving out a group changes no lookup if the shorter context's group begins with the same words in the same order. Given each word's true place in that group, the code picks out exactly such groups. | Working out those places, and that just those groups are left out. That the shorter context's group is never the smaller, without which a needless group could stay. |
-| Memory | The memory that's charged for held text never passes the limit that's set, and a limit of 0 allows none. The text that's allowed is within the bounds in "How it works", going by the sample. | The memory that's really taken, even by a long blank line. The sample, that only allowed text is held, and that `--hold` never changes the list. |
+| Memory | The memory that's charged for held text never passes the limit that's set, and a limit of 0 allows none. The text that's allowed is within the bounds in "How it works", going by the sample. | The memory that's really taken, even by a long blank line or run of joiners, and the working space. The sample, that only allowed text is held, that varied text is held after repeated text, and that `--hold` never changes the list. |
 | Failures | Nothing is listed if a read failed, or unless the check for changed files passed after the last read. Apart from `--help`, the exit code is 0 only if the list or the table was written with no failure reported. Opening a file to count it fails if its first two bytes are those of UTF-16 or gzip. | Noticing that a read was short, a file changed or a write failed. That every file is opened that way, that other files are accepted, and the messages. |
 
 The exception for `--rejoin` is a word whose second part begins with a stray byte from 80 to BF, which isn't UTF-8. It's rejoined, but may not count as the unbroken word would. NOTES.md has the details.
 
 The sorting isn't proved. The proofs for the list and the table rest on a check that's made on every run, before anything is printed: that the words and phrases are sorted and have no repeats, and that as many are passed on as were sorted. Indexes and counts are checked for overflow too. If a check fails, the run stops with exit code 101. The compiler rules out data races between the threads.
 
-The tests compare the whole output with a plain one-pass version on generated texts, chunk sizes and amounts of held text, and with plain versions in Python on real threads. Those for `--compact` compare whole lookups. Others cut short texts at every byte, try every character of Unicode's planes 0, 1 and 14, measure the memory that's taken with `--hold`, make the disk fail, count 2 GB within a limit on memory, and read past 4 GiB.
+The tests compare the whole output with a plain one-pass version on generated texts, chunk sizes and amounts of held text, and with plain versions in Python on real threads. Those for `--compact` compare whole lookups. Others cut short texts at every byte, try every character of Unicode's planes 0, 1 and 14, measure the memory that's taken with `--hold`, by the threads and in either order of the files, make the disk fail, count 2 GB within a limit on memory, and read past 4 GiB.
