@@ -9,33 +9,19 @@ None.
 3. A phrase is listed, once, exactly when it reaches the minimum.
 4. The most frequent phrases come first, and ties are in byte order.
 5. Memory goes to different phrases, and not to the size of the files. Text is held only in proportion to the different words and phrases in it, and up to a fixed limit. A phrase is tallied only if its shorter parts are frequent.
-6. If I get a list or a table and exit code 0, all of my text was counted.
-7. `--hold` never changes the list, and only ever lowers how much text is held. Held text, with whatever is kept for each of its words, takes at most that many mebibytes, apart from each thread's fixed working space.
-8. With `--hold 0`, more text with the same phrases takes no more memory to speak of, however long its blank lines and its runs of joiners are.
-9. Each group of the table has exactly its best K words, with the list's counts, whatever the threads, the chunk size and `--hold` are.
-10. Every lookup gives the same words in the same order with `--compact` as without it.
-11. With `--rejoin`, a rejoined word counts just as it would have unbroken, alone and in its phrases.
-12. Without `--rejoin`, no word is rejoined, and the option costs no time or memory.
-13. A ligature, or a repeated joiner inside a word, never changes a count, wherever the chunks were cut.
+6. A list or a table with exit code 0 means that all of the text was counted.
+7. `--hold` never changes the list, and only ever lowers how much text is held. Held text, with whatever is kept for each of its words, takes at most that many mebibytes, apart from each thread's fixed working space. So with `--hold 0`, more text with the same phrases takes no more memory to speak of, however long its blank lines and its runs of joiners are.
+8. Each group of the table has exactly its best K words, with the list's counts, whatever the threads, the chunk size and `--hold` are.
+9. Every lookup gives the same words in the same order with `--compact` as without it.
+10. How a word is typeset never changes a count, wherever the chunks were cut. A word with a ligature or a repeated joiner, or one that `--rejoin` rejoins, counts just as it would if it were written plainly, alone and in its phrases.
 
 ## Other rules
-The owner has settled these:
-- "Mr." ends a sentence, so "mr smith" is never counted, and "example.com" is two sentences.
-- A single line feed doesn't end a sentence. A file with one query on each line needs a period or a blank line after each.
-- Only the digits 0 to 9 keep a period or a comma in a number, so "३.१४" is two words in two sentences.
-- Case is folded, pipes are refused, and there's one list for all lengths.
-- Each thread may keep its own counts of single words.
-- Bytes that aren't UTF-8 are rejoined as the letters that they count as. If two of them meet and happen to spell a character, it stays in the word as it is, even if it's a capital or a punctuation mark. That's the one exception to rule 11, since the same bytes with no break would be read as that character.
-
-And these follow from how it's built:
+- Bytes that aren't UTF-8 are rejoined as the letters that they count as. If two of them meet and happen to spell a character, it stays in the word as it is, even if it's a capital or a punctuation mark. That's the one exception to rule 10, since the same bytes with no break would be read as that character. The owner has settled this.
 - Phrases may overlap: "ha ha ha" has "ha ha" twice.
 - A file that's named twice is counted twice.
-- Invisible characters other than the three joiners, such as a byte-order mark, separate words.
-- "é" and "e" with a combining accent are different letters.
 - A change to a file is noticed by its size, its modification time and its identity, at each read and once more when the counting ends. A file whose size isn't its real length, as in /proc, is reported as changed.
 - The run fails if 2^32 or more phrases reach the minimum, or 2^32 - 1 single words. Their list would need over 128 GB.
 - A number from 2^63 up is out of range, which is a wrong command line, for every option but `--suggest`. There any number of digits will do.
 - `--letters 0` needs `--suggest`, as any other `--letters` does.
 - A start is made of whole characters. So a word that begins with "é" (C3 A9) isn't in the group whose start is the stray byte C3.
-- `--rejoin` never joins the end of one file to the start of the next.
-- A hyphen after an apostrophe or an invisible joiner, even a soft hyphen, doesn't come directly after a word, so it breaks none.
+- A hyphen after an apostrophe doesn't come directly after a word, so it breaks none.

@@ -74,12 +74,13 @@ These runs were on four cores, with 1 GB of generated text in the page cache, an
 The table is written as it's made, so the peak is usually the counting's. `--compact` keeps 8 + 4N bytes more for each listed phrase but the longest.
 
 ## Words and sentences
-- A word is a run of Unicode letters, digits and accents, in lower case. An apostrophe inside a word belongs to it (`don’t` is listed as `don't`), and so does a period or a comma between two of the digits 0 to 9 (`3.14`, `1,000`). Apart from the joiners below, anything else separates words, including a hyphen, unless `--rejoin` skips it. Text that has no spaces, such as Chinese, is only divided at its punctuation.
+- A word is a run of Unicode letters, digits and accents, in lower case. An apostrophe inside a word belongs to it (`don’t` is listed as `don't`), and so does a period or a comma between two of the digits 0 to 9 (`3.14`, `1,000`). Other digits don't keep one, so "३.१४" is two words in two sentences. Apart from the joiners below, anything else separates words, including a byte-order mark or another invisible character, and a hyphen, unless `--rejoin` skips it. Text that has no spaces, such as Chinese, is only divided at its punctuation.
 - **Punctuation within a spelling splits the word,** so Catalan "col·lecció" is counted as "col" and "lecció".
 - **Lower case ignores the language,** and takes each character by itself. So Turkish "IŞIK" is listed as "işik", apart from "ışık", and Greek "ΟΔΟΣ" as "οδοσ", apart from "οδος" with its final sigma.
 - The *invisible joiners* are the soft hyphen (U+00AD) and the zero-width non-joiner and joiner (U+200C and U+200D). A run of them, of any length and mix, belongs to a word if it has a letter, a digit or an accent on each side. Its soft hyphens are dropped, and of what's left, so is each that repeats the one before it. An apostrophe beside a run separates words.
-- The ligatures U+FB00 to U+FB06 count as ff, fi, fl, ffi, ffl, st and st, so `ﬁnd` is listed as `find`. Nothing else is normalized, so `œ` and `ß` stay.
-- A sentence ends at any other `.`, at the other signs that are listed below, at a blank line, and at the end of a file.
+- The ligatures U+FB00 to U+FB06 count as ff, fi, fl, ffi, ffl, st and st, so `ﬁnd` is listed as `find`. Nothing else is normalized, so `œ` and `ß` stay, and "é" differs from "e" with a combining accent.
+- A sentence ends at any other `.`, at the other signs that are listed below, at a blank line, and at the end of a file. So "Mr." ends one, "mr smith" is never counted, and "example.com" is two sentences.
+- A single line feed doesn't end a sentence. A file with one query on each line needs a period or a blank line after each.
 - A line is blank if it has only white space, in any amount and mix: U+0009, U+000B to U+000D, U+0020, U+0085, U+00A0, U+1680, U+2000 to U+200A, U+2028, U+2029, U+202F, U+205F and U+3000. A form feed on a line that has words ends no sentence, since pages break in mid-sentence.
 - A line ends only at a line feed. Convert a file with other line ends, such as a carriage return alone, or phrases will run across its blank lines.
 - Text is read as UTF-8. A byte that isn't UTF-8 counts as a letter, and is printed as it is.
