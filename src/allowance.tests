@@ -26,7 +26,7 @@ test "text that repeats stops being held" {
   expect 2_500_000 < held(no_limit, 4096, 10) < 3_500_000
 }
 
-test "so does text that has few words" { expect held(no_limit, 256, 40) == 1_300_000 }
+test "text that has few words stops being held" { expect held(no_limit, 256, 40) == 1_300_000 }
 
 test "a limit of 0 holds nothing" { expect held(0, 4096, 1) == 0 }
 

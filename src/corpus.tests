@@ -85,7 +85,7 @@ test "a read that ends early is refused, even if the file looks the same" {
   expect phrases_of(corpus, 1) fails io.Error { reason: :changed, .. }
 }
 
-test "so is a file that shrinks during a slow read" {
+test "a file that shrinks during a slow read is refused" {
   io.save("in", "a b c")
   corpus = Corpus.open(["in"], 100)
   io.save("in", "a")

@@ -2,7 +2,7 @@ import ./samples { box_with }
 
 type Minimum = Int where 1 <= it <= 4
 
-test "it agrees with a Map, and answers each key" (
+test "a dense count agrees with a Map, and answers each key" (
   drawn: List<List<u8>>,
   tallied: List<(u8, Minimum)>,
   minimum: Minimum,
@@ -23,7 +23,7 @@ test "it agrees with a Map, and answers each key" (
   }
 }
 
-test "it leaves the keys alone if all of them are frequent" {
+test "a dense count leaves the keys alone if all of them are frequent" {
   all = [box_with(List.filled_by(key_count, key => u64(key)), 2)].list()
   var dealt = copy all
   expect sift(edit dealt, [], 1) is none

@@ -6,7 +6,26 @@ fn with_tool(scene: fn()) {
   scenarios.run(main, autostart: false, files: [("in", text), ("empty", "")], scene)
 }
 
-test "it lists what reaches the minimum, with ties in byte order" with scenarios {
+// Expects the same output however the text is cut, and whether or not it's held.
+fn expect_output(text: Str, options: Str, stdout: Str) {
+  write_file("a", text)
+  for more in ["", "--chunk-size 1 --threads 3", "--chunk-size 7 --hold 0"] {
+    expect run_command("{options} {more} a") == CommandResult { stdout }
+  }
+}
+
+fn expect_rejoined(text: Str, options: Str, stdout: Str) {
+  expect_output(text, "--rejoin {options}", stdout)
+}
+
+// Expects a wrong command line, with a message that names what's wrong with it.
+fn expect_refusal(arguments: Str, culprit: Str) {
+  refusal = run_command(arguments)
+  expect (refusal.exit_code, refusal.stdout) == (2, "")
+  expect refusal.stderr.contains(culprit)
+}
+
+test "the list has what reaches the minimum, with ties in byte order" with scenarios {
   with_tool(() => {
     expect run_command("--min 2 in")
       == CommandResult { stdout: "3\tthe\n2\tcat\n2\tsat\n2\tthe cat\n" }
@@ -44,7 +63,7 @@ test "a line with only white space ends a sentence" with scenarios {
   })
 }
 
-test "a line with anything else doesn't, and only a line feed ends a line" with scenarios {
+test "a line is blank only if it's all white space, and ends only at a line feed" with scenarios {
   with_tool(() => {
     write_file("pages", "a\n\u{c}b\n\u{200b}\nc\r\rd\u{a0}\n\u{a0}e")
     expect run_command("--min 1 --max-words 2 pages")
@@ -75,12 +94,8 @@ test "--hold never changes the list" with scenarios {
 
 test "--hold takes a whole number from 0 up, and is in the help" with scenarios {
   with_tool(() => {
-    for arguments in [
-      "--hold=-1 in", "--hold -1 in", "--hold 1.5 in", "--hold 1M in", "--hold= in",
-    ] {
-      refusal = run_command(arguments)
-      expect (refusal.exit_code, refusal.stdout) == (2, "")
-      expect refusal.stderr.contains("--hold")
+    for option in ["--hold=-1", "--hold -1", "--hold 1.5", "--hold 1M", "--hold="] {
+      expect_refusal("{option} in", "--hold")
     }
 
     expect run_command("--help").stdout.contains("--hold MIB")
@@ -158,12 +173,6 @@ test "a huge K keeps every word" with scenarios {
   })
 }
 
-fn expect_refusal(arguments: Str, option: Str) {
-  refusal = run_command(arguments)
-  expect (refusal.exit_code, refusal.stdout) == (2, "")
-  expect refusal.stderr.contains(option)
-}
-
 test "--suggest takes a whole number from 1 up, and is in the help" with scenarios {
   with_tool(() => {
     for keep in [
@@ -206,14 +215,6 @@ test "--compact needs --suggest, and is in the help" with scenarios {
   })
 }
 
-// Expects the same output however the text is cut, and whether or not it's held.
-fn expect_output(text: Str, options: Str, stdout: Str) {
-  write_file("a", text)
-  for more in ["", "--chunk-size 1 --threads 3", "--chunk-size 7 --hold 0"] {
-    expect run_command("{options} {more} a") == CommandResult { stdout }
-  }
-}
-
 test "a shad, a Greek question mark and a sof pasuq each end a sentence" with scenarios {
   with_tool(() => {
     expect_output("ང་འགྲོ། ཁོ་ཡོང་།\n", "--min 1", "1\tཁོ\n1\tཁོ ཡོང\n1\tང\n1\tང འགྲོ\n1\tའགྲོ\n1\tཡོང\n")
@@ -252,7 +253,7 @@ test "a run of invisible joiners in a word counts as it does without its repeats
   })
 }
 
-test "such a run separates words anywhere else, even beside an apostrophe" with scenarios {
+test "a run of joiners separates words unless it has a letter on each side" with scenarios {
   with_tool(() => {
     text = "a{"\u{ad}".repeat(40)}b a\u{200d}\u{200d}\u{200c}\u{200c}\u{200d}b "
       + "\u{200c}\u{200c}c\u{200c}\u{200c} d\u{ad}\u{ad}'e f'\u{200c}\u{200c}g\n"
@@ -270,10 +271,6 @@ test "two soft hyphens at the end of a line break no word" with scenarios {
       "1\thill\n1\tsugges\n1\tsuggestion\n1\ttion\n1\tup\n1\tup hill\n",
     )
   })
-}
-
-fn expect_rejoined(text: Str, options: Str, stdout: Str) {
-  expect_output(text, "--rejoin {options}", stdout)
 }
 
 test "--rejoin counts a broken word as if it were whole, and is in the help" with scenarios {
@@ -330,7 +327,7 @@ test "--rejoin stops at a blank line, a paragraph separator and the end of a fil
   })
 }
 
-test "--rejoin works for the table too" with scenarios {
+test "the table suggests rejoined words" with scenarios {
   with_tool(() => {
     expect_rejoined(
       "My kit-\nten. My kitten. My kit-\nten. My kit. My kit.\n",
@@ -347,7 +344,7 @@ test "nothing is listed if any file can't be read" with scenarios {
   })
 }
 
-test "nor if any is UTF-16 or gzip" with scenarios {
+test "nothing is listed if any file is UTF-16 or gzip" with scenarios {
   with_tool(() => {
     sentence = "The cat sat. The cat ran.".bytes
     write_file("little", [0xff, 0xfe] + sentence.flat_map(byte => [byte, 0]))
@@ -365,12 +362,13 @@ test "nor if any is UTF-16 or gzip" with scenarios {
 
 test "a wrong command line is refused" with scenarios {
   with_tool(() => {
-    for arguments in [
-      "", "--min 0 in", "-n 0 in", "-n 6 in", "--threads 0 in", "--chunk-size 0 in", "-",
-    ] {
-      refusal = run_command(arguments)
-      expect (refusal.exit_code, refusal.stdout) == (2, "")
-    }
+    expect_refusal("", "FILE")
+    expect_refusal("--min 0 in", "--min")
+    expect_refusal("-n 0 in", "--max-words")
+    expect_refusal("-n 6 in", "--max-words")
+    expect_refusal("--threads 0 in", "--threads")
+    expect_refusal("--chunk-size 0 in", "--chunk-size")
+    expect_refusal("-", "FILE")
   })
 }
 

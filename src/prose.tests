@@ -67,25 +67,25 @@ test "words and sentences are the plain version's" (pieces: List<Piece>, rejoin:
   expect sentences(text, rejoin) == plain.sentences(text, rejoin)
 }
 
-test "so they are for any bytes" (text: List<u8>, rejoin: Bool) {
+test "the plain version agrees on any bytes" (text: List<u8>, rejoin: Bool) {
   expect sentences(text, rejoin) == plain.sentences(text, rejoin)
 }
 
-test "so they are for every byte, between letters and between digits" {
+test "the plain version agrees on every byte, between letters and between digits" {
   for byte in 0..256 {
     text = concat(["a", [u8(byte)], "b 1", [u8(byte)], "2", " ".repeat(80)])
     expect sentences(text) == plain.sentences(text)
   }
 }
 
-test "so they are for every byte after the first of an accented letter" {
+test "the plain version agrees on every byte after the first of an accented letter" {
   for byte in 0..256 {
     text = concat(["a", [0xc3, u8(byte)], "'b'", [0xc3, u8(byte)], " ".repeat(80)])
     expect sentences(text) == plain.sentences(text)
   }
 }
 
-test "so they are for any two pieces at the edge of a block" {
+test "the plain version agrees on any two pieces at the edge of a block" {
   for a in Piece.all {
     for b in Piece.all {
       for indent in block_size - 3..=block_size + 1 {
@@ -98,7 +98,7 @@ test "so they are for any two pieces at the edge of a block" {
   }
 }
 
-test "so they are for any two pieces around a break, or inside it, at the edge of a block" {
+test "the plain version agrees on any two pieces around or in a break at the edge of a block" {
   hyphen = each("-", "\u{2010}", "\u{ad}")
   indent = "x".repeat(each(block_size - 2..=block_size + 1))
   for a in Piece.all {
@@ -113,7 +113,7 @@ test "so they are for any two pieces around a break, or inside it, at the edge o
 
 // The proofs take each character's role as given. The planes that are left out are empty, private,
 // or have only more Chinese characters.
-test "so they are for every character" {
+test "the plain version agrees on every character between two letters" {
   set_time_limit(120s)
   plane = each(0, 1, 14)
   for code in plane << 16..(plane + 1) << 16 {
@@ -123,7 +123,7 @@ test "so they are for every character" {
   }
 }
 
-test "so they are for every character on a line of its own" {
+test "the plain version agrees on every character on a line of its own" {
   set_time_limit(120s)
   for code in 0..1 << 16 {
     c = Char.of(u32(code)) else continue

@@ -36,7 +36,7 @@ test "each two ids in a row are dealt, once" (drawn: List<SmallId>, times: u8) {
   for _ in 0..2 { expect pairs_in(dealer.deal_ids(ids)) == plain_pairs(ids) }
 }
 
-test "so are those of a word sheet, whether or not their numbers fit in two bytes" {
+test "a word sheet's pairs are dealt once, whether or not their numbers fit in two bytes" {
   ids = List.filled_by(0x1_0003, number => Id(if number % 5 == 1 { 0 } else { number + 7 }))
   numbers = List.filled_by(
     each(0, 1, 64, 1024, 2500, span_size + 70),
@@ -62,7 +62,7 @@ test "each two answers in a row are dealt, once" (drawn: List<SmallId>, times: u
   check_answers(long_run(drawn, times % 64), is_wide)
 }
 
-test "so they are across spans, and when trays overflow" {
+test "pairs of ids and of answers are dealt once across spans, and when trays overflow" {
   ids = List.filled_by(
     3 * span_size + each(-1, 0, 1),
     i => Id(if i % 97 == 0 { 0 } else { 1 + (i + i / 11) % 3 }),
