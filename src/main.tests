@@ -38,11 +38,40 @@ test "the list has what reaches the minimum, with ties in byte order" with scena
   })
 }
 
+test "by default, a phrase has up to five words and has to occur five times" with scenarios {
+  with_tool(() => {
+    expect_output(
+      "ha ha ha ha ha ha ha ha ha ha. No. No. No. No. Yes. Yes. Yes. Yes. Yes.\n",
+      "",
+      "10\tha\n9\tha ha\n8\tha ha ha\n7\tha ha ha ha\n6\tha ha ha ha ha\n5\tyes\n",
+    )
+  })
+}
+
 test "phrases overlap, have up to five words, and stop at the end of a sentence" with scenarios {
   with_tool(() => {
     write_file("laugh", "ha ha ha ha ha ha. Ha ha")
     expect run_command("--min 1 laugh").stdout
       == "8\tha\n6\tha ha\n4\tha ha ha\n3\tha ha ha ha\n2\tha ha ha ha ha\n"
+  })
+}
+
+test "a period ends a sentence unless it's between two of the digits 0 to 9" with scenarios {
+  with_tool(() => {
+    lines = "1\t1,000.50\n1\t1,000.50 at\n1\tat\n1\tat example\n1\tcom\n1\texample\n1\tmr\n"
+      + "1\tpaid\n1\tpaid 1,000.50\n1\tsmith\n1\tsmith paid\n1\t१४\n1\t३\n"
+    expect_output("Mr. Smith paid 1,000.50 at example.com. ३.१४\n", "--min 1 -n 2", lines)
+    expect run_command("--min 1 -n 2 --chunk-size 2 a") == CommandResult { stdout: lines }
+  })
+}
+
+test "words are in lower case, and keep only an apostrophe between two letters" with scenarios {
+  with_tool(() => {
+    expect_output(
+      "\u{feff}DON’T don't 'dogs' dogs’ a''b col·lecció IŞIK\n",
+      "--min 1 -n 1",
+      "2\tdogs\n2\tdon't\n1\ta\n1\tb\n1\tcol\n1\tişik\n1\tlecció\n",
+    )
   })
 }
 
@@ -76,6 +105,18 @@ test "ties are in byte order across lengths" with scenarios {
     write_file("ties", "é. ab. a z. a'b. 9. 10")
     expect run_command("--min 1 ties").stdout
       == "1\t10\n1\t9\n1\ta\n1\ta z\n1\ta'b\n1\tab\n1\tz\n1\té\n"
+  })
+}
+
+test "long words that differ only at their ends are told apart, and in byte order" with scenarios {
+  with_tool(() => {
+    text = "abcdefghijklmnopr. abcdefghijklmnopq. abcdefghijklmnop. abcdefghijklmno. "
+      + "abcdefghijklmn z. ABCDEFGHIJKLMNOPQ. 9. 10.\n"
+    lines = "2\tabcdefghijklmnopq\n1\t10\n1\t9\n1\tabcdefghijklmn\n1\tabcdefghijklmn z\n"
+      + "1\tabcdefghijklmno\n1\tabcdefghijklmnop\n1\tabcdefghijklmnopr\n1\tz\n"
+    expect_output(text, "--min 1 -n 2", lines)
+    expect run_command("--min 1 -n 2 --chunk-size 7 --threads 2 a")
+      == CommandResult { stdout: lines }
   })
 }
 
@@ -201,7 +242,7 @@ test "--letters is from 0 to 10, needs --suggest, and is in the help" with scena
 
     for letters in [0, 10] {
       expect run_command("--suggest 3 --letters {letters} in") == CommandResult {}
-      expect_refusal("--letters {letters} in", "--letters")
+      expect_refusal("--letters {letters} in", "--letters needs --suggest")
     }
 
     expect run_command("--help").stdout.contains("--letters N")
@@ -260,6 +301,16 @@ test "a run of joiners separates words unless it has a letter on each side" with
     lines = "1\tab\n1\ta\u{200d}\u{200c}\u{200d}b\n1\tc\n1\td\n1\te\n1\tf\n1\tg\n"
     expect_output(text, "--min 1 -n 1", lines)
     expect run_command("--min 1 -n 1 --chunk-size 3 a") == CommandResult { stdout: lines }
+  })
+}
+
+test "a long run of joiners is spelled in full in a word, and not at all beside it" with scenarios {
+  with_tool(() => {
+    (pair, reversed) = ("\u{200c}\u{200d}", "\u{200d}\u{200c}")
+    (word, padded) = ("a{pair.repeat(12)}b", "a{"\u{200c}\u{ad}\u{200d}\u{200d}".repeat(12)}b")
+    lines = "2\t{word}\n1\t{word} y\n1\tx\n1\tx {word}\n1\tx {word} y\n1\ty\n"
+    expect_output("x {pair.repeat(30)}{padded}{reversed.repeat(30)} y. {word}\n", "--min 1", lines)
+    expect run_command("--min 1 --chunk-size 5 --hold 0 a") == CommandResult { stdout: lines }
   })
 }
 
@@ -324,6 +375,16 @@ test "--rejoin stops at a blank line, a paragraph separator and the end of a fil
     text = "a b-\n\nc d-\r\n\u{c}\r\na b-\u{2029}\nc d-\n\u{2029}a b-\n"
     expect_rejoined(text, "--min 1", "3\ta\n3\ta b\n3\tb\n2\tc\n2\tc d\n2\td\n")
     expect_rejoined(text, "--min 1 a", "6\ta\n6\ta b\n6\tb\n4\tc\n4\tc d\n4\td\n")
+  })
+}
+
+test "--rejoin doesn't reach the next file, even past an empty one" with scenarios {
+  with_tool(() => {
+    expect_rejoined(
+      "ten up-\n\u{2029}hill kit-\n",
+      "--min 1 a empty",
+      "2\thill\n2\thill kit\n2\tkit\n2\tten\n2\tten up\n2\tup\n",
+    )
   })
 }
 
