@@ -71,7 +71,7 @@ pub proof fn spare_blanks_add_nothing(text: [u8], at: Int, rejoin: Bool) {
   spare_blanks_follow_blanks(text, at)
   one_more_blank(text, at - blank_size_before(text, at), rejoin)
   one_more_blank(text, at, rejoin)
-  start_is_kept(text, at, at, rejoin)
+  spare_blanks_change_no_start(text, at, rejoin)
   end_is_kept(text, at, text.size - width_at(text, at), rejoin)
 }
 
@@ -101,89 +101,50 @@ proof fn one_more_blank(text: [u8], at: Int, rejoin: Bool) {
   one_more_char(text, at, rejoin)
 }
 
-proof fn start_is_kept(text: [u8], spare: Int, end: Int, rejoin: Bool) {
-  require is_spare_blank(text, spare), 0 <= end <= spare
-  claim cleaned_before(text, end, rejoin) == cleaned_before(without_char(text, spare), end, rejoin)
+// The blank before a spare one looks the same from the front without it.
+proof fn spare_blanks_change_no_start(text: [u8], spare: Int, rejoin: Bool) {
+  require is_spare_blank(text, spare)
 
-  if end > 0 {
-    at = end - 1
-    start_is_kept(text, spare, at, rejoin)
-    earlier_break_is_kept(text, spare, at)
-    earlier_char_is_kept(text, spare, at, ends_in_word(cleaned_before(text, at, rejoin)))
-  }
+  spec shorter = without_char(text, spare)
+  claim cleaned_before(text, spare, rejoin) == cleaned_before(shorter, spare, rejoin)
+
+  first = spare - blank_size_before(text, spare)
+  spare_blanks_follow_blanks(text, spare)
+  blank_before_is_kept(text, spare)
+  later_blank_is_kept(text, spare, spare)
+  spare_blanks_change_no_break(text, spare, Int(text[first] == '\n'))
+  spare_blanks_change_no_break(text, spare, 1 + Int(text[first] == '\n'))
+  prove start_alike(text, shorter, first, rejoin)
+  starts_are_cleaned_alike(text, shorter, first, first, rejoin)
+  earlier_neighbors_are_alike(text, shorter, spare, first)
+  one_more_blank(text, first, rejoin)
+  one_more_blank(shorter, first, rejoin)
 }
 
-proof fn earlier_role_is_kept(text: [u8], spare: Int, at: Int) {
-  require is_spare_blank(text, spare), at < spare
-  claim width_at(text, at) == width_at(without_char(text, spare), at)
-  claim role_at(text, at) == role_at(without_char(text, spare), at)
-  claim at + width_at(text, at) <= spare
-  claim if at + width_at(text, at) == spare { has_blank(text, at) }
+proof fn blank_before_is_kept(text: [u8], spare: Int) {
+  require is_spare_blank(text, spare)
+
+  spec first = spare - blank_size_before(text, spare)
+  spec shorter = without_char(text, spare)
+  claim have_same_start(text, shorter, first) and have_same_start(text, shorter, spare)
+  claim width_at(text, first) == spare - first and has_blank(text, first)
+  claim width_at(shorter, first) == spare - first and has_blank(shorter, first)
+  claim not has_digit(text, first) and text[first] == shorter[first]
 
   spare_blanks_follow_blanks(text, spare)
+  if text[first] < 0x80 { ascii_roles(text, first) }
 }
 
-proof fn earlier_char_is_kept(text: [u8], spare: Int, at: Int, follows_word: Bool) {
-  require is_spare_blank(text, spare), 0 <= at < spare
-  claim cleaned_at(text, at, follows_word)
-    == cleaned_at(without_char(text, spare), at, follows_word)
-
-  earlier_role_is_kept(text, spare, at)
-  if text[at] < 0x80 { ascii_roles(text, at) }
-  if at + width_at(text, at) < spare { earlier_role_is_kept(text, spare, at + width_at(text, at)) }
-  earlier_blank_is_kept(text, spare, at + 1)
-  if has_joiner(text, at) { earlier_sequel_is_kept(text, spare, at + width_at(text, at)) }
-}
-
-proof fn earlier_sequel_is_kept(text: [u8], spare: Int, at: Int) {
-  require is_spare_blank(text, spare), 0 <= at < spare
-  decreases spare - at
-  claim sequel(text, at) == sequel(without_char(text, spare), at)
-
-  earlier_role_is_kept(text, spare, at)
-  if has_joiner(text, at) { earlier_sequel_is_kept(text, spare, at + width_at(text, at)) }
-}
-
-proof fn earlier_blank_is_kept(text: [u8], spare: Int, at: Int) {
-  require is_spare_blank(text, spare), 0 <= at <= spare
-  decreases spare - at
-  claim is_blank_from(text, at) == is_blank_from(without_char(text, spare), at)
-
-  if at < spare {
-    earlier_role_is_kept(text, spare, at)
-    if has_blank(text, at) { earlier_blank_is_kept(text, spare, at + width_at(text, at)) }
-  } else {
-    later_blank_is_kept(text, spare, at)
-  }
-}
-
-proof fn earlier_break_is_kept(text: [u8], spare: Int, at: Int) {
-  require is_spare_blank(text, spare), 0 <= at < spare
-  claim is_in_break(text, at) == is_in_break(without_char(text, spare), at)
-
-  earlier_role_is_kept(text, spare, at)
-  earlier_rest_is_kept(text, spare, at + hyphen_size(text, at), 0)
-}
-
-proof fn earlier_rest_is_kept(text: [u8], spare: Int, at: Int, line_feeds: Int) {
-  require is_spare_blank(text, spare), 0 <= at <= spare, line_feeds >= 0
-  require at < spare or text[spare] != '\n' or line_feeds > 0
-  decreases spare - at
-  claim word_goes_on(text, at, line_feeds)
-    == word_goes_on(without_char(text, spare), at, line_feeds)
+proof fn spare_blanks_change_no_break(text: [u8], spare: Int, line_feeds: Size) {
+  require is_spare_blank(text, spare), text[spare] != '\n' or line_feeds > 0
+  claim word_goes_on(text, spare, line_feeds)
+    == word_goes_on(without_char(text, spare), spare, line_feeds)
 
   spare_blanks_follow_blanks(text, spare)
-  if at < spare {
-    earlier_role_is_kept(text, spare, at)
-    if has_blank(text, at) {
-      earlier_rest_is_kept(text, spare, at + width_at(text, at), line_feeds + Int(text[at] == '\n'))
-    }
-  } else {
-    later_rest_is_kept(text, spare, at, line_feeds)
-    if text[spare] == '\n' {
-      blank_lines_end_words(text, spare, line_feeds)
-      blank_lines_end_words(text, spare + 1, line_feeds)
-    }
+  later_rest_is_kept(text, spare, spare, line_feeds)
+  if text[spare] == '\n' {
+    blank_lines_end_words(text, spare, line_feeds)
+    blank_lines_end_words(text, spare + 1, line_feeds)
   }
 }
 
@@ -240,7 +201,7 @@ proof fn later_break_is_kept(text: [u8], spare: Int, at: Int) {
   spare_blanks_follow_blanks(text, spare)
   one_more_blank(text, spare - blank_size_before(text, spare), true)
   one_more_blank(text, spare, true)
-  earlier_role_is_kept(text, spare, spare - blank_size_before(text, spare))
+  blank_before_is_kept(text, spare)
   later_role_is_kept(text, spare, at)
   prove follows_hyphen_or_blank(text, moved)
     == follows_hyphen_or_blank(without_char(text, spare), at)

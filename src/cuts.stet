@@ -233,7 +233,8 @@ pub proof fn cuts_keep_cleaning(text: [u8], at: Int, rejoin: Bool) {
     == cleaned_text(text[..at], rejoin) + cleaned_text(text[at..], rejoin)
   claim cleaned_text(text[at..], rejoin).size > 0 and cleaned_text(text[at..], rejoin)[0] <= gap
 
-  left_is_kept(text, at, at, rejoin)
+  cuts_look_like_ends(text, at, rejoin)
+  starts_are_cleaned_alike(text, text[..at], at, at, rejoin)
   right_is_kept(text, at, text.size - at, rejoin)
 }
 
@@ -246,78 +247,12 @@ pub proof fn later_cuts_are_kept(text: [u8], cut: Int, at: Int, rejoin: Bool) {
   right_rest_is_kept(text, cut, at + hyphen_size(text, cut + at), 0)
 }
 
-proof fn left_is_kept(text: [u8], cut: Int, end: Int, rejoin: Bool) {
-  require is_cut(text, cut, rejoin), 0 <= end <= cut
-  claim cleaned_before(text, end, rejoin) == cleaned_before(text[..cut], end, rejoin)
+// From before a cut, the text might as well end there.
+proof fn cuts_look_like_ends(text: [u8], cut: Int, rejoin: Bool) {
+  require is_cut(text, cut, rejoin)
+  claim start_alike(text, text[..cut], cut, rejoin)
 
-  if end > 0 {
-    left_is_kept(text, cut, end - 1, rejoin)
-
-    if rejoin { left_break_is_kept(text, cut, end - 1) }
-    left_char_is_kept(text, cut, end - 1, ends_in_word(cleaned_before(text, end - 1, rejoin)))
-  }
-}
-
-proof fn left_role_is_kept(text: [u8], cut: Int, at: Int) {
-  require width_at(text, cut) > 0, at < cut
-  claim width_at(text, at) == width_at(text[..cut], at)
-  claim role_at(text, at) == role_at(text[..cut], at)
-}
-
-proof fn left_char_is_kept(text: [u8], cut: Int, at: Int, follows_word: Bool) {
-  require is_cut(text, cut, false), 0 <= at < cut
-  claim cleaned_at(text, at, follows_word) == cleaned_at(text[..cut], at, follows_word)
-
-  next = at + width_at(text, at)
-  if next < cut { left_role_is_kept(text, cut, next) }
-  left_role_is_kept(text, cut, at)
-  left_sequel_is_kept(text, cut, next)
-  if text[at] == '\n' {
-    ascii_roles(text, at)
-    left_blank_is_kept(text, cut, at + 1)
-  }
-}
-
-proof fn left_sequel_is_kept(text: [u8], cut: Int, at: Int) {
-  require is_cut(text, cut, false), 0 <= at <= cut
-  decreases cut - at
-  claim sequel(text, at) == sequel(text[..cut], at)
-
-  if at < cut {
-    left_role_is_kept(text, cut, at)
-    if has_joiner(text, at) { left_sequel_is_kept(text, cut, at + width_at(text, at)) }
-  }
-}
-
-proof fn cuts_have_no_sequel(text: [u8], cut: Int) {
-  require is_cut(text, cut, false)
-  claim sequel(text, cut) is :nothing
-}
-
-proof fn left_blank_is_kept(text: [u8], cut: Int, at: Int) {
-  require is_cut(text, cut, false), 0 < at <= cut, blank_size_before(text, at) > 0
-  decreases cut - at
-  claim is_blank_from(text, at) == is_blank_from(text[..cut], at)
-
-  if at < cut and has_blank(text, at) { left_blank_is_kept(text, cut, at + width_at(text, at)) }
-}
-
-proof fn left_break_is_kept(text: [u8], cut: Int, at: Int) {
-  require is_cut(text, cut, true), 0 <= at < cut
-  claim is_in_break(text, at) == is_in_break(text[..cut], at)
-
-  left_role_is_kept(text, cut, at)
-  if hyphen_size(text, at) > 0 { left_rest_is_kept(text, cut, at + hyphen_size(text, at), 0) }
-}
-
-proof fn left_rest_is_kept(text: [u8], cut: Int, at: Int, line_feeds: Int) {
-  require is_cut(text, cut, true), 0 < at <= cut, follows_hyphen_or_blank(text, at)
-  decreases cut - at
-  claim word_goes_on(text, at, line_feeds) == word_goes_on(text[..cut], at, line_feeds)
-
-  if at < cut and has_blank(text, at) {
-    left_rest_is_kept(text, cut, at + width_at(text, at), line_feeds + Int(text[at] == '\n'))
-  }
+  if text[cut] < 0x80 { ascii_roles(text, cut) }
 }
 
 proof fn right_is_kept(text: [u8], cut: Int, size: Int, rejoin: Bool) {
@@ -348,7 +283,7 @@ proof fn right_char_is_kept(text: [u8], cut: Int, at: Int, follows_word: Bool) {
 
   right_blank_is_kept(text, cut, at + 1)
   right_sequel_is_kept(text, cut, at + width_at(text, cut + at))
-  cuts_have_no_sequel(text, cut)
+  cuts_look_like_ends(text, cut, false)
 }
 
 proof fn right_sequel_is_kept(text: [u8], cut: Int, at: Int) {

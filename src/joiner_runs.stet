@@ -69,69 +69,15 @@ proof fn joiners_in_words_lead_on(text: [u8], at: Int, rejoin: Bool) {
   if has_joiner(text, at) and follows_joiner(text, at) { one_more_joiner(text, at, rejoin) }
 }
 
-// Whether two texts are the same up to a joiner at `size`, and a word would go on alike from there.
-spec fn start_alike(a: [u8], b: [u8], size: Int) -> Bool {
-  0 <= size < min(a.size, b.size)
-    and (every k in 0..size { a[k] == b[k] })
-    and has_joiner(a, size)
-    and has_joiner(b, size)
-    and sequel(a, size) == sequel(b, size)
-}
+// Before a joiner, all that matters of its run is what a word would go on with.
+proof fn joiners_are_reached_alike(a: [u8], b: [u8], at: Int, rejoin: Bool) {
+  require has_joiner(a, at), has_joiner(b, at), sequel(a, at) == sequel(b, at)
+  require every k in 0..at { a[k] == b[k] }
+  claim cleaned_before(a, at, rejoin) == cleaned_before(b, at, rejoin)
 
-proof fn starts_are_cleaned_alike(a: [u8], b: [u8], size: Int, end: Int, rejoin: Bool) {
-  require start_alike(a, b, size), 0 <= end <= size
-  claim cleaned_before(a, end, rejoin) == cleaned_before(b, end, rejoin)
-
-  if end > 0 {
-    starts_are_cleaned_alike(a, b, size, end - 1, rejoin)
-    breaks_are_alike(a, b, size, end - 1)
-    chars_are_alike(a, b, size, end - 1, ends_in_word(cleaned_before(a, end - 1, rejoin)))
-  }
-}
-
-proof fn roles_are_alike(a: [u8], b: [u8], size: Int, at: Int) {
-  require start_alike(a, b, size), at < size
-  claim width_at(a, at) == width_at(b, at) and role_at(a, at) == role_at(b, at)
-  claim at + width_at(a, at) <= size
-}
-
-proof fn chars_are_alike(a: [u8], b: [u8], size: Int, at: Int, follows_word: Bool) {
-  require start_alike(a, b, size), 0 <= at < size
-  claim cleaned_at(a, at, follows_word) == cleaned_at(b, at, follows_word)
-
-  next = at + width_at(a, at)
-  roles_are_alike(a, b, size, at)
-  if next < size { roles_are_alike(a, b, size, next) }
-  if a[size] < 0x80 { ascii_roles(a, size) }
-  if b[size] < 0x80 { ascii_roles(b, size) }
-  rests_are_alike(a, b, size, next, 0)
-}
-
-proof fn breaks_are_alike(a: [u8], b: [u8], size: Int, at: Int) {
-  require start_alike(a, b, size), 0 <= at < size
-  claim is_inside_char(a, at) == is_inside_char(b, at)
-  claim is_in_break(a, at) == is_in_break(b, at)
-
-  roles_are_alike(a, b, size, at)
-  roles_are_alike(a, b, size, at - 1)
-  roles_are_alike(a, b, size, at - 2)
-  roles_are_alike(a, b, size, at - 3)
-  roles_are_alike(a, b, size, at - 4)
-  rests_are_alike(a, b, size, at + hyphen_size(a, at), 0)
-}
-
-proof fn rests_are_alike(a: [u8], b: [u8], size: Int, at: Int, line_feeds: Int) {
-  require start_alike(a, b, size), 0 <= at <= size
-  decreases size - at
-  claim sequel(a, at) == sequel(b, at) and is_blank_from(a, at) == is_blank_from(b, at)
-  claim word_goes_on(a, at, line_feeds) == word_goes_on(b, at, line_feeds)
-
-  if at < size {
-    roles_are_alike(a, b, size, at)
-    if width_at(a, at) > 0 {
-      rests_are_alike(a, b, size, at + width_at(a, at), line_feeds + Int(a[at] == '\n'))
-    }
-  }
+  if a[at] < 0x80 { ascii_roles(a, at) }
+  if b[at] < 0x80 { ascii_roles(b, at) }
+  starts_are_cleaned_alike(a, b, at, at, rejoin)
 }
 
 spec fn is_inside_run(text: [u8], at: Int) -> Bool {
@@ -226,7 +172,7 @@ proof fn spare_joiners_change_no_start(text: [u8], start: Int, end: Int, rejoin:
   one_more_joiner(text, end, rejoin)
   one_more_joiner(text, start, rejoin)
   one_more_joiner(without, start, rejoin)
-  starts_are_cleaned_alike(text, without, first, first, rejoin)
+  joiners_are_reached_alike(text, without, first, rejoin)
 }
 
 spec fn follows_pair(text: [u8], at: Int) -> Bool {
@@ -274,7 +220,7 @@ pub proof fn one_more_pair(before: [u8], after: [u8], rejoin: Bool) {
   pairs_lead_on(short, end)
   right_sequel_is_kept(long, end, 0)
   right_sequel_is_kept(short, end - 6, 0)
-  starts_are_cleaned_alike(long, short, end - 6, end - 6, rejoin)
+  joiners_are_reached_alike(long, short, end - 6, rejoin)
   middle_pairs_are_cleaned(long, end, rejoin)
   ends_are_cleaned_alike(long, end, short, end - 6, long.size - end, rejoin)
 }
@@ -302,7 +248,5 @@ pub proof fn letters_keep_pairs(before: [u8], after: [u8], rejoin: Bool) {
   pairs_lead_on(text, end)
   pairs_lead_on(other, end)
   joiners_in_words_lead_on(text, end - 6, rejoin)
-  if sequel(text, end) is not :nothing {
-    starts_are_cleaned_alike(text, other, end - 6, end - 6, rejoin)
-  }
+  if sequel(text, end) is not :nothing { joiners_are_reached_alike(text, other, end - 6, rejoin) }
 }

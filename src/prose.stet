@@ -2,7 +2,7 @@
 //
 // `clean` settles both, and writes the answer in a form that needs no context to read: each word
 // in lower case, with only `gap` and `stop` bytes between the words.
-part cuts, breaks, blocks, blank_runs, joiner_runs, rejoining
+part nearby, cuts, breaks, blocks, blank_runs, joiner_runs, rejoining
 
 import masks
 import unicode

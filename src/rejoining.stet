@@ -136,69 +136,12 @@ proof fn letters_end_a_part(text: [u8], last: Int) {
   claim cleaned_before(text, end, true) == cleaned_text(text[..end], true)
   claim ends_in_word(cleaned_before(text, end, true))
 
+  part = text[..end]
+  prove width_at(part, last) == width_at(text, last) and role_at(part, last) == role_at(text, last)
+  if hyphen_size(text, last) > 0 { hyphen_roles(text, last) }
+  starts_are_cleaned_alike(text, part, last, last, true)
   one_more_char(text, last, true)
-  part_is_kept(text, last, end)
-}
-
-proof fn part_is_kept(text: [u8], last: Int, end: Int) {
-  spec part = text[..last + max(width_at(text, last), 1)]
-
-  require starts_letter(text, last), 0 <= end <= part.size
-
-  claim cleaned_before(text, end, true) == cleaned_before(part, end, true)
-
-  if end > 0 {
-    part_is_kept(text, last, end - 1)
-    if end - 1 <= last {
-      part_char_is_kept(text, last, end - 1, ends_in_word(cleaned_before(text, end - 1, true)))
-    }
-  }
-}
-
-proof fn part_role_is_kept(text: [u8], last: Int, at: Int) {
-  spec part = text[..last + max(width_at(text, last), 1)]
-
-  require starts_letter(text, last), at < part.size
-
-  claim width_at(text, at) == width_at(part, at) and role_at(text, at) == role_at(part, at)
-}
-
-proof fn part_char_is_kept(text: [u8], last: Int, at: Int, follows_word: Bool) {
-  require starts_letter(text, last), 0 <= at <= last
-
-  spec part = text[..last + max(width_at(text, last), 1)]
-  claim cleaned_at(text, at, follows_word) == cleaned_at(part, at, follows_word)
-  claim is_in_break(text, at) == is_in_break(part, at)
-
-  part_role_is_kept(text, last, at)
-  if hyphen_size(text, at) > 0 { hyphen_roles(text, at) }
-  if at < last {
-    part_role_is_kept(text, last, at + width_at(text, at))
-    part_sequel_is_kept(text, last, at + width_at(text, at))
-    part_blanks_are_kept(text, last, at + 1, 0)
-    part_blanks_are_kept(text, last, at + hyphen_size(text, at), 0)
-  }
-}
-
-proof fn part_sequel_is_kept(text: [u8], last: Int, at: Int) {
-  require starts_letter(text, last), 0 <= at <= last
-  decreases last - at
-  claim sequel(text, at) == sequel(text[..last + max(width_at(text, last), 1)], at)
-
-  if has_joiner(text, at) { part_sequel_is_kept(text, last, at + width_at(text, at)) }
-}
-
-proof fn part_blanks_are_kept(text: [u8], last: Int, at: Int, line_feeds: Int) {
-  require starts_letter(text, last), 0 <= at <= last
-  decreases last - at
-
-  spec part = text[..last + max(width_at(text, last), 1)]
-  claim is_blank_from(text, at) == is_blank_from(part, at)
-  claim word_goes_on(text, at, line_feeds) == word_goes_on(part, at, line_feeds)
-
-  if has_blank(text, at) {
-    part_blanks_are_kept(text, last, at + width_at(text, at), line_feeds + Int(text[at] == '\n'))
-  }
+  one_more_char(part, last, true)
 }
 
 // What's made of a text from the start of a letter on doesn't depend on what came before.
