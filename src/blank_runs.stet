@@ -72,7 +72,9 @@ pub proof fn spare_blanks_add_nothing(text: [u8], at: Int, rejoin: Bool) {
   one_more_blank(text, at - blank_size_before(text, at), rejoin)
   one_more_blank(text, at, rejoin)
   spare_blanks_change_no_start(text, at, rejoin)
-  end_is_kept(text, at, text.size - width_at(text, at), rejoin)
+  spare_blanks_change_no_end(text, at, rejoin)
+  next = at + width_at(text, at)
+  ends_are_cleaned_alike(text, next, without_char(text, at), at, text.size - next, rejoin)
 }
 
 proof fn spare_blanks_follow_blanks(text: [u8], at: Int) {
@@ -111,7 +113,7 @@ proof fn spare_blanks_change_no_start(text: [u8], spare: Int, rejoin: Bool) {
   first = spare - blank_size_before(text, spare)
   spare_blanks_follow_blanks(text, spare)
   blank_before_is_kept(text, spare)
-  later_blank_is_kept(text, spare, spare)
+  later_runs_are_alike(text, spare + width_at(text, spare), shorter, spare, 0, 0)
   spare_blanks_change_no_break(text, spare, Int(text[first] == '\n'))
   spare_blanks_change_no_break(text, spare, 1 + Int(text[first] == '\n'))
   prove start_alike(text, shorter, first, rejoin)
@@ -141,7 +143,15 @@ proof fn spare_blanks_change_no_break(text: [u8], spare: Int, line_feeds: Size) 
     == word_goes_on(without_char(text, spare), spare, line_feeds)
 
   spare_blanks_follow_blanks(text, spare)
-  later_rest_is_kept(text, spare, spare, line_feeds)
+  blank_before_is_kept(text, spare)
+  later_runs_are_alike(
+    text,
+    spare + width_at(text, spare),
+    without_char(text, spare),
+    spare,
+    0,
+    line_feeds,
+  )
   if text[spare] == '\n' {
     blank_lines_end_words(text, spare, line_feeds)
     blank_lines_end_words(text, spare + 1, line_feeds)
@@ -158,109 +168,23 @@ proof fn blank_lines_end_words(text: [u8], at: Int, line_feeds: Int) {
   }
 }
 
-proof fn later_role_is_kept(text: [u8], spare: Int, at: Int) {
-  require 0 <= spare < text.size, spare <= at
+// What follows a spare blank follows a blank without it too.
+proof fn spare_blanks_change_no_end(text: [u8], spare: Int, rejoin: Bool) {
+  spec next = spare + width_at(text, spare)
 
-  spec moved = at + width_at(text, spare)
-  claim width_at(text, moved) == width_at(without_char(text, spare), at)
-  claim role_at(text, moved) == role_at(without_char(text, spare), at)
-}
-
-proof fn later_blank_is_kept(text: [u8], spare: Int, at: Int) {
-  require 0 <= spare < text.size, spare <= at
-  decreases text.size - at
-
-  spec moved = at + width_at(text, spare)
-  claim is_blank_from(text, moved) == is_blank_from(without_char(text, spare), at)
-
-  if has_blank(text, moved) { later_blank_is_kept(text, spare, at + width_at(text, moved)) }
-}
-
-proof fn later_rest_is_kept(text: [u8], spare: Int, at: Int, line_feeds: Int) {
-  require 0 <= spare < text.size, spare <= at
-  decreases text.size - at
-
-  spec moved = at + width_at(text, spare)
-  claim word_goes_on(text, moved, line_feeds)
-    == word_goes_on(without_char(text, spare), at, line_feeds)
-
-  later_role_is_kept(text, spare, at)
-  if has_blank(text, moved) {
-    next = at + width_at(text, moved)
-    later_rest_is_kept(text, spare, next, line_feeds + Int(text[moved] == '\n'))
-  }
-}
-
-proof fn later_break_is_kept(text: [u8], spare: Int, at: Int) {
-  spec moved = at + width_at(text, spare)
-
-  require is_spare_blank(text, spare), spare <= at, moved < text.size
-
-  claim is_in_break(text, moved) == is_in_break(without_char(text, spare), at)
-
-  spare_blanks_follow_blanks(text, spare)
-  one_more_blank(text, spare - blank_size_before(text, spare), true)
-  one_more_blank(text, spare, true)
-  blank_before_is_kept(text, spare)
-  later_role_is_kept(text, spare, at)
-  prove follows_hyphen_or_blank(text, moved)
-    == follows_hyphen_or_blank(without_char(text, spare), at)
-  later_rest_is_kept(text, spare, at + hyphen_size(text, moved), 0)
-}
-
-proof fn end_is_kept(text: [u8], spare: Int, end: Int, rejoin: Bool) {
-  spec width = width_at(text, spare)
-
-  require is_spare_blank(text, spare), spare <= end <= text.size - width
+  require is_spare_blank(text, spare)
 
   spec shorter = without_char(text, spare)
-  spec start = cleaned_before(shorter, spare, rejoin)
 
-  require ends_in_word(start) == ends_in_word(cleaned_before(text, spare + width, rejoin))
+  require is_in_word(text, next, rejoin) == is_in_word(shorter, spare, rejoin)
 
-  claim start.is_prefix_of(cleaned_before(shorter, end, rejoin))
-  claim cleaned_before(text, end + width, rejoin)
-    == cleaned_before(text, spare + width, rejoin)
-      + cleaned_before(shorter, end, rejoin)[start.size..]
+  claim end_alike(text, next, shorter, spare, rejoin)
 
-  if end > spare {
-    end_is_kept(text, spare, end - 1, rejoin)
-    earlier = cleaned_before(text, end - 1 + width, rejoin)
-    later_start_is_kept(text, spare, end - 1)
-    later_break_is_kept(text, spare, end - 1)
-    later_char_is_kept(text, spare, end - 1, ends_in_word(earlier))
-  }
-}
-
-proof fn later_start_is_kept(text: [u8], spare: Int, at: Int) {
-  require is_spare_blank(text, spare), spare <= at
-  claim is_inside_char(text, at + width_at(text, spare))
-    == is_inside_char(without_char(text, spare), at)
-}
-
-proof fn later_char_is_kept(text: [u8], spare: Int, at: Int, follows_word: Bool) {
-  spec moved = at + width_at(text, spare)
-
-  require is_spare_blank(text, spare), spare <= at, moved < text.size
-
-  claim cleaned_at(text, moved, follows_word)
-    == cleaned_at(without_char(text, spare), at, follows_word)
-
-  one_more_blank(text, spare - blank_size_before(text, spare), false)
-  one_more_blank(text, spare, false)
-  later_role_is_kept(text, spare, at + width_at(text, moved))
-  later_blank_is_kept(text, spare, at + 1)
-  later_sequel_is_kept(text, spare, at + width_at(text, moved))
-}
-
-proof fn later_sequel_is_kept(text: [u8], spare: Int, at: Int) {
-  require 0 <= spare < text.size, spare <= at
-  decreases text.size - at
-
-  spec moved = at + width_at(text, spare)
-  claim sequel(text, moved) == sequel(without_char(text, spare), at)
-
-  if has_joiner(text, moved) {
-    later_sequel_is_kept(text, spare, at + width_at(text, moved))
+  spare_blanks_follow_blanks(text, spare)
+  blank_before_is_kept(text, spare)
+  one_more_blank(shorter, spare - blank_size_before(text, spare), rejoin)
+  one_more_blank(text, spare, rejoin)
+  if next < text.size {
+    later_chars_are_alike(text, next, shorter, spare, 0, is_in_word(text, next, rejoin))
   }
 }

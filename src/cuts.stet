@@ -235,7 +235,8 @@ pub proof fn cuts_keep_cleaning(text: [u8], at: Int, rejoin: Bool) {
 
   cuts_look_like_ends(text, at, rejoin)
   starts_are_cleaned_alike(text, text[..at], at, at, rejoin)
-  right_is_kept(text, at, text.size - at, rejoin)
+  cuts_look_like_starts(text, at, rejoin)
+  ends_are_cleaned_alike(text, at, text[at..], 0, text.size - at, rejoin)
 }
 
 // What follows a cut can still be cut at the same places.
@@ -243,8 +244,8 @@ pub proof fn later_cuts_are_kept(text: [u8], cut: Int, at: Int, rejoin: Bool) {
   require is_cut(text, cut, rejoin), at > 0, is_cut(text, cut + at, rejoin)
   claim is_cut(text[cut..], at, rejoin)
 
-  right_break_is_kept(text, cut, at)
-  right_rest_is_kept(text, cut, at + hyphen_size(text, cut + at), 0)
+  later_chars_are_alike(text, cut, text[cut..], 0, at, false)
+  later_runs_are_alike(text, cut, text[cut..], 0, at + hyphen_size(text, cut + at), 0)
 }
 
 // From before a cut, the text might as well end there.
@@ -255,74 +256,17 @@ proof fn cuts_look_like_ends(text: [u8], cut: Int, rejoin: Bool) {
   if text[cut] < 0x80 { ascii_roles(text, cut) }
 }
 
-proof fn right_is_kept(text: [u8], cut: Int, size: Int, rejoin: Bool) {
-  require is_cut(text, cut, rejoin), 0 <= size <= text.size - cut
+// From a cut on, the text might as well begin there.
+proof fn cuts_look_like_starts(text: [u8], cut: Int, rejoin: Bool) {
+  require is_cut(text, cut, rejoin)
 
-  spec right = cleaned_before(text[cut..], size, rejoin)
-  claim cleaned_before(text, cut + size, rejoin) == cleaned_before(text, cut, rejoin) + right
-  claim if size > 0 { right.size > 0 and right[0] <= gap }
+  spec right = text[cut..]
+  claim end_alike(text, cut, right, 0, rejoin)
+  claim added_at(right, 0, rejoin) == [gap] or added_at(right, 0, rejoin) == [stop]
 
-  if size > 0 {
-    right_is_kept(text, cut, size - 1, rejoin)
-    if size > 1 { right_break_is_kept(text, cut, size - 1) }
-    right_char_is_kept(
-      text,
-      cut,
-      size - 1,
-      ends_in_word(cleaned_before(text, cut + size - 1, rejoin)),
-    )
-  }
-}
-
-proof fn right_char_is_kept(text: [u8], cut: Int, at: Int, follows_word: Bool) {
-  require is_cut(text, cut, false), 0 <= at < text.size - cut
-
-  spec alone = cleaned_at(text[cut..], at, follows_word and at > 0)
-  claim cleaned_at(text, cut + at, follows_word) == alone
-  claim if at == 0 { alone == [gap] or alone == [stop] }
-
-  right_blank_is_kept(text, cut, at + 1)
-  right_sequel_is_kept(text, cut, at + width_at(text, cut + at))
-  cuts_look_like_ends(text, cut, false)
-}
-
-proof fn right_sequel_is_kept(text: [u8], cut: Int, at: Int) {
-  require 0 <= cut <= text.size, 0 <= at
-  decreases text.size - at
-  claim sequel(text, cut + at) == sequel(text[cut..], at)
-
-  if has_joiner(text, cut + at) {
-    right_sequel_is_kept(text, cut, at + width_at(text, cut + at))
-  }
-}
-
-proof fn right_blank_is_kept(text: [u8], cut: Int, at: Int) {
-  require 0 <= cut <= text.size, 0 <= at
-  decreases text.size - at
-  claim is_blank_from(text, cut + at) == is_blank_from(text[cut..], at)
-
-  if has_blank(text, cut + at) {
-    right_blank_is_kept(text, cut, at + width_at(text, cut + at))
-  }
-}
-
-proof fn right_break_is_kept(text: [u8], cut: Int, at: Int) {
-  require 0 <= cut, not is_inside_char(text, cut), 0 < at < text.size - cut
-  claim is_in_break(text, cut + at) == is_in_break(text[cut..], at)
-
-  right_rest_is_kept(text, cut, at + hyphen_size(text, cut + at), 0)
-}
-
-proof fn right_rest_is_kept(text: [u8], cut: Int, at: Int, line_feeds: Int) {
-  require 0 <= cut <= text.size, 0 <= at
-  decreases text.size - at
-  claim word_goes_on(text, cut + at, line_feeds) == word_goes_on(text[cut..], at, line_feeds)
-  claim blanks_end(text, cut + at) == cut + blanks_end(text[cut..], at)
-
-  if has_blank(text, cut + at) {
-    next = at + width_at(text, cut + at)
-    right_rest_is_kept(text, cut, next, line_feeds + Int(text[cut + at] == '\n'))
-  }
+  cuts_look_like_ends(text, cut, rejoin)
+  later_roles_are_alike(text, cut, right, 0, 0)
+  later_runs_are_alike(text, cut, right, 0, 1, 0)
 }
 
 // The roles that `clean_block` takes for granted, for ASCII and from À to ÿ.

@@ -85,35 +85,17 @@ spec fn is_inside_run(text: [u8], at: Int) -> Bool {
 }
 
 // What's made of a text from the inside of a run on depends only on whether that's in a word.
-proof fn ends_are_cleaned_alike(a: [u8], i: Int, b: [u8], j: Int, size: Int, rejoin: Bool) {
-  require is_inside_run(a, i), is_inside_run(b, j), a[i..] == b[j..], 0 <= size <= a.size - i
+proof fn runs_are_left_alike(a: [u8], i: Int, b: [u8], j: Int, rejoin: Bool) {
+  require is_inside_run(a, i), is_inside_run(b, j), a[i..] == b[j..]
+  require is_in_word(a, i, rejoin) == is_in_word(b, j, rejoin)
 
   spec start = cleaned_before(b, j, rejoin)
+  claim start.is_prefix_of(cleaned_text(b, rejoin))
+  claim cleaned_text(a, rejoin)
+    == cleaned_before(a, i, rejoin) + cleaned_text(b, rejoin)[start.size..]
 
-  require ends_in_word(cleaned_before(a, i, rejoin)) == ends_in_word(start)
-
-  claim start.is_prefix_of(cleaned_before(b, j + size, rejoin))
-  claim cleaned_before(a, i + size, rejoin)
-    == cleaned_before(a, i, rejoin) + cleaned_before(b, j + size, rejoin)[start.size..]
-
-  if size > 0 {
-    ends_are_cleaned_alike(a, i, b, j, size - 1, rejoin)
-    follows_word = ends_in_word(cleaned_before(a, i + size - 1, rejoin))
-    end_char_is_kept(a, i, size - 1, follows_word)
-    end_char_is_kept(b, j, size - 1, follows_word)
-  }
-}
-
-proof fn end_char_is_kept(text: [u8], first: Int, at: Int, follows_word: Bool) {
-  require is_inside_run(text, first), 0 <= at < text.size - first
-  claim cleaned_at(text, first + at, follows_word) == cleaned_at(text[first..], at, follows_word)
-  claim is_inside_char(text, first + at) == is_inside_char(text[first..], at)
-  claim is_in_break(text, first + at) == is_in_break(text[first..], at)
-
-  right_blank_is_kept(text, first, at + 1)
-  right_sequel_is_kept(text, first, at + width_at(text, first + at))
-  right_rest_is_kept(text, first, at + hyphen_size(text, first + at), 0)
-  if at > 0 { right_break_is_kept(text, first, at) }
+  later_chars_are_alike(a, i, b, j, 0, is_in_word(a, i, rejoin))
+  ends_are_cleaned_alike(a, i, b, j, a.size - i, rejoin)
 }
 
 // Whether `text[start..end]` is a soft hyphen or a repeat, between two other joiners.
@@ -152,7 +134,7 @@ pub proof fn spare_joiners_add_nothing(text: [u8], start: Int, end: Int, rejoin:
     == earlier + (if ends_in_word(earlier) { [] } else { [gap] }) + shorter[earlier.size..]
 
   spare_joiners_change_no_start(text, start, end, rejoin)
-  ends_are_cleaned_alike(text, end, without, start, text.size - end, rejoin)
+  runs_are_left_alike(text, end, without, start, rejoin)
 }
 
 proof fn spare_joiners_change_no_start(text: [u8], start: Int, end: Int, rejoin: Bool) {
@@ -167,8 +149,7 @@ proof fn spare_joiners_change_no_start(text: [u8], start: Int, end: Int, rejoin:
   first = start - joiner_size_before(text, start)
   prove joiner_size_before(without, start) == start - first
   prove text[end..] == without[start..]
-  right_sequel_is_kept(text, end, 0)
-  right_sequel_is_kept(without, start, 0)
+  later_runs_are_alike(text, end, without, start, 0, 0)
   one_more_joiner(text, end, rejoin)
   one_more_joiner(text, start, rejoin)
   one_more_joiner(without, start, rejoin)
@@ -218,11 +199,10 @@ pub proof fn one_more_pair(before: [u8], after: [u8], rejoin: Bool) {
   prove long[end..] == short[end - 6..]
   pairs_lead_on(long, end)
   pairs_lead_on(short, end)
-  right_sequel_is_kept(long, end, 0)
-  right_sequel_is_kept(short, end - 6, 0)
+  later_runs_are_alike(long, end, short, end - 6, 0, 0)
   joiners_are_reached_alike(long, short, end - 6, rejoin)
   middle_pairs_are_cleaned(long, end, rejoin)
-  ends_are_cleaned_alike(long, end, short, end - 6, long.size - end, rejoin)
+  runs_are_left_alike(long, end, short, end - 6, rejoin)
 }
 
 proof fn middle_pairs_are_cleaned(text: [u8], end: Int, rejoin: Bool) {

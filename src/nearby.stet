@@ -1,5 +1,6 @@
 // Why what the plain pass makes of a character depends only on the bytes near it. So two texts that
-// start alike are cleaned alike that far. None of this is compiled.
+// start alike are cleaned alike that far, and two that end alike are cleaned alike from there on.
+// None of this is compiled.
 part of prose
 
 // Whether two texts have the same characters up to `size`, and look the same from before there.
@@ -97,5 +98,108 @@ proof fn earlier_breaks_are_alike(a: [u8], b: [u8], size: Int, at: Int, line_fee
     if has_blank(a, at) {
       earlier_breaks_are_alike(a, b, size, at + width_at(a, at), line_feeds + Int(a[at] == '\n'))
     }
+  }
+}
+
+// Whether two texts have the same characters from `i` and `j` on, and the plain pass makes the same
+// of the first. If that's nothing, it has to be in a word in both texts or in neither.
+spec fn end_alike(a: [u8], i: Int, b: [u8], j: Int, rejoin: Bool) -> Bool {
+  have_same_end(a, i, b, j)
+    and (i == a.size
+      or (added_at(a, i, rejoin) == added_at(b, j, rejoin)
+        and (added_at(a, i, rejoin).size > 0
+          or is_in_word(a, i, rejoin) == is_in_word(b, j, rejoin))))
+}
+
+spec fn have_same_end(a: [u8], i: Int, b: [u8], j: Int) -> Bool {
+  0 <= i <= a.size
+    and 0 <= j <= b.size
+    and a[i..] == b[j..]
+    and not is_inside_char(a, i)
+    and not is_inside_char(b, j)
+}
+
+spec fn is_in_word(text: [u8], at: Int, rejoin: Bool) -> Bool {
+  ends_in_word(cleaned_before(text, at, rejoin))
+}
+
+spec fn added_at(text: [u8], at: Int, rejoin: Bool) -> [u8] {
+  require 0 <= at < text.size
+
+  if is_left_out(text, at, rejoin) {
+    []
+  } else {
+    cleaned_at(text, at, is_in_word(text, at, rejoin))
+  }
+}
+
+proof fn ends_are_cleaned_alike(a: [u8], i: Int, b: [u8], j: Int, size: Int, rejoin: Bool) {
+  require end_alike(a, i, b, j, rejoin), 0 <= size <= a.size - i
+
+  spec start = cleaned_before(b, j, rejoin)
+  spec later = cleaned_before(b, j + size, rejoin)
+  claim start.is_prefix_of(later)
+  claim cleaned_before(a, i + size, rejoin) == cleaned_before(a, i, rejoin) + later[start.size..]
+  claim if size > 0 { (start + added_at(b, j, rejoin)).is_prefix_of(later) }
+
+  if size > 1 {
+    at = size - 1
+    ends_are_cleaned_alike(a, i, b, j, at, rejoin)
+    prove is_in_word(a, i + at, rejoin) == is_in_word(b, j + at, rejoin)
+    later_chars_are_alike(a, i, b, j, at, is_in_word(a, i + at, rejoin))
+  }
+}
+
+// Only the first character can look back at where the texts differ.
+proof fn later_chars_are_alike(a: [u8], i: Int, b: [u8], j: Int, at: Int, follows_word: Bool) {
+  require have_same_end(a, i, b, j), 0 <= at < a.size - i
+  require at > 0 or look_back_alike(a, i, b, j)
+  claim cleaned_at(a, i + at, follows_word) == cleaned_at(b, j + at, follows_word)
+  claim is_inside_char(a, i + at) == is_inside_char(b, j + at)
+  claim is_in_break(a, i + at) == is_in_break(b, j + at)
+
+  later_roles_are_alike(a, i, b, j, at)
+  later_roles_are_alike(a, i, b, j, at + width_at(a, i + at))
+  later_runs_are_alike(a, i, b, j, at + 1, 0)
+  later_runs_are_alike(a, i, b, j, at + width_at(a, i + at), 0)
+  if at > 0 { later_neighbors_are_alike(a, i, b, j, at) }
+}
+
+spec fn look_back_alike(a: [u8], i: Int, b: [u8], j: Int) -> Bool {
+  has_digit(a, i - 1) == has_digit(b, j - 1)
+    and (not has_blank(a, i) or follows_hyphen_or_blank(a, i) == follows_hyphen_or_blank(b, j))
+}
+
+proof fn later_neighbors_are_alike(a: [u8], i: Int, b: [u8], j: Int, at: Int) {
+  require have_same_end(a, i, b, j), 0 < at <= a.size - i
+  claim is_inside_char(a, i + at) == is_inside_char(b, j + at)
+  claim has_digit(a, i + at - 1) == has_digit(b, j + at - 1)
+  claim blank_size_before(a, i + at) == blank_size_before(b, j + at)
+  claim follows_hyphen(a, i + at) == follows_hyphen(b, j + at)
+
+  later_roles_are_alike(a, i, b, j, at - 1)
+  if at >= 2 { later_roles_are_alike(a, i, b, j, at - 2) }
+  if at >= 3 { later_roles_are_alike(a, i, b, j, at - 3) }
+  if at >= 4 { later_roles_are_alike(a, i, b, j, at - 4) }
+}
+
+proof fn later_roles_are_alike(a: [u8], i: Int, b: [u8], j: Int, at: Int) {
+  require have_same_end(a, i, b, j), 0 <= at
+  claim a.get(i + at) == b.get(j + at) and hyphen_size(a, i + at) == hyphen_size(b, j + at)
+  claim width_at(a, i + at) == width_at(b, j + at) and role_at(a, i + at) == role_at(b, j + at)
+}
+
+proof fn later_runs_are_alike(a: [u8], i: Int, b: [u8], j: Int, at: Int, line_feeds: Int) {
+  require have_same_end(a, i, b, j), 0 <= at
+  decreases a.size - i - at
+  claim sequel(a, i + at) == sequel(b, j + at)
+  claim is_blank_from(a, i + at) == is_blank_from(b, j + at)
+  claim word_goes_on(a, i + at, line_feeds) == word_goes_on(b, j + at, line_feeds)
+  claim blanks_end(a, i + at) - i == blanks_end(b, j + at) - j
+
+  later_roles_are_alike(a, i, b, j, at)
+  if width_at(a, i + at) > 0 {
+    next = at + width_at(a, i + at)
+    later_runs_are_alike(a, i, b, j, next, line_feeds + Int(a[i + at] == '\n'))
   }
 }

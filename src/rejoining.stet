@@ -86,11 +86,11 @@ pub proof fn broken_words_are_whole(text: [u8], last: Int, line_feed: Int, rest:
   // Both texts are cleaned as the part before the hyphen, and then the rest.
   letters_end_a_part(text, last)
   breaks_are_skipped(text, hyphen)
-  letters_begin_a_part(text, rest, text.size - rest)
+  letters_begin_a_part(text, rest)
 
   letters_are_kept(text, last, rest)
   letters_end_a_part(whole, last)
-  letters_begin_a_part(whole, hyphen, whole.size - hyphen)
+  letters_begin_a_part(whole, hyphen)
 }
 
 spec fn starts_letter(text: [u8], at: Int) -> Bool {
@@ -145,31 +145,13 @@ proof fn letters_end_a_part(text: [u8], last: Int) {
 }
 
 // What's made of a text from the start of a letter on doesn't depend on what came before.
-proof fn letters_begin_a_part(text: [u8], first: Int, size: Int) {
-  require starts_letter(text, first), 0 <= size <= text.size - first
+proof fn letters_begin_a_part(text: [u8], first: Int) {
+  require starts_letter(text, first)
 
-  spec right = cleaned_before(text[first..], size, true)
-  claim cleaned_before(text, first + size, true) == cleaned_before(text, first, true) + right
-  claim if size > 0 { right.size > 0 }
-
-  if size > 0 {
-    letters_begin_a_part(text, first, size - 1)
-    follows_word = ends_in_word(cleaned_before(text, first + size - 1, true))
-    rest_char_is_kept(text, first, size - 1, follows_word)
-  }
-}
-
-proof fn rest_char_is_kept(text: [u8], first: Int, at: Int, follows_word: Bool) {
-  require starts_letter(text, first), 0 <= at < text.size - first
-
-  spec alone = cleaned_at(text[first..], at, follows_word and at > 0)
-  claim cleaned_at(text, first + at, follows_word) == alone
-  claim is_inside_char(text, first + at) == is_inside_char(text[first..], at)
-  claim is_in_break(text, first + at) == is_in_break(text[first..], at)
-  claim if at == 0 { alone.size > 0 and not is_in_break(text, first) }
+  spec part = text[first..]
+  claim cleaned_text(text, true) == cleaned_before(text, first, true) + cleaned_text(part, true)
 
   if hyphen_size(text, first) > 0 { hyphen_roles(text, first) }
-  right_blank_is_kept(text, first, at + 1)
-  right_sequel_is_kept(text, first, at + width_at(text, first + at))
-  if at > 0 { right_break_is_kept(text, first, at) }
+  later_roles_are_alike(text, first, part, 0, 0)
+  ends_are_cleaned_alike(text, first, part, 0, part.size, true)
 }
