@@ -47,8 +47,8 @@ pub proof fn needless_bytes_are_spare(before: [u8], text: [u8], rest: [u8]) {
   claim without_char(before + text + rest, spare) == before + text[..kept] + rest
 
   if text.last() != '\n' {
-    inner_role_is_kept(before, text, rest, kept)
-    inner_role_is_kept(before, text, rest, kept - blank_size_before(text, kept))
+    nearby.inner_role_is_kept(before, text, rest, kept)
+    nearby.inner_role_is_kept(before, text, rest, kept - blank_size_before(text, kept))
   }
 }
 
@@ -69,12 +69,12 @@ pub proof fn spare_blanks_add_nothing(text: [u8], at: Int, rejoin: Bool) {
   }
 
   spare_blanks_follow_blanks(text, at)
-  one_more_blank(text, at - blank_size_before(text, at), rejoin)
-  one_more_blank(text, at, rejoin)
+  plain_steps.one_more_blank(text, at - blank_size_before(text, at), rejoin)
+  plain_steps.one_more_blank(text, at, rejoin)
   spare_blanks_change_no_start(text, at, rejoin)
   spare_blanks_change_no_end(text, at, rejoin)
   next = at + width_at(text, at)
-  ends_are_cleaned_alike(text, next, without_char(text, at), at, text.size - next, rejoin)
+  nearby.ends_are_cleaned_alike(text, next, without_char(text, at), at, text.size - next, rejoin)
 }
 
 proof fn spare_blanks_follow_blanks(text: [u8], at: Int) {
@@ -83,24 +83,6 @@ proof fn spare_blanks_follow_blanks(text: [u8], at: Int) {
   claim if text[at] == '\n' { is_blank_from(text, at) and is_blank_from(text, at + 1) }
 
   if text[at] == '\n' { ascii_roles(text, at - 1) }
-}
-
-proof fn one_more_blank(text: [u8], at: Int, rejoin: Bool) {
-  require has_blank(text, at)
-
-  spec end = at + width_at(text, at)
-  claim cleaned_before(text, end, rejoin)
-    == cleaned_before(text, at, rejoin)
-      + if is_left_out(text, at, rejoin) {
-        []
-      } else {
-        [if text[at] == '\n' and is_blank_from(text, at + 1) { stop } else { gap }]
-      }
-
-  claim not has_digit(text, end - 1)
-
-  if text[at] < 0x80 { ascii_roles(text, at) }
-  one_more_char(text, at, rejoin)
 }
 
 // The blank before a spare one looks the same from the front without it.
@@ -113,14 +95,14 @@ proof fn spare_blanks_change_no_start(text: [u8], spare: Int, rejoin: Bool) {
   first = spare - blank_size_before(text, spare)
   spare_blanks_follow_blanks(text, spare)
   blank_before_is_kept(text, spare)
-  later_runs_are_alike(text, spare + width_at(text, spare), shorter, spare, 0, 0)
+  nearby.later_runs_are_alike(text, spare + width_at(text, spare), shorter, spare, 0, 0)
   spare_blanks_change_no_break(text, spare, Int(text[first] == '\n'))
   spare_blanks_change_no_break(text, spare, 1 + Int(text[first] == '\n'))
   prove start_alike(text, shorter, first, rejoin)
-  starts_are_cleaned_alike(text, shorter, first, first, rejoin)
-  earlier_neighbors_are_alike(text, shorter, spare, first)
-  one_more_blank(text, first, rejoin)
-  one_more_blank(shorter, first, rejoin)
+  nearby.starts_are_cleaned_alike(text, shorter, first, first, rejoin)
+  nearby.earlier_neighbors_are_alike(text, shorter, spare, first)
+  plain_steps.one_more_blank(text, first, rejoin)
+  plain_steps.one_more_blank(shorter, first, rejoin)
 }
 
 proof fn blank_before_is_kept(text: [u8], spare: Int) {
@@ -144,7 +126,7 @@ proof fn spare_blanks_change_no_break(text: [u8], spare: Int, line_feeds: Size) 
 
   spare_blanks_follow_blanks(text, spare)
   blank_before_is_kept(text, spare)
-  later_runs_are_alike(
+  nearby.later_runs_are_alike(
     text,
     spare + width_at(text, spare),
     without_char(text, spare),
@@ -153,18 +135,8 @@ proof fn spare_blanks_change_no_break(text: [u8], spare: Int, line_feeds: Size) 
     line_feeds,
   )
   if text[spare] == '\n' {
-    blank_lines_end_words(text, spare, line_feeds)
-    blank_lines_end_words(text, spare + 1, line_feeds)
-  }
-}
-
-proof fn blank_lines_end_words(text: [u8], at: Int, line_feeds: Int) {
-  require line_feeds > 1 or (line_feeds == 1 and is_blank_from(text, at))
-  decreases text.size - at
-  claim not word_goes_on(text, at, line_feeds)
-
-  if has_blank(text, at) {
-    blank_lines_end_words(text, at + width_at(text, at), line_feeds + Int(text[at] == '\n'))
+    plain_steps.blank_lines_end_words(text, spare, line_feeds)
+    plain_steps.blank_lines_end_words(text, spare + 1, line_feeds)
   }
 }
 
@@ -182,9 +154,9 @@ proof fn spare_blanks_change_no_end(text: [u8], spare: Int, rejoin: Bool) {
 
   spare_blanks_follow_blanks(text, spare)
   blank_before_is_kept(text, spare)
-  one_more_blank(shorter, spare - blank_size_before(text, spare), rejoin)
-  one_more_blank(text, spare, rejoin)
+  plain_steps.one_more_blank(shorter, spare - blank_size_before(text, spare), rejoin)
+  plain_steps.one_more_blank(text, spare, rejoin)
   if next < text.size {
-    later_chars_are_alike(text, next, shorter, spare, 0, is_in_word(text, next, rejoin))
+    nearby.later_chars_are_alike(text, next, shorter, spare, 0, is_in_word(text, next, rejoin))
   }
 }

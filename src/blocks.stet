@@ -60,19 +60,37 @@ spec fn may_break(around: [u8], k: Int) -> Bool {
   around[k] == '-' and not (' ' < around[k + 1] < 0x80)
 }
 
-proof fn one_more_char(text: [u8], at: Int, rejoin: Bool) {
-  require 0 <= at < text.size, not is_inside_char(text, at)
+// The roles that `clean_block` takes for granted, for ASCII and from À to ÿ.
+fn block_role(code: u8) -> Role {
+  match code {
+    'A'..='Z' | 0xc0..=0xd6 | 0xd8..=0xde => :letter(Char(code + 0x20))
+    '0'..='9' | 'a'..='z' | 0xdf..=0xf6 | 0xf8..=0xff => :letter(Char(code))
+    '\'' => :apostrophe
+    '.' | '!' | '?' => :terminal
+    '\t'..='\r' | ' ' => :blank
+    else => :separator
+  }
+}
 
-  spec next = at + max(width_at(text, at), 1)
-  spec earlier = cleaned_before(text, at, rejoin)
-  claim cleaned_before(text, next, rejoin)
-    == if is_left_out(text, at, rejoin) {
-      earlier
-    } else {
-      earlier + cleaned_at(text, at, ends_in_word(earlier))
-    }
+fn has_block_roles(roles: [Role]) -> Bool {
+  roles.size >= 0x100
+    and every code in 0..0x100 { 0x80 <= code < 0xc0 or roles[code] == block_role(u8(code)) }
+}
 
-  claim not is_inside_char(text, next)
+const block_roles_agree: Bool = has_block_roles(common_roles)
+
+proof fn block_roles(code: u8) {
+  require code < 0x80 or code >= 0xc0
+  claim role_of(Char(code)) == block_role(code)
+
+  prove block_roles_agree
+}
+
+pub proof fn ascii_roles(text: [u8], at: Int) {
+  require 0 <= at < text.size, text[at] < 0x80
+  claim role_at(text, at) == block_role(text[at])
+
+  block_roles(text[at])
 }
 
 // A block is right up to its first unsettled byte.

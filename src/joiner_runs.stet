@@ -10,65 +10,6 @@ pub spec fn without_spare_joiner(text: [u8]) -> [u8] {
   if is_spare { text[..start] + text[end..] } else { text }
 }
 
-const joiner_roles_agree: Bool = common_roles[0xad] == :joiner(none)
-  and common_roles[0x200c] == :joiner('\u{200c}')
-  and common_roles[0x200d] == :joiner('\u{200d}')
-
-spec fn joiner_ending_in(byte: u8) -> WordChar? {
-  if byte == 0xad { none } else if byte == 0x8c { '\u{200c}' } else { '\u{200d}' }
-}
-
-proof fn joiner_roles(text: [u8], end: Int) {
-  require follows_joiner(text, end)
-
-  spec at = end - joiner_size_before(text, end)
-  claim width_at(text, at) == end - at and not is_inside_char(text, at)
-  claim role_at(text, at) == Role.joiner(joiner_ending_in(text[end - 1]))
-
-  prove joiner_roles_agree
-}
-
-// What the plain pass makes of the joiner that ends at `end`, if another follows it.
-proof fn one_more_joiner(text: [u8], end: Int, rejoin: Bool) {
-  require follows_joiner(text, end), has_joiner(text, end)
-
-  spec at = end - joiner_size_before(text, end)
-  spec earlier = cleaned_before(text, at, rejoin)
-  spec spelling = joiner_ending_in(text[end - 1])
-  claim has_joiner(text, at)
-  claim sequel(text, at)
-    == if sequel(text, end) is not :nothing and spelling is some(kept) {
-      :joiner(kept)
-    } else {
-      sequel(text, end)
-    }
-
-  claim cleaned_before(text, end, rejoin)
-    == earlier
-      + if not ends_in_word(earlier) or sequel(text, end) is :nothing {
-        [gap]
-      } else if sequel(text, at) == sequel(text, end) {
-        []
-      } else {
-        text[at..end]
-      }
-
-  joiner_roles(text, end)
-  one_more_char(text, at, rejoin)
-  prove not is_in_break(text, at)
-}
-
-// A joiner only stays in its word if a letter ends its run.
-proof fn joiners_in_words_lead_on(text: [u8], at: Int, rejoin: Bool) {
-  claim if ends_in_word(cleaned_before(text, at, rejoin))
-      and has_joiner(text, at)
-      and follows_joiner(text, at) {
-    sequel(text, at) is not :nothing
-  }
-
-  if has_joiner(text, at) and follows_joiner(text, at) { one_more_joiner(text, at, rejoin) }
-}
-
 // Before a joiner, all that matters of its run is what a word would go on with.
 proof fn joiners_are_reached_alike(a: [u8], b: [u8], at: Int, rejoin: Bool) {
   require has_joiner(a, at), has_joiner(b, at), sequel(a, at) == sequel(b, at)
@@ -77,7 +18,7 @@ proof fn joiners_are_reached_alike(a: [u8], b: [u8], at: Int, rejoin: Bool) {
 
   if a[at] < 0x80 { ascii_roles(a, at) }
   if b[at] < 0x80 { ascii_roles(b, at) }
-  starts_are_cleaned_alike(a, b, at, at, rejoin)
+  nearby.starts_are_cleaned_alike(a, b, at, at, rejoin)
 }
 
 spec fn is_inside_run(text: [u8], at: Int) -> Bool {
@@ -94,8 +35,8 @@ proof fn runs_are_left_alike(a: [u8], i: Int, b: [u8], j: Int, rejoin: Bool) {
   claim cleaned_text(a, rejoin)
     == cleaned_before(a, i, rejoin) + cleaned_text(b, rejoin)[start.size..]
 
-  later_chars_are_alike(a, i, b, j, 0, is_in_word(a, i, rejoin))
-  ends_are_cleaned_alike(a, i, b, j, a.size - i, rejoin)
+  nearby.later_chars_are_alike(a, i, b, j, 0, is_in_word(a, i, rejoin))
+  nearby.ends_are_cleaned_alike(a, i, b, j, a.size - i, rejoin)
 }
 
 // Whether `text[start..end]` is a soft hyphen or a repeat, between two other joiners.
@@ -149,10 +90,10 @@ proof fn spare_joiners_change_no_start(text: [u8], start: Int, end: Int, rejoin:
   first = start - joiner_size_before(text, start)
   prove joiner_size_before(without, start) == start - first
   prove text[end..] == without[start..]
-  later_runs_are_alike(text, end, without, start, 0, 0)
-  one_more_joiner(text, end, rejoin)
-  one_more_joiner(text, start, rejoin)
-  one_more_joiner(without, start, rejoin)
+  nearby.later_runs_are_alike(text, end, without, start, 0, 0)
+  plain_steps.one_more_joiner(text, end, rejoin)
+  plain_steps.one_more_joiner(text, start, rejoin)
+  plain_steps.one_more_joiner(without, start, rejoin)
   joiners_are_reached_alike(text, without, first, rejoin)
 }
 
@@ -178,8 +119,8 @@ proof fn pairs_lead_on(text: [u8], end: Int) {
   claim sequel(text, end - 6)
     == if sequel(text, end) is :nothing { :nothing } else { Sequel.joiner('\u{200d}') }
 
-  joiner_roles(text, end)
-  one_more_joiner(text, end - 3, false)
+  plain_steps.joiner_roles(text, end)
+  plain_steps.one_more_joiner(text, end - 3, false)
 }
 
 // One more pair in a long run adds itself to a word, and only two gaps anywhere else.
@@ -199,7 +140,7 @@ pub proof fn one_more_pair(before: [u8], after: [u8], rejoin: Bool) {
   prove long[end..] == short[end - 6..]
   pairs_lead_on(long, end)
   pairs_lead_on(short, end)
-  later_runs_are_alike(long, end, short, end - 6, 0, 0)
+  nearby.later_runs_are_alike(long, end, short, end - 6, 0, 0)
   joiners_are_reached_alike(long, short, end - 6, rejoin)
   middle_pairs_are_cleaned(long, end, rejoin)
   runs_are_left_alike(long, end, short, end - 6, rejoin)
@@ -213,9 +154,9 @@ proof fn middle_pairs_are_cleaned(text: [u8], end: Int, rejoin: Bool) {
     == earlier + if ends_in_word(earlier) { joiner_pair } else { [gap, gap] }
 
   pairs_lead_on(text, end + 6)
-  one_more_joiner(text, end, rejoin)
-  one_more_joiner(text, end - 3, rejoin)
-  joiners_in_words_lead_on(text, end - 6, rejoin)
+  plain_steps.one_more_joiner(text, end, rejoin)
+  plain_steps.one_more_joiner(text, end - 3, rejoin)
+  plain_steps.joiners_in_words_lead_on(text, end - 6, rejoin)
 }
 
 // A run that's outside any word when a letter follows it is so whatever follows.
@@ -227,6 +168,6 @@ pub proof fn letters_keep_pairs(before: [u8], after: [u8], rejoin: Bool) {
   ascii_roles(other, end)
   pairs_lead_on(text, end)
   pairs_lead_on(other, end)
-  joiners_in_words_lead_on(text, end - 6, rejoin)
+  plain_steps.joiners_in_words_lead_on(text, end - 6, rejoin)
   if sequel(text, end) is not :nothing { joiners_are_reached_alike(text, other, end - 6, rejoin) }
 }

@@ -1,11 +1,17 @@
 // Why what the plain pass makes of a character depends only on the bytes near it. So two texts that
 // start alike are cleaned alike that far, and two that end alike are cleaned alike from there on.
 // None of this is compiled.
-part of prose
+import ./plain_pass {
+  blank_size_before, blanks_end, cleaned_at, cleaned_before, ends_in_word, follows_hyphen,
+  follows_hyphen_or_blank, has_blank, has_digit, has_letter, hyphen_size, is_blank_from,
+  is_in_break, is_inside_char, role_at, sequel, width_at, word_goes_on,
+}
+import ./plain_steps { added_at, is_in_word }
+import ./prose
 
 // Whether two texts have the same characters up to `size`, and look the same from before there.
 // That takes what a word, a number, a blank line or a break would go on with.
-spec fn start_alike(a: [u8], b: [u8], size: Int, rejoin: Bool) -> Bool {
+pub spec fn start_alike(a: [u8], b: [u8], size: Int, rejoin: Bool) -> Bool {
   have_same_start(a, b, size)
     and has_letter(a, size) == has_letter(b, size)
     and has_digit(a, size) == has_digit(b, size)
@@ -14,7 +20,7 @@ spec fn start_alike(a: [u8], b: [u8], size: Int, rejoin: Bool) -> Bool {
     and (not rejoin or not follows_hyphen_or_blank(a, size) or go_on_alike(a, b, size))
 }
 
-spec fn have_same_start(a: [u8], b: [u8], size: Int) -> Bool {
+pub spec fn have_same_start(a: [u8], b: [u8], size: Int) -> Bool {
   0 <= size <= min(a.size, b.size)
     and (every k in 0..size { a[k] == b[k] })
     and not is_inside_char(a, size)
@@ -27,7 +33,7 @@ spec fn go_on_alike(a: [u8], b: [u8], at: Int) -> Bool {
     and word_goes_on(a, at, 1) == word_goes_on(b, at, 1)
 }
 
-proof fn starts_are_cleaned_alike(a: [u8], b: [u8], size: Int, end: Int, rejoin: Bool) {
+pub proof fn starts_are_cleaned_alike(a: [u8], b: [u8], size: Int, end: Int, rejoin: Bool) {
   require start_alike(a, b, size, rejoin), 0 <= end <= size
   claim cleaned_before(a, end, rejoin) == cleaned_before(b, end, rejoin)
 
@@ -48,7 +54,7 @@ proof fn earlier_roles_are_alike(a: [u8], b: [u8], size: Int, at: Int) {
   claim at + width_at(a, at) <= size
 }
 
-proof fn earlier_neighbors_are_alike(a: [u8], b: [u8], size: Int, at: Int) {
+pub proof fn earlier_neighbors_are_alike(a: [u8], b: [u8], size: Int, at: Int) {
   require have_same_start(a, b, size), 0 <= at < size
   claim is_inside_char(a, at) == is_inside_char(b, at)
   claim follows_hyphen_or_blank(a, at) == follows_hyphen_or_blank(b, at)
@@ -69,7 +75,7 @@ proof fn earlier_chars_are_alike(a: [u8], b: [u8], size: Int, at: Int, follows_w
   next = at + width_at(a, at)
   earlier_roles_are_alike(a, b, size, at)
   if next < size { earlier_roles_are_alike(a, b, size, next) }
-  if a[at] == '\n' { ascii_roles(a, at) }
+  if a[at] == '\n' { prose.ascii_roles(a, at) }
   earlier_runs_are_alike(a, b, size, next)
 }
 
@@ -91,8 +97,8 @@ proof fn earlier_breaks_are_alike(a: [u8], b: [u8], size: Int, at: Int, line_fee
   claim word_goes_on(a, at, line_feeds) == word_goes_on(b, at, line_feeds)
 
   if line_feeds > 1 {
-    blank_lines_end_words(a, at, line_feeds)
-    blank_lines_end_words(b, at, line_feeds)
+    plain_steps.blank_lines_end_words(a, at, line_feeds)
+    plain_steps.blank_lines_end_words(b, at, line_feeds)
   } else if at < size {
     earlier_roles_are_alike(a, b, size, at)
     if has_blank(a, at) {
@@ -103,7 +109,7 @@ proof fn earlier_breaks_are_alike(a: [u8], b: [u8], size: Int, at: Int, line_fee
 
 // Whether two texts have the same characters from `i` and `j` on, and the plain pass makes the same
 // of the first. If that's nothing, it has to be in a word in both texts or in neither.
-spec fn end_alike(a: [u8], i: Int, b: [u8], j: Int, rejoin: Bool) -> Bool {
+pub spec fn end_alike(a: [u8], i: Int, b: [u8], j: Int, rejoin: Bool) -> Bool {
   have_same_end(a, i, b, j)
     and (i == a.size
       or (added_at(a, i, rejoin) == added_at(b, j, rejoin)
@@ -119,21 +125,7 @@ spec fn have_same_end(a: [u8], i: Int, b: [u8], j: Int) -> Bool {
     and not is_inside_char(b, j)
 }
 
-spec fn is_in_word(text: [u8], at: Int, rejoin: Bool) -> Bool {
-  ends_in_word(cleaned_before(text, at, rejoin))
-}
-
-spec fn added_at(text: [u8], at: Int, rejoin: Bool) -> [u8] {
-  require 0 <= at < text.size
-
-  if is_left_out(text, at, rejoin) {
-    []
-  } else {
-    cleaned_at(text, at, is_in_word(text, at, rejoin))
-  }
-}
-
-proof fn ends_are_cleaned_alike(a: [u8], i: Int, b: [u8], j: Int, size: Int, rejoin: Bool) {
+pub proof fn ends_are_cleaned_alike(a: [u8], i: Int, b: [u8], j: Int, size: Int, rejoin: Bool) {
   require end_alike(a, i, b, j, rejoin), 0 <= size <= a.size - i
 
   spec start = cleaned_before(b, j, rejoin)
@@ -151,7 +143,7 @@ proof fn ends_are_cleaned_alike(a: [u8], i: Int, b: [u8], j: Int, size: Int, rej
 }
 
 // Only the first character can look back at where the texts differ.
-proof fn later_chars_are_alike(a: [u8], i: Int, b: [u8], j: Int, at: Int, follows_word: Bool) {
+pub proof fn later_chars_are_alike(a: [u8], i: Int, b: [u8], j: Int, at: Int, follows_word: Bool) {
   require have_same_end(a, i, b, j), 0 <= at < a.size - i
   require at > 0 or look_back_alike(a, i, b, j)
   claim cleaned_at(a, i + at, follows_word) == cleaned_at(b, j + at, follows_word)
@@ -183,13 +175,13 @@ proof fn later_neighbors_are_alike(a: [u8], i: Int, b: [u8], j: Int, at: Int) {
   if at >= 4 { later_roles_are_alike(a, i, b, j, at - 4) }
 }
 
-proof fn later_roles_are_alike(a: [u8], i: Int, b: [u8], j: Int, at: Int) {
+pub proof fn later_roles_are_alike(a: [u8], i: Int, b: [u8], j: Int, at: Int) {
   require have_same_end(a, i, b, j), 0 <= at
   claim a.get(i + at) == b.get(j + at) and hyphen_size(a, i + at) == hyphen_size(b, j + at)
   claim width_at(a, i + at) == width_at(b, j + at) and role_at(a, i + at) == role_at(b, j + at)
 }
 
-proof fn later_runs_are_alike(a: [u8], i: Int, b: [u8], j: Int, at: Int, line_feeds: Int) {
+pub proof fn later_runs_are_alike(a: [u8], i: Int, b: [u8], j: Int, at: Int, line_feeds: Int) {
   require have_same_end(a, i, b, j), 0 <= at
   decreases a.size - i - at
   claim sequel(a, i + at) == sequel(b, j + at)
@@ -202,4 +194,15 @@ proof fn later_runs_are_alike(a: [u8], i: Int, b: [u8], j: Int, at: Int, line_fe
     next = at + width_at(a, i + at)
     later_runs_are_alike(a, i, b, j, next, line_feeds + Int(a[i + at] == '\n'))
   }
+}
+
+// A character that's whole in a chunk is the same in the file.
+pub proof fn inner_role_is_kept(before: [u8], chunk: [u8], after: [u8], at: Int) {
+  spec text = before + chunk + after
+
+  require 0 <= at < chunk.size
+  require width_at(chunk, at) > 0 or 0 < width_at(text, before.size + at) <= chunk.size - at
+
+  claim width_at(text, before.size + at) == width_at(chunk, at)
+  claim role_at(text, before.size + at) == role_at(chunk, at)
 }

@@ -2,10 +2,18 @@
 //
 // `clean` settles both, and writes the answer in a form that needs no context to read: each word
 // in lower case, with only `gap` and `stop` bytes between the words.
-part nearby, cuts, breaks, blocks, blank_runs, joiner_runs, rejoining
+part cuts, breaks, blocks, blank_runs, joiner_runs, rejoining
 
 import masks
 import unicode
+import ./nearby { end_alike, have_same_start, start_alike }
+import ./plain_pass {
+  Sequel, blank_size_before, blanks_end, cleaned_at, cleaned_before, cleaned_text, encoded,
+  ends_in_word, follows_hyphen, follows_hyphen_or_blank, follows_joiner, has_blank, has_digit,
+  has_joiner, has_letter, hyphen_size, is_blank_from, is_in_break, is_inside_char,
+  joiner_size_before, role_at, sequel, spelled, starts_break, width_at, word_goes_on,
+}
+import ./plain_steps { added_at, is_in_word, is_left_out }
 
 // Every byte of a word is greater than both of these.
 pub const gap: u8 = ' '
@@ -33,10 +41,10 @@ pub const joiner_pair: [u8] = "\u{200d}\u{200c}".bytes
 const terminals: List<Int> =
   unicode.property_ranges("Sentence_Terminal") else panic("Unicode defines this property")
 
-type WordChar = Char where Int(it) > gap
+pub type WordChar = Char where Int(it) > gap
 
 // What a character does, before its neighbors are taken into account.
-type Role =
+pub type Role =
   | letter(lower: WordChar)  // It's part of a word, as digits and accents are too.
   | apostrophe               // It's part of a word only if it stands between two letters.
   // It's invisible, and is in a word if its run is between two letters.
@@ -47,7 +55,7 @@ type Role =
 
 // Looking a role up is much faster than working it out. This covers Latin, Greek, Cyrillic, Hebrew,
 // Arabic, the scripts of India and common punctuation.
-const common_roles: List<Role> =
+pub const common_roles: List<Role> =
   List.filled_by(0x2100, code => find_role(Char.of(u32(code)) else panic("not a surrogate")))
 
 fn find_role(c: Char) -> Role {
@@ -78,7 +86,7 @@ fn find_role(c: Char) -> Role {
 }
 
 // The letters that a ligature counts as.
-table letters_of(ligature: Char) -> Str? {
+pub table letters_of(ligature: Char) -> Str? {
   '\u{fb00}'               => "ff"
   '\u{fb01}'               => "fi"
   '\u{fb02}'               => "fl"
@@ -88,7 +96,7 @@ table letters_of(ligature: Char) -> Str? {
   else                     => none
 }
 
-inline fn role_of(c: Char) -> Role {
+pub inline fn role_of(c: Char) -> Role {
   if Int(c) < common_roles.size { common_roles[Int(c)] } else { find_role(c) }
 }
 
@@ -141,9 +149,9 @@ pub simd fn append_cleaned(edit out: List<u8>, text: [u8], rejoin: Bool) {
         at = end
       }
 
-      proof one_more_char(text, at, rejoin)
+      proof plain_steps.one_more_char(text, at, rejoin)
       proof kept_chars_begin_no_break(text, at, rejoin)
-      proof joiners_in_words_lead_on(text, at, rejoin)
+      proof plain_steps.joiners_in_words_lead_on(text, at, rejoin)
       at += clean_char(text, at, edit out)
       if at + 1 >= text.size or (text[at] | text[at + 1]) < 0x80 { break }
     }

@@ -39,8 +39,8 @@ proof fn passes_go_on_agreeing(text: [u8], at: Int) {
   spec next = at + max(width_at(text, at), 1)
   claim passes_agree(text, next) and not is_inside_char(text, next)
 
-  one_more_char(text, at, true)
-  one_more_char(text, at, false)
+  plain_steps.one_more_char(text, at, true)
+  plain_steps.one_more_char(text, at, false)
   if is_left_out(text, at, true) {
     breaks_have_only_gaps(text, at, ends_in_word(cleaned_before(text, at, false)))
   } else {
@@ -56,11 +56,11 @@ proof fn breaks_have_only_gaps(text: [u8], at: Int, follows_word: Bool) {
   claim cleaned_at(text, at, follows_word) == [gap]
   claim word_goes_on(text, next, 0) or word_goes_on(text, next, 1)
 
-  if hyphen_size(text, at) > 0 { hyphen_roles(text, at) }
+  if hyphen_size(text, at) > 0 { plain_steps.hyphen_roles(text, at) }
   if text[at] < 0x80 { ascii_roles(text, at) }
   if text[at] == '\n' {
-    blank_lines_end_words(text, next, 2)
-    if is_blank_from(text, next) { blank_lines_end_words(text, next, 1) }
+    plain_steps.blank_lines_end_words(text, next, 2)
+    if is_blank_from(text, next) { plain_steps.blank_lines_end_words(text, next, 1) }
   }
 }
 
@@ -138,10 +138,10 @@ proof fn letters_end_a_part(text: [u8], last: Int) {
 
   part = text[..end]
   prove width_at(part, last) == width_at(text, last) and role_at(part, last) == role_at(text, last)
-  if hyphen_size(text, last) > 0 { hyphen_roles(text, last) }
-  starts_are_cleaned_alike(text, part, last, last, true)
-  one_more_char(text, last, true)
-  one_more_char(part, last, true)
+  if hyphen_size(text, last) > 0 { plain_steps.hyphen_roles(text, last) }
+  nearby.starts_are_cleaned_alike(text, part, last, last, true)
+  plain_steps.one_more_char(text, last, true)
+  plain_steps.one_more_char(part, last, true)
 }
 
 // What's made of a text from the start of a letter on doesn't depend on what came before.
@@ -151,7 +151,7 @@ proof fn letters_begin_a_part(text: [u8], first: Int) {
   spec part = text[first..]
   claim cleaned_text(text, true) == cleaned_before(text, first, true) + cleaned_text(part, true)
 
-  if hyphen_size(text, first) > 0 { hyphen_roles(text, first) }
-  later_roles_are_alike(text, first, part, 0, 0)
-  ends_are_cleaned_alike(text, first, part, 0, part.size, true)
+  if hyphen_size(text, first) > 0 { plain_steps.hyphen_roles(text, first) }
+  nearby.later_roles_are_alike(text, first, part, 0, 0)
+  nearby.ends_are_cleaned_alike(text, first, part, 0, part.size, true)
 }

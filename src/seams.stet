@@ -6,7 +6,8 @@
 // order gives the *seam*: a short text whose phrases are exactly those that no middle had.
 part loose, laws, tokens, stitching
 
-import ./prose { cleaned_text, cleaned_to_pair, ends_in_word, gap, is_cut, joiner_pair, stop }
+import ./plain_pass { cleaned_text, ends_in_word }
+import ./prose { cleaned_to_pair, gap, is_cut, joiner_pair, stop }
 
 pub const longest_phrase = 5
 

@@ -135,7 +135,7 @@ pub proof fn spare_joiners_keep_tokens(text: [u8], start: Int, end: Int, rejoin:
   claim text_tokens(text, rejoin) == text_tokens(without, rejoin)
 
   prose.spare_joiners_add_nothing(text, start, end, rejoin)
-  earlier = prose.cleaned_before(without, start, rejoin)
+  earlier = plain_pass.cleaned_before(without, start, rejoin)
   later = cleaned_text(without, rejoin)[earlier.size..]
   if not ends_in_word(earlier) { gaps_add_no_token(earlier, later) }
 }
@@ -176,7 +176,7 @@ proof fn spare_blanks_keep_counts(
     == occurrences(before + text_tokens(prose.without_char(text, at), rejoin) + later, phrase)
 
   prose.spare_blanks_add_nothing(text, at, rejoin)
-  start = prose.cleaned_before(text, at, rejoin)
+  start = plain_pass.cleaned_before(text, at, rejoin)
   end = cleaned_text(prose.without_char(text, at), rejoin)[start.size..]
   prove cleaned_text(prose.without_char(text, at), rejoin) == start + end
   if ends_in_word(start) { return }
