@@ -1,11 +1,6 @@
 // Why skipping a break in a word whole does what the plain pass does. None of this is compiled.
 part of prose
 
-// Whether this is a hyphen, and the text may end before the first character after its blanks does.
-spec fn is_open_hyphen(text: [u8], at: Int) -> Bool {
-  hyphen_size(text, at) > 0 and blanks_end(text, at + hyphen_size(text, at)) + 4 > text.size
-}
-
 // Whether the plain pass has left out part of a break by here, and hasn't reached its end.
 spec fn is_inside_break(text: [u8], at: Int, rejoin: Bool) -> Bool {
   rejoin

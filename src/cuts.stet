@@ -1,126 +1,80 @@
-// Where a text can be cut, and why that doesn't change how it's cleaned. None of this is compiled.
-part of prose
+// Judges where a text can be cut, so that each side can be cleaned by itself.
+part safe_cuts
 
-spec fn has_three_joiners(text: [u8], at: Int) -> Bool {
-  second = at + width_at(text, at)
-  has_joiner(text, at)
-    and has_joiner(text, second)
-    and has_joiner(text, second + width_at(text, second))
+import ./hyphens { end_of_break, end_of_hyphen, skip_blanks }
+import ./nearby { end_alike, start_alike }
+import ./plain_pass {
+  blank_size_before, blanks_end, cleaned_at, cleaned_text, follows_hyphen, has_blank, has_digit,
+  has_joiner, hyphen_size, is_in_break, role_at, starts_break, width_at, word_goes_on,
 }
+import ./plain_steps { added_at }
+import ./prose { gap, stop }
+import ./roles { is_letter_at, last_blank_size, longest_char, may_continue_number, role_of }
 
-// Whether the plain pass would end a word here, if the byte before were the last of one.
-spec fn ends_word(text: [u8], at: Int, rejoin: Bool) -> Bool {
-  0 < at < text.size
-    and text[at - 1] > gap
-    and not may_follow_blank(text, at)
-    and not (rejoin and is_in_break(text, at))
-    and cleaned_at(text, at, true) is [prose.gap] | [prose.stop]
-}
+// A cut can be judged from this many bytes after it, which are enough for two joiners and one more
+// character.
+pub const cut_reach = 10
 
-// The places that `can_cut` allows.
-pub spec fn is_cut(text: [u8], at: Int, rejoin: Bool) -> Bool {
-  0 < at < text.size
-    and (role_at(text, at) is some(:blank | :separator | :terminal) or joins_nothing(text, at))
-    and not (text[at] is '.' | ',' and has_digit(text, at - 1) and may_be_digit(text, at + 1))
-    and not (has_blank(text, at) and may_follow_blank(text, at))
-    and not (rejoin and (is_in_break(text, at) or is_open_hyphen(text, at)))
-}
+// When words are rejoined, it takes this many: a hyphen, the five bytes that `append_text` may
+// leave of the blanks after it, and one more character.
+pub const break_reach = 12
 
-// Whether a blank ends here, or a character that began before the text may.
-spec fn may_follow_blank(text: [u8], at: Int) -> Bool {
-  blank_size_before(text, at) > 0 or (at < 4 and every k in 0..at { is_continuation_byte(text, k) })
-}
+// Whether the text on each side of `at` can be cleaned by itself, whatever comes before and after
+// `text`. That's so in front of a character that can't be in a word or in the middle of a blank
+// line. For some, such as an apostrophe, it takes what comes next to tell. With `rejoin`,
+// the place mustn't be part of a break either.
+pub fn can_cut(text: [u8], at: Size, rejoin: Bool) -> Bool {
+  require 0 < at < text.size
+  claim result == is_cut(text, at, rejoin)
 
-// Whether this is an apostrophe or a joiner, and enough follows to tell that it's outside any word.
-spec fn joins_nothing(text: [u8], at: Int) -> Bool {
-  next = at + width_at(text, at)
-  match role_at(text, at) {
-    some(:apostrophe) => role_at(text, next) is not none | some(:letter(_))
-    some(:joiner(_)) => ends_run_soon(text, next)
-    else => false
+  // A text can be cut wherever a word ends, so only a single word ever has to be held whole.
+  // - That leaves out a word whose last character may have begun before the text.
+  // - With `rejoin`, it also leaves out a hyphen whose blanks reach the text's last three bytes.
+  // - A run of more than two joiners is cut before its last two, where this claim applies again.
+  claim if ends_word(text, at, rejoin) and at + cut_reach <= text.size {
+    result or (rejoin and is_open_hyphen(text, at)) or has_three_joiners(text, at)
+  }
+
+  (c, width) = text.decode_char(at) else return false
+  match role_of(c) {
+    :letter(_) => false
+    :blank if rejoin and ends_in_hyphen(text[..at]) => false
+    _ if rejoin and may_start_break(text, at) => false
+    :apostrophe => text.decode_char(at + width) is not none and not is_letter_at(text, at + width)
+    :joiner(_) => run_ends_soon(text, at + width)
+    _ if may_continue_number(text, at) => text.get(at + 1) is some(next) and not next.is_digit()
+    :blank => not may_end_a_char(text[..at]) and last_blank_size(text[..at]) == 0
+    :separator | :terminal => true
   }
 }
 
-spec fn ends_run_soon(text: [u8], at: Int) -> Bool {
-  end = if has_joiner(text, at) { at + width_at(text, at) } else { at }
-  role_at(text, end) is some(:apostrophe | :blank | :separator | :terminal)
+// Whether a run of joiners ends at `at` or one joiner later, and not at a letter. Its last joiner
+// may look like the start of a break, so there has to be a cut before that too. Looking further
+// would go over a long run again at each of its places.
+fn run_ends_soon(text: [u8], at: Size) -> Bool {
+  claim result == ends_run_soon(text, at)
+
+  (c, width) = text.decode_char(at) else return false
+  end = if role_of(c) is :joiner(_) { at + width } else { at }
+  text.decode_char(end) is some((next, _)) and role_of(next) is not :letter(_) | :joiner(_)
 }
 
-spec fn may_be_digit(text: [u8], at: Int) -> Bool { at >= text.size or has_digit(text, at) }
+// Whether this is a hyphen that may break a word, here or with more text after it.
+fn may_start_break(text: [u8], at: Size) -> Bool {
+  require 0 < at < text.size
+  claim result == (starts_break(text, at) or is_open_hyphen(text, at))
 
-// A chunk can judge a cut without seeing the rest of its file.
-pub proof fn cuts_need_no_context(before: [u8], chunk: [u8], after: [u8], at: Int, rejoin: Bool) {
-  require is_cut(chunk, at, rejoin)
-  claim is_cut(before + chunk + after, before.size + at, rejoin)
-
-  nearby.inner_role_is_kept(before, chunk, after, at)
-  if joins_nothing(chunk, at) {
-    next = at + width_at(chunk, at)
-    nearby.inner_role_is_kept(before, chunk, after, next)
-    if has_joiner(chunk, at) and has_joiner(chunk, next) {
-      nearby.inner_role_is_kept(before, chunk, after, next + width_at(chunk, next))
-    }
-  }
-
-  if rejoin and hyphen_size(chunk, at) > 0 {
-    inner_blanks_are_kept(before, chunk, after, at + hyphen_size(chunk, at), 0)
-  }
+  (end, _) = skip_blanks(text, end_of_hyphen(text, at) else return false)
+  end + longest_char > text.size or end_of_break(text, at) is not none
 }
 
-proof fn inner_blanks_are_kept(before: [u8], chunk: [u8], after: [u8], at: Int, line_feeds: Int) {
-  spec text = before + chunk + after
+fn ends_in_hyphen(text: [u8]) -> Bool {
+  claim result == follows_hyphen(text, text.size)
 
-  require 0 <= at, blanks_end(chunk, at) + 4 <= chunk.size
-  decreases chunk.size - at
-
-  claim blanks_end(text, before.size + at) == before.size + blanks_end(chunk, at)
-  claim word_goes_on(text, before.size + at, line_feeds) == word_goes_on(chunk, at, line_feeds)
-
-  if has_blank(chunk, at) {
-    next = at + width_at(chunk, at)
-    inner_blanks_are_kept(before, chunk, after, next, line_feeds + Int(chunk[at] == '\n'))
-  }
+  text.ends_with("-") or text.ends_with("\u{ad}") or text.ends_with("\u{2010}")
 }
 
-// The two sides of a cut can be cleaned apart, and the second doesn't begin inside a word.
-pub proof fn cuts_keep_cleaning(text: [u8], at: Int, rejoin: Bool) {
-  require is_cut(text, at, rejoin)
-  claim cleaned_text(text, rejoin)
-    == cleaned_text(text[..at], rejoin) + cleaned_text(text[at..], rejoin)
-  claim cleaned_text(text[at..], rejoin).size > 0 and cleaned_text(text[at..], rejoin)[0] <= gap
-
-  cuts_look_like_ends(text, at, rejoin)
-  nearby.starts_are_cleaned_alike(text, text[..at], at, at, rejoin)
-  cuts_look_like_starts(text, at, rejoin)
-  nearby.ends_are_cleaned_alike(text, at, text[at..], 0, text.size - at, rejoin)
-}
-
-// What follows a cut can still be cut at the same places.
-pub proof fn later_cuts_are_kept(text: [u8], cut: Int, at: Int, rejoin: Bool) {
-  require is_cut(text, cut, rejoin), at > 0, is_cut(text, cut + at, rejoin)
-  claim is_cut(text[cut..], at, rejoin)
-
-  nearby.later_chars_are_alike(text, cut, text[cut..], 0, at, false)
-  nearby.later_runs_are_alike(text, cut, text[cut..], 0, at + hyphen_size(text, cut + at), 0)
-}
-
-// From before a cut, the text might as well end there.
-proof fn cuts_look_like_ends(text: [u8], cut: Int, rejoin: Bool) {
-  require is_cut(text, cut, rejoin)
-  claim start_alike(text, text[..cut], cut, rejoin)
-
-  if text[cut] < 0x80 { ascii_roles(text, cut) }
-}
-
-// From a cut on, the text might as well begin there.
-proof fn cuts_look_like_starts(text: [u8], cut: Int, rejoin: Bool) {
-  require is_cut(text, cut, rejoin)
-
-  spec right = text[cut..]
-  claim end_alike(text, cut, right, 0, rejoin)
-  claim added_at(right, 0, rejoin) == [gap] or added_at(right, 0, rejoin) == [stop]
-
-  cuts_look_like_ends(text, cut, rejoin)
-  nearby.later_roles_are_alike(text, cut, right, 0, 0)
-  nearby.later_runs_are_alike(text, cut, right, 0, 1, 0)
+// Whether all of this may be the end of a character that began before it, such as a blank.
+fn may_end_a_char(text: [u8]) -> Bool {
+  text.size < longest_char and text.all(byte => 0x80 <= byte < 0xc0)
 }

@@ -1,7 +1,8 @@
 // The *plain pass* reads a text from start to end, one character at a time. It defines the words
 // and sentences that the fast code has to find, so every proof about them rests on it. None of this
 // is compiled.
-import ./prose { Role, WordChar, gap, letters_of, role_of, stop }
+import ./prose { gap, stop }
+import ./roles { Role, WordChar, letters_of, role_of }
 
 // What one plain pass makes of a text.
 pub spec fn cleaned_text(text: [u8], rejoin: Bool) -> [u8] {

@@ -4,7 +4,8 @@ import ./plain_pass {
   hyphen_size, is_blank_from, is_in_break, is_inside_char, joiner_size_before, role_at, sequel,
   width_at, word_goes_on,
 }
-import ./prose { Role, WordChar, common_roles, gap, stop }
+import ./prose { gap, stop }
+import ./roles { Role, WordChar, common_roles }
 
 pub spec fn is_in_word(text: [u8], at: Int, rejoin: Bool) -> Bool {
   ends_in_word(cleaned_before(text, at, rejoin))

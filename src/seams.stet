@@ -6,8 +6,10 @@
 // order gives the *seam*: a short text whose phrases are exactly those that no middle had.
 part loose, laws, tokens, stitching
 
+import ./cuts { is_cut }
 import ./plain_pass { cleaned_text, ends_in_word }
-import ./prose { cleaned_to_pair, gap, is_cut, joiner_pair, stop }
+import ./prose { cleaned_to_pair, gap, joiner_pair, stop }
+import ./roles
 
 pub const longest_phrase = 5
 
@@ -50,11 +52,11 @@ pub fn split(chunk: [u8], edit middles: List<u8>, rejoin: Bool) -> Edges {
       }
 
   var first: Size = 1
-  while first < chunk.size and not prose.can_cut(chunk, first, rejoin) { first += 1 }
+  while first < chunk.size and not cuts.can_cut(chunk, first, rejoin) { first += 1 }
   if first >= chunk.size { return :uncut(chunk) }
 
   var last: Size = chunk.size - 1
-  while not prose.can_cut(chunk, last, rejoin) {
+  while not cuts.can_cut(chunk, last, rejoin) {
     invariant first <= last < chunk.size
 
     last -= 1
@@ -164,10 +166,10 @@ pub fn Seam.add(edit self, edges: Edges) {
 
       // A chunk can't judge a cut that depends on what comes before its start or after its end.
       // With tiny chunks those are all the cuts there are, so look for one here.
-      reach = if @rejoin { prose.break_reach } else { prose.cut_reach }
-      end = min(joint + prose.longest_char, @loose.recent.size)
+      reach = if @rejoin { cuts.break_reach } else { cuts.cut_reach }
+      end = min(joint + roles.longest_char, @loose.recent.size)
       for at in reverse max(joint - reach + 1, 1)..end {
-        if prose.can_cut(@loose.recent, at, @rejoin) { return @repair_before(at) }
+        if cuts.can_cut(@loose.recent, at, @rejoin) { return @repair_before(at) }
       }
 
       @loose.fold(joint, @rejoin)

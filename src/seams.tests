@@ -276,7 +276,7 @@ fn check_loose_bytes(pattern: [Piece], chunk_size: ChunkSize, rejoin: Bool) {
 
   // A run is only counted, and not kept, from its third pair on.
   run_size = if has_run { three_pairs.size } else { 0 }
-  reach = if rejoin { prose.break_reach } else { prose.cut_reach }
+  reach = if rejoin { cuts.break_reach } else { cuts.cut_reach }
   var seam = Seam.new(5, rejoin)
   for chunk in text.chunks(chunk_size) {
     seam.add_chunk(chunk)

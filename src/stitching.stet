@@ -106,7 +106,7 @@ proof fn two_cuts_keep_tokens(
       + text_tokens(tail + after, rejoin)
 
   if middle.size > 0 {
-    prose.later_cuts_are_kept(chunk, head.size, middle.size, rejoin)
+    cuts.later_cuts_are_kept(chunk, head.size, middle.size, rejoin)
     cuts_keep_tokens([], middle + tail, after, middle.size, rejoin)
   }
 }

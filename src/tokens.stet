@@ -38,8 +38,8 @@ pub proof fn cuts_keep_tokens(before: [u8], chunk: [u8], after: [u8], at: Int, r
     == text_tokens(left, rejoin) + text_tokens(right, rejoin)
 
   text = before + chunk + after
-  prose.cuts_need_no_context(before, chunk, after, at, rejoin)
-  prose.cuts_keep_cleaning(text, left.size, rejoin)
+  cuts.cuts_need_no_context(before, chunk, after, at, rejoin)
+  cuts.cuts_keep_cleaning(text, left.size, rejoin)
   tokens_join(cleaned_text(left, rejoin), cleaned_text(right, rejoin))
 }
 
