@@ -1,15 +1,8 @@
-// Why `append_text` can leave out some blanks. None of this is compiled.
-part of prose
+// Why a spare blank can be dropped. None of this is compiled.
+part of trimming
 
-pub spec fn appended(text: [u8], more: [u8]) -> [u8] {
-  byte = more.last() else return text
-  longer = appended(text, more[..more.size - 1]) + [byte]
-  if needless_size(longer) == 0 { return without_spare_joiner(longer) }
-  longer[..longer.size - needless_size(longer)]
-}
-
-// How many bytes are left out of a text that has just grown by one.
-pub spec fn needless_size(text: [u8]) -> Int {
+// How many bytes of a spare blank are dropped from the end of a text.
+pub spec fn spare_blank_size(text: [u8]) -> Int {
   claim 0 <= result <= text.size
 
   if text.last() == '\n' {
@@ -36,9 +29,9 @@ pub spec fn without_char(text: [u8], at: Int) -> [u8] {
   text[..at] + text[at + width_at(text, at)..]
 }
 
-// Leaving out the needless bytes removes one spare blank, whatever comes around the text.
-pub proof fn needless_bytes_are_spare(before: [u8], text: [u8], rest: [u8]) {
-  spec kept = text.size - needless_size(text)
+// The blank that's dropped is still spare with more around the text.
+pub proof fn dropped_blanks_are_spare(before: [u8], text: [u8], rest: [u8]) {
+  spec kept = text.size - spare_blank_size(text)
 
   require kept < text.size
 
@@ -82,7 +75,7 @@ proof fn spare_blanks_follow_blanks(text: [u8], at: Int) {
   claim has_blank(text, at) and blank_size_before(text, at) > 0
   claim if text[at] == '\n' { is_blank_from(text, at) and is_blank_from(text, at + 1) }
 
-  if text[at] == '\n' { ascii_roles(text, at - 1) }
+  if text[at] == '\n' { prose.ascii_roles(text, at - 1) }
 }
 
 // The blank before a spare one looks the same from the front without it.
@@ -116,7 +109,7 @@ proof fn blank_before_is_kept(text: [u8], spare: Int) {
   claim not has_digit(text, first) and text[first] == shorter[first]
 
   spare_blanks_follow_blanks(text, spare)
-  if text[first] < 0x80 { ascii_roles(text, first) }
+  if text[first] < 0x80 { prose.ascii_roles(text, first) }
 }
 
 proof fn spare_blanks_change_no_break(text: [u8], spare: Int, line_feeds: Size) {

@@ -15,7 +15,7 @@ import ./roles { is_letter_at, last_blank_size, longest_char, may_continue_numbe
 // character.
 pub const cut_reach = 10
 
-// When words are rejoined, it takes this many: a hyphen, the five bytes that `append_text` may
+// When words are rejoined, it takes this many: a hyphen, the five bytes that `append_trimmed` may
 // leave of the blanks after it, and one more character.
 pub const break_reach = 12
 

@@ -1,5 +1,5 @@
 // Why a long run of joiners needn't be held whole. None of this is compiled.
-part of prose
+part of trimming
 
 pub spec fn without_spare_joiner(text: [u8]) -> [u8] {
   end = text.size - joiner_size_before(text, text.size)
@@ -16,8 +16,8 @@ proof fn joiners_are_reached_alike(a: [u8], b: [u8], at: Int, rejoin: Bool) {
   require every k in 0..at { a[k] == b[k] }
   claim cleaned_before(a, at, rejoin) == cleaned_before(b, at, rejoin)
 
-  if a[at] < 0x80 { ascii_roles(a, at) }
-  if b[at] < 0x80 { ascii_roles(b, at) }
+  if a[at] < 0x80 { prose.ascii_roles(a, at) }
+  if b[at] < 0x80 { prose.ascii_roles(b, at) }
   nearby.starts_are_cleaned_alike(a, b, at, at, rejoin)
 }
 
@@ -165,7 +165,7 @@ pub proof fn letters_keep_pairs(before: [u8], after: [u8], rejoin: Bool) {
   claim not ends_in_word(cleaned_to_pair(before, after, rejoin))
 
   (text, other, end) = (before + after, before + ['a'], before.size)
-  ascii_roles(other, end)
+  prose.ascii_roles(other, end)
   pairs_lead_on(text, end)
   pairs_lead_on(other, end)
   plain_steps.joiners_in_words_lead_on(text, end - 6, rejoin)

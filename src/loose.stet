@@ -9,7 +9,7 @@ const three_pairs: List<u8> = two_pairs + joiner_pair
 
 // It stands for `earlier`, then this many `pairs`, and then `recent`.
 type Loose { earlier: List<u8> = [], pairs: Size = 0, recent: List<u8> = [] }
-  claim if @earlier.is_empty() { @pairs == 0 } else { prose.ends_in_pairs(@earlier) }
+  claim if @earlier.is_empty() { @pairs == 0 } else { trimming.ends_in_pairs(@earlier) }
 
 // Counts the pairs of a long run that goes on past `recent[..joint]`.
 fn Loose.fold(edit self, joint: Size, rejoin: Bool) {
@@ -27,7 +27,7 @@ fn Loose.fold(edit self, joint: Size, rejoin: Bool) {
 
 // Turns to the run that has two pairs before `recent[end]`.
 fn Loose.start_run(edit self, end: Size, rejoin: Bool) {
-  proved require end <= @recent.size and prose.ends_in_pairs(@recent[..end])
+  proved require end <= @recent.size and trimming.ends_in_pairs(@recent[..end])
   claim @has_tokens_of(old self, rejoin)
 
   // The last run may have ended at a letter.
@@ -36,7 +36,7 @@ fn Loose.start_run(edit self, end: Size, rejoin: Bool) {
     text_tokens(@earlier + @recent + rest, rejoin) == text_tokens((old self).text() + rest, rejoin)
   } by {
     if @earlier != (old self).folded() {
-      prose.letters_keep_pairs(@earlier, @recent + rest, rejoin)
+      trimming.letters_keep_pairs(@earlier, @recent + rest, rejoin)
       unspelled_pairs_keep_tokens(@earlier, old @pairs, @recent + rest, rejoin)
     }
   }
@@ -45,7 +45,7 @@ fn Loose.start_run(edit self, end: Size, rejoin: Bool) {
   @recent.remove_range(0, end)
 }
 
-// Counts the pairs that `recent` begins with, but leaves one for `append_text` to look back at.
+// Counts the pairs that `recent` begins with, but leaves one for `append_trimmed` to look back at.
 fn Loose.count_pairs(edit self) {
   proved require not @earlier.is_empty()
   claim @text() == (old self).text()
@@ -86,10 +86,10 @@ fn Loose.unfold(edit self, after: [u8], rejoin: Bool) {
 
 // In a word, one more pair adds all of its bytes. Anywhere else, it only adds two gaps.
 fn spells_pairs(before: [u8], after: [u8], rejoin: Bool) -> Bool {
-  proved require prose.ends_in_pairs(before)
+  proved require trimming.ends_in_pairs(before)
   claim result == ends_in_word(cleaned_to_pair(before, after, rejoin))
 
-  proof prose.one_more_pair(before, after, rejoin)
+  proof trimming.one_more_pair(before, after, rejoin)
   prose.clean(before + joiner_pair + after, rejoin).size
     == prose.clean(before + after, rejoin).size + joiner_pair.size
 }

@@ -2,21 +2,21 @@
 //
 // `clean` settles both, and writes the answer in a form that needs no context to read: each word
 // in lower case, with only `gap` and `stop` bytes between the words.
-part breaks, blocks, blank_runs, joiner_runs, rejoining
+part breaks, blocks, rejoining
 
 import masks
 import ./hyphens { end_of_break }
-import ./nearby { end_alike, have_same_start, start_alike }
+import ./nearby
 import ./plain_pass {
-  Sequel, blank_size_before, blanks_end, cleaned_at, cleaned_before, cleaned_text, encoded,
-  ends_in_word, follows_hyphen_or_blank, follows_joiner, has_blank, has_digit, has_joiner,
-  has_letter, hyphen_size, is_blank_from, is_in_break, is_inside_char, joiner_size_before, role_at,
-  sequel, spelled, starts_break, width_at, word_goes_on,
+  blanks_end, cleaned_at, cleaned_before, cleaned_text, encoded, ends_in_word,
+  follows_hyphen_or_blank, follows_joiner, has_blank, has_digit, has_joiner, has_letter,
+  hyphen_size, is_blank_from, is_in_break, is_inside_char, role_at, sequel, spelled, starts_break,
+  width_at, word_goes_on,
 }
-import ./plain_steps { is_in_word, is_left_out }
+import ./plain_steps { is_left_out }
 import ./roles {
-  Role, WordChar, common_roles, is_inside_number, is_letter_at, last_blank_size, last_joiner_size,
-  letters_of, role_of,
+  Role, WordChar, common_roles, is_inside_number, is_letter_at, last_joiner_size, letters_of,
+  role_of,
 }
 
 // Every byte of a word is greater than both of these.
@@ -26,9 +26,6 @@ pub const stop: u8 = '\n'
 // `clean` settles this many bytes at once. With one more on each side, they fill a vector.
 const block_size = 62
 const block_bits: u64 = (1 << block_size) - 1
-
-// Without its soft hyphens and repeats, a long run of joiners is this again and again.
-pub const joiner_pair: [u8] = "\u{200d}\u{200c}".bytes
 
 // Returns the words of `text`, with a `gap` or a `stop` for each character that's outside them.
 // With `rejoin`, it leaves out each break in a word.
@@ -85,37 +82,6 @@ pub simd fn append_cleaned(edit out: List<u8>, text: [u8], rejoin: Bool) {
       if at + 1 >= text.size or (text[at] | text[at + 1]) < 0x80 { break }
     }
   }
-}
-
-// Appends `more`, leaving out blanks and joiners that change no word or sentence. A run of either
-// has no place to cut, so it would otherwise be held whole.
-pub fn append_text(edit text: List<u8>, more: [u8]) {
-  claim text == appended(old text, more)
-
-  for byte in more {
-    text.push(byte)
-    size = last_blank_size(text)
-    is_needless = if byte == '\n' {
-      text.ends_with("\n\n\n")
-    } else {
-      size > 0 and last_blank_size(text[..text.size - size]) > 0
-    }
-
-    if is_needless { text.truncate(text.size - size) } else { drop_spare_joiner(edit text) }
-  }
-}
-
-// If the text ends in three joiners, drops the middle one if it's a soft hyphen or a repeat. Two
-// always stay, since a soft hyphen by itself could break a word.
-inline fn drop_spare_joiner(edit text: List<u8>) {
-  claim text == without_spare_joiner(old text)
-
-  end = text.size - last_joiner_size(text)
-  if end == text.size { return }
-
-  start = end - last_joiner_size(text[..end])
-  if start == end or last_joiner_size(text[..start]) == 0 { return }
-  if end - start == 2 or text[start - 1] == text[end - 1] { text.remove_range(start, end) }
 }
 
 // Cleans a block of ASCII and of the letters from À to ÿ. Returns a bit for each byte that it can't

@@ -8,8 +8,9 @@ part loose, laws, tokens, stitching
 
 import ./cuts { is_cut }
 import ./plain_pass { cleaned_text, ends_in_word }
-import ./prose { cleaned_to_pair, gap, joiner_pair, stop }
+import ./prose { gap, stop }
 import ./roles
+import ./trimming { cleaned_to_pair, joiner_pair }
 
 pub const longest_phrase = 5
 
@@ -179,13 +180,13 @@ pub fn Seam.add(edit self, edges: Edges) {
         if @is_for(query) {
           occurrences(
             @tokens
-              + text_tokens(@loose.folded() + prose.appended(@loose.recent, head), @rejoin)
+              + text_tokens(@loose.folded() + trimming.with_trimmed(@loose.recent, head), @rejoin)
               + @after_head(outline, tail, query),
             query.phrase,
           ) == @owed_with(edges, query)
         }
       } by {
-        appending_keeps_counts(
+        trimming_keeps_counts(
           @tokens,
           @loose.folded(),
           @loose.recent,
@@ -211,11 +212,11 @@ pub fn Seam.add(edit self, edges: Edges) {
 }
 
 fn Seam.add_loose(edit self, bytes: [u8]) {
-  claim @loose.text() == (old @loose).folded() + prose.appended(old @loose.recent, bytes)
+  claim @loose.text() == (old @loose).folded() + trimming.with_trimmed(old @loose.recent, bytes)
   claim every query: Query {
     if @is_for(query) { @owed(query) == (old self).owed_after(bytes, query) }
   } by {
-    appending_keeps_counts(
+    trimming_keeps_counts(
       @tokens,
       (old @loose).folded(),
       old @loose.recent,
@@ -227,7 +228,7 @@ fn Seam.add_loose(edit self, bytes: [u8]) {
     )
   }
 
-  prose.append_text(edit @loose.recent, bytes)
+  trimming.append_trimmed(edit @loose.recent, bytes)
 }
 
 fn Seam.repair_before(edit self, cut: Size) {

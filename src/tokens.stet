@@ -78,7 +78,7 @@ proof fn last_token(cleaned: [u8], start: Int) {
 }
 
 // The blanks and joiners that the seam leaves out change no count.
-pub proof fn appending_keeps_counts(
+pub proof fn trimming_keeps_counts(
   before: [Token],
   start: [u8],
   text: [u8],
@@ -91,13 +91,13 @@ pub proof fn appending_keeps_counts(
   require is_phrase(phrase)
   decreases more.size
   claim occurrences(
-    before + text_tokens(start + prose.appended(text, more) + rest, rejoin) + later,
+    before + text_tokens(start + trimming.with_trimmed(text, more) + rest, rejoin) + later,
     phrase,
   ) == occurrences(before + text_tokens(start + text + more + rest, rejoin) + later, phrase)
 
   if more.last() is some(byte) {
-    earlier = prose.appended(text, more[..more.size - 1])
-    appending_keeps_counts(
+    earlier = trimming.with_trimmed(text, more[..more.size - 1])
+    trimming_keeps_counts(
       before,
       start,
       text,
@@ -108,9 +108,9 @@ pub proof fn appending_keeps_counts(
       rejoin,
     )
     longer = earlier + [byte]
-    kept = longer.size - prose.needless_size(longer)
+    kept = longer.size - trimming.spare_blank_size(longer)
     if kept < longer.size {
-      prose.needless_bytes_are_spare(start, longer, rest)
+      trimming.dropped_blanks_are_spare(start, longer, rest)
       spare_blanks_keep_counts(
         before,
         start + longer + rest,
@@ -119,9 +119,9 @@ pub proof fn appending_keeps_counts(
         phrase,
         rejoin,
       )
-    } else if prose.without_spare_joiner(longer) != longer {
-      prose.dropped_joiners_are_spare(start, longer, rest)
-      (first, end) = prose.dropped_joiner(start, longer)
+    } else if trimming.without_spare_joiner(longer) != longer {
+      trimming.dropped_joiners_are_spare(start, longer, rest)
+      (first, end) = trimming.dropped_joiner(start, longer)
       spare_joiners_keep_tokens(start + longer + rest, first, end, rejoin)
     }
   }
@@ -129,12 +129,12 @@ pub proof fn appending_keeps_counts(
 
 // A soft hyphen or a repeat between two other joiners changes no word and no sentence.
 pub proof fn spare_joiners_keep_tokens(text: [u8], start: Int, end: Int, rejoin: Bool) {
-  require prose.is_spare_joiner(text, start, end)
+  require trimming.is_spare_joiner(text, start, end)
 
   spec without = text[..start] + text[end..]
   claim text_tokens(text, rejoin) == text_tokens(without, rejoin)
 
-  prose.spare_joiners_add_nothing(text, start, end, rejoin)
+  trimming.spare_joiners_add_nothing(text, start, end, rejoin)
   earlier = plain_pass.cleaned_before(without, start, rejoin)
   later = cleaned_text(without, rejoin)[earlier.size..]
   if not ends_in_word(earlier) { gaps_add_no_token(earlier, later) }
@@ -142,13 +142,13 @@ pub proof fn spare_joiners_keep_tokens(text: [u8], start: Int, end: Int, rejoin:
 
 // Nor do more pairs in a run that's outside any word.
 proof fn unspelled_pairs_keep_tokens(before: [u8], pairs: Int, after: [u8], rejoin: Bool) {
-  require prose.ends_in_pairs(before), not ends_in_word(cleaned_to_pair(before, after, rejoin))
+  require trimming.ends_in_pairs(before), not ends_in_word(cleaned_to_pair(before, after, rejoin))
   decreases pairs
   claim text_tokens(with_pairs(before, pairs) + after, rejoin)
     == text_tokens(before + after, rejoin)
 
   if pairs > 0 {
-    prose.one_more_pair(before, after, rejoin)
+    trimming.one_more_pair(before, after, rejoin)
     unspelled_pairs_keep_tokens(before, pairs - 1, joiner_pair + after, rejoin)
     earlier = cleaned_to_pair(before, after, rejoin)
     later = cleaned_text(before + after, rejoin)[earlier.size..]
@@ -171,14 +171,14 @@ proof fn spare_blanks_keep_counts(
   phrase: [Token],
   rejoin: Bool,
 ) {
-  require is_phrase(phrase), prose.is_spare_blank(text, at)
+  require is_phrase(phrase), trimming.is_spare_blank(text, at)
   claim occurrences(before + text_tokens(text, rejoin) + later, phrase)
-    == occurrences(before + text_tokens(prose.without_char(text, at), rejoin) + later, phrase)
+    == occurrences(before + text_tokens(trimming.without_char(text, at), rejoin) + later, phrase)
 
-  prose.spare_blanks_add_nothing(text, at, rejoin)
+  trimming.spare_blanks_add_nothing(text, at, rejoin)
   start = plain_pass.cleaned_before(text, at, rejoin)
-  end = cleaned_text(prose.without_char(text, at), rejoin)[start.size..]
-  prove cleaned_text(prose.without_char(text, at), rejoin) == start + end
+  end = cleaned_text(trimming.without_char(text, at), rejoin)[start.size..]
+  prove cleaned_text(trimming.without_char(text, at), rejoin) == start + end
   if ends_in_word(start) { return }
 
   tokens_join(start, end)
@@ -188,12 +188,12 @@ proof fn spare_blanks_keep_counts(
     tokens_join(sentence, [stop])
     tokens_join(start, [stop] + end)
     prove text_tokens(text, rejoin) == tokens_of(sentence) + [Token()] + [Token()] + tokens_of(end)
-    prove text_tokens(prose.without_char(text, at), rejoin)
+    prove text_tokens(trimming.without_char(text, at), rejoin)
       == tokens_of(sentence) + [Token()] + tokens_of(end)
     two_stops_count_as_one(before + tokens_of(sentence), tokens_of(end) + later, phrase)
   } else {
     tokens_join(start, [gap] + end)
-    prove text_tokens(text, rejoin) == text_tokens(prose.without_char(text, at), rejoin)
+    prove text_tokens(text, rejoin) == text_tokens(trimming.without_char(text, at), rejoin)
   }
 }
 
