@@ -13,11 +13,11 @@ import ./roles { is_letter_at, last_blank_size, longest_char, may_continue_numbe
 
 // A cut can be judged from this many bytes after it, which are enough for two joiners and one more
 // character.
-pub const cut_reach = 10
+const cut_reach = 10
 
 // When words are rejoined, it takes this many: a hyphen, the five bytes that `append_trimmed` may
 // leave of the blanks after it, and one more character.
-pub const break_reach = 12
+const break_reach = 12
 
 // Whether the text on each side of `at` can be cleaned by itself, whatever comes before and after
 // `text`. That's so in front of a character that can't be in a word or in the middle of a blank
@@ -46,6 +46,25 @@ pub fn can_cut(text: [u8], at: Size, rejoin: Bool) -> Bool {
     :blank => not may_end_a_char(text[..at]) and last_blank_size(text[..at]) == 0
     :separator | :terminal => true
   }
+}
+
+// Returns the last cut that depends on bytes from both sides of `joint`, where two chunks meet.
+// Neither chunk could judge it, and with tiny chunks those are all the cuts there are.
+pub fn last_cut_near(text: [u8], joint: Size, rejoin: Bool) -> Size? {
+  claim if result is some(at) { is_cut(text, at, rejoin) }
+
+  // A cut can depend on the one character before it, too.
+  end = min(joint + longest_char, text.size)
+  for at in reverse max(joint - reach(rejoin) + 1, 1)..end {
+    if can_cut(text, at, rejoin) { return at }
+  }
+
+  none
+}
+
+// How many bytes after a cut it can take to judge it.
+pub fn reach(rejoin: Bool) -> Size {
+  if rejoin { break_reach } else { cut_reach }
 }
 
 // Whether a run of joiners ends at `at` or one joiner later, and not at a letter. Its last joiner

@@ -1,9 +1,9 @@
 // Why cutting and pruning change no count. These are facts about lists of tokens, and none of this
 // is compiled.
-part of seams
+part of tokens
 
 // The count of one plain pass. A phrase has no stop in it, so it never matches across one.
-spec fn occurrences(tokens: [Token], phrase: [Token]) -> Int {
+pub spec fn occurrences(tokens: [Token], phrase: [Token]) -> Int {
   claim result >= 0
 
   if tokens.size == 0 or tokens.size < phrase.size { return 0 }
@@ -14,11 +14,11 @@ spec fn ends_in(tokens: [Token], phrase: [Token]) -> Bool {
   phrase.size <= tokens.size and tokens[tokens.size - phrase.size..] == phrase
 }
 
-spec fn is_phrase(tokens: [Token]) -> Bool {
+pub spec fn is_phrase(tokens: [Token]) -> Bool {
   tokens.size > 0 and every token in tokens { token.size > 0 }
 }
 
-spec fn outline(middle: [Token], length: Int) -> [Token] {
+pub spec fn outline(middle: [Token], length: Int) -> [Token] {
   require length >= 1
 
   if middle.size < length { return middle }
@@ -47,11 +47,6 @@ pub proof fn outlines_keep_counts(
     overlaps_keep_counts(middle[..middle.size - kept], closing, after, phrase)
     stops_divide_counts(before + opening, closing + after, phrase)
   }
-}
-
-// An outline for the longest phrases can stand in for its middle, in making one for shorter ones.
-pub proof fn outlines_can_be_shortened(middle: [Token], length: Length) {
-  claim outline(outline(middle, longest_phrase), length) == outline(middle, length)
 }
 
 // A text can be counted in two parts that share one token fewer than the phrase has, as the seam is

@@ -4,21 +4,21 @@
 // safely be cut to the last. It hands on the raw bytes on either side, and an *outline* of the
 // middle, which is its first and last few words with a stop between them. Joining all of these in
 // order gives the *seam*: a short text whose phrases are exactly those that no middle had.
-part loose, laws, tokens, stitching
+part stitching
 
 import ./cuts { is_cut }
+import ./loose { Loose }
 import ./plain_pass { cleaned_text, ends_in_word }
 import ./prose { gap, stop }
-import ./roles
-import ./trimming { cleaned_to_pair, joiner_pair }
+import ./tokens {
+  Token, are_tokens, cuts_keep_tokens, is_phrase, is_token, last_token, occurrences, outline,
+  outlines_keep_counts, text_tokens, tokens_of,
+}
 
 pub const longest_phrase = 5
 
 // The number of words in a phrase.
 pub type Length = Int where 1 <= it <= longest_phrase
-
-// A cleaned word, or nothing for the end of a sentence.
-type Token = List<u8>
 
 // What the seam needs from a chunk. Its outline is for the longest phrases, and serves for any.
 pub type Edges =
@@ -139,7 +139,7 @@ fn last_tokens(cleaned: [u8], limit: Size) -> List<Token> {
   tokens
 }
 
-pub type Seam { length: Length, rejoin: Bool, tokens: List<Token> = [], loose: Loose = Loose {} }
+pub type Seam { length: Length, rejoin: Bool, tokens: List<Token> = [], loose: Loose = Loose.new() }
 
 pub fn Seam.new(length: Length, rejoin: Bool) -> Seam { Seam { length, rejoin } }
 
@@ -161,66 +161,23 @@ pub fn Seam.add(edit self, edges: Edges) {
   claim if are_tokens(old @tokens) and edges.has_tokens() { are_tokens(@tokens) }
 
   match edges {
-    :uncut(bytes) => {
-      joint = @loose.recent.size
-      @add_loose(bytes)
-
-      // A chunk can't judge a cut that depends on what comes before its start or after its end.
-      // With tiny chunks those are all the cuts there are, so look for one here.
-      reach = if @rejoin { cuts.break_reach } else { cuts.cut_reach }
-      end = min(joint + roles.longest_char, @loose.recent.size)
-      for at in reverse max(joint - reach + 1, 1)..end {
-        if cuts.can_cut(@loose.recent, at, @rejoin) { return @repair_before(at) }
-      }
-
-      @loose.fold(joint, @rejoin)
-    }
-    :cut(head, outline, tail) => {
-      prove every query: Query {
-        if @is_for(query) {
-          occurrences(
-            @tokens
-              + text_tokens(@loose.folded() + trimming.with_trimmed(@loose.recent, head), @rejoin)
-              + @after_head(outline, tail, query),
-            query.phrase,
-          ) == @owed_with(edges, query)
-        }
-      } by {
-        trimming_keeps_counts(
-          @tokens,
-          @loose.folded(),
-          @loose.recent,
-          head,
-          [],
-          @after_head(outline, tail, query),
-          query.phrase,
-          @rejoin,
-        )
-      }
-
-      @add_loose(head)
-      @repair()
-      add_outline(edit @tokens, outline, @length)
-      @loose.recent.extend(tail)
-    }
+    :uncut(bytes) => @add_uncut(bytes)
+    :cut(head, outline, tail) => @add_cut(head, outline, tail)
     :file_end => {
       // The end of a file ends its last word and sentence.
-      @repair()
+      @repair(@loose.drain(@rejoin))
       @tokens.push([])
     }
   }
 }
 
-fn Seam.add_loose(edit self, bytes: [u8]) {
-  claim @loose.text() == (old @loose).folded() + trimming.with_trimmed(old @loose.recent, bytes)
+fn Seam.add_uncut(edit self, bytes: [u8]) {
   claim every query: Query {
     if @is_for(query) { @owed(query) == (old self).owed_after(bytes, query) }
   } by {
-    trimming_keeps_counts(
-      @tokens,
-      (old @loose).folded(),
-      old @loose.recent,
+    (old @loose).adding_keeps_counts(
       bytes,
+      old @tokens,
       query.rest,
       query.later,
       query.phrase,
@@ -228,27 +185,34 @@ fn Seam.add_loose(edit self, bytes: [u8]) {
     )
   }
 
-  trimming.append_trimmed(edit @loose.recent, bytes)
-}
-
-fn Seam.repair_before(edit self, cut: Size) {
-  proved require is_cut(@loose.recent, cut, @rejoin)
-  claim every query: Query { @owed(query) == (old self).owed(query) } by {
-    cuts_keep_tokens((old @loose).folded(), old @loose.recent, query.rest, cut, @rejoin)
-  }
-
   claim if are_tokens(old @tokens) { are_tokens(@tokens) }
 
-  rest = @loose.recent.split_off(cut)
-  @repair()
-  @loose.recent = rest
+  if @loose.add_and_cut(bytes, @rejoin) is some(drained) { @repair(drained) }
 }
 
-fn Seam.repair(edit self) {
-  claim @tokens == old @tokens + text_tokens((old @loose).text(), @rejoin)
-  claim @loose.earlier.is_empty() and @loose.recent.is_empty()
+fn Seam.add_cut(edit self, head: [u8], outline: [Token], tail: [u8]) {
+  claim every query: Query {
+    if @is_for(query) {
+      @owed(query) == (old self).owed_with_cut(head, outline, tail, query)
+    }
+  } by {
+    later = @after_head(outline, tail, query)
+    (old @loose).adding_keeps_counts(head, old @tokens, [], later, query.phrase, @rejoin)
+  }
 
-  cleaned = prose.clean(@loose.drain(@rejoin), @rejoin)
+  claim if are_tokens(old @tokens) and are_tokens(outline) { are_tokens(@tokens) }
+
+  @loose.add(head)
+  @repair(@loose.drain(@rejoin))
+  add_outline(edit @tokens, outline, @length)
+  @loose = Loose.new(tail)
+}
+
+// Adds the tokens of some raw bytes that run from one cut to another.
+fn Seam.repair(edit self, bytes: [u8]) {
+  claim @tokens == old @tokens + text_tokens(bytes, @rejoin)
+
+  cleaned = prose.clean(bytes, @rejoin)
   @tokens.append(first_tokens(cleaned, cleaned.size))
 }
 

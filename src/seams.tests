@@ -22,9 +22,6 @@ fn stitched(
   found.sorted()
 }
 
-// The bytes that it keeps.
-fn Loose.size(self) -> Size { @earlier.size + @recent.size }
-
 fn Seam.add_chunk(edit self, chunk: [u8]) {
   var middle = List<u8>()
   @add(split(chunk, edit middle, @rejoin))
@@ -159,7 +156,7 @@ test "the seam stays small on a long blank line, whatever it's made of" {
       var seam = Seam.new(2, rejoin: false)
       for chunk in "x\n{(a + b).repeat(100)}\ny".bytes.chunks(size) {
         seam.add_chunk(chunk)
-        expect seam.loose.size() < size + 20
+        expect loose.kept_bytes(seam.loose) < size + 20
       }
     }
   }
@@ -171,7 +168,7 @@ test "so it does on long blanks after a hyphen, whether or not they break a word
   var seam = Seam.new(2, rejoin: true)
   for chunk in text.chunks(size) {
     seam.add_chunk(chunk)
-    expect seam.loose.size() < size + 20
+    expect loose.kept_bytes(seam.loose) < size + 20
   }
 
   expect stitched(text.chunks(size).list(), 2, drains_often: true, rejoin: true)
@@ -186,7 +183,7 @@ test "so it does where every word ends in a hyphen that breaks nothing" {
     var seam = Seam.new(5, rejoin: true)
     for chunk in (word + hyphen + after).repeat(100).bytes.chunks(size) {
       seam.add_chunk(chunk)
-      expect seam.loose.size() < size + 40
+      expect loose.kept_bytes(seam.loose) < size + 40
     }
   }
 }
@@ -197,7 +194,7 @@ test "the seam stays small, even with no sentences, no spaces or no words" {
   for chunk in text.bytes.chunks(each(1, 2, 3, 100)) {
     seam.add_chunk(chunk)
     expect seam.drain().size < 100
-    expect seam.loose.size() < 10
+    expect loose.kept_bytes(seam.loose) < 10
   }
 }
 
@@ -206,7 +203,7 @@ test "so it does where only a comma after a digit, or apostrophes, separate the 
   var seam = Seam.new(5, rejoin: each(false, true))
   for chunk in text.bytes.chunks(each(1, 2, 3, 100)) {
     seam.add_chunk(chunk)
-    expect seam.loose.size() < 20
+    expect loose.kept_bytes(seam.loose) < 20
   }
 }
 
@@ -221,7 +218,7 @@ test "so it does on a long run of joiners, apart from those that a word is spell
       var seam = Seam.new(1, rejoin)
       for chunk in text.chunks(size) {
         seam.add_chunk(chunk)
-        expect seam.loose.size() < longest + size + 50
+        expect loose.kept_bytes(seam.loose) < longest + size + 50
       }
 
       expect stitched(text.chunks(size).list(), 1, drains_often: true, rejoin) == words.sorted()
@@ -249,7 +246,7 @@ test "the seam stays small on a long run before a word that has another" {
   var seam = Seam.new(1, rejoin: each(false, true))
   for chunk in "x {run}y{run} z".bytes.chunks(size) {
     seam.add_chunk(chunk)
-    expect seam.loose.size() < 2 * size + 60
+    expect loose.kept_bytes(seam.loose) < 2 * size + 60
   }
 }
 
@@ -259,7 +256,7 @@ test "so it does where every word ends in a run that only looks like a break" {
   var seam = Seam.new(5, rejoin: true)
   for chunk in text.bytes.chunks(size) {
     seam.add_chunk(chunk)
-    expect seam.loose.size() < size + 30
+    expect loose.kept_bytes(seam.loose) < size + 30
   }
 }
 
@@ -275,12 +272,12 @@ fn check_loose_bytes(pattern: [Piece], chunk_size: ChunkSize, rejoin: Bool) {
   shrinkage = max(if has_run { 7 } else { 5 }, if rejoin { text_of(pattern).size } else { 0 })
 
   // A run is only counted, and not kept, from its third pair on.
-  run_size = if has_run { three_pairs.size } else { 0 }
-  reach = if rejoin { cuts.break_reach } else { cuts.cut_reach }
+  run_size = if has_run { loose.unfolded_run_size } else { 0 }
+  reach = cuts.reach(rejoin)
   var seam = Seam.new(5, rejoin)
   for chunk in text.chunks(chunk_size) {
     seam.add_chunk(chunk)
-    expect seam.loose.size() <= shrinkage * longest + run_size + chunk_size + 2 * reach
+    expect loose.kept_bytes(seam.loose) <= shrinkage * longest + run_size + chunk_size + 2 * reach
   }
 }
 

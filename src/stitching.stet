@@ -7,20 +7,6 @@ part of seams
 // A phrase to count, the rest of the current file, and the tokens that come after that file.
 data Query { phrase: List<Token>, rest: List<u8>, later: List<Token> }
 
-spec fn Loose.text(self) -> [u8] { @folded() + @recent }
-spec fn Loose.folded(self) -> [u8] { with_pairs(@earlier, @pairs) }
-
-// Whether the two have the same words and sentences, whatever comes next.
-spec fn Loose.has_tokens_of(self, other: Loose, rejoin: Bool) -> Bool {
-  every rest: List<u8> {
-    text_tokens(@text() + rest, rejoin) == text_tokens(other.text() + rest, rejoin)
-  }
-}
-
-spec fn with_pairs(text: [u8], pairs: Int) -> [u8] {
-  if pairs <= 0 { text } else { with_pairs(text, pairs - 1) + joiner_pair }
-}
-
 spec fn Seam.is_for(self, query: Query) -> Bool {
   is_phrase(query.phrase) and query.phrase.size == @length
 }
@@ -44,10 +30,7 @@ spec fn Seam.owed_after(self, bytes: [u8], query: Query) -> Int {
 spec fn Seam.owed_with(self, edges: Edges, query: Query) -> Int {
   match edges {
     :uncut(bytes) => @owed_after(bytes, query)
-    :cut(head, kept, tail) => occurrences(
-      @tokens + text_tokens(@loose.text() + head, @rejoin) + @after_head(kept, tail, query),
-      query.phrase,
-    )
+    :cut(head, kept, tail) => @owed_with_cut(head, kept, tail, query)
     :file_end => occurrences(
       @tokens
         + text_tokens(@loose.text(), @rejoin)
@@ -57,6 +40,13 @@ spec fn Seam.owed_with(self, edges: Edges, query: Query) -> Int {
       query.phrase,
     )
   }
+}
+
+spec fn Seam.owed_with_cut(self, head: [u8], kept: [Token], tail: [u8], query: Query) -> Int {
+  occurrences(
+    @tokens + text_tokens(@loose.text() + head, @rejoin) + @after_head(kept, tail, query),
+    query.phrase,
+  )
 }
 
 spec fn Seam.after_head(self, kept: [Token], tail: [u8], query: Query) -> [Token] {
@@ -126,4 +116,9 @@ proof fn one_more_token(cleaned: [u8], token: [u8]) {
 
   spec added = token + [if token.size == 0 { stop } else { gap }]
   claim if is_token(token) { tokens_of(cleaned + added) == tokens_of(cleaned) + [token] }
+}
+
+// An outline for the longest phrases can stand in for its middle, in making one for shorter ones.
+pub proof fn outlines_can_be_shortened(middle: [Token], length: Length) {
+  claim outline(outline(middle, longest_phrase), length) == outline(middle, length)
 }
