@@ -1,7 +1,7 @@
 // The first pass over the files, which counts their words, and holds as much of the text as it may.
 import cores
 import ./allowance { Allowance, Limit, Samples }
-import ./corpus { Corpus, Gap, Range }
+import ./corpus { Corpus, Layout, Range }
 import ./dictionary { Dictionary, Scratch }
 import ./seams { Edges, Seam }
 import ./sheets { WordSheet }
@@ -59,20 +59,13 @@ locked port Counters = Shelf { lend, put_back, empty }
 // A batch's tokens, by their numbers in one of the dictionaries.
 pub data Numbered { dictionary: Size, sheet: WordSheet }
 
-// All of the text is held but for the gaps. `edges` are those before the first gap.
-pub data Held { batches: List<Numbered> = [], edges: List<Edges> = [], gaps: List<Gap> = [] }
+// The batches that are held, and where they are in the files.
+pub data Held { batches: List<Numbered> = [], layout: Layout }
 
 // What was found in one batch.
 type Counted { numbered: Numbered, samples: Samples }
 
-// `next` is where the next batch begins.
-type Progress {
-  seam: Seam,
-  undrained: Size = 0,
-  held: Held = Held {},
-  next: Range?,
-  allowance: Allowance,
-}
+type Progress { seam: Seam, undrained: Size = 0, held: Held, allowance: Allowance }
 
 // Returns closed dictionaries whose counts add up to those of the files.
 pub fn count_words(corpus: Corpus, limit: Limit, seed: u64) -> (List<Dictionary>, Held) {
@@ -81,11 +74,7 @@ pub fn count_words(corpus: Corpus, limit: Limit, seed: u64) -> (List<Dictionary>
       corpus.first_range(),
       (edit next) => corpus.take_batch(edit next),
       :in_order,
-      Progress {
-        seam: Seam.new(1, corpus.rejoin),
-        next: corpus.first_range(),
-        allowance: Allowance.new(limit),
-      },
+      Progress.new(corpus, limit),
       (take batch) => {
         var counter = Counters.lend()
         (middles, edges) = corpus.read_batch(batch, edit counter.buffer)
@@ -105,6 +94,14 @@ pub fn count_words(corpus: Corpus, limit: Limit, seed: u64) -> (List<Dictionary>
   }
 }
 
+fn Progress.new(corpus: Corpus, limit: Limit) -> Progress {
+  Progress {
+    seam: Seam.new(1, corpus.rejoin),
+    held: Held { layout: Layout.new(corpus) },
+    allowance: Allowance.new(limit),
+  }
+}
+
 fn Progress.stitch(edit self, edges: [Edges]) {
   for edge in edges { @seam.add(edge) }
   @undrained += edges.size
@@ -114,22 +111,15 @@ fn Progress.stitch(edit self, edges: [Edges]) {
   }
 }
 
+// `next` is where the next batch begins.
 fn Progress.hold(edit self, take counted: Counted, take edges: List<Edges>, next: Range?) {
   (tokens, edge_bytes) = (counted.numbered.sheet.size(), edges.sum(edge => edge.bytes()))
   if @allowance.admit(tokens, edge_bytes, counted.samples) {
     @held.batches.push(take counted.numbered)
-    if edit @held.gaps.last() is some(gap) {
-      gap.edges_after.append(edges)
-    } else {
-      @held.edges.append(edges)
-    }
-  } else if edit @held.gaps.last() is some(gap) and gap.end == @next {
-    gap.end = next
+    @held.layout.add_held(edges, next)
   } else {
-    @held.gaps.push(Gap { first: @next, end: next })
+    @held.layout.add_unheld(next)
   }
-
-  @next = next
 }
 
 fn count_seam(edit seam: Seam) {

@@ -1,4 +1,5 @@
 import system { FakeDisk }
+import ./corpus { section_count }
 import ./plain
 import ./samples { Piece, phrases_in, text_of }
 import ./seams { Length }
@@ -52,7 +53,7 @@ test "whichever batches are held, they and a pass over the rest have each phrase
   Fs.files["in"] = text
   corpus = Corpus.open(["in", "in"], chunk_size, rejoin)
   var next = corpus.first_range(), found = List<List<u8>>(), buffer = List<u8>(), turn = 0
-  var progress = Progress { seam: Seam.new(1, rejoin), next, allowance: Allowance.new(0) }
+  var progress = Progress.new(corpus, limit: 0)
   while corpus.take_batch(edit next) is some(batch) {
     (middles, edges) = corpus.read_batch(batch, edit buffer)
     is_held = choices[turn % choices.size]
@@ -65,11 +66,10 @@ test "whichever batches are held, they and a pass over the rest have each phrase
   }
 
   // However much text isn't held, it takes no memory.
-  expect progress.held.gaps.size <= progress.held.batches.size + 1
+  expect section_count(progress.held.layout) <= progress.held.batches.size + 1
 
   corpus.pass(
-    Seam.of(progress.held.edges, length, rejoin),
-    progress.held.gaps,
+    corpus.plan_passes(progress.held.layout, [length])[0],
     cleaned => phrases_in(cleaned, length),
     results => { found.append(results.flatten()) },
   )

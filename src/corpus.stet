@@ -1,8 +1,9 @@
 // Reads the input files in byte ranges, on all cores.
 import cores
 import io
+import parallel
 import system
-import ./seams { Edges, Seam }
+import ./seams { Edges, Length, Seam }
 
 // Threads wait for each other at the end of a round, so each needs enough batches to even out.
 // All that they find is kept until then, so a round of long batches has fewer.
@@ -30,8 +31,14 @@ pub type Range { source: Size, start: Size, end: Size }
 pub type Batch { ranges: List<Range>, pub readonly next: Range? }
 
 // The batches from `first` up to `end`, which aren't held, and the edges of the held text that
-// follows them.
-pub data Gap { first: Range?, end: Range?, edges_after: List<Edges> = [] }
+// follows them. The first section has no batches if the files begin with held text.
+type Section { first: Range?, end: Range?, edges: List<Edges> = [] }
+
+// Which of the batches before `next` are held, and which have to be read again.
+pub type Layout { sections: List<Section>, next: Range? } where sections.size > 0
+
+// A pass over the files that's ready to be made, for the phrases of its seam's length.
+pub type Pass { seam: Seam, sections: Frozen<List<Section>> }
 
 table Encoding | advice: LogLine {
   utf16        | "is UTF-16, so convert it to UTF-8 first"
@@ -73,34 +80,67 @@ fn open_source(path: Path) -> Source {
   }
 }
 
-// Makes one pass over the files, reading only the gaps. `seam` has the edges of the ranges before
-// the first. `work` is given cleaned texts, on any core, and each phrase of the seam's length that
-// isn't in a held range's middle is in exactly one of them. `collect` is given its results a round
-// at a time.
+pub fn Layout.new(corpus: Corpus) -> Layout {
+  first = corpus.first_range()
+  Layout { sections: [Section { first, end: first }], next: first }
+}
+
+// Adds the text up to `end`, which is held, and has these edges.
+pub fn Layout.add_held(edit self, take edges: List<Edges>, end: Range?) {
+  @sections[@sections.size - 1].edges.append(edges)
+  @next = end
+}
+
+// Adds the text up to `end`, which has to be read again.
+pub fn Layout.add_unheld(edit self, end: Range?) {
+  edit last = @sections[@sections.size - 1]
+  if last.end == @next { last.end = end } else { @sections.push(Section { first: @next, end }) }
+  @next = end
+}
+
+// Returns a pass for each length.
+pub fn Corpus.plan_passes(self, take layout: Layout, lengths: [Length]) -> List<Pass> {
+  // Edges that come before any reading can go into all the seams at once, each on its own core.
+  var sections = take layout.sections
+  opening = if sections[0].first == sections[0].end { sections.remove(0).edges } else { [] }
+  started = parallel.map(lengths, length => Seam.of(opening, length, @rejoin))
+
+  var passes = List<Pass>()
+  rest = Frozen.of(sections)
+  for seam in take started { passes.push(Pass { seam, sections: rest }) }
+  passes
+}
+
+pub fn Pass.length(self) -> Length { @seam.length }
+
+// Makes one pass over the files, reading only what isn't held. `work` is given cleaned texts, on
+// any core, and each phrase of the pass's length that isn't in a held range's middle is in exactly
+// one of them. `collect` is given its results a round at a time.
 pub fn Corpus.pass<R: Copy + Owned>(
   self,
-  take seam: Seam,
-  gaps: [Gap],
+  take planned: Pass,
   work: concurrent fn([u8]) -> R,
   collect: fn(take List<R>),
 ) {
   claim if succeeds { Corpus.read never failed }
 
-  var at: Size = 0, next = gaps.first()?.first
+  var seam = take planned.seam
+  sections = planned.sections.value
+  var at: Size = 0, next = copy sections.first()?.first
   collect([work(seam.drain())])
 
-  while at < gaps.size {
+  while at < sections.size {
     invariant Corpus.read never failed
 
-    // A round can span many gaps. Each batch goes with the number of its own.
+    // A round can span many sections. Each batch goes with the number of its own.
     var round = List<(Batch, Size)>(), bytes = 0
-    while at < gaps.size and has_room(round.size, bytes) {
-      batch = @take_batch(edit next) else panic("a gap ends where a batch does")
+    while at < sections.size and has_room(round.size, bytes) {
+      batch = @take_batch(edit next) else panic("a section ends where a batch does")
       bytes += batch.size()
       round.push((batch, at))
-      if next == gaps[at].end {
+      if next == sections[at].end {
         at += 1
-        next = gaps.get(at)?.first
+        next = copy sections.get(at)?.first
       }
     }
 
@@ -115,9 +155,9 @@ pub fn Corpus.pass<R: Copy + Owned>(
       results.push(result)
       for edge in edges { seam.add(edge) }
 
-      (batch, gap) = round[i]
-      if batch.next == gaps[gap].end {
-        for edge in gaps[gap].edges_after { seam.add(edge) }
+      (batch, section) = round[i]
+      if batch.next == sections[section].end {
+        for edge in sections[section].edges { seam.add(edge) }
       }
     }
 

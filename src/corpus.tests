@@ -1,17 +1,24 @@
 import system { FakeDisk }
 import ./plain
-import ./seams { Length }
 import ./samples { Piece, phrases_in, text_of }
 
 with Fs, Disk, FileInfo, FileControl = FakeDisk.new()
 
 type SmallChunk = Int where 1 <= it <= 60
 
+// A pass that reads all of the text, since none is held.
+pub fn whole_pass(corpus: Corpus, length: Length) -> Pass {
+  var layout = Layout.new(corpus)
+  layout.add_unheld(none)
+  corpus.plan_passes(layout, [length])[0]
+}
+
+pub fn section_count(layout: Layout) -> Size { layout.sections.size }
+
 fn phrases_of(corpus: Corpus, length: Length) -> List<List<u8>> {
   var found = List<List<u8>>()
   corpus.pass(
-    Seam.new(length, corpus.rejoin),
-    [Gap { first: corpus.first_range(), end: none }],
+    whole_pass(corpus, length),
     cleaned => phrases_in(cleaned, length),
     results => { found.append(results.flatten()) },
   )

@@ -9,13 +9,13 @@ import parallel
 import ./allowance { Limit }
 import ./boxes { KeyBox, Packing, Width, shard_count }
 import ./census
-import ./corpus { Corpus, Gap }
+import ./corpus { Corpus, Pass }
 import ./crew
 import ./dense
 import ./index { Index }
 import ./listing { Id, Level, Listing, no_id }
 import ./pairs { Pair }
-import ./seams { Length, Seam }
+import ./seams { Length }
 import ./sheets { Dealer, Dealt }
 import ./sieve { Frequent, Sieve }
 import ./tally { Tally }
@@ -48,12 +48,13 @@ pub fn count(
     census.count_words(corpus, if max_words == 1 { 0 } else { limit }, seed)
   var (words, word_ids) = Vocabulary.of(dictionaries, minimum, seed)
   var known = Known { found: words.listing(), words }
-  edges = held.edges.take()
-  var seams = parallel.filled_by(max_words - 1, i => Seam.of(edges, i + 2, corpus.rejoin))
+  lengths = List.filled_by(max_words - 1, i => Length(i + 2))
+  passes = corpus.plan_passes(take held.layout, lengths)
   var dealt = List<Dealt>(), bounds = List<Id>()
-  for length in 2..=max_words {
+  for pass in take passes {
     invariant Corpus.read never failed and Corpus.check_unchanged never called
 
+    length = pass.length()
     packing = known.next_packing(seed)
     dealt = if length == 2 {
       ids = word_ids.take()
@@ -69,14 +70,7 @@ pub fn count(
       )
     }
 
-    tallies = tally_phrases(
-      corpus,
-      replace(edit seams[length - 2], Seam.new(length, corpus.rejoin)),
-      held.gaps,
-      known,
-      packing,
-      seed,
-    )
+    tallies = tally_phrases(corpus, pass, known, packing, seed)
     frequent = sift(edit dealt, tallies, packing, minimum, length < max_words, seed)
     total = frequent.sum(own => own.keys.size)
     if total == 0 { break }
@@ -192,16 +186,14 @@ fn Known.next_packing(self, seed: u64) -> Packing {
 // Tallies the phrases that are one word longer than the longest known ones, and aren't in a sheet.
 fn tally_phrases(
   corpus: Corpus,
-  take seam: Seam,
-  gaps: [Gap],
+  take pass: Pass,
   known: Known,
   packing: Packing,
   seed: u64,
 ) -> List<Tally> {
   var tallies = List.filled(shard_count, Tally.new(seed))
   corpus.pass(
-    seam,
-    gaps,
+    pass,
     cleaned => {
       ids = known.ids_in(cleaned)
       var dealer = Dealer.new(packing, ids.size)

@@ -1,6 +1,7 @@
 import io
 import random
 import system { FakeDisk }
+import ./corpus { whole_pass }
 import ./plain
 import ./ranking
 import ./samples { Piece, text_of }
@@ -63,8 +64,7 @@ fn tallied(corpus: Corpus, known: Known) -> List<Int> {
   var counts = List<Int>()
   var tallies = tally_phrases(
     corpus,
-    Seam.new(known.indexes.size + 2, corpus.rejoin),
-    [Gap { first: corpus.first_range(), end: none }],
+    whole_pass(corpus, known.indexes.size + 2),
     known,
     known.next_packing(seed: 0),
     seed: 0,

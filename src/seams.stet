@@ -139,7 +139,12 @@ fn last_tokens(cleaned: [u8], limit: Size) -> List<Token> {
   tokens
 }
 
-pub type Seam { length: Length, rejoin: Bool, tokens: List<Token> = [], loose: Loose = Loose.new() }
+pub type Seam {
+  pub readonly length: Length,
+  rejoin: Bool,
+  tokens: List<Token> = [],
+  loose: Loose = Loose.new(),
+}
 
 pub fn Seam.new(length: Length, rejoin: Bool) -> Seam { Seam { length, rejoin } }
 
