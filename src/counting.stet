@@ -8,7 +8,7 @@
 import parallel
 import ./allowance { Limit }
 import ./boxes { KeyBox, Packing, Width, shard_count }
-import ./census
+import ./census { Numbered }
 import ./corpus { Corpus, Pass }
 import ./crew
 import ./dense
@@ -29,6 +29,13 @@ pub type Minimum = Int where it >= 1
 // The frequent phrases that have been found so far, with an index for each of the listing's levels.
 type Known { words: Vocabulary, found: Listing, indexes: List<Index> = [] }
 
+// The held text, as the last pass left it.
+type HeldText =
+  // Each dictionary has an id for each of its numbers.
+  | words(batches: List<Numbered>, ids: List<List<Id>>)
+  // The shards' answers become ids by the bounds that `level_of` gave.
+  | answers(dealt: List<Dealt>, bounds: List<Id>)
+
 // Up to `limit` bytes may go to holding text, which never changes the result.
 pub fn count(
   corpus: Corpus,
@@ -44,49 +51,45 @@ pub fn count(
   // That check comes after the last read, so it sees a change to any text that was counted.
   claim before Corpus.read(_, _, _) { Corpus.check_unchanged never called }
 
-  var (dictionaries, held) =
-    census.count_words(corpus, if max_words == 1 { 0 } else { limit }, seed)
-  var (words, word_ids) = Vocabulary.of(dictionaries, minimum, seed)
+  (dictionaries, held) = census.count_words(corpus, if max_words == 1 { 0 } else { limit }, seed)
+  (words, word_ids) = Vocabulary.of(dictionaries, minimum, seed)
   var known = Known { found: words.listing(), words }
+  var text = HeldText.words(take held.batches, word_ids)
   lengths = List.filled_by(max_words - 1, i => Length(i + 2))
-  passes = corpus.plan_passes(take held.layout, lengths)
-  var dealt = List<Dealt>(), bounds = List<Id>()
-  for pass in take passes {
+  for pass in take corpus.plan_passes(take held.layout, lengths) {
     invariant Corpus.read never failed and Corpus.check_unchanged never called
 
-    length = pass.length()
+    has_next = pass.length() < max_words
     packing = known.next_packing(seed)
-    dealt = if length == 2 {
-      ids = word_ids.take()
-      deal(held.batches.take(), batch => batch.sheet.size(), packing, (edit dealer, take batch) => {
-        dealer.add_words(batch.sheet, ids[batch.dictionary])
-      })
-    } else {
-      deal(
-        dealt,
-        last => last.sheet.size(),
-        packing,
-        (edit dealer, take last) => dealer.add_answers(last, bounds),
-      )
-    }
-
+    var dealt = text.deal(packing)
     tallies = tally_phrases(corpus, pass, known, packing, seed)
-    frequent = sift(edit dealt, tallies, packing, minimum, length < max_words, seed)
-    total = frequent.sum(own => own.keys.size)
-    if total == 0 { break }
+    frequent = sift(edit dealt, tallies, packing, minimum, wants_answers: has_next, seed)
+    if frequent.all(own => own.keys.is_empty()) { break }
 
-    listing.check_size(known.found.size() + total)
-    (level, shard_bounds) = level_of(frequent, packing)
-    bounds = shard_bounds
-    if length < max_words {
-      known.indexes.push(Index.of(level.pairs, bounds, packing, seed))
-    }
-
-    known.found.levels.push(level)
+    bounds = known.add_level(frequent, packing, wants_index: has_next, seed)
+    text = :answers(dealt, bounds)
   }
 
   corpus.check_unchanged()
   take known.found
+}
+
+// Makes the sheets for phrases that are one word longer.
+fn HeldText.deal(take self, packing: Packing) -> List<Dealt> {
+  match take self {
+    :words(batches, ids) => deal(
+      batches,
+      batch => batch.sheet.size(),
+      packing,
+      (edit dealer, take batch) => dealer.add_words(batch.sheet, ids[batch.dictionary]),
+    )
+    :answers(dealt, bounds) => deal(
+      dealt,
+      last => last.sheet.size(),
+      packing,
+      (edit dealer, take last) => dealer.add_answers(last, bounds),
+    )
+  }
 }
 
 // Makes new sheets of the items, each of which is freed as soon as `add` has dealt it.
@@ -170,6 +173,8 @@ fn Share.sift(
   is_dense = @width == 2 and @held.sum(box => boxes.key_count(box, 2)) >= dense.fewest_keys
   if is_dense and dense.sift(edit @held, tallied, minimum) is some(frequent) { return frequent }
 
+  // allow(slow-guard): it looks once at each box and each tallied key, and sifting goes over all of
+  // their keys several times.
   frequent = sieve.sift(@held, @width, tallied, minimum, seed)
   if wants_answers { sieve.answer(edit @held, @width) }
   frequent
@@ -181,6 +186,22 @@ fn Known.next_packing(self, seed: u64) -> Packing {
     is_ranked: @found.levels.is_empty(),
     seed,
   )
+}
+
+// Adds the next length's frequent phrases, and returns the bounds of the shards' ids. An index is
+// only needed for finding longer ones.
+fn Known.add_level(
+  edit self,
+  take frequent: List<Frequent>,
+  packing: Packing,
+  wants_index: Bool,
+  seed: u64,
+) -> List<Id> {
+  listing.check_size(@found.size() + frequent.sum(own => own.keys.size))
+  (level, bounds) = level_of(frequent, packing)
+  if wants_index { @indexes.push(Index.of(level.pairs, bounds, packing, seed)) }
+  @found.levels.push(level)
+  bounds
 }
 
 // Tallies the phrases that are one word longer than the longest known ones, and aren't in a sheet.
