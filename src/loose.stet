@@ -32,10 +32,17 @@ pub spec fn Loose.text_with(self, bytes: [u8]) -> [u8] {
 // What comes before `recent`, with the pairs written out.
 spec fn Loose.unfolded(self) -> [u8] { with_pairs(@earlier, @pairs) }
 
-pub fn Loose.new(bytes: [u8] = []) -> Loose {
-  claim result.text() == bytes
+pub fn Loose.new() -> Loose {
+  claim result.text().size == 0
 
-  Loose { recent: bytes }
+  Loose {}
+}
+
+// Adds what follows a chunk's last cut. That's never longer than a chunk, so it isn't trimmed.
+pub fn Loose.add_tail(edit self, tail: [u8]) {
+  claim @text() == (old self).text() + tail
+
+  @recent.extend(tail)
 }
 
 pub fn Loose.add(edit self, bytes: [u8]) {
@@ -49,7 +56,7 @@ pub fn Loose.add(edit self, bytes: [u8]) {
 pub fn Loose.add_and_cut(edit self, chunk: [u8], rejoin: Bool) -> List<u8>? {
   claim every rest: List<u8> {
     text_tokens((old self).text_with(chunk) + rest, rejoin)
-      == (if result is some(drained) { text_tokens(drained, rejoin) } else { [] })
+      == (if result is some(drained) { tokens_of(drained) } else { [] })
         + text_tokens(@text() + rest, rejoin)
   }
 
@@ -61,12 +68,12 @@ pub fn Loose.add_and_cut(edit self, chunk: [u8], rejoin: Bool) -> List<u8>? {
   none
 }
 
-// Empties it, and returns its bytes, or fewer that have the same words and sentences.
+// Empties it, and returns a cleaned text that has its words and sentences.
 pub fn Loose.drain(edit self, rejoin: Bool) -> List<u8> {
-  claim text_tokens(result, rejoin) == text_tokens((old self).text(), rejoin)
+  claim tokens_of(result) == text_tokens((old self).text(), rejoin)
   claim @text().size == 0
 
-  if @earlier.is_empty() { return @recent.take() }
+  if @earlier.is_empty() { return prose.clean(@recent.take(), rejoin) }
 
   if @has_many_pairs() and not spells_pairs(@earlier, @recent, rejoin) {
     proof unspelled_pairs_keep_tokens(@earlier, @pairs, @recent, rejoin)
@@ -75,14 +82,14 @@ pub fn Loose.drain(edit self, rejoin: Bool) -> List<u8> {
 
   @unfold()
   @earlier.extend(@recent.take())
-  @earlier.take()
+  prose.clean(@earlier.take(), rejoin)
 }
 
 fn Loose.drain_before(edit self, cut: Size, rejoin: Bool) -> List<u8> {
   proved require is_cut(@recent, cut, rejoin)
   claim every rest: List<u8> {
     text_tokens((old self).text() + rest, rejoin)
-      == text_tokens(result, rejoin) + text_tokens(@text() + rest, rejoin)
+      == tokens_of(result) + text_tokens(@text() + rest, rejoin)
   } by {
     cuts_keep_tokens((old self).unfolded(), old @recent, rest, cut, rejoin)
   }

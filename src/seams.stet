@@ -170,7 +170,7 @@ pub fn Seam.add(edit self, edges: Edges) {
     :cut(head, outline, tail) => @add_cut(head, outline, tail)
     :file_end => {
       // The end of a file ends its last word and sentence.
-      @repair(@loose.drain(@rejoin))
+      @add_cleaned(@loose.drain(@rejoin))
       @tokens.push([])
     }
   }
@@ -192,7 +192,7 @@ fn Seam.add_uncut(edit self, bytes: [u8]) {
 
   claim if are_tokens(old @tokens) { are_tokens(@tokens) }
 
-  if @loose.add_and_cut(bytes, @rejoin) is some(drained) { @repair(drained) }
+  if @loose.add_and_cut(bytes, @rejoin) is some(cleaned) { @add_cleaned(cleaned) }
 }
 
 fn Seam.add_cut(edit self, head: [u8], outline: [Token], tail: [u8]) {
@@ -208,16 +208,14 @@ fn Seam.add_cut(edit self, head: [u8], outline: [Token], tail: [u8]) {
   claim if are_tokens(old @tokens) and are_tokens(outline) { are_tokens(@tokens) }
 
   @loose.add(head)
-  @repair(@loose.drain(@rejoin))
+  @add_cleaned(@loose.drain(@rejoin))
   add_outline(edit @tokens, outline, @length)
-  @loose = Loose.new(tail)
+  @loose.add_tail(tail)
 }
 
-// Adds the tokens of some raw bytes that run from one cut to another.
-fn Seam.repair(edit self, bytes: [u8]) {
-  claim @tokens == old @tokens + text_tokens(bytes, @rejoin)
+fn Seam.add_cleaned(edit self, cleaned: [u8]) {
+  claim @tokens == old @tokens + tokens_of(cleaned)
 
-  cleaned = prose.clean(bytes, @rejoin)
   @tokens.append(first_tokens(cleaned, cleaned.size))
 }
 

@@ -22,26 +22,24 @@ pub fn append_trimmed(edit text: List<u8>, more: [u8]) {
   for done, byte in more {
     invariant text == with_trimmed(old text, more[..done])
 
-    text.push(byte)
-    trim_end(edit text)
+    push_trimmed(edit text, byte)
   }
 }
 
-inline fn trim_end(edit text: List<u8>) {
-  claim text == with_end_trimmed(old text)
+// A blank is spare if it's a third line feed in a row, or any other blank after a blank.
+inline fn push_trimmed(edit text: List<u8>, byte: u8) {
+  claim text == with_end_trimmed(old text + [byte])
 
-  size = last_spare_blank_size(text)
-  if size > 0 { text.truncate(text.size - size) } else { drop_spare_joiner(edit text) }
-}
-
-// Returns the size of the blank that ends the text if it's spare, or else 0. That's a third line
-// feed in a row, or any other blank after a blank.
-inline fn last_spare_blank_size(text: [u8]) -> Size {
-  claim result == spare_blank_size(text)
-
-  if text.last() == '\n' { return Int(text.ends_with("\n\n\n")) }
+  text.push(byte)
   size = last_blank_size(text)
-  if size > 0 and last_blank_size(text[..text.size - size]) > 0 { size } else { 0 }
+  is_spare = if byte == '\n' {
+    text.ends_with("\n\n\n")
+  } else {
+    size > 0 and last_blank_size(text[..text.size - size]) > 0
+  }
+
+  prove spare_blank_size(text) == if is_spare { size } else { 0 }
+  if is_spare { text.truncate(text.size - size) } else { drop_spare_joiner(edit text) }
 }
 
 // If the text ends in three joiners, drops the middle one if it's a soft hyphen or a repeat. Two
