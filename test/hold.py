@@ -2,8 +2,8 @@
 """Checks that --hold limits the memory that's really taken, and never changes the list."""
 import os
 import random
-import subprocess
-import sys
+
+import program
 
 COPIES = 3
 
@@ -13,16 +13,10 @@ WORKING_MEBIBYTES = 40
 
 def run(*arguments):
     """Returns what the program lists, and the mebibytes that it takes."""
-    with open("out", "wb") as out:
-        child = subprocess.Popen([os.environ["PROGRAM"], "--threads=4", *arguments], stdout=out)
-        _, status, usage = os.wait4(child.pid, 0)
-    assert status == 0
-    with open("out") as out:
-        listed = [(int(count), phrase) for count, phrase in (line[:-1].split("\t") for line in out)]
-    return listed, usage.ru_maxrss >> (20 if sys.platform == "darwin" else 10)
+    printed, mebibytes = program.run(*arguments)
+    return program.entries_of(printed), mebibytes
 
 
-# The files are written in pieces, since a child's peak memory starts from this process's.
 # Varied words earn a large allowance, and the repeated one all goes to a single shard.
 rng = random.Random(1)
 words = [f"w{number:x}" for number in range(250_000)]

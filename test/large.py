@@ -5,15 +5,15 @@ import random
 import re
 import resource
 import subprocess
-import sys
 
-MAX_MEGABYTES = 400
+import program
+
+MAX_MEBIBYTES = 400
 
 
 def run(*arguments):
     printed = subprocess.check_output([os.environ["PROGRAM"], "--threads=4", *arguments])
-    lines = (line.split("\t") for line in printed.decode().splitlines())
-    return [(int(count), phrase) for count, phrase in lines]
+    return program.entries_of(printed)
 
 
 # Naming a file 2,000 times makes 2 GB of text without filling the disk, and multiplies every count.
@@ -58,6 +58,5 @@ listed = [(12_500_000, "id1"), (12_500_000, "id1 id2"), (12_500_000, "id2")]
 assert run("--min=12500000", "list") == listed
 os.remove("list")
 
-peak = resource.getrusage(resource.RUSAGE_CHILDREN).ru_maxrss
-megabytes = peak >> (20 if sys.platform == "darwin" else 10)
-assert megabytes < MAX_MEGABYTES, f"the program took {megabytes} MB"
+mebibytes = program.mebibytes_of(resource.getrusage(resource.RUSAGE_CHILDREN))
+assert mebibytes < MAX_MEBIBYTES, f"the program took {mebibytes} MiB"

@@ -1,25 +1,14 @@
 #!/usr/bin/env python3
 """Counts a varied text, which is held in memory, and then so many copies that most are read again."""
-import os
 import random
-import subprocess
-import sys
 from collections import Counter
+
+from program import run
 
 COPIES = 60
 
 # Holding every copy would take about 380 MB.
-MAX_MEGABYTES = 250
-
-
-def run(*arguments):
-    """Returns what the program prints, and the megabytes that it takes."""
-    with open("out", "wb") as out:
-        child = subprocess.Popen([os.environ["PROGRAM"], "--threads=4", *arguments], stdout=out)
-        _, status, usage = os.wait4(child.pid, 0)
-    assert status == 0
-    with open("out") as out:
-        return out.read(), usage.ru_maxrss >> (20 if sys.platform == "darwin" else 10)
+MAX_MEBIBYTES = 250
 
 
 def sentences():
@@ -38,8 +27,8 @@ with open("in", "w") as file:
 
 # These run first, since a child's peak memory starts from this process's.
 once, _ = run("--min=2", "in")
-repeated, megabytes = run(f"--min={2 * COPIES}", *["in"] * COPIES)
-assert megabytes < MAX_MEGABYTES, f"the program took {megabytes} MB"
+repeated, mebibytes = run(f"--min={2 * COPIES}", *["in"] * COPIES)
+assert mebibytes < MAX_MEBIBYTES, f"the program took {mebibytes} MiB"
 
 counts = Counter()
 for words in sentences():
@@ -47,5 +36,7 @@ for words in sentences():
         counts.update(" ".join(words[at : at + length]) for at in range(len(words) - length + 1))
 ranking = sorted((-count, phrase) for phrase, count in counts.items() if count >= 2)
 
-assert once == "".join(f"{-negated}\t{phrase}\n" for negated, phrase in ranking)
-assert repeated == "".join(f"{-negated * COPIES}\t{phrase}\n" for negated, phrase in ranking)
+assert once.decode() == "".join(f"{-negated}\t{phrase}\n" for negated, phrase in ranking)
+assert repeated.decode() == "".join(
+    f"{-negated * COPIES}\t{phrase}\n" for negated, phrase in ranking
+)

@@ -1,32 +1,35 @@
 #!/usr/bin/env python3
 """Checks README.md's figures for the threads' working space, on the texts that need the most."""
-import os
 import random
-import subprocess
-import sys
 
-# For the default --chunk-size and a large one, the mebibytes for the program and for each thread.
-FIGURES = {256 << 10: (40, 40), 4 << 20: (80, 70)}
+from program import measure
+
+DEFAULT_CHUNK, LARGE_CHUNK = 256 << 10, 4 << 20
+
+# For each --chunk-size, the mebibytes for the program and for each thread.
+FIGURES = {DEFAULT_CHUNK: (40, 40), LARGE_CHUNK: (80, 70)}
+
+# The program's own figure allows for many words and uneven files. With neither, it needs only this.
+BARE_PROGRAM = 20
 
 
 def check(threads, chunk_size, limit, *arguments):
     options = ["--hold=0", f"--threads={threads}", f"--chunk-size={chunk_size}", *arguments]
-    child = subprocess.Popen([os.environ["PROGRAM"], *options], stdout=subprocess.DEVNULL)
-    _, status, usage = os.wait4(child.pid, 0)
-    assert status == 0
-    mebibytes = usage.ru_maxrss >> (20 if sys.platform == "darwin" else 10)
+    mebibytes = measure(*options)
     assert mebibytes <= limit, f"{options[:6]} took {mebibytes} MiB, and may take {limit}"
 
 
 def write(name, pattern, size):
-    """Files are kept small, since a child's peak memory starts from this process's."""
+    """A file is written whole, so each is kept small and named many times."""
     with open(name, "wb") as file:
         file.write(pattern.encode() * (size // len(pattern.encode())))
     return name
 
 
+# This holds the threads to their own figure, with none of the program's to spare for them.
 letters = write("letters", "a b c ", 8 << 20)
-check(4, 4 << 20, 20 + 4 * 70, "--max-words=3", *[letters] * 16)
+_, thread = FIGURES[LARGE_CHUNK]
+check(4, LARGE_CHUNK, BARE_PROGRAM + 4 * thread, "--max-words=3", *[letters] * 16)
 
 # With this many frequent words, every pair that's passed between threads takes four bytes.
 write("words", "".join(f"w{number:x} " for number in range(70_000)) + ". ", 2_500_000)

@@ -1,19 +1,8 @@
 #!/usr/bin/env python3
 """Checks that repeated text before varied text takes about as much memory as it does after it."""
-import os
 import random
-import subprocess
-import sys
 
-
-def run(*names):
-    """Returns what the program prints, and the mebibytes that it takes."""
-    with open("out", "wb") as out:
-        child = subprocess.Popen([os.environ["PROGRAM"], "--threads=4", *names], stdout=out)
-        _, status, usage = os.wait4(child.pid, 0)
-    assert status == 0
-    with open("out", "rb") as out:
-        return out.read(), usage.ru_maxrss >> (20 if sys.platform == "darwin" else 10)
+from program import run
 
 
 def write_repeated(file):
@@ -27,7 +16,6 @@ def write_varied(file):
     file.writelines(" ".join(rng.choices(words, k=10_000)) + ". " for _ in range(1_000))
 
 
-# The files are written in pieces, since a child's peak memory starts from this process's.
 for name, parts in [
     ("repeated", [write_repeated]),
     ("varied", [write_varied]),
