@@ -1,17 +1,22 @@
 # phrases
 
-Counts the words and phrases of up to five words in huge text files, on all cores, and prints a ranked list, or a table of suggestions for an autocomplete box.
+`phrases` finds the most common words and short phrases in huge text files, which is what you need to build an autocomplete list. It counts every run of one to five words, on all cores, and prints those that occur often enough. It can print a table of the best next words instead.
+
+## Running it
+From the top of this project, build the program and give it a text:
 
     stet build -o tmp/phrases
     echo 'The cat sat. The cat ran! Sat the dog?' > tmp/story.txt
     tmp/phrases --min 2 tmp/story.txt
 
-Each line has a count, a tab and a phrase. The most frequent come first, and ties are in byte order.
+It prints the phrases that occur at least twice:
 
     3	the
     2	cat
     2	sat
     2	the cat
+
+Each line has a count, a tab and a phrase. The most frequent come first, and ties are in byte order. Words are put in lower case, and no phrase crosses the end of a sentence.
 
 | Option | Meaning | Default |
 |-|-|-|
@@ -29,49 +34,33 @@ Name several files to count them together. They have to be real files and not pi
 
 **A file that's rewritten during a run isn't noticed if its size and modification time are kept,** and the counts may then fit neither version.
 
-## The table of suggestions
-The table answers, "After these words and these first letters, what are the best few words?" It's made from the phrases that the list would have. Each suggests its last word after its *context*, which is the words before that. A word's *starts* are its first 0, 1, and so on up to N characters. Those are the code points of the word as it's listed, so a combining accent is one, and so is a byte that isn't UTF-8.
+## What's proved, and what's only tested
+Stet's compiler proves some things about the program for every input. `stet prove --thorough` checks those proofs, and `stet test --thorough --scripts` runs the tests.
 
-    echo 'My cat. My cat. Cow. Cow. Cow. My dog. My dog.' > tmp/pets.txt
-    tmp/phrases --min 2 --suggest 2 --letters 1 tmp/pets.txt
+**The steps are proved one at a time, and no proof runs from the files to the output.** So it's only tested that each step is given the right text and options, and that all of its results reach the next step, in order. Nor is it proved that the program never crashes, or always ends.
 
-Each line has a context, a start, a word and the phrase's count, with a tab between each two, even where one is empty.
+The proofs about words compare the program with the *plain pass*, a simple definition that reads a text from start to end, one character at a time. It's only tested that the plain pass follows the rules under "Words and sentences" and "Rejoining broken words". That includes which characters are letters, are white space or end a sentence, their lower case, and what ligatures and runs of joiners count as.
 
-    		my	4
-    		cow	3
-    	c	cow	3
-    	c	cat	2
-    	d	dog	2
-    	m	my	4
-    my		cat	2
-    my		dog	2
-    my	c	cat	2
-    my	d	dog	2
+| Step | What's proved | What's only tested |
+|-|-|-|
+| Reading | Going from one chunk to the next skips no byte or file, and repeats no byte. | Reading begins at the first byte. Every chunk is counted once, whether it's held in memory or read again, and the end of each file is marked. |
+| Finding words | The fast code marks the same words and ends of sentences as the plain pass, in any bytes, with `--rejoin` or without. | The marked words are picked out, and each different word gets its own number. |
+| `--rejoin` | A broken word is read just as it would be whole, with one exception, which is below. Rejoining never loses or adds a letter or the end of a sentence. | Nothing else is joined, such as digits or the words around a hyphen in mid-line. |
+| Cutting into chunks | Cutting a chunk out and repairing its edges keeps the plain pass's count of every phrase, with `--rejoin` or without. That count has no phrase that crosses the end of a sentence. | The edges are repaired in order, and all of the repaired text is counted. |
+| The minimum, for words | Given the words' totals, a word is kept, once, exactly when its total reaches the minimum. | The words are counted correctly, and the threads' totals are added up. |
+| Choosing phrases to count | Skipping a phrase that has a rare part loses none that reaches the minimum. Within each stretch of up to 16,384 words, just the phrases whose parts are marked as frequent are chosen, once each. | The right parts are marked as frequent, and the end of a sentence never is. Nothing is lost between one stretch and the next. |
+| The minimum, for phrases | Each phrase is known by the numbers of its two shorter parts, and different pairs of numbers never share a count. Among the phrases that a thread is given, each is kept, once and with its true count, exactly when that reaches the minimum. | Those numbers are right and in range. Each phrase reaches the right thread, and the threads' results are joined. |
+| The list | The most frequent phrases come first, and ties are in byte order. Each ranked phrase makes one line, with its count, a tab and its words. | Each phrase keeps its own words and count while it's sorted and ranked. |
+| The table | Each group that's printed has exactly the best K of the sorted phrases' words for its context and start, with the best first and ties in byte order. | Each phrase keeps its own words and count while it's sorted. Every group is printed, once and in order, and its lines have the right text. |
+| `--compact` | Leaving out a group changes no lookup if the shorter context's group begins with the same words in the same order. Given each word's true place in that group, the code picks out exactly such groups. | Those places are worked out correctly, and just those groups are left out. The shorter context's group is never the smaller, or else a needless group could stay. |
+| Memory | The memory that's charged for held text never passes the limit that's set, and a limit of 0 allows none. The text that's allowed is within the bounds under "Memory and speed", going by the sample. | The memory that's really taken and the working space are as this page says, even for a long blank line or run of joiners. The sample works, only allowed text is held, and varied text is held after repeated text. `--hold` never changes the list. |
+| Failures | Nothing is listed if a read failed, or unless the check for changed files passed after the last read. Apart from `--help`, the exit code is 0 only if the list or the table was written with no failure reported. Opening a file to count it fails if its first two bytes are those of UTF-16 or gzip. | A short read, a changed file and a failed write are noticed. Every file is opened that way, other files are accepted, and the messages are right. |
 
-A *group* is the lines for one context and one start. It has the K words whose phrases are most frequent, with the best first, and ties go to the word that's first in byte order. Groups are in the byte order of their contexts, and then of their starts.
+The exception for `--rejoin` is a word whose second part begins with a stray byte from 80 to BF, which isn't UTF-8. It's rejoined, but may not count as the unbroken word would. NOTES.md has the details.
 
-**To look up** a context and a start:
-1. Take the words of their group, in order, if there is one. Skip any that you have already, and stop at K words.
-2. Drop the context's first word and do the same, down to and including the empty context.
+The sorting isn't proved. The proofs for the list and the table rest on a check that's made on every run, before anything is printed: that the words and phrases are sorted and have no repeats, and that as many are passed on as were sorted. Indexes and counts are checked for overflow too. If a check fails, the run stops with exit code 101. The compiler rules out data races between the threads.
 
-So "my" and "c" give "cat", and then "cow" from the empty context.
-
-`--compact` leaves out a group when its lookup gives the same words, in the same order, as that of the context without its first word. Above, that's the last line, since "d" gives just "dog" with or without "my". The empty context's groups always stay. Every lookup then gives the same words in the same order, though a word's count may be that of a shorter phrase.
-
-These runs were on four cores, with 1 GB of generated text in the page cache, and the output thrown away. The text has 157 million words.
-
-| Options | Lines | Output | Time | Memory |
-|-|-|-|-|-|
-| none, for the list | 6.5 million | 130 MB | 2.6 s | 920 MiB |
-| `--suggest 3` | 2.0 million | 50 MB | 2.6 s | 920 MiB |
-| `--suggest 3 --letters 3` | 17 million | 410 MB | 2.9 s | 930 MiB |
-| `--suggest 3 --letters 3 --compact` | 4.6 million | 98 MB | 3.3 s | 920 MiB |
-| the same, with `--threads 1` | 4.6 million | 98 MB | 9.4 s | 900 MiB |
-| `--min 2`, for the list | 24 million | 500 MB | 4.1 s | 1,270 MiB |
-| `--min 2 --suggest 1000000000 --letters 10` | 150 million | 3.8 GB | 7.0 s | 1,260 MiB |
-| the same, with `--compact` | 52 million | 1.0 GB | 7.5 s | 1,640 MiB |
-
-The table is written as it's made, so the peak is usually the counting's. `--compact` keeps 8 + 4N bytes more for each listed phrase but the longest.
+The tests compare the whole output with a plain one-pass version on generated texts, chunk sizes and amounts of held text, and with plain versions in Python on real threads. Those for `--compact` compare whole lookups. Others cut short texts at every byte, try every character of Unicode's planes 0, 1 and 14, measure the memory that's taken with `--hold`, by the threads and in either order of the files, make the disk fail, count 2 GB within a limit on memory, and read past 4 GiB.
 
 ## Words and sentences
 - A word is a run of Unicode letters, digits and accents, in lower case. An apostrophe inside a word belongs to it (`don’t` is listed as `don't`), and so does a period or a comma between two of the digits 0 to 9 (`3.14`, `1,000`). Other digits don't keep one, so "३.१४" is two words in two sentences. Apart from the joiners below, anything else separates words, including a byte-order mark or another invisible character, and a hyphen, unless `--rejoin` skips it. Text that has no spaces, such as Chinese, is only divided at its punctuation.
@@ -118,14 +107,69 @@ These are read as they are without the option:
 - A hyphen in the middle of a line, after a space, or after another hyphen or an invisible joiner.
 - A break with the end of a sentence in it: a blank line, a paragraph separator or the end of a file. So a word that's broken across two pages stays in two if a blank line is between them.
 
-On four cores, 1 GB of generated text with 5.7 million breaks took 1.9 s with the option or without it. Named five times, with `--min 25`, it took 40 s and 2,130 MiB, and the same text unbroken took 37 s and 2,090 MiB.
+## The table of suggestions
+The table answers, "After these words and these first letters, what are the best few words?" It's made from the phrases that the list would have. Each suggests its last word after its *context*, which is the words before that. A word's *starts* are its first 0, 1, and so on up to N characters. Those are the code points of the word as it's listed, so a combining accent is one, and so is a byte that isn't UTF-8.
 
-## How it works
+    echo 'My cat. My cat. Cow. Cow. Cow. My dog. My dog.' > tmp/pets.txt
+    tmp/phrases --min 2 --suggest 2 --letters 1 tmp/pets.txt
+
+Each line has a context, a start, a word and the phrase's count, with a tab between each two, even where one is empty.
+
+    		my	4
+    		cow	3
+    	c	cow	3
+    	c	cat	2
+    	d	dog	2
+    	m	my	4
+    my		cat	2
+    my		dog	2
+    my	c	cat	2
+    my	d	dog	2
+
+A *group* is the lines for one context and one start. It has the K words whose phrases are most frequent, with the best first, and ties go to the word that's first in byte order. Groups are in the byte order of their contexts, and then of their starts.
+
+**To look up** a context and a start:
+1. Take the words of their group, in order, if there is one. Skip any that you have already, and stop at K words.
+2. Drop the context's first word and do the same, down to and including the empty context.
+
+So "my" and "c" give "cat", and then "cow" from the empty context.
+
+`--compact` leaves out a group when its lookup gives the same words, in the same order, as that of the context without its first word. Above, that's the last line, since "d" gives just "dog" with or without "my". The empty context's groups always stay. Every lookup then gives the same words in the same order, though a word's count may be that of a shorter phrase.
+
+The table can be much larger than the list, but it's written as it's made, so the peak of memory is usually the counting's. `--compact` keeps 8 + 4N bytes more for each listed phrase but the longest.
+
+## Memory and speed
+On four cores, a gigabyte of generated prose in the page cache takes about 3 seconds and 900 MiB, for the list or for a small table. `--rejoin` costs little more.
+
+Memory goes to three things:
+- **The different words and phrases** that are tallied or listed take less if you raise `--min`. A word is held whole, however long it is. Each thread keeps its own copy of every different word that it meets, whatever `--min` is, so with millions of those, lowering `--threads` saves memory too.
+- **Text that's held,** so that it needn't be read again, takes about four to six bytes a word.
+- **The working space** on the worst text, such as one-letter words, is up to 40 MiB for each thread and 40 for the program. With a `--chunk-size` above the default, it's up to 70 for each thread and 80 for the program.
+
+Text is held only where it keeps bringing new words and phrases, so repeated text is passed over, and varied text after it is held. Beyond the first million words, at most 4 are held for each different run of five words, and at most 1,024 for each different word, going by a sample of the text so far. Never more than 2^29 are held in all, which is about 3 GB of prose. The rest is read again for each length, which is about five times slower. So repeats that come first cost a little more than those that come last, which the varied text has made room for.
+
+### When `--hold` saves memory
+`--hold` only ever lowers how much text is held. It covers the held text and all that's kept for its words, but not the working space. Each word is charged 24 bytes, which allows for the worst text, so prose takes only about a quarter of the limit, and `--hold 1024` holds about 250 MB of it. With `--hold 0` no text is held, so more text with the same phrases takes no more memory to speak of, however long its blank lines and its runs of joiners are.
+
+**It doesn't limit the tallies,** the words or the list. Text that's read again has a counter of 20 to 45 bytes for each different phrase that's tallied, while held text is counted a shard at a time. So `--hold` saves memory when the text is large and few different phrases are tallied, as with a high `--min` or text that repeats. With a low `--min` or very varied text it can take more memory than the default. Reading again is slower either way.
+
+These runs were on four cores of a busy machine, with a gigabyte of generated text that has 177 million words.
+
+| `--min` | Without `--hold` | `--hold 1024` | `--hold 0` |
+|-|-|-|-|
+| 10000 | 590 MiB, 1.1 s | 230 MiB, 5.4 s | 120 MiB, 5.2 s |
+| 100 | 650 MiB, 1.8 s | 530 MiB, 11 s | 740 MiB, 14 s |
+| 5 | 1,040 MiB, 2.3 s | 890 MiB, 12 s | 1,230 MiB, 13 s |
+
+## Finding your way in the code
 | File in src/ | Its job |
 |-|-|
-| corpus.stet | Reads byte ranges on all cores |
+| corpus.stet | Reads byte ranges on all cores, and keeps track of which have to be read again |
+| roles.stet, hyphens.stet | Say what each character does, and where a hyphen breaks a word |
 | prose.stet, words.stet | Find words and the ends of sentences, and rejoin broken words, with vector code |
-| seams.stet, loose.stet | Repair what was cut at the ranges' edges |
+| cuts.stet | Judges where a text can be cut |
+| seams.stet | Repairs what was cut at the ranges' edges |
+| loose.stet, trimming.stet | Keep the seam's bytes until they can be cut, and shorten their runs of blanks and joiners |
 | census.stet, dictionary.stet, vocabulary.stet | Count the words on each thread, and add those counts up in shards by hash |
 | allowance.stet | Decides how much of the text is held in memory, so that it needn't be read again |
 | counting.stet, pairs.stet | Make one pass for each length, tallying only phrases whose shorter parts were frequent |
@@ -135,60 +179,6 @@ On four cores, 1 GB of generated text with 5.7 million breaks took 1.9 s with th
 | listing.stet, ranking.stet | Rank and print |
 | groups.stet, compacting.stet, suggesting.stet | Choose the table's groups, find those that `--compact` leaves out, and print them |
 
-A file that says `part of` has only the definitions and lemmas for that module's proofs.
+The proofs about text share four modules. plain_pass.stet defines the plain pass, and plain_steps.stet says what it does at each character. nearby.stet shows that it depends only on nearby bytes, and tokens.stet defines a phrase's count. A file that says `part of` has only the definitions and lemmas for that module's proofs.
 
-Memory goes to the different phrases that are tallied or listed, so raising `--min` lowers it, and to the text that's held, at about four to six bytes a word. Text is held only where it keeps bringing new words and phrases, so repeated text is passed over, and varied text after it is held. Beyond the first million words, that's at most 4 for each different run of five words, and at most 1,024 for each different word, going by a sample of the text so far. It's never more than 2^29 in all, which is about 3 GB of prose. The rest is read again for each length, which is about five times slower. So repeats that come first cost a little more than those that come last, which the varied text has made room for. A word is held whole, however long it is. Each thread keeps its own copy of every different word that it meets, whatever `--min` is, so with millions of those, lowering `--threads` saves memory too.
-
-These runs were on four cores of a busy machine at 2.1 GHz, with generated text in the page cache. 1.5 GB of it has 247 million words, of which 1.3 million are different. When the machine was quiet, the times were about a third shorter.
-
-| Text | Options | Phrases listed | Time | Memory |
-|-|-|-|-|-|
-| 1.5 GB, varied | `--min 2` | 38 million | 6.2 s | 2.1 GB |
-| 1.5 GB, varied | none | 10 million | 4.0 s | 1.4 GB |
-| 1.5 GB, varied | `--threads 1` | 10 million | 10 s | 1.3 GB |
-| 1.5 GB, varied | `--min 100` | 0.4 million | 2.5 s | 0.9 GB |
-| 4.5 GB, varied | `--min 100` | 1.2 million | 19 s | 2.7 GB |
-| 2 GB, the same megabyte repeated | `--min 4000` | 29,000 | 13 s | 0.06 GB |
-
-## When `--hold` saves memory
-`--hold` only ever lowers how much text is held. It covers the held text and all that's kept for its words, but not the working space. On the worst text, such as one-letter words, that's up to 40 MiB for each thread and 40 for the program. With a `--chunk-size` above the default, it's up to 70 for each thread and 80 for the program. With `--hold 0` no text is held, so more text with the same phrases takes no more memory to speak of, however long its blank lines and its runs of joiners are.
-
-**It doesn't limit the tallies,** the words or the list. Text that's read again has a counter of 20 to 45 bytes for each different phrase that's tallied, while held text is counted a shard at a time. So `--hold` saves memory when the text is large and few different phrases are tallied, as with a high `--min` or text that repeats. With a low `--min` or very varied text it can take more memory than the default. Reading again is slower either way.
-
-These runs were on four cores of a busy machine, with generated text. The gigabyte has 177 million words.
-
-| Text | `--min` | Without `--hold` | `--hold 1024` | `--hold 0` |
-|-|-|-|-|-|
-| 1 GB | 10000 | 590 MiB, 1.1 s | 230 MiB, 5.4 s | 120 MiB, 5.2 s |
-| 1 GB | 100 | 650 MiB, 1.8 s | 530 MiB, 11 s | 740 MiB, 14 s |
-| 1 GB | 5 | 1,040 MiB, 2.3 s | 890 MiB, 12 s | 1,230 MiB, 13 s |
-| 1 GB, named five times | 500 | 2,450 MiB, 27 s | 890 MiB, 54 s | 750 MiB, 57 s |
-| 200 MB of words in random order | 3 | 260 MiB, 0.7 s | the same, as all is held | 1,150 MiB, 2.0 s |
-
-Each word is charged 24 bytes, which allows for the worst text, so prose takes only about a quarter of the limit. `--hold 1024` holds about 250 MB of it.
-
-## What's proved, and what's tested
-**The steps are proved one at a time, and no proof runs from the files to the output.** So it's only tested that each step is given the right text and options, and that all of its results reach the next step, in order. Nor is it proved that the program never crashes, or always ends.
-
-The *plain pass* below is a simple definition that reads a text from start to end, one character at a time. It's only tested that it follows this page's rules for words, sentences and hyphens. That includes which characters are letters, are white space or end a sentence, their lower case, and what ligatures and runs of joiners count as.
-
-| Step | Proved | Only tested |
-|-|-|-|
-| Reading | Going from one chunk to the next skips no byte or file, and repeats no byte. | That reading begins at the first byte, that every chunk is counted once, whether it's held or read again, and that the end of each file is marked. |
-| Words and sentences | The fast code marks the same words and ends of sentences as the plain pass, in any bytes, with `--rejoin` or without. | Picking out the marked words, and giving each different word its own number. |
-| `--rejoin` | A broken word is read just as it would be whole, with one exception, which is below. Rejoining never loses or adds a letter or the end of a sentence. | That it joins nothing else, such as digits or the words around a hyphen in mid-line. |
-| Cutting into chunks | Cutting a chunk out and repairing its edges keeps the plain pass's count of every phrase, with `--rejoin` or without. That count has no phrase that crosses the end of a sentence. | That the edges are repaired in order, and that all the repaired text is counted. |
-| The minimum, for words | Given the words' totals, a word is kept, once, exactly when its total reaches the minimum. | Counting the words, and adding up the threads' totals. |
-| Choosing phrases to count | Skipping a phrase that has a rare part loses none that reaches the minimum. Within each stretch of up to 16,384 words, just the phrases whose parts are marked as frequent are chosen, once each. | Marking the right parts as frequent, never marking the end of a sentence, and going on from one stretch to the next. |
-| The minimum, for phrases | Each phrase is known by the numbers of its two shorter parts, and different pairs of numbers never share a count. Among the phrases that a thread is given, each is kept, once and with its true count, exactly when that reaches the minimum. | That those numbers are right and in range, passing phrases between threads, and joining the threads' results. |
-| The list | The most frequent phrases come first, and ties are in byte order. Each ranked phrase makes one line, with its count, a tab and its words. | That each phrase keeps its own words and count while it's sorted and ranked. |
-| The table | Each group that's printed has exactly the best K of the sorted phrases' words for its context and start, with the best first and ties in byte order. | That each phrase keeps its own words and count while it's sorted. That every group is printed, once and in order, and the text of the lines. |
-| `--compact` | Leaving out a group changes no lookup if the shorter context's group begins with the same words in the same order. Given each word's true place in that group, the code picks out exactly such groups. | Working out those places, and that just those groups are left out. That the shorter context's group is never the smaller, without which a needless group could stay. |
-| Memory | The memory that's charged for held text never passes the limit that's set, and a limit of 0 allows none. The text that's allowed is within the bounds in "How it works", going by the sample. | The memory that's really taken, even by a long blank line or run of joiners, and the working space. The sample, that only allowed text is held, that varied text is held after repeated text, and that `--hold` never changes the list. |
-| Failures | Nothing is listed if a read failed, or unless the check for changed files passed after the last read. Apart from `--help`, the exit code is 0 only if the list or the table was written with no failure reported. Opening a file to count it fails if its first two bytes are those of UTF-16 or gzip. | Noticing that a read was short, a file changed or a write failed. That every file is opened that way, that other files are accepted, and the messages. |
-
-The exception for `--rejoin` is a word whose second part begins with a stray byte from 80 to BF, which isn't UTF-8. It's rejoined, but may not count as the unbroken word would. NOTES.md has the details.
-
-The sorting isn't proved. The proofs for the list and the table rest on a check that's made on every run, before anything is printed: that the words and phrases are sorted and have no repeats, and that as many are passed on as were sorted. Indexes and counts are checked for overflow too. If a check fails, the run stops with exit code 101. The compiler rules out data races between the threads.
-
-The tests compare the whole output with a plain one-pass version on generated texts, chunk sizes and amounts of held text, and with plain versions in Python on real threads. Those for `--compact` compare whole lookups. Others cut short texts at every byte, try every character of Unicode's planes 0, 1 and 14, measure the memory that's taken with `--hold`, by the threads and in either order of the files, make the disk fail, count 2 GB within a limit on memory, and read past 4 GiB.
+x.tests has the tests of x.stet, and plain.tests has the plain version that they compare it with. The scripts in test/ run the built program. NOTES.md has the rules that must always hold.
