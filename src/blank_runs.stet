@@ -91,7 +91,6 @@ proof fn spare_blanks_change_no_start(text: [u8], spare: Int, rejoin: Bool) {
   nearby.later_runs_are_alike(text, spare + width_at(text, spare), shorter, spare, 0, 0)
   spare_blanks_change_no_break(text, spare, Int(text[first] == '\n'))
   spare_blanks_change_no_break(text, spare, 1 + Int(text[first] == '\n'))
-  prove start_alike(text, shorter, first, rejoin)
   nearby.starts_are_cleaned_alike(text, shorter, first, first, rejoin)
   nearby.earlier_neighbors_are_alike(text, shorter, spare, first)
   plain_steps.one_more_blank(text, first, rejoin)
@@ -118,7 +117,6 @@ proof fn spare_blanks_change_no_break(text: [u8], spare: Int, line_feeds: Size) 
     == word_goes_on(without_char(text, spare), spare, line_feeds)
 
   spare_blanks_follow_blanks(text, spare)
-  blank_before_is_kept(text, spare)
   nearby.later_runs_are_alike(
     text,
     spare + width_at(text, spare),
@@ -127,10 +125,7 @@ proof fn spare_blanks_change_no_break(text: [u8], spare: Int, line_feeds: Size) 
     0,
     line_feeds,
   )
-  if text[spare] == '\n' {
-    plain_steps.blank_lines_end_words(text, spare, line_feeds)
-    plain_steps.blank_lines_end_words(text, spare + 1, line_feeds)
-  }
+  if text[spare] == '\n' { plain_steps.blank_lines_end_words(text, spare, line_feeds) }
 }
 
 // What follows a spare blank follows a blank without it too.
@@ -145,9 +140,7 @@ proof fn spare_blanks_change_no_end(text: [u8], spare: Int, rejoin: Bool) {
 
   claim end_alike(text, next, shorter, spare, rejoin)
 
-  spare_blanks_follow_blanks(text, spare)
   blank_before_is_kept(text, spare)
-  plain_steps.one_more_blank(shorter, spare - blank_size_before(text, spare), rejoin)
   plain_steps.one_more_blank(text, spare, rejoin)
   if next < text.size {
     nearby.later_chars_are_alike(text, next, shorter, spare, 0, is_in_word(text, next, rejoin))

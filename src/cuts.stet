@@ -48,8 +48,8 @@ pub fn can_cut(text: [u8], at: Size, rejoin: Bool) -> Bool {
   }
 }
 
-// Returns the last cut that depends on bytes from both sides of `joint`, where two chunks meet.
-// Neither chunk could judge it, and with tiny chunks those are all the cuts there are.
+// Returns the last cut that's so near `joint`, where two chunks meet, that it may take both to
+// judge it. With tiny chunks, those are all the cuts there are.
 pub fn last_cut_near(text: [u8], joint: Size, rejoin: Bool) -> Size? {
   claim if result is some(at) { is_cut(text, at, rejoin) }
 

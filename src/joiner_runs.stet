@@ -17,7 +17,6 @@ proof fn joiners_are_reached_alike(a: [u8], b: [u8], at: Int, rejoin: Bool) {
   claim cleaned_before(a, at, rejoin) == cleaned_before(b, at, rejoin)
 
   if a[at] < 0x80 { prose.ascii_roles(a, at) }
-  if b[at] < 0x80 { prose.ascii_roles(b, at) }
   nearby.starts_are_cleaned_alike(a, b, at, at, rejoin)
 }
 
@@ -89,7 +88,6 @@ proof fn spare_joiners_change_no_start(text: [u8], start: Int, end: Int, rejoin:
 
   first = start - joiner_size_before(text, start)
   prove joiner_size_before(without, start) == start - first
-  prove text[end..] == without[start..]
   nearby.later_runs_are_alike(text, end, without, start, 0, 0)
   plain_steps.one_more_joiner(text, end, rejoin)
   plain_steps.one_more_joiner(text, start, rejoin)
@@ -137,7 +135,6 @@ pub proof fn one_more_pair(before: [u8], after: [u8], rejoin: Bool) {
       + shorter[earlier.size..]
 
   (long, short, end) = (before + joiner_pair + after, before + after, before.size)
-  prove long[end..] == short[end - 6..]
   pairs_lead_on(long, end)
   pairs_lead_on(short, end)
   nearby.later_runs_are_alike(long, end, short, end - 6, 0, 0)

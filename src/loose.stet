@@ -8,7 +8,6 @@ part loose_counts
 import ./cuts { is_cut }
 import ./plain_pass { cleaned_text, ends_in_word }
 import ./prose { gap, stop }
-import ./roles { longest_char }
 import ./tokens {
   Token, cuts_keep_tokens, is_phrase, occurrences, text_tokens, tokens_join, tokens_of,
 }
@@ -38,17 +37,17 @@ pub fn Loose.new() -> Loose {
   Loose {}
 }
 
+pub fn Loose.add(edit self, bytes: [u8]) {
+  claim @text() == (old self).text_with(bytes)
+
+  trimming.append_trimmed(edit @recent, bytes)
+}
+
 // Adds what follows a chunk's last cut. That's never longer than a chunk, so it isn't trimmed.
 pub fn Loose.add_tail(edit self, tail: [u8]) {
   claim @text() == (old self).text() + tail
 
   @recent.extend(tail)
-}
-
-pub fn Loose.add(edit self, bytes: [u8]) {
-  claim @text() == (old self).text_with(bytes)
-
-  trimming.append_trimmed(edit @recent, bytes)
 }
 
 // Adds a chunk that has no cut of its own. If there's one where it meets the bytes before it,

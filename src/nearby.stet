@@ -60,12 +60,6 @@ pub proof fn earlier_neighbors_are_alike(a: [u8], b: [u8], size: Int, at: Int) {
   claim follows_hyphen_or_blank(a, at) == follows_hyphen_or_blank(b, at)
   claim has_blank(a, at) == has_blank(b, at) and hyphen_size(a, at) == hyphen_size(b, at)
   claim at + hyphen_size(a, at) <= size and has_digit(a, at - 1) == has_digit(b, at - 1)
-
-  earlier_roles_are_alike(a, b, size, at)
-  earlier_roles_are_alike(a, b, size, at - 1)
-  earlier_roles_are_alike(a, b, size, at - 2)
-  earlier_roles_are_alike(a, b, size, at - 3)
-  earlier_roles_are_alike(a, b, size, at - 4)
 }
 
 proof fn earlier_chars_are_alike(a: [u8], b: [u8], size: Int, at: Int, follows_word: Bool) {
@@ -152,7 +146,6 @@ pub proof fn later_chars_are_alike(a: [u8], i: Int, b: [u8], j: Int, at: Int, fo
 
   later_roles_are_alike(a, i, b, j, at)
   later_roles_are_alike(a, i, b, j, at + width_at(a, i + at))
-  later_runs_are_alike(a, i, b, j, at + 1, 0)
   later_runs_are_alike(a, i, b, j, at + width_at(a, i + at), 0)
   if at > 0 { later_neighbors_are_alike(a, i, b, j, at) }
 }
@@ -172,10 +165,9 @@ proof fn later_neighbors_are_alike(a: [u8], i: Int, b: [u8], j: Int, at: Int) {
   later_roles_are_alike(a, i, b, j, at - 1)
   if at >= 2 { later_roles_are_alike(a, i, b, j, at - 2) }
   if at >= 3 { later_roles_are_alike(a, i, b, j, at - 3) }
-  if at >= 4 { later_roles_are_alike(a, i, b, j, at - 4) }
 }
 
-pub proof fn later_roles_are_alike(a: [u8], i: Int, b: [u8], j: Int, at: Int) {
+proof fn later_roles_are_alike(a: [u8], i: Int, b: [u8], j: Int, at: Int) {
   require have_same_end(a, i, b, j), 0 <= at
   claim a.get(i + at) == b.get(j + at) and hyphen_size(a, i + at) == hyphen_size(b, j + at)
   claim width_at(a, i + at) == width_at(b, j + at) and role_at(a, i + at) == role_at(b, j + at)

@@ -90,7 +90,7 @@ pub proof fn broken_words_are_whole(text: [u8], last: Int, line_feed: Int, rest:
 
   letters_are_kept(text, last, rest)
   letters_end_a_part(whole, last)
-  letters_begin_a_part(whole, hyphen)
+  letters_begin_a_part(whole, hyphen)  // Its rest begins where the hyphen was.
 }
 
 spec fn starts_letter(text: [u8], at: Int) -> Bool {
@@ -152,6 +152,5 @@ proof fn letters_begin_a_part(text: [u8], first: Int) {
   claim cleaned_text(text, true) == cleaned_before(text, first, true) + cleaned_text(part, true)
 
   if hyphen_size(text, first) > 0 { plain_steps.hyphen_roles(text, first) }
-  nearby.later_roles_are_alike(text, first, part, 0, 0)
   nearby.ends_are_cleaned_alike(text, first, part, 0, part.size, true)
 }

@@ -94,8 +94,11 @@ pub proof fn cuts_keep_cleaning(text: [u8], at: Int, rejoin: Bool) {
     == cleaned_text(text[..at], rejoin) + cleaned_text(text[at..], rejoin)
   claim cleaned_text(text[at..], rejoin).size > 0 and cleaned_text(text[at..], rejoin)[0] <= gap
 
+  // The first side is cleaned as if the text ended at the cut.
   cuts_look_like_ends(text, at, rejoin)
   nearby.starts_are_cleaned_alike(text, text[..at], at, at, rejoin)
+
+  // The second is cleaned as if it began there.
   cuts_look_like_starts(text, at, rejoin)
   nearby.ends_are_cleaned_alike(text, at, text[at..], 0, text.size - at, rejoin)
 }
@@ -113,8 +116,6 @@ pub proof fn later_cuts_are_kept(text: [u8], cut: Int, at: Int, rejoin: Bool) {
 proof fn cuts_look_like_ends(text: [u8], cut: Int, rejoin: Bool) {
   require is_cut(text, cut, rejoin)
   claim start_alike(text, text[..cut], cut, rejoin)
-
-  if text[cut] < 0x80 { prose.ascii_roles(text, cut) }
 }
 
 // From a cut on, the text might as well begin there.
@@ -126,6 +127,5 @@ proof fn cuts_look_like_starts(text: [u8], cut: Int, rejoin: Bool) {
   claim added_at(right, 0, rejoin) == [gap] or added_at(right, 0, rejoin) == [stop]
 
   cuts_look_like_ends(text, cut, rejoin)
-  nearby.later_roles_are_alike(text, cut, right, 0, 0)
   nearby.later_runs_are_alike(text, cut, right, 0, 1, 0)
 }

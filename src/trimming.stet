@@ -3,7 +3,7 @@
 // and sentences without it.
 part blank_runs, joiner_runs
 
-import ./nearby { end_alike, have_same_start, start_alike }
+import ./nearby { end_alike, have_same_start }
 import ./plain_pass {
   Sequel, blank_size_before, cleaned_before, cleaned_text, ends_in_word, follows_joiner, has_blank,
   has_digit, has_joiner, is_blank_from, joiner_size_before, sequel, width_at, word_goes_on,
@@ -19,11 +19,7 @@ pub const joiner_pair: [u8] = "\u{200d}\u{200c}".bytes
 pub fn append_trimmed(edit text: List<u8>, more: [u8]) {
   claim text == with_trimmed(old text, more)
 
-  for done, byte in more {
-    invariant text == with_trimmed(old text, more[..done])
-
-    push_trimmed(edit text, byte)
-  }
+  for byte in more { push_trimmed(edit text, byte) }
 }
 
 // A blank is spare if it's a third line feed in a row, or any other blank after a blank.
